@@ -1,0 +1,79 @@
+// Reads written text as letters. A letter keeps its accents and its raised letters, as in ã or kʷ.
+import unicode
+
+// `written` is what the linguist typed. `plain` is what gets compared: it is in lower case, and has
+// no tone marks.
+pub data Letter { written: Text, plain: Text }
+
+const vowels = "aeiouɛɔəɨʉɪʊɑæøœɤɯʌɐɒǝɩʏ"
+const nasals = "mnŋɲ"
+const apostrophes = "'’ʼꞌ"
+const tie_bars = "\u{35c}\u{361}"
+const tone_accents = "\u{300}\u{301}\u{302}\u{304}\u{30b}\u{30c}\u{30f}\u{1dc4}\u{1dc5}\u{1dc6}\u{1dc7}\u{1dc8}\u{1dc9}"
+
+// These are written beside a letter for tone or stress, though Unicode calls them letters.
+const tone_signs = "ꜛꜜˈˌ"
+
+fn is_among(c: Char, characters: Str) -> Bool { characters.contains("{c}") }
+
+// The letter that a plain spelling begins with, without its accents.
+pub fn base_of(plain: Str) -> Char? {
+  for c in unicode.nfd(plain).chars { return c }
+  none
+}
+
+pub fn is_vowel(plain: Str) -> Bool { base_of(plain) is some(c) and is_among(c, vowels) }
+
+pub fn is_nasal(plain: Str) -> Bool { base_of(plain) is some(c) and is_among(c, nasals) }
+
+type Role = base | attached | tone_accent | silent
+
+fn role_of(c: Char) -> Role {
+  if is_among(c, apostrophes) { return :base }
+  if is_among(c, tone_accents) { return :tone_accent }
+  if is_among(c, tone_signs) { return :silent }
+  if unicode.mark_category(c) is not none { return :attached }
+  if unicode.category(c) == :modifier_letter { return :attached }
+  if unicode.is_letter(c) { :base } else { :silent }
+}
+
+// Cameroon's alphabets write the glottal stop as an apostrophe, and keyboards have several.
+fn plain_form(c: Char) -> Text {
+  if is_among(c, apostrophes) { "'" } else if c == 'ɡ' { "g" } else { "{unicode.lower_char(c)}" }
+}
+
+// Digits, punctuation and tone signs stay in `written`, and are never compared.
+pub fn read(text: Str) -> List<Letter> {
+  var letters = List<Letter>(), letter = Letter { written: "", plain: "" }
+  var has_base = false, is_tied = false
+  for c in unicode.nfd(text).chars {
+    role = role_of(c)
+    if role == :base and has_base and not is_tied {
+      letters.push(composed(letter))
+      letter = Letter { written: "", plain: "" }
+    }
+
+    letter.written.push_char(c)
+    if is_compared(role, letter.plain) { letter.plain.add(plain_form(c)) }
+    has_base = has_base or role == :base
+    is_tied = is_among(c, tie_bars) or (is_tied and role != :base)
+  }
+
+  if has_base { letters.push(composed(letter)) }
+  letters
+}
+
+// Only vowels and nasals carry tone, so the accent of č or ś is part of the letter.
+fn is_compared(role: Role, so_far: Str) -> Bool {
+  match role {
+    :base | :attached => true
+    :tone_accent => not so_far.is_empty() and not is_vowel(so_far) and not is_nasal(so_far)
+    :silent => false
+  }
+}
+
+fn composed(letter: Letter) -> Letter {
+  Letter { written: unicode.nfc(letter.written), plain: unicode.nfc(letter.plain) }
+}
+
+pub fn plain(text: Str) -> List<Text> { read(text).map(letter => letter.plain) }
