@@ -1,0 +1,127 @@
+// Takes a written word apart into its prefix and the sounds of its stem.
+import unicode
+import ./letters { Letter }
+import ./sounds
+
+// Bantu stems change differently at their first consonant and vowel than further on, so
+// correspondences are kept apart by place.
+pub table Place   | code: Str | title: Str         | is_vowel: Bool {
+  first_consonant | "C1"      | "First consonant"  | false
+  first_vowel     | "V1"      | "First vowel"      | true
+  later_consonant | "C2"      | "Later consonants" | false
+  later_vowel     | "V2"      | "Later vowels"     | true
+}
+
+pub data Sound { written: Text, plain: Text, place: Place }
+
+// `is_guessed` says that the prefix came from the language's list, and not from a hyphen.
+pub data Parts { prefix: Text, is_guessed: Bool, stem: List<Sound> }
+
+// How a language is written. Each prefix, and each sound of several letters, is a list of letters.
+pub data Spelling { prefixes: List<List<Text>>, sounds: List<List<Text>> }
+
+pub const usual_prefixes = "mu mo mʉ ba bə mi me ma mə li di bi be lu lo bu bo ki ku e a i"
+pub const usual_sounds = "mb mp mv mf nd nt nz ns nj nc ny ng nk ŋg ŋk ng' ŋm ŋgb ŋkp mgb ngb ndz nts ndʒ ntʃ kp gb ts dz tʃ dʒ pf bv ch sh zh gh kw gw ŋw ngw ŋgw ŋkw aa ee ɛɛ əə ii ɨɨ oo ɔɔ uu ʉʉ"
+
+// Each list has spaces or commas between its items.
+pub fn Spelling.new(prefixes: Str, sounds: Str) -> Spelling {
+  Spelling { prefixes: items_of(prefixes), sounds: items_of(sounds) }
+}
+
+fn items_of(list: Str) -> List<List<Text>> {
+  unicode
+    .split_where(list, c => c == ',' or c.is_space())
+    .map(item => letters.plain(item))
+    .filter(item => not item.is_empty())
+}
+
+fn is_hyphen(c: Char) -> Bool { c is '-' | '‐' | '‑' | '–' | '=' }
+
+pub fn has_hyphen(form: Str) -> Bool { unicode.split_where(form, is_hyphen).size > 1 }
+
+// Two forms with the same key are the same word, however they are hyphenated.
+pub fn word_key(form: Str) -> Text {
+  unicode.nfc(unicode.lower(unicode.split_where(form, is_hyphen).join("")))
+}
+
+pub fn Parts.stem_key(self) -> Text { @stem.map(sound => sound.plain).join("") }
+
+// A hyphen says where the stem begins. Without one, the longest listed prefix is set aside.
+pub fn Spelling.take_apart(self, form: Str) -> Parts {
+  pieces = unicode.split_where(form, is_hyphen).map(piece => @sounds_of(piece))
+  if pieces.size == 1 {
+    size = @guess_prefix_size(pieces[0])
+    return parts_of(pieces[0][..size], pieces[0][size..], size > 0)
+  }
+
+  start = first_piece_of_stem(pieces)
+  parts_of(
+    pieces[..start].flat_map(piece => piece),
+    pieces[start..].flat_map(piece => piece),
+    false,
+  )
+}
+
+// With several hyphens, as in a-ma-tu or ku-lamb-a, the stem begins at the longest piece after the
+// first. A form such as lamb- has no such piece, and so no prefix.
+fn first_piece_of_stem(pieces: [List<Letter>]) -> Size {
+  var start: Size = 0, longest: Size = 1
+  for i in 1..pieces.size {
+    if pieces[i].size >= longest { (start, longest) = (i, pieces[i].size) }
+  }
+
+  start
+}
+
+// Each sound is returned as if it were one letter. No sound reaches across a space.
+fn Spelling.sounds_of(self, text: Str) -> List<Letter> {
+  unicode.split_where(text, c => c.is_space()).flat_map(word => {
+    read = letters.read(word)
+    sounds.find(read.map(letter => letter.plain), @sounds)
+      .map(span => joined(read[span.start..span.end]))
+  })
+}
+
+fn joined(run: [Letter]) -> Letter {
+  Letter {
+    written: run.map(letter => letter.written).join(""),
+    plain: run.map(letter => letter.plain).join(""),
+  }
+}
+
+// The size is counted in whole sounds, so the prefix m is never taken out of the mb of mbwa. What's
+// left has to be a possible stem, with two sounds or more and a vowel.
+fn Spelling.guess_prefix_size(self, word: [Letter]) -> Size {
+  claim result == 0 or result + 2 <= word.size
+
+  for size in reverse 1..word.size - 1 {
+    beginning = joined(word[..size]).plain
+    is_listed = @prefixes.any(prefix => prefix.join("") == beginning)
+    if is_listed and word[size..].any(sound => letters.is_vowel(sound.plain)) { return size }
+  }
+
+  0
+}
+
+fn parts_of(prefix: [Letter], stem: [Letter], is_guessed: Bool) -> Parts {
+  var placed = List<Sound>(), has_had_vowel = false
+  for sound in stem {
+    is_vowel = letters.is_vowel(sound.plain)
+    placed.push(Sound {
+      written: sound.written,
+      plain: sound.plain,
+      place: place_of(is_vowel, has_had_vowel),
+    })
+
+    has_had_vowel = has_had_vowel or is_vowel
+  }
+
+  Parts { prefix: joined(prefix).written, is_guessed, stem: placed }
+}
+
+table place_of(is_vowel: Bool, has_had_vowel: Bool) -> Place {
+  false | false => :first_consonant
+  true  | false => :first_vowel
+  false | true  => :later_consonant
+  true  | true  => :later_vowel
+}

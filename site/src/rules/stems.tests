@@ -1,0 +1,62 @@
+// Writes a form as "prefix|s t e m".
+fn shown(form: Str, prefixes: Str = usual_prefixes, known: Str = usual_sounds) -> Text {
+  parts = Spelling(prefixes, known).take_apart(form)
+  "{parts.prefix}|{parts.stem.map(sound => sound.written).join(" ")}"
+}
+
+test "a hyphen says where the stem begins" {
+  expect shown("mu-ŋgwàndà") == "mu|ŋgw à nd à"
+  expect shown("tu-bala") == "tu|b a l a"
+  expect shown("-bala") == "|b a l a"
+  expect shown("bala-") == "|b a l a"
+  expect shown("mu-a") == "mu|a"
+}
+
+test "with several hyphens, the stem begins at the longest piece" {
+  expect shown("a-ma-tu") == "ama|t u"
+  expect shown("ku-lamb-a") == "ku|l a mb a"
+}
+
+test "without a hyphen, the longest listed prefix is set aside" {
+  expect shown("mùtɔ", prefixes: "m, mu-") == "mù|t ɔ"
+  expect shown("tondo") == "|t o nd o"
+  expect Spelling("mu", "").take_apart("mutɔ").is_guessed
+  expect not Spelling("mu", "").take_apart("mu-tɔ").is_guessed
+}
+
+test "a guessed prefix leaves a possible stem" {
+  expect shown("mua") == "|m u a"
+  expect shown("malk") == "|m a l k"
+  expect shown("ba") == "|b a"
+}
+
+test "a guessed prefix never cuts a sound, but a hyphen may" {
+  expect shown("mbwa", prefixes: "m") == "|mb w a"
+  expect shown("muuna") == "|m uu n a"
+  expect shown("mbwa", prefixes: "m", known: "") == "m|b w a"
+  expect shown("m-bwa") == "m|b w a"
+}
+
+test "a sound stays whole under its tone marks, and stops at a space" {
+  expect shown("-ǹdáàp") == "|ǹd áà p"
+  expect shown("-tan go") == "|t a n g o"
+}
+
+test "each sound knows its place" {
+  stem = Spelling("", "nd").take_apart("bwandika").stem
+  expect stem.map(sound => sound.place.code) == ["C1", "C1", "V1", "C2", "V2", "C2", "V2"]
+}
+
+test "hyphens and capitals don't make another word, but tone does" {
+  expect word_key("Mu-tí") == word_key("muti\u{301}")
+  expect word_key("mutí") != word_key("mutì")
+}
+
+type Piece = m | b | u | a | ng | w | hyphen
+
+test "no letter is lost or invented" (pieces: List<Piece>) {
+  form = pieces.map(piece => if piece == :hyphen { "-" } else { piece.name }).join("")
+  expect shown(form).replace("|", "").replace(" ", "") == form.replace("-", "")
+}
+
+test "any text can be taken apart" (form: Text) { _ = shown(form) }
