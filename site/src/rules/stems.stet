@@ -44,7 +44,8 @@ pub fn word_key(form: Str) -> Text {
   unicode.nfc(unicode.lower(unicode.split_where(form, is_hyphen).join("")))
 }
 
-pub fn Parts.stem_key(self) -> Text { @stem.map(sound => sound.plain).join("") }
+// Two stems have the same key if they have the same sounds, whatever their tones.
+pub fn Parts.stem_key(self) -> Text { @stem.map(sound => sound.plain).join(" ") }
 
 // A hyphen says where the stem begins. Without one, the longest listed prefix is set aside.
 pub fn Spelling.take_apart(self, form: Str) -> Parts {

@@ -1,0 +1,146 @@
+// All that a linguist has entered: languages, words and verdicts. Everything else is worked out
+// from these.
+import json { Json }
+import unicode
+import ./alignment { Link, Match }
+import ./stems { Spelling }
+
+pub data Language { name: Text, prefixes: Text, sounds: Text }
+
+// A form that's listed under several meanings is one word, so that it's never counted twice.
+pub data Word { language: Int, form: Text, meanings: List<Text> }
+
+// The ids of two words. `left` is from the language that was added first.
+pub data Pair { left: Int, right: Int }
+
+pub table Verdict | label: Str {
+  related         | "Related"
+  borrowed        | "Borrowed"
+  unrelated       | "Unrelated"
+}
+
+// Which word of a borrowed pair is the loan. Until the linguist says, both are taken to be.
+pub type Loan = both | left | right
+
+// What was on the screen when a verdict was given. The stems are keys, and the links only apply
+// for as long as the words still have those stems.
+pub data Seen {
+  left_stem: Text = "",
+  right_stem: Text = "",
+  links: List<Link> = [],
+  irregular: List<Match> = [],
+  was_regular: Bool = false,
+}
+
+pub data Ruling { verdict: Verdict, loan: Loan = :both, seen: Seen = Seen {} }
+
+pub type Study {
+  pub readonly languages: Map<Int, Language> = Map(),
+  pub readonly words: Map<Int, Word> = Map(),
+  pub readonly rulings: Map<Pair, Ruling> = Map(),
+  next_id: Int = 0,
+}
+  // An id is never used twice, so a verdict can't pass to a word that's added later.
+  claim every id, _ in @words { id < @next_id }
+  claim every id, _ in @languages { id < @next_id }
+  claim every pair, _ in @rulings { @words.has(pair.left) and @words.has(pair.right) }
+
+pub Study is Json
+
+pub fn Study.new() -> Study { Study {} }
+
+pub fn Language.spelling(self) -> Spelling { Spelling(@prefixes, @sounds) }
+
+pub fn Word.meaning(self) -> Text { @meanings.join("; ") }
+
+pub fn Pair.has(self, word: Int) -> Bool { @left == word or @right == word }
+
+pub fn Study.language_named(self, name: Str) -> Int? {
+  for id, language in @languages {
+    if unicode.name_key(language.name) == unicode.name_key(name) { return id }
+  }
+
+  none
+}
+
+pub fn Study.add_language(edit self, language: Language) -> Int {
+  @languages[@next_id] = language
+  @next_id += 1
+  @next_id - 1
+}
+
+pub fn Study.change_language(edit self, id: Int, language: Language) {
+  if @languages.has(id) { @languages[id] = language }
+}
+
+pub fn Study.remove_language(edit self, id: Int) {
+  @languages.retain((other, _) => other != id)
+  @words.retain((_, word) => word.language != id)
+  @rulings.retain((pair, _) => @words.has(pair.left) and @words.has(pair.right))
+}
+
+// The ids of a language's words, by their keys.
+pub fn Study.ids_by_key(self, language: Int) -> Map<Text, Int> {
+  var ids = Map<Text, Int>()
+  for id, word in @words {
+    if word.language == language { ids[stems.word_key(word.form)] = id }
+  }
+
+  ids
+}
+
+pub fn Study.add_word(edit self, word: Word) -> Int {
+  claim identical(@rulings, old @rulings)
+
+  @words[@next_id] = word
+  @next_id += 1
+  @next_id - 1
+}
+
+pub fn Study.change_word(edit self, id: Int, form: Str, meanings: List<Text>) {
+  claim identical(@rulings, old @rulings)
+
+  if edit @words.get(id) is some(word) { word = Word { language: word.language, form, meanings } }
+}
+
+pub fn Study.remove_word(edit self, id: Int) {
+  claim every pair, ruling in old @rulings { pair.has(id) or @rulings.get(pair) == ruling }
+
+  @rulings.retain((pair, _) => not pair.has(id))
+  @words.retain((other, _) => other != id)
+}
+
+// The rulings are kept in order, with the latest last. Nothing happens if either word has gone, as
+// it may have in another tab.
+pub fn Study.rule(edit self, pair: Pair, ruling: Ruling) {
+  claim if @words.has(pair.left) and @words.has(pair.right) { @rulings.get(pair) == ruling }
+  claim every other, earlier in old @rulings { other == pair or @rulings.get(other) == earlier }
+
+  if not @words.has(pair.left) or not @words.has(pair.right) { return }
+  @withdraw(pair)
+  @rulings[pair] = ruling
+}
+
+pub fn Study.withdraw(edit self, pair: Pair) { @rulings.retain((other, _) => other != pair) }
+
+pub spec fn Study.is_loan(self, word: Int) -> Bool {
+  any pair, ruling in @rulings {
+    ruling.verdict == :borrowed
+      and ((word == pair.left and ruling.loan != :right)
+        or (word == pair.right and ruling.loan != :left))
+  }
+}
+
+// The words that have been ruled borrowed, against any language.
+pub fn Study.loans(self) -> Set<Int> {
+  claim every word: Int { result.has(word) == @is_loan(word) }
+
+  var loans = Set<Int>()
+  for pair, ruling in @rulings {
+    if ruling.verdict != :borrowed { continue }
+    if ruling.loan != :right { loans.add(pair.left) }
+    if ruling.loan != :left { loans.add(pair.right) }
+  }
+
+  loans
+}
