@@ -1,17 +1,10 @@
-import ./likeness
+import ./likeness { by_ear }
 import ./stems { Spelling }
 
 fn stem(form: Str) -> List<Sound> { Spelling("", stems.usual_sounds).take_apart(form).stem }
 
 fn shown(left: Str, right: Str, links: [Link]) -> Text {
   columns(stem(left), stem(right), links).map(column => column.label().replace(" ", "")).join(" ")
-}
-
-fn by_ear(column: Match) -> Int {
-  match likeness.of(column) {
-    :lost => 0
-    else => likeness.of(column).points
-  }
 }
 
 fn aligned(left: Str, right: Str) -> Text {

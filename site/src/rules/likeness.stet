@@ -37,6 +37,13 @@ pub fn of(column: Match) -> Likeness {
   if left == right { :same } else if are_similar(left, right) { :similar } else { :different }
 }
 
+// What a column is worth to an alignment. A gap is worth nothing, so that any two consonants are
+// sooner lined up than both left out.
+pub fn by_ear(column: Match) -> Int {
+  likeness = of(column)
+  if likeness == :lost { 0 } else { likeness.points }
+}
+
 test "sounds are compared by their cores" {
   expect are_similar("mb", "p") and are_similar("ŋgw", "k") and are_similar("aa", "a")
   expect are_similar("mb", "m") and are_similar("ã", "ə")

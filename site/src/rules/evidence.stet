@@ -1,0 +1,159 @@
+// The table of correspondences, and the accepted pairs that are behind it.
+import ./alignment { Match }
+import ./lexicon { Lexicon }
+import ./study { Pair, Ruling, Study }
+
+// A pair, with the keys of its two stems.
+pub data Stems { pair: Pair, left: Text, right: Text }
+
+// An accepted pair that counts as evidence.
+pub data Witness { stems: Stems, columns: List<Match> }
+
+pub type Table {
+  pub readonly witnesses: List<Witness>,
+  pub readonly cells: Map<Match, List<Witness>>,
+}
+  // A count is the size of a cell, and a cell has just the witnesses that show its correspondence.
+  claim every shown, cell in @cells {
+    cell == @witnesses.filter(witness => witness.columns.has(shown))
+  }
+  claim every witness in @witnesses {
+    every column in witness.columns { @cells.has(column) }
+  }
+
+pub fn Table.new(study: Study, words: Lexicon) -> Table {
+  // Only pairs that were ruled related are evidence, and never one that has a borrowed word.
+  claim every witness in result.witnesses {
+    study.rulings.get(witness.stems.pair)?.verdict == some(:related)
+      and not study.is_loan(witness.stems.pair.left)
+      and not study.is_loan(witness.stems.pair.right)
+  }
+
+  // Every other related pair of these two languages is evidence, exactly once.
+  claim every pair, ruling in study.rulings {
+    if ruling.verdict == :related
+        and words.has(pair)
+        and not study.is_loan(pair.left)
+        and not study.is_loan(pair.right) {
+      result.witnesses.count(witness => witness.stems.pair == pair) == 1
+    }
+  }
+
+  // A witness shows the sounds of its own two stems, and nothing of their prefixes.
+  claim every witness in result.witnesses { is_spelled_from(witness, words) }
+
+  loans = study.loans()
+  var witnesses = List<Witness>()
+  for pair, ruling in study.rulings {
+    if ruling.verdict != :related or loans.has(pair.left) or loans.has(pair.right) { continue }
+    if witness_for(pair, ruling, words) is some(witness) { witnesses.push(witness) }
+  }
+
+  tabulate(witnesses)
+}
+
+spec fn is_spelled_from(witness: Witness, words: Lexicon) -> Bool {
+  left = words.left.get(witness.stems.pair.left) else return false
+  right = words.right.get(witness.stems.pair.right) else return false
+  witness.stems.left == left.stem_key
+    and witness.stems.right == right.stem_key
+    and witness.columns.filter_map(column => column.left)
+      == left.parts.stem.map(sound => sound.plain)
+    and witness.columns.filter_map(column => column.right)
+      == right.parts.stem.map(sound => sound.plain)
+}
+
+fn witness_for(pair: Pair, ruling: Ruling, words: Lexicon) -> Witness? {
+  claim (result is not none) == words.has(pair)
+  claim if result is some(witness) {
+    witness.stems.pair == pair and is_spelled_from(witness, words)
+  }
+
+  left = try words.left.get(pair.left)
+  right = try words.right.get(pair.right)
+  links = lexicon.accepted_links(left, right, ruling.seen)
+  Witness {
+    stems: Stems { pair, left: left.stem_key, right: right.stem_key },
+    columns: alignment.columns(left.parts.stem, right.parts.stem, links),
+  }
+}
+
+fn tabulate(witnesses: List<Witness>) -> Table {
+  claim result.witnesses == witnesses
+
+  var cells = Map<Match, List<Witness>>()
+  for witness in witnesses {
+    for column in witness.columns {
+      if not cells.has(column) {
+        cells[column] = witnesses.filter(other => other.columns.has(column))
+      }
+    }
+  }
+
+  Table { witnesses, cells }
+}
+
+// The accepted pairs behind a count.
+pub fn Table.behind(self, shown: Match) -> List<Witness> {
+  claim result == @witnesses.filter(witness => witness.columns.has(shown))
+
+  @cells.get(shown) else []
+}
+
+// Two pairs that share a word, or just a stem as "tree" and "medicine" often do, may be one piece
+// of history. So neither is evidence for the other.
+pub fn Stems.is_independent_of(self, other: Stems) -> Bool {
+  @pair.left != other.pair.left
+    and @pair.right != other.pair.right
+    and @left != other.left
+    and @right != other.right
+}
+
+// How many accepted pairs can speak for a correspondence, when `judged` is the pair in question.
+// Scores, alignments and doubts get their counts from here alone.
+pub fn Table.support(self, shown: Match, judged: Stems) -> Size {
+  claim result == @witnesses.count(
+    witness => witness.columns.has(shown) and witness.stems.is_independent_of(judged)
+  )
+
+  // With no other pair to show it, a correspondence has no support.
+  claim result
+    <= @witnesses.count(witness => witness.columns.has(shown) and witness.stems.pair != judged.pair)
+
+  cell = @cells.get(shown) else return 0
+  cell.count(witness => witness.stems.is_independent_of(judged))
+}
+
+// The pairs that `support` counts.
+pub fn Table.supporters(self, shown: Match, judged: Stems) -> List<Witness> {
+  claim result.size == @support(shown, judged)
+  claim every witness in result {
+    @witnesses.has(witness) and witness.columns.has(shown) and witness.stems.pair != judged.pair
+  }
+
+  @behind(shown).filter(witness => witness.stems.is_independent_of(judged))
+}
+
+// If two tables differ only in whether they hold a pair, they give that pair the same support.
+pub proof fn own_verdict_is_no_evidence(before: Table, after: Table, judged: Stems, shown: Match) {
+  require before.witnesses.filter(witness => witness.stems.pair != judged.pair)
+    == after.witnesses.filter(witness => witness.stems.pair != judged.pair)
+  claim before.support(shown, judged) == after.support(shown, judged)
+
+  proof support_ignores_own_pair(before.witnesses, judged, shown)
+  proof support_ignores_own_pair(after.witnesses, judged, shown)
+}
+
+proof fn support_ignores_own_pair(witnesses: [Witness], judged: Stems, shown: Match) {
+  spec others = witnesses.filter(witness => witness.stems.pair != judged.pair)
+  claim witnesses.count(
+    witness => witness.columns.has(shown) and witness.stems.is_independent_of(judged)
+  )
+    == others.count(
+      witness => witness.columns.has(shown) and witness.stems.is_independent_of(judged)
+    )
+
+  if witnesses.size > 0 {
+    support_ignores_own_pair(witnesses[..witnesses.size - 1], judged, shown)
+  }
+}

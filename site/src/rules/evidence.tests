@@ -1,0 +1,62 @@
+import ./alignment { Link }
+import ./examples { lexicon_of, row, study_of }
+import ./study { Language, Seen, Word }
+
+const t_to_l = Match { place: :first_consonant, left: "t", right: "l" }
+
+fn table_of(made: Study) -> Table { Table(made, lexicon_of(made)) }
+
+fn pairs_behind(made: Study, shown: Match) -> List<Pair> {
+  table_of(made).behind(shown).map(witness => witness.stems.pair)
+}
+
+test "only related pairs are counted, and prefixes aren't" {
+  made = study_of([
+    "ear ta-tu la-lu related", "bow ta la borrowed", "head to lo unrelated", "tree ti li",
+    "dog ta-ku la-ku related", "five tanu lan related",
+  ])
+  expect pairs_behind(made, t_to_l) == [row(0), row(5)]
+}
+
+test "a pair counts once, however often it shows a correspondence" {
+  made = study_of(["three katata kalala related"])
+  expect pairs_behind(made, Match { ..t_to_l, place: :later_consonant }) == [row(0)]
+  expect pairs_behind(made, t_to_l).is_empty()
+}
+
+test "a word that's borrowed from a third language stops counting, unless it was the lender" {
+  var made = study_of(["ear tu lu related"])
+  third = made.add_language(Language { name: "Cho", prefixes: "", sounds: "" })
+  loan = Pair {
+    left: row(0).right,
+    right: made.add_word(Word { language: third, form: "lu", meanings: ["ear"] }),
+  }
+
+  made.rule(loan, Ruling { verdict: :borrowed })
+  expect pairs_behind(made, t_to_l).is_empty()
+  made.rule(loan, Ruling { verdict: :borrowed, loan: :right })
+  expect pairs_behind(made, t_to_l) == [row(0)]
+}
+
+test "a pair gets no support from itself, or from a pair with one of its stems" {
+  table = table_of(study_of([
+    "tree mu-ti e-le related",
+    "medicine bu-tí bi-li related",
+    "ear tu lu related",
+  ]))
+  supports = table.witnesses.map(witness => table.support(t_to_l, witness.stems))
+  expect table.behind(t_to_l).size == 3 and supports == [1, 1, 2]
+}
+
+test "an accepted pair keeps its alignment until a stem changes" {
+  var made = study_of(["ear kata la"])
+  links = [Link { left: 0, right: 0 }, Link { left: 1, right: 1 }]
+  made.rule(row(0), Ruling {
+    verdict: :related,
+    seen: Seen { left_stem: "k a t a", right_stem: "l a", links },
+  })
+
+  expect pairs_behind(made, Match { ..t_to_l, left: "k" }) == [row(0)]
+  made.change_word(row(0).left, "ka-ta", ["ear"])
+  expect table_of(made).cells.keys().map(shown => shown.label()) == ["t : l", "a : a"]
+}
