@@ -1,0 +1,170 @@
+// Weighs one pair against the table.
+import ./alignment { Link, Match }
+import ./evidence { Stems, Table }
+import ./lexicon { Entry }
+import ./likeness
+import ./stems { Place }
+import ./study { Pair, Ruling, Seen }
+
+// One other pair may be chance, so it takes two to make a correspondence regular.
+pub const regular_support = 2
+
+// A rival has to have this many pairs for each one on the column's side, counting its own.
+const rival_lead = 3
+
+// Another correspondence, which one of a column's two sounds usually has in that place.
+pub data Rival { shown: Match, support: Size }
+
+pub type Standing = regular | seen_once | unseen | irregular(Rival)
+
+pub data Column { shown: Match, support: Size, standing: Standing }
+
+// `fit` goes from 0 to 100. It orders the queue, and isn't a probability.
+pub data Assessment { stems: Stems, links: List<Link>, columns: List<Column>, fit: Int }
+
+fn stems_of(left: Entry, right: Entry) -> Stems {
+  Stems {
+    pair: Pair { left: left.id, right: right.id },
+    left: left.stem_key,
+    right: right.stem_key,
+  }
+}
+
+// Lines up two stems by ear, and by what other pairs have taught the table.
+pub fn likely_links(left: Entry, right: Entry, table: Table) -> List<Link> {
+  judged = stems_of(left, right)
+  alignment.best_links(
+    left.parts.stem,
+    right.parts.stem,
+    shown => worth(shown, table.support(shown, judged)),
+  )
+}
+
+// Even two regular gaps are worth less than lining up two sounds that are the same.
+fn worth(shown: Match, support: Size) -> Int {
+  if support == 0 { return likeness.by_ear(shown) }
+  is_gap = shown.left is none or shown.right is none
+  if support >= regular_support {
+    if is_gap { 25 } else { 100 }
+  } else if is_gap {
+    15
+  } else {
+    70
+  }
+}
+
+pub fn assess(left: Entry, right: Entry, links: List<Link>, table: Table) -> Assessment {
+  // A column's count never includes the pair that it's in.
+  claim every column in result.columns {
+    column.support == table.support(column.shown, result.stems)
+  }
+
+  claim result.stems.pair == Pair { left: left.id, right: right.id }
+
+  judged = stems_of(left, right)
+  columns = alignment.columns(left.parts.stem, right.parts.stem, links)
+    .map(shown => weigh(shown, judged, table))
+  Assessment { stems: judged, links, columns, fit: fit_of(columns) }
+}
+
+fn weigh(shown: Match, judged: Stems, table: Table) -> Column {
+  claim result.shown == shown and result.support == table.support(shown, judged)
+
+  support = table.support(shown, judged)
+  Column { shown, support, standing: standing_of(shown, support, judged, table) }
+}
+
+fn standing_of(shown: Match, support: Size, judged: Stems, table: Table) -> Standing {
+  if support >= regular_support { return :regular }
+  if strongest_rival(shown, judged, table) is some(rival)
+      and rival.support >= rival_lead * (support + 1) {
+    return :irregular(rival)
+  }
+
+  if support > 0 { :seen_once } else { :unseen }
+}
+
+fn strongest_rival(shown: Match, judged: Stems, table: Table) -> Rival? {
+  var strongest: Rival? = none
+  for other, _ in table.cells {
+    if not are_rivals(shown, other) { continue }
+    support = table.support(other, judged)
+    if support > (strongest?.support else 0) { strongest = Rival { shown: other, support } }
+  }
+
+  strongest
+}
+
+fn are_rivals(a: Match, b: Match) -> Bool {
+  a.place == b.place
+    and a != b
+    and ((a.left is not none and a.left == b.left) or (a.right is not none and a.right == b.right))
+}
+
+// Consonants say the most, and there are so few later vowels that they often agree by chance.
+table weight(place: Place) -> Int {
+  :first_consonant or :later_consonant => 3
+  :first_vowel                         => 2
+  :later_vowel                         => 1
+}
+
+// Any correspondence that's been seen before beats one that only sounds alike.
+fn points(column: Column) -> Int {
+  match column.standing {
+    :regular => if column.support > regular_support { 100 } else { 90 }
+    :seen_once => 75
+    :unseen => likeness.of(column.shown).points
+    :irregular(_) => 0
+  }
+}
+
+fn fit_of(columns: [Column]) -> Int {
+  total_weight = columns.sum(column => weight(column.shown.place))
+  if total_weight == 0 { return 0 }
+  columns.sum(column => weight(column.shown.place) * points(column)) / total_weight
+}
+
+pub fn Assessment.irregular(self) -> List<Match> {
+  @columns.filter(column => column.standing is :irregular(_)).map(column => column.shown)
+}
+
+pub fn Assessment.is_regular(self) -> Bool {
+  @links.size >= 2 and @columns.all(column => column.standing == :regular)
+}
+
+pub fn Assessment.seen(self) -> Seen {
+  Seen {
+    left_stem: @stems.left,
+    right_stem: @stems.right,
+    links: @links,
+    irregular: @irregular(),
+    was_regular: @is_regular(),
+  }
+}
+
+// Why a verdict is brought back.
+pub type Doubt = now_irregular(Match) | now_regular
+
+// Only what the linguist hadn't seen is a doubt, so a verdict that's given again stays settled
+// until there's something new.
+pub fn Assessment.doubt_about(self, ruling: Ruling) -> Doubt? {
+  claim if ruling.seen.irregular == @irregular() and ruling.seen.was_regular == @is_regular() {
+    result is none
+  }
+
+  claim if ruling.verdict == :related {
+    (result is not none) == @irregular().any(shown => not ruling.seen.irregular.has(shown))
+  }
+
+  if ruling.verdict == :related {
+    return :now_irregular(
+      try @irregular().first_where(shown => not ruling.seen.irregular.has(shown))
+    )
+  }
+
+  if ruling.seen.was_regular or not @is_regular() { return none }
+
+  // A loan can look regular just by being copied, so it takes a sound change to speak against one.
+  has_changed = @columns.any(column => column.shown.left != column.shown.right)
+  if ruling.verdict == :unrelated or has_changed { :now_regular } else { none }
+}

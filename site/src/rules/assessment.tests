@@ -1,0 +1,73 @@
+import ./examples { lexicon_of, row, study_of }
+import ./study { Verdict }
+
+// Between them, these make t : l, a : a and k : g regular.
+const accepted: List<Str> = ["bow tak lag related", "ear tuk lug related", "ash tam lam related"]
+
+// Assesses the first row.
+fn assessed(first: Str, others: [Str] = []) -> Assessment {
+  made = study_of([first] + others)
+  words = lexicon_of(made)
+  table = Table(made, words)
+  (left, right) = (words.left[row(0).left], words.right[row(0).right])
+  assess(left, right, likely_links(left, right, table), table)
+}
+
+test "with an empty table, the fit goes by ear" {
+  expect assessed("x taka taka").fit == 60
+
+  // t : l is different, a : a the same, k : g similar, and the last a is lost.
+  expect assessed("x taka lag").fit == (3 * 10 + 2 * 60 + 3 * 40 + 15) / 9
+}
+
+test "a regular pair overtakes a lookalike" {
+  regular = assessed("x takak lagag", accepted)
+  expect regular.columns.map(column => column.support) == [3, 2, 2, 0, 2]
+  expect regular.fit == (3 * 100 + 2 * 90 + 3 * 90 + 60 + 3 * 90) / 12
+  expect assessed("x takak takak", accepted).fit == (0 + 2 * 90 + 3 * 60 + 60 + 3 * 60) / 12
+}
+
+test "a pair's own verdict changes nothing in its assessment" (verdict: Verdict) {
+  expect assessed("x tum lum {verdict.name}", accepted) == assessed("x tum lum", accepted)
+}
+
+test "it takes three pairs to make a column irregular, on either side" {
+  t_to_l = Match { place: :first_consonant, left: "t", right: "l" }
+  by_three = Standing.irregular(Rival { shown: t_to_l, support: 3 })
+  expect assessed("x to to", accepted).columns[0].standing == by_three
+  expect assessed("x lo lo", accepted).columns[0].standing == by_three
+  expect assessed("x to to", accepted[..2]).columns[0].standing == :unseen
+  expect assessed("x ot ot", accepted).columns[1].standing == :unseen
+}
+
+test "it takes six to outweigh a column that one other pair shows" {
+  five = accepted + ["a ti li related", "b te le related", "c tɔ tɔ related"]
+  expect assessed("x to to", five).columns[0].standing == :seen_once
+  expect assessed("x to to", five + ["d tɛ lɛ related"]).columns[0].standing is :irregular(_)
+}
+
+test "the table changes how a pair is lined up" {
+  losses = ["a kum um related", "b kim im related"]
+  labels = assessed("x katab ab").columns.map(column => column.shown.label())
+  expect labels == ["k : ∅", "a : a", "t : ∅", "a : ∅", "b : b"]
+  expect assessed("x ktu gu").columns[0].shown.label() == "k : g"
+  expect assessed("x ktu gu", losses + ["c ta ga related"]).columns[0].shown.label() == "k : ∅"
+}
+
+test "a verdict is doubted only for what wasn't seen when it was given" {
+  early = assessed("x to to").seen()
+  later = assessed("x to to", accepted)
+  expect later.doubt_about(Ruling { verdict: :related, seen: early }) is some(:now_irregular(_))
+  expect later.doubt_about(Ruling { verdict: :related, seen: later.seen() }) is none
+  expect later.doubt_about(Ruling { verdict: :borrowed, seen: early }) is none
+}
+
+test "a rejected pair is doubted once it's regular, and a loan only if a sound has changed" {
+  others = accepted + ["a mum mum related", "b mim mim related"]
+  (changed, copied) = (assessed("x tum lum", others), assessed("x mam mam", others))
+  expect changed.doubt_about(Ruling { verdict: :unrelated }) == :now_regular
+  expect changed.doubt_about(Ruling { verdict: :borrowed }) == :now_regular
+  expect copied.doubt_about(Ruling { verdict: :unrelated }) == :now_regular
+  expect copied.doubt_about(Ruling { verdict: :borrowed }) is none
+  expect changed.doubt_about(Ruling { verdict: :unrelated, seen: changed.seen() }) is none
+}
