@@ -2,10 +2,10 @@ import ./examples { lexicon_of, row, study_of }
 import ./study { Verdict }
 
 // Between them, these make t : l, a : a and k : g regular.
-const accepted: List<Str> = ["bow tak lag related", "ear tuk lug related", "ash tam lam related"]
+const accepted: List<Text> = ["bow tak lag related", "ear tuk lug related", "ash tam lam related"]
 
 // Assesses the first row.
-fn assessed(first: Str, others: [Str] = []) -> Assessment {
+fn assessed(first: Text, others: [Text] = []) -> Assessment {
   made = study_of([first] + others)
   words = lexicon_of(made)
   table = Table(made, words)
@@ -47,7 +47,7 @@ test "it takes six to outweigh a column that one other pair shows" {
 }
 
 test "the table changes how a pair is lined up" {
-  losses = ["a kum um related", "b kim im related"]
+  losses: List<Text> = ["a kum um related", "b kim im related"]
   labels = assessed("x katab ab").columns.map(column => column.shown.label())
   expect labels == ["k : ∅", "a : a", "t : ∅", "a : ∅", "b : b"]
   expect assessed("x ktu gu").columns[0].shown.label() == "k : g"

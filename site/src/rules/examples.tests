@@ -4,7 +4,7 @@ import ./stems
 import ./study { Language, Pair, Ruling, Study, Verdict, Word }
 
 // Each row is "meaning left right", and can end in a verdict. The languages are Ama and Bele.
-pub fn study_of(rows: [Str]) -> Study {
+pub fn study_of(rows: [Text]) -> Study {
   var made = Study()
   for name in ["Ama", "Bele"] {
     _ = made.add_language(Language { name, prefixes: "", sounds: stems.usual_sounds })

@@ -1,0 +1,102 @@
+import ./examples { lexicon_of, row, study_of }
+
+fn compared(made: Study) -> Comparison {
+  words = lexicon_of(made)
+  Comparison(made, words, proposals.by_meaning(words))
+}
+
+fn queue_of(made: Study) -> List<Text> {
+  compared(made).queue
+    .map(found => "{made.words[found.pair.left].form} {made.words[found.pair.right].form}")
+}
+
+// Gives a verdict as the page does, and returns what it did.
+fn rule(edit made: Study, pair: Pair, verdict: Verdict) -> Effect {
+  before = compared(made)
+  found = before.find(pair) else panic("that pair isn't in the comparison")
+  made.rule(pair, before.ruling_for(pair, verdict, found.assessment.links, lexicon_of(made)))
+  Effect.between(before, compared(made))
+}
+
+test "accepting pairs lifts a less obvious one over a lookalike" {
+  var made = study_of(["bow tak lag", "ear tuk lug", "cow pob pɔb", "ash tok log", "sky bi mu"])
+  expect queue_of(made) == ["pob pɔb", "tak lag", "tuk lug", "tok log", "bi mu"]
+  first = rule(edit made, row(0), :related)
+  expect queue_of(made) == ["tuk lug", "tok log", "pob pɔb", "bi mu"]
+  expect first.now_regular.is_empty()
+  expect first.climbs == Map.of([(1, 1), (3, 1), (2, -2)], ((index, climb)) => (row(index), climb))
+  second = rule(edit made, row(1), :related)
+  expect second.now_regular.map(shown => shown.label()) == ["t : l", "k : g"]
+  expect second.climbs.is_empty()
+}
+
+test "a relative with another meaning is proposed once its every sound is regular" {
+  var made = study_of([
+    "bow taka lag related",
+    "ear tuka lug related",
+    "sun tama mi",
+    "day bo lam",
+    "fat mam mam related",
+    "egg kuma kum",
+  ])
+  expect not queue_of(made).has("tama lam")
+  effect = rule(edit made, row(5), :related)
+  expect effect.proposed == [Pair { left: row(2).left, right: row(3).right }]
+  expect queue_of(made)[0] == "tama lam"
+
+  // A loan has no inherited relative to look for.
+  _ = rule(edit made, row(2), :borrowed)
+  expect not queue_of(made).has("tama lam")
+}
+
+test "a sound that only the right-hand language has is predicted too" {
+  made = study_of([
+    "bow lag taka related",
+    "ear lug tuka related",
+    "eel gal kata related",
+    "sun lul mi",
+    "day bo tuta",
+    "fat gul kuta related",
+  ])
+  expect queue_of(made)[0] == "lul tuta"
+}
+
+test "a verdict comes back when it turns irregular, and stays settled once it's given again" {
+  var made = study_of(["tea ti ti", "bow tak lag", "ear tuk lug", "ash tom lom", "sky bi mu"])
+  for index in 0..3 {
+    expect rule(edit made, row(index), :related).brought_back.is_empty()
+  }
+
+  expect rule(edit made, row(3), :related).brought_back == [row(0)]
+  expect queue_of(made) == ["ti ti", "bi mu"]
+  _ = rule(edit made, row(0), :related)
+  expect queue_of(made) == ["bi mu"]
+}
+
+test "every word of one meaning is paired with every other, whatever its case" {
+  made = study_of(["Arm boko wo", "arm  koko mo"])
+  expect queue_of(made).sorted() == ["boko mo", "boko wo", "koko mo", "koko wo"]
+}
+
+// So few sounds and meanings make the pairs overlap in every way.
+type Form = tak | lag | tuk | lug | tam | lam | ta
+type Meaning = bow | ear | ash
+data Row { meaning: Meaning, left: Form, right: Form, verdict: Verdict? }
+type Rows = List<Row> where it.size <= 10
+
+test "giving a verdict never changes the pair's own assessment, or brings it back" (
+  rows: Rows,
+  verdict: Verdict,
+) {
+  made = study_of(
+    rows.map(it => "{it.meaning.name} {it.left.name} {it.right.name} {it.verdict?.name else ""}")
+  )
+  for before in compared(made).queue {
+    var changed = copy made
+    _ = rule(edit changed, before.pair, verdict)
+    comparison = compared(changed)
+    expect not comparison.queue.any(found => found.pair == before.pair)
+    after = comparison.find(before.pair) else panic("a ruled pair is kept")
+    if before.ruling is none { expect after.assessment == before.assessment }
+  }
+}
