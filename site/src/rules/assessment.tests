@@ -65,9 +65,9 @@ test "a verdict is doubted only for what wasn't seen when it was given" {
 test "a rejected pair is doubted once it's regular, and a loan only if a sound has changed" {
   others = accepted + ["a mum mum related", "b mim mim related"]
   (changed, copied) = (assessed("x tum lum", others), assessed("x mam mam", others))
-  expect changed.doubt_about(Ruling { verdict: :unrelated }) == :now_regular
-  expect changed.doubt_about(Ruling { verdict: :borrowed }) == :now_regular
-  expect copied.doubt_about(Ruling { verdict: :unrelated }) == :now_regular
+  expect changed.doubt_about(Ruling { verdict: :unrelated }) is some(:now_regular)
+  expect changed.doubt_about(Ruling { verdict: :borrowed }) is some(:now_regular)
+  expect copied.doubt_about(Ruling { verdict: :unrelated }) is some(:now_regular)
   expect copied.doubt_about(Ruling { verdict: :borrowed }) is none
   expect changed.doubt_about(Ruling { verdict: :unrelated, seen: changed.seen() }) is none
 }

@@ -49,7 +49,13 @@ pub fn Comparison.new(study: Study, words: Lexicon, meanings: Map<Pair, Text>) -
   Comparison { table, loans, queue: ruled.filter(found => found.doubt is not none) + open, ruled }
 }
 
-fn case_for(pair: Pair, meaning: Text?, ruling: Ruling?, words: Lexicon, table: Table) -> Case {
+fn case_for(
+  pair: Pair,
+  meaning: Text?,
+  take ruling: Ruling?,
+  words: Lexicon,
+  table: Table,
+) -> Case {
   (left, right) = (words.left[pair.left], words.right[pair.right])
   links = if ruling is some(given) and given.verdict == :related {
     lexicon.accepted_links(left, right, given.seen)
@@ -66,7 +72,7 @@ fn case_for(pair: Pair, meaning: Text?, ruling: Ruling?, words: Lexicon, table: 
 fn accounted_for(ruled: [Case], loans: Set<Int>) -> Set<Int> {
   var ids = copy loans
   for found in ruled {
-    if found.ruling?.verdict == some(:related) {
+    if found.ruling?.verdict is some(:related) {
       ids.add(found.pair.left)
       ids.add(found.pair.right)
     }

@@ -1,0 +1,46 @@
+// What's in front of the linguist just now. None of it is saved.
+import ../rules/comparison { Case, Effect }
+import ../rules/study { Pair, Verdict }
+import ./saved
+
+// A pair that was picked from a list, in place of the head of the queue.
+var chosen: Pair? = none
+
+// The pairs that were put off, in the order that they will come round again.
+var postponed: List<Pair> = []
+
+pub data Outcome { pair: Pair, verdict: Verdict, effect: Effect }
+
+pub var outcome: Outcome? = none
+
+pub live queue = saved.compared.queue.sorted_by(found => @postponed.find(found.pair) else -1)
+
+pub live shown: Case? = if @chosen is some(pair) and saved.compared.find(pair) is some(found) {
+  found
+} else {
+  @queue.first()
+}
+
+pub fn choose(pair: Pair) { @chosen = pair }
+
+pub fn give(verdict: Verdict) {
+  found = copy @shown else return
+  before = copy saved.compared
+  saved.rule(
+    found.pair,
+    before.ruling_for(found.pair, verdict, found.assessment.links, saved.words),
+  )
+  @outcome = Outcome { pair: found.pair, verdict, effect: Effect.between(before, saved.compared) }
+  leave(found.pair)
+}
+
+pub fn postpone() {
+  pair = @shown?.pair else return
+  leave(pair)
+  @postponed.push(pair)
+}
+
+fn leave(pair: Pair) {
+  @chosen = none
+  @postponed.retain(other => other != pair)
+}

@@ -1,0 +1,30 @@
+// All that the page saves. The linguist's own lists and the practice family are kept apart, so
+// that inventing a family can never cost them real work.
+import json { Json }
+import ../invented/family { Family }
+import ../rules/study { Study }
+
+// The ids of two languages, with the earlier one on the left.
+pub data Sides { left: Int, right: Int }
+
+pub data Notebook { own: Study, practice: Family, is_practising: Bool, sides: Sides? = none }
+pub Notebook is Json
+
+pub fn Notebook.new() -> Notebook {
+  Notebook { own: Study(), practice: family.invent(family.first_seed), is_practising: true }
+}
+
+pub fn Notebook.study(self) -> edit Study {
+  if @is_practising { @practice.study } else { @own }
+}
+
+pub fn possible_sides(study: Study) -> List<Sides> {
+  ids = study.languages.keys()
+  ids.flat_map(left => ids.filter(right => right > left).map(right => Sides { left, right }))
+}
+
+// The two languages that were chosen, or the first two if either has gone.
+pub fn Notebook.compared(self) -> Sides? {
+  possible = possible_sides(@study())
+  if @sides is some(chosen) and possible.has(chosen) { chosen } else { possible.first() }
+}

@@ -1,0 +1,58 @@
+.aligned {
+  --tile: 4.75rem;
+  display: flex;
+  gap: 0.5rem;
+  justify-content: safe center;
+  overflow-x: auto;
+  padding: 0.25rem 0.25rem 0.75rem;
+}
+
+.column {
+  display: grid;
+  flex: 0 1 5.25rem;
+  grid-template-rows: 1.5rem var(--tile) 3.75rem var(--tile);
+  text-align: center;
+}
+
+.column > abbr, .column > small { color: var(--muted-foreground); font-size: 0.75rem; text-decoration: none; }
+
+.words { flex: 0 1 auto; max-width: 8rem; padding-right: 0.5rem; text-align: right; }
+.word { align-self: center; display: grid; grid-row: 2; justify-items: end; line-height: 1.25; }
+.word + .word { grid-row: 4; }
+.aside { flex-basis: 4rem; margin-right: 0.25rem; }
+
+.sounds { --tone: var(--muted-foreground); --soft: var(--secondary); }
+.regular { --tone: var(--success); --soft: var(--success-soft); }
+.seen { --tone: var(--primary-text); --soft: var(--selected); }
+.irregular { --tone: var(--destructive); --soft: var(--destructive-soft); }
+
+.tile {
+  background: var(--soft);
+  border: 1.5px solid color-mix(in oklab, var(--tone) 45%, transparent);
+  border-radius: 0.75rem;
+  color: var(--foreground);
+  display: grid;
+  font: 2.1rem / 1.1 var(--font-words);
+  padding: 0 0.3rem;
+  place-content: center;
+  white-space: nowrap;
+}
+
+.gap { background: none; border-style: dashed; color: var(--muted-foreground); font-size: 1.3rem; }
+.prefix { background: none; border: none; color: var(--muted-foreground); font-size: 1.4rem; }
+.prefix small { font: 0.7rem var(--font-sans); }
+
+.between { display: grid; place-items: center; }
+.sounds .between { background: linear-gradient(var(--tone) 0 0) center / 2px 100% no-repeat; }
+.new .between { background-image: repeating-linear-gradient(var(--tone) 0 2px, transparent 0 6px); }
+
+.pill {
+  background: var(--card);
+  border: 1px solid var(--tone);
+  border-radius: 1rem;
+  color: var(--tone);
+  font-size: 0.72rem;
+  line-height: 1.2;
+  padding: 0.2rem 0.45rem;
+  white-space: nowrap;
+}

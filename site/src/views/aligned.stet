@@ -1,0 +1,74 @@
+// Two stems, one above the other, with the evidence for each column between them.
+import ../rules/alignment
+import ../rules/assessment { Assessment, Column, Standing }
+import ../rules/lexicon { Entry }
+import ../state/saved
+
+table word_for(standing: Standing) -> Literal {
+  :regular      => "regular"
+  :seen_once    => "seen"
+  :unseen       => "new"
+  :irregular(_) => "irregular"
+}
+
+pub view Aligned(left: Entry, right: Entry, assessed: Assessment) {
+  <div class="aligned">
+    <div class="column words">
+      <WordLabel language={saved.left_name} entry={left}/>
+      <WordLabel language={saved.right_name} entry={right}/>
+    </div>
+    if not left.parts.prefix.is_empty() or not right.parts.prefix.is_empty() {
+      <div class="column aside">
+        <small>"Prefix"</small>
+        <Prefix entry={left}/>
+        <small class="between">"set aside"</small>
+        <Prefix entry={right}/>
+      </div>
+    }
+    for i, column in assessed.columns key i {
+      <div class="column sounds {word_for(column.standing)}">
+        <abbr title={column.shown.place.title}>{column.shown.place.code}</abbr>
+        <Tile entry={left} position={position_in(assessed.columns.map(it => it.shown.left), i)}/>
+        <Evidence column={column}/>
+        <Tile entry={right} position={position_in(assessed.columns.map(it => it.shown.right), i)}/>
+      </div>
+    }
+  </div>
+}
+
+// Where the sound in a row's column comes in its stem, or none for a gap.
+fn position_in(row: [Text?], column: Size) -> Size? {
+  if row[column] is none { none } else { row[..column].count(sound => sound is not none) }
+}
+
+view WordLabel(language: Str, entry: Entry) {
+  <div class="word">
+    <strong>{language}</strong>
+    <small>"‘{entry.word.meaning()}’"</small>
+    if saved.compared.loans.has(entry.id) { <span class="badge warning">"loan"</span> }
+  </div>
+}
+
+view Prefix(entry: Entry) {
+  <span class="tile prefix">
+    if not entry.parts.prefix.is_empty() { "{entry.parts.prefix}-" }
+    if entry.parts.is_guessed { <small>"guessed"</small> }
+  </span>
+}
+
+view Tile(entry: Entry, position: Size?) {
+  if position is some(at) and entry.parts.stem.get(at) is some(sound) {
+    <span class="tile">{sound.written}</span>
+  } else {
+    <span class="tile gap">{alignment.nothing}</span>
+  }
+}
+
+view Evidence(column: Column) {
+  <div class="between">
+    <span class="pill">
+      if column.support > 0 { <b>"{column.support}× "</b> }
+      {word_for(column.standing)}
+    </span>
+  </div>
+}

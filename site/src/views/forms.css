@@ -1,0 +1,2 @@
+.form { font-family: var(--font-words); }
+.prefix { color: var(--muted-foreground); font-weight: 400; }

@@ -1,0 +1,80 @@
+// The pair that's being judged.
+import icons { Icon }
+import ../rules/comparison { Case }
+import ../rules/study { Verdict }
+import ../state/desk
+import ./aligned { Aligned }
+import ./forms
+
+pub view PairCard(found: Case) {
+  (left, right) = forms.entries_of(found.pair) else return
+
+  <article class="pair" aria-label="The pair to judge">
+    <header>
+      <div>
+        <p class="kind" class.danger={found.doubt is not none}>{kind_of(found)}</p>
+        <h2>"‘{forms.gloss_of(found)}’"</h2>
+      </div>
+      <div class="fit" style.--fit="{found.assessment.fit}%">
+        <b>"{found.assessment.fit}"</b>
+        <small>"fit"</small>
+      </div>
+    </header>
+    <Aligned left={left} right={right} assessed={found.assessment}/>
+    <Remarks found={found}/>
+    <Verdicts given={found.ruling?.verdict}/>
+  </article>
+}
+
+fn kind_of(found: Case) -> Text {
+  if found.ruling is some(ruling) {
+    earlier = "You ruled this {ruling.verdict.name}"
+    return if found.doubt is none { earlier } else { "Second look · {earlier}" }
+  }
+
+  if found.meaning is none { "Proposed from the sounds alone" } else { "Same meaning" }
+}
+
+view Remarks(found: Case) {
+  <ul class="remarks">
+    for i, column in found.assessment.columns key i {
+      if column.standing is :irregular(rival) {
+        <li class="danger">
+          "{column.shown.label()} is irregular. Other accepted pairs have {rival.shown.label()} there, {rival.support} to {column.support}."
+        </li>
+      }
+    }
+    if found.doubt is some(:now_regular) {
+      <li class="danger">"Since your verdict, every sound of this pair has become regular."</li>
+    } else if found.assessment.is_regular() {
+      <li class="success">"Every sound is regular, going by other pairs."</li>
+    }
+    if found.meaning is none {
+      <li>"The meanings differ. Could one have grown out of the other?"</li>
+    }
+  </ul>
+}
+
+table icon_for(verdict: Verdict) -> icons.Drawing {
+  :related   => icons.git_fork
+  :borrowed  => icons.arrow_right_left
+  :unrelated => icons.unlink
+}
+
+// The second half of a double click would land on the next pair, which nobody has read yet.
+view Verdicts(given: Verdict?) {
+  <div class="verdicts" role="group" aria-label="Your verdict">
+    for verdict in Verdict.all {
+      <button
+        class="verdict {verdict.name}"
+        aria-label={verdict.label}
+        aria-pressed={given == some(verdict)}
+        on.click={if event.click_count != 2 { desk.give(verdict) }}
+      >
+        <Icon name={icon_for(verdict)}/>
+        {verdict.label}
+      </button>
+    }
+    <button class="ghost" aria-label="Later" on.click={desk.postpone()}>"Later"</button>
+  </div>
+}
