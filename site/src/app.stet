@@ -1,5 +1,4 @@
-import ./state/desk
-import ./views/pair_card { PairCard }
+import ./views/judging { Judging }
 
 view Page() {
   <div class="page">
@@ -7,7 +6,7 @@ view Page() {
       <h1>"Are these words related?"</h1>
     </header>
     <main>
-      if desk.shown is some(found) { <PairCard found={found}/> }
+      <Judging/>
     </main>
   </div>
 }

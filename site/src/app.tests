@@ -1,5 +1,5 @@
 import test_tabs { css, open_tab }
-import ./driving { heading, open_with, pills }
+import ./driving { heading, open_with, pills, queue }
 
 with test_tabs
 
@@ -59,4 +59,42 @@ test "a verdict that has turned irregular comes back, with the reason" {
   expect tab.texts(css(".kind")) == ["Second look · You ruled this related"]
   expect tab.texts(css(".remarks li"))
     == ["t : t is irregular. Other accepted pairs have t : l there, 3 to 0."]
+}
+
+test "the queue is reranked, and says how far each pair moved" {
+  tab = open_with(["bow tak lag", "ear tuk lug", "cow pob pɔb", "ash tok log", "sky bi mu"])
+  expect queue(tab) == ["cow", "bow", "ear", "ash", "sky"]
+  expect tab.texts(css(".queue .score")) == ["55", "33", "33", "33", "10"]
+  tab.click(css(".queue small", text: "bow"))
+  tab.click("Related")
+  expect queue(tab) == ["ear", "ash", "cow", "sky"]
+  expect tab.texts(css(".queue .score")) == ["71", "71", "55", "10"]
+  expect tab.texts(css(".queue .news")) == ["▲1", "▲1", "▼2"]
+  expect tab.texts(css(".outcome p, .outcome li"))
+    == ["tak ~ lag ruled related.", "2 pairs moved up the queue."]
+  tab.click("Related")
+  expect tab.texts(css(".outcome li")) == ["Now regular: t : l (C1), k : g (C2)."]
+}
+
+test "a relative with another meaning joins the queue" {
+  tab = open_with([
+    "bow tak lag related",
+    "ear tuk lug related",
+    "sun tam mi",
+    "day bo lam",
+    "fat mam mam related",
+    "egg kum kum",
+  ])
+  tab.click("Related")
+  expect tab.is_visible("1 pair with different meanings joined it.")
+  expect heading(tab) == "‘sun / day’"
+    and tab.texts(css(".kind")) == ["Proposed from the sounds alone"]
+  expect pills(tab) == ["2× regular", "2× regular", "2× regular"]
+}
+
+test "the end of the queue sums up" {
+  tab = open_with(["bow tak lag related", "ear tuk lug related", "sky bi mu"])
+  tab.click("Unrelated")
+  expect tab.is_visible("You ruled 2 of 3 pairs related, and found 2 regular correspondences.")
+  expect open_with([]).is_visible("Nothing to compare")
 }

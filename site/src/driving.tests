@@ -21,3 +21,5 @@ pub fn open_with(rows: [Text]) -> BrowserTab {
 pub fn heading(tab: BrowserTab) -> Text { tab.texts(css(".pair h2")).join("") }
 
 pub fn pills(tab: BrowserTab) -> List<Text> { tab.texts(css(".pair .pill")) }
+
+pub fn queue(tab: BrowserTab) -> List<Text> { tab.texts(css(".queue .what small")) }

@@ -1,0 +1,36 @@
+// The main screen, with the queue, the pair to judge and the table so far.
+import icons { Icon }
+import ../state/desk
+import ../state/saved
+import ./outcome { LatestOutcome }
+import ./pair_card { PairCard }
+import ./queue_list { QueueList }
+
+pub view Judging() {
+  <div class="judging">
+    <div class="middle">
+      if desk.shown is some(found) { <PairCard found={found}/> } else { <Finished/> }
+      <LatestOutcome/>
+    </div>
+    <div class="waiting"><QueueList/></div>
+  </div>
+}
+
+view Finished() {
+  ruled = saved.compared.ruled
+
+  <div class="finished card">
+    <Icon name={icons.check_check}/>
+    if ruled.is_empty() {
+      <h2>"Nothing to compare"</h2>
+      <p>
+        "{saved.left_name} and {saved.right_name} have no meaning in common. Add words for the same meanings to both."
+      </p>
+    } else {
+      <h2>"The queue is empty"</h2>
+      <p>
+        "You ruled {ruled.count(found => found.ruling?.verdict is some(:related))} of {ruled.size.with_noun("pair", "pairs")} related, and found {saved.compared.regular().size.with_noun("regular correspondence", "regular correspondences")}."
+      </p>
+    }
+  </div>
+}

@@ -1,0 +1,46 @@
+// What the latest verdict did to the table and the queue.
+import ../rules/comparison { Effect }
+import ../state/desk
+import ./forms { Forms }
+
+pub view LatestOutcome() {
+  <div class="outcome" role="status">
+    if desk.outcome is some(latest) {
+      <p><b><Forms pair={latest.pair}/></b>" ruled {latest.verdict.name}."</p>
+      <ul>
+        for sentence in sentences_for(latest.effect) { <li>{sentence}</li> }
+      </ul>
+    } else {
+      <p class="muted">
+        "Inherited words differ in regular ways. Each pair that you rule related teaches the table, and the table brings up relatives that look less alike."
+      </p>
+    }
+  </div>
+}
+
+fn sentences_for(effect: Effect) -> List<Text> {
+  var sentences = List<Text>()
+  if not effect.now_regular.is_empty() {
+    labels = effect.now_regular.map(shown => "{shown.label()} ({shown.place.code})")
+    sentences.push("Now regular: {labels.join(", ")}.")
+  }
+
+  risen = effect.climbs.count((_, climb) => climb > 0)
+  if risen > 0 {
+    sentences.push("{risen.with_noun("pair", "pairs")} moved up the queue.")
+  }
+
+  if not effect.proposed.is_empty() {
+    sentences.push(
+      "{effect.proposed.size.with_noun("pair", "pairs")} with different meanings joined it."
+    )
+  }
+
+  if not effect.brought_back.is_empty() {
+    sentences.push(
+      "{effect.brought_back.size.with_noun("earlier verdict is", "earlier verdicts are")} back for a second look."
+    )
+  }
+
+  sentences
+}
