@@ -1,4 +1,6 @@
+import ./state/desk
 import ./views/judging { Judging }
+import ./views/witnesses { Witnesses }
 
 view Page() {
   <div class="page">
@@ -8,5 +10,6 @@ view Page() {
     <main>
       <Judging/>
     </main>
+    if desk.inspected is some(inspected) { <Witnesses inspected={inspected}/> }
   </div>
 }

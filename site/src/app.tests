@@ -58,7 +58,9 @@ test "a verdict that has turned irregular comes back, with the reason" {
   expect heading(tab) == "‘tea’" and pills(tab) == ["irregular", "new"]
   expect tab.texts(css(".kind")) == ["Second look · You ruled this related"]
   expect tab.texts(css(".remarks li"))
-    == ["t : t is irregular. Other accepted pairs have t : l there, 3 to 0."]
+    == ["t : t is irregular, since 3 other pairs have t : l there."]
+  tab.click("3 other pairs")
+  expect tab.texts(css(".witnesses small")) == ["bow", "ear", "ash"]
 }
 
 test "the queue is reranked, and says how far each pair moved" {

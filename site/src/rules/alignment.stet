@@ -13,7 +13,13 @@ pub Link is Json
 
 pub const nothing = "∅"
 
-pub fn Match.label(self) -> Text { "{@left else nothing} : {@right else nothing}" }
+pub fn Match.left_label(self) -> Text { @left else nothing }
+
+pub fn Match.right_label(self) -> Text { @right else nothing }
+
+pub fn Match.label(self) -> Text { "{@left_label()} : {@right_label()}" }
+
+pub fn Match.full_label(self) -> Text { "{@label()} ({@place.code})" }
 
 // Two sounds at different places count at the later one.
 fn both(left: Sound, right: Sound) -> Match {

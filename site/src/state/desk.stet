@@ -1,5 +1,7 @@
 // What's in front of the linguist just now. None of it is saved.
+import ../rules/alignment { Match }
 import ../rules/comparison { Case, Effect }
+import ../rules/evidence { Stems }
 import ../rules/study { Pair, Verdict }
 import ./saved
 
@@ -13,6 +15,12 @@ pub data Outcome { pair: Pair, verdict: Verdict, effect: Effect }
 
 pub var outcome: Outcome? = none
 
+// A count whose pairs are being shown. It's the support for `judged`, or else the table's own
+// count.
+pub data Inspection { shown: Match, judged: Stems? }
+
+pub var inspected: Inspection? = none
+
 pub live queue = saved.compared.queue.sorted_by(found => @postponed.find(found.pair) else -1)
 
 pub live shown: Case? = if @chosen is some(pair) and saved.compared.find(pair) is some(found) {
@@ -21,7 +29,14 @@ pub live shown: Case? = if @chosen is some(pair) and saved.compared.find(pair) i
   @queue.first()
 }
 
-pub fn choose(pair: Pair) { @chosen = pair }
+pub fn choose(pair: Pair) {
+  @chosen = pair
+  @inspected = none
+}
+
+pub fn inspect(shown: Match, judged: Stems? = none) { @inspected = Inspection { shown, judged } }
+
+pub fn stop_inspecting() { @inspected = none }
 
 pub fn give(verdict: Verdict) {
   found = copy @shown else return

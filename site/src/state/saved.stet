@@ -4,6 +4,7 @@ import ../rules/comparison { Comparison }
 import ../rules/lexicon { Entry, Lexicon }
 import ../rules/proposals
 import ../rules/study { Language, Pair, Ruling, Word }
+import ../rules/tallies
 import ./notebook { Notebook }
 
 live store = storage.slot("notebook", Notebook(), area: :unsent)
@@ -25,6 +26,7 @@ pub live words = if @sides is some(both) {
 
 live meanings = proposals.by_meaning(@words)
 pub live compared = Comparison(@current, @words, @meanings)
+pub live counts = tallies.of(@compared.table)
 
 pub live left_name = name_of(@sides?.left)
 pub live right_name = name_of(@sides?.right)

@@ -56,3 +56,6 @@
   padding: 0.2rem 0.45rem;
   white-space: nowrap;
 }
+
+button.pill { display: block; width: auto; }
+button.pill:hover { background: var(--soft); }

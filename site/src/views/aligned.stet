@@ -1,7 +1,9 @@
 // Two stems, one above the other, with the evidence for each column between them.
 import ../rules/alignment
 import ../rules/assessment { Assessment, Column, Standing }
+import ../rules/evidence { Stems }
 import ../rules/lexicon { Entry }
+import ../state/desk
 import ../state/saved
 
 table word_for(standing: Standing) -> Literal {
@@ -29,7 +31,7 @@ pub view Aligned(left: Entry, right: Entry, assessed: Assessment) {
       <div class="column sounds {word_for(column.standing)}">
         <abbr title={column.shown.place.title}>{column.shown.place.code}</abbr>
         <Tile entry={left} position={position_in(assessed.columns.map(it => it.shown.left), i)}/>
-        <Evidence column={column}/>
+        <Evidence column={column} judged={assessed.stems}/>
         <Tile entry={right} position={position_in(assessed.columns.map(it => it.shown.right), i)}/>
       </div>
     }
@@ -64,11 +66,19 @@ view Tile(entry: Entry, position: Size?) {
   }
 }
 
-view Evidence(column: Column) {
+view Evidence(column: Column, judged: Stems) {
   <div class="between">
-    <span class="pill">
-      if column.support > 0 { <b>"{column.support}× "</b> }
-      {word_for(column.standing)}
-    </span>
+    if column.support == 0 {
+      <span class="pill">{word_for(column.standing)}</span>
+    } else {
+      <button
+        class="plain pill"
+        aria-label="{column.shown.full_label()} is in {column.support.with_noun("other pair", "other pairs")}"
+        on.click={desk.inspect(column.shown, judged: judged)}
+      >
+        <b>"{column.support}× "</b>
+        {word_for(column.standing)}
+      </button>
+    }
   </div>
 }

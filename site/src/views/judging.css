@@ -8,6 +8,7 @@
 
 .middle { grid-area: middle; }
 .waiting { grid-area: waiting; }
+.table { grid-area: table; }
 
 .finished { display: grid; gap: 0.75rem; justify-items: center; padding: 4rem 2rem; text-align: center; }
 .finished h2 { font: 2rem / 1.2 var(--font-words); }

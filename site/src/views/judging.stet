@@ -5,6 +5,7 @@ import ../state/saved
 import ./outcome { LatestOutcome }
 import ./pair_card { PairCard }
 import ./queue_list { QueueList }
+import ./table_so_far { TableSoFar }
 
 pub view Judging() {
   <div class="judging">
@@ -13,6 +14,7 @@ pub view Judging() {
       <LatestOutcome/>
     </div>
     <div class="waiting"><QueueList/></div>
+    <div class="table"><TableSoFar/></div>
   </div>
 }
 

@@ -21,7 +21,7 @@ pub view LatestOutcome() {
 fn sentences_for(effect: Effect) -> List<Text> {
   var sentences = List<Text>()
   if not effect.now_regular.is_empty() {
-    labels = effect.now_regular.map(shown => "{shown.label()} ({shown.place.code})")
+    labels = effect.now_regular.map(shown => shown.full_label())
     sentences.push("Now regular: {labels.join(", ")}.")
   }
 

@@ -40,7 +40,11 @@ view Remarks(found: Case) {
     for i, column in found.assessment.columns key i {
       if column.standing is :irregular(rival) {
         <li class="danger">
-          "{column.shown.label()} is irregular. Other accepted pairs have {rival.shown.label()} there, {rival.support} to {column.support}."
+          "{column.shown.label()} is irregular, since "
+          <button class="link" on.click={desk.inspect(rival.shown, judged: found.assessment.stems)}>
+            "{rival.support} other pairs"
+          </button>
+          " have {rival.shown.label()} there."
         </li>
       }
     }

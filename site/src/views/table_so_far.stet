@@ -1,0 +1,39 @@
+// The correspondences at a glance, beside the pair that's being judged.
+import ../rules/stems { Place }
+import ../rules/tallies { Tally }
+import ../state/desk
+import ../state/saved
+
+pub view TableSoFar() {
+  live in_view = desk.shown?.assessment.columns.map(column => column.shown) else []
+
+  <section class="panel" aria-label="Correspondences so far">
+    <h2>"Correspondences " <small>"{saved.left_name} : {saved.right_name}"</small></h2>
+    if saved.counts.is_empty() {
+      <p class="blank">"Nothing yet. Rule a pair related, and its sounds are counted here."</p>
+    }
+    for place in Place.all {
+      counts = saved.counts.filter(tally => tally.shown.place == place)
+      if counts.is_empty() { continue }
+      <h3>"{place.code} · {place.title}"</h3>
+      <div class="chips">
+        for tally in counts {
+          <Chip tally={tally} is_in_view={@in_view.has(tally.shown)}/>
+        }
+      </div>
+    }
+  </section>
+}
+
+view Chip(tally: Tally, is_in_view: Bool) {
+  <button
+    class="plain tally"
+    class.regular={tally.is_regular()}
+    class.in-view={is_in_view}
+    aria-label="{tally.shown.full_label()}, {tally.count.with_noun("pair", "pairs")}"
+    on.click={desk.inspect(tally.shown)}
+  >
+    "{tally.shown.label()} "
+    <b key={tally.count}>"{tally.count}"</b>
+  </button>
+}

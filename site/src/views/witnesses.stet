@@ -1,0 +1,63 @@
+// The accepted pairs behind one count.
+import widgets/dialog
+import ../rules/alignment { Match }
+import ../rules/evidence { Witness }
+import ../state/desk { Inspection }
+import ../state/saved
+import ./forms { Forms }
+
+pub view Witnesses(inspected: Inspection) {
+  live all = saved.compared.table.behind(inspected.shown)
+  live counted = if inspected.judged is some(judged) {
+    saved.compared.table.supporters(inspected.shown, judged)
+  } else {
+    @all
+  }
+
+  <dialog.Dialog
+    aria-label="The pairs behind {inspected.shown.label()}"
+    on.close={desk.stop_inspecting()}
+  >
+    <div class="stack">
+      <hgroup>
+        <h2>{inspected.shown.label()}</h2>
+        <p>"{inspected.shown.place.title}, {saved.left_name} : {saved.right_name}"</p>
+      </hgroup>
+      <p class="summary">
+        if inspected.judged is none {
+          "Shown by {@counted.size.with_noun("accepted pair", "accepted pairs")}."
+        } else {
+          "Shown by {@counted.size.with_noun("other accepted pair", "other accepted pairs")}."
+        }
+        if @all.size > @counted.size {
+          " The table has {@all.size}, but a pair gets no support from itself, or from one that shares a stem with it."
+        }
+      </p>
+      <ul class="witnesses">
+        for witness in @counted key witness.stems.pair {
+          <li><WitnessRow witness={witness} shown={inspected.shown}/></li>
+        }
+      </ul>
+      <footer><button on.click={desk.stop_inspecting()}>"Close"</button></footer>
+    </div>
+  </dialog.Dialog>
+}
+
+view WitnessRow(witness: Witness, shown: Match) {
+  pair = witness.stems.pair
+
+  <button class="plain witness" on.click={desk.choose(pair)}>
+    <span class="what">
+      <Forms pair={pair}/>
+      if saved.compared.find(pair) is some(found) { <small>{forms.gloss_of(found)}</small> }
+    </span>
+    <span class="sounds" aria-hidden="true">
+      for i, column in witness.columns key i {
+        <span class.marked={column == shown}>
+          <span>{column.left_label()}</span>
+          <span>{column.right_label()}</span>
+        </span>
+      }
+    </span>
+  </button>
+}
