@@ -13,8 +13,5 @@ html, body { background: var(--paper); }
 h1, h2, h3, p { margin: 0; }
 main { margin: 0 auto; max-width: 90rem; padding: 1.25rem 1.5rem 3rem; }
 
-.masthead { background: #1d2458; color: #f6f2e7; padding: 0.9rem 1.5rem; }
-.masthead h1 { color: inherit; font: 1.6rem / 1.2 var(--font-words); }
-
 .panel h2 { font-size: 0.95rem; margin-bottom: 0.5rem; }
 .panel h2 small { color: var(--muted-foreground); font-weight: 400; }

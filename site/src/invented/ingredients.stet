@@ -32,6 +32,6 @@ pub const shifts: List<(Text, Text)> = [
 pub table changes(place: Place) -> Str {
   :first_consonant => "p>f>h t>l>r k>∅>x b>v>w d>z>ɗ s>ʃ>ts m ny>n mb>mv>mp ŋg>ŋk>y kw>kp>pf"
   :first_vowel     => "i>ɨ e>ə ɛ>ɛɛ a>aa ɔ>ɔɔ u>ʉ"
-  :later_consonant => "t>d>r k>g>ʼ b>p>w l>y m nd>n>nj ŋg>ŋ>ŋk"
+  :later_consonant => "t>d>r k>g>ʔ b>p>w l>y m nd>n>nj ŋg>ŋ>ŋk"
   :later_vowel     => "a>∅>ə i>∅>e u>∅>o"
 }

@@ -55,6 +55,11 @@ pub fn postpone() {
   @postponed.push(pair)
 }
 
+// The desk refers to words by their ids, which mean nothing in another study.
+pub fn clear() {
+  (@chosen, @postponed, @outcome, @inspected) = (none, [], none, none)
+}
+
 fn leave(pair: Pair) {
   @chosen = none
   @postponed.retain(other => other != pair)

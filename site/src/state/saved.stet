@@ -1,13 +1,21 @@
 // The notebook in the browser's storage, and what's worked out from it.
 import storage
+import extra/undo { History }
 import ../rules/comparison { Comparison }
 import ../rules/lexicon { Entry, Lexicon }
 import ../rules/proposals
 import ../rules/study { Language, Pair, Ruling, Word }
 import ../rules/tallies
+import ./desk
 import ./notebook { Notebook }
 
-live store = storage.slot("notebook", Notebook(), area: :unsent)
+live store =
+  storage.slot("notebook", Notebook(), area: :unsent, on.outside_change: hear_other_tab())
+
+var history = History<Notebook>.new(max_steps: 100)
+
+pub live can_undo = @history.can_undo()
+pub live can_redo = @history.can_redo()
 
 pub live book = @store.value
 pub live current = @book.study()
@@ -37,4 +45,38 @@ fn entries_of(language: Int) -> Map<Int, Entry> {
 
 pub fn name_of(language: Int?) -> Text { @languages.get(language else return "")?.name else "" }
 
-pub fn rule(pair: Pair, ruling: Ruling) { @store.change(it => it.study().rule(pair, ruling)) }
+// Each change is one step for Undo.
+fn change(make_change: pure fn(edit Notebook)) {
+  before = copy @book
+  @store.change(make_change)
+  if @book != before { @history.record(before) }
+}
+
+pub fn rule(pair: Pair, ruling: Ruling) { change(it => it.study().rule(pair, ruling)) }
+
+// The pair whose verdict was taken back is put on the desk, to be judged again.
+pub fn undo() {
+  var restored = copy @book
+  if not @history.undo(edit restored) { return }
+  latest = @current.rulings.keys().last()
+  is_taken_back =
+    latest is some(pair) and restored.study().rulings.get(pair) != @current.rulings.get(pair)
+  restore(restored)
+  if is_taken_back and latest is some(pair) { desk.choose(pair) }
+}
+
+pub fn redo() {
+  var restored = copy @book
+  if @history.redo(edit restored) { restore(restored) }
+}
+
+fn restore(restored: Notebook) {
+  @store.set(restored)
+  desk.clear()
+}
+
+// Undo goes back to a whole earlier notebook, and so it would erase the other tab's work.
+fn hear_other_tab() {
+  @history.clear()
+  desk.clear()
+}

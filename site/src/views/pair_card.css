@@ -43,3 +43,6 @@ h2 { font: 2rem / 1.2 var(--font-words); overflow-wrap: anywhere; }
 .related { --tone: var(--success); --soft: var(--success-soft); }
 .borrowed { --tone: var(--warning); --soft: var(--warning-soft); }
 .unrelated { --tone: var(--foreground); --soft: var(--secondary); }
+
+kbd { background: none; border-color: currentColor; box-shadow: none; color: inherit; opacity: 0.7; text-transform: uppercase; }
+@media (hover: none), (max-width: 40rem) { kbd { display: none; } }

@@ -5,6 +5,7 @@ import ../rules/study { Verdict }
 import ../state/desk
 import ./aligned { Aligned }
 import ./forms
+import ./keys
 
 pub view PairCard(found: Case) {
   (left, right) = forms.entries_of(found.pair) else return
@@ -77,8 +78,11 @@ view Verdicts(given: Verdict?) {
       >
         <Icon name={icon_for(verdict)}/>
         {verdict.label}
+        <kbd>{keys.key_for(verdict)}</kbd>
       </button>
     }
-    <button class="ghost" aria-label="Later" on.click={desk.postpone()}>"Later"</button>
+    <button class="ghost" aria-label="Later" on.click={desk.postpone()}>
+      "Later"<kbd>"l"</kbd>
+    </button>
   </div>
 }

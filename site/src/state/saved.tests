@@ -1,0 +1,52 @@
+import test_tabs { css, open_tab }
+import ../driving { heading, open_with, queue }
+
+with test_tabs
+
+const rows: List<Text> = ["ash tam lam", "bow tak lag", "sky bi mu"]
+
+test "undo takes back a verdict and shows its pair, and redo gives it again" {
+  tab = open_with(rows)
+  expect tab.is_disabled("Undo")
+  tab.click(css(".queue small", text: "sky"))
+  tab.click("Related")
+  tab.click("Undo")
+  expect heading(tab) == "‘sky’" and queue(tab) == ["ash", "bow", "sky"]
+  expect tab.count(css(".tally")) == 0 and not tab.has_text(css(".outcome"), "ruled")
+  tab.click("Redo")
+  expect queue(tab) == ["ash", "bow"] and tab.texts(css(".tally")) == ["b : m 1", "i : u 1"]
+}
+
+test "the keys give verdicts, but not while they're held down" {
+  tab = open_with(rows)
+  tab.key_down("r")
+  tab.key_repeat("r")
+  tab.key_up("r")
+  expect queue(tab) == ["bow", "sky"] and tab.is_visible("tam ~ lam ruled related.")
+  tab.press("l")
+  tab.press("u")
+  expect tab.is_visible("bi ~ mu ruled unrelated.")
+  tab.press("b")
+  expect tab.is_visible("tak ~ lag ruled borrowed.")
+  tab.press("ctrl+z")
+  expect queue(tab) == ["bow"]
+}
+
+test "no key gives a verdict behind a dialog" {
+  tab = open_with(rows)
+  tab.click("Related")
+  tab.click("t : l (C1), 1 pair")
+  tab.press("r")
+  tab.press("escape")
+  expect queue(tab) == ["bow", "sky"]
+}
+
+test "two tabs share their verdicts, and neither can undo the other's" {
+  first = open_with(rows)
+  second = open_tab("/")
+  first.click("Related")
+  expect heading(second) == "‘bow’"
+  second.click("Related")
+  expect queue(first) == ["sky"] and first.is_disabled("Undo")
+  expect first.texts(css(".tally"))[0] == "t : l 2"
+}

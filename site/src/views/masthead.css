@@ -1,0 +1,13 @@
+/* The lozenges along the bottom are after those of ndop cloth. */
+.masthead {
+  align-items: center;
+  background: url(/ndop.svg) bottom left / auto 14px repeat-x #1d2458;
+  color: #f6f2e7;
+  display: flex;
+  flex-wrap: wrap;
+  gap: 0.5rem 1.5rem;
+  padding: 0.8rem max(1.5rem, 50% - 43.5rem) 1.65rem;
+}
+
+h1 { color: inherit; flex: 1; font: 1.7rem / 1.2 var(--font-words); white-space: nowrap; }
+.row { --gap: 0.25rem; }
