@@ -94,6 +94,10 @@ pub fn Comparison.find(self, pair: Pair) -> read Case? {
     else @ruled.first_where(found => found.pair == pair)
 }
 
+pub fn Comparison.assess(self, pair: Pair, links: List<Link>, words: Lexicon) -> Assessment {
+  assessment.assess(words.left[pair.left], words.right[pair.right], links, @table)
+}
+
 // What to record for a verdict on a pair that was shown with these links. Only an accepted pair
 // keeps its links. The others are lined up afresh, and so that's how they are recorded as seen.
 pub fn Comparison.ruling_for(
@@ -105,7 +109,7 @@ pub fn Comparison.ruling_for(
 ) -> Ruling {
   (left, right) = (words.left[pair.left], words.right[pair.right])
   kept = if verdict == :related { links } else { assessment.likely_links(left, right, @table) }
-  Ruling { verdict, seen: assessment.assess(left, right, kept, @table).seen() }
+  Ruling { verdict, seen: @assess(pair, kept, words).seen() }
 }
 
 pub fn Comparison.regular(self) -> List<Match> {

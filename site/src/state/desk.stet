@@ -1,5 +1,5 @@
 // What's in front of the linguist just now. None of it is saved.
-import ../rules/alignment { Match }
+import ../rules/alignment { Link, Match }
 import ../rules/comparison { Case, Effect }
 import ../rules/evidence { Stems }
 import ../rules/study { Pair, Verdict }
@@ -23,10 +23,37 @@ pub var inspected: Inspection? = none
 
 pub live queue = saved.compared.queue.sorted_by(found => @postponed.find(found.pair) else -1)
 
-pub live shown: Case? = if @chosen is some(pair) and saved.compared.find(pair) is some(found) {
+live next: Case? = if @chosen is some(pair) and saved.compared.find(pair) is some(found) {
   found
 } else {
   @queue.first()
+}
+
+pub type Side = left | right
+
+// A sound that's been clicked, and is waiting for a partner in the other word.
+pub data Pick { side: Side, position: Size }
+
+// An alignment that's being made by hand. It applies only to the stems that it was begun on.
+data Adjustment { stems: Stems, links: List<Link>, pick: Pick? }
+
+var adjustment: Adjustment? = none
+
+live by_hand: Adjustment? = if @adjustment?.stems == @next?.assessment.stems {
+  @adjustment
+} else {
+  none
+}
+
+pub live pick: Pick? = @by_hand?.pick
+
+pub live is_adjusted =
+  @by_hand is some(made) and @next is some(found) and made.links != found.assessment.links
+
+pub live shown: Case? = if @next is some(found) and @by_hand is some(made) {
+  Case { ..found, assessment: saved.compared.assess(found.pair, made.links, saved.words) }
+} else {
+  @next
 }
 
 pub fn choose(pair: Pair) {
@@ -37,6 +64,22 @@ pub fn choose(pair: Pair) {
 pub fn inspect(shown: Match, judged: Stems? = none) { @inspected = Inspection { shown, judged } }
 
 pub fn stop_inspecting() { @inspected = none }
+
+// Picking a sound in each word lines the two up, or parts them if they already are.
+pub fn pick_sound(clicked: Pick) {
+  assessed = copy @shown?.assessment else return
+  var made = Adjustment { stems: assessed.stems, links: assessed.links, pick: none }
+  if @pick is some(first) and first.side != clicked.side {
+    (left, right) = if first.side == :left { (first, clicked) } else { (clicked, first) }
+    made.links = alignment.toggled(made.links, Link { left: left.position, right: right.position })
+  } else if @pick != some(clicked) {
+    made.pick = clicked
+  }
+
+  @adjustment = made
+}
+
+pub fn drop_adjustment() { @adjustment = none }
 
 pub fn give(verdict: Verdict) {
   found = copy @shown else return
@@ -57,10 +100,10 @@ pub fn postpone() {
 
 // The desk refers to words by their ids, which mean nothing in another study.
 pub fn clear() {
-  (@chosen, @postponed, @outcome, @inspected) = (none, [], none, none)
+  (@chosen, @postponed, @outcome, @inspected, @adjustment) = (none, [], none, none, none)
 }
 
 fn leave(pair: Pair) {
-  @chosen = none
+  (@chosen, @adjustment) = (none, none)
   @postponed.retain(other => other != pair)
 }

@@ -59,3 +59,5 @@
 
 button.pill { display: block; width: auto; }
 button.pill:hover { background: var(--soft); }
+button.tile:hover { border-color: var(--tone); }
+.tile[aria-pressed="true"] { border-color: var(--foreground); box-shadow: 0 0 0 2px var(--foreground); }

@@ -30,9 +30,17 @@ pub view Aligned(left: Entry, right: Entry, assessed: Assessment) {
     for i, column in assessed.columns key i {
       <div class="column sounds {word_for(column.standing)}">
         <abbr title={column.shown.place.title}>{column.shown.place.code}</abbr>
-        <Tile entry={left} position={position_in(assessed.columns.map(it => it.shown.left), i)}/>
+        <Tile
+          side={:left}
+          entry={left}
+          position={position_in(assessed.columns.map(it => it.shown.left), i)}
+        />
         <Evidence column={column} judged={assessed.stems}/>
-        <Tile entry={right} position={position_in(assessed.columns.map(it => it.shown.right), i)}/>
+        <Tile
+          side={:right}
+          entry={right}
+          position={position_in(assessed.columns.map(it => it.shown.right), i)}
+        />
       </div>
     }
   </div>
@@ -58,9 +66,17 @@ view Prefix(entry: Entry) {
   </span>
 }
 
-view Tile(entry: Entry, position: Size?) {
+view Tile(side: desk.Side, entry: Entry, position: Size?) {
   if position is some(at) and entry.parts.stem.get(at) is some(sound) {
-    <span class="tile">{sound.written}</span>
+    pick = desk.Pick { side, position: at }
+    <button
+      class="plain tile"
+      aria-label="{sound.written}, sound {at + 1} in {saved.name_of(entry.word.language)}"
+      aria-pressed={desk.pick == some(pick)}
+      on.click={desk.pick_sound(pick)}
+    >
+      {sound.written}
+    </button>
   } else {
     <span class="tile gap">{alignment.nothing}</span>
   }

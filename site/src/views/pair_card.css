@@ -46,3 +46,6 @@ h2 { font: 2rem / 1.2 var(--font-words); overflow-wrap: anywhere; }
 
 kbd { background: none; border-color: currentColor; box-shadow: none; color: inherit; opacity: 0.7; text-transform: uppercase; }
 @media (hover: none), (max-width: 40rem) { kbd { display: none; } }
+
+.hint { color: var(--muted-foreground); font-size: 0.78rem; margin-top: -0.5rem; text-align: center; }
+.hint button { font-size: inherit; }

@@ -22,6 +22,7 @@ pub view PairCard(found: Case) {
       </div>
     </header>
     <Aligned left={left} right={right} assessed={found.assessment}/>
+    <AdjustingHint/>
     <Remarks found={found}/>
     <Verdicts given={found.ruling?.verdict}/>
   </article>
@@ -34,6 +35,19 @@ fn kind_of(found: Case) -> Text {
   }
 
   if found.meaning is none { "Proposed from the sounds alone" } else { "Same meaning" }
+}
+
+view AdjustingHint() {
+  <p class="hint">
+    if desk.pick is not none {
+      "Now pick its partner in the other word. If the two are lined up already, that parts them."
+    } else if desk.is_adjusted {
+      "Lined up by hand. Rule it related to keep this. "
+      <button class="link" on.click={desk.drop_adjustment()}>"Put it back"</button>
+    } else {
+      "To line them up another way, pick a sound in each word."
+    }
+  </p>
 }
 
 view Remarks(found: Case) {
