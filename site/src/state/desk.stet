@@ -2,7 +2,7 @@
 import ../rules/alignment { Link, Match }
 import ../rules/comparison { Case, Effect }
 import ../rules/evidence { Stems }
-import ../rules/study { Pair, Verdict }
+import ../rules/study { Pair, Ruling, Verdict }
 import ./saved
 
 // A pair that was picked from a list, in place of the head of the queue.
@@ -84,10 +84,8 @@ pub fn drop_adjustment() { @adjustment = none }
 pub fn give(verdict: Verdict) {
   found = copy @shown else return
   before = copy saved.compared
-  saved.rule(
-    found.pair,
-    before.ruling_for(found.pair, verdict, found.assessment.links, saved.words),
-  )
+  ruling = before.ruling_for(found.pair, verdict, found.assessment.links, saved.words)
+  saved.rule(found.pair, Ruling { ..ruling, loan: found.ruling?.loan else :both })
   @outcome = Outcome { pair: found.pair, verdict, effect: Effect.between(before, saved.compared) }
   leave(found.pair)
 }

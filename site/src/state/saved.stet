@@ -4,7 +4,7 @@ import extra/undo { History }
 import ../rules/comparison { Comparison }
 import ../rules/lexicon { Entry, Lexicon }
 import ../rules/proposals
-import ../rules/study { Language, Pair, Ruling, Word }
+import ../rules/study { Language, Loan, Pair, Ruling, Word }
 import ../rules/tallies
 import ./desk
 import ./notebook { Notebook }
@@ -53,6 +53,11 @@ fn change(make_change: pure fn(edit Notebook)) {
 }
 
 pub fn rule(pair: Pair, ruling: Ruling) { change(it => it.study().rule(pair, ruling)) }
+
+pub fn name_loan(pair: Pair, loan: Loan) {
+  ruling = copy @current.rulings.get(pair) else return
+  if ruling.loan != loan { rule(pair, Ruling { ..ruling, loan }) }
+}
 
 // The pair whose verdict was taken back is put on the desk, to be judged again.
 pub fn undo() {

@@ -1,7 +1,9 @@
 // What the latest verdict did to the table and the queue.
 import ../rules/comparison { Effect }
 import ../state/desk
+import ../state/saved
 import ./forms { Forms }
+import ./loans { LoanChoice, LoanWarning }
 
 pub view LatestOutcome() {
   <div class="outcome" role="status">
@@ -10,6 +12,10 @@ pub view LatestOutcome() {
       <ul>
         for sentence in sentences_for(latest.effect) { <li>{sentence}</li> }
       </ul>
+      if saved.compared.find(latest.pair) is some(found) and desk.shown?.pair != some(latest.pair) {
+        <LoanWarning found={found}/>
+        <LoanChoice found={found}/>
+      }
     } else {
       <p class="muted">
         "Inherited words differ in regular ways. Each pair that you rule related teaches the table, and the table brings up relatives that look less alike."

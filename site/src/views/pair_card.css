@@ -31,7 +31,8 @@ h2 { font: 2rem / 1.2 var(--font-words); overflow-wrap: anywhere; }
 .fit b { font-size: 1.25rem; }
 
 /* There's always room for two remarks, so that the buttons stay put from one pair to the next. */
-.remarks { align-content: center; display: grid; list-style: none; margin: 0; min-height: 3.25rem; padding: 0; text-align: center; }
+.notes { align-content: center; display: grid; justify-items: center; min-height: 3.25rem; text-align: center; }
+.remarks { list-style: none; margin: 0; padding: 0; }
 .remarks li { margin: 0; }
 
 .verdicts { display: grid; gap: 0.5rem; grid-template-columns: 1fr 1fr 1fr auto; }

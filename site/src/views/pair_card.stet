@@ -6,6 +6,7 @@ import ../state/desk
 import ./aligned { Aligned }
 import ./forms
 import ./keys
+import ./loans { LoanChoice, LoanWarning }
 
 pub view PairCard(found: Case) {
   (left, right) = forms.entries_of(found.pair) else return
@@ -23,7 +24,11 @@ pub view PairCard(found: Case) {
     </header>
     <Aligned left={left} right={right} assessed={found.assessment}/>
     <AdjustingHint/>
-    <Remarks found={found}/>
+    <div class="notes">
+      <Remarks found={found}/>
+      <LoanWarning found={found}/>
+      <LoanChoice found={found}/>
+    </div>
     <Verdicts given={found.ruling?.verdict}/>
   </article>
 }

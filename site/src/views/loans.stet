@@ -1,0 +1,46 @@
+// What a verdict means for the two words' standing as evidence.
+import ../rules/comparison { Case }
+import ../rules/study { Loan }
+import ../state/saved
+import ./forms { Form }
+
+// A word that was lent may well be inherited, so the linguist can clear it.
+pub view LoanChoice(found: Case) {
+  ruling = found.ruling else return
+
+  if ruling.verdict != :borrowed { return }
+  <div class="row" role="group" aria-label="Which word is the loan?">
+    <span>"Which is the loan?"</span>
+    <div class="segmented">
+      for loan in Loan.all {
+        <button
+          class="small"
+          aria-pressed={ruling.loan == loan}
+          on.click={saved.name_loan(found.pair, loan)}
+        >
+          match loan {
+            :both => "Either or both"
+            :left => "{saved.left_name}’s"
+            :right => "{saved.right_name}’s"
+          }
+        </button>
+      }
+    </div>
+  </div>
+}
+
+// Says why a pair isn't evidence, or wouldn't be if it were accepted.
+pub view LoanWarning(found: Case) {
+  if found.ruling is some(ruling) and ruling.verdict != :related { return }
+
+  (left, right) = forms.entries_of(found.pair) else return
+
+  for entry in [left, right] key entry.id {
+    if saved.compared.loans.has(entry.id) {
+      <p class="warning">
+        <Form entry={entry}/>
+        " was ruled borrowed in another pair, so this one supports no correspondence."
+      </p>
+    }
+  }
+}

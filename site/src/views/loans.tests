@@ -1,0 +1,25 @@
+import test_tabs { css }
+import ../driving { open_with }
+
+with test_tabs
+
+test "a borrowed word takes its other pairs out of the table, until it's named as the lender" {
+  // The queue pairs each of Ama's words for an ear with each of Bele's.
+  tab = open_with(["ear tu lu related", "ear mi tu"])
+  expect tab.texts(css(".tally")) == ["t : l 1", "u : u 1"]
+  tab.click("Borrowed")
+  expect tab.is_visible("tu ~ tu ruled borrowed.") and tab.count(css(".tally")) == 0
+  tab.click("Ama’s")
+  expect tab.count(css(".tally")) == 0
+  tab.click("Bele’s")
+  expect tab.texts(css(".tally")) == ["t : l 1", "u : u 1"]
+}
+
+test "accepting a pair that has a loan says that it won't count" {
+  tab = open_with(["ear tu tu borrowed", "ear mi lu"])
+  warning = "tu was ruled borrowed in another pair, so this one supports no correspondence."
+  expect tab.texts(css(".pair p.warning")) == [warning]
+  expect tab.texts(css(".word .badge")) == ["loan"]
+  tab.click("Related")
+  expect tab.texts(css(".outcome p.warning")) == [warning] and tab.count(css(".tally")) == 0
+}
