@@ -15,3 +15,6 @@ main { margin: 0 auto; max-width: 90rem; padding: 1.25rem 1.5rem 3rem; }
 
 .panel h2 { font-size: 0.95rem; margin-bottom: 0.5rem; }
 .panel h2 small { color: var(--muted-foreground); font-weight: 400; }
+
+.sheet { background: var(--card); border: 1px solid var(--border); border-radius: 1.1rem; padding: 1.25rem; }
+.large { font: 1.15rem var(--font-words); }

@@ -1,15 +1,24 @@
+import widgets/tabs
 import widgets/tooltips
 import ./state/desk
 import ./views/judging { Judging }
 import ./views/keys
 import ./views/masthead { Masthead }
+import ./views/navigation { Navigation }
+import ./views/verdicts { Verdicts }
 import ./views/witnesses { Witnesses }
 
 view Page() {
   <div on.keydown={keys.press(event)}>
     <Masthead/>
     <main>
-      <Judging/>
+      <Navigation/>
+      <tabs.Panel id="screens">
+        match desk.screen {
+          :judging => <Judging/>
+          :verdicts => <Verdicts/>
+        }
+      </tabs.Panel>
     </main>
     if desk.inspected is some(inspected) { <Witnesses inspected={inspected}/> }
     <tooltips.Tooltips/>

@@ -23,3 +23,15 @@ pub fn heading(tab: BrowserTab) -> Text { tab.texts(css(".pair h2")).join("") }
 pub fn pills(tab: BrowserTab) -> List<Text> { tab.texts(css(".pair .pill")) }
 
 pub fn queue(tab: BrowserTab) -> List<Text> { tab.texts(css(".queue .what small")) }
+
+pub fn go_to(tab: BrowserTab, screen: Str) {
+  title = tab.texts(css("[role=tab]")).first_where(it => it.starts_with(screen))
+    else panic("there's no such tab")
+  tab.click(css("[role=tab]", text: title))
+}
+
+// The first `width` cells of each row of the table that's showing, with a bar between them.
+pub fn rows_of(tab: BrowserTab, width: Int) -> List<Text> {
+  cells = tab.texts(css("tbody td:nth-child(-n+{width})"))
+  List.filled_by(cells.size / width, row => cells[row * width..(row + 1) * width].join("|"))
+}

@@ -5,6 +5,13 @@ import ../rules/evidence { Stems }
 import ../rules/study { Pair, Ruling, Verdict }
 import ./saved
 
+pub table Screen | title: Str {
+  judging        | "Queue"
+  verdicts       | "Verdicts"
+}
+
+pub var screen = Screen.judging
+
 // A pair that was picked from a list, in place of the head of the queue.
 var chosen: Pair? = none
 
@@ -56,10 +63,9 @@ pub live shown: Case? = if @next is some(found) and @by_hand is some(made) {
   @next
 }
 
-pub fn choose(pair: Pair) {
-  @chosen = pair
-  @inspected = none
-}
+pub fn go_to(wanted: Screen) { @screen = wanted }
+
+pub fn choose(pair: Pair) { (@chosen, @inspected, @screen) = (pair, none, :judging) }
 
 pub fn inspect(shown: Match, judged: Stems? = none) { @inspected = Inspection { shown, judged } }
 

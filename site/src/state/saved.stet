@@ -7,7 +7,7 @@ import ../rules/proposals
 import ../rules/study { Language, Loan, Pair, Ruling, Word }
 import ../rules/tallies
 import ./desk
-import ./notebook { Notebook }
+import ./notebook { Notebook, Sides }
 
 live store =
   storage.slot("notebook", Notebook(), area: :unsent, on.outside_change: hear_other_tab())
@@ -53,6 +53,16 @@ fn change(make_change: pure fn(edit Notebook)) {
 }
 
 pub fn rule(pair: Pair, ruling: Ruling) { change(it => it.study().rule(pair, ruling)) }
+
+pub fn withdraw(pair: Pair) {
+  change(it => it.study().withdraw(pair))
+  desk.clear()
+}
+
+pub fn compare(chosen: Sides) {
+  @store.change(it => it.sides = chosen)
+  desk.clear()
+}
 
 pub fn name_loan(pair: Pair, loan: Loan) {
   ruling = copy @current.rulings.get(pair) else return

@@ -14,16 +14,19 @@ pub table key_for(verdict: Verdict) -> shortcuts.Keys {
 
 var listener = shortcuts.Listener()
 
-live commands: List<Command<Action>> = Verdict.all.map(verdict => Command {
-  id: Action.give(verdict),
-  label: verdict.label,
-  keys: key_for(verdict),
-})
-  + [
-    Command { id: Action.postpone, label: "Later", keys: "l" },
-    Command { id: Action.undo, label: "Undo", keys: "mod+z" },
-    Command { id: Action.redo, label: "Redo", keys: "mod+shift+z" },
-  ]
+const everywhere: List<Command<Action>> = [
+  Command { id: :undo, label: "Undo", keys: "mod+z" },
+  Command { id: :redo, label: "Redo", keys: "mod+shift+z" },
+]
+
+const while_judging: List<Command<Action>> = [
+  Command { id: :give(:related), label: "Related", keys: key_for(:related) },
+  Command { id: :give(:borrowed), label: "Borrowed", keys: key_for(:borrowed) },
+  Command { id: :give(:unrelated), label: "Unrelated", keys: key_for(:unrelated) },
+  Command { id: :postpone, label: "Later", keys: "l" },
+]
+
+live commands = if desk.screen == :judging { while_judging + everywhere } else { everywhere }
 
 // A key that's held down would rule on pairs that nobody has read.
 pub fn press(key: KeyEvent) {

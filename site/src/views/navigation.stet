@@ -1,0 +1,50 @@
+// The tabs, and the choice of two languages to compare.
+import widgets/tabs { Tabs }
+import ../state/desk { Screen }
+import ../state/notebook { Sides }
+import ../state/saved
+
+fn count_for(screen: Screen) -> Int {
+  match screen {
+    :judging => saved.compared.queue.size
+    :verdicts => saved.compared.ruled.size
+  }
+}
+
+pub view Navigation() {
+  <div class="navigation">
+    <Tabs
+      id="screens"
+      aria-label="Screens"
+      items={Screen.all}
+      selected={desk.screen}
+      on.select={desk.go_to(value)}
+    >
+      view label(screen) { "{screen.title} " <small>"{count_for(screen)}"</small> }
+    </Tabs>
+    <SidesChoice/>
+  </div>
+}
+
+fn key_of(sides: Sides) -> Text { "{sides.left} {sides.right}" }
+
+view SidesChoice() {
+  live possible = notebook.possible_sides(saved.current)
+
+  fn choose(key: Str) {
+    saved.compare(@possible.first_where(sides => key_of(sides) == key) else return)
+  }
+
+  chosen = saved.sides else return
+
+  <label class="sides">
+    "Comparing"
+    <select value={key_of(chosen)} on.change={choose(value)}>
+      for sides in @possible key key_of(sides) {
+        <option value={key_of(sides)}>
+          "{saved.name_of(sides.left)} and {saved.name_of(sides.right)}"
+        </option>
+      }
+    </select>
+  </label>
+}
