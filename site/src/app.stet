@@ -1,6 +1,7 @@
 import widgets/tabs
 import widgets/tooltips
 import ./state/desk
+import ./views/correspondences { Correspondences }
 import ./views/judging { Judging }
 import ./views/keys
 import ./views/masthead { Masthead }
@@ -16,6 +17,7 @@ view Page() {
       <tabs.Panel id="screens">
         match desk.screen {
           :judging => <Judging/>
+          :correspondences => <Correspondences/>
           :verdicts => <Verdicts/>
         }
       </tabs.Panel>

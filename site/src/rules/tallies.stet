@@ -23,3 +23,5 @@ pub fn of(table: Table) -> List<Tally> {
 }
 
 pub fn Tally.is_regular(self) -> Bool { @count >= regular_support }
+
+pub fn Tally.description(self) -> Text { "{@shown.full_label()}, {@count.with_noun("pair", "pairs")}" }

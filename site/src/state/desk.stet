@@ -6,7 +6,8 @@ import ../rules/study { Pair, Ruling, Verdict }
 import ./saved
 
 pub table Screen | title: Str {
-  judging        | "Queue"
+  judging | "Queue"
+  correspondences | "Correspondences"
   verdicts       | "Verdicts"
 }
 

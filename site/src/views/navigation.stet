@@ -7,6 +7,7 @@ import ../state/saved
 fn count_for(screen: Screen) -> Int {
   match screen {
     :judging => saved.compared.queue.size
+    :correspondences => saved.counts.size
     :verdicts => saved.compared.ruled.size
   }
 }

@@ -30,7 +30,7 @@ view Chip(tally: Tally, is_in_view: Bool) {
     class="plain tally"
     class.regular={tally.is_regular()}
     class.in-view={is_in_view}
-    aria-label="{tally.shown.full_label()}, {tally.count.with_noun("pair", "pairs")}"
+    aria-label={tally.description()}
     on.click={desk.inspect(tally.shown)}
   >
     "{tally.shown.label()} "

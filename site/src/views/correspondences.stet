@@ -1,0 +1,113 @@
+// The whole table, as a drawing for each place and as rows.
+import fields
+import extra/data_table { DataTable, column }
+import ../rules/stems { Place }
+import ../rules/tallies { Tally }
+import ../state/desk
+import ../state/saved
+import ./forms { Forms }
+import ./ribbons { Ribbon }
+
+pub view Correspondences() {
+  // All four drawings have one scale, which shrinks as the pairs add up.
+  live unit = min(10.0, 260.0 / F64(max(1, saved.compared.table.witnesses.size)))
+
+  <div class="stack">
+    if not saved.counts.is_empty() {
+      <div class="sheet">
+        <div class="drawings">
+          for place in Place.all { <PlaceDrawing place={place} unit={@unit}/> }
+        </div>
+        <p class="legend">
+          "{saved.left_name} is on the left and {saved.right_name} on the right. A ribbon is as thick as its count, and green if it's regular. Click one for its pairs."
+        </p>
+      </div>
+    }
+    <div class="sheet"><Counts/></div>
+  </div>
+}
+
+view PlaceDrawing(place: Place, unit: F64) {
+  live drawing = ribbons.lay_out(saved.counts.filter(tally => tally.shown.place == place), unit)
+
+  <figure>
+    <figcaption><b>{place.code}</b>" {place.title}"</figcaption>
+    <svg
+      viewBox="0 0 260 {@drawing.height + 1.0}"
+      role="img"
+      aria-label="{place.title}, drawn from the table below"
+    >
+      for ribbon in @drawing.ribbons key ribbon.tally.shown { <Band ribbon={ribbon}/> }
+      for label in @drawing.left {
+        <text x="42" y="{label.middle}" text-anchor="end">{label.sound}</text>
+      }
+      for label in @drawing.right { <text x="218" y="{label.middle}">{label.sound}</text> }
+    </svg>
+  </figure>
+}
+
+// The keyboard reaches the same pairs through the table.
+view Band(ribbon: Ribbon) {
+  <path
+    role="presentation"
+    class.regular={ribbon.tally.is_regular()}
+    d="M 50 {ribbon.left} C 130 {ribbon.left} 130 {ribbon.right} 210 {ribbon.right}"
+    stroke-width="{ribbon.thickness}"
+    on.click={desk.inspect(ribbon.tally.shown)}
+  >
+    <title>{ribbon.tally.description()}</title>
+  </path>
+}
+
+pub data Row { position: Int, place: Text, left: Text, right: Text, count: Int, standing: Text }
+pub Row is fields.Fields
+
+pub live rows = List.filled_by(saved.counts.size, i => row_for(saved.counts[i], i))
+
+fn row_for(tally: Tally, position: Int) -> Row {
+  Row {
+    position,
+    place: "{tally.shown.place.code} {tally.shown.place.title}",
+    left: tally.shown.left_label(),
+    right: tally.shown.right_label(),
+    count: tally.count,
+    standing: if tally.is_regular() { "Regular" } else { "Seen once" },
+  }
+}
+
+view Counts() {
+  live columns = [
+    column("place", "Place", filter: true, searchable: false),
+    column("left", saved.left_name, cell_class: "large"),
+    column("right", saved.right_name, cell_class: "large"),
+    column("count", "Accepted pairs", searchable: false),
+    column("standing", "Standing", filter: true, searchable: false),
+    column("example", "For example", has_data: false),
+  ]
+
+  live table = data_table.table(@rows, row => "{row.position}", @columns)
+
+  <DataTable
+    table={@table}
+    label="Correspondences"
+    empty="Nothing yet. Rule a pair related, and its sounds are counted here."
+  >
+    view cell(row, field) {
+      tally = saved.counts.get(row.position) else return
+      match field {
+        "count" => <button
+          class="link"
+          aria-label={tally.description()}
+          on.click={desk.inspect(tally.shown)}
+        >
+          {tally.count.with_noun("pair", "pairs")}
+        </button>
+        "standing" => <span class="badge" class.success={tally.is_regular()}>{row.standing}</span>
+        "example" => if saved.compared.table.behind(tally.shown).first() is some(witness) {
+          <span class="large"><Forms pair={witness.stems.pair}/></span>
+        }
+        else => "{@table.cell_text(row, field)}"
+      }
+    }
+  </DataTable>
+}
