@@ -47,6 +47,8 @@ pub fn word_key(form: Str) -> Text {
 // Two stems have the same key if they have the same sounds, whatever their tones.
 pub fn Parts.stem_key(self) -> Text { @stem.map(sound => sound.plain).join(" ") }
 
+pub fn Parts.written_stem(self) -> Text { @stem.map(sound => sound.written).join("") }
+
 // A hyphen says where the stem begins. Without one, the longest listed prefix is set aside.
 pub fn Spelling.take_apart(self, form: Str) -> Parts {
   pieces = unicode.split_where(form, is_hyphen).map(piece => @sounds_of(piece))

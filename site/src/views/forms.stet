@@ -19,7 +19,7 @@ pub fn gloss_of(found: Case) -> Text {
 pub view Form(entry: Entry) {
   <span class="form">
     if not entry.parts.prefix.is_empty() { <span class="prefix">"{entry.parts.prefix}-"</span> }
-    {entry.parts.stem.map(sound => sound.written).join("")}
+    {entry.parts.written_stem()}
   </span>
 }
 

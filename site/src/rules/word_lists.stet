@@ -1,0 +1,140 @@
+// Reads pasted word lists, which have a row for each meaning and a column for each language.
+import csv
+import unicode
+import ./letters
+import ./stems
+import ./study { Language, Study, Word }
+
+// Anything longer is a note and not a word, and would be slow to align.
+pub const longest_form = 40
+
+pub data Listed { form: Text, meanings: List<Text> }
+pub data WordList { language: Text, words: List<Listed> = [] }
+
+// Each problem is a sentence about something that was left out.
+pub data Reading { lists: List<WordList> = [], problems: List<Text> = [] }
+
+pub fn read(pasted: Str) -> Reading {
+  if unicode.trim(pasted).is_empty() { return Reading {} }
+  separator = if pasted.has('\t') { '\t' } else { csv.guess_separator(pasted) }
+  text = csv.repair(pasted, separator, csv.Leniency { quotes: :allow_bare })
+  var reading = Reading {}, rows = csv.reader(text, separator), has_header = false
+  loop {
+    has_row = rows.next() catch error {
+      return Reading { problems: ["Line {error.line} can't be read. Check its quotation marks."] }
+    }
+
+    if not has_row { break }
+    cells = rows.row.map(cell => Text(unicode.trim(cell)))
+    if cells.all(cell => cell.is_empty()) { continue }
+    if has_header {
+      reading.add_row(cells, rows.line)
+    } else if cells.size < 2 {
+      return Reading {
+        problems: [
+          "The first row needs a heading for the meanings, and then each language's name.",
+        ],
+      }
+    } else {
+      reading.lists = cells[1..].map(language => WordList { language })
+      has_header = true
+    }
+  }
+
+  reading.lists.retain(list => not list.words.is_empty())
+  reading
+}
+
+fn Reading.add_row(edit self, cells: [Text], line: Size) {
+  meanings = meanings_in(cells[0])
+  for column, cell in cells[1..] {
+    for form in forms_in(cell) {
+      problem = if (@lists.get(column)?.language else "").is_empty() {
+        "is in a column with no language"
+      } else if meanings.is_empty() {
+        "has no meaning"
+      } else if form.char_count() > longest_form {
+        "is too long for a word"
+      } else {
+        @lists[column].words.push(Listed { form, meanings })
+        continue
+      }
+
+      @problems.push("Line {line}: “{unicode.truncate(form, 24)}” {problem}, and is left out.")
+    }
+  }
+}
+
+pub fn meanings_in(cell: Str) -> List<Text> {
+  unicode
+    .split_where(cell, c => c == ';')
+    .map(meaning => Text(unicode.trim(meaning)))
+    .filter(meaning => not meaning.is_empty())
+}
+
+// A cell may have several words, and notes in parentheses. A dash or a question mark is no word.
+pub fn forms_in(cell: Str) -> List<Text> {
+  var bare = "", depth = 0
+  for c in cell.chars {
+    if c == '(' { depth += 1 }
+    if depth == 0 { bare.push_char(c) }
+    if c == ')' and depth > 0 { depth -= 1 }
+  }
+
+  unicode
+    .split_where(bare, c => c is ',' | ';' | '/' | '~' | '\n')
+    .map(form => unicode.nfc(unicode.trim(form)))
+    .filter(form => not letters.read(form).is_empty())
+}
+
+// A list joins the language of the same name, if there is one. Returns that language's id.
+pub fn WordList.add_to(self, edit study: Study) -> Int {
+  language = study.language_named(@language) else study.add_language(@new_language())
+  var ids = study.ids_by_key(language)
+  for listed in @without_plurals(study.languages[language]) {
+    key = stems.word_key(listed.form)
+    id = ids.get(key) else study.add_word(Word { language, form: listed.form, meanings: [] })
+    ids[key] = id
+    known = copy study.words[id]
+    form = if stems.has_hyphen(listed.form) { listed.form } else { known.form }
+    study.change_word(id, form, united(known.meanings, listed.meanings))
+  }
+
+  language
+}
+
+// A singular and its plural share a meaning and a stem. Only the first is kept, or each of their
+// correspondences would be counted twice.
+fn WordList.without_plurals(self, language: Language) -> List<Listed> {
+  spelling = language.spelling()
+  var kept = List<Listed>(), seen = Set<(List<Text>, Text)>()
+  for listed in @words {
+    entry = (listed.meanings, spelling.take_apart(listed.form).written_stem())
+    if not seen.has(entry) { kept.push(listed) }
+    seen.add(entry)
+  }
+
+  kept
+}
+
+// If a third of the words have hyphens, the linguist has marked the prefixes, and a word without
+// one has no prefix.
+fn WordList.new_language(self) -> Language {
+  is_marked = 3 * @words.count(word => stems.has_hyphen(word.form)) >= @words.size
+  Language {
+    name: @language,
+    prefixes: if is_marked { "" } else { stems.usual_prefixes },
+    sounds: stems.usual_sounds,
+  }
+}
+
+fn united(known: [Text], added: [Text]) -> List<Text> {
+  var meanings = List<Text>()
+  for meaning in known + added {
+    if not meanings.any(other => unicode.name_key(other) == unicode.name_key(meaning)) {
+      meanings.push(meaning)
+    }
+  }
+
+  meanings
+}

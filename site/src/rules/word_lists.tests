@@ -1,0 +1,63 @@
+import ./study { Pair, Ruling }
+
+fn pasted_into(edit made: Study, text: Str) -> List<Text> {
+  for list in read(text).lists { _ = list.add_to(edit made) }
+  made.words.values()
+    .map(word => "{made.languages[word.language].name} {word.form} {word.meaning()}")
+}
+
+fn pasted(text: Str) -> List<Text> {
+  var made = Study()
+  pasted_into(edit made, text)
+}
+
+test "tabs, commas and semicolons all separate columns" {
+  text = "\nmeaning|Ama|Bele\r\near| tu |lu\r\n\r\nbow||lag".replace("|", each("\t", ",", ";"))
+  expect pasted(text) == ["Ama tu ear", "Bele lu ear", "Bele lag bow"]
+}
+
+test "a cell may have several words, notes, or a mark for no word" {
+  expect pasted("\tAma\tBele\near\ttu, ma-ti (old, \"rare\") / to\t—\nbow\t?\t(none)")
+    == ["Ama tu ear", "Ama ma-ti ear", "Ama to ear"]
+}
+
+test "a plural with the same stem is left out" {
+  expect pasted("x,Ama\nperson,mu-tu / ba-tu\near,ku-tu") == ["Ama mu-tu person", "Ama ku-tu ear"]
+}
+
+test "a word that's listed under two meanings is one word" {
+  expect pasted("x,Ama\narm,boko\nhand; Arm,Boko\nleg,bokó")
+    == ["Ama boko arm; hand", "Ama bokó leg"]
+}
+
+test "pasting again adds what's new, takes new hyphens, and keeps the verdicts" {
+  var made = Study()
+  _ = pasted_into(edit made, "x,Ama,Bele\near,mutu,e-lu")
+  made.rule(Pair { left: 1, right: 3 }, Ruling { verdict: :related })
+  expect pasted_into(edit made, "x,bele,AMA\near,elu,mu-tu\nbow,lag,")
+    == ["Ama mu-tu ear", "Bele e-lu ear", "Bele lag bow"]
+  expect made.rulings.size == 1
+}
+
+test "prefixes are guessed only in a list that doesn't mark them" {
+  var made = Study()
+  _ = pasted_into(edit made, "x,Ama,Bele\na,mu-tu,mu-tu\nb,bala,bala\nc,ta,ta\nd,,ti")
+  expect made.languages.values().map(language => language.prefixes) == ["", stems.usual_prefixes]
+}
+
+test "whatever is left out is reported" {
+  expect read("x\tAma\t\near\ttu\tlu\tmu\n\tta\nbow\t{"a".repeat(41)}").problems == [
+    "Line 2: “lu” is in a column with no language, and is left out.",
+    "Line 2: “mu” is in a column with no language, and is left out.",
+    "Line 3: “ta” has no meaning, and is left out.",
+    "Line 4: “{"a".repeat(23)}…” is too long for a word, and is left out.",
+  ]
+  expect read("x,Ama\near,\"tu").problems == ["Line 2 can't be read. Check its quotation marks."]
+  expect read("tu\nlu").problems[0].starts_with("The first row needs")
+}
+
+test "pasting any text twice is the same as pasting it once" (text: Text) {
+  var made = Study()
+  once = pasted_into(edit made, "x\tAma\tBele\n{text}")
+  expect pasted_into(edit made, "x\tAma\tBele\n{text}") == once
+}
