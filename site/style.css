@@ -18,3 +18,9 @@ main { margin: 0 auto; max-width: 90rem; padding: 1.25rem 1.5rem 3rem; }
 
 .sheet { background: var(--card); border: 1px solid var(--border); border-radius: 1.1rem; padding: 1.25rem; }
 .large { font: 1.15rem var(--font-words); }
+
+.notice { display: grid; gap: 0.75rem; justify-items: center; padding: 4rem 2rem; text-align: center; }
+.notice h2 { font: 2rem / 1.2 var(--font-words); }
+.notice > svg { color: var(--primary-text); height: 2.5rem; width: 2.5rem; }
+
+dialog.roomy { width: min(46rem, 100vw - 2rem); max-width: none; }

@@ -1,28 +1,38 @@
 import widgets/tabs
+import widgets/toasts
 import widgets/tooltips
 import ./state/desk
+import ./state/saved
 import ./views/correspondences { Correspondences }
 import ./views/judging { Judging }
 import ./views/keys
 import ./views/masthead { Masthead }
 import ./views/navigation { Navigation }
+import ./views/pasting { PasteDialog }
 import ./views/verdicts { Verdicts }
+import ./views/welcome { Welcome }
 import ./views/witnesses { Witnesses }
 
 view Page() {
   <div on.keydown={keys.press(event)}>
     <Masthead/>
     <main>
-      <Navigation/>
-      <tabs.Panel id="screens">
-        match desk.screen {
-          :judging => <Judging/>
-          :correspondences => <Correspondences/>
-          :verdicts => <Verdicts/>
-        }
-      </tabs.Panel>
+      if saved.sides is none { <Welcome/> } else { <Screens/> }
     </main>
     if desk.inspected is some(inspected) { <Witnesses inspected={inspected}/> }
+    if pasting.is_open { <PasteDialog/> }
+    <toasts.ToastList/>
     <tooltips.Tooltips/>
   </div>
+}
+
+view Screens() {
+  <Navigation/>
+  <tabs.Panel id="screens">
+    match desk.screen {
+      :judging => <Judging/>
+      :correspondences => <Correspondences/>
+      :verdicts => <Verdicts/>
+    }
+  </tabs.Panel>
 }

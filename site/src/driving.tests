@@ -35,3 +35,9 @@ pub fn rows_of(tab: BrowserTab, width: Int) -> List<Text> {
   cells = tab.texts(css("tbody td:nth-child(-n+{width})"))
   List.filled_by(cells.size / width, row => cells[row * width..(row + 1) * width].join("|"))
 }
+
+pub fn paste_lists(tab: BrowserTab, text: Str) {
+  tab.click("Paste word lists")
+  tab.type("Word lists", text)
+  tab.click("Add to my lists")
+}

@@ -24,4 +24,6 @@ pub fn of(table: Table) -> List<Tally> {
 
 pub fn Tally.is_regular(self) -> Bool { @count >= regular_support }
 
-pub fn Tally.description(self) -> Text { "{@shown.full_label()}, {@count.with_noun("pair", "pairs")}" }
+pub fn Tally.description(self) -> Text {
+  "{@shown.full_label()}, {@count.with_noun("pair", "pairs")}"
+}

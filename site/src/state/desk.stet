@@ -5,10 +5,10 @@ import ../rules/evidence { Stems }
 import ../rules/study { Pair, Ruling, Verdict }
 import ./saved
 
-pub table Screen | title: Str {
-  judging | "Queue"
+pub table Screen  | title: Str {
+  judging         | "Queue"
   correspondences | "Correspondences"
-  verdicts       | "Verdicts"
+  verdicts        | "Verdicts"
 }
 
 pub var screen = Screen.judging

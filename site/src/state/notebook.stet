@@ -3,6 +3,7 @@
 import json { Json }
 import ../invented/family { Family }
 import ../rules/study { Study }
+import ../rules/word_lists { WordList }
 
 // The ids of two languages, with the earlier one on the left.
 pub data Sides { left: Int, right: Int }
@@ -27,4 +28,17 @@ pub fn possible_sides(study: Study) -> List<Sides> {
 pub fn Notebook.compared(self) -> Sides? {
   possible = possible_sides(@study())
   if @sides is some(chosen) and possible.has(chosen) { chosen } else { possible.first() }
+}
+
+// Pasted lists are always the linguist's own, and the first two of them become the ones compared.
+pub fn Notebook.add_lists(edit self, lists: [WordList]) {
+  var ids = Set<Int>()
+  for list in lists { ids.add(list.add_to(edit @own)) }
+  @turn_to(false)
+  possible = possible_sides(@own)
+  @sides = possible.first_where(sides => ids.has(sides.left) and ids.has(sides.right)) else @sides
+}
+
+pub fn Notebook.turn_to(edit self, is_practising: Bool) {
+  if is_practising != @is_practising { (@is_practising, @sides) = (is_practising, none) }
 }

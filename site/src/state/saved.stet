@@ -6,6 +6,7 @@ import ../rules/lexicon { Entry, Lexicon }
 import ../rules/proposals
 import ../rules/study { Language, Loan, Pair, Ruling, Word }
 import ../rules/tallies
+import ../rules/word_lists { WordList }
 import ./desk
 import ./notebook { Notebook, Sides }
 
@@ -62,6 +63,17 @@ pub fn withdraw(pair: Pair) {
 pub fn compare(chosen: Sides) {
   @store.change(it => it.sides = chosen)
   desk.clear()
+}
+
+pub fn turn_to(is_practising: Bool) {
+  @store.change(it => it.turn_to(is_practising))
+  desk.clear()
+}
+
+pub fn add_lists(lists: [WordList]) {
+  change(it => it.add_lists(lists))
+  desk.clear()
+  desk.go_to(:judging)
 }
 
 pub fn name_loan(pair: Pair, loan: Loan) {

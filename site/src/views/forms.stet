@@ -1,6 +1,7 @@
 // How words are written, wherever they appear.
 import ../rules/comparison { Case }
 import ../rules/lexicon { Entry }
+import ../rules/stems { Parts }
 import ../rules/study { Pair }
 import ../state/saved
 
@@ -28,5 +29,13 @@ pub view Forms(pair: Pair) {
 
   <span class="forms">
     <Form entry={left}/><span class="prefix">" ~ "</span><Form entry={right}/>
+  </span>
+}
+
+// A word as the page has read it, with a box for each sound.
+pub view Sounds(parts: Parts) {
+  <span class="pieces form">
+    if not parts.prefix.is_empty() { <span class="prefix">"{parts.prefix}-"</span> }
+    for i, sound in parts.stem key i { <span class="sound">{sound.written}</span> }
   </span>
 }

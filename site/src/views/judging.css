@@ -10,10 +10,6 @@
 .waiting { grid-area: waiting; }
 .table { grid-area: table; }
 
-.finished { display: grid; gap: 0.75rem; justify-items: center; padding: 4rem 2rem; text-align: center; }
-.finished h2 { font: 2rem / 1.2 var(--font-words); }
-.finished > :global(svg) { color: var(--success); height: 2.5rem; width: 2.5rem; }
-
 @media (max-width: 72rem) {
   .judging { grid-template-areas: "middle middle" "waiting table"; grid-template-columns: repeat(2, minmax(0, 1fr)); }
 }

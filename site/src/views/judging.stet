@@ -21,7 +21,7 @@ pub view Judging() {
 view Finished() {
   ruled = saved.compared.ruled
 
-  <div class="finished card">
+  <div class="notice card">
     <Icon name={icons.check_check}/>
     if ruled.is_empty() {
       <h2>"Nothing to compare"</h2>

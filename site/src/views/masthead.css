@@ -11,3 +11,9 @@
 
 h1 { color: inherit; flex: 1; font: 1.7rem / 1.2 var(--font-words); white-space: nowrap; }
 .row { --gap: 0.25rem; }
+.paste { background: #f6f2e7; border-color: transparent; color: #1d2458; margin-inline-end: 0.5rem; }
+.paste:hover { background: white; }
+.segmented { background: #ffffff1a; }
+.segmented button { color: #dfe2f6; }
+.segmented [aria-pressed="true"] { background: #4653b8; color: white; }
+.ghost:hover:enabled { background: #ffffff22; }

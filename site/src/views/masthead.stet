@@ -1,11 +1,23 @@
 // The band across the top of the page.
 import icons { Icon }
 import ../state/saved
+import ./pasting
 
 pub view Masthead() {
   <header class="masthead dark">
     <h1>"Are these words related?"</h1>
+    <div class="segmented" role="group" aria-label="Which words">
+      <button aria-pressed={saved.book.is_practising} on.click={saved.turn_to(true)}>
+        "Practice family"
+      </button>
+      <button aria-pressed={not saved.book.is_practising} on.click={saved.turn_to(false)}>
+        "My word lists"
+      </button>
+    </div>
     <div class="row">
+      <button class="paste" on.click={pasting.open()}>
+        <Icon name={icons.clipboard_paste}/>"Paste word lists"
+      </button>
       <button
         class="ghost icon"
         aria-label="Undo"

@@ -26,7 +26,12 @@ pub fn lay_out(counts: [Tally], unit: F64) -> Drawing {
   Drawing {
     left: left.labels.map(label => Label { ..label, middle: left_top + label.middle }),
     right: right.labels.map(label => Label { ..label, middle: right_top + label.middle }),
-    ribbons: List.filled_by(counts.size, i => Ribbon { tally: counts[i], left: left_top + left.ends[i], right: right_top + right.ends[i], thickness: thicknesses[i] }),
+    ribbons: List.filled_by(counts.size, i => Ribbon {
+      tally: counts[i],
+      left: left_top + left.ends[i],
+      right: right_top + right.ends[i],
+      thickness: thicknesses[i],
+    }),
     height,
   }
 }

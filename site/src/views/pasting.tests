@@ -1,0 +1,64 @@
+import test_tabs { css, open_tab }
+import ../driving { heading, paste_lists, queue }
+
+with test_tabs
+
+const lists = "meaning\tAma\tBele\near\tmatúmba\tilúm\nbow\ttak\tlag"
+
+test "pasted lists are previewed, and then compared" {
+  tab = open_tab("/")
+  tab.click("Paste word lists")
+  expect tab.is_disabled("Add to my lists")
+  tab.type("Word lists", lists)
+  expect tab.texts(css(".previews small")) == ["2 new words", "2 new words"]
+  expect tab.texts(css(".previews li:first-child .pieces > *"))
+    == ["ma-", "t", "ú", "mb", "a", "t", "a", "k"]
+  tab.click("Add to my lists")
+  expect tab.is_visible("Added 4 words.") and queue(tab) == ["bow", "ear"]
+  tab.click("Later")
+  expect tab.texts(css(".pair .prefix small")) == ["guessed", "guessed"]
+}
+
+test "the practice family and one's own lists keep their own verdicts" {
+  tab = open_tab("/")
+  tab.click("Related")
+  practice = heading(tab)
+  paste_lists(tab, lists)
+  expect tab.count(css(".tally")) == 0
+  tab.click("Unrelated")
+  tab.click("Practice family")
+  expect heading(tab) == practice and tab.count(css(".tally")) == 4
+  tab.click("My word lists")
+  expect queue(tab) == ["ear"]
+}
+
+test "lists can come one language at a time, and the latest are compared" {
+  tab = open_tab("/")
+  tab.click("My word lists")
+  expect tab.is_visible("Bring your own words")
+  paste_lists(tab, "meaning,Ama\near,tu")
+  expect tab.is_visible("Ama needs a partner")
+  paste_lists(tab, "meaning,Bele\nEar,lu")
+  expect heading(tab) == "‘ear’"
+  paste_lists(tab, "meaning,Cho,Bele\near,ru,lu")
+  expect tab.texts(css(".word strong")) == ["Bele", "Cho"]
+}
+
+test "a draft outlasts the dialog, and its problems are shown" {
+  tab = open_tab("/")
+  tab.click("Paste word lists")
+  tab.type("Word lists", "meaning,Ama\n,tu")
+  tab.press("escape")
+  tab.click("Paste word lists")
+  expect tab.texts(css(".problems li")) == ["Line 2: “tu” has no meaning, and is left out."]
+  expect tab.is_disabled("Add to my lists")
+}
+
+test "a file can be dropped in place of pasting" {
+  tab = open_tab("/")
+  tab.click("Paste word lists")
+  tab.add_file("words.csv", "text/csv", "\u{feff}meaning;Ama;Bele\r\near;tu;lu\r\n".bytes)
+  tab.drop_files(css(".drop-zone"), ["words.csv"])
+  tab.click("Add to my lists")
+  expect queue(tab) == ["ear"]
+}

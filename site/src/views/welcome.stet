@@ -1,0 +1,20 @@
+// What's shown until the linguist's own lists have two languages.
+import icons { Icon }
+import ../state/saved
+import ./pasting
+
+pub view Welcome() {
+  <div class="notice card">
+    <Icon name={icons.clipboard_paste}/>
+    if saved.languages.values().first() is some(only) {
+      <h2>"{only.name} needs a partner"</h2>
+      <p>"Paste a list from a second language, with some of the same meanings."</p>
+    } else {
+      <h2>"Bring your own words"</h2>
+      <p>
+        "Paste lists from two or more languages. They are saved in this browser, and never sent anywhere."
+      </p>
+    }
+    <button class="primary" on.click={pasting.open()}>"Paste your lists"</button>
+  </div>
+}
