@@ -4,6 +4,7 @@ import widgets/tooltips
 import ./state/desk
 import ./state/saved
 import ./views/correspondences { Correspondences }
+import ./views/editors { Editors }
 import ./views/judging { Judging }
 import ./views/keys
 import ./views/masthead { Masthead }
@@ -11,16 +12,25 @@ import ./views/navigation { Navigation }
 import ./views/pasting { PasteDialog }
 import ./views/verdicts { Verdicts }
 import ./views/welcome { Welcome }
+import ./views/words { Words }
 import ./views/witnesses { Witnesses }
 
 view Page() {
   <div on.keydown={keys.press(event)}>
     <Masthead/>
     <main>
-      if saved.sides is none { <Welcome/> } else { <Screens/> }
+      if saved.sides is not none {
+        <Screens/>
+      } else {
+        <div class="stack">
+          <Welcome/>
+          if not saved.languages.is_empty() { <Words/> }
+        </div>
+      }
     </main>
     if desk.inspected is some(inspected) { <Witnesses inspected={inspected}/> }
     if pasting.is_open { <PasteDialog/> }
+    <Editors/>
     <toasts.ToastList/>
     <tooltips.Tooltips/>
   </div>
@@ -33,6 +43,7 @@ view Screens() {
       :judging => <Judging/>
       :correspondences => <Correspondences/>
       :verdicts => <Verdicts/>
+      :words => <Words/>
     }
   </tabs.Panel>
 }

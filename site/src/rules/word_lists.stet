@@ -109,7 +109,7 @@ fn WordList.without_plurals(self, language: Language) -> List<Listed> {
   spelling = language.spelling()
   var kept = List<Listed>(), seen = Set<(List<Text>, Text)>()
   for listed in @words {
-    entry = (listed.meanings, spelling.take_apart(listed.form).written_stem())
+    entry = (copy listed.meanings, spelling.take_apart(listed.form).written_stem())
     if not seen.has(entry) { kept.push(listed) }
     seen.add(entry)
   }

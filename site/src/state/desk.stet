@@ -9,6 +9,7 @@ pub table Screen  | title: Str {
   judging         | "Queue"
   correspondences | "Correspondences"
   verdicts        | "Verdicts"
+  words           | "Words"
 }
 
 pub var screen = Screen.judging
@@ -28,6 +29,11 @@ pub var outcome: Outcome? = none
 pub data Inspection { shown: Match, judged: Stems? }
 
 pub var inspected: Inspection? = none
+
+// The id of what's open in an editor.
+pub type Editing = word(Int) | language(Int)
+
+pub var editing: Editing? = none
 
 pub live queue = saved.compared.queue.sorted_by(found => @postponed.find(found.pair) else -1)
 
@@ -72,6 +78,14 @@ pub fn inspect(shown: Match, judged: Stems? = none) { @inspected = Inspection { 
 
 pub fn stop_inspecting() { @inspected = none }
 
+// A correction may move the pair on the desk down the queue, so that pair is held where it is.
+pub fn start_editing(subject: Editing) {
+  if @screen == :judging { @chosen = @shown?.pair }
+  @editing = subject
+}
+
+pub fn stop_editing() { @editing = none }
+
 // Picking a sound in each word lines the two up, or parts them if they already are.
 pub fn pick_sound(clicked: Pick) {
   assessed = copy @shown?.assessment else return
@@ -105,7 +119,8 @@ pub fn postpone() {
 
 // The desk refers to words by their ids, which mean nothing in another study.
 pub fn clear() {
-  (@chosen, @postponed, @outcome, @inspected, @adjustment) = (none, [], none, none, none)
+  (@chosen, @postponed, @adjustment) = (none, [], none)
+  (@outcome, @inspected, @editing) = (none, none, none)
 }
 
 fn leave(pair: Pair) {

@@ -76,6 +76,24 @@ pub fn add_lists(lists: [WordList]) {
   desk.go_to(:judging)
 }
 
+pub fn change_word(id: Int, form: Str, meanings: List<Text>) {
+  change(it => it.study().change_word(id, form, meanings))
+}
+
+pub fn change_language(id: Int, language: Language) {
+  change(it => it.study().change_language(id, language))
+}
+
+pub fn remove_word(id: Int) {
+  change(it => it.study().remove_word(id))
+  desk.clear()
+}
+
+pub fn remove_language(id: Int) {
+  change(it => it.study().remove_language(id))
+  desk.clear()
+}
+
 pub fn name_loan(pair: Pair, loan: Loan) {
   ruling = copy @current.rulings.get(pair) else return
   if ruling.loan != loan { rule(pair, Ruling { ..ruling, loan }) }

@@ -18,6 +18,9 @@
 
 .words { flex: 0 1 auto; max-width: 8rem; padding-right: 0.5rem; text-align: right; }
 .word { align-self: center; display: grid; grid-row: 2; justify-items: end; line-height: 1.25; }
+.word button { align-items: center; display: flex; gap: 0.3rem; width: auto; }
+.word button :global(svg) { color: var(--muted-foreground); height: 0.75rem; width: 0.75rem; }
+.word button:hover { text-decoration: underline; }
 .word + .word { grid-row: 4; }
 .aside { flex-basis: 4rem; margin-right: 0.25rem; }
 

@@ -1,4 +1,5 @@
 // Two stems, one above the other, with the evidence for each column between them.
+import icons { Icon }
 import ../rules/alignment
 import ../rules/assessment { Assessment, Column, Standing }
 import ../rules/evidence { Stems }
@@ -53,7 +54,15 @@ fn position_in(row: [Text?], column: Size) -> Size? {
 
 view WordLabel(language: Str, entry: Entry) {
   <div class="word">
-    <strong>{language}</strong>
+    <button
+      class="plain"
+      aria-label="Edit {entry.word.form} in {language}"
+      data-tip="Correct this word or its prefix"
+      on.click={desk.start_editing(:word(entry.id))}
+    >
+      <Icon name={icons.pencil}/>
+      <strong>{language}</strong>
+    </button>
     <small>"‘{entry.word.meaning()}’"</small>
     if saved.compared.loans.has(entry.id) { <span class="badge warning">"loan"</span> }
   </div>

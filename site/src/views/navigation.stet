@@ -9,6 +9,7 @@ fn count_for(screen: Screen) -> Int {
     :judging => saved.compared.queue.size
     :correspondences => saved.counts.size
     :verdicts => saved.compared.ruled.size
+    :words => saved.all_words.size
   }
 }
 

@@ -1,0 +1,28 @@
+// Checks a change to a word or a language. Each function returns what's wrong, as a sentence.
+import unicode
+import ./stems
+import ./study { Study }
+import ./word_lists { longest_form }
+
+pub fn problem_with_word(study: Study, id: Int, form: Str, meanings: Str) -> Text? {
+  word = study.words.get(id) else return "This word has been removed."
+  [only] = word_lists.forms_in(form) else return "Write one word."
+  if only.char_count() > longest_form { return "A word can have up to {longest_form} characters." }
+  if word_lists.meanings_in(meanings).is_empty() { return "Give it a meaning." }
+
+  // Two copies of a word could be counted twice, or one of them counted though the other is a loan.
+  key = stems.word_key(only)
+  if study.words.any(
+    (other, it) => other != id and it.language == word.language and stems.word_key(it.form) == key
+  ) {
+    return "That word is already listed. To keep two words apart, number one, as in {only}2."
+  }
+
+  none
+}
+
+pub fn problem_with_name(study: Study, id: Int, name: Str) -> Text? {
+  if unicode.trim(name).is_empty() { return "Give the language a name." }
+  if (study.language_named(name) else id) != id { return "Another language has that name." }
+  none
+}

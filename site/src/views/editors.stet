@@ -1,0 +1,135 @@
+// The dialogs that correct a word, or say how a language is written.
+import unicode
+import widgets/dialog
+import widgets/toasts
+import ../rules/corrections
+import ../rules/study { Language, Word }
+import ../rules/word_lists
+import ../state/desk
+import ../state/saved
+import ./forms { Sounds }
+
+pub view Editors() {
+  editing = desk.editing else return
+
+  match editing {
+    :word(id) => if saved.all_words.get(id) is some(word) {
+      <WordEditor key={id} id={id} word={word}/>
+    }
+    :language(id) => if saved.languages.get(id) is some(language) {
+      <LanguageEditor key={id} id={id} language={language}/>
+    }
+  }
+}
+
+view WordEditor(id: Int, word: Word) {
+  var form = word.form
+  var meanings = word.meaning()
+  live problem = corrections.problem_with_word(saved.current, id, @form, @meanings)
+
+  fn save() {
+    if @problem is not none { return }
+    saved.change_word(id, word_lists.forms_in(@form)[0], word_lists.meanings_in(@meanings))
+    desk.stop_editing()
+  }
+
+  fn remove() {
+    toasts.show("Removed {word.form} and its verdicts. Undo brings them back.")
+    saved.remove_word(id)
+  }
+
+  <dialog.Dialog aria-label="Edit a word" on.close={desk.stop_editing()}>
+    <form on.submit={save()}>
+      <h2>"A word of {saved.name_of(word.language)}"</h2>
+      <label>
+        "Word"
+        <input
+          aria-label="Word"
+          class="large"
+          spellcheck="false"
+          autocapitalize="off"
+          value={edit @form}
+        />
+        <small>"Put a hyphen before the stem: mu-tu has a prefix, and -mutu has none."</small>
+      </label>
+      <label>
+        "Meanings"
+        <input aria-label="Meanings" value={edit @meanings}/>
+        <small>"Put a semicolon between two."</small>
+      </label>
+      if @problem is some(sentence) {
+        <p class="danger" role="alert">{sentence}</p>
+      } else if saved.languages.get(word.language) is some(language) {
+        <p>
+          "Read as " <Sounds parts={language.spelling().take_apart(word_lists.forms_in(@form)[0])}/>
+        </p>
+      }
+      <Buttons can_save={@problem is none} on.remove={remove()}/>
+    </form>
+  </dialog.Dialog>
+}
+
+view LanguageEditor(id: Int, language: Language) {
+  var draft = language
+  live problem = corrections.problem_with_name(saved.current, id, @draft.name)
+  live spelling = @draft.spelling()
+  live samples = saved.all_words.values().filter(word => word.language == id)
+
+  fn save() {
+    if @problem is not none { return }
+    saved.change_language(id, Language { ..@draft, name: unicode.trim(@draft.name) })
+    desk.stop_editing()
+  }
+
+  fn remove() {
+    toasts.show(
+      "Removed {language.name}, with its words and their verdicts. Undo brings them back."
+    )
+    saved.remove_language(id)
+  }
+
+  <dialog.Dialog class="roomy" aria-label="A language's settings" on.close={desk.stop_editing()}>
+    <form on.submit={save()}>
+      <h2>"How {language.name} is written"</h2>
+      <label>"Name" <input value={edit @draft.name}/></label>
+      <label>
+        "Prefixes"
+        <textarea
+          aria-label="Prefixes"
+          class="large"
+          rows="1"
+          spellcheck="false"
+          value={edit @draft.prefixes}
+        ></textarea>
+        <small>"In a word with no hyphen, the longest of these is set aside."</small>
+      </label>
+      <label>
+        "Sounds written with several letters"
+        <textarea
+          aria-label="Sounds written with several letters"
+          class="large"
+          spellcheck="false"
+          value={edit @draft.sounds}
+        ></textarea>
+        <small>
+          "These stay whole. So does any letter with an accent, a tie bar or a raised letter."
+        </small>
+      </label>
+      <div class="row samples" style.--gap="0.4rem 1.25rem">
+        for i, word in @samples[..min(@samples.size, 12)] key i {
+          <Sounds parts={@spelling.take_apart(word.form)}/>
+        }
+      </div>
+      if @problem is some(sentence) { <p class="danger" role="alert">{sentence}</p> }
+      <Buttons can_save={@problem is none} on.remove={remove()}/>
+    </form>
+  </dialog.Dialog>
+}
+
+view Buttons(can_save: Bool, on.remove) {
+  <footer>
+    <button type="button" class="ghost danger" on.click={on.remove()}>"Remove"</button>
+    <button type="button" class="end" on.click={desk.stop_editing()}>"Cancel"</button>
+    <button class="primary" disabled={not can_save}>"Save"</button>
+  </footer>
+}

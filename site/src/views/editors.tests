@@ -1,0 +1,72 @@
+import test_tabs { css }
+import ../driving { go_to, heading, open_with, rows_of }
+
+with test_tabs
+
+test "moving a prefix keeps the pair on the desk, and corrects the table" {
+  tab = open_with(["ear matu lu", "oil ma ma"])
+  tab.click(css(".queue small", text: "ear"))
+  tab.click("Related")
+  tab.click("u : u (V2), 1 pair")
+  tab.click(css(".witness"))
+  tab.click("Edit matu in Ama")
+  tab.type("Word", "ma-tu")
+  expect tab.texts(css("dialog .pieces > *")) == ["ma-", "t", "u"]
+  tab.click("Save")
+  expect heading(tab) == "‘ear’" and tab.texts(css(".tally")) == ["t : l 1", "u : u 1"]
+}
+
+test "a word can't be left blank, or made a copy of another" {
+  tab = open_with(["ear tu lu", "bow mu-ta la"])
+  go_to(tab, "Words")
+  mistakes = [
+    ("Word", "-", "Write one word."),
+    ("Word", "ta, to", "Write one word."),
+    ("Meanings", " ; ", "Give it a meaning."),
+    (
+      "Word",
+      "Muta",
+      "That word is already listed. To keep two words apart, number one, as in Muta2.",
+    ),
+  ]
+  for (field, text, problem) in mistakes {
+    tab.click("Edit tu in Ama")
+    tab.type(field, text)
+    tab.press("enter")
+    expect tab.texts(css("dialog [role=alert]")) == [problem] and tab.is_disabled("Save")
+    tab.click("Cancel")
+  }
+
+  expect rows_of(tab, 3) == ["bow|Ama|mu-ta", "bow|Bele|la", "ear|Ama|tu", "ear|Bele|lu"]
+}
+
+test "a language's own sounds and prefixes change how its words are counted" {
+  tab = open_with(["ear ditlu lu related"])
+  go_to(tab, "Words")
+  tab.click("Settings of Ama")
+  tab.type("Name", "bele")
+  expect tab.is_visible("Another language has that name.")
+  tab.type("Name", "Amba")
+  tab.type("Prefixes", "di")
+  tab.type("Sounds written with several letters", "tl")
+  expect tab.texts(css(".samples .pieces > *")) == ["di-", "tl", "u"]
+  tab.click("Save")
+  expect tab.texts(css(".language small"))
+    == ["1 word · prefixes guessed", "1 word · prefixes marked by hyphens"]
+  go_to(tab, "Queue")
+  expect tab.texts(css(".tally")) == ["tl : l 1", "u : u 1"] and tab.is_visible("Amba : Bele")
+}
+
+test "a removed word or language takes its verdicts, and undo brings them back" {
+  tab = open_with(["ear tu lu related", "bow ta la"])
+  go_to(tab, "Words")
+  tab.click("Edit tu in Ama")
+  tab.click("Remove")
+  expect tab.texts(css("[role=tab]")) == ["Queue 1", "Correspondences 0", "Verdicts 0", "Words 3"]
+  tab.click("Settings of Bele")
+  tab.click("Remove")
+  expect tab.is_visible("Ama needs a partner") and rows_of(tab, 3) == ["bow|Ama|ta"]
+  for _ in 0..2 { tab.click("Undo") }
+  go_to(tab, "Queue")
+  expect tab.texts(css(".tally")) == ["t : l 1", "u : u 1"]
+}
