@@ -1,5 +1,6 @@
 // What really happened in an invented family, against which verdicts can be marked.
 import json { Json }
+import ../rules/alignment
 import ../rules/stems { Place }
 import ../rules/study { Pair, Verdict }
 
@@ -18,4 +19,10 @@ pub fn History.truth_about(self, pair: Pair) -> Verdict? {
   right = try @origins.get(pair.right)
   if left.root != right.root { return :unrelated }
   if left.is_loan or right.is_loan { :borrowed } else { :related }
+}
+
+// It's none where the language has lost the sound.
+pub fn Law.outcome_in(self, language: Int) -> Text? {
+  outcome = try @outcomes.get(language)
+  if outcome == alignment.nothing { none } else { outcome }
 }

@@ -1,6 +1,7 @@
 // The notebook in the browser's storage, and what's worked out from it.
 import storage
 import extra/undo { History }
+import ../invented/family
 import ../rules/comparison { Comparison }
 import ../rules/lexicon { Entry, Lexicon }
 import ../rules/proposals
@@ -68,6 +69,12 @@ pub fn compare(chosen: Sides) {
 pub fn turn_to(is_practising: Bool) {
   @store.change(it => it.turn_to(is_practising))
   desk.clear()
+}
+
+pub fn invent(seed: Int) {
+  change(it => it.practice = family.invent(seed))
+  desk.clear()
+  desk.go_to(:judging)
 }
 
 pub fn add_lists(lists: [WordList]) {

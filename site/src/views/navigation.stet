@@ -3,6 +3,7 @@ import widgets/tabs { Tabs }
 import ../state/desk { Screen }
 import ../state/notebook { Sides }
 import ../state/saved
+import ./practice { PracticeButtons }
 
 fn count_for(screen: Screen) -> Int {
   match screen {
@@ -25,6 +26,7 @@ pub view Navigation() {
       view label(screen) { "{screen.title} " <small>"{count_for(screen)}"</small> }
     </Tabs>
     <SidesChoice/>
+    <PracticeButtons/>
   </div>
 }
 

@@ -1,12 +1,15 @@
-// What's shown until the linguist's own lists have two languages.
+// What's shown while a study has fewer than two languages.
 import icons { Icon }
 import ../state/saved
 import ./pasting
+import ./practice { PracticeButtons }
 
 pub view Welcome() {
   <div class="notice card">
     <Icon name={icons.clipboard_paste}/>
-    if saved.languages.values().first() is some(only) {
+    if saved.book.is_practising {
+      <h2>"Too few languages are left"</h2>
+    } else if saved.languages.values().first() is some(only) {
       <h2>"{only.name} needs a partner"</h2>
       <p>"Paste a list from a second language, with some of the same meanings."</p>
     } else {
@@ -15,6 +18,10 @@ pub view Welcome() {
         "Paste lists from two or more languages. They are saved in this browser, and never sent anywhere."
       </p>
     }
-    <button class="primary" on.click={pasting.open()}>"Paste your lists"</button>
+    if saved.book.is_practising {
+      <PracticeButtons/>
+    } else {
+      <button class="primary" on.click={pasting.open()}>"Paste your lists"</button>
+    }
   </div>
 }

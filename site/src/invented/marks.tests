@@ -1,0 +1,30 @@
+import ../rules/examples { lexicon_of, row, study_of }
+import ../rules/proposals
+import ./history { Law, Origin }
+
+test "verdicts and laws are marked against the history" {
+  made = study_of([
+    "bow ta l related",
+    "ear tu lu related",
+    "tea ti li related",
+    "ash to lo",
+    "sky bi mu unrelated",
+  ])
+  var origins = Map<Int, Origin>()
+  for id, word in made.words {
+    root = if word.form == "mu" { "another" } else { word.meaning() }
+    origins[id] = Origin { root, is_loan: word.form == "li" }
+  }
+
+  laws: List<Law> = [
+    Law { place: :first_consonant, ancestor: "d", outcomes: ["t", "l"] },
+    Law { place: :first_vowel, ancestor: "a", outcomes: ["a", "∅"] },
+  ]
+  words = lexicon_of(made)
+  marked =
+    of(History { origins, laws }, Comparison(made, words, proposals.by_meaning(words)), words, 0, 1)
+  expect (marked.right, marked.relatives_found, marked.relatives) == (3, 2, 3)
+  expect marked.mistakes == [Mistake { pair: row(2), given: :related, truth: :borrowed }]
+  expect marked.laws.map(law => (law.shown.right, law.is_found))
+    == [(some("l"), true), (none, false)]
+}
