@@ -1,3 +1,4 @@
+import widgets/dialog
 import widgets/tabs
 import widgets/toasts
 import widgets/tooltips
@@ -19,6 +20,11 @@ view Page() {
   <div on.keydown={keys.press(event)}>
     <Masthead/>
     <main>
+      if saved.is_unreadable {
+        <p class="alert danger unreadable" role="alert">
+          "What this browser had saved can't be read, so the page has started afresh. If you have a backup, open it from Files."
+        </p>
+      }
       if saved.sides is not none {
         <Screens/>
       } else {
@@ -31,6 +37,7 @@ view Page() {
     if desk.inspected is some(inspected) { <Witnesses inspected={inspected}/> }
     if pasting.is_open { <PasteDialog/> }
     <Editors/>
+    <dialog.ConfirmDialog/>
     <toasts.ToastList/>
     <tooltips.Tooltips/>
   </div>

@@ -5,7 +5,7 @@ import ../invented/family
 import ../rules/comparison { Comparison }
 import ../rules/lexicon { Entry, Lexicon }
 import ../rules/proposals
-import ../rules/study { Language, Loan, Pair, Ruling, Word }
+import ../rules/study { Language, Loan, Pair, Ruling, Study, Word }
 import ../rules/tallies
 import ../rules/word_lists { WordList }
 import ./desk
@@ -19,6 +19,7 @@ var history = History<Notebook>.new(max_steps: 100)
 pub live can_undo = @history.can_undo()
 pub live can_redo = @history.can_redo()
 
+pub live is_unreadable = @store.is_unreadable
 pub live book = @store.value
 pub live current = @book.study()
 pub live sides = @book.compared()
@@ -81,6 +82,11 @@ pub fn add_lists(lists: [WordList]) {
   change(it => it.add_lists(lists))
   desk.clear()
   desk.go_to(:judging)
+}
+
+pub fn replace_own(backup: Study) {
+  change(it => it = Notebook { ..it, own: backup, is_practising: false, sides: none })
+  desk.clear()
 }
 
 pub fn change_word(id: Int, form: Str, meanings: List<Text>) {

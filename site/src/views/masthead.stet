@@ -1,6 +1,7 @@
 // The band across the top of the page.
 import icons { Icon }
 import ../state/saved
+import ./files { FilesMenu }
 import ./pasting
 
 pub view Masthead() {
@@ -36,6 +37,7 @@ pub view Masthead() {
       >
         <Icon name={icons.redo_2}/>
       </button>
+      <FilesMenu/>
     </div>
   </header>
 }

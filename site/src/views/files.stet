@@ -1,0 +1,117 @@
+// Takes the work out of the browser, as spreadsheets or as a backup, and brings a backup in.
+import browser
+import csv
+import icons { Icon }
+import json
+import uploads { FileButton }
+import widgets/dialog
+import widgets/menus { Popover }
+import widgets/toasts
+import ../rules/evidence { Witness }
+import ../rules/study { Study }
+import ../state/saved
+import ./verdicts
+
+pub view FilesMenu() {
+  <Popover class="ghost icon" aria-label="Files" data-tip="Download or back up" popup_label="Files">
+    view label() { <Icon name={icons.download}/> }
+    <div class="files">
+      <button
+        class="ghost"
+        disabled={saved.compared.ruled.is_empty()}
+        on.click={download_verdicts()}
+      >
+        "Download these verdicts (CSV)"
+      </button>
+      <button class="ghost" disabled={saved.counts.is_empty()} on.click={download_table()}>
+        "Download this table (CSV)"
+      </button>
+      <hr/>
+      <button class="ghost" disabled={saved.book.own.words.is_empty()} on.click={download_backup()}>
+        "Back up my lists and verdicts"
+      </button>
+      <FileButton
+        class="ghost"
+        accept=".json"
+        multiple={false}
+        on.files={if value.first() is some(file) { open_backup(file) }}
+      >
+        "Open a backup"
+      </FileButton>
+    </div>
+  </Popover>
+}
+
+fn download_verdicts() {
+  var sheet = csv.Writer.for_people(',')
+  sheet.write_row(["Meaning", saved.left_name, saved.right_name, "Verdict", "Fit", "Note"])
+  for row in verdicts.rows {
+    sheet.write_row([row.meaning, row.left, row.right, row.verdict, "{row.fit}", row.note])
+  }
+
+  download_sheet(sheet.take_text(), "verdicts")
+}
+
+fn download_table() {
+  var sheet = csv.Writer.for_people(',')
+  sheet.write_row(["Place", saved.left_name, saved.right_name, "Count", "Accepted pairs"])
+  for tally in saved.counts {
+    shown = tally.shown
+    pairs = saved.compared.table.behind(shown).map(witness => forms_of(witness)).join("; ")
+    sheet.write_row([
+      shown.place.code,
+      shown.left_label(),
+      shown.right_label(),
+      "{tally.count}",
+      pairs,
+    ])
+  }
+
+  download_sheet(sheet.take_text(), "correspondences")
+}
+
+fn forms_of(witness: Witness) -> Text {
+  pair = witness.stems.pair
+  "{saved.all_words[pair.left].form} ~ {saved.all_words[pair.right].form}"
+}
+
+// Without the byte order mark, Excel garbles every letter such as ɔ.
+fn download_sheet(text: Str, subject: Str) {
+  download("\u{feff}{text}", "{saved.left_name} and {saved.right_name} {subject}.csv")
+}
+
+fn download_backup() {
+  download(json.encode(saved.book.own), "word lists backup.json")
+}
+
+fn download(text: Text, name: Str) {
+  Files.download(File([text], name))
+  menus.close_popover()
+}
+
+action open_backup(file: File) {
+  queue if running
+
+  menus.close_popover()
+  text = await Files.read_text(file)
+  backup = json.try_decode<Study>(text else "") else Study()
+  if backup.words.is_empty() {
+    toasts.show("That file isn't a backup from this page, so nothing was changed.", kind: :error)
+  } else if await may_replace_own() {
+    saved.replace_own(backup)
+    toasts.show(
+      "Opened {backup.words.size.with_noun("word", "words")} and {backup.rulings.size.with_noun("verdict", "verdicts")}.",
+      kind: :success,
+    )
+  }
+}
+
+fn may_replace_own() -> Bool {
+  if saved.book.own.words.is_empty() { return true }
+  await dialog.confirm(
+    "Replace your lists with this backup?",
+    detail: "Your present words and verdicts will be replaced.",
+    accept: "Replace",
+    is_destructive: true,
+  )
+}

@@ -1,0 +1,74 @@
+import test_tabs { BrowserTab, css, open_tab }
+import ../driving { open_with, queue }
+
+with test_tabs
+
+const judged: List<Text> = [
+  "bow mu-ta la related",
+  "ear tu lu related",
+  "tea ti ti borrowed",
+  "sky bi mu",
+]
+
+fn downloaded(tab: BrowserTab, button: Str) -> Text {
+  tab.click("Files")
+  tab.click(button)
+  (tab.downloads().last() else panic("nothing was downloaded")).body.utf8_lossy()
+}
+
+fn open_file(tab: BrowserTab, text: Str) {
+  tab.add_file("backup.json", "application/json", text.bytes)
+  tab.click("Files")
+  tab.type("Open a backup", "backup.json")
+}
+
+test "the downloads have the verdicts, and each count with its pairs" {
+  tab = open_with(judged)
+  expect downloaded(tab, "Download these verdicts (CSV)").trim().split_text("\r\n").list() == [
+    "\u{feff}Meaning,Ama,Bele,Verdict,Fit,Note",
+    "bow,mu-ta,la,Related,69,",
+    "ear,tu,lu,Related,69,",
+    "tea,ti,ti,Borrowed,60,",
+  ]
+  expect downloaded(tab, "Download this table (CSV)").trim().split_text("\r\n").list() == [
+    "\u{feff}Place,Ama,Bele,Count,Accepted pairs",
+    `"C1","t","l","2","mu-ta ~ la; tu ~ lu"`,
+    "V1,a,a,1,mu-ta ~ la",
+    "V1,u,u,1,tu ~ lu",
+  ]
+}
+
+test "a backup opens in another browser" {
+  backup = downloaded(open_with(judged), "Back up my lists and verdicts")
+  other = open_tab("/", browser: "another")
+  open_file(other, backup)
+  expect other.is_visible("Opened 8 words and 3 verdicts.")
+  expect queue(other) == ["sky"] and other.texts(css(".tally"))[0] == "t : l 2"
+}
+
+test "a backup replaces present work only after a yes" {
+  tab = open_with(judged)
+  backup = downloaded(tab, "Back up my lists and verdicts")
+  tab.click("Unrelated")
+  open_file(tab, backup)
+  tab.click("Cancel")
+  expect queue(tab).is_empty()
+  open_file(tab, backup)
+  tab.click("Replace")
+  expect queue(tab) == ["sky"]
+}
+
+test "a file that isn't a backup changes nothing" {
+  tab = open_with(judged)
+  open_file(tab, each("meaning,Ama", "\{}"))
+  expect tab.is_visible("That file isn't a backup from this page, so nothing was changed.")
+  expect queue(tab) == ["sky"]
+}
+
+test "the page says so if what was saved can't be read" {
+  tab = open_with(judged)
+  expect tab.count(css(".unreadable")) == 0
+  tab.store(:unsent, "notebook", "damaged")
+  tab.reload()
+  expect tab.count(css(".unreadable")) == 1
+}
