@@ -100,3 +100,11 @@ test "the end of the queue sums up" {
   expect tab.is_visible("You ruled 2 of 3 pairs related, and found 2 regular correspondences.")
   expect open_with([]).is_visible("Nothing to compare")
 }
+
+test "the help explains the method and lists the keys" {
+  tab = open_tab("/")
+  tab.click("How it works")
+  expect tab.texts(css(".standings dt")) == ["regular", "seen", "new", "irregular"]
+  expect tab.texts(css("dl.shortcuts dt"))
+    == ["Related", "Borrowed", "Unrelated", "Later", "Undo", "Redo"]
+}

@@ -4,7 +4,7 @@ import ../rules/study { Verdict }
 import ../state/desk
 import ../state/saved
 
-type Action = give(Verdict) | postpone | undo | redo
+pub type Action = give(Verdict) | postpone | undo | redo
 
 pub table key_for(verdict: Verdict) -> shortcuts.Keys {
   :related   => "r"
@@ -26,7 +26,9 @@ const while_judging: List<Command<Action>> = [
   Command { id: :postpone, label: "Later", keys: "l" },
 ]
 
-live commands = if desk.screen == :judging { while_judging + everywhere } else { everywhere }
+pub const all: List<Command<Action>> = while_judging + everywhere
+
+live commands = if desk.screen == :judging { all } else { everywhere }
 
 // A key that's held down would rule on pairs that nobody has read.
 pub fn press(key: KeyEvent) {

@@ -2,9 +2,12 @@
 import icons { Icon }
 import ../state/saved
 import ./files { FilesMenu }
+import ./help { Help }
 import ./pasting
 
 pub view Masthead() {
+  var shows_help = false
+
   <header class="masthead dark">
     <h1>"Are these words related?"</h1>
     <div class="segmented" role="group" aria-label="Which words">
@@ -38,6 +41,15 @@ pub view Masthead() {
         <Icon name={icons.redo_2}/>
       </button>
       <FilesMenu/>
+      <button
+        class="ghost icon"
+        aria-label="How it works"
+        data-tip="How it works"
+        on.click={@shows_help = true}
+      >
+        <Icon name={icons.circle_question_mark}/>
+      </button>
     </div>
   </header>
+  if @shows_help { <Help on.close={@shows_help = false}/> }
 }

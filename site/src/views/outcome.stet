@@ -17,6 +17,11 @@ pub view LatestOutcome() {
         <LoanChoice found={found}/>
       }
     } else {
+      if saved.book.is_practising {
+        <p>
+          "These languages are invented, with loans and changed meanings hidden among their words."
+        </p>
+      }
       <p class="muted">
         "Inherited words differ in regular ways. Each pair that you rule related teaches the table, and the table brings up relatives that look less alike."
       </p>
