@@ -1,5 +1,5 @@
 import test_tabs { css, open_tab }
-import ./driving { heading, open_with, pills, queue }
+import ./driving { go_to, heading, open_with, pills, queue }
 
 with test_tabs
 
@@ -107,4 +107,19 @@ test "the help explains the method and lists the keys" {
   expect tab.texts(css(".standings dt")) == ["regular", "seen", "new", "irregular"]
   expect tab.texts(css("dl.shortcuts dt"))
     == ["Related", "Borrowed", "Unrelated", "Later", "Undo", "Redo"]
+}
+
+test "every screen fits a phone, and opening a pair scrolls to it" {
+  set_time_limit(2m)
+  tab = open_tab("/")
+  tab.resize(375, 700)
+  for _ in 0..4 { tab.click("Related") }
+  for screen in ["Correspondences", "Verdicts", "Words", "Queue"] {
+    go_to(tab, screen)
+    expect not tab.overflows_horizontally(css("html"))
+  }
+
+  expect not tab.overflows_horizontally(css(".aligned"))
+  tab.click(css(".queue small", text: tab.texts(css(".queue small"))[2]))
+  expect tab.is_focused(css(".pair"))
 }

@@ -74,6 +74,12 @@ pub fn go_to(wanted: Screen) { @screen = wanted }
 
 pub fn choose(pair: Pair) { (@chosen, @inspected, @screen) = (pair, none, :judging) }
 
+// Moving the focus also scrolls to the pair, which on a phone is far above the lists.
+pub fn open(pair: Pair) {
+  choose(pair)
+  Window.focus("pair")
+}
+
 pub fn inspect(shown: Match, judged: Stems? = none) { @inspected = Inspection { shown, judged } }
 
 pub fn stop_inspecting() { @inspected = none }

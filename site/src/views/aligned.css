@@ -64,3 +64,12 @@ button.pill { display: block; width: auto; }
 button.pill:hover { background: var(--soft); }
 button.tile:hover { border-color: var(--tone); }
 .tile[aria-pressed="true"] { border-color: var(--foreground); box-shadow: 0 0 0 2px var(--foreground); }
+
+@container (max-width: 28rem) {
+  .aligned { --tile: 3.4rem; gap: 0.25rem; padding-inline: 0; }
+  .words { font-size: 0.78rem; max-width: 4.5rem; padding: 0; }
+  .tile { font-size: 1.45rem; padding: 0 0.1rem; }
+  .gap, .prefix { font-size: 1.05rem; }
+  .aside { margin: 0; }
+  .pill { border-radius: 0.6rem; font-size: 0.62rem; padding: 0.15rem 0.2rem; white-space: normal; }
+}

@@ -4,6 +4,7 @@ figcaption { color: var(--muted-foreground); margin: 0 0 0.6rem; text-align: cen
 figcaption b { color: var(--foreground); }
 svg { display: block; height: auto; margin: auto; max-width: 20rem; width: 100%; }
 text { dominant-baseline: central; fill: var(--foreground); font: 16px var(--font-words); }
+rect { fill: var(--foreground); }
 path { cursor: pointer; fill: none; opacity: 0.5; stroke: var(--primary-text); }
 path.regular { stroke: var(--success-mark); }
 path:hover { opacity: 0.9; }

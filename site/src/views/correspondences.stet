@@ -6,11 +6,11 @@ import ../rules/tallies { Tally }
 import ../state/desk
 import ../state/saved
 import ./forms { Forms }
-import ./ribbons { Ribbon }
+import ./ribbons { Label, Ribbon }
 
 pub view Correspondences() {
   // All four drawings have one scale, which shrinks as the pairs add up.
-  live unit = min(10.0, 260.0 / F64(max(1, saved.compared.table.witnesses.size)))
+  live unit = min(6.0, 150.0 / F64(max(1, saved.compared.table.witnesses.size)))
 
   <div class="stack">
     if not saved.counts.is_empty() {
@@ -39,11 +39,23 @@ view PlaceDrawing(place: Place, unit: F64) {
     >
       for ribbon in @drawing.ribbons key ribbon.tally.shown { <Band ribbon={ribbon}/> }
       for label in @drawing.left {
-        <text x="42" y="{label.middle}" text-anchor="end">{label.sound}</text>
+        <End label={label} bar_x={47} text_x={40} anchor="end"/>
       }
-      for label in @drawing.right { <text x="218" y="{label.middle}">{label.sound}</text> }
+      for label in @drawing.right {
+        <End label={label} bar_x={210} text_x={220} anchor="start"/>
+      }
     </svg>
   </figure>
+}
+
+view End(label: Label, bar_x: Int, text_x: Int, anchor: Literal) {
+  <rect
+    x="{bar_x}"
+    y="{label.middle - label.thickness / 2.0}"
+    width="3"
+    height="{label.thickness}"
+  />
+  <text x="{text_x}" y="{label.middle}" text-anchor={anchor}>{label.sound}</text>
 }
 
 // The keyboard reaches the same pairs through the table.

@@ -26,11 +26,11 @@ test "a ribbon joins its two sounds, is as thick as its count, and leads to its 
   go_to(tab, "Correspondences")
   expect tab.texts(css("figure:first-child text")) == ["d", "t", "l", "t"]
 
-  // On the left, d has 0 to 22 and t has 22 to 66. On the right, l has 0 to 44, with d's ribbon
-  // first.
+  // On the left, d has 0 to 24 and t has 24 to 62. On the right, l has 0 to 38, and d's ribbon
+  // comes first. A pair is 6 thick, and a bundle of ribbons has 7 clear on each side.
   t_to_l = css("figure:first-child path.regular")
-  expect tab.attribute(t_to_l, "stroke-width") == "30"
-  expect tab.attribute(t_to_l, "d") == "M 50 39 C 130 39 130 27 210 27"
+  expect tab.attribute(t_to_l, "stroke-width") == "18"
+  expect tab.attribute(t_to_l, "d") == "M 50 40 C 130 40 130 22 210 22"
   tab.fire_event(t_to_l, "click")
   expect tab.texts(css(".witnesses small")) == ["bow", "ear", "ash"]
 }

@@ -17,3 +17,13 @@ h1 { color: inherit; flex: 1; font: 1.7rem / 1.2 var(--font-words); white-space:
 .segmented button { color: #dfe2f6; }
 .segmented [aria-pressed="true"] { background: #4653b8; color: white; }
 .ghost:hover:enabled { background: #ffffff22; }
+.ghost.icon { color: #dfe2f6; }
+
+@media (max-width: 40rem) {
+  .masthead { gap: 0.5rem; justify-content: space-between; padding-inline: 0.75rem; }
+  h1 { flex-basis: 100%; font-size: 1.5rem; }
+  .segmented { display: flex; flex-basis: 100%; }
+  .segmented button { flex: 1; }
+  .row { flex: 1; }
+  .paste { margin-inline-end: auto; }
+}

@@ -3,3 +3,11 @@
 small { color: var(--muted-foreground); }
 .sides { align-items: center; color: var(--muted-foreground); display: flex; font-weight: 400; gap: 0.6rem; }
 .sides select { color: var(--foreground); width: auto; }
+
+@media (max-width: 40rem) {
+  .navigation { gap: 0.5rem 0.25rem; margin-bottom: 0.75rem; }
+  .navigation :global([role="tablist"]) { gap: 0; justify-content: space-between; }
+  .navigation :global([role="tab"]) { font-size: 0.82rem; gap: 0.2rem; }
+  .sides { flex: 1; }
+  .sides select { flex: 1; min-width: 0; }
+}

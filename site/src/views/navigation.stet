@@ -42,8 +42,8 @@ view SidesChoice() {
   chosen = saved.sides else return
 
   <label class="sides">
-    "Comparing"
-    <select value={key_of(chosen)} on.change={choose(value)}>
+    <span class="wide-only">"Comparing"</span>
+    <select aria-label="Comparing" value={key_of(chosen)} on.change={choose(value)}>
       for sides in @possible key key_of(sides) {
         <option value={key_of(sides)}>
           "{saved.name_of(sides.left)} and {saved.name_of(sides.right)}"

@@ -16,14 +16,9 @@ pub view LatestOutcome() {
         <LoanWarning found={found}/>
         <LoanChoice found={found}/>
       }
-    } else {
-      if saved.book.is_practising {
-        <p>
-          "These languages are invented, with loans and changed meanings hidden among their words."
-        </p>
-      }
+    } else if saved.book.is_practising {
       <p class="muted">
-        "Inherited words differ in regular ways. Each pair that you rule related teaches the table, and the table brings up relatives that look less alike."
+        "These languages are invented, with loans and changed meanings hidden among their words. Rule on a few pairs, and watch the queue change."
       </p>
     }
   </div>

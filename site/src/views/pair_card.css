@@ -3,10 +3,12 @@
   border: 1px solid var(--border);
   border-radius: 1.1rem;
   box-shadow: 0 1px 2px #0000000d, 0 12px 32px -18px #1b235544;
+  container-type: inline-size;
   display: grid;
   gap: 0.75rem;
   grid-template-columns: minmax(0, 1fr);
-  padding: 1.5rem;
+  outline: none;
+  padding: clamp(0.9rem, 3vw, 1.5rem);
 }
 
 header { align-items: start; display: flex; gap: 1rem; justify-content: space-between; }
@@ -46,7 +48,15 @@ h2 { font: 2rem / 1.2 var(--font-words); overflow-wrap: anywhere; }
 .unrelated { --tone: var(--foreground); --soft: var(--secondary); }
 
 kbd { background: none; border-color: currentColor; box-shadow: none; color: inherit; opacity: 0.7; text-transform: uppercase; }
-@media (hover: none), (max-width: 40rem) { kbd { display: none; } }
+@media (hover: none) { kbd { display: none; } }
+@container (max-width: 35rem) { kbd { display: none; } }
+
+@container (max-width: 28rem) {
+  h2 { font-size: 1.6rem; }
+  .notes { min-height: 2.6rem; }
+  .verdicts { gap: 0.35rem; }
+  .verdicts button { flex-direction: column; font-size: 0.85rem; gap: 0.15rem; height: auto; padding: 0.5rem; }
+}
 
 .hint { color: var(--muted-foreground); font-size: 0.78rem; margin-top: -0.5rem; text-align: center; }
 .hint button { font-size: inherit; }

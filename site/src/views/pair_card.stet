@@ -11,7 +11,7 @@ import ./loans { LoanChoice, LoanWarning }
 pub view PairCard(found: Case) {
   (left, right) = forms.entries_of(found.pair) else return
 
-  <article class="pair" aria-label="The pair to judge">
+  <article id="pair" tabindex="-1" class="pair" aria-label="The pair to judge">
     <header>
       <div>
         <p class="kind" class.danger={found.doubt is not none}>{kind_of(found)}</p>

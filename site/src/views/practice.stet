@@ -20,15 +20,15 @@ pub view PracticeButtons() {
   if not saved.book.is_practising { return }
   <div class="row" style.--gap="0.25rem">
     if saved.sides is some(sides) {
-      <button class="ghost" on.click={@is_revealing = true}>
-        <Icon name={icons.scroll_text}/>"True history"
+      <button class="ghost" aria-label="True history" on.click={@is_revealing = true}>
+        <Icon name={icons.scroll_text}/><span class="wide-only">"True history"</span>
       </button>
       if @is_revealing {
         <TrueHistory sides={sides} on.close={@is_revealing = false}/>
       }
     }
-    <button class="ghost" on.click={invent_another()}>
-      <Icon name={icons.dices}/>"Invent another"
+    <button class="ghost" aria-label="Invent another" on.click={invent_another()}>
+      <Icon name={icons.dices}/><span class="wide-only">"Invent another"</span>
     </button>
   </div>
 }
@@ -61,7 +61,7 @@ view TrueHistory(sides: Sides, on.close) {
             <MistakeRow
               mistake={mistake}
               on.open={
-                desk.choose(mistake.pair)
+                desk.open(mistake.pair)
                 on.close()
               }
             />
@@ -89,7 +89,7 @@ view TrueHistory(sides: Sides, on.close) {
 view MistakeRow(mistake: Mistake, on.open) {
   <li>
     <button class="link large" on.click={on.open()}><Forms pair={mistake.pair}/></button>
-    " you ruled {mistake.given.name}, but they are {mistake.truth.name}."
+    " is {mistake.truth.name}, and you ruled it {mistake.given.name}."
   </li>
 }
 

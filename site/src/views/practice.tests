@@ -10,7 +10,7 @@ test "the true history marks the verdicts, and hides the laws that haven't been 
   tab.click("Related")
   tab.click("True history")
   expect tab.texts(css(".stats dd"))[..2] == ["1 of 2", "1 of 69"]
-  expect tab.texts(css(".mistakes li")) == ["{loan} you ruled related, but they are borrowed."]
+  expect tab.texts(css(".mistakes li")) == ["{loan} is borrowed, and you ruled it related."]
   expect tab.texts(css(".stats dd"))[2] == "{tab.count(css(".tally.regular"))} of 27"
   expect not tab.is_visible("*b → b : v")
   tab.click("Show the laws that I haven't found")

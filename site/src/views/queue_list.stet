@@ -17,7 +17,7 @@ view QueueRow(found: Case) {
   <button
     class="plain waiting"
     aria-current={desk.shown?.pair == some(found.pair)}
-    on.click={desk.choose(found.pair)}
+    on.click={desk.open(found.pair)}
   >
     <span class="what">
       <Forms pair={found.pair}/>

@@ -3,10 +3,10 @@
 import ../rules/tallies { Tally }
 
 // Even a sound with one pair needs room for its label.
-const least_row_height = 22.0
-const gap = 4.0
+const least_row_height = 24.0
+const gap = 14.0
 
-pub data Label { key sound: Text, middle: F64 }
+pub data Label { key sound: Text, middle: F64, thickness: F64 }
 
 // `left` and `right` are the heights of the ribbon's middle at its two ends.
 pub data Ribbon { tally: Tally, left: F64, right: F64, thickness: F64 }
@@ -49,7 +49,7 @@ fn stack(sounds: [Text], thicknesses: [F64]) -> Stack {
       y += thicknesses[i]
     }
 
-    labels.push(Label { sound, middle: top + row_height / 2.0 })
+    labels.push(Label { sound, middle: top + row_height / 2.0, thickness: bundle })
     top += row_height
   }
 

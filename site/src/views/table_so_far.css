@@ -1,7 +1,9 @@
 h3 { color: var(--muted-foreground); font-size: 0.75rem; font-weight: 500; margin: 0.8rem 0 0.35rem; }
 .chips { display: flex; flex-wrap: wrap; gap: 0.3rem; }
 
-.blank { border: 1.5px dashed var(--accent); border-radius: 0.75rem; color: var(--muted-foreground); padding: 2rem 1.25rem; text-align: center; }
+.blank { border: 1.5px dashed var(--accent); border-radius: 0.75rem; color: var(--muted-foreground); padding: 1.5rem 1.25rem; text-align: center; }
+.example { font: 1.25rem / 1.4 var(--font-words); margin: 0.9rem 0; }
+.example b { color: var(--success); }
 
 .tally {
   align-items: center;

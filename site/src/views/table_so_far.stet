@@ -10,7 +10,28 @@ pub view TableSoFar() {
   <section class="panel" aria-label="Correspondences so far">
     <h2>"Correspondences " <small>"{saved.left_name} : {saved.right_name}"</small></h2>
     if saved.counts.is_empty() {
-      <p class="blank">"Nothing yet. Rule a pair related, and its sounds are counted here."</p>
+      <div class="blank">
+        <p>"Words from one ancestor differ in regular ways."</p>
+        <p class="example" aria-hidden="true">
+          <b>"t"</b>
+          "aka ~ "
+          <b>"l"</b>
+          "ag"
+          <br/>
+          <b>"t"</b>
+          "umbi ~ "
+          <b>"l"</b>
+          "um"
+          <br/>
+          <b>"t"</b>
+          "ɔnda ~ "
+          <b>"l"</b>
+          "ɔn"
+        </p>
+        <p>
+          "Rule a pair related, and its sounds are counted here. The counts then bring up relatives that look less alike."
+        </p>
+      </div>
     }
     for place in Place.all {
       counts = saved.counts.filter(tally => tally.shown.place == place)

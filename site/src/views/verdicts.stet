@@ -78,7 +78,7 @@ pub view Verdicts() {
       view cell(row, field) {
         (left, right) = forms.entries_of(row.pair) else return
         match field {
-          "meaning" => <button class="link" on.click={desk.choose(row.pair)}>{row.meaning}</button>
+          "meaning" => <button class="link" on.click={desk.open(row.pair)}>{row.meaning}</button>
           "left" => <span class="large"><Form entry={left}/></span>
           "right" => <span class="large"><Form entry={right}/></span>
           "verdict" => <span class="badge {tone_of(row.verdict)}">{row.verdict}</span>

@@ -46,7 +46,7 @@ pub view Witnesses(inspected: Inspection) {
 view WitnessRow(witness: Witness, shown: Match) {
   pair = witness.stems.pair
 
-  <button class="plain witness" on.click={desk.choose(pair)}>
+  <button class="plain witness" on.click={desk.open(pair)}>
     <span class="what">
       <Forms pair={pair}/>
       if saved.compared.find(pair) is some(found) { <small>{forms.gloss_of(found)}</small> }
