@@ -17,22 +17,29 @@ pub data Sound { written: Text, plain: Text, place: Place }
 // `is_guessed` says that the prefix came from the language's list, and not from a hyphen.
 pub data Parts { prefix: Text, is_guessed: Bool, stem: List<Sound> }
 
-// How a language is written. Each prefix, and each sound of several letters, is a list of letters.
-pub data Spelling { prefixes: List<List<Text>>, sounds: List<List<Text>> }
+// How a language is written. Each sound of several letters is a list of them.
+pub data Spelling { prefixes: List<Text>, sounds: List<List<Text>> }
 
 pub const usual_prefixes = "mu mo mʉ ba bə mi me ma mə li di bi be lu lo bu bo ki ku e a i"
-pub const usual_sounds = "mb mp mv mf nd nt nz ns nj nc ny ng nk ŋg ŋk ng' ŋm ŋgb ŋkp mgb ngb ndz nts ndʒ ntʃ kp gb ts dz tʃ dʒ pf bv ch sh zh gh kw gw ŋw ngw ŋgw ŋkw aa ee ɛɛ əə ii ɨɨ oo ɔɔ uu ʉʉ"
+
+// Reading goes from left to right, so nch has to be here for ch to stay whole after the n of nc.
+pub const usual_sounds = [
+  "kp gb ts dz tʃ dʒ tch dj pf bv ch sh zh gh kw gw ny ŋw ŋm ng'",
+  "mb mp mv mf mbv mpf mgb nd nt nz ns nj nc ndz nts ndʒ ntʃ ntch ndj nch nsh nzh",
+  "ng nk ngb nkp ngh ngw nkw ŋg ŋk ŋgb ŋkp ŋgh ŋgw ŋkw ŋmgb",
+  "aa ee ɛɛ əə ii ɨɨ oo ɔɔ uu ʉʉ",
+].join(" ")
 
 // Each list has spaces or commas between its items.
 pub fn Spelling.new(prefixes: Str, sounds: Str) -> Spelling {
-  Spelling { prefixes: items_of(prefixes), sounds: items_of(sounds) }
+  Spelling {
+    prefixes: items_of(prefixes).map(item => joined(item).plain),
+    sounds: items_of(sounds).map(item => item.map(letter => letter.bare())),
+  }
 }
 
-fn items_of(list: Str) -> List<List<Text>> {
-  unicode
-    .split_where(list, c => c == ',' or c.is_space())
-    .map(item => letters.plain(item))
-    .filter(item => not item.is_empty())
+fn items_of(list: Str) -> List<List<Letter>> {
+  unicode.split_where(list, c => c == ',' or c.is_space()).map(item => letters.read(item))
 }
 
 fn is_hyphen(c: Char) -> Bool { c is '-' | '‐' | '‑' | '–' | '=' }
@@ -80,7 +87,7 @@ fn first_piece_of_stem(pieces: [List<Letter>]) -> Size {
 fn Spelling.sounds_of(self, text: Str) -> List<Letter> {
   unicode.split_where(text, c => c.is_space()).flat_map(word => {
     read = letters.read(word)
-    sounds.find(read.map(letter => letter.plain), @sounds)
+    sounds.find(read.map(letter => letter.bare()), @sounds)
       .map(span => joined(read[span.start..span.end]))
   })
 }
@@ -98,8 +105,7 @@ fn Spelling.guess_prefix_size(self, word: [Letter]) -> Size {
   claim result == 0 or result + 2 <= word.size
 
   for size in reverse 1..word.size - 1 {
-    beginning = joined(word[..size]).plain
-    is_listed = @prefixes.any(prefix => prefix.join("") == beginning)
+    is_listed = @prefixes.has(joined(word[..size]).plain)
     if is_listed and word[size..].any(sound => letters.is_vowel(sound.plain)) { return size }
   }
 

@@ -42,6 +42,16 @@ test "a sound stays whole under its tone marks, and stops at a space" {
   expect shown("-tan go") == "|t a n g o"
 }
 
+test "a raised letter doesn't break up the sound that it follows" {
+  expect shown("-ŋgʷatsʰi") == "|ŋgʷ a tsʰ i"
+}
+
+test "a nasal doesn't take the first letter of a usual sound" {
+  for sound in ["nch", "nsh", "mbv", "mpf", "ŋgb", "nkw", "ntch"] {
+    expect shown("-a{sound}a") == "|a {sound} a"
+  }
+}
+
 test "each sound knows its place" {
   stem = Spelling("", "nd").take_apart("bwandika").stem
   expect stem.map(sound => sound.place.code) == ["C1", "C1", "V1", "C2", "V2", "C2", "V2"]
