@@ -8,6 +8,10 @@ import ./study { Language, Study, Word }
 // Anything longer is a note and not a word, and would be slow to align.
 pub const longest_form = 40
 
+// Each word is paired with every other of its meaning. So a first column that says only "noun" or
+// "verb" would make millions of pairs, and the page would hang.
+const most_words_for_a_meaning = 12
+
 pub data Listed { form: Text, meanings: List<Text> }
 pub data WordList { language: Text, words: List<Listed> = [] }
 
@@ -41,6 +45,7 @@ pub fn read(pasted: Str) -> Reading {
     }
   }
 
+  for edit list in reading.lists { reading.problems.append(list.drop_crowded_meanings()) }
   reading.lists.retain(list => not list.words.is_empty())
   reading
 }
@@ -63,6 +68,22 @@ fn Reading.add_row(edit self, cells: [Text], line: Size) {
       @problems.push("Line {line}: “{unicode.truncate(form, 24)}” {problem}, and is left out.")
     }
   }
+}
+
+fn WordList.drop_crowded_meanings(edit self) -> List<Text> {
+  var counts = Map<Text, Int>()
+  for listed in @words {
+    for meaning in listed.meanings { counts.get_or_insert(unicode.name_key(meaning), 0) += 1 }
+  }
+
+  counts.retain((_, count) => count > most_words_for_a_meaning)
+  @words.retain(listed => not listed.meanings.any(meaning => counts.has(unicode.name_key(meaning))))
+  counts.map(
+    (
+      meaning,
+      count,
+    ) => "{@language} has {count} words for “{meaning}”, which are left out. Does the first column have the meanings?"
+  )
 }
 
 pub fn meanings_in(cell: Str) -> List<Text> {

@@ -56,6 +56,13 @@ test "whatever is left out is reported" {
   expect read("tu\nlu").problems[0].starts_with("The first row needs")
 }
 
+test "a meaning with too many words is left out" {
+  expect read("x,Ama\near,lu{"\nNoun,tu".repeat(12)}").problems.is_empty()
+  crowded = "x,Ama\near,lu{"\nNoun,tu".repeat(13)}"
+  expect pasted(crowded) == ["Ama lu ear"]
+  expect read(crowded).problems[0].starts_with("Ama has 13 words for “noun”, which are left out.")
+}
+
 test "pasting any text twice is the same as pasting it once" (text: Text) {
   var made = Study()
   once = pasted_into(edit made, "x\tAma\tBele\n{text}")
