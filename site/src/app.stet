@@ -2,10 +2,10 @@ import widgets/dialog
 import widgets/tabs
 import widgets/toasts
 import widgets/tooltips
-import ./state/desk
 import ./state/saved
+import ./state/screens
 import ./views/correspondences { Correspondences }
-import ./views/editors { Editors }
+import ./views/editors { LanguageEditor, WordEditor }
 import ./views/judging { Judging }
 import ./views/keys
 import ./views/masthead { Masthead }
@@ -34,9 +34,8 @@ view Page() {
         </div>
       }
     </main>
-    if desk.inspected is some(inspected) { <Witnesses inspected={inspected}/> }
+    if screens.dialog is some(open) { <OpenDialog open={open}/> }
     if pasting.is_open { <PasteDialog/> }
-    <Editors/>
     <dialog.ConfirmDialog/>
     <toasts.ToastList/>
     <tooltips.Tooltips/>
@@ -46,11 +45,23 @@ view Page() {
 view Screens() {
   <Navigation/>
   <tabs.Panel id="screens">
-    match desk.screen {
+    match screens.showing {
       :judging => <Judging/>
       :correspondences => <Correspondences/>
       :verdicts => <Verdicts/>
       :words => <Words/>
     }
   </tabs.Panel>
+}
+
+view OpenDialog(open: screens.Dialog) {
+  match open {
+    :witnesses(inspected) => <Witnesses inspected={inspected}/>
+    :word_editor(id) => if saved.all_words.get(id) is some(word) {
+      <WordEditor key={id} id={id} word={word}/>
+    }
+    :language_editor(id) => if saved.languages.get(id) is some(language) {
+      <LanguageEditor key={id} id={id} language={language}/>
+    }
+  }
 }

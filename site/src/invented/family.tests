@@ -1,6 +1,5 @@
 import ../rules/comparison { Case, Comparison }
 import ../rules/examples { lexicon_of }
-import ../rules/letters
 import ../rules/proposals
 import ../rules/study { Pair, Verdict }
 
@@ -19,7 +18,7 @@ test "every inherited word is its root, after its language's laws" {
       law = family.history.laws.first_where(
         law => law.place == sound.place and law.ancestor == sound.plain
       ) else panic("each sound has a law")
-      letters.plain(law.outcomes[word.language]).join("")
+      law.outcome_in(word.language) else ""
     })
 
     expect spelling.take_apart(word.form).stem.map(sound => sound.plain)

@@ -76,8 +76,6 @@ fn composed(letter: Letter) -> Letter {
   Letter { written: unicode.nfc(letter.written), plain: unicode.nfc(letter.plain) }
 }
 
-pub fn plain(text: Str) -> List<Text> { read(text).map(letter => letter.plain) }
-
 // A letter without its raised letters or its length mark, so that the b of mbʷ is still a b.
 pub fn Letter.bare(self) -> Text {
   unicode.split_where(@plain, c => unicode.category(c) == :modifier_letter).join("")

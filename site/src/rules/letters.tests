@@ -1,3 +1,5 @@
+fn plain(text: Str) -> List<Text> { read(text).map(letter => letter.plain) }
+
 test "tone is shown but not compared" {
   expect plain("Mùtɔ̂") == ["m", "u", "t", "ɔ"]
   expect read("Mùtɔ̂").map(letter => letter.written) == ["M", "ù", "t", "ɔ̂"]
@@ -15,8 +17,8 @@ test "raised letters, length marks and tie bars stay with their letter" {
   expect plain("ⁿda") == ["ⁿd", "a"]
 }
 
-test "every apostrophe is the same glottal stop" (mark: Bool) {
-  expect plain(if mark { "la’" } else { "laʼ" }) == plain("la'")
+test "every apostrophe is the same glottal stop" {
+  expect plain(each("la’", "laʼ", "laꞌ")) == plain("la'")
   expect plain("la'") == ["l", "a", "'"]
 }
 

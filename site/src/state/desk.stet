@@ -1,18 +1,10 @@
 // What's in front of the linguist just now. None of it is saved.
-import ../rules/alignment { Link, Match }
+import ../rules/alignment { Link }
 import ../rules/comparison { Case, Effect }
 import ../rules/evidence { Stems }
 import ../rules/study { Pair, Ruling, Verdict }
 import ./saved
-
-pub table Screen  | title: Str {
-  judging         | "Queue"
-  correspondences | "Correspondences"
-  verdicts        | "Verdicts"
-  words           | "Words"
-}
-
-pub var screen = Screen.judging
+import ./screens
 
 // A pair that was picked from a list, in place of the head of the queue.
 var chosen: Pair? = none
@@ -23,17 +15,6 @@ var postponed: List<Pair> = []
 pub data Outcome { pair: Pair, verdict: Verdict, effect: Effect }
 
 pub var outcome: Outcome? = none
-
-// A count whose pairs are being shown. It's the support for `judged`, or else the table's own
-// count.
-pub data Inspection { shown: Match, judged: Stems? }
-
-pub var inspected: Inspection? = none
-
-// The id of what's open in an editor.
-pub type Editing = word(Int) | language(Int)
-
-pub var editing: Editing? = none
 
 pub live queue = saved.compared.queue.sorted_by(found => @postponed.find(found.pair) else -1)
 
@@ -70,9 +51,10 @@ pub live shown: Case? = if @next is some(found) and @by_hand is some(made) {
   @next
 }
 
-pub fn go_to(wanted: Screen) { @screen = wanted }
-
-pub fn choose(pair: Pair) { (@chosen, @inspected, @screen) = (pair, none, :judging) }
+pub fn choose(pair: Pair) {
+  @chosen = pair
+  screens.go_to(:judging)
+}
 
 // Moving the focus also scrolls to the pair, which on a phone is far above the lists.
 pub fn open(pair: Pair) {
@@ -80,17 +62,11 @@ pub fn open(pair: Pair) {
   Window.focus("pair")
 }
 
-pub fn inspect(shown: Match, judged: Stems? = none) { @inspected = Inspection { shown, judged } }
-
-pub fn stop_inspecting() { @inspected = none }
-
-// A correction may move the pair on the desk down the queue, so that pair is held where it is.
-pub fn start_editing(subject: Editing) {
-  if @screen == :judging { @chosen = @shown?.pair }
-  @editing = subject
+// A correction may move the pair down the queue, so the pair is held on the desk.
+pub fn correct(word: Int) {
+  @chosen = @shown?.pair
+  screens.open(:word_editor(word))
 }
-
-pub fn stop_editing() { @editing = none }
 
 // Picking a sound in each word lines the two up, or parts them if they already are.
 pub fn pick_sound(clicked: Pick) {
@@ -125,8 +101,8 @@ pub fn postpone() {
 
 // The desk refers to words by their ids, which mean nothing in another study.
 pub fn clear() {
-  (@chosen, @postponed, @adjustment) = (none, [], none)
-  (@outcome, @inspected, @editing) = (none, none, none)
+  (@chosen, @postponed, @adjustment, @outcome) = (none, [], none, none)
+  screens.close_dialog()
 }
 
 fn leave(pair: Pair) {

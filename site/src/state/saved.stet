@@ -10,6 +10,7 @@ import ../rules/tallies
 import ../rules/word_lists { WordList }
 import ./desk
 import ./notebook { Notebook, Sides }
+import ./screens
 
 live store =
   storage.slot("notebook", Notebook(), area: :unsent, on.outside_change: hear_other_tab())
@@ -75,13 +76,13 @@ pub fn turn_to(is_practising: Bool) {
 pub fn invent(seed: Int) {
   change(it => it.practice = family.invent(seed))
   desk.clear()
-  desk.go_to(:judging)
+  screens.go_to(:judging)
 }
 
 pub fn add_lists(lists: [WordList]) {
   change(it => it.add_lists(lists))
   desk.clear()
-  desk.go_to(:judging)
+  screens.go_to(:judging)
 }
 
 pub fn replace_own(backup: Study) {

@@ -6,6 +6,7 @@ import ../rules/evidence { Stems }
 import ../rules/lexicon { Entry }
 import ../state/desk
 import ../state/saved
+import ../state/screens
 
 table word_for(standing: Standing) -> Literal {
   :regular      => "regular"
@@ -58,7 +59,7 @@ view WordLabel(language: Str, entry: Entry) {
       class="plain"
       aria-label="Edit {entry.word.form} in {language}"
       data-tip="Correct this word or its prefix"
-      on.click={desk.start_editing(:word(entry.id))}
+      on.click={desk.correct(entry.id)}
     >
       <Icon name={icons.pencil}/>
       <strong>{language}</strong>
@@ -99,7 +100,7 @@ view Evidence(column: Column, judged: Stems) {
       <button
         class="plain pill"
         aria-label="{column.shown.full_label()} is in {column.support.with_noun("other pair", "other pairs")}"
-        on.click={desk.inspect(column.shown, judged: judged)}
+        on.click={screens.inspect(column.shown, judged: judged)}
       >
         <b>"{column.support}× "</b>
         {word_for(column.standing)}

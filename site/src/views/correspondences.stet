@@ -3,8 +3,8 @@ import fields
 import extra/data_table { DataTable, column }
 import ../rules/stems { Place }
 import ../rules/tallies { Tally }
-import ../state/desk
 import ../state/saved
+import ../state/screens
 import ./forms { Forms }
 import ./ribbons { Label, Ribbon }
 
@@ -65,7 +65,7 @@ view Band(ribbon: Ribbon) {
     class.regular={ribbon.tally.is_regular()}
     d="M 50 {ribbon.left} C 130 {ribbon.left} 130 {ribbon.right} 210 {ribbon.right}"
     stroke-width="{ribbon.thickness}"
-    on.click={desk.inspect(ribbon.tally.shown)}
+    on.click={screens.inspect(ribbon.tally.shown)}
   >
     <title>{ribbon.tally.description()}</title>
   </path>
@@ -110,7 +110,7 @@ view Counts() {
         "count" => <button
           class="link"
           aria-label={tally.description()}
-          on.click={desk.inspect(tally.shown)}
+          on.click={screens.inspect(tally.shown)}
         >
           {tally.count.with_noun("pair", "pairs")}
         </button>

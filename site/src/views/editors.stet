@@ -5,24 +5,11 @@ import widgets/toasts
 import ../rules/corrections
 import ../rules/study { Language, Word }
 import ../rules/word_lists
-import ../state/desk
 import ../state/saved
+import ../state/screens
 import ./forms { Sounds }
 
-pub view Editors() {
-  editing = desk.editing else return
-
-  match editing {
-    :word(id) => if saved.all_words.get(id) is some(word) {
-      <WordEditor key={id} id={id} word={word}/>
-    }
-    :language(id) => if saved.languages.get(id) is some(language) {
-      <LanguageEditor key={id} id={id} language={language}/>
-    }
-  }
-}
-
-view WordEditor(id: Int, word: Word) {
+pub view WordEditor(id: Int, word: Word) {
   var form = word.form
   var meanings = word.meaning()
   live problem = corrections.problem_with_word(saved.current, id, @form, @meanings)
@@ -30,7 +17,7 @@ view WordEditor(id: Int, word: Word) {
   fn save() {
     if @problem is not none { return }
     saved.change_word(id, word_lists.forms_in(@form)[0], word_lists.meanings_in(@meanings))
-    desk.stop_editing()
+    screens.close_dialog()
   }
 
   fn remove() {
@@ -38,7 +25,7 @@ view WordEditor(id: Int, word: Word) {
     saved.remove_word(id)
   }
 
-  <dialog.Dialog aria-label="Edit a word" on.close={desk.stop_editing()}>
+  <dialog.Dialog aria-label="Edit a word" on.close={screens.close_dialog()}>
     <form on.submit={save()}>
       <h2>"A word of {saved.name_of(word.language)}"</h2>
       <label>
@@ -69,7 +56,7 @@ view WordEditor(id: Int, word: Word) {
   </dialog.Dialog>
 }
 
-view LanguageEditor(id: Int, language: Language) {
+pub view LanguageEditor(id: Int, language: Language) {
   var draft = language
   live problem = corrections.problem_with_name(saved.current, id, @draft.name)
   live spelling = @draft.spelling()
@@ -78,7 +65,7 @@ view LanguageEditor(id: Int, language: Language) {
   fn save() {
     if @problem is not none { return }
     saved.change_language(id, Language { ..@draft, name: unicode.trim(@draft.name) })
-    desk.stop_editing()
+    screens.close_dialog()
   }
 
   fn remove() {
@@ -88,7 +75,7 @@ view LanguageEditor(id: Int, language: Language) {
     saved.remove_language(id)
   }
 
-  <dialog.Dialog class="roomy" aria-label="A language's settings" on.close={desk.stop_editing()}>
+  <dialog.Dialog class="roomy" aria-label="A language's settings" on.close={screens.close_dialog()}>
     <form on.submit={save()}>
       <h2>"How {language.name} is written"</h2>
       <label>"Name" <input value={edit @draft.name}/></label>
@@ -129,7 +116,7 @@ view LanguageEditor(id: Int, language: Language) {
 view Buttons(can_save: Bool, on.remove) {
   <footer>
     <button type="button" class="ghost danger" on.click={on.remove()}>"Remove"</button>
-    <button type="button" class="end" on.click={desk.stop_editing()}>"Cancel"</button>
+    <button type="button" class="end" on.click={screens.close_dialog()}>"Cancel"</button>
     <button class="primary" disabled={not can_save}>"Save"</button>
   </footer>
 }

@@ -3,6 +3,7 @@ import widgets/shortcuts { Command }
 import ../rules/study { Verdict }
 import ../state/desk
 import ../state/saved
+import ../state/screens
 
 pub type Action = give(Verdict) | postpone | undo | redo
 
@@ -28,7 +29,7 @@ const while_judging: List<Command<Action>> = [
 
 pub const all: List<Command<Action>> = while_judging + everywhere
 
-live commands = if desk.screen == :judging { all } else { everywhere }
+live commands = if screens.showing == :judging { all } else { everywhere }
 
 // A key that's held down would rule on pairs that nobody has read.
 pub fn press(key: KeyEvent) {

@@ -1,8 +1,8 @@
 // The tabs, and the choice of two languages to compare.
 import widgets/tabs { Tabs }
-import ../state/desk { Screen }
 import ../state/notebook { Sides }
 import ../state/saved
+import ../state/screens { Screen }
 import ./practice { PracticeButtons }
 
 fn count_for(screen: Screen) -> Int {
@@ -20,8 +20,8 @@ pub view Navigation() {
       id="screens"
       aria-label="Screens"
       items={Screen.all}
-      selected={desk.screen}
-      on.select={desk.go_to(value)}
+      selected={screens.showing}
+      on.select={screens.go_to(value)}
     >
       view label(screen) { "{screen.title} " <small>"{count_for(screen)}"</small> }
     </Tabs>

@@ -3,6 +3,7 @@ import icons { Icon }
 import ../rules/comparison { Case }
 import ../rules/study { Verdict }
 import ../state/desk
+import ../state/screens
 import ./aligned { Aligned }
 import ./forms
 import ./keys
@@ -61,7 +62,10 @@ view Remarks(found: Case) {
       if column.standing is :irregular(rival) {
         <li class="danger">
           "{column.shown.label()} is irregular, since "
-          <button class="link" on.click={desk.inspect(rival.shown, judged: found.assessment.stems)}>
+          <button
+            class="link"
+            on.click={screens.inspect(rival.shown, judged: found.assessment.stems)}
+          >
             "{rival.support} other pairs"
           </button>
           " have {rival.shown.label()} there."

@@ -3,6 +3,7 @@ import ../rules/stems { Place }
 import ../rules/tallies { Tally }
 import ../state/desk
 import ../state/saved
+import ../state/screens
 
 pub view TableSoFar() {
   live in_view = desk.shown?.assessment.columns.map(column => column.shown) else []
@@ -52,7 +53,7 @@ view Chip(tally: Tally, is_in_view: Bool) {
     class.regular={tally.is_regular()}
     class.in-view={is_in_view}
     aria-label={tally.description()}
-    on.click={desk.inspect(tally.shown)}
+    on.click={screens.inspect(tally.shown)}
   >
     "{tally.shown.label()} "
     <b key={tally.count}>"{tally.count}"</b>

@@ -2,8 +2,9 @@
 import widgets/dialog
 import ../rules/alignment { Match }
 import ../rules/evidence { Witness }
-import ../state/desk { Inspection }
+import ../state/desk
 import ../state/saved
+import ../state/screens { Inspection }
 import ./forms { Forms }
 
 pub view Witnesses(inspected: Inspection) {
@@ -16,7 +17,7 @@ pub view Witnesses(inspected: Inspection) {
 
   <dialog.Dialog
     aria-label="The pairs behind {inspected.shown.label()}"
-    on.close={desk.stop_inspecting()}
+    on.close={screens.close_dialog()}
   >
     <div class="stack">
       <hgroup>
@@ -38,7 +39,7 @@ pub view Witnesses(inspected: Inspection) {
           <li><WitnessRow witness={witness} shown={inspected.shown}/></li>
         }
       </ul>
-      <footer><button on.click={desk.stop_inspecting()}>"Close"</button></footer>
+      <footer><button on.click={screens.close_dialog()}>"Close"</button></footer>
     </div>
   </dialog.Dialog>
 }

@@ -3,8 +3,8 @@ import fields
 import icons { Icon }
 import extra/data_table { DataTable, column }
 import ../rules/study { Language }
-import ../state/desk
 import ../state/saved
+import ../state/screens
 import ./forms { Sounds }
 
 pub data Row { id: Int, meaning: Text, language: Text, form: Text }
@@ -35,7 +35,7 @@ view LanguageCard(id: Int, language: Language) {
     <button
       class="small"
       aria-label="Settings of {language.name}"
-      on.click={desk.start_editing(:language(id))}
+      on.click={screens.open(:language_editor(id))}
     >
       "Settings"
     </button>
@@ -83,7 +83,7 @@ view EditButton(id: Int, form: Str, language: Str) {
   <button
     class="ghost icon small"
     aria-label="Edit {form} in {language}"
-    on.click={desk.start_editing(:word(id))}
+    on.click={screens.open(:word_editor(id))}
   >
     <Icon name={icons.pencil}/>
   </button>
