@@ -123,3 +123,15 @@ test "every screen fits a phone, and opening a pair scrolls to it" {
   tab.click(css(".queue small", text: tab.texts(css(".queue small"))[2]))
   expect tab.is_focused(css(".pair"))
 }
+
+test "clicking and typing at random breaks nothing" {
+  set_time_limit(3m)
+  tab = open_with([
+    "tea ti ti related",
+    "bow mu-tak lag related",
+    "ear tuk lug borrowed",
+    "ash tom lom",
+    "sky bi mu",
+  ])
+  tab.run_random_steps(120)
+}

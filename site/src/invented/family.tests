@@ -1,7 +1,8 @@
+import ../rules/assessment
 import ../rules/comparison { Case, Comparison }
 import ../rules/examples { lexicon_of }
 import ../rules/proposals
-import ../rules/study { Pair, Verdict }
+import ../rules/study { Pair, Ruling, Verdict }
 
 test "a seed always gives the same family, and another seed a different one" {
   expect invent(1) == invent(1) and invent(1) != invent(2)
@@ -75,4 +76,32 @@ test "a linguist who takes loans for relatives is brought back to them" {
   expect family.study.rulings.all(
     (pair, ruling) => family.history.truth_about(pair) == ruling.verdict
   )
+}
+
+test "the search by sound finds just what assessing every word against every other would" {
+  set_time_limit(2m)
+  var family = invent(each(first_seed, 5, 8))
+  words = lexicon_of(family.study)
+  meanings = proposals.by_meaning(words)
+  accepted =
+    meanings.keys().filter(pair => family.history.truth_about(pair) is some(:related))[..45]
+  for pair in accepted { family.study.rule(pair, Ruling { verdict: :related }) }
+  compared = Comparison(family.study, words, meanings)
+
+  var expected = Set<Pair>()
+  for _, left in words.left {
+    for _, right in words.right {
+      pair = Pair { left: left.id, right: right.id }
+      if meanings.has(pair) or accepted.any(other => other.has(left.id) or other.has(right.id)) {
+        continue
+      }
+
+      assessed = compared.assess(pair, assessment.likely_links(left, right, compared.table), words)
+      if assessed.is_regular() and assessed.links.size >= 3 { expected.add(pair) }
+    }
+  }
+
+  expect not expected.is_empty()
+  expect Set.of(compared.queue.filter(found => found.meaning is none).map(found => found.pair))
+    == expected
 }

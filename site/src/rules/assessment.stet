@@ -54,9 +54,13 @@ fn worth(shown: Match, support: Size) -> Int {
 }
 
 pub fn assess(left: Entry, right: Entry, links: List<Link>, table: Table) -> Assessment {
-  // A column's count never includes the pair that it's in.
+  // Neither a column's count nor its rival's ever includes the pair that it's in.
   claim every column in result.columns {
     column.support == table.support(column.shown, result.stems)
+  }
+
+  claim every column in result.columns {
+    is_rival_counted_fairly(column.standing, result.stems, table)
   }
 
   claim result.stems.pair == Pair { left: left.id, right: right.id }
@@ -67,8 +71,14 @@ pub fn assess(left: Entry, right: Entry, links: List<Link>, table: Table) -> Ass
   Assessment { stems: judged, links, columns, fit: fit_of(columns) }
 }
 
+spec fn is_rival_counted_fairly(standing: Standing, judged: Stems, table: Table) -> Bool {
+  :irregular(rival) = standing else return true
+  rival.support == table.support(rival.shown, judged)
+}
+
 fn weigh(shown: Match, judged: Stems, table: Table) -> Column {
   claim result.shown == shown and result.support == table.support(shown, judged)
+  claim is_rival_counted_fairly(result.standing, judged, table)
 
   support = table.support(shown, judged)
   Column { shown, support, standing: standing_of(shown, support, judged, table) }
@@ -85,6 +95,8 @@ fn standing_of(shown: Match, support: Size, judged: Stems, table: Table) -> Stan
 }
 
 fn strongest_rival(shown: Match, judged: Stems, table: Table) -> Rival? {
+  claim if result is some(rival) { rival.support == table.support(rival.shown, judged) }
+
   var strongest: Rival? = none
   for other, _ in table.cells {
     if not are_rivals(shown, other) { continue }

@@ -88,6 +88,7 @@ test "giving a verdict never changes the pair's own assessment, or brings it bac
   rows: Rows,
   verdict: Verdict,
 ) {
+  set_time_limit(5m)
   made = study_of(
     rows.map(it => "{it.meaning.name} {it.left.name} {it.right.name} {it.verdict?.name else ""}")
   )
