@@ -16,11 +16,13 @@
 
 .column > abbr, .column > small { color: var(--muted-foreground); font-size: 0.75rem; text-decoration: none; }
 
-.words { flex: 0 1 auto; max-width: 8rem; padding-right: 0.5rem; text-align: right; }
+.words { flex: none; max-width: 6.5rem; padding-right: 0.5rem; text-align: right; }
 .word { align-self: center; display: grid; grid-row: 2; justify-items: end; line-height: 1.25; }
 .word button { align-items: center; display: flex; gap: 0.3rem; width: auto; }
 .word button :global(svg) { color: var(--muted-foreground); height: 0.75rem; width: 0.75rem; }
 .word button:hover { text-decoration: underline; }
+
+.word strong, .word small { -webkit-box-orient: vertical; -webkit-line-clamp: 2; display: -webkit-box; overflow: hidden; overflow-wrap: anywhere; text-align: right; }
 .word + .word { grid-row: 4; }
 .aside { flex-basis: 4rem; margin-right: 0.25rem; }
 
@@ -64,6 +66,10 @@ button.pill { display: block; width: auto; }
 button.pill:hover { background: var(--soft); }
 button.tile:hover { border-color: var(--tone); }
 .tile[aria-pressed="true"] { border-color: var(--foreground); box-shadow: 0 0 0 2px var(--foreground); }
+
+.long { gap: 0.25rem; }
+.long .tile { border-radius: 0.5rem; font-size: 1.35rem; padding: 0 0.15rem; }
+.long .pill { border-radius: 0.6rem; font-size: 0.62rem; padding: 0.15rem 0.2rem; white-space: normal; }
 
 @container (max-width: 28rem) {
   .aligned { --tile: 3.4rem; gap: 0.25rem; padding-inline: 0; }

@@ -16,7 +16,7 @@ table word_for(standing: Standing) -> Literal {
 }
 
 pub view Aligned(left: Entry, right: Entry, assessed: Assessment) {
-  <div class="aligned">
+  <div class="aligned" class.long={assessed.columns.size > 5}>
     <div class="column words">
       <WordLabel language={saved.left_name} entry={left}/>
       <WordLabel language={saved.right_name} entry={right}/>

@@ -1,7 +1,7 @@
 /* The lozenges along the bottom are after those of ndop cloth. */
 .masthead {
   align-items: center;
-  background: url(/ndop.svg) bottom left / auto 14px repeat-x #1d2458;
+  background: url(./ndop.svg) bottom left / auto 14px repeat-x #1d2458;
   color: #f6f2e7;
   display: flex;
   flex-wrap: wrap;
