@@ -64,6 +64,9 @@ pub fn assess(left: Entry, right: Entry, links: List<Link>, table: Table) -> Ass
   }
 
   claim result.stems.pair == Pair { left: left.id, right: right.id }
+  claim result.stems.left == left.stem_key and result.stems.right == right.stem_key
+  claim result.columns.map(column => column.shown)
+    == alignment.columns(left.parts.stem, right.parts.stem, links)
 
   judged = stems_of(left, right)
   columns = alignment.columns(left.parts.stem, right.parts.stem, links)

@@ -109,11 +109,18 @@ pub fn Stems.is_independent_of(self, other: Stems) -> Bool {
     and @right != other.right
 }
 
+spec fn overlap(a: Stems, b: Stems) -> Bool {
+  a.pair.left == b.pair.left
+    or a.pair.right == b.pair.right
+    or a.left == b.left
+    or a.right == b.right
+}
+
 // How many accepted pairs can speak for a correspondence, when `judged` is the pair in question.
 // Scores, alignments and doubts get their counts from here alone.
 pub fn Table.support(self, shown: Match, judged: Stems) -> Size {
   claim result == @witnesses.count(
-    witness => witness.columns.has(shown) and witness.stems.is_independent_of(judged)
+    witness => witness.columns.has(shown) and not overlap(witness.stems, judged)
   )
 
   // With no other pair to show it, a correspondence has no support.
@@ -140,6 +147,7 @@ pub proof fn own_verdict_is_no_evidence(before: Table, after: Table, judged: Ste
     == after.witnesses.filter(witness => witness.stems.pair != judged.pair)
   claim before.support(shown, judged) == after.support(shown, judged)
 
+  // In each table, the support comes from the other pairs alone.
   proof support_ignores_own_pair(before.witnesses, judged, shown)
   proof support_ignores_own_pair(after.witnesses, judged, shown)
 }
@@ -147,11 +155,8 @@ pub proof fn own_verdict_is_no_evidence(before: Table, after: Table, judged: Ste
 proof fn support_ignores_own_pair(witnesses: [Witness], judged: Stems, shown: Match) {
   spec others = witnesses.filter(witness => witness.stems.pair != judged.pair)
   claim witnesses.count(
-    witness => witness.columns.has(shown) and witness.stems.is_independent_of(judged)
-  )
-    == others.count(
-      witness => witness.columns.has(shown) and witness.stems.is_independent_of(judged)
-    )
+    witness => witness.columns.has(shown) and not overlap(witness.stems, judged)
+  ) == others.count(witness => witness.columns.has(shown) and not overlap(witness.stems, judged))
 
   if witnesses.size > 0 {
     support_ignores_own_pair(witnesses[..witnesses.size - 1], judged, shown)

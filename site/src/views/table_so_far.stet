@@ -12,7 +12,7 @@ pub view TableSoFar() {
     <h2>"Correspondences " <small>"{saved.left_name} : {saved.right_name}"</small></h2>
     if saved.counts.is_empty() {
       <div class="blank">
-        <p>"Words from one ancestor differ in regular ways, as in this made-up example."</p>
+        <p>"Words from one ancestor differ in regular ways. For example:"</p>
         <p class="example" aria-hidden="true">
           <b>"t"</b>
           "aka ~ "
