@@ -55,12 +55,32 @@ test "a verdict that has turned irregular comes back, with the reason" {
     "ash tom lom",
   ])
   tab.click("Related")
+  expect tab.is_visible("1 earlier verdict is back for a second look.")
   expect heading(tab) == "‘tea’" and pills(tab) == ["irregular", "new"]
   expect tab.texts(css(".kind")) == ["Second look · You ruled this related"]
   expect tab.texts(css(".remarks li"))
     == ["t : t is irregular, since 3 other pairs have t : l there."]
   tab.click("3 other pairs")
   expect tab.texts(css(".witnesses small")) == ["bow", "ear", "ash"]
+}
+
+test "a rejected pair comes back once it's regular, and can be rejected for good" {
+  tab = open_with([
+    "ash tam lam unrelated",
+    "bow tak lag related",
+    "ear tum lum related",
+    "fat mam mam",
+  ])
+  tab.click("Related")
+  expect heading(tab) == "‘ash’"
+  expect tab.texts(css(".remarks li"))
+    == ["Since your verdict, every sound of this pair has become regular."]
+
+  // Even with its sounds parted by hand, the verdict settles the pair.
+  tab.click("t, sound 1 in Ama")
+  tab.click("l, sound 1 in Bele")
+  tab.click(each("Unrelated", "Borrowed"))
+  expect tab.is_visible("The queue is empty")
 }
 
 test "the queue is reranked, and says how far each pair moved" {

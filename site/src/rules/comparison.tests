@@ -49,6 +49,20 @@ test "a relative with another meaning is proposed once its every sound is regula
   expect not queue_of(made).has("tama lam")
 }
 
+test "a pair with different meanings waits behind a slightly worse one with the same" {
+  made = study_of([
+    "bow tak lag related",
+    "ear tuk lug related",
+    "fat mam mam related",
+    "egg kum kum related",
+    "sun tam mi",
+    "day bo lam",
+    "ash tom lom",
+  ])
+  expect queue_of(made)[..2] == ["tom lom", "tam lam"]
+  expect compared(made).queue[..2].map(found => found.assessment.fit) == [82, 90]
+}
+
 test "a sound that only the right-hand language has is predicted too" {
   made = study_of([
     "bow lag taka related",

@@ -70,3 +70,11 @@ test "a removed word or language takes its verdicts, and undo brings them back" 
   go_to(tab, "Queue")
   expect tab.texts(css(".tally")) == ["t : l 1", "u : u 1"]
 }
+
+test "a corrected pair stays on the desk, though it drops down the queue" {
+  tab = open_with(["ear tu tu", "bow ta da"])
+  tab.click("Edit tu in Bele")
+  tab.type("Word", "mi")
+  tab.click("Save")
+  expect heading(tab) == "‘ear’" and tab.texts(css(".queue small")) == ["bow", "ear"]
+}

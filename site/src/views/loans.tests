@@ -1,5 +1,5 @@
 import test_tabs { css }
-import ../driving { open_with }
+import ../driving { go_to, open_with }
 
 with test_tabs
 
@@ -22,4 +22,15 @@ test "accepting a pair that has a loan says that it won't count" {
   expect tab.texts(css(".word .badge")) == ["loan"]
   tab.click("Related")
   expect tab.texts(css(".outcome p.warning")) == [warning] and tab.count(css(".tally")) == 0
+}
+
+test "ruling a pair borrowed again keeps which word is the loan" {
+  tab = open_with(["ear tu tu"])
+  tab.click("Borrowed")
+  tab.click("Bele’s")
+  go_to(tab, "Verdicts")
+  expect tab.is_visible("The loan is Bele’s")
+  tab.click("ear")
+  tab.click("Borrowed")
+  expect tab.attribute("Bele’s", "aria-pressed") == "true"
 }

@@ -38,6 +38,7 @@ test "an accepted pair is in the table's count, but not in its own" {
   expect heading(tab) == "‘ear’" and pills(tab) == ["1× seen", "new", "1× seen"]
   tab.click("t : l (C1) is in 1 other pair")
   expect tab.texts(css(".witnesses .forms")) == ["mu-tak ~ e-lag"]
+  expect tab.texts(css(".witnesses .marked span")) == ["t", "l"]
   expect tab.has_text(css(".summary"), "Shown by 1 other accepted pair. The table has 2,")
 }
 
