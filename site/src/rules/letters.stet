@@ -5,7 +5,10 @@ import unicode
 // no tone marks.
 pub data Letter { written: Text, plain: Text }
 
-const vowels = "aeiouɛɔəɨʉɪʊɑæøœɤɯʌɐɒǝɩʏ"
+// These are the IPA's vowels, then its older and unofficial ones, and then the Greek and Cyrillic
+// letters that get typed for them. In Cameroon's alphabets y is a consonant.
+const vowels = ["aeiouɛɔəɨʉɪʊɑæøœɤɯʌɐɒʏɘɵɜɞɶ", "ɚɝᵻᵿɩɷʚǝıᴀᴇꞷɿʅʮʯⱥɇ", "αειουωаеєіоәԑ"].join("")
+
 const nasals = "mnŋɲ"
 const apostrophes = "'’ʼꞌ"
 const tie_bars = "\u{35c}\u{361}"
@@ -22,7 +25,14 @@ pub fn base_of(plain: Str) -> Char? {
   none
 }
 
-pub fn is_vowel(plain: Str) -> Bool { base_of(plain) is some(c) and is_among(c, vowels) }
+// A raised letter may come first, as in ˀa, and doesn't make a vowel into a consonant.
+pub fn is_vowel(plain: Str) -> Bool {
+  for c in unicode.nfd(plain).chars {
+    if unicode.category(c) != :modifier_letter { return is_among(c, vowels) }
+  }
+
+  false
+}
 
 pub fn is_nasal(plain: Str) -> Bool { base_of(plain) is some(c) and is_among(c, nasals) }
 

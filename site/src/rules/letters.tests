@@ -25,3 +25,42 @@ test "every apostrophe is the same glottal stop" {
 test "text with no letter has no letters" {
   expect plain("").is_empty() and plain("?? 12").is_empty()
 }
+
+// The IPA's chart, row by row. It leaves out y, which Cameroon's alphabets use for a consonant.
+const chart_vowels = "i ɨ ʉ ɯ u  ɪ ʏ ʊ  e ø ɘ ɵ ɤ o  ə  ɛ œ ɜ ɞ ʌ ɔ  æ ɐ  a ɶ ɑ ɒ"
+
+// Older and unofficial signs, and the Greek and Cyrillic letters that get typed for their
+// lookalikes.
+const other_vowels = "ɚ ɝ ᵻ ᵿ ɩ ɷ ʚ ǝ ı ᴀ ᴇ ꞷ ɿ ʅ ʮ ʯ ⱥ ɇ  α ε ι ο υ ω  а е є і о ә ԑ"
+
+const consonants = [
+  "p b t d ʈ ɖ c ɟ k ɡ g q ɢ ʔ ' m ɱ n ɳ ɲ ŋ ɴ ʙ r ʀ ⱱ ɾ ɽ ɸ β f v θ ð s z ʃ ʒ ʂ ʐ ç ʝ x ɣ χ ʁ ħ ʕ",
+  "h ɦ ɬ ɮ ʋ ɹ ɻ j ɰ l ɭ ʎ ʟ ɓ ɗ ʄ ɠ ʛ ʍ w ɥ ɕ ʑ y ƴ ẅ",
+].join(" ")
+
+test "every vowel is read as one, in capitals too, and its tone is never compared" {
+  for vowel in "{chart_vowels} {other_vowels}".words() {
+    for tone in ["", "\u{300}", "\u{301}", "\u{302}", "\u{304}", "\u{30c}"] {
+      expect plain("{vowel}{tone}") == [vowel] and is_vowel(vowel)
+      expect plain("{unicode.upper(vowel)}{tone}").map(letter => is_vowel(letter)) == [true]
+    }
+  }
+}
+
+test "a vowel is still one when it's long, nasal or marked, or follows a raised letter" {
+  for vowel in chart_vowels.words() {
+    for marked in ["{vowel}ː", "{vowel}\u{303}", "{vowel}\u{323}", "{vowel}\u{308}", "ˀ{vowel}"] {
+      expect plain(marked).map(letter => is_vowel(letter)) == [true]
+    }
+
+    expect plain("ˀ{vowel}\u{301}") == ["ˀ{vowel}"]
+  }
+}
+
+test "no consonant is read as a vowel" {
+  for consonant in consonants.words() {
+    for marked in ["{consonant}", "ⁿ{consonant}", "ᵊ{consonant}", "{consonant}ᵃ"] {
+      expect plain(marked).map(letter => is_vowel(letter)) == [false]
+    }
+  }
+}

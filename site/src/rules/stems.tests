@@ -57,6 +57,11 @@ test "each sound knows its place" {
   expect stem.map(sound => sound.place.code) == ["C1", "C1", "V1", "C2", "V2", "C2", "V2"]
 }
 
+test "a central vowel has a vowel's place" {
+  stem = Spelling("", "").take_apart(each("tɜb", "tɵb", "tɘb")).stem
+  expect stem.map(sound => sound.place.code) == ["C1", "V1", "C2"]
+}
+
 test "hyphens and capitals don't make another word, but tone does" {
   expect word_key("Mu-tí") == word_key("muti\u{301}")
   expect word_key("mutí") != word_key("mutì")
