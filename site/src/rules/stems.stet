@@ -56,6 +56,24 @@ pub fn Parts.stem_key(self) -> Text { @stem.map(sound => sound.plain).join(" ") 
 
 pub fn Parts.written_stem(self) -> Text { @stem.map(sound => sound.written).join("") }
 
+// Two forms that have one of these in common, and a meaning, are a singular and its plural.
+pub data NumberedStem { stem_key: Text, number: Char? }
+
+// The 2 of ka2, which keeps it apart from ka. Several digits, as in ka21 or mu3-ka2, are tones.
+pub fn number_of(form: Str) -> Char? {
+  var digits = 0, last = ' '
+  for c in form.chars {
+    if c.is_digit() { digits += 1 }
+    last = c
+  }
+
+  if digits == 1 and last.is_digit() { last } else { none }
+}
+
+pub fn Spelling.numbered_stem(self, form: Str) -> NumberedStem {
+  NumberedStem { stem_key: @take_apart(form).stem_key(), number: number_of(form) }
+}
+
 // A hyphen says where the stem begins. Without one, the longest listed prefix is set aside.
 pub fn Spelling.take_apart(self, form: Str) -> Parts {
   pieces = unicode.split_where(form, is_hyphen).map(piece => @sounds_of(piece))

@@ -2,7 +2,7 @@
 import csv
 import unicode
 import ./letters
-import ./stems
+import ./stems { NumberedStem }
 import ./study { Language, Study, Word }
 
 // Anything longer is a note and not a word, and would be slow to align.
@@ -73,7 +73,7 @@ fn Reading.add_row(edit self, cells: [Text], line: Size) {
 fn WordList.drop_crowded_meanings(edit self) -> List<Text> {
   var counts = Map<Text, Int>()
   for listed in @words {
-    for meaning in listed.meanings { counts.get_or_insert(unicode.name_key(meaning), 0) += 1 }
+    for meaning in meaning_keys(listed.meanings) { counts.get_or_insert(meaning, 0) += 1 }
   }
 
   counts.retain((_, count) => count > most_words_for_a_meaning)
@@ -84,6 +84,10 @@ fn WordList.drop_crowded_meanings(edit self) -> List<Text> {
       count,
     ) => "{@language} has {count} words for “{meaning}”, which are left out. Does the first column have the meanings?"
   )
+}
+
+fn meaning_keys(meanings: [Text]) -> Set<Text> {
+  Set.of(meanings.map(meaning => unicode.name_key(meaning)))
 }
 
 pub fn meanings_in(cell: Str) -> List<Text> {
@@ -108,34 +112,73 @@ pub fn forms_in(cell: Str) -> List<Text> {
     .filter(form => not letters.read(form).is_empty())
 }
 
+// The word that has each stem under each meaning's key.
+type Holders = Map<(NumberedStem, Text), Int>
+
 // A list joins the language of the same name, if there is one. Returns that language's id.
+//
+// A singular and its plural share a meaning and a stem. Only the first is kept, whichever paste it
+// came in, and it takes any other meanings that the second is listed with.
 pub fn WordList.add_to(self, edit study: Study) -> Int {
   language = study.language_named(@language) else study.add_language(@new_language())
+  spelling = study.languages[language].spelling()
   var ids = study.ids_by_key(language)
-  for listed in @without_plurals(study.languages[language]) {
+
+  // The hyphens go in first, since they decide which stems are the same.
+  hyphenated = @hyphenated_forms()
+  for key, form in hyphenated {
+    if ids.get(key) is some(id) { study.change_word(id, form, copy study.words[id].meanings) }
+  }
+
+  var holders = holders_in(study, language)
+  for listed in @words {
     key = stems.word_key(listed.form)
-    id = ids.get(key) else study.add_word(Word { language, form: listed.form, meanings: [] })
-    ids[key] = id
-    known = copy study.words[id]
-    form = if stems.has_hyphen(listed.form) { listed.form } else { known.form }
-    study.change_word(id, form, united(known.meanings, listed.meanings))
+    form = if ids.get(key) is some(id) {
+      copy study.words[id].form
+    } else {
+      hyphenated.get(key) else listed.form
+    }
+
+    stem = spelling.numbered_stem(form)
+    known = ids.get(key)
+      else listed.meanings.filter_map(it => holders.get((stem, unicode.name_key(it)))).first()
+    id = known else study.add_word(Word { language, form, meanings: [] })
+    if known is none { ids[key] = id }
+
+    var word = copy study.words[id]
+    for meaning in listed.meanings {
+      held = (copy stem, unicode.name_key(meaning))
+      if holders.has(held) { continue }
+      holders[held] = id
+      word.meanings.push(meaning)
+    }
+
+    study.change_word(id, word.form, word.meanings)
   }
 
   language
 }
 
-// A singular and its plural share a meaning and a stem. Only the first is kept, or each of their
-// correspondences would be counted twice.
-fn WordList.without_plurals(self, language: Language) -> List<Listed> {
-  spelling = language.spelling()
-  var kept = List<Listed>(), seen = Set<(List<Text>, Text)>()
-  for listed in @words {
-    entry = (copy listed.meanings, spelling.take_apart(listed.form).written_stem())
-    if not seen.has(entry) { kept.push(listed) }
-    seen.add(entry)
+// The last form with a hyphen that each word is listed in, by the word's key.
+fn WordList.hyphenated_forms(self) -> Map<Text, Text> {
+  Map.of(
+    @words.filter(listed => stems.has_hyphen(listed.form)),
+    listed => (stems.word_key(listed.form), listed.form),
+  )
+}
+
+fn holders_in(study: Study, language: Int) -> Holders {
+  spelling = study.languages[language].spelling()
+  var holders = Holders()
+  for id, word in study.words {
+    if word.language != language { continue }
+    stem = spelling.numbered_stem(word.form)
+    for meaning in word.meanings {
+      _ = holders.get_or_insert((stem, unicode.name_key(meaning)), id)
+    }
   }
 
-  kept
+  holders
 }
 
 // If a third of the words have hyphens, the linguist has marked the prefixes, and a word without
@@ -147,15 +190,4 @@ fn WordList.new_language(self) -> Language {
     prefixes: if is_marked { "" } else { stems.usual_prefixes },
     sounds: stems.usual_sounds,
   }
-}
-
-fn united(known: [Text], added: [Text]) -> List<Text> {
-  var meanings = List<Text>()
-  for meaning in known + added {
-    if not meanings.any(other => unicode.name_key(other) == unicode.name_key(meaning)) {
-      meanings.push(meaning)
-    }
-  }
-
-  meanings
 }

@@ -25,6 +25,85 @@ test "a plural with the same stem is left out" {
   expect pasted("x,Ama\nperson,mu-tu / ba-tu\near,ku-tu") == ["Ama mu-tu person", "Ama ku-tu ear"]
 }
 
+test "a plural is left out of a later paste too" {
+  var made = Study()
+  before = pasted_into(edit made, "meaning,A,B\nbow,mu-tak,e-lag\nash,tom,lom")
+  expect pasted_into(edit made, "meaning,A\n{each("bow", "Bow")},mi-tak") == before
+}
+
+test "a plural is left out whatever its tones and capitals" {
+  (singular, plural) = each(
+    ("mu-tàk", "mi-ták"),
+    ("mu-tak", "MI-TAK"),
+    ("mu-tak21", "mi-tak35"),
+    ("mu3-tak1", "mi3-tak5"),
+    ("mu-tak2", "mi-tak2"),
+  )
+  expect pasted("x,Ama\nbow,{singular} / {plural}") == ["Ama {singular} bow"]
+}
+
+test "a number keeps two words apart, even under one meaning" {
+  expect pasted("x,Ama\nbow,ka / ka2 / mi-ka3") == ["Ama ka bow", "Ama ka2 bow", "Ama mi-ka3 bow"]
+}
+
+test "a plural's other meanings go to its singular, unless another word has them" {
+  expect pasted("x,Ama\nbow,mu-tak\nrib,bu-tak\narc; bow; rib,mi-tak")
+    == ["Ama mu-tak bow; arc", "Ama bu-tak rib"]
+}
+
+test "a hyphen that comes in the same paste, or came in an earlier one, still finds the plural" {
+  var made = Study()
+  _ = pasted_into(edit made, "x,Ama\nbow,mitak\near,ku-tu\nrib,bu-tu")
+  expect pasted_into(edit made, "x,Ama\nbow,mu-tak / mi-tak\nrib,kutu")
+    == ["Ama mi-tak bow", "Ama ku-tu ear", "Ama bu-tu rib"]
+}
+
+type Prefix = mu | mi | bu
+type Stem = tak | high_tak | numbered_tak | lom
+type Meaning = bow | capital_bow | arc | rib
+data Line { prefix: Prefix, stem: Stem, meaning: Meaning, also: Meaning?, ends_paste: Bool }
+type Lines = List<Line> where it.size <= 12
+
+table written(stem: Stem) -> Str {
+  :tak          => "tak"
+  :high_tak     => "ták"
+  :numbered_tak => "tak2"
+  :lom          => "lom"
+}
+
+fn gloss(meaning: Meaning) -> Text {
+  if meaning == :capital_bow { "Bow" } else { meaning.name }
+}
+
+fn Line.text(self) -> Text {
+  "\n{gloss(@meaning)}; {gloss(@also else @meaning)},{@prefix.name}-{written(@stem)}"
+}
+
+test "however the lines are cut into pastes, each stem is listed just once under each meaning" (
+  lines: Lines,
+) {
+  var made = Study(), paste = "", expected = Set<Text>()
+  for i, line in lines {
+    paste.add(line.text())
+    if line.ends_paste or i == lines.size - 1 {
+      _ = pasted_into(edit made, "x,Ama{paste}")
+      paste = ""
+    }
+
+    for meaning in [line.meaning, line.also else line.meaning] {
+      expected.add("{written(line.stem).replace("á", "a")} {gloss(meaning).lower_ascii()}")
+    }
+  }
+
+  listed = made.words.values().flat_map(
+    word => word.meanings.map(it => "{word.form[3..].replace("á", "a")} {it.lower_ascii()}")
+  )
+  expect listed.sorted() == expected.map(it => it).sorted()
+
+  whole = "x,Ama{lines.map(line => line.text()).join("")}"
+  expect pasted_into(edit made, whole) == pasted(whole)
+}
+
 test "a word that's listed under two meanings is one word" {
   expect pasted("x,Ama\narm,boko\nhand; Arm,Boko\nleg,bokó")
     == ["Ama boko arm; hand", "Ama bokó leg"]
@@ -61,6 +140,10 @@ test "a meaning with too many words is left out" {
   crowded = "x,Ama\near,lu{"\nNoun,tu".repeat(13)}"
   expect pasted(crowded) == ["Ama lu ear"]
   expect read(crowded).problems[0].starts_with("Ama has 13 words for “noun”, which are left out.")
+}
+
+test "a meaning that's written twice in its cell doesn't count its word twice" {
+  expect read("x,Ama{"\nbow; Bow,tu".repeat(7)}").problems.is_empty()
 }
 
 test "pasting any text twice is the same as pasting it once" (text: Text) {

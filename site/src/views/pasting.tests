@@ -1,5 +1,5 @@
 import test_tabs { css, open_tab }
-import ../driving { heading, paste_lists, queue }
+import ../driving { heading, paste_lists, pills, queue }
 
 with test_tabs
 
@@ -42,6 +42,24 @@ test "lists can come one language at a time, and the latest are compared" {
   expect heading(tab) == "‘ear’"
   paste_lists(tab, "meaning,Cho,Bele\near,ru,lu")
   expect tab.texts(css(".word strong")) == ["Bele", "Cho"]
+}
+
+test "a plural that's pasted later doesn't make one word count twice" {
+  tab = open_tab("/")
+  paste_lists(tab, "meaning,A,B\nbow,mu-tak,e-lag\nash,tom,lom")
+  paste_lists(tab, "meaning,A\nbow,mi-tak")
+  expect tab.is_visible("Added 0 words.") and queue(tab) == ["ash", "bow"]
+  tab.click("Later")
+  tab.click("Related")
+  expect heading(tab) == "‘ash’" and pills(tab) == ["1× seen", "new", "new"]
+}
+
+test "a loan's plural can't be pasted in after it" {
+  tab = open_tab("/")
+  paste_lists(tab, "meaning,A,B\nbook,e-kalat,kalad")
+  tab.click("Borrowed")
+  paste_lists(tab, "meaning,A,B\nbook,bi-kalat,mi-kalad")
+  expect tab.is_visible("Added 0 words.") and tab.is_visible("The queue is empty")
 }
 
 test "a draft outlasts the dialog, and its problems are shown" {
