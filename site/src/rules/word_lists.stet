@@ -18,7 +18,8 @@ pub data WordList { language: Text, words: List<Listed> = [] }
 // Each problem is a sentence about something that was left out.
 pub data Reading { lists: List<WordList> = [], problems: List<Text> = [] }
 
-pub fn read(pasted: Str) -> Reading {
+// `study` is what the lists would be added to.
+pub fn read(pasted: Str, study: Study = Study()) -> Reading {
   if unicode.trim(pasted).is_empty() { return Reading {} }
   separator = if pasted.has('\t') { '\t' } else { csv.guess_separator(pasted) }
   text = csv.repair(pasted, separator, csv.Leniency { quotes: :allow_bare })
@@ -45,7 +46,7 @@ pub fn read(pasted: Str) -> Reading {
     }
   }
 
-  for edit list in reading.lists { reading.problems.append(list.drop_crowded_meanings()) }
+  for edit list in reading.lists { reading.problems.append(list.drop_crowded_meanings(study)) }
   reading.lists.retain(list => not list.words.is_empty())
   reading
 }
@@ -70,10 +71,21 @@ fn Reading.add_row(edit self, cells: [Text], line: Size) {
   }
 }
 
-fn WordList.drop_crowded_meanings(edit self) -> List<Text> {
+// The language's present words count too, apart from those that are listed again.
+fn WordList.drop_crowded_meanings(edit self, study: Study) -> List<Text> {
   var counts = Map<Text, Int>()
   for listed in @words {
     for meaning in meaning_keys(listed.meanings) { counts.get_or_insert(meaning, 0) += 1 }
+  }
+
+  if study.language_named(@language) is some(language) {
+    listed_keys = Set.of(@words.map(listed => stems.word_key(listed.form)))
+    for key, id in study.ids_by_key(language) {
+      if listed_keys.has(key) { continue }
+      for meaning in meaning_keys(study.words[id].meanings) {
+        if edit counts.get(meaning) is some(count) { count += 1 }
+      }
+    }
   }
 
   counts.retain((_, count) => count > most_words_for_a_meaning)

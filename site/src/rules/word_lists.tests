@@ -1,7 +1,7 @@
 import ./study { Pair, Ruling }
 
 fn pasted_into(edit made: Study, text: Str) -> List<Text> {
-  for list in read(text).lists { _ = list.add_to(edit made) }
+  for list in read(text, made).lists { _ = list.add_to(edit made) }
   made.words.values()
     .map(word => "{made.languages[word.language].name} {word.form} {word.meaning()}")
 }
@@ -140,6 +140,16 @@ test "a meaning with too many words is left out" {
   crowded = "x,Ama\near,lu{"\nNoun,tu".repeat(13)}"
   expect pasted(crowded) == ["Ama lu ear"]
   expect read(crowded).problems[0].starts_with("Ama has 13 words for “noun”, which are left out.")
+}
+
+test "a meaning can't get too many words over several pastes" {
+  var made = Study()
+  twelve = "x,Ama{"bdfghklmnpst".chars.map(c => "\nnoun,{c}u").join("")}"
+  before = pasted_into(edit made, twelve)
+  expect before.size == 12 and read(twelve, made).problems.is_empty()
+  expect read("x,Ama\nNoun,zu", made).problems[0].starts_with("Ama has 13 words for “noun”")
+  expect pasted_into(edit made, "x,Ama,Bele\nNoun,zu,zu\near,lo,")
+    == before + ["Ama lo ear", "Bele zu Noun"]
 }
 
 test "a meaning that's written twice in its cell doesn't count its word twice" {

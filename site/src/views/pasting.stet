@@ -54,7 +54,7 @@ fn previews_of(lists: [WordList], own: Study) -> List<Preview> {
 }
 
 pub view PasteDialog() {
-  live reading = word_lists.read(@draft)
+  live reading = word_lists.read(@draft, saved.book.own)
   live previews = previews_of(@reading.lists, saved.book.own)
 
   fn add() {

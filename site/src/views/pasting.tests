@@ -62,6 +62,15 @@ test "a loan's plural can't be pasted in after it" {
   expect tab.is_visible("Added 0 words.") and tab.is_visible("The queue is empty")
 }
 
+test "the preview counts the words that a meaning already has" {
+  tab = open_tab("/")
+  paste_lists(tab, "meaning,Ama\nnoun,bu/du/fu/gu/hu/ku/lu/mu/nu/pu/su/tu")
+  tab.click("Paste word lists")
+  tab.type("Word lists", "meaning,Ama\nnoun,zu")
+  expect tab.has_text(css(".problems li"), "Ama has 13 words")
+    and tab.is_disabled("Add to my lists")
+}
+
 test "a draft outlasts the dialog, and its problems are shown" {
   tab = open_tab("/")
   tab.click("Paste word lists")
