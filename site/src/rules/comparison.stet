@@ -27,7 +27,7 @@ pub data Comparison { table: Table, loans: Set<Int>, queue: List<Case>, ruled: L
 // `meanings` is what `proposals.by_meaning` gives, which no verdict changes.
 pub fn Comparison.new(study: Study, words: Lexicon, meanings: Map<Pair, Text>) -> Comparison {
   table = Table(study, words)
-  loans = study.loans()
+  loans = words.loans(study)
   var ruled = List<Case>(), open = List<Case>()
   for pair, ruling in study.rulings {
     if words.has(pair) {

@@ -29,12 +29,18 @@ pub fn Table.new(study: Study, words: Lexicon) -> Table {
       and not study.is_loan(witness.stems.pair.right)
   }
 
+  // Nor does a loan get in as its own singular or plural.
+  claim every witness in result.witnesses {
+    not words.is_loan(study, witness.stems.pair.left)
+      and not words.is_loan(study, witness.stems.pair.right)
+  }
+
   // Every other related pair of these two languages is evidence, exactly once.
   claim every pair, ruling in study.rulings {
     if ruling.verdict == :related
         and words.has(pair)
-        and not study.is_loan(pair.left)
-        and not study.is_loan(pair.right) {
+        and not words.is_loan(study, pair.left)
+        and not words.is_loan(study, pair.right) {
       result.witnesses.count(witness => witness.stems.pair == pair) == 1
     }
   }
@@ -42,7 +48,7 @@ pub fn Table.new(study: Study, words: Lexicon) -> Table {
   // A witness shows the sounds of its own two stems, and nothing of their prefixes.
   claim every witness in result.witnesses { is_spelled_from(witness, words) }
 
-  loans = study.loans()
+  loans = words.loans(study)
   var witnesses = List<Witness>()
   for pair, ruling in study.rulings {
     if ruling.verdict != :related or loans.has(pair.left) or loans.has(pair.right) { continue }

@@ -38,6 +38,25 @@ test "a word that's borrowed from a third language stops counting, unless it was
   expect pairs_behind(made, t_to_l) == [row(0)]
 }
 
+test "a loan's plural is a loan too, but a word that only sounds like it isn't" {
+  (other, is_counted) = each(
+    ("book bi-tálak dalag", false),
+    ("Book talak mi-dalag", false),
+    ("book bi-talak2 dalag", true),
+    ("drum bi-talak dalag", true),
+  )
+  made = study_of(["book e-talak talag borrowed", "{other} related"])
+  expect table_of(made).witnesses.size == if is_counted { 1 } else { 0 }
+}
+
+test "the lender's plural still counts, once the loan is named" {
+  var made = study_of(["book e-tak e-tak", "book bi-dak bi-tak related"])
+  made.rule(row(0), Ruling { verdict: :borrowed, loan: :left })
+  expect table_of(made).witnesses.size == 1
+  made.rule(row(0), Ruling { verdict: :borrowed, loan: :right })
+  expect table_of(made).witnesses.is_empty()
+}
+
 test "a pair gets no support from itself, or from a pair with one of its stems" {
   table = table_of(study_of([
     "tree mu-ti e-le related",

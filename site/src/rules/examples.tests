@@ -25,10 +25,4 @@ pub fn study_of(rows: [Text]) -> Study {
 // The pair on one of those rows.
 pub fn row(index: Int) -> Pair { Pair { left: 2 + 2 * index, right: 3 + 2 * index } }
 
-pub fn lexicon_of(made: Study) -> Lexicon {
-  [left, right, ..] = made.languages.values() else panic("there are two languages")
-  Lexicon {
-    left: lexicon.entries(made.words, 0, left),
-    right: lexicon.entries(made.words, 1, right),
-  }
-}
+pub fn lexicon_of(made: Study) -> Lexicon { Lexicon(made.words, made.languages, 0, 1) }

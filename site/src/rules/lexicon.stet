@@ -1,24 +1,164 @@
 // The words of the two languages that are being compared, each taken apart.
+import unicode
 import ./alignment { Link }
 import ./likeness
 import ./stems { Parts }
-import ./study { Language, Pair, Seen, Word }
+import ./study { Language, Pair, Seen, Study, Word }
 
-pub data Entry { id: Int, word: Word, parts: Parts, stem_key: Text }
+// `forms` has the ids of the word itself, and of any singular or plural of it. Pasting leaves those
+// out, but a corrected word, a new prefix or an old backup can still bring them in.
+pub data Entry {
+  id: Int,
+  word: Word,
+  parts: Parts,
+  stem_key: Text,
+  number: Char?,
+  meaning_keys: List<Text>,
+  forms: List<Int> = [],
+}
 
 // Each side is keyed by its words' ids.
-pub data Lexicon { left: Map<Int, Entry> = Map(), right: Map<Int, Entry> = Map() }
+pub type Lexicon { pub readonly left: Map<Int, Entry>, pub readonly right: Map<Int, Entry> }
+  claim is_indexed(@left) and is_indexed(@right)
+
+pub spec fn are_one_word(a: Entry, b: Entry) -> Bool {
+  a.id == b.id
+    or (a.stem_key == b.stem_key
+      and a.number == b.number
+      and any meaning in a.meaning_keys { b.meaning_keys.has(meaning) })
+}
+
+pub spec fn is_indexed(side: Map<Int, Entry>) -> Bool {
+  every id, entry in side {
+    entry.id == id
+      and (every form in entry.forms { side.has(form) })
+      and every other_id, other in side { entry.forms.has(other_id) == are_one_word(entry, other) }
+  }
+}
 
 pub fn entries(words: Map<Int, Word>, language_id: Int, language: Language) -> Map<Int, Entry> {
+  claim every id, entry in result { entry.id == id }
+
   spelling = language.spelling()
   var found = Map<Int, Entry>()
   for id, word in words {
     if word.language != language_id { continue }
     parts = spelling.take_apart(word.form)
-    found[id] = Entry { id, word, parts, stem_key: parts.stem_key() }
+    found[id] = Entry {
+      id,
+      word,
+      parts,
+      stem_key: parts.stem_key(),
+      number: stems.number_of(word.form),
+      meaning_keys: word.meanings.map(meaning => unicode.name_key(meaning)),
+    }
   }
 
   found
+}
+
+// `left` and `right` are two of the languages' ids.
+pub fn Lexicon.new(
+  words: Map<Int, Word>,
+  languages: Map<Int, Language>,
+  left: Int,
+  right: Int,
+) -> Lexicon {
+  require left != right
+
+  Lexicon {
+    left: with_forms(entries(words, left, languages[left])),
+    right: with_forms(entries(words, right, languages[right])),
+  }
+}
+
+pub fn Lexicon.empty() -> Lexicon { Lexicon { left: Map(), right: Map() } }
+
+fn with_forms(side: Map<Int, Entry>) -> Map<Int, Entry> {
+  proved require every id, entry in side { entry.id == id }
+  claim is_indexed(result)
+  claim every id, _ in side { result.has(id) }
+  claim every id, entry in result {
+    side.has(id) and entry == Entry { ..side[id], forms: entry.forms }
+  }
+
+  by_stem = ids_by_stem(side)
+  var indexed = Map<Int, Entry>()
+  for id, entry in side {
+    invariant every done, made in indexed {
+      side.has(done) and made == Entry { ..side[done], forms: made.forms }
+    }
+
+    invariant every done, made in indexed { lists_forms_of(side[done], made.forms, side) }
+
+    indexed[id] = Entry { ..entry, forms: forms_among(by_stem[entry.stem_key], entry, side) }
+  }
+
+  indexed
+}
+
+spec fn lists_forms_of(entry: Entry, forms: [Int], side: Map<Int, Entry>) -> Bool {
+  (every form in forms { side.has(form) })
+    and every id, other in side { forms.has(id) == are_one_word(entry, other) }
+}
+
+fn forms_among(same_stem: [Int], entry: Entry, side: Map<Int, Entry>) -> List<Int> {
+  proved require every id, other in side { other.id == id }
+  proved require side.get(entry.id) == entry
+  proved require every id in same_stem { side.has(id) }
+  proved require every id, other in side { same_stem.has(id) == (other.stem_key == entry.stem_key) }
+  claim lists_forms_of(entry, result, side)
+
+  same_stem.filter(id => id == entry.id or entry.means_the_same_as(side[id]))
+}
+
+fn Entry.means_the_same_as(self, other: Entry) -> Bool {
+  @number == other.number and @meaning_keys.any(meaning => other.meaning_keys.has(meaning))
+}
+
+fn ids_by_stem(side: Map<Int, Entry>) -> Map<Text, List<Int>> {
+  claim every id, entry in side {
+    result.has(entry.stem_key) and result[entry.stem_key].has(id)
+  }
+
+  claim every stem_key, ids in result {
+    every id in ids { side.has(id) and side[id].stem_key == stem_key }
+  }
+
+  var by_stem = Map<Text, List<Int>>()
+  for id, entry in side { by_stem.get_or_insert(entry.stem_key, []).push(id) }
+  by_stem
+}
+
+// A word is a loan if it has been ruled one, or its singular or its plural has.
+pub spec fn Lexicon.is_loan(self, study: Study, id: Int) -> Bool {
+  study.is_loan(id) or has_borrowed_form(@left, study, id) or has_borrowed_form(@right, study, id)
+}
+
+pub spec fn has_borrowed_form(side: Map<Int, Entry>, study: Study, id: Int) -> Bool {
+  side.has(id)
+    and any other_id, other in side { are_one_word(side[id], other) and study.is_loan(other_id) }
+}
+
+pub fn Lexicon.loans(self, study: Study) -> Set<Int> {
+  claim every id: Int { result.has(id) == @is_loan(study, id) }
+
+  ruled = study.loans()
+  var loans = copy ruled
+  add_forms(edit loans, ruled, @left)
+  add_forms(edit loans, ruled, @right)
+  loans
+}
+
+fn add_forms(edit loans: Set<Int>, ruled: Set<Int>, side: Map<Int, Entry>) {
+  claim every id: Int {
+    loans.has(id)
+      == ((old loans).has(id) or (side.has(id) and side[id].forms.any(form => ruled.has(form))))
+  }
+
+  for id, entry in side {
+    if entry.forms.any(form => ruled.has(form)) { loans.add(id) }
+  }
 }
 
 pub fn Lexicon.has(self, pair: Pair) -> Bool { @left.has(pair.left) and @right.has(pair.right) }

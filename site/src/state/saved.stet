@@ -3,7 +3,7 @@ import storage
 import extra/undo { History }
 import ../invented/family
 import ../rules/comparison { Comparison }
-import ../rules/lexicon { Entry, Lexicon }
+import ../rules/lexicon { Lexicon }
 import ../rules/proposals
 import ../rules/study { Language, Loan, Pair, Ruling, Study, Word }
 import ../rules/tallies
@@ -31,9 +31,9 @@ pub live languages = @current.languages
 pub live all_words = @current.words
 
 pub live words = if @sides is some(both) {
-  Lexicon { left: entries_of(both.left), right: entries_of(both.right) }
+  Lexicon(@all_words, @languages, both.left, both.right)
 } else {
-  Lexicon {}
+  Lexicon.empty()
 }
 
 live meanings = proposals.by_meaning(@words)
@@ -42,10 +42,6 @@ pub live counts = tallies.of(@compared.table)
 
 pub live left_name = name_of(@sides?.left)
 pub live right_name = name_of(@sides?.right)
-
-fn entries_of(language: Int) -> Map<Int, Entry> {
-  lexicon.entries(@all_words, language, @languages[language])
-}
 
 pub fn name_of(language: Int?) -> Text { @languages.get(language else return "")?.name else "" }
 

@@ -34,3 +34,18 @@ test "ruling a pair borrowed again keeps which word is the loan" {
   tab.click("Borrowed")
   expect tab.attribute("Bele’s", "aria-pressed") == "true"
 }
+
+test "a word that's corrected into a loan's plural is a loan too" {
+  tab = open_with(["book e-kalat kalad borrowed", "book bikalat gara related"])
+  expect tab.count(css(".tally")) > 0
+  go_to(tab, "Words")
+  tab.click("Edit bikalat in Ama")
+  tab.type("Word", "bi-kalat")
+  tab.click("Save")
+  go_to(tab, "Verdicts")
+  expect tab.is_visible("Not counted: has a loan")
+  tab.click(css("tbody tr:first-child .link"))
+  expect tab.count(css(".tally")) == 0
+  expect tab.texts(css(".pair p.warning"))
+    == ["bi-kalat was ruled borrowed in another pair, so this one supports no correspondence."]
+}
