@@ -1,6 +1,6 @@
 // The table of correspondences, and the accepted pairs that are behind it.
 import ./alignment { Match }
-import ./lexicon { Lexicon }
+import ./lexicon { Lexicon, are_one_word }
 import ./study { Pair, Ruling, Study }
 
 // A pair, with the keys of its two stems.
@@ -35,27 +35,145 @@ pub fn Table.new(study: Study, words: Lexicon) -> Table {
       and not words.is_loan(study, witness.stems.pair.right)
   }
 
+  // Two words never count twice, as singulars and again as plurals.
+  claim every a in result.witnesses {
+    every b in result.witnesses {
+      a.stems.pair == b.stems.pair or not are_one_pair(a.stems.pair, b.stems.pair, words)
+    }
+  }
+
   // Every other related pair of these two languages is evidence, exactly once.
-  claim every pair, ruling in study.rulings {
-    if ruling.verdict == :related
-        and words.has(pair)
-        and not words.is_loan(study, pair.left)
-        and not words.is_loan(study, pair.right) {
+  claim every pair, _ in study.rulings {
+    if is_evidence(pair, study, words) {
       result.witnesses.count(witness => witness.stems.pair == pair) == 1
     }
   }
 
+  claim every witness in result.witnesses { is_evidence(witness.stems.pair, study, words) }
+
   // A witness shows the sounds of its own two stems, and nothing of their prefixes.
   claim every witness in result.witnesses { is_spelled_from(witness, words) }
+
+  witnesses = witnesses_in(study, words)
+  prove every witness in witnesses { is_inherited(witness.stems.pair, study, words) }
+  prove every a in witnesses {
+    every b in witnesses {
+      a.stems.pair == b.stems.pair or not are_one_pair(a.stems.pair, b.stems.pair, words)
+    }
+  } by {
+    one_form_is_evidence(a.stems.pair, b.stems.pair, study, words)
+  }
+
+  tabulate(witnesses)
+}
+
+fn witnesses_in(study: Study, words: Lexicon) -> List<Witness> {
+  claim every witness in result { is_evidence(witness.stems.pair, study, words) }
+  claim every witness in result { is_spelled_from(witness, words) }
+  claim every pair, _ in study.rulings {
+    if is_evidence(pair, study, words) { result.count(witness => witness.stems.pair == pair) == 1 }
+  }
 
   loans = words.loans(study)
   var witnesses = List<Witness>()
   for pair, ruling in study.rulings {
-    if ruling.verdict != :related or loans.has(pair.left) or loans.has(pair.right) { continue }
+    if not should_count(pair, study, words, loans) { continue }
     if witness_for(pair, ruling, words) is some(witness) { witnesses.push(witness) }
   }
 
-  tabulate(witnesses)
+  witnesses
+}
+
+// Of the related pairs that are forms of the same two words, the first listed stands for them all.
+pub spec fn is_evidence(pair: Pair, study: Study, words: Lexicon) -> Bool {
+  opaque
+  is_inherited(pair, study, words) and not repeats_another(pair, study, words)
+}
+
+pub spec fn is_inherited(pair: Pair, study: Study, words: Lexicon) -> Bool {
+  opaque
+  words.has(pair)
+    and study.rulings.get(pair)?.verdict == some(:related)
+    and not words.is_loan(study, pair.left)
+    and not words.is_loan(study, pair.right)
+}
+
+pub spec fn repeats_another(pair: Pair, study: Study, words: Lexicon) -> Bool {
+  opaque
+  any other, _ in study.rulings {
+    (other.left < pair.left or (other.left == pair.left and other.right < pair.right))
+      and are_one_pair(pair, other, words)
+      and is_inherited(other, study, words)
+  }
+}
+
+spec fn are_one_pair(a: Pair, b: Pair, words: Lexicon) -> Bool {
+  opaque
+  words.has(a)
+    and words.has(b)
+    and are_one_word(words.left[a.left], words.left[b.left])
+    and are_one_word(words.right[a.right], words.right[b.right])
+}
+
+proof fn one_form_is_evidence(a: Pair, b: Pair, study: Study, words: Lexicon) {
+  require is_evidence(a, study, words) and is_evidence(b, study, words)
+  claim a == b or not are_one_pair(a, b, words)
+
+  prove are_one_pair(a, b, words) == are_one_pair(b, a, words)
+  prove is_inherited(a, study, words) and is_inherited(b, study, words)
+  prove study.rulings.has(a) and study.rulings.has(b)
+}
+
+spec fn are_the_loans(loans: Set<Int>, study: Study, words: Lexicon) -> Bool {
+  every id: Int { loans.has(id) == words.is_loan(study, id) }
+}
+
+fn should_count(pair: Pair, study: Study, words: Lexicon, loans: Set<Int>) -> Bool {
+  claim if are_the_loans(loans, study, words) { result == is_evidence(pair, study, words) }
+  claim if result { words.has(pair) }
+
+  is_accepted(pair, study, words, loans) and not is_repeat(pair, study, words, loans)
+}
+
+fn is_accepted(pair: Pair, study: Study, words: Lexicon, loans: Set<Int>) -> Bool {
+  claim if are_the_loans(loans, study, words) { result == is_inherited(pair, study, words) }
+  claim if result { study.rulings.has(pair) }
+
+  study.rulings.get(pair)?.verdict is some(:related)
+    and words.has(pair)
+    and not loans.has(pair.left)
+    and not loans.has(pair.right)
+}
+
+// `loans` is what `words.loans` gives.
+pub fn is_repeat(pair: Pair, study: Study, words: Lexicon, loans: Set<Int>) -> Bool {
+  claim if are_the_loans(loans, study, words) { result == repeats_another(pair, study, words) }
+
+  earlier_forms(pair, words).any(other => is_accepted(other, study, words, loans))
+}
+
+fn earlier_forms(pair: Pair, words: Lexicon) -> List<Pair> {
+  claim every other: Pair {
+    result.has(other)
+      == ((other.left < pair.left or (other.left == pair.left and other.right < pair.right))
+        and are_one_pair(pair, other, words))
+  }
+
+  if not words.has(pair) { return [] }
+  (lefts, rights) = (words.left[pair.left].forms, words.right[pair.right].forms)
+  prove every other: Pair {
+    are_one_pair(pair, other, words) == (lefts.has(other.left) and rights.has(other.right))
+  }
+
+  all_pairs(lefts, rights).filter(other => (other.left, other.right) < (pair.left, pair.right))
+}
+
+fn all_pairs(lefts: [Int], rights: [Int]) -> List<Pair> {
+  claim every pair: Pair {
+    result.has(pair) == (lefts.has(pair.left) and rights.has(pair.right))
+  }
+
+  lefts.flat_map(left => rights.map(right => Pair { left, right }))
 }
 
 spec fn is_spelled_from(witness: Witness, words: Lexicon) -> Bool {

@@ -57,6 +57,16 @@ test "the lender's plural still counts, once the loan is named" {
   expect table_of(made).witnesses.is_empty()
 }
 
+test "a singular and a plural that are both accepted count once, as the first listed" {
+  var made = study_of(["bow mu-tak e-lag", "bow mi-ták bi-lag related", "arc bu-tak e-lag related"])
+  expect pairs_behind(made, t_to_l) == [row(1), row(2)]
+  for pair in [Pair { left: row(1).left, right: row(0).right }, row(0)] {
+    made.rule(pair, Ruling { verdict: :related })
+  }
+
+  expect pairs_behind(made, t_to_l) == [row(2), row(0)]
+}
+
 test "a pair gets no support from itself, or from a pair with one of its stems" {
   table = table_of(study_of([
     "tree mu-ti e-le related",

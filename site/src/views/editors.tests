@@ -57,6 +57,20 @@ test "a language's own sounds and prefixes change how its words are counted" {
   expect tab.texts(css(".tally")) == ["tl : l 1", "u : u 1"] and tab.is_visible("Amba : Bele")
 }
 
+test "a new prefix that makes a word another's plural stops it from counting twice" {
+  tab = open_with(["bow mutak lag related", "bow mitak e-lag related"])
+  expect tab.texts(css(".tally")).has("k : g 2")
+  go_to(tab, "Words")
+  tab.click("Settings of Ama")
+  tab.type("Prefixes", "mu mi")
+  tab.click("Save")
+  go_to(tab, "Verdicts")
+  expect tab.is_visible("Not counted: another form is")
+  tab.click(css("tbody tr:first-child .link"))
+  expect tab.texts(css(".tally")) == ["t : l 1", "a : a 1", "k : g 1"]
+  expect tab.has_text(css(".pair p.warning"), "Other forms of these two words are already counted")
+}
+
 test "a removed word or language takes its verdicts, and undo brings them back" {
   tab = open_with(["ear tu lu related", "bow ta la"])
   go_to(tab, "Words")

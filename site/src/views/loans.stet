@@ -1,5 +1,6 @@
 // What a verdict means for the two words' standing as evidence.
 import ../rules/comparison { Case }
+import ../rules/evidence
 import ../rules/study { Loan }
 import ../state/saved
 import ./forms { Form }
@@ -43,4 +44,13 @@ pub view LoanWarning(found: Case) {
       </p>
     }
   }
+  if is_repeat(found) {
+    <p class="warning">
+      "Other forms of these two words are already counted, so this pair adds nothing to the table."
+    </p>
+  }
+}
+
+pub fn is_repeat(found: Case) -> Bool {
+  evidence.is_repeat(found.pair, saved.current, saved.words, saved.compared.loans)
 }

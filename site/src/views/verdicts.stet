@@ -7,6 +7,7 @@ import ../rules/study { Pair }
 import ../state/desk
 import ../state/saved
 import ./forms { Form }
+import ./loans
 
 pub data Row {
   pair: Pair,
@@ -42,6 +43,7 @@ fn note_on(found: Case) -> Text {
   if found.doubt is not none { return "Needs a second look" }
   match ruling.verdict {
     :related if saved.compared.loans.any(word => found.pair.has(word)) => "Not counted: has a loan"
+    :related if loans.is_repeat(found) => "Not counted: another form is"
     :related if not found.assessment.irregular().is_empty() => "Accepted, though irregular"
     :borrowed if ruling.loan == :left => "The loan is {saved.left_name}’s"
     :borrowed if ruling.loan == :right => "The loan is {saved.right_name}’s"
