@@ -21,6 +21,10 @@ pub type Table {
     every column in witness.columns { @cells.has(column) }
   }
 
+  // No pair is in the table twice, and no count is zero.
+  claim @witnesses.all_distinct(witness => witness.stems.pair)
+  claim every _, cell in @cells { not cell.is_empty() }
+
 pub fn Table.new(study: Study, words: Lexicon) -> Table {
   // Only pairs that were ruled related are evidence, and never one that has a borrowed word.
   claim every witness in result.witnesses {
@@ -70,6 +74,7 @@ pub fn Table.new(study: Study, words: Lexicon) -> Table {
 fn witnesses_in(study: Study, words: Lexicon) -> List<Witness> {
   claim every witness in result { is_evidence(witness.stems.pair, study, words) }
   claim every witness in result { is_spelled_from(witness, words) }
+  claim result.all_distinct(witness => witness.stems.pair)
   claim every pair, _ in study.rulings {
     if is_evidence(pair, study, words) { result.count(witness => witness.stems.pair == pair) == 1 }
   }
@@ -203,6 +208,7 @@ fn witness_for(pair: Pair, ruling: Ruling, words: Lexicon) -> Witness? {
 }
 
 fn tabulate(witnesses: List<Witness>) -> Table {
+  proved require witnesses.all_distinct(witness => witness.stems.pair)
   claim result.witnesses == witnesses
 
   var cells = Map<Match, List<Witness>>()
@@ -220,6 +226,7 @@ fn tabulate(witnesses: List<Witness>) -> Table {
 // The accepted pairs behind a count.
 pub fn Table.behind(self, shown: Match) -> List<Witness> {
   claim result == @witnesses.filter(witness => witness.columns.has(shown))
+  claim result.all_distinct(witness => witness.stems.pair)
 
   @cells.get(shown) else []
 }
@@ -257,12 +264,31 @@ pub fn Table.support(self, shown: Match, judged: Stems) -> Size {
 
 // The pairs that `support` counts.
 pub fn Table.supporters(self, shown: Match, judged: Stems) -> List<Witness> {
+  claim result == @witnesses.filter(
+    witness => witness.columns.has(shown) and not overlap(witness.stems, judged)
+  )
+
   claim result.size == @support(shown, judged)
+  claim result.all_distinct(witness => witness.stems.pair)
   claim every witness in result {
     @witnesses.has(witness) and witness.columns.has(shown) and witness.stems.pair != judged.pair
   }
 
+  proof filters_combine(@witnesses, shown, judged)
   @behind(shown).filter(witness => witness.stems.is_independent_of(judged))
+}
+
+proof fn filters_combine(witnesses: [Witness], shown: Match, judged: Stems) {
+  claim witnesses
+      .filter(witness => witness.columns.has(shown))
+      .filter(witness => witness.stems.is_independent_of(judged))
+    == witnesses.filter(
+      witness => witness.columns.has(shown) and not overlap(witness.stems, judged)
+    )
+
+  if witnesses.size > 0 {
+    filters_combine(witnesses[..witnesses.size - 1], shown, judged)
+  }
 }
 
 // If two tables differ only in whether they hold a pair, they give that pair the same support.

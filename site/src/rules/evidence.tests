@@ -75,6 +75,9 @@ test "a pair gets no support from itself, or from a pair with one of its stems" 
   ]))
   supports = table.witnesses.map(witness => table.support(t_to_l, witness.stems))
   expect table.behind(t_to_l).size == 3 and supports == [1, 1, 2]
+  expect table.witnesses.map(
+    witness => table.supporters(t_to_l, witness.stems).map(other => other.stems.pair)
+  ) == [[row(2)], [row(2)], [row(0), row(1)]]
 }
 
 test "an accepted pair keeps its alignment until a stem changes" {

@@ -9,6 +9,8 @@ pub data Tally { key shown: Match, count: Size }
 pub fn of(table: Table) -> List<Tally> {
   claim every tally in result { tally.count == table.behind(tally.shown).size }
   claim every shown, _ in table.cells { result.any(tally => tally.shown == shown) }
+  claim result.all_distinct(tally => tally.shown)
+  claim every tally in result { tally.count > 0 }
 
   table.cells.keys()
     .map(shown => Tally { shown, count: table.behind(shown).size })
