@@ -63,6 +63,8 @@ pub fn assess(left: Entry, right: Entry, links: List<Link>, table: Table) -> Ass
     is_rival_counted_fairly(column.standing, result.stems, table)
   }
 
+  claim every column in result.columns { stands_as_it_should(column, result.stems, table) }
+  claim result.links == links
   claim result.stems.pair == Pair { left: left.id, right: right.id }
   claim result.stems.left == left.stem_key and result.stems.right == right.stem_key
   claim result.columns.map(column => column.shown)
@@ -79,9 +81,32 @@ spec fn is_rival_counted_fairly(standing: Standing, judged: Stems, table: Table)
   rival.support == table.support(rival.shown, judged)
 }
 
+// The thresholds are README.md's, written out again so that a slip in a constant can't hide.
+pub spec fn stands_as_it_should(column: Column, judged: Stems, table: Table) -> Bool {
+  opaque
+  support = table.support(column.shown, judged)
+  is_outweighed = any other: Match { outweighs(other, column.shown, judged, table) }
+  match column.standing {
+    :regular => support >= 2
+    :irregular(rival) => outweighs(rival.shown, column.shown, judged, table)
+    :seen_once => support == 1 and not is_outweighed
+    :unseen => support == 0 and not is_outweighed
+  }
+}
+
+// One of the column's sounds has another partner there, by three pairs to none or six to one.
+spec fn outweighs(other: Match, shown: Match, judged: Stems, table: Table) -> Bool {
+  (ours, theirs) = (table.support(shown, judged), table.support(other, judged))
+  other.place == shown.place
+    and ((shown.left is not none and other.left == shown.left and other.right != shown.right)
+      or (shown.right is not none and other.right == shown.right and other.left != shown.left))
+    and ((ours == 0 and theirs >= 3) or (ours == 1 and theirs >= 6))
+}
+
 fn weigh(shown: Match, judged: Stems, table: Table) -> Column {
   claim result.shown == shown and result.support == table.support(shown, judged)
   claim is_rival_counted_fairly(result.standing, judged, table)
+  claim stands_as_it_should(result, judged, table)
 
   support = table.support(shown, judged)
   Column { shown, support, standing: standing_of(shown, support, judged, table) }
@@ -99,9 +124,19 @@ fn standing_of(shown: Match, support: Size, judged: Stems, table: Table) -> Stan
 
 fn strongest_rival(shown: Match, judged: Stems, table: Table) -> Rival? {
   claim if result is some(rival) { rival.support == table.support(rival.shown, judged) }
+  claim if result is some(rival) { are_rivals(shown, rival.shown) and rival.support > 0 }
+  claim every other: Match {
+    if are_rivals(shown, other) { table.support(other, judged) <= (result?.support else 0) }
+  }
 
   var strongest: Rival? = none
   for other, _ in table.cells {
+    invariant every done: Match {
+      if are_rivals(shown, done) and not _rest.has(done) {
+        table.support(done, judged) <= (strongest?.support else 0)
+      }
+    }
+
     if not are_rivals(shown, other) { continue }
     support = table.support(other, judged)
     if support > (strongest?.support else 0) { strongest = Rival { shown: other, support } }
@@ -140,10 +175,17 @@ fn fit_of(columns: [Column]) -> Int {
 }
 
 pub fn Assessment.irregular(self) -> List<Match> {
+  claim every shown: Match {
+    result.has(shown)
+      == any column in @columns { column.shown == shown and column.standing is :irregular(_) }
+  }
+
   @columns.filter(column => column.standing is :irregular(_)).map(column => column.shown)
 }
 
 pub fn Assessment.is_regular(self) -> Bool {
+  claim result == (@links.size >= 2 and every column in @columns { column.standing is :regular })
+
   @links.size >= 2 and @columns.all(column => column.standing == :regular)
 }
 
@@ -169,6 +211,14 @@ pub fn Assessment.doubt_about(self, ruling: Ruling) -> Doubt? {
 
   claim if ruling.verdict == :related {
     (result is not none) == @irregular().any(shown => not ruling.seen.irregular.has(shown))
+  }
+
+  claim if ruling.verdict != :related {
+    (result is not none)
+      == (@is_regular()
+        and not ruling.seen.was_regular
+        and (ruling.verdict == :unrelated
+          or any column in @columns { column.shown.left != column.shown.right }))
   }
 
   if ruling.verdict == :related {

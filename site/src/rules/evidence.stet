@@ -254,6 +254,8 @@ pub fn Table.support(self, shown: Match, judged: Stems) -> Size {
     witness => witness.columns.has(shown) and not overlap(witness.stems, judged)
   )
 
+  claim result == 0 or @cells.has(shown)
+
   // With no other pair to show it, a correspondence has no support.
   claim result
     <= @witnesses.count(witness => witness.columns.has(shown) and witness.stems.pair != judged.pair)
