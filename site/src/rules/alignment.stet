@@ -64,6 +64,18 @@ pub fn columns(left: [Sound], right: [Sound], links: [Link]) -> List<Match> {
   laid_out
 }
 
+// The columns that `best_links` chooses from.
+pub fn possible_columns(left: [Sound], right: [Sound]) -> List<Match> {
+  var possible = left.map(left_alone) + right.map(right_alone)
+  for first in left {
+    for second in right {
+      if first.place.is_vowel == second.place.is_vowel { possible.push(both(first, second)) }
+    }
+  }
+
+  possible
+}
+
 type Step = pair_up | skip_left | skip_right
 data Choice { step: Step, total: Int }
 

@@ -22,7 +22,7 @@ pub data Column { shown: Match, support: Size, standing: Standing }
 // `fit` goes from 0 to 100. It orders the queue, and isn't a probability.
 pub data Assessment { stems: Stems, links: List<Link>, columns: List<Column>, fit: Int }
 
-fn stems_of(left: Entry, right: Entry) -> Stems {
+pub fn stems_of(left: Entry, right: Entry) -> Stems {
   Stems {
     pair: Pair { left: left.id, right: right.id },
     left: left.stem_key,
@@ -32,12 +32,23 @@ fn stems_of(left: Entry, right: Entry) -> Stems {
 
 // Lines up two stems by ear, and by what other pairs have taught the table.
 pub fn likely_links(left: Entry, right: Entry, table: Table) -> List<Link> {
-  judged = stems_of(left, right)
-  alignment.best_links(
-    left.parts.stem,
-    right.parts.stem,
-    shown => worth(shown, table.support(shown, judged)),
-  )
+  possible = alignment.possible_columns(left.parts.stem, right.parts.stem)
+  links_given(left, right, possible, supports_of(possible, stems_of(left, right), table))
+}
+
+fn supports_of(columns: [Match], judged: Stems, table: Table) -> List<Size> {
+  claim result.size == columns.size
+  claim every i, shown in columns { result[i] == table.support(shown, judged) }
+
+  columns.map(shown => table.support(shown, judged))
+}
+
+// This is given the supports and not the table, so it can't learn the pair's own verdict.
+fn links_given(left: Entry, right: Entry, possible: [Match], supports: [Size]) -> List<Link> {
+  alignment.best_links(left.parts.stem, right.parts.stem, shown => {
+    at = possible.find(shown) else panic("an alignment has only possible columns")
+    worth(shown, supports[at])
+  })
 }
 
 // Even two regular gaps are worth less than lining up two sounds that are the same.
@@ -53,22 +64,26 @@ fn worth(shown: Match, support: Size) -> Int {
   }
 }
 
+// All that `assess` promises, for any choice of links.
+pub spec fn Assessment.is_of(self, left: Entry, right: Entry, table: Table) -> Bool {
+  @stems == Stems {
+    pair: Pair { left: left.id, right: right.id },
+    left: left.stem_key,
+    right: right.stem_key,
+  }
+    and @columns.map(column => column.shown)
+      == alignment.columns(left.parts.stem, right.parts.stem, @links)
+    and @fit == fit_of(@columns)
+    // Neither a column's count nor its rival's ever includes the pair that it's in.
+    and every column in @columns {
+      column.support == table.support(column.shown, @stems)
+        and is_rival_counted_fairly(column.standing, @stems, table)
+        and stands_as_it_should(column, @stems, table)
+    }
+}
+
 pub fn assess(left: Entry, right: Entry, links: List<Link>, table: Table) -> Assessment {
-  // Neither a column's count nor its rival's ever includes the pair that it's in.
-  claim every column in result.columns {
-    column.support == table.support(column.shown, result.stems)
-  }
-
-  claim every column in result.columns {
-    is_rival_counted_fairly(column.standing, result.stems, table)
-  }
-
-  claim every column in result.columns { stands_as_it_should(column, result.stems, table) }
-  claim result.links == links
-  claim result.stems.pair == Pair { left: left.id, right: right.id }
-  claim result.stems.left == left.stem_key and result.stems.right == right.stem_key
-  claim result.columns.map(column => column.shown)
-    == alignment.columns(left.parts.stem, right.parts.stem, links)
+  claim result.is_of(left, right, table) and result.links == links
 
   judged = stems_of(left, right)
   columns = alignment.columns(left.parts.stem, right.parts.stem, links)
@@ -89,6 +104,7 @@ pub spec fn stands_as_it_should(column: Column, judged: Stems, table: Table) -> 
   match column.standing {
     :regular => support >= 2
     :irregular(rival) => outweighs(rival.shown, column.shown, judged, table)
+      and is_strongest_rival(rival, column.shown, judged, table)
     :seen_once => support == 1 and not is_outweighed
     :unseen => support == 0 and not is_outweighed
   }
@@ -122,27 +138,57 @@ fn standing_of(shown: Match, support: Size, judged: Stems, table: Table) -> Stan
   if support > 0 { :seen_once } else { :unseen }
 }
 
+// A tie goes by the alphabet. The table's own order won't do, since the judged pair has a say in
+// it.
 fn strongest_rival(shown: Match, judged: Stems, table: Table) -> Rival? {
-  claim if result is some(rival) { rival.support == table.support(rival.shown, judged) }
-  claim if result is some(rival) { are_rivals(shown, rival.shown) and rival.support > 0 }
-  claim every other: Match {
-    if are_rivals(shown, other) { table.support(other, judged) <= (result?.support else 0) }
-  }
+  claim is_strongest_rival(result, shown, judged, table)
 
   var strongest: Rival? = none
   for other, _ in table.cells {
+    invariant if strongest is some(rival) { is_rival(rival, shown, judged, table) }
     invariant every done: Match {
       if are_rivals(shown, done) and not _rest.has(done) {
-        table.support(done, judged) <= (strongest?.support else 0)
+        not beats(Rival { shown: done, support: table.support(done, judged) }, strongest)
       }
     }
 
     if not are_rivals(shown, other) { continue }
-    support = table.support(other, judged)
-    if support > (strongest?.support else 0) { strongest = Rival { shown: other, support } }
+    rival = Rival { shown: other, support: table.support(other, judged) }
+    if beats(rival, strongest) { strongest = rival }
   }
 
   strongest
+}
+
+spec fn is_rival(rival: Rival, shown: Match, judged: Stems, table: Table) -> Bool {
+  are_rivals(shown, rival.shown)
+    and rival.support == table.support(rival.shown, judged)
+    and rival.support > 0
+}
+
+spec fn is_strongest_rival(found: Rival?, shown: Match, judged: Stems, table: Table) -> Bool {
+  (if found is some(rival) { is_rival(rival, shown, judged, table) }) and every other: Match {
+    if are_rivals(shown, other) {
+      not beats(Rival { shown: other, support: table.support(other, judged) }, found)
+    }
+  }
+}
+
+fn beats(rival: Rival, best: Rival?) -> Bool {
+  held = best else return rival.support > 0
+  if rival.support != held.support { return rival.support > held.support }
+  if rival.shown.left != held.shown.left {
+    comes_before(rival.shown.left, held.shown.left)
+  } else {
+    comes_before(rival.shown.right, held.shown.right)
+  }
+}
+
+// A gap comes last.
+fn comes_before(sound: Text?, other: Text?) -> Bool {
+  first = sound else return false
+  second = other else return true
+  first < second
 }
 
 fn are_rivals(a: Match, b: Match) -> Bool {
@@ -169,6 +215,8 @@ fn points(column: Column) -> Int {
 }
 
 fn fit_of(columns: [Column]) -> Int {
+  claim 0 <= result <= 100
+
   total_weight = columns.sum(column => weight(column.shown.place))
   if total_weight == 0 { return 0 }
   columns.sum(column => weight(column.shown.place) * points(column)) / total_weight
@@ -232,4 +280,54 @@ pub fn Assessment.doubt_about(self, ruling: Ruling) -> Doubt? {
   // A loan can look regular just by being copied, so it takes a sound change to speak against one.
   has_changed = @columns.any(column => column.shown.left != column.shown.right)
   if ruling.verdict == :unrelated or has_changed { :now_regular } else { none }
+}
+
+pub spec fn agree_about(judged: Stems, before: Table, after: Table) -> Bool {
+  every shown: Match {
+    before.support(shown, judged) == after.support(shown, judged)
+  }
+}
+
+// A pair's likely alignment depends on a table only by way of `support`, which leaves the pair out.
+pub proof fn links_go_by_support(left: Entry, right: Entry, before: Table, after: Table) {
+  require agree_about(stems_of(left, right), before, after)
+  claim likely_links(left, right, before) == likely_links(left, right, after)
+
+  possible = alignment.possible_columns(left.parts.stem, right.parts.stem)
+  prove supports_of(possible, stems_of(left, right), before)
+    == supports_of(possible, stems_of(left, right), after)
+}
+
+// So do its counts, its standings, its rivals and its fit.
+pub proof fn assessments_go_by_support(
+  a: Assessment,
+  b: Assessment,
+  left: Entry,
+  right: Entry,
+  before: Table,
+  after: Table,
+) {
+  require agree_about(stems_of(left, right), before, after) and a.links == b.links
+  require a.is_of(left, right, before) and b.is_of(left, right, after)
+  claim a == b
+
+  prove a.columns.map(column => column.shown) == b.columns.map(column => column.shown)
+  prove a.columns.size == b.columns.size
+  prove every i in 0..a.columns.size { a.columns[i] == b.columns[i] } by {
+    prove a.columns.map(column => column.shown)[i] == b.columns.map(column => column.shown)[i]
+    columns_agree(a.columns[i], b.columns[i], a.stems, before, after)
+  }
+
+  prove a.columns == b.columns
+}
+
+proof fn columns_agree(a: Column, b: Column, judged: Stems, before: Table, after: Table) {
+  require agree_about(judged, before, after) and a.shown == b.shown
+  require a.support == before.support(a.shown, judged) and stands_as_it_should(a, judged, before)
+  require b.support == after.support(b.shown, judged) and stands_as_it_should(b, judged, after)
+  claim a == b
+
+  prove every other: Match {
+    outweighs(other, a.shown, judged, before) == outweighs(other, a.shown, judged, after)
+  }
 }

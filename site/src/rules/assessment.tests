@@ -31,6 +31,16 @@ test "a pair's own verdict changes nothing in its assessment" (verdict: Verdict)
   expect assessed("x tum lum {verdict.name}", accepted) == assessed("x tum lum", accepted)
 }
 
+test "a pair's own verdict doesn't choose between two equal rivals" {
+  others: List<Text> = [
+    "a mit mil related", "b mut mul related", "c mot mol related",
+    "d bit bir related", "e but bur related", "f bot bor related",
+  ]
+  open = assessed("x katat kakar", others)
+  expect open.columns[2].standing is :irregular(_)
+  expect assessed("x katat kakar related", others) == open
+}
+
 test "it takes three pairs to make a column irregular, on either side" {
   t_to_l = Match { place: :first_consonant, left: "t", right: "l" }
   by_three = Standing.irregular(Rival { shown: t_to_l, support: 3 })
