@@ -3,6 +3,8 @@ import ./alignment { Match }
 import ./lexicon { Lexicon, are_one_word }
 import ./study { Pair, Ruling, Study }
 
+part proofs/own_verdict
+
 // A pair, with the keys of its two stems.
 pub data Stems { pair: Pair, left: Text, right: Text }
 
@@ -58,6 +60,8 @@ pub fn Table.new(study: Study, words: Lexicon) -> Table {
   // A witness shows the sounds of its own two stems, and nothing of their prefixes.
   claim every witness in result.witnesses { is_spelled_from(witness, words) }
 
+  claim result.is_of(study, words)
+
   witnesses = witnesses_in(study, words)
   prove every witness in witnesses { is_inherited(witness.stems.pair, study, words) }
   prove every a in witnesses {
@@ -71,9 +75,41 @@ pub fn Table.new(study: Study, words: Lexicon) -> Table {
   tabulate(witnesses)
 }
 
+// This settles which witnesses a table has, and what each of them shows.
+pub spec fn Table.is_of(self, study: Study, words: Lexicon) -> Bool {
+  (every witness in @witnesses {
+    is_evidence(witness.stems.pair, study, words) and is_as_accepted(witness, study, words)
+  })
+    and every pair, _ in study.rulings {
+      if is_evidence(pair, study, words) {
+        any witness in @witnesses { witness.stems.pair == pair }
+      }
+    }
+}
+
+spec fn is_as_accepted(witness: Witness, study: Study, words: Lexicon) -> Bool {
+  opaque
+  ruling = study.rulings.get(witness.stems.pair) else return false
+  is_lined_up_by(witness, ruling, words)
+}
+
+spec fn is_lined_up_by(witness: Witness, ruling: Ruling, words: Lexicon) -> Bool {
+  opaque
+  left = words.left.get(witness.stems.pair.left) else return false
+  right = words.right.get(witness.stems.pair.right) else return false
+  witness.stems.left == left.stem_key
+    and witness.stems.right == right.stem_key
+    and witness.columns == alignment.columns(
+      left.parts.stem,
+      right.parts.stem,
+      lexicon.accepted_links(left, right, ruling.seen),
+    )
+}
+
 fn witnesses_in(study: Study, words: Lexicon) -> List<Witness> {
   claim every witness in result { is_evidence(witness.stems.pair, study, words) }
   claim every witness in result { is_spelled_from(witness, words) }
+  claim every witness in result { is_as_accepted(witness, study, words) }
   claim result.all_distinct(witness => witness.stems.pair)
   claim every pair, _ in study.rulings {
     if is_evidence(pair, study, words) { result.count(witness => witness.stems.pair == pair) == 1 }
@@ -195,7 +231,9 @@ spec fn is_spelled_from(witness: Witness, words: Lexicon) -> Bool {
 fn witness_for(pair: Pair, ruling: Ruling, words: Lexicon) -> Witness? {
   claim (result is not none) == words.has(pair)
   claim if result is some(witness) {
-    witness.stems.pair == pair and is_spelled_from(witness, words)
+    witness.stems.pair == pair
+      and is_spelled_from(witness, words)
+      and is_lined_up_by(witness, ruling, words)
   }
 
   left = try words.left.get(pair.left)
@@ -313,4 +351,35 @@ proof fn support_ignores_own_pair(witnesses: [Witness], judged: Stems, shown: Ma
   if witnesses.size > 0 {
     support_ignores_own_pair(witnesses[..witnesses.size - 1], judged, shown)
   }
+}
+
+pub spec fn differ_only_about(pair: Pair, before: Study, after: Study) -> Bool {
+  every other: Pair {
+    other == pair or before.rulings.get(other) == after.rulings.get(other)
+  }
+}
+
+spec fn Stems.is_from(self, words: Lexicon) -> Bool {
+  words.has(@pair)
+    and @left == words.left[@pair.left].stem_key
+    and @right == words.right[@pair.right].stem_key
+}
+
+// Giving, changing or withdrawing a verdict leaves that pair's support alone. That goes for
+// "borrowed" too, though it takes other pairs out of the table.
+pub proof fn own_verdict_changes_no_support(
+  judged: Stems,
+  shown: Match,
+  words: Lexicon,
+  study: Study,
+  table: Table,
+  changed: Study,
+  changed_table: Table,
+) {
+  require judged.is_from(words) and differ_only_about(judged.pair, study, changed)
+  require table.is_of(study, words) and changed_table.is_of(changed, words)
+  claim table.support(shown, judged) == changed_table.support(shown, judged)
+
+  support_is_kept(judged, shown, words, study, table, changed, changed_table)
+  support_is_kept(judged, shown, words, changed, changed_table, study, table)
 }

@@ -20,6 +20,7 @@ pub data Entry {
 // Each side is keyed by its words' ids.
 pub type Lexicon { pub readonly left: Map<Int, Entry>, pub readonly right: Map<Int, Entry> }
   claim is_indexed(@left) and is_indexed(@right)
+  claim every id, _ in @left { not @right.has(id) }
 
 pub spec fn are_one_word(a: Entry, b: Entry) -> Bool {
   a.id == b.id
@@ -38,6 +39,9 @@ pub spec fn is_indexed(side: Map<Int, Entry>) -> Bool {
 
 pub fn entries(words: Map<Int, Word>, language_id: Int, language: Language) -> Map<Int, Entry> {
   claim every id, entry in result { entry.id == id }
+  claim every id: Int {
+    result.has(id) == (words.get(id)?.language == some(language_id))
+  }
 
   spelling = language.spelling()
   var found = Map<Int, Entry>()

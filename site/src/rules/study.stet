@@ -115,13 +115,27 @@ pub fn Study.remove_word(edit self, id: Int) {
 pub fn Study.rule(edit self, pair: Pair, ruling: Ruling) {
   claim if @words.has(pair.left) and @words.has(pair.right) { @rulings.get(pair) == ruling }
   claim every other, earlier in old @rulings { other == pair or @rulings.get(other) == earlier }
+  claim every other: Pair {
+    other == pair or @rulings.has(other) == (old @rulings).has(other)
+  }
+
+  claim identical(@words, old @words) and identical(@languages, old @languages)
 
   if not @words.has(pair.left) or not @words.has(pair.right) { return }
   @withdraw(pair)
   @rulings[pair] = ruling
 }
 
-pub fn Study.withdraw(edit self, pair: Pair) { @rulings.retain((other, _) => other != pair) }
+pub fn Study.withdraw(edit self, pair: Pair) {
+  claim not @rulings.has(pair)
+  claim every other: Pair {
+    other == pair or @rulings.get(other) == (old @rulings).get(other)
+  }
+
+  claim identical(@words, old @words) and identical(@languages, old @languages)
+
+  @rulings.retain((other, _) => other != pair)
+}
 
 pub spec fn Study.is_loan(self, word: Int) -> Bool {
   any pair, ruling in @rulings {
