@@ -26,37 +26,166 @@ pub data Comparison { table: Table, loans: Set<Int>, queue: List<Case>, ruled: L
 
 // `meanings` is what `proposals.by_meaning` gives, which no verdict changes.
 pub fn Comparison.new(study: Study, words: Lexicon, meanings: Map<Pair, Text>) -> Comparison {
+  claim result.table.is_of(study, words)
+  claim every id: Int { result.loans.has(id) == words.is_loan(study, id) }
+
+  // Every pair that's shown is weighed against that table.
+  claim every found in result.ruled { found.is_of(study, words, result.table) }
+  claim every found in result.queue { found.is_of(study, words, result.table) }
+
+  // No verdict is lost, and the queue has just those that are in doubt.
+  claim result.ruled.map(found => found.pair)
+    == study.rulings.keys().filter(pair => words.has(pair))
+  claim every found in result.ruled { found.doubt is none or result.queue.has(found) }
+  claim every found in result.queue { found.ruling is none or found.doubt is not none }
+
+  // Every open pair that shares a meaning is offered, and any other only if it deserves to be.
+  claim every pair, _ in meanings {
+    study.rulings.has(pair) or any found in result.queue { found.pair == pair }
+  }
+
+  claim every found in result.queue {
+    found.ruling is not none or meanings.has(found.pair) or deserves_proposing(found, study, words)
+  }
+
+  claim every found in result.queue { found.meaning == meanings.get(found.pair) }
+  claim every i in 1..result.queue.size { may_precede(result.queue[i - 1], result.queue[i]) }
+
   table = Table(study, words)
   loans = words.loans(study)
-  var ruled = List<Case>(), open = List<Case>()
-  for pair, ruling in study.rulings {
-    if words.has(pair) {
-      ruled.push(case_for(pair, meanings.get(pair), ruling, words, table))
-    }
-  }
-
-  for pair, meaning in meanings {
-    if not study.rulings.has(pair) { open.push(case_for(pair, meaning, none, words, table)) }
-  }
-
-  for pair in proposals.by_sound(words, table, accounted_for(ruled, loans)) {
-    if study.rulings.has(pair) or meanings.has(pair) { continue }
-    found = case_for(pair, none, none, words, table)
-    if is_worth_proposing(found.assessment) { open.push(found) }
-  }
-
-  open.sort_by(found => (-found.priority(), -found.assessment.links.size))
-  Comparison { table, loans, queue: ruled.filter(found => found.doubt is not none) + open, ruled }
+  ruled = ruled_cases(study, words, meanings, table)
+  var open = open_cases(study, words, meanings, table)
+  open.append(proposed_cases(study, words, meanings, table, accounted_for(study, words, loans)))
+  Comparison { table, loans, queue: in_order(ruled, open), ruled }
 }
 
-fn case_for(
-  pair: Pair,
-  meaning: Text?,
-  take ruling: Ruling?,
+pub spec fn Case.is_of(self, study: Study, words: Lexicon, table: Table) -> Bool {
+  opaque
+  left = words.left.get(@pair.left) else return false
+  right = words.right.get(@pair.right) else return false
+  @ruling == study.rulings.get(@pair)
+    and @assessment.is_of(left, right, table)
+    and (if @ruling is some(given) and given.verdict == :related {
+      @assessment.links == lexicon.accepted_links(left, right, given.seen)
+    } else {
+      @assessment.links == assessment.likely_links(left, right, table)
+    })
+    and if @ruling is some(given) {
+      @doubt == @assessment.doubt_about(given)
+    } else {
+      @doubt is none
+    }
+}
+
+// Every column is regular, three sounds line up, and neither word is a loan or has a relative yet.
+spec fn deserves_proposing(found: Case, study: Study, words: Lexicon) -> Bool {
+  (every column in found.assessment.columns { column.standing is :regular })
+    and found.assessment.links.size >= 3
+    and not is_accounted_for(found.pair.left, study, words)
+    and not is_accounted_for(found.pair.right, study, words)
+}
+
+spec fn is_accounted_for(id: Int, study: Study, words: Lexicon) -> Bool {
+  words.is_loan(study, id) or has_relative(id, study, words)
+}
+
+spec fn has_relative(id: Int, study: Study, words: Lexicon) -> Bool {
+  any pair, ruling in study.rulings {
+    ruling.verdict == :related and words.has(pair) and (id == pair.left or id == pair.right)
+  }
+}
+
+// Second looks come first. Open pairs go by their fit, less 15 if the meanings differ.
+spec fn may_precede(first: Case, second: Case) -> Bool {
+  first.ruling is not none
+    or (second.ruling is none
+      and first.assessment.fit - (if first.meaning is none { 15 } else { 0 })
+        >= second.assessment.fit - (if second.meaning is none { 15 } else { 0 }))
+}
+
+fn ruled_cases(
+  study: Study,
   words: Lexicon,
+  meanings: Map<Pair, Text>,
   table: Table,
-) -> Case {
+) -> List<Case> {
+  claim result.map(found => found.pair) == study.rulings.keys().filter(pair => words.has(pair))
+  claim every found in result { found.is_of(study, words, table) }
+  claim every found in result { found.meaning == meanings.get(found.pair) }
+  claim every found in result {
+    found.ruling is not none and found.ruling == study.rulings.get(found.pair)
+  }
+
+  study.rulings.keys()
+    .filter(pair => words.has(pair))
+    .map(pair => case_for(pair, meanings.get(pair), study, words, table))
+}
+
+fn open_cases(study: Study, words: Lexicon, meanings: Map<Pair, Text>, table: Table) -> List<Case> {
+  claim every found in result { found.is_of(study, words, table) }
+  claim every found in result { found.meaning == meanings.get(found.pair) }
+  claim every found in result { found.ruling is none and meanings.has(found.pair) }
+  claim every pair, _ in meanings {
+    study.rulings.has(pair) or any found in result { found.pair == pair }
+  }
+
+  var open = List<Case>()
+  for pair, meaning in meanings {
+    if not study.rulings.has(pair) { open.push(case_for(pair, meaning, study, words, table)) }
+  }
+
+  open
+}
+
+fn proposed_cases(
+  study: Study,
+  words: Lexicon,
+  meanings: Map<Pair, Text>,
+  table: Table,
+  left_out: Set<Int>,
+) -> List<Case> {
+  claim every found in result { found.is_of(study, words, table) }
+  claim every found in result { found.meaning == meanings.get(found.pair) }
+  claim every found in result {
+    found.ruling is none
+      and is_worth_proposing(found.assessment)
+      and not left_out.has(found.pair.left)
+      and not left_out.has(found.pair.right)
+  }
+
+  var proposed = List<Case>()
+  for pair in proposals.by_sound(words, table, left_out) {
+    if study.rulings.has(pair) or meanings.has(pair) { continue }
+    found = case_for(pair, none, study, words, table)
+    if is_worth_proposing(found.assessment) { proposed.push(found) }
+  }
+
+  proposed
+}
+
+fn in_order(ruled: [Case], take open: List<Case>) -> List<Case> {
+  proved require every found in ruled { found.ruling is not none }
+  proved require every found in open { found.ruling is none }
+  claim every found in result {
+    (old open).has(found) or (ruled.has(found) and found.doubt is not none)
+  }
+
+  claim every found in old open { result.has(found) }
+  claim every found in ruled { found.doubt is none or result.has(found) }
+  claim every i in 1..result.size { may_precede(result[i - 1], result[i]) }
+
+  open.sort_by(found => (-found.priority(), -found.assessment.links.size))
+  ruled.filter(found => found.doubt is not none) + open
+}
+
+fn case_for(pair: Pair, meaning: Text?, study: Study, words: Lexicon, table: Table) -> Case {
+  claim result.pair == pair
+    and result.meaning == meaning
+    and result.ruling == study.rulings.get(pair)
+  claim result.is_of(study, words, table)
+
   (left, right) = (words.left[pair.left], words.right[pair.right])
+  ruling = copy study.rulings.get(pair)
   links = if ruling is some(given) and given.verdict == :related {
     lexicon.accepted_links(left, right, given.seen)
   } else {
@@ -69,12 +198,23 @@ fn case_for(
 }
 
 // A loan, or a word that already has its relative, isn't looked for under other meanings.
-fn accounted_for(ruled: [Case], loans: Set<Int>) -> Set<Int> {
-  var ids = copy loans
-  for found in ruled {
-    if found.ruling?.verdict is some(:related) {
-      ids.add(found.pair.left)
-      ids.add(found.pair.right)
+fn accounted_for(study: Study, words: Lexicon, loans: Set<Int>) -> Set<Int> {
+  proved require every id: Int { loans.has(id) == words.is_loan(study, id) }
+  claim every id: Int { result.has(id) == is_accounted_for(id, study, words) }
+
+  var ids = words_with_relatives(study, words)
+  for id in loans { ids.add(id) }
+  ids
+}
+
+fn words_with_relatives(study: Study, words: Lexicon) -> Set<Int> {
+  claim every id: Int { result.has(id) == has_relative(id, study, words) }
+
+  var ids = Set<Int>()
+  for pair, ruling in study.rulings {
+    if ruling.verdict == :related and words.has(pair) {
+      ids.add(pair.left)
+      ids.add(pair.right)
     }
   }
 

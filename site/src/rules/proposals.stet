@@ -36,6 +36,10 @@ pub fn by_meaning(words: Lexicon) -> Map<Pair, Text> {
 data Branch { next: Map<Text, Size> = Map(), words: List<Int> = [] }
 
 fn tree_of(entries: Map<Int, Entry>, left_out: Set<Int>) -> List<Branch> {
+  claim every branch in result {
+    every id in branch.words { entries.has(id) and not left_out.has(id) }
+  }
+
   var tree: List<Branch> = [Branch {}]
   for id, entry in entries {
     if left_out.has(id) { continue }
@@ -71,6 +75,10 @@ fn outcomes_of(table: Table) -> Outcomes {
 // right one. Following them down a tree is far quicker than aligning every word with every other.
 // It ignores places, so each pair still has to be assessed.
 pub fn by_sound(words: Lexicon, table: Table, left_out: Set<Int>) -> List<Pair> {
+  claim every pair in result {
+    words.has(pair) and not left_out.has(pair.left) and not left_out.has(pair.right)
+  }
+
   tree = tree_of(words.right, left_out)
   outcomes = outcomes_of(table)
   var pairs = List<Pair>()
@@ -86,6 +94,10 @@ pub fn by_sound(words: Lexicon, table: Table, left_out: Set<Int>) -> List<Pair> 
 data Walk { done: Size, at: Size }
 
 fn predicted(entry: Entry, tree: [Branch], outcomes: Outcomes) -> List<Int> {
+  claim every id in result {
+    any branch in tree { branch.words.has(id) }
+  }
+
   stem = entry.parts.stem
   var found = List<Int>(), tried = Set<Walk>(), to_try: List<Walk> = [Walk { done: 0, at: 0 }]
   while to_try.pop() is some(walk) {
