@@ -230,11 +230,20 @@ fn Case.priority(self) -> Int {
 }
 
 pub fn Comparison.find(self, pair: Pair) -> read Case? {
+  claim if result is some(found) {
+    found.pair == pair and (@queue.has(found) or @ruled.has(found))
+  }
+
+  claim (result is none) == (every found in @queue + @ruled { found.pair != pair })
+
   @queue.first_where(found => found.pair == pair)
     else @ruled.first_where(found => found.pair == pair)
 }
 
 pub fn Comparison.assess(self, pair: Pair, links: List<Link>, words: Lexicon) -> Assessment {
+  claim result.links == links
+    and result.is_of(words.left[pair.left], words.right[pair.right], @table)
+
   assessment.assess(words.left[pair.left], words.right[pair.right], links, @table)
 }
 
@@ -247,9 +256,61 @@ pub fn Comparison.ruling_for(
   links: List<Link>,
   words: Lexicon,
 ) -> Ruling {
+  claim result.verdict == verdict and result.loan == :both
+
+  // An accepted pair keeps the alignment that the linguist saw.
+  claim if verdict == :related {
+    lexicon.accepted_links(words.left[pair.left], words.right[pair.right], result.seen) == links
+  }
+
   (left, right) = (words.left[pair.left], words.right[pair.right])
   kept = if verdict == :related { links } else { assessment.likely_links(left, right, @table) }
   Ruling { verdict, seen: @assess(pair, kept, words).seen() }
+}
+
+// Take one pair, as two comparisons show it, where the studies differ only in its verdict.
+pub proof fn own_verdict_changes_nothing(
+  words: Lexicon,
+  study: Study,
+  table: Table,
+  before: Case,
+  changed: Study,
+  changed_table: Table,
+  after: Case,
+) {
+  require before.pair == after.pair and evidence.differ_only_about(before.pair, study, changed)
+  require table.is_of(study, words) and before.is_of(study, words, table)
+  require changed_table.is_of(changed, words) and after.is_of(changed, words, changed_table)
+
+  // Only accepting it can change its alignment, by keeping the one that was on the screen.
+  claim if before.ruling?.verdict is not some(:related)
+      and after.ruling?.verdict is not some(:related) {
+    before.assessment.links == after.assessment.links
+  }
+
+  // For any one alignment, it has the same counts, standings, rivals and fit.
+  claim if before.assessment.links == after.assessment.links {
+    before.assessment == after.assessment
+  }
+
+  prove words.has(before.pair)
+
+  (left, right) = (words.left[before.pair.left], words.right[before.pair.right])
+  judged = assessment.stems_of(left, right)
+  prove every shown: Match {
+    table.support(shown, judged) == changed_table.support(shown, judged)
+  } by {
+    evidence.own_verdict_changes_no_support(
+      judged, shown, words, study, table, changed, changed_table,
+    )
+  }
+
+  assessment.links_go_by_support(left, right, table, changed_table)
+  if before.assessment.links == after.assessment.links {
+    assessment.assessments_go_by_support(
+      before.assessment, after.assessment, left, right, table, changed_table,
+    )
+  }
 }
 
 pub fn Comparison.regular(self) -> List<Match> {
