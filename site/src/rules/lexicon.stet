@@ -2,7 +2,7 @@
 import unicode
 import ./alignment { Link }
 import ./likeness
-import ./stems { Parts }
+import ./stems { Parts, Spelling }
 import ./study { Language, Pair, Seen, Study, Word }
 
 // `forms` has the ids of the word itself, and of any singular or plural of it. Pasting leaves those
@@ -37,8 +37,22 @@ pub spec fn is_indexed(side: Map<Int, Entry>) -> Bool {
   }
 }
 
+// An entry has its word's whole sounds, as the word's own language spells them.
+pub spec fn Entry.is_read_from(self, word: Word, spelling: Spelling) -> Bool {
+  @word == word
+    and @parts.is_cut_from(spelling.whole_sounds(word.form))
+    and @parts == spelling.take_apart(word.form)
+    and @stem_key == @parts.stem_key()
+    and @number == stems.number_of(word.form)
+    and @meaning_keys == word.meanings.map(meaning => unicode.name_key(meaning))
+}
+
 pub fn entries(words: Map<Int, Word>, language_id: Int, language: Language) -> Map<Int, Entry> {
   claim every id, entry in result { entry.id == id }
+  claim every id, entry in result {
+    words.has(id) and entry.is_read_from(words[id], language.spelling())
+  }
+
   claim every id: Int {
     result.has(id) == (words.get(id)?.language == some(language_id))
   }
@@ -69,6 +83,18 @@ pub fn Lexicon.new(
   right: Int,
 ) -> Lexicon {
   require left != right
+  claim every id: Int {
+    result.left.has(id) == (words.get(id)?.language == some(left))
+  }
+
+  claim every id: Int {
+    result.right.has(id) == (words.get(id)?.language == some(right))
+  }
+
+  claim every id, entry in result.left { entry.is_read_from(words[id], languages[left].spelling()) }
+  claim every id, entry in result.right {
+    entry.is_read_from(words[id], languages[right].spelling())
+  }
 
   Lexicon {
     left: with_forms(entries(words, left, languages[left])),

@@ -44,12 +44,14 @@ fn items_of(list: Str) -> List<List<Letter>> {
 
 fn is_hyphen(c: Char) -> Bool { c is '-' | '‐' | '‑' | '–' | '=' }
 
-pub fn has_hyphen(form: Str) -> Bool { unicode.split_where(form, is_hyphen).size > 1 }
+fn cut_at_hyphens(form: Str) -> List<Str> { unicode.split_where(form, is_hyphen) }
+
+fn cut_at_spaces(text: Str) -> List<Str> { unicode.split_where(text, c => c.is_space()) }
+
+pub fn has_hyphen(form: Str) -> Bool { cut_at_hyphens(form).size > 1 }
 
 // Two forms with the same key are the same word, however they are hyphenated.
-pub fn word_key(form: Str) -> Text {
-  unicode.nfc(unicode.lower(unicode.split_where(form, is_hyphen).join("")))
-}
+pub fn word_key(form: Str) -> Text { unicode.nfc(unicode.lower(cut_at_hyphens(form).join(""))) }
 
 // Two stems have the same key if they have the same sounds, whatever their tones.
 pub fn Parts.stem_key(self) -> Text { @stem.map(sound => sound.plain).join(" ") }
@@ -76,18 +78,63 @@ pub fn Spelling.numbered_stem(self, form: Str) -> NumberedStem {
 
 // A hyphen says where the stem begins. Without one, the longest listed prefix is set aside.
 pub fn Spelling.take_apart(self, form: Str) -> Parts {
-  pieces = unicode.split_where(form, is_hyphen).map(piece => @sounds_of(piece))
+  claim result.is_cut_from(@whole_sounds(form))
+  claim is_placed(result.stem)
+
+  pieces = @pieces_of(form)
   if pieces.size == 1 {
     size = @guess_prefix_size(pieces[0])
     return parts_of(pieces[0][..size], pieces[0][size..], size > 0)
   }
 
   start = first_piece_of_stem(pieces)
+  prove pieces[..start].flat_map(piece => piece) + pieces[start..].flat_map(piece => piece)
+    == pieces.flat_map(piece => piece)
   parts_of(
     pieces[..start].flat_map(piece => piece),
     pieces[start..].flat_map(piece => piece),
     false,
   )
+}
+
+// A form's sounds, from its first to its last. Only a hyphen or a space comes between two letters
+// that `sounds.find` would have joined.
+pub spec fn Spelling.whole_sounds(self, form: Str) -> [Letter] {
+  cut_at_hyphens(form).flat_map(piece => @whole_sounds_in(piece))
+}
+
+spec fn Spelling.whole_sounds_in(self, piece: Str) -> [Letter] {
+  opaque
+  cut_at_spaces(piece).flat_map(word => @grouped(letters.read(word)))
+}
+
+// The stem is the last of those sounds, each as it was, and the prefix is all the rest.
+pub spec fn Parts.is_cut_from(self, whole: [Letter]) -> Bool {
+  cut = whole.size - @stem.size
+  cut >= 0
+    and @prefix == whole[..cut].map(sound => sound.written).join("")
+    and every i, sound in @stem {
+      sound.written == whole[cut + i].written and sound.plain == whole[cut + i].plain
+    }
+}
+
+// A vowel has a vowel's place, and the first places end with the stem's first vowel.
+pub spec fn is_placed(stem: [Sound]) -> Bool {
+  every i, sound in stem {
+    sound.place.is_vowel == letters.is_vowel(sound.plain)
+      and (sound.place is :later_consonant | :later_vowel)
+        == any j in 0..i { stem[j].place.is_vowel }
+  }
+}
+
+fn Spelling.pieces_of(self, form: Str) -> List<List<Letter>> {
+  claim result.flat_map(piece => piece) == @whole_sounds(form)
+
+  texts = cut_at_hyphens(form)
+  pieces = texts.map(piece => @sounds_of(piece))
+  prove every i, piece in pieces { piece == @whole_sounds_in(texts[i]) }
+  proof flat_map_same(pieces, piece => piece, texts, piece => @whole_sounds_in(piece))
+  pieces
 }
 
 // With several hyphens, as in a-ma-tu or ku-lamb-a, the stem begins at the longest piece after the
@@ -103,11 +150,21 @@ fn first_piece_of_stem(pieces: [List<Letter>]) -> Size {
 
 // Each sound is returned as if it were one letter. No sound reaches across a space.
 fn Spelling.sounds_of(self, text: Str) -> List<Letter> {
-  unicode.split_where(text, c => c.is_space()).flat_map(word => {
-    read = letters.read(word)
-    sounds.find(read.map(letter => letter.bare()), @sounds)
-      .map(span => joined(read[span.start..span.end]))
-  })
+  claim result == @whole_sounds_in(text)
+
+  cut_at_spaces(text).flat_map(word => @grouped(letters.read(word)))
+}
+
+fn Spelling.grouped(self, word: [Letter]) -> List<Letter> {
+  spec spans = sounds.find(word.map(letter => letter.bare()), @sounds)
+  claim result.size == spans.size
+  claim every i, span in spans {
+    result[i].written == word[span.start..span.end].map(letter => letter.written).join("")
+      and result[i].plain == word[span.start..span.end].map(letter => letter.plain).join("")
+  }
+
+  sounds.find(word.map(letter => letter.bare()), @sounds)
+    .map(span => joined(word[span.start..span.end]))
 }
 
 fn joined(run: [Letter]) -> Letter {
@@ -131,6 +188,9 @@ fn Spelling.guess_prefix_size(self, word: [Letter]) -> Size {
 }
 
 fn parts_of(prefix: [Letter], stem: [Letter], is_guessed: Bool) -> Parts {
+  claim result.is_cut_from(prefix + stem)
+  claim is_placed(result.stem)
+
   var placed = List<Sound>(), has_had_vowel = false
   for sound in stem {
     is_vowel = letters.is_vowel(sound.plain)

@@ -74,4 +74,72 @@ test "no letter is lost or invented" (pieces: List<Piece>) {
   expect shown(form).replace("|", "").replace(" ", "") == form.replace("-", "")
 }
 
+type Key = m | b | n | g | w | u | a | hyphen | space
+data Stroke { pressed: Key, has_tone: Bool }
+type Strokes = List<Stroke> where it.size <= 12
+
+const model_sounds: List<Text> = ["ngw", "mb", "ng", "gw", "aa", "bw"]
+const model_prefixes: List<Text> = ["m", "mu", "a", "mba", "n"]
+
+fn Stroke.text(self) -> Text {
+  match @pressed {
+    :hyphen => "-"
+    :space => " "
+    :m | :n | :u | :a if @has_tone => unicode.nfc("{@pressed.name}\u{301}")
+    else => @pressed.name
+  }
+}
+
+fn typed(strokes: [Stroke]) -> Text { strokes.map(stroke => stroke.text()).join("") }
+
+fn without_tones(text: Str) -> Text { unicode.nfd(text).replace("\u{301}", "") }
+
+// The sounds between one hyphen and the next, found by trying three keys, then two, then one.
+fn model_pieces(strokes: [Stroke]) -> List<List<Text>> {
+  var pieces: List<List<Text>> = [[]], at = 0
+  while at < strokes.size {
+    var size = min(3, strokes.size - at)
+    while size > 1 and not model_sounds.has(without_tones(typed(strokes[at..at + size]))) {
+      size -= 1
+    }
+
+    match strokes[at].pressed {
+      :hyphen => pieces.push([])
+      :space => {}
+      else => pieces[pieces.size - 1].push(typed(strokes[at..at + size]))
+    }
+
+    at += size
+  }
+
+  pieces
+}
+
+// How many sounds README.md's rules on prefixes set aside.
+fn model_prefix_size(pieces: [List<Text>]) -> Int {
+  if pieces is [word] {
+    var size = 0
+    for cut in 1..word.size - 1 {
+      rest = without_tones(word[cut..].join(""))
+      is_listed = model_prefixes.has(without_tones(word[..cut].join("")))
+      if is_listed and (rest.has('a') or rest.has('u')) { size = cut }
+    }
+
+    return size
+  }
+
+  longest = pieces[1..].map(piece => piece.size).max() else 0
+  start = pieces.find_last_where(piece => piece.size == longest) else 0
+  if longest == 0 { 0 } else { pieces[..start].sum(piece => piece.size) }
+}
+
+test "a form is grouped into sounds, and cut, as a plain model does it" (strokes: Strokes) {
+  pieces = model_pieces(strokes)
+  (whole, cut) = (pieces.flat_map(piece => piece), model_prefix_size(pieces))
+  parts = Spelling(model_prefixes.join(" "), model_sounds.join(",")).take_apart(typed(strokes))
+  expect parts.prefix == whole[..cut].join("")
+  expect parts.stem.map(sound => sound.written) == whole[cut..]
+  expect parts.stem_key() == without_tones(whole[cut..].join(" "))
+}
+
 test "any text can be taken apart" (form: Text) { _ = shown(form) }
