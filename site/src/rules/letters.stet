@@ -48,7 +48,7 @@ fn role_of(c: Char) -> Role {
 }
 
 // Cameroon's alphabets write the glottal stop as an apostrophe, and keyboards have several.
-fn plain_form(c: Char) -> Text {
+pub fn plain_form(c: Char) -> Text {
   if is_among(c, apostrophes) { "'" } else if c == 'ɡ' { "g" } else { "{unicode.lower_char(c)}" }
 }
 

@@ -50,8 +50,15 @@ fn cut_at_spaces(text: Str) -> List<Str> { unicode.split_where(text, c => c.is_s
 
 pub fn has_hyphen(form: Str) -> Bool { cut_at_hyphens(form).size > 1 }
 
-// Two forms with the same key are the same word, however they are hyphenated.
-pub fn word_key(form: Str) -> Text { unicode.nfc(unicode.lower(cut_at_hyphens(form).join(""))) }
+// Two forms with the same key are the same word, however they are hyphenated, spaced or typed.
+pub fn word_key(form: Str) -> Text {
+  var spelled = ""
+  for c in unicode.words(cut_at_hyphens(form).join("")).join(" ").chars {
+    if not unicode.is_default_ignorable(c) { spelled.add(letters.plain_form(c)) }
+  }
+
+  unicode.nfc(spelled)
+}
 
 // Two stems have the same key if they have the same sounds, whatever their tones.
 pub fn Parts.stem_key(self) -> Text { @stem.map(sound => sound.plain).join(" ") }

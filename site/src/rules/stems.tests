@@ -65,6 +65,7 @@ test "a central vowel has a vowel's place" {
 test "hyphens and capitals don't make another word, but tone does" {
   expect word_key("Mu-tí") == word_key("muti\u{301}")
   expect word_key("mutí") != word_key("mutì")
+  expect word_key("tan go") != word_key("tango") and word_key("ka") != word_key("ka2")
 }
 
 type Piece = m | b | u | a | ng | w | hyphen

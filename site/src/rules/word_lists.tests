@@ -109,6 +109,17 @@ test "a word that's listed under two meanings is one word" {
     == ["Ama boko arm; hand", "Ama bokó leg"]
 }
 
+test "a word that's typed on another keyboard is still one word" {
+  (first, again) = each(
+    ("la'", "la’"),
+    ("laʼ", "laꞌ"),
+    ("gu", "ɡu"),
+    ("ta go", "ta\u{a0} go"),
+    ("kalat", "ka\u{ad}lat\u{200b}"),
+  )
+  expect pasted("x,Ama\nbook,{first}\npaper,{again}") == ["Ama {first} book; paper"]
+}
+
 test "pasting again adds what's new, takes new hyphens, and keeps the verdicts" {
   var made = Study()
   _ = pasted_into(edit made, "x,Ama,Bele\near,mutu,e-lu")
