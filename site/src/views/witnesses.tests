@@ -49,3 +49,10 @@ test "changing a verdict takes the pair out of its counts" {
   tab.click("Borrowed")
   expect tab.texts(css(".tally"))[..4] == ["k : g 1", "t : l 1", "a : a 2", "k : g 1"]
 }
+
+test "a pair's count leaves out one that shares its stem, and so does the list" {
+  tab = open_with(["tree mu-ti le related", "ear tu lu related", "medicine bu-tí li"])
+  expect heading(tab) == "‘medicine’" and pills(tab) == ["1× seen", "new"]
+  tab.click("t : l (C1) is in 1 other pair")
+  expect tab.texts(css(".witnesses small")) == ["ear"]
+}

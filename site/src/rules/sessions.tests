@@ -1,0 +1,172 @@
+// Drawn sessions of pasting, correcting and judging, checked after each step against a plain model
+// of README.md's rules. The model reads the words as text, and calls none of the code under test.
+import ./comparison { Comparison }
+import ./examples { lexicon_of }
+import ./proposals
+import ./study { Language, Loan, Pair, Ruling, Study, Verdict, Word }
+import ./tallies
+import ./word_lists
+
+// Every stem is a consonant, a vowel and a consonant, so there's only one good way to line two up.
+table Form  | text: Str | stem: Str {
+  singular  | "mu-tak"  | "tak"
+  plural    | "mi-ták"  | "tak"
+  numbered  | "mi-tak2" | "tak"
+  lag       | "e-lag"   | "lag"
+  other_lag | "bi-lag"  | "lag"
+  tom       | "o-tom"   | "tom"
+  lom       | "o-lom"   | "lom"
+  tuk       | "ku-tuk"  | "tuk"
+}
+
+type Meaning = bow | ash | ear
+
+type Step =
+  | paste(Meaning, Form, Form, Form)
+  | correct(word: u8, Form, Meaning)
+  | accept(pair: u8)
+  | judge(pair: u8, Verdict, Loan)
+  | borrow_from_third(word: u8, Loan)
+  | withdraw(pair: u8)
+  | remove(word: u8)
+
+data Session { first: List<(Meaning, Form, Form)>, steps: List<Step> }
+  where first.size <= 6 and steps.size <= 14
+
+fn compared(made: Study) -> Comparison {
+  words = lexicon_of(made)
+  Comparison(made, words, proposals.by_meaning(words))
+}
+
+fn one_of<T: Copy>(choices: [T], index: u8) -> T? { choices.get(Int(index) % max(1, choices.size)) }
+
+fn paste(edit made: Study, row: Str) {
+  for list in word_lists.read("x,Ama,Bele,Cho\n{row}", made).lists { _ = list.add_to(edit made) }
+}
+
+// Gives a verdict as the page does.
+fn judge(edit made: Study, index: u8, verdict: Verdict, loan: Loan) {
+  before = compared(made)
+  found = one_of(before.queue + before.ruled, index) else return
+  ruling = before.ruling_for(found.pair, verdict, found.assessment.links, lexicon_of(made))
+  made.rule(found.pair, Ruling { ..ruling, loan })
+}
+
+fn take_step(edit made: Study, step: Step) {
+  match step {
+    :paste(meaning, a, b, c) => paste(edit made, "{meaning.name},{a.text},{b.text},{c.text}")
+    :correct(word, form, meaning) => if one_of(made.words.keys(), word) is some(id) {
+      made.change_word(id, form.text, [meaning.name])
+    }
+    :accept(pair) => judge(edit made, pair, :related, :both)
+    :judge(pair, verdict, loan) => judge(edit made, pair, verdict, loan)
+    :borrow_from_third(word, loan) => {
+      left = one_of(ids_in(made, 0) + ids_in(made, 1), word) else return
+      right = made.add_word(Word { language: 2, form: "o-lom", meanings: ["ear"] })
+      made.rule(Pair { left, right }, Ruling { verdict: :borrowed, loan })
+    }
+    :withdraw(pair) => if one_of(made.rulings.keys(), pair) is some(it) { made.withdraw(it) }
+    :remove(word) => if one_of(made.words.keys(), word) is some(id) { made.remove_word(id) }
+  }
+}
+
+fn ids_in(made: Study, language: Int) -> List<Int> {
+  made.words.keys().filter(id => made.words[id].language == language)
+}
+
+fn stem_of(made: Study, id: Int) -> Text {
+  Form.all.first_where(form => form.text == made.words[id].form)?.stem
+    else panic("it's a drawn form")
+}
+
+fn share_a_meaning(a: Word, b: Word) -> Bool { a.meanings.any(meaning => b.meanings.has(meaning)) }
+
+fn is_same_word(made: Study, first: Int, second: Int) -> Bool {
+  (a, b) = (made.words[first], made.words[second])
+  a.language == b.language
+    and stem_of(made, first) == stem_of(made, second)
+    and a.form.ends_with("2") == b.form.ends_with("2")
+    and share_a_meaning(a, b)
+}
+
+fn is_borrowed(made: Study, id: Int) -> Bool {
+  made.rulings.any(
+    (pair, ruling) => ruling.verdict == :borrowed
+      and ((ruling.loan != :right and is_same_word(made, id, pair.left))
+        or (ruling.loan != :left and is_same_word(made, id, pair.right)))
+  )
+}
+
+fn counted_pairs(made: Study) -> List<Pair> {
+  inherited = made.rulings.keys().filter(
+    pair => made.rulings[pair].verdict == :related
+      and not is_borrowed(made, pair.left)
+      and not is_borrowed(made, pair.right)
+  )
+
+  inherited.filter(
+    pair => not inherited.any(
+      other => (other.left, other.right) < (pair.left, pair.right)
+        and is_same_word(made, pair.left, other.left)
+        and is_same_word(made, pair.right, other.right)
+    )
+  )
+}
+
+fn labels_of(made: Study, pair: Pair) -> List<Text> {
+  (left, right) = (stem_of(made, pair.left), stem_of(made, pair.right))
+  List.filled_by(3, i => "{left[i..i + 1]} : {right[i..i + 1]} ({["C1", "V1", "C2"][i]})")
+}
+
+fn expect_the_model(made: Study) {
+  shown = compared(made)
+  counted = counted_pairs(made)
+  counts = tallies.of(shown.table)
+  expect counts.map(tally => tally.shown.full_label()).sorted()
+    == Set.of(counted.flat_map(pair => labels_of(made, pair))).map(label => label).sorted()
+
+  for tally in counts {
+    behind = counted.filter(pair => labels_of(made, pair).has(tally.shown.full_label()))
+    expect tally.count == behind.size
+    expect shown.table.behind(tally.shown).map(witness => witness.stems.pair) == behind
+  }
+
+  for found in shown.queue + shown.ruled {
+    others = counted.filter(
+      other => stem_of(made, other.left) != stem_of(made, found.pair.left)
+        and stem_of(made, other.right) != stem_of(made, found.pair.right)
+    )
+
+    expect found.assessment.columns.map(column => (column.shown.full_label(), Int(column.support)))
+      == labels_of(made, found.pair)
+        .map(label => (label, Int(others.count(other => labels_of(made, other).has(label)))))
+  }
+
+  expect Set.of(shown.queue.map(found => found.pair)).size == shown.queue.size
+  for left in ids_in(made, 0) {
+    for right in ids_in(made, 1) {
+      expect (shown.find(Pair { left, right })?.meaning is not none)
+        == share_a_meaning(made.words[left], made.words[right])
+    }
+  }
+}
+
+test "the table, the supports and the queue agree with a plain model" (session: Session) {
+  set_time_limit(5m)
+  var made = Study()
+  for name in ["Ama", "Bele", "Cho"] {
+    _ = made.add_language(Language { name, prefixes: "", sounds: "" })
+  }
+
+  // These go in unmerged and accepted, as they might have in a study that was saved earlier.
+  for (meaning, a, b) in session.first {
+    left = made.add_word(Word { language: 0, form: a.text, meanings: [meaning.name] })
+    right = made.add_word(Word { language: 1, form: b.text, meanings: [meaning.name] })
+    made.rule(Pair { left, right }, Ruling { verdict: :related })
+  }
+
+  for step in session.steps {
+    take_step(edit made, step)
+    expect_the_model(made)
+  }
+}
