@@ -64,6 +64,19 @@ test "the table changes how a pair is lined up" {
   expect assessed("x ktu gu", losses + ["c ta ga related"]).columns[0].shown.label() == "k : ∅"
 }
 
+test "a correspondence that's been seen outweighs a lookalike" {
+  labels = assessed("x lta la", accepted[..each(1, 2)]).columns.map(column => column.shown.label())
+  expect labels == ["l : ∅", "t : l", "a : a"]
+  expect assessed("x lta la").columns[0].shown.label() == "l : l"
+}
+
+test "two regular gaps don't part two sounds that are the same" {
+  gaps: List<Text> = [
+    "a kum um related", "b kim im related", "c om kom related", "d em kem related",
+  ]
+  expect assessed("x kab kab", gaps).columns[0].shown.label() == "k : k"
+}
+
 test "a verdict is doubted only for what wasn't seen when it was given" {
   early = assessed("x to to").seen()
   later = assessed("x to to", accepted)

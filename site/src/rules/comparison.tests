@@ -63,6 +63,10 @@ test "a pair with different meanings waits behind a slightly worse one with the 
   expect compared(made).queue[..2].map(found => found.assessment.fit) == [82, 90]
 }
 
+test "of two pairs that fit equally well, the longer comes first" {
+  expect queue_of(study_of(["bow ta ta", "ear kubi kubi"])) == ["kubi kubi", "ta ta"]
+}
+
 test "a sound that only the right-hand language has is predicted too" {
   made = study_of([
     "bow lag taka related",

@@ -7,6 +7,14 @@ test "tone is shown but not compared" {
   expect plain("ǹté") == ["n", "t", "e"]
 }
 
+test "no tone mark is compared, on a vowel or a nasal" {
+  for accent in "\u{300}\u{301}\u{302}\u{304}\u{30b}\u{30c}\u{30f}\u{1dc4}\u{1dc5}\u{1dc6}\u{1dc7}\u{1dc8}\u{1dc9}".chars {
+    for bearer in ["a", "m", "n", "ŋ", "ɲ"] { expect plain("{bearer}{accent}") == [bearer] }
+  }
+
+  for sign in "ꜛꜜˈˌ˥˩²".chars { expect plain("{sign}ta{sign}la") == ["t", "a", "l", "a"] }
+}
+
 test "an accent that isn't tone is part of its letter" {
   expect plain("čã́") == ["č", "ã"]
   expect plain("c\u{30c}a\u{303}") == ["č", "ã"]
@@ -14,6 +22,7 @@ test "an accent that isn't tone is part of its letter" {
 
 test "raised letters, length marks and tie bars stay with their letter" {
   expect plain("kʷaːt͡sʰi") == ["kʷ", "aː", "t͡sʰ", "i"]
+  expect plain("k\u{35c}pa") == ["k\u{35c}p", "a"]
   expect plain("ⁿda") == ["ⁿd", "a"]
 }
 

@@ -12,6 +12,10 @@ test "a hyphen says where the stem begins" {
   expect shown("mu-a") == "mu|a"
 }
 
+test "so does a dash from a word processor, or a clitic's equals sign" {
+  expect shown("tu{each("‐", "‑", "–", "=")}bala") == "tu|b a l a"
+}
+
 test "with several hyphens, the stem begins at the longest piece" {
   expect shown("a-ma-tu") == "ama|t u"
   expect shown("ku-lamb-a") == "ku|l a mb a"
@@ -44,6 +48,10 @@ test "a sound stays whole under its tone marks, and stops at a space" {
 
 test "a raised letter doesn't break up the sound that it follows" {
   expect shown("-ŋgʷatsʰi") == "|ŋgʷ a tsʰ i"
+}
+
+test "each usual sound stays whole" {
+  for sound in usual_sounds.words() { expect shown("-l{sound}l") == "|l {sound} l" }
 }
 
 test "a nasal doesn't take the first letter of a usual sound" {

@@ -21,6 +21,14 @@ test "a cell may have several words, notes, or a mark for no word" {
     == ["Ama tu ear", "Ama ma-ti ear", "Ama to ear"]
 }
 
+test "a tilde, a semicolon or a new line parts two words too" {
+  expect pasted("x\tAma\near\t\"tu{each(" ~ ", ";", "\n")}lo\"") == ["Ama tu ear", "Ama lo ear"]
+}
+
+test "a word's length is counted in characters" {
+  expect pasted("x,Ama\near,{"ɔ".repeat(40)}").size == 1
+}
+
 test "a plural with the same stem is left out" {
   expect pasted("x,Ama\nperson,mu-tu / ba-tu\near,ku-tu") == ["Ama mu-tu person", "Ama ku-tu ear"]
 }
