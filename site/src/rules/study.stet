@@ -74,6 +74,14 @@ pub fn Study.change_language(edit self, id: Int, language: Language) {
 }
 
 pub fn Study.remove_language(edit self, id: Int) {
+  claim every other, word in old @words {
+    @words.get(other) == if word.language == id { none } else { some(word) }
+  }
+
+  claim every pair, ruling in old @rulings {
+    if @words.has(pair.left) and @words.has(pair.right) { @rulings.get(pair) == ruling }
+  }
+
   @languages.retain((other, _) => other != id)
   @words.retain((_, word) => word.language != id)
   @rulings.retain((pair, _) => @words.has(pair.left) and @words.has(pair.right))
@@ -91,6 +99,8 @@ pub fn Study.ids_by_key(self, language: Int) -> Map<Text, Int> {
 
 pub fn Study.add_word(edit self, word: Word) -> Int {
   claim identical(@rulings, old @rulings)
+  claim @words.get(result) == word
+  claim every id, earlier in old @words { @words.get(id) == earlier }
 
   @words[@next_id] = word
   @next_id += 1
@@ -99,12 +109,17 @@ pub fn Study.add_word(edit self, word: Word) -> Int {
 
 pub fn Study.change_word(edit self, id: Int, form: Str, meanings: List<Text>) {
   claim identical(@rulings, old @rulings)
+  claim every other, earlier in old @words {
+    @words.get(other) == if other == id { Word { ..earlier, form, meanings } } else { earlier }
+  }
 
   if edit @words.get(id) is some(word) { word = Word { language: word.language, form, meanings } }
 }
 
 pub fn Study.remove_word(edit self, id: Int) {
   claim every pair, ruling in old @rulings { pair.has(id) or @rulings.get(pair) == ruling }
+  claim not @words.has(id)
+  claim every other, word in old @words { other == id or @words.get(other) == word }
 
   @rulings.retain((pair, _) => not pair.has(id))
   @words.retain((other, _) => other != id)

@@ -132,6 +132,9 @@ type Holders = Map<(NumberedStem, Text), Int>
 // A singular and its plural share a meaning and a stem. Only the first is kept, whichever paste it
 // came in, and it takes any other meanings that the second is listed with.
 pub fn WordList.add_to(self, edit study: Study) -> Int {
+  // Pasting never costs the linguist a verdict.
+  claim identical(study.rulings, old study.rulings)
+
   language = study.language_named(@language) else study.add_language(@new_language())
   spelling = study.languages[language].spelling()
   var ids = study.ids_by_key(language)
