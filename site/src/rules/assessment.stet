@@ -145,7 +145,6 @@ fn strongest_rival(shown: Match, judged: Stems, table: Table) -> Rival? {
 
   var strongest: Rival? = none
   for other, _ in table.cells {
-    invariant if strongest is some(rival) { is_rival(rival, shown, judged, table) }
     invariant every done: Match {
       if are_rivals(shown, done) and not _rest.has(done) {
         not beats(Rival { shown: done, support: table.support(done, judged) }, strongest)
@@ -293,6 +292,7 @@ pub proof fn links_go_by_support(left: Entry, right: Entry, before: Table, after
   require agree_about(stems_of(left, right), before, after)
   claim likely_links(left, right, before) == likely_links(left, right, after)
 
+  // `links_given` gets the same supports from both tables, and sees nothing else of them.
   possible = alignment.possible_columns(left.parts.stem, right.parts.stem)
   prove supports_of(possible, stems_of(left, right), before)
     == supports_of(possible, stems_of(left, right), after)
@@ -311,14 +311,9 @@ pub proof fn assessments_go_by_support(
   require a.is_of(left, right, before) and b.is_of(left, right, after)
   claim a == b
 
-  prove a.columns.map(column => column.shown) == b.columns.map(column => column.shown)
-  prove a.columns.size == b.columns.size
   prove every i in 0..a.columns.size { a.columns[i] == b.columns[i] } by {
-    prove a.columns.map(column => column.shown)[i] == b.columns.map(column => column.shown)[i]
     columns_agree(a.columns[i], b.columns[i], a.stems, before, after)
   }
-
-  prove a.columns == b.columns
 }
 
 proof fn columns_agree(a: Column, b: Column, judged: Stems, before: Table, after: Table) {

@@ -293,8 +293,6 @@ pub proof fn own_verdict_changes_nothing(
     before.assessment == after.assessment
   }
 
-  prove words.has(before.pair)
-
   (left, right) = (words.left[before.pair.left], words.right[before.pair.right])
   judged = assessment.stems_of(left, right)
   prove every shown: Match {

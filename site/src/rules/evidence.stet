@@ -63,7 +63,6 @@ pub fn Table.new(study: Study, words: Lexicon) -> Table {
   claim result.is_of(study, words)
 
   witnesses = witnesses_in(study, words)
-  prove every witness in witnesses { is_inherited(witness.stems.pair, study, words) }
   prove every a in witnesses {
     every b in witnesses {
       a.stems.pair == b.stems.pair or not are_one_pair(a.stems.pair, b.stems.pair, words)
@@ -161,8 +160,6 @@ proof fn one_form_is_evidence(a: Pair, b: Pair, study: Study, words: Lexicon) {
   claim a == b or not are_one_pair(a, b, words)
 
   prove are_one_pair(a, b, words) == are_one_pair(b, a, words)
-  prove is_inherited(a, study, words) and is_inherited(b, study, words)
-  prove study.rulings.has(a) and study.rulings.has(b)
 }
 
 spec fn are_the_loans(loans: Set<Int>, study: Study, words: Lexicon) -> Bool {
@@ -202,10 +199,6 @@ fn earlier_forms(pair: Pair, words: Lexicon) -> List<Pair> {
 
   if not words.has(pair) { return [] }
   (lefts, rights) = (words.left[pair.left].forms, words.right[pair.right].forms)
-  prove every other: Pair {
-    are_one_pair(pair, other, words) == (lefts.has(other.left) and rights.has(other.right))
-  }
-
   all_pairs(lefts, rights).filter(other => (other.left, other.right) < (pair.left, pair.right))
 }
 

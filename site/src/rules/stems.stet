@@ -95,8 +95,6 @@ pub fn Spelling.take_apart(self, form: Str) -> Parts {
   }
 
   start = first_piece_of_stem(pieces)
-  prove pieces[..start].flat_map(piece => piece) + pieces[start..].flat_map(piece => piece)
-    == pieces.flat_map(piece => piece)
   parts_of(
     pieces[..start].flat_map(piece => piece),
     pieces[start..].flat_map(piece => piece),
@@ -139,7 +137,6 @@ fn Spelling.pieces_of(self, form: Str) -> List<List<Letter>> {
 
   texts = cut_at_hyphens(form)
   pieces = texts.map(piece => @sounds_of(piece))
-  prove every i, piece in pieces { piece == @whole_sounds_in(texts[i]) }
   proof flat_map_same(pieces, piece => piece, texts, piece => @whole_sounds_in(piece))
   pieces
 }

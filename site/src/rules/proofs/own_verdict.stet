@@ -19,8 +19,6 @@ proof fn support_is_kept(
     if not overlap(witness.stems, judged) { changed_table.witnesses.has(witness) }
   } by {
     evidence_is_kept(witness.stems.pair, judged, words, study, changed)
-    prove is_evidence(witness.stems.pair, changed, words)
-      and changed.rulings.has(witness.stems.pair)
     prove every other in changed_table.witnesses {
       if other.stems.pair == witness.stems.pair { other == witness }
     } by {
@@ -55,6 +53,7 @@ proof fn evidence_is_kept(pair: Pair, judged: Stems, words: Lexicon, study: Stud
   require has_other_stems(pair, judged, words)
   claim is_evidence(pair, study, words) == is_evidence(pair, changed, words)
 
+  // Neither the pair nor any other form of it gains or loses a loan.
   inheritance_is_kept(pair, judged, words, study, changed)
   prove every other: Pair {
     if are_one_pair(pair, other, words) {
@@ -81,15 +80,5 @@ proof fn inheritance_is_kept(
 
   prove every word: Int {
     if not judged.pair.has(word) { study.is_loan(word) == changed.is_loan(word) }
-  } by {
-    loan_is_kept(word, judged.pair, study, changed)
   }
-
-  prove words.is_loan(study, pair.left) == words.is_loan(changed, pair.left)
-  prove words.is_loan(study, pair.right) == words.is_loan(changed, pair.right)
-}
-
-proof fn loan_is_kept(word: Int, pair: Pair, study: Study, changed: Study) {
-  require differ_only_about(pair, study, changed) and not pair.has(word)
-  claim study.is_loan(word) == changed.is_loan(word)
 }
