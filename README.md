@@ -27,31 +27,49 @@ For your own words, choose **Paste word lists** and copy them from a spreadsheet
 
 ## The rules that it keeps
 
-**A pair never counts as evidence for itself.** It's proved that the count for each column of a pair, and for any rival to it, is that of the other accepted pairs, leaving out those that share a word or a stem with it. It's tested that a pair's own verdict changes nothing in its alignment or its fit.
+**A pair never counts as evidence for itself.** It's proved that the count for each column of a pair, and for any rival to it, is that of the table's other pairs, leaving out those that share a word or a stem with it. It's also proved that giving, changing or withdrawing a pair's verdict changes neither its likely alignment nor, for any one alignment, its counts, standings, rivals or fit. An accepted pair is shown as it was lined up when you accepted it.
 
-**Borrowed words never support a correspondence.** It's proved that the table's pairs are exactly the related ones in which neither word is a loan, in any pair and against any language. Merging a word that's listed twice, so that no copy escapes this, is only tested.
+**Borrowed words never support a correspondence.** It's proved that no pair in the table has a word that was ruled a loan, in any pair and against any language, or a singular or plural of one. It's proved that the table has every other related pair, except that forms of the same two words count only once. Merging a form that's listed under two meanings, so that no copy escapes this, is only tested.
 
-**Sounds written with several letters stay whole.** It's proved that letters are grouped from left to right into the longest listed sound, with none lost, and that every alignment has each sound of both stems in one column, whole and in order. Reading text as letters, with their accents and tones, and finding the prefix are only tested.
+**Sounds written with several letters stay whole.** It's proved that letters are grouped from left to right into the longest listed sound, with none lost, that a word's prefix and stem are together just those sounds, and that every alignment has each sound of both stems in one column, whole and in order. Where the prefix ends is only tested, against a plain model.
 
-**Every count in the table leads to exactly the accepted pairs behind it.** It's proved that each count is the size of its list of pairs, that the list has just the table's pairs that show the correspondence, and that no pair is in the table twice. That the page draws those counts and lists is only tested.
+**Every count in the table leads to exactly the accepted pairs behind it.** It's proved that each count is the size of its list of pairs, and that the list has just the table's pairs that show the correspondence, each of them once. The same goes for the count on a pair's column, whose list leaves out just the pairs that share a word or a stem with it.
 
-Also only tested are the fit and the order of the queue, the search across meanings, which verdicts come back, pasting, saving, undo, the invented families and all of the drawing. By hand, with 1,700 meanings in four languages and 1,000 verdicts, a verdict took about a tenth of a second.
+These are proved too:
+
+- A column is regular, seen, new or irregular by the thresholds below, and the rival that's named is the strongest.
+- Every pair in the queue or among the verdicts is weighed against the present table. No verdict on the two languages is left out, and one comes back exactly when the rule on second looks says so.
+- The queue has the second looks first, and then goes by fit, less 15 if the meanings differ. It has every open pair that was found to share a meaning, and any other only if it meets the rule on other meanings.
+- Pasting or correcting a word changes no verdict, and removing one loses no verdict on other words.
+
+### Where the proofs stop
+
+The proofs begin once text has been read, and they end at what the page is given to draw. They say nothing about a call that panics or never ends. These are only tested:
+
+- **Reading:** letters with their accents and tones, which of them are vowels, hyphens and spaces, the lists of sounds, and the keys and numbers by which two stems, forms or meanings are the same. The proofs about loans, plurals and shared stems rely on those keys.
+- **Pasting:** which words go in, and leaving out plurals. The table's proofs don't depend on the second.
+- **Searching:** finding the pairs that share a meaning, that the search across meanings misses none, and that no pair is queued twice.
+- **Scoring:** that the likely alignment is the best one, and the weights in the fit.
+- **The page:** that it hands the rules the present study, and all of the drawing, saving, undo and invented families.
+
+Drawn sessions of pasting, correcting and judging are checked against a plain model of the table. A saved study or a backup is checked as it's read, and is refused if a verdict names a missing word. By hand, with 1,700 meanings in four languages and 1,000 verdicts, a verdict took about a tenth of a second.
 
 ## What it decides that the brief doesn't
 
-- **Places.** Correspondences are counted apart for a stem's first consonant (C1), first vowel (V1), later consonants (C2) and later vowels (V2). The page knows no other conditioning, so a real split can look irregular until it has a few examples. Tone is shown but never compared.
-- **Regular and irregular.** A column is regular if two other pairs show it. It's irregular if one of its sounds has another partner at that place, by three pairs to none or six to one. The fit is a weighted average for ordering the queue, and isn't a probability.
+- **Places.** Correspondences are counted apart for a stem's first consonant (C1), first vowel (V1), later consonants (C2) and later vowels (V2). The page knows no other conditioning, so a real split can look irregular until it has a few examples. Tone is shown but never compared. The vowels are the IPA's, with some older signs and Greek or Cyrillic lookalikes, but y is a consonant.
+- **Regular and irregular.** A column is regular if two other pairs show it. It's irregular if one of its sounds has another partner at that place, by three pairs to none or six to one. Of two equal rivals, the first in the alphabet is named. The fit is a weighted average for ordering the queue, and isn't a probability.
 - **Second looks.** An accepted pair comes back when it has an irregular column that you hadn't seen. An unrelated one comes back when it turns wholly regular, and so does a borrowed one if it also shows a sound change.
 - **Other meanings.** Such a pair is proposed when every column is regular, three sounds line up, and neither word is a loan or has a relative yet.
-- **Loans.** Both words of a borrowed pair are loans, until you say which one is. Withdrawing the verdict clears them, and so does removing either word.
+- **Loans.** Both words of a borrowed pair are loans, until you say which one is, and so are their singulars and plurals. Withdrawing the verdict clears them, and so does removing either word.
 - **Alignments.** An accepted pair keeps the alignment that you saw. If one of its stems is changed later, it keeps its verdict and is lined up again by ear.
 - **Prefixes.** A hyphen marks the stem, even inside what would be one sound, as in m-bwa. With several hyphens, the stem begins at the longest piece after the first. If under a third of a new language's words have a hyphen, common Bantu prefixes are guessed, and marked as guesses. Suffixes stay in the stem.
-- **One word.** A form that's listed under several meanings is one word, and a number keeps two apart, as in ka and ka2. Of a singular and a plural with one stem and one meaning, only the first is pasted. Two accepted pairs with the same stems, such as "tree" and "medicine", don't support each other, but both count for a third.
-- **Pasting.** A cell may have several words, and notes in parentheses. A word of over 40 characters, or a meaning with over 12 words in one language, is left out, and the preview says so.
+- **One word.** A form that's listed under several meanings is one word, and a number keeps two apart, as in ka and ka2. Two accepted pairs with the same stems, such as "tree" and "medicine", don't support each other, but both count for a third.
+- **Plurals.** Two forms are a singular and its plural if they share a meaning and a stem, whatever its tones, and have the same number or none. A number is one digit at the end, and several digits are tones. Only the first is pasted, in one paste or over several, and it takes the other's meanings. A correction, a new prefix or an older study can still leave both listed. Then their accepted pairs with one partner count once, and the page says which isn't counted.
+- **Pasting.** A cell may have several words, and notes in parentheses. A word of over 40 characters, is left out, and so are the pasted words of a meaning that would have over 12 in one language. The preview says so.
 - **Tabs.** Open tabs stay in step, and a change in one clears Undo in the others.
 
 ## The code
 
-It's all in site/src. rules/ has the comparison and its claims, and invented/ has the practice families. Neither knows about the page. state/ has what's saved and what's on the screen, and views/ draws it.
+It's all in site/src. rules/ has the comparison and its claims, with one long proof in rules/proofs/, and invented/ has the practice families. Neither knows about the page. state/ has what's saved and what's on the screen, and views/ draws it.
 
 The page uses Stet's look, data tables, dialogs, toasts, tabs, popover, tooltips, shortcuts, file buttons, icons and undo. The queue and the small table beside the pair aren't data tables, since nobody should re-sort the first, and the second is a cloud of counts whose full table has its own screen. The data table's grid was left too, since a word is corrected in a dialog that shows how it will be read.
