@@ -49,7 +49,7 @@ The proofs begin once text has been read, and they end at what the page is given
 - **Reading:** letters with their accents and tones, which of them are vowels, hyphens and spaces, the lists of sounds, and the keys and numbers by which two stems, forms or meanings are the same. The proofs about loans, plurals and shared stems rely on those keys.
 - **Pasting:** which words go in, and leaving out plurals. The table's proofs don't depend on the second.
 - **Searching:** finding the pairs that share a meaning, that the search across meanings misses none, and that no pair is queued twice.
-- **Scoring:** that the likely alignment is the best one, and the weights in the fit.
+- **Scoring:** that the likely alignment is the best one, the weights in the fit, and recording which columns you had seen to be regular or irregular when you gave a verdict.
 - **The page:** that it hands the rules the present study, and all of the drawing, saving, undo and invented families.
 
 Drawn sessions of pasting, correcting and judging are checked against a plain model of the table. A saved study or a backup is checked as it's read, and is refused if a verdict names a missing word. By hand, with 1,700 meanings in four languages and 1,000 verdicts, a verdict took about a tenth of a second.
