@@ -1,5 +1,5 @@
-import test_tabs { css }
-import ../driving { go_to, open_with }
+import test_tabs { css, open_tab }
+import ../driving { go_to, open_with, paste_lists }
 
 with test_tabs
 
@@ -48,4 +48,18 @@ test "a word that's corrected into a loan's plural is a loan too" {
   expect tab.count(css(".tally")) == 0
   expect tab.texts(css(".pair p.warning"))
     == ["bi-kalat was ruled borrowed in another pair, so this one supports no correspondence."]
+}
+
+test "a loan stays out of the table when the language that lent it is removed" {
+  tab = open_tab("/")
+  paste_lists(tab, "meaning,Ama,Bele,Pidgin\nbook,buk,bug,buk")
+  tab.click("Related")
+  expect tab.count(css(".tally")) == 3
+  tab.type("Comparing", "0 4")
+  tab.click("Borrowed")
+  tab.click("Ama’s")
+  go_to(tab, "Words")
+  tab.click("Settings of Pidgin")
+  tab.click("Remove")
+  expect tab.texts(css("[role=tab]")) == ["Queue 0", "Correspondences 0", "Verdicts 1", "Words 2"]
 }
