@@ -66,8 +66,15 @@ fn take_step(edit made: Study, step: Step) {
       made.rule(Pair { left, right }, Ruling { verdict: :borrowed, loan })
     }
     :withdraw(pair) => if one_of(made.rulings.keys(), pair) is some(it) { made.withdraw(it) }
-    :remove(word) => if one_of(made.words.keys(), word) is some(id) { made.remove_word(id) }
+    :remove(word) => if one_of(made.words.keys(), word) is some(id) { remove(edit made, id) }
   }
+}
+
+// Whichever word goes, the loans among the rest are still loans, and so are their plurals.
+fn remove(edit made: Study, removed: Int) {
+  loans = made.words.keys().filter(id => id != removed and is_borrowed(made, id))
+  made.remove_word(removed)
+  expect loans.all(id => is_borrowed(made, id))
 }
 
 fn ids_in(made: Study, language: Int) -> List<Int> {

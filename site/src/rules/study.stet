@@ -82,6 +82,8 @@ pub fn Study.remove_language(edit self, id: Int) {
     if @words.has(pair.left) and @words.has(pair.right) { @rulings.get(pair) == ruling }
   }
 
+  claim every other, _ in @words { @is_loan(other) == old @is_loan(other) }
+
   @languages.retain((other, _) => other != id)
   @words.retain((_, word) => word.language != id)
   @rulings.retain((pair, _) => @words.has(pair.left) and @words.has(pair.right))
@@ -120,6 +122,11 @@ pub fn Study.remove_word(edit self, id: Int) {
   claim every pair, ruling in old @rulings { pair.has(id) or @rulings.get(pair) == ruling }
   claim not @words.has(id)
   claim every other, word in old @words { other == id or @words.get(other) == word }
+
+  // No loan is cleared, and only a loan can leave a new one behind.
+  claim every other, _ in @words {
+    if old @is_loan(other) { @is_loan(other) } else { old @is_loan(id) or not @is_loan(other) }
+  }
 
   @rulings.retain((pair, _) => not pair.has(id))
   @words.retain((other, _) => other != id)
