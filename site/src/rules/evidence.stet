@@ -347,7 +347,7 @@ proof fn support_ignores_own_pair(witnesses: [Witness], judged: Stems, shown: Ma
 }
 
 pub spec fn differ_only_about(pair: Pair, before: Study, after: Study) -> Bool {
-  every other: Pair {
+  before.kept_loans == after.kept_loans and every other: Pair {
     other == pair or before.rulings.get(other) == after.rulings.get(other)
   }
 }

@@ -92,3 +92,9 @@ test "an accepted pair keeps its alignment until a stem changes" {
   made.change_word(row(0).left, "ka-ta", ["ear"])
   expect table_of(made).cells.keys().map(shown => shown.label()) == ["t : l", "a : a"]
 }
+
+test "a loan's plural stays out of the table when the singular is removed" {
+  var made = study_of(["book e-talak talag borrowed", "book bi-talak dalag related"])
+  made.remove_word(row(0).left)
+  expect table_of(made).witnesses.is_empty()
+}

@@ -104,6 +104,13 @@ pub fn Lexicon.new(
 
 pub fn Lexicon.empty() -> Lexicon { Lexicon { left: Map(), right: Map() } }
 
+// The ids of a word, and of any singular or plural of it that's listed.
+pub fn forms_of(id: Int, study: Study) -> List<Int> {
+  word = study.words.get(id) else return []
+  language = study.languages.get(word.language) else return [id]
+  with_forms(entries(study.words, word.language, language))[id].forms
+}
+
 fn with_forms(side: Map<Int, Entry>) -> Map<Int, Entry> {
   proved require every id, entry in side { entry.id == id }
   claim is_indexed(result)

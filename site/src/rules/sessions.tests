@@ -97,11 +97,12 @@ fn is_same_word(made: Study, first: Int, second: Int) -> Bool {
 }
 
 fn is_borrowed(made: Study, id: Int) -> Bool {
-  made.rulings.any(
-    (pair, ruling) => ruling.verdict == :borrowed
-      and ((ruling.loan != :right and is_same_word(made, id, pair.left))
-        or (ruling.loan != :left and is_same_word(made, id, pair.right)))
-  )
+  made.kept_loans.any(loan => is_same_word(made, id, loan))
+    or made.rulings.any(
+      (pair, ruling) => ruling.verdict == :borrowed
+        and ((ruling.loan != :right and is_same_word(made, id, pair.left))
+          or (ruling.loan != :left and is_same_word(made, id, pair.right)))
+    )
 }
 
 fn counted_pairs(made: Study) -> List<Pair> {

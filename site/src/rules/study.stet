@@ -3,6 +3,7 @@
 import json { Json }
 import unicode
 import ./alignment { Link, Match }
+import ./lexicon
 import ./stems { Spelling }
 
 pub data Language { name: Text, prefixes: Text, sounds: Text }
@@ -38,6 +39,8 @@ pub type Study {
   pub readonly languages: Map<Int, Language> = Map(),
   pub readonly words: Map<Int, Word> = Map(),
   pub readonly rulings: Map<Pair, Ruling> = Map(),
+  // These are still loans, though the verdict that said so went with a word that was removed.
+  pub readonly kept_loans: Set<Int> = Set(),
   next_id: Int = 0,
 }
   // An id is never used twice, so a verdict can't pass to a word that's added later.
@@ -84,9 +87,11 @@ pub fn Study.remove_language(edit self, id: Int) {
 
   claim every other, _ in @words { @is_loan(other) == old @is_loan(other) }
 
+  loans = @loans()
   @languages.retain((other, _) => other != id)
   @words.retain((_, word) => word.language != id)
   @rulings.retain((pair, _) => @words.has(pair.left) and @words.has(pair.right))
+  @kept_loans = @stranded(loans)
 }
 
 // The ids of a language's words, by their keys.
@@ -128,8 +133,45 @@ pub fn Study.remove_word(edit self, id: Int) {
     if old @is_loan(other) { @is_loan(other) } else { old @is_loan(id) or not @is_loan(other) }
   }
 
+  loans = @loans_with_forms_of(id)
   @rulings.retain((pair, _) => not pair.has(id))
   @words.retain((other, _) => other != id)
+  @kept_loans = @stranded(loans)
+}
+
+// A loan's plural is a loan only by way of it, and has to stay one without it.
+fn Study.loans_with_forms_of(self, id: Int) -> Set<Int> {
+  claim every other: Int {
+    if @is_loan(other) { result.has(other) } else { @is_loan(id) or not result.has(other) }
+  }
+
+  var loans = @loans()
+  if not loans.has(id) { return loans }
+  for form in lexicon.forms_of(id, self) { loans.add(form) }
+  loans
+}
+
+// A word's history is the same after its lender has left the study. So these are the loans that are
+// still listed, and that no verdict now stands for.
+fn Study.stranded(self, loans: Set<Int>) -> Set<Int> {
+  claim every id: Int {
+    result.has(id) == (loans.has(id) and @words.has(id) and not is_ruled_loan(id, @rulings))
+  }
+
+  ruled = ruled_loans(@rulings)
+  var stranded = copy loans
+  stranded.retain(id => @words.has(id) and not ruled.has(id))
+  stranded
+}
+
+// A kept loan has no verdict to withdraw, so this stands in for that.
+pub fn Study.clear_kept_loan(edit self, id: Int) {
+  claim identical(self, Study { ..old self, kept_loans: @kept_loans })
+  claim every word: Int {
+    @kept_loans.has(word) == (word != id and (old @kept_loans).has(word))
+  }
+
+  _ = @kept_loans.swap_remove(id)
 }
 
 // The rulings are kept in order, with the latest last. Nothing happens if either word has gone, as
@@ -141,7 +183,7 @@ pub fn Study.rule(edit self, pair: Pair, ruling: Ruling) {
     other == pair or @rulings.has(other) == (old @rulings).has(other)
   }
 
-  claim identical(@words, old @words) and identical(@languages, old @languages)
+  claim identical(self, Study { ..old self, rulings: @rulings })
 
   if not @words.has(pair.left) or not @words.has(pair.right) { return }
   @withdraw(pair)
@@ -154,13 +196,17 @@ pub fn Study.withdraw(edit self, pair: Pair) {
     other == pair or @rulings.get(other) == (old @rulings).get(other)
   }
 
-  claim identical(@words, old @words) and identical(@languages, old @languages)
+  claim identical(self, Study { ..old self, rulings: @rulings })
 
   @rulings.retain((other, _) => other != pair)
 }
 
 pub spec fn Study.is_loan(self, word: Int) -> Bool {
-  any pair, ruling in @rulings {
+  @kept_loans.has(word) or is_ruled_loan(word, @rulings)
+}
+
+spec fn is_ruled_loan(word: Int, rulings: Map<Pair, Ruling>) -> Bool {
+  any pair, ruling in rulings {
     ruling.verdict == :borrowed
       and ((word == pair.left and ruling.loan != :right)
         or (word == pair.right and ruling.loan != :left))
@@ -171,8 +217,16 @@ pub spec fn Study.is_loan(self, word: Int) -> Bool {
 pub fn Study.loans(self) -> Set<Int> {
   claim every word: Int { result.has(word) == @is_loan(word) }
 
+  var loans = ruled_loans(@rulings)
+  for id in @kept_loans { loans.add(id) }
+  loans
+}
+
+fn ruled_loans(rulings: Map<Pair, Ruling>) -> Set<Int> {
+  claim every word: Int { result.has(word) == is_ruled_loan(word, rulings) }
+
   var loans = Set<Int>()
-  for pair, ruling in @rulings {
+  for pair, ruling in rulings {
     if ruling.verdict != :borrowed { continue }
     if ruling.loan != :right { loans.add(pair.left) }
     if ruling.loan != :left { loans.add(pair.right) }

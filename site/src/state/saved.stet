@@ -104,6 +104,8 @@ pub fn remove_language(id: Int) {
   desk.clear()
 }
 
+pub fn clear_kept_loan(id: Int) { change(it => it.study().clear_kept_loan(id)) }
+
 pub fn name_loan(pair: Pair, loan: Loan) {
   ruling = copy @current.rulings.get(pair) else return
   if ruling.loan != loan { rule(pair, Ruling { ..ruling, loan }) }

@@ -63,3 +63,20 @@ test "a loan stays out of the table when the language that lent it is removed" {
   tab.click("Remove")
   expect tab.texts(css("[role=tab]")) == ["Queue 0", "Correspondences 0", "Verdicts 1", "Words 2"]
 }
+
+test "a loan whose partner was removed can be cleared where it's corrected" {
+  tab = open_with(["ear tu du borrowed", "ear mi lu"])
+  tab.click("Related")
+  go_to(tab, "Words")
+  tab.click("Edit du in Bele")
+  expect not tab.is_visible("It isn't a loan")
+  tab.click("Remove")
+  tab.reload()
+  expect tab.count(css(".tally")) == 0
+  go_to(tab, "Words")
+  tab.click("Edit tu in Ama")
+  tab.click("It isn't a loan")
+  tab.click("Cancel")
+  go_to(tab, "Queue")
+  expect tab.texts(css(".tally")) == ["t : l 1", "u : u 1"]
+}
