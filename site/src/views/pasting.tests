@@ -89,3 +89,13 @@ test "a file can be dropped in place of pasting" {
   tab.click("Add to my lists")
   expect queue(tab) == ["ear"]
 }
+
+test "a loan's plural doesn't count under another of its meanings" {
+  tab = open_tab("/")
+  paste_lists(tab, "meaning,A,B\nbook,e-kalat / bi-kalat,kalat\npaper,bi-kalat,garad")
+  expect heading(tab) == "‘book’"
+  tab.click("Borrowed")
+  expect heading(tab) == "‘paper’"
+  tab.click("Related")
+  expect tab.count(css(".tally")) == 0
+}
