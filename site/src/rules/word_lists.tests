@@ -1,3 +1,4 @@
+import ./lexicon
 import ./study { Pair, Ruling }
 
 fn pasted_into(edit made: Study, text: Str) -> List<Text> {
@@ -83,26 +84,51 @@ fn gloss(meaning: Meaning) -> Text {
   if meaning == :capital_bow { "Bow" } else { meaning.name }
 }
 
+fn Line.form(self) -> Text { "{@prefix.name}-{written(@stem)}" }
+
 fn Line.text(self) -> Text {
-  "\n{gloss(@meaning)}; {gloss(@also else @meaning)},{@prefix.name}-{written(@stem)}"
+  "\n{gloss(@meaning)}; {gloss(@also else @meaning)},{@form()}"
 }
 
-test "however the lines are cut into pastes, each stem is listed just once under each meaning" (
-  lines: Lines,
-) {
-  var made = Study(), paste = "", expected = Set<Text>()
+// The line's stem without its tone, under each of its meanings.
+fn Line.senses(self) -> List<Text> {
+  [@meaning, @also else @meaning].map(
+    meaning => "{written(@stem).replace("á", "a")} {gloss(meaning).lower_ascii()}"
+  )
+}
+
+fn study_from(lines: [Line]) -> Study {
+  var made = Study(), paste = ""
   for i, line in lines {
     paste.add(line.text())
     if line.ends_paste or i == lines.size - 1 {
       _ = pasted_into(edit made, "x,Ama{paste}")
       paste = ""
     }
-
-    for meaning in [line.meaning, line.also else line.meaning] {
-      expected.add("{written(line.stem).replace("á", "a")} {gloss(meaning).lower_ascii()}")
-    }
   }
 
+  made
+}
+
+// Otherwise one of them could be ruled a loan, and the other still count.
+test "a singular and a plural that are both listed are known to be one word" (lines: Lines) {
+  made = study_from(lines)
+  ids = Map.of(made.words.keys(), id => (made.words[id].form, id))
+  for first in lines {
+    for second in lines {
+      if not first.senses().any(sense => second.senses().has(sense)) { continue }
+      if ids.get(first.form()) is some(singular) and ids.get(second.form()) is some(plural) {
+        expect lexicon.forms_of(singular, made).has(plural)
+      }
+    }
+  }
+}
+
+test "however the lines are cut into pastes, each stem is listed just once under each meaning" (
+  lines: Lines,
+) {
+  var made = study_from(lines)
+  expected = Set.of(lines.flat_map(line => line.senses()))
   listed = made.words.values().flat_map(
     word => word.meanings.map(it => "{word.form[3..].replace("á", "a")} {it.lower_ascii()}")
   )
