@@ -12,10 +12,15 @@ pub fn problem_with_word(study: Study, id: Int, form: Str, meanings: Str) -> Tex
 
   // Two copies of a word could be counted twice, or one of them counted though the other is a loan.
   key = stems.word_key(only)
-  if study.words.any(
-    (other, it) => other != id and it.language == word.language and stems.word_key(it.form) == key
-  ) {
-    return "That word is already listed. To keep two words apart, number one, as in {only}2."
+  language = study.languages.get(word.language) else return "This word has no language."
+  spelling = language.spelling()
+  advice = "To keep two words apart, number one, as in {only}2."
+  for other_id, other in study.words {
+    if other_id == id or other.language != word.language { continue }
+    if stems.word_key(other.form) == key { return "That word is already listed. {advice}" }
+    if key != stems.word_key(word.form) and other.has_plural(only, spelling) {
+      return "That word is already listed, as a form of {other.form}. {advice}"
+    }
   }
 
   none

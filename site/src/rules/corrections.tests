@@ -17,3 +17,12 @@ test "a corrected word can have 40 characters, and no more" {
   expect problem_with("ɔ".repeat(40)) is none
   expect problem_with("ɔ".repeat(41)) == "A word can have up to 40 characters."
 }
+
+test "a word can't become a copy of a plural that was left out" {
+  var made = study_of(["ear tu lu", "book e-kalat kalad"])
+  made.add_plural(row(1).left, "bi-kalat")
+  expect problem_with_word(made, row(0).left, each("bi-kalat", "Bikalat"), "ear") is some(problem)
+    and problem.starts_with("That word is already listed, as a form of e-kalat.")
+  expect problem_with_word(made, row(0).left, each("bi-kalat2", "-bikalat"), "ear") is none
+  expect problem_with_word(made, row(1).left, "bi-kalat", "book") is none
+}

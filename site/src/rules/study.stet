@@ -9,7 +9,8 @@ import ./stems { Spelling }
 pub data Language { name: Text, prefixes: Text, sounds: Text }
 
 // A form that's listed under several meanings is one word, so that it's never counted twice.
-pub data Word { language: Int, form: Text, meanings: List<Text> }
+// `plurals` has the forms that pasting left out in its favour, which may come again.
+pub data Word { language: Int, form: Text, meanings: List<Text>, plurals: List<Text> = [] }
 
 // The ids of two words. `left` is from the language that was added first.
 pub data Pair { left: Int, right: Int }
@@ -55,6 +56,15 @@ pub fn Study.new() -> Study { Study {} }
 pub fn Language.spelling(self) -> Spelling { Spelling(@prefixes, @sounds) }
 
 pub fn Word.meaning(self) -> Text { @meanings.join("; ") }
+
+// A correction or a new prefix may since have given the two different stems, and so may a hyphen
+// that `form` brings. Then they are two words.
+pub fn Word.has_plural(self, form: Str, spelling: Spelling) -> Bool {
+  key = stems.word_key(form)
+  plural = @plurals.last_where(plural => stems.word_key(plural) == key) else return false
+  spelling.numbered_stem(if stems.has_hyphen(form) { form } else { plural })
+    == spelling.numbered_stem(@form)
+}
 
 pub fn Pair.has(self, word: Int) -> Bool { @left == word or @right == word }
 
@@ -120,7 +130,15 @@ pub fn Study.change_word(edit self, id: Int, form: Str, meanings: List<Text>) {
     @words.get(other) == if other == id { Word { ..earlier, form, meanings } } else { earlier }
   }
 
-  if edit @words.get(id) is some(word) { word = Word { language: word.language, form, meanings } }
+  if edit @words.get(id) is some(word) { word = Word { ..word, form, meanings } }
+}
+
+pub fn Study.add_meaning(edit self, id: Int, meaning: Str) {
+  if edit @words.get(id) is some(word) { word.meanings.push(meaning) }
+}
+
+pub fn Study.add_plural(edit self, id: Int, form: Str) {
+  if edit @words.get(id) is some(word) { word.plurals.push(form) }
 }
 
 pub fn Study.remove_word(edit self, id: Int) {

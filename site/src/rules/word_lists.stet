@@ -2,7 +2,7 @@
 import csv
 import unicode
 import ./letters
-import ./stems { NumberedStem }
+import ./stems { NumberedStem, Spelling }
 import ./study { Language, Study, Word }
 
 // Anything longer is a note and not a word, and would be slow to align.
@@ -124,20 +124,13 @@ pub fn forms_in(cell: Str) -> List<Text> {
     .filter(form => not letters.read(form).is_empty())
 }
 
-// The word that has each stem under each meaning's key.
-type Holders = Map<(NumberedStem, Text), Int>
-
 // A list joins the language of the same name, if there is one. Returns that language's id.
-//
-// A singular and its plural share a meaning and a stem. Only the first is kept, whichever paste it
-// came in, and it takes any other meanings that the second is listed with.
 pub fn WordList.add_to(self, edit study: Study) -> Int {
   // Pasting never costs the linguist a verdict.
   claim identical(study.rulings, old study.rulings)
 
   language = study.language_named(@language) else study.add_language(@new_language())
-  spelling = study.languages[language].spelling()
-  var ids = study.ids_by_key(language)
+  ids = study.ids_by_key(language)
 
   // The hyphens go in first, since they decide which stems are the same.
   hyphenated = @hyphenated_forms()
@@ -145,30 +138,10 @@ pub fn WordList.add_to(self, edit study: Study) -> Int {
     if ids.get(key) is some(id) { study.change_word(id, form, copy study.words[id].meanings) }
   }
 
-  var holders = holders_in(study, language)
+  var index = Index(study, language)
   for listed in @words {
-    key = stems.word_key(listed.form)
-    form = if ids.get(key) is some(id) {
-      copy study.words[id].form
-    } else {
-      hyphenated.get(key) else listed.form
-    }
-
-    stem = spelling.numbered_stem(form)
-    known = ids.get(key)
-      else listed.meanings.filter_map(it => holders.get((stem, unicode.name_key(it)))).first()
-    id = known else study.add_word(Word { language, form, meanings: [] })
-    if known is none { ids[key] = id }
-
-    var word = copy study.words[id]
-    for meaning in listed.meanings {
-      held = (copy stem, unicode.name_key(meaning))
-      if holders.has(held) { continue }
-      holders[held] = id
-      word.meanings.push(meaning)
-    }
-
-    study.change_word(id, word.form, word.meanings)
+    form = hyphenated.get(stems.word_key(listed.form)) else listed.form
+    index.add(form, listed.meanings, edit study)
   }
 
   language
@@ -182,18 +155,68 @@ fn WordList.hyphenated_forms(self) -> Map<Text, Text> {
   )
 }
 
-fn holders_in(study: Study, language: Int) -> Holders {
+// The ids of one language's words: by their keys, by their plurals' keys, and by a stem with a
+// meaning's key.
+type Index {
+  language: Int,
+  spelling: Spelling,
+  ids: Map<Text, Int>,
+  singulars: Map<Text, List<Int>> = Map(),
+  holders: Map<(NumberedStem, Text), List<Int>> = Map(),
+}
+
+fn Index.new(study: Study, language: Int) -> Index {
   spelling = study.languages[language].spelling()
-  var holders = Holders()
+  var index = Index { language, spelling, ids: study.ids_by_key(language) }
   for id, word in study.words {
     if word.language != language { continue }
+    for plural in word.plurals {
+      index.singulars.get_or_insert(stems.word_key(plural), []).push(id)
+    }
+
     stem = spelling.numbered_stem(word.form)
-    for meaning in word.meanings {
-      _ = holders.get_or_insert((stem, unicode.name_key(meaning)), id)
+    for meaning in meaning_keys(word.meanings) {
+      index.holders.get_or_insert((stem, meaning), []).push(id)
     }
   }
 
-  holders
+  index
+}
+
+// A word gets every meaning that it's listed with, since a shared meaning is what ties it to its
+// singular or plural. It gets those of a plural that's left out too, unless another word has them.
+fn Index.add(edit self, form: Str, meanings: [Text], edit study: Study) {
+  id = @word_for(form, meanings, edit study)
+  is_plural = not @ids.has(stems.word_key(form))
+  stem = @spelling.numbered_stem(study.words[id].form)
+  for meaning in meanings {
+    edit holders = @holders.get_or_insert((stem, unicode.name_key(meaning)), [])
+    if holders.has(id) or (is_plural and not holders.is_empty()) { continue }
+    holders.push(id)
+    study.add_meaning(id, meaning)
+  }
+}
+
+// A singular and its plural share a meaning and a stem. Only the first becomes a word, and it
+// stands for the second in this paste and in any later one.
+fn Index.word_for(edit self, form: Str, meanings: [Text], edit study: Study) -> Int {
+  key = stems.word_key(form)
+  if @ids.get(key) is some(id) { return id }
+  for id in @singulars.get(key) else [] {
+    if study.words[id].has_plural(form, @spelling) { return id }
+  }
+
+  stem = @spelling.numbered_stem(form)
+  for meaning in meanings {
+    id = @holders.get((stem, unicode.name_key(meaning)))?.first() else continue
+    study.add_plural(id, form)
+    @singulars.get_or_insert(key, []).push(id)
+    return id
+  }
+
+  id = study.add_word(Word { language: @language, form, meanings: [] })
+  @ids[key] = id
+  id
 }
 
 // If a third of the words have hyphens, the linguist has marked the prefixes, and a word without

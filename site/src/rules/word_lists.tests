@@ -60,11 +60,27 @@ test "a plural's other meanings go to its singular, unless another word has them
     == ["Ama mu-tak bow; arc", "Ama bu-tak rib"]
 }
 
+test "a plural that was left out stays out, and gives its later meanings to the singular" {
+  var made = Study()
+  _ = pasted_into(edit made, "x,Ama\nbook,e-kalat / bi-kalat")
+  expect pasted_into(edit made, "x,Ama\npaper,{each("bi-kalat", "Bikalat")}")
+    == ["Ama e-kalat book; paper"]
+}
+
+test "a word that was taken for a plural can be pasted, once the stems are told apart" {
+  var made = Study()
+  expect pasted_into(edit made, "x,Ama\nash,bila / mala") == ["Ama bila ash"]
+  var corrected = copy made
+  corrected.change_language(0, Language { name: "Ama", prefixes: "", sounds: "" })
+  expect pasted_into(edit corrected, "x,Ama\nash,mala") == ["Ama bila ash", "Ama mala ash"]
+  expect pasted_into(edit made, "x,Ama\nash,-mala") == ["Ama bila ash", "Ama -mala ash"]
+}
+
 test "a hyphen that comes in the same paste, or came in an earlier one, still finds the plural" {
   var made = Study()
   _ = pasted_into(edit made, "x,Ama\nbow,mitak\near,ku-tu\nrib,bu-tu")
   expect pasted_into(edit made, "x,Ama\nbow,mu-tak / mi-tak\nrib,kutu")
-    == ["Ama mi-tak bow", "Ama ku-tu ear", "Ama bu-tu rib"]
+    == ["Ama mi-tak bow", "Ama ku-tu ear; rib", "Ama bu-tu rib"]
 }
 
 type Prefix = mu | mi | bu
@@ -124,7 +140,7 @@ test "a singular and a plural that are both listed are known to be one word" (li
   }
 }
 
-test "however the lines are cut into pastes, each stem is listed just once under each meaning" (
+test "however the lines are cut into pastes, only a new form with new senses adds a word" (
   lines: Lines,
 ) {
   var made = study_from(lines)
@@ -132,7 +148,24 @@ test "however the lines are cut into pastes, each stem is listed just once under
   listed = made.words.values().flat_map(
     word => word.meanings.map(it => "{word.form[3..].replace("á", "a")} {it.lower_ascii()}")
   )
-  expect listed.sorted() == expected.map(it => it).sorted()
+  expect Set.of(listed) == expected
+  expect made.words.all((_, word) => meaning_keys(word.meanings).size == word.meanings.size)
+
+  var forms = List<Text>()
+  for i, line in lines {
+    is_known = lines[..i].any(
+      earlier => earlier.form() == line.form() or earlier.senses().any(it => line.senses().has(it))
+    )
+    if not is_known { forms.push(line.form()) }
+  }
+
+  expect made.words.values().map(word => word.form) == forms
+
+  // Each word has the meanings that it was pasted with, and at most one more has them by a plural.
+  for sense in expected {
+    pasted_as = forms.count(form => lines.any(it => it.form() == form and it.senses().has(sense)))
+    expect pasted_as <= listed.count(it => it == sense) <= pasted_as + 1
+  }
 
   whole = "x,Ama{lines.map(line => line.text()).join("")}"
   expect pasted_into(edit made, whole) == pasted(whole)
