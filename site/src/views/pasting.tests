@@ -99,3 +99,15 @@ test "a loan's plural doesn't count under another of its meanings" {
   tab.click("Related")
   expect tab.count(css(".tally")) == 0
 }
+
+test "pasting a list again doesn't undo a correction to a prefix" {
+  tab = open_tab("/")
+  paste_lists(tab, "meaning,Ama,Bele\near,ma-tu,mad")
+  tab.click("Edit ma-tu in Ama")
+  tab.type("Word", "-matu")
+  tab.click("Save")
+  tab.click("Related")
+  counts = tab.texts(css(".tally"))
+  paste_lists(tab, "meaning,Ama,Bele\near,ma-tu,mad\nbow,mu-tak,lag")
+  expect counts.has("m : m 1") and tab.texts(css(".tally")) == counts
+}
