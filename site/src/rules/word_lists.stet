@@ -128,6 +128,10 @@ pub fn forms_in(cell: Str) -> List<Text> {
 pub fn WordList.add_to(self, edit study: Study) -> Int {
   // Pasting never costs the linguist a verdict.
   claim identical(study.rulings, old study.rulings)
+  claim identical(study.kept_loans, old study.kept_loans)
+
+  // Nor a word, a meaning, or a prefix that's been marked.
+  claim keeps_words(study.words, old study.words)
 
   language = study.language_named(@language) else study.add_language(@new_language())
   ids = study.ids_by_key(language)
@@ -145,6 +149,16 @@ pub fn WordList.add_to(self, edit study: Study) -> Int {
   }
 
   language
+}
+
+spec fn keeps_words(words: Map<Int, Word>, earlier: Map<Int, Word>) -> Bool {
+  every id, word in earlier { words.has(id) and keeps_word(words[id], word) }
+}
+
+spec fn keeps_word(word: Word, earlier: Word) -> Bool {
+  word.language == earlier.language
+    and (every meaning in earlier.meanings { word.meanings.has(meaning) })
+    and (word.form == earlier.form or not stems.has_hyphen(earlier.form))
 }
 
 // The last form with a hyphen that each word is listed in, by the word's key.
