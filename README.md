@@ -40,7 +40,7 @@ These are proved too:
 - A column is regular, seen, new or irregular by the thresholds below, and the rival that's named is the strongest.
 - Every pair in the queue or among the verdicts is weighed against the present table. No verdict on the two languages is left out, and one comes back exactly when the rule on second looks says so.
 - The queue has the second looks first, and then goes by fit, less 15 if the meanings differ. It has every open pair that was found to share a meaning, and any other only if it meets the rule on other meanings.
-- Pasting or correcting a word changes no verdict, and removing one loses no verdict on other words.
+- Pasting or correcting a word changes no verdict, and removing one loses no verdict on other words. Pasting loses no word or meaning, and leaves alone the form of a word that has a hyphen.
 
 ### Where the proofs stop
 
@@ -65,7 +65,7 @@ Drawn sessions of pasting, correcting and judging are checked against a plain mo
 - **Prefixes.** A hyphen marks the stem, even inside what would be one sound, as in m-bwa. With several hyphens, the stem begins at the longest piece after the first. If under a third of a new language's words have a hyphen, common Bantu prefixes are guessed, and marked as guesses. Suffixes stay in the stem.
 - **One word.** A form that's listed under several meanings is one word, and a number keeps two apart, as in ka and ka2. Two accepted pairs with the same stems, such as "tree" and "medicine", don't support each other, but both count for a third.
 - **Plurals.** Two forms are a singular and its plural if they share a meaning and a stem, whatever its tones, and have the same number or none. A number is one digit at the end, and several digits are tones. Only the first is pasted, in one paste or over several, and it takes the other's meanings, even those that come in a later paste. Both can still be listed, if they first came under different meanings, or after a correction or a new prefix. Then their accepted pairs with one partner count once, and the page says which isn't counted.
-- **Pasting.** A cell may have several words, and notes in parentheses. A word of over 40 characters, is left out, and so are the pasted words of a meaning that would have over 12 in one language. The preview says so.
+- **Pasting.** A cell may have several words, and notes in parentheses. A word of over 40 characters is left out, and so are the pasted words of a meaning that would have over 12 in one language. A word with no hyphen takes a pasted one, but a paste never moves a hyphen, so write -mutu to say for good that a word has no prefix. The preview says when a word or a hyphen is left out for these reasons.
 - **Tabs.** Open tabs stay in step, and a change in one clears Undo in the others.
 
 ## The code

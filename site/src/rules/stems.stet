@@ -60,6 +60,9 @@ pub fn word_key(form: Str) -> Text {
   unicode.nfc(spelled)
 }
 
+// Two forms of a word are hyphenated alike if these are the same.
+pub fn piece_keys(form: Str) -> List<Text> { cut_at_hyphens(form).map(piece => word_key(piece)) }
+
 // Two stems have the same key if they have the same sounds, whatever their tones.
 pub fn Parts.stem_key(self) -> Text { @stem.map(sound => sound.plain).join(" ") }
 

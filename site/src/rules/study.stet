@@ -134,6 +134,13 @@ pub fn Study.change_word(edit self, id: Int, form: Str, meanings: List<Text>) {
 }
 
 pub fn Study.add_meaning(edit self, id: Int, meaning: Str) {
+  claim identical(self, Study { ..old self, words: @words })
+  claim every other, earlier in old @words {
+    @words.has(other)
+      and @words[other] == Word { ..earlier, meanings: @words[other].meanings }
+      and every kept in earlier.meanings { @words[other].meanings.has(kept) }
+  }
+
   if edit @words.get(id) is some(word) { word.meanings.push(meaning) }
 }
 

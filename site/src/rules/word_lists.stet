@@ -46,7 +46,11 @@ pub fn read(pasted: Str, study: Study = Study()) -> Reading {
     }
   }
 
-  for edit list in reading.lists { reading.problems.append(list.drop_crowded_meanings(study)) }
+  for edit list in reading.lists {
+    reading.problems.append(list.drop_crowded_meanings(study))
+    reading.problems.append(list.hyphens_left_out(study))
+  }
+
   reading.lists.retain(list => not list.words.is_empty())
   reading
 }
@@ -98,6 +102,25 @@ fn WordList.drop_crowded_meanings(edit self, study: Study) -> List<Text> {
   )
 }
 
+// A paste never moves a hyphen, since the linguist may have put it there by hand.
+fn WordList.hyphens_left_out(self, study: Study) -> List<Text> {
+  language = study.language_named(@language)
+  present = study.words.values().filter(word => some(word.language) == language)
+  kept = hyphenated_forms(present.map(word => word.form) + @forms())
+  var problems = List<Text>()
+  for form in Set.of(@forms().filter(form => stems.has_hyphen(form))) {
+    earlier = kept[stems.word_key(form)]
+    if stems.piece_keys(form) == stems.piece_keys(earlier) { continue }
+    problems.push(
+      "{@language} already has “{form}” as “{earlier}”, which is kept. If it's another word, number it."
+    )
+  }
+
+  problems
+}
+
+fn WordList.forms(self) -> List<Text> { @words.map(listed => listed.form) }
+
 fn meaning_keys(meanings: [Text]) -> Set<Text> {
   Set.of(meanings.map(meaning => unicode.name_key(meaning)))
 }
@@ -137,13 +160,19 @@ pub fn WordList.add_to(self, edit study: Study) -> Int {
   ids = study.ids_by_key(language)
 
   // The hyphens go in first, since they decide which stems are the same.
-  hyphenated = @hyphenated_forms()
+  hyphenated = hyphenated_forms(@forms())
   for key, form in hyphenated {
-    if ids.get(key) is some(id) { study.change_word(id, form, copy study.words[id].meanings) }
+    invariant keeps_words(study.words, old study.words)
+
+    id = ids.get(key) else continue
+    if stems.has_hyphen(study.words[id].form) { continue }
+    study.change_word(id, form, copy study.words[id].meanings)
   }
 
   var index = Index(study, language)
   for listed in @words {
+    invariant keeps_words(study.words, old study.words)
+
     form = hyphenated.get(stems.word_key(listed.form)) else listed.form
     index.add(form, listed.meanings, edit study)
   }
@@ -161,12 +190,14 @@ spec fn keeps_word(word: Word, earlier: Word) -> Bool {
     and (word.form == earlier.form or not stems.has_hyphen(earlier.form))
 }
 
-// The last form with a hyphen that each word is listed in, by the word's key.
-fn WordList.hyphenated_forms(self) -> Map<Text, Text> {
-  Map.of(
-    @words.filter(listed => stems.has_hyphen(listed.form)),
-    listed => (stems.word_key(listed.form), listed.form),
-  )
+// The first form with a hyphen that each word is listed in, by the word's key.
+fn hyphenated_forms(forms: [Text]) -> Map<Text, Text> {
+  var hyphenated = Map<Text, Text>()
+  for form in forms {
+    if stems.has_hyphen(form) { _ = hyphenated.get_or_insert(stems.word_key(form), form) }
+  }
+
+  hyphenated
 }
 
 // The ids of one language's words: by their keys, by their plurals' keys, and by a stem with a
@@ -200,10 +231,16 @@ fn Index.new(study: Study, language: Int) -> Index {
 // A word gets every meaning that it's listed with, since a shared meaning is what ties it to its
 // singular or plural. It gets those of a plural that's left out too, unless another word has them.
 fn Index.add(edit self, form: Str, meanings: [Text], edit study: Study) {
+  claim identical(study.rulings, old study.rulings)
+  claim identical(study.kept_loans, old study.kept_loans)
+  claim keeps_words(study.words, old study.words)
+
   id = @word_for(form, meanings, edit study)
   is_plural = not @ids.has(stems.word_key(form))
   stem = @spelling.numbered_stem(study.words[id].form)
   for meaning in meanings {
+    invariant keeps_words(study.words, old study.words)
+
     edit holders = @holders.get_or_insert((stem, unicode.name_key(meaning)), [])
     if holders.has(id) or (is_plural and not holders.is_empty()) { continue }
     holders.push(id)
@@ -214,6 +251,10 @@ fn Index.add(edit self, form: Str, meanings: [Text], edit study: Study) {
 // A singular and its plural share a meaning and a stem. Only the first becomes a word, and it
 // stands for the second in this paste and in any later one.
 fn Index.word_for(edit self, form: Str, meanings: [Text], edit study: Study) -> Int {
+  claim identical(study.rulings, old study.rulings)
+  claim identical(study.kept_loans, old study.kept_loans)
+  claim keeps_words(study.words, old study.words)
+
   key = stems.word_key(form)
   if @ids.get(key) is some(id) { return id }
   for id in @singulars.get(key) else [] {

@@ -196,6 +196,18 @@ test "pasting again adds what's new, takes new hyphens, and keeps the verdicts" 
   expect made.rulings.size == 1
 }
 
+test "a word keeps the hyphens that it was first given, and other ones are reported" {
+  clash = "Ama already has “-kula” as “ku-la”, which is kept. If it's another word, number it."
+  both = "x,Ama\neat,ku-la\ngrow,-kula"
+  expect pasted(both) == ["Ama ku-la eat; grow"] and read(both).problems == [clash]
+
+  var made = Study()
+  _ = pasted_into(edit made, "x,Ama\neat,ku-la")
+  expect read("x,Ama\ngrow,-kula", made).problems == [clash]
+  expect read("x,Ama,Bele\ngrow,Ku=la / kula / -kula2,-kula", made).problems.is_empty()
+  expect pasted_into(edit made, "x,Ama\ngrow,-kula") == ["Ama ku-la eat; grow"]
+}
+
 test "prefixes are guessed only in a list that doesn't mark them" {
   var made = Study()
   _ = pasted_into(edit made, "x,Ama,Bele\na,mu-tu,mu-tu\nb,bala,bala\nc,ta,ta\nd,,ti")
