@@ -111,3 +111,12 @@ test "pasting a list again doesn't undo a correction to a prefix" {
   paste_lists(tab, "meaning,Ama,Bele\near,ma-tu,mad\nbow,mu-tak,lag")
   expect counts.has("m : m 1") and tab.texts(css(".tally")) == counts
 }
+
+test "a loan doesn't count when it's typed again with a Greek epsilon" {
+  tab = open_tab("/")
+  paste_lists(tab, "meaning,A,B\nbook,lɛɛta,lɛɛta\nletter,lεεta,rɛɛd")
+  tab.click("Borrowed")
+  expect heading(tab) == "‘letter’"
+  tab.click("Related")
+  expect tab.count(css(".tally")) == 0
+}
