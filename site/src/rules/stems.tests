@@ -152,3 +152,44 @@ test "a form is grouped into sounds, and cut, as a plain model does it" (strokes
 }
 
 test "any text can be taken apart" (form: Text) { _ = shown(form) }
+
+// Each row has the ways that one letter or sign gets typed, with the right one first.
+const typings: List<Text> = [
+  "ɛ Ɛ ε є ԑ", "ə Ə ǝ Ǝ ә", "a а", "e е", "i і", "o ο о", "ɑ α", "ɩ ι", "ɷ ω", "ŋ Ŋ η", "ɣ γ",
+  "g ɡ", "' ’ ‘ ʼ ꞌ Ꞌ", "- ‐ ‑ ‒ – — \u{2212}", "t",
+]
+
+data Typing { letter: u8, way: u8, is_doubled: Bool, has_tone: Bool }
+type Typings = List<Typing> where it.size <= 6
+
+fn Typing.text(self, way: Int) -> Text {
+  ways = typings[Int(@letter) % typings.size].words().list()
+  chosen = ways[way % ways.size]
+  tone = if @has_tone and letters.is_vowel(ways[0]) { "\u{301}" } else { "" }
+  unicode.nfc("{chosen}{tone}{if @is_doubled { chosen } else { "" }}")
+}
+
+fn expect_read_alike(form: Str, right: Str) {
+  spelling = Spelling(usual_prefixes, usual_sounds)
+  expect word_key(form) == word_key(right)
+  expect spelling.take_apart(form).stem.map(sound => (sound.plain, sound.place))
+    == spelling.take_apart(right).stem.map(sound => (sound.plain, sound.place))
+}
+
+test "each way to type a letter is read as that letter" {
+  for row in typings {
+    ways = row.words().list()
+    for way in ways {
+      expect_read_alike("ku{way}{way}gu", "ku{ways[0]}{ways[0]}gu")
+    }
+  }
+
+  expect Set.of(typings.map(row => word_key("ku{row.words().list()[0]}"))).size == typings.size
+}
+
+test "a word has the same key and the same stem, whichever keyboard typed it" (word: Typings) {
+  expect_read_alike(
+    word.map(typing => typing.text(Int(typing.way))).join(""),
+    word.map(typing => typing.text(0)).join(""),
+  )
+}
