@@ -98,3 +98,15 @@ test "a loan's plural stays out of the table when the singular is removed" {
   made.remove_word(row(0).left)
   expect table_of(made).witnesses.is_empty()
 }
+
+test "an alignment that an earlier version saved under a lookalike is kept" {
+  var made = study_of(["ear kεta la"])
+  links = [Link { left: 0, right: 0 }, Link { left: 1, right: 1 }]
+  made.rule(row(0), Ruling {
+    verdict: :related,
+    seen: Seen { left_stem: "k ε t a", right_stem: "l a", links },
+  })
+
+  expect table_of(made).cells.keys().map(shown => shown.label())
+    == ["k : l", "ɛ : a", "t : ∅", "a : ∅"]
+}

@@ -5,12 +5,12 @@ import unicode
 // no tone marks.
 pub data Letter { written: Text, plain: Text }
 
-// These are the IPA's vowels, then its older and unofficial ones, and then the Greek and Cyrillic
-// letters that get typed for them. In Cameroon's alphabets y is a consonant.
-const vowels = ["aeiouɛɔəɨʉɪʊɑæøœɤɯʌɐɒʏɘɵɜɞɶ", "ɚɝᵻᵿɩɷʚǝıᴀᴇꞷɿʅʮʯⱥɇ", "αειουωаеєіоәԑ"].join("")
+// These are the IPA's vowels, and then its older and unofficial ones. In Cameroon's alphabets y is a
+// consonant.
+const vowels = ["aeiouɛɔəɨʉɪʊɑæøœɤɯʌɐɒʏɘɵɜɞɶ", "ɚɝᵻᵿɩɷʚıᴀᴇꞷɿʅʮʯⱥɇυ"].join("")
 
 const nasals = "mnŋɲ"
-const apostrophes = "'’ʼꞌ"
+const apostrophes = "'’‘ʼꞌꞋ"
 const tie_bars = "\u{35c}\u{361}"
 const tone_accents = "\u{300}\u{301}\u{302}\u{304}\u{30b}\u{30c}\u{30f}\u{1dc4}\u{1dc5}\u{1dc6}\u{1dc7}\u{1dc8}\u{1dc9}"
 
@@ -49,7 +49,26 @@ fn role_of(c: Char) -> Role {
 
 // Cameroon's alphabets write the glottal stop as an apostrophe, and keyboards have several.
 pub fn plain_form(c: Char) -> Text {
-  if is_among(c, apostrophes) { "'" } else if c == 'ɡ' { "g" } else { "{unicode.lower_char(c)}" }
+  if is_among(c, apostrophes) { "'" } else { "{meant_by(unicode.lower_char(c))}" }
+}
+
+// These lookalikes, most of them Greek or Cyrillic, get typed for letters that a keyboard lacks.
+fn meant_by(c: Char) -> Char {
+  match c {
+    'а' => 'a'
+    'е' => 'e'
+    'і' => 'i'
+    'ο' | 'о' => 'o'
+    'ε' | 'є' | 'ԑ' => 'ɛ'
+    'ǝ' | 'ә' => 'ə'
+    'α' => 'ɑ'
+    'ι' => 'ɩ'
+    'ω' => 'ɷ'
+    'ɡ' => 'g'
+    'γ' => 'ɣ'
+    'η' => 'ŋ'
+    else => c
+  }
 }
 
 // Digits, punctuation and tone signs stay in `written`, and are never compared.

@@ -38,9 +38,11 @@ test "text with no letter has no letters" {
 // The IPA's chart, row by row. It leaves out y, which Cameroon's alphabets use for a consonant.
 const chart_vowels = "i ɨ ʉ ɯ u  ɪ ʏ ʊ  e ø ɘ ɵ ɤ o  ə  ɛ œ ɜ ɞ ʌ ɔ  æ ɐ  a ɶ ɑ ɒ"
 
-// Older and unofficial signs, and the Greek and Cyrillic letters that get typed for their
-// lookalikes.
-const other_vowels = "ɚ ɝ ᵻ ᵿ ɩ ɷ ʚ ǝ ı ᴀ ᴇ ꞷ ɿ ʅ ʮ ʯ ⱥ ɇ  α ε ι ο υ ω  а е є і о ә ԑ"
+// Older and unofficial signs.
+const other_vowels = "ɚ ɝ ᵻ ᵿ ɩ ɷ ʚ ı ᴀ ᴇ ꞷ ɿ ʅ ʮ ʯ ⱥ ɇ υ"
+
+// Each is typed as its first character, and read as its second.
+const lookalike_vowels = "ǝə αɑ εɛ ιɩ οo ωɷ аa еe єɛ іi оo әə ԑɛ"
 
 const consonants = [
   "p b t d ʈ ɖ c ɟ k ɡ g q ɢ ʔ ' m ɱ n ɳ ɲ ŋ ɴ ʙ r ʀ ⱱ ɾ ɽ ɸ β f v θ ð s z ʃ ʒ ʂ ʐ ç ʝ x ɣ χ ʁ ħ ʕ",
@@ -48,9 +50,11 @@ const consonants = [
 ].join(" ")
 
 test "every vowel is read as one, in capitals too, and its tone is never compared" {
-  for vowel in "{chart_vowels} {other_vowels}".words() {
+  for entry in "{chart_vowels} {other_vowels} {lookalike_vowels}".words() {
+    characters = entry.chars.map(c => "{c}")
+    (vowel, meant) = (characters[0], characters[characters.size - 1])
     for tone in ["", "\u{300}", "\u{301}", "\u{302}", "\u{304}", "\u{30c}"] {
-      expect plain("{vowel}{tone}") == [vowel] and is_vowel(vowel)
+      expect plain("{vowel}{tone}") == [meant] and is_vowel(meant)
       expect plain("{unicode.upper(vowel)}{tone}").map(letter => is_vowel(letter)) == [true]
     }
   }

@@ -42,7 +42,7 @@ fn items_of(list: Str) -> List<List<Letter>> {
   unicode.split_where(list, c => c == ',' or c.is_space()).map(item => letters.read(item))
 }
 
-fn is_hyphen(c: Char) -> Bool { c is '-' | '‐' | '‑' | '–' | '=' }
+fn is_hyphen(c: Char) -> Bool { c is '-' | '‐' | '‑' | '‒' | '–' | '—' | '\u{2212}' | '=' }
 
 fn cut_at_hyphens(form: Str) -> List<Str> { unicode.split_where(form, is_hyphen) }
 
@@ -53,7 +53,7 @@ pub fn has_hyphen(form: Str) -> Bool { cut_at_hyphens(form).size > 1 }
 // Two forms with the same key are the same word, however they are hyphenated, spaced or typed.
 pub fn word_key(form: Str) -> Text {
   var spelled = ""
-  for c in unicode.words(cut_at_hyphens(form).join("")).join(" ").chars {
+  for c in unicode.words(cut_at_hyphens(unicode.nfd(form)).join("")).join(" ").chars {
     if not unicode.is_default_ignorable(c) { spelled.add(letters.plain_form(c)) }
   }
 
@@ -65,6 +65,12 @@ pub fn piece_keys(form: Str) -> List<Text> { cut_at_hyphens(form).map(piece => w
 
 // Two stems have the same key if they have the same sounds, whatever their tones.
 pub fn Parts.stem_key(self) -> Text { @stem.map(sound => sound.plain).join(" ") }
+
+// A key that was saved by an earlier version may spell a sound in a way that's now read as another.
+pub fn is_same_stem(saved_key: Str, stem_key: Str) -> Bool {
+  saved_key == stem_key
+    or cut_at_spaces(saved_key).map(sound => joined(letters.read(sound)).plain).join(" ") == stem_key
+}
 
 pub fn Parts.written_stem(self) -> Text { @stem.map(sound => sound.written).join("") }
 
