@@ -110,3 +110,9 @@ test "an alignment that an earlier version saved under a lookalike is kept" {
   expect table_of(made).cells.keys().map(shown => shown.label())
     == ["k : l", "ɛ : a", "t : ∅", "a : ∅"]
 }
+
+test "a loan's plural is a loan, even if a downstep or a tone on l sets it apart" {
+  plural = each("bi-ta\u{a71d}lal", "bi-talaĺ")
+  made = study_of(["book e-talal talal borrowed", "book {plural} darar related"])
+  expect table_of(made).witnesses.is_empty()
+}
