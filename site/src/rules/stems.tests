@@ -193,3 +193,45 @@ test "a word has the same key and the same stem, whichever keyboard typed it" (w
     word.map(typing => typing.text(0)).join(""),
   )
 }
+
+// Any vowel, nasal, liquid or glide can carry an accent for tone.
+const tone_bearers = "a ɛ ʉ ã m ɱ n ɳ ɲ ŋ l r ɾ w y"
+const tone_accents = "\u{300}\u{301}\u{302}\u{304}\u{30b}\u{30c}\u{30d}\u{30f}\u{1dc4}\u{1dc7}"
+
+// Unicode's runs of signs for tone and stress, which stand beside any letter.
+fn tone_signs() -> List<Text> {
+  runs = [(0x2c6, 0x2cf), (0x2e5, 0x2eb), (0xa700, 0xa71f), (0xa788, 0xa788)]
+  var signs = List<Text>()
+  for (first, last) in runs {
+    for code in first..=last { signs.push("{Char(code)}") }
+  }
+
+  signs
+}
+
+data Toned { letter: u8, accent: u8?, sign: u8? }
+type TonedWord = List<Toned> where it.size <= 8
+
+test "no way of marking tone changes a word's stem" (word: TonedWord) {
+  (bearers, signs) = (tone_bearers.words().list(), tone_signs())
+  accents = tone_accents.chars.map(c => "{c}")
+  var plain = "ta", toned = "ta"
+  for drawn in word {
+    letter = bearers[Int(drawn.letter) % bearers.size]
+    accent = drawn.accent.map(at => accents[Int(at) % accents.size]) else ""
+    sign = drawn.sign.map(at => signs[Int(at) % signs.size]) else ""
+    plain.add("{letter}b")
+
+    // The one exception is ř, which is a flap.
+    toned.add("{letter}{if letter == "r" and accent == "\u{30c}" { "" } else { accent }}b{sign}")
+  }
+
+  spelling = Spelling(usual_prefixes, usual_sounds)
+  expect spelling.take_apart(toned).stem_key() == spelling.take_apart(plain).stem_key()
+}
+
+test "no sign for tone is compared, before a syllable or after it" {
+  for sign in tone_signs() {
+    expect Spelling("", "").take_apart("{sign}ta{sign}la{sign}").stem_key() == "t a l a"
+  }
+}
