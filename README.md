@@ -56,7 +56,7 @@ Drawn sessions of pasting, correcting and judging are checked against a plain mo
 
 ## What it decides that the brief doesn't
 
-- **Places.** Correspondences are counted apart for a stem's first consonant (C1), first vowel (V1), later consonants (C2) and later vowels (V2). The page knows no other conditioning, so a real split can look irregular until it has a few examples. Tone is shown but never compared. The vowels are the IPA's, with some older signs, but y is a consonant. A lookalike, such as Greek ε or η, is read as the ɛ or ŋ that it stands for.
+- **Places.** Correspondences are counted apart for a stem's first consonant (C1), first vowel (V1), later consonants (C2) and later vowels (V2). The page knows no other conditioning, so a real split can look irregular until it has a few examples. Tone is shown but never compared. An accent is tone on a vowel, a nasal, l, r, w or y, and elsewhere it's part of the letter, as it is in č and ř. The vowels are the IPA's, with some older signs, but y is a consonant. A lookalike, such as Greek ε or η, is read as the ɛ or ŋ that it stands for.
 - **Regular and irregular.** A column is regular if two other pairs show it. It's irregular if one of its sounds has another partner at that place, by three pairs to none or six to one. Of two equal rivals, the first in the alphabet is named. The fit is a weighted average for ordering the queue, and isn't a probability.
 - **Second looks.** An accepted pair comes back when it has an irregular column that you hadn't seen. An unrelated one comes back when it turns wholly regular, and so does a borrowed one if it also shows a sound change.
 - **Other meanings.** Such a pair is proposed when every column is regular, three sounds line up, and neither word is a loan or has a relative yet.

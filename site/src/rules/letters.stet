@@ -12,10 +12,13 @@ const vowels = ["aeiouɛɔəɨʉɪʊɑæøœɤɯʌɐɒʏɘɵɜɞɶ", "ɚɝᵻᵿ
 const nasals = "mnŋɲ"
 const apostrophes = "'’‘ʼꞌꞋ"
 const tie_bars = "\u{35c}\u{361}"
-const tone_accents = "\u{300}\u{301}\u{302}\u{304}\u{30b}\u{30c}\u{30f}\u{1dc4}\u{1dc5}\u{1dc6}\u{1dc7}\u{1dc8}\u{1dc9}"
+const tone_accents = "\u{300}\u{301}\u{302}\u{304}\u{30b}\u{30c}\u{30d}\u{30f}\u{1dc4}\u{1dc5}\u{1dc6}\u{1dc7}\u{1dc8}\u{1dc9}"
+
+// These consonants can carry a tone, as any vowel can.
+const sonorants = "mɱnɳɲŋlrɾwy"
 
 // These are written beside a letter for tone or stress, though Unicode calls them letters.
-const tone_signs = "ꜛꜜˈˌ"
+fn is_tone_sign(c: Char) -> Bool { c is '\u{2c6}'..='\u{2cf}' | '\u{a717}'..='\u{a71f}' | '\u{a788}' }
 
 fn is_among(c: Char, characters: Str) -> Bool { characters.contains("{c}") }
 
@@ -41,7 +44,7 @@ type Role = base | attached | tone_accent | silent
 fn role_of(c: Char) -> Role {
   if is_among(c, apostrophes) { return :base }
   if is_among(c, tone_accents) { return :tone_accent }
-  if is_among(c, tone_signs) { return :silent }
+  if is_tone_sign(c) { return :silent }
   if unicode.mark_category(c) is not none { return :attached }
   if unicode.category(c) == :modifier_letter { return :attached }
   if unicode.is_letter(c) { :base } else { :silent }
@@ -83,7 +86,7 @@ pub fn read(text: Str) -> List<Letter> {
     }
 
     letter.written.push_char(c)
-    if is_compared(role, letter.plain) { letter.plain.add(plain_form(c)) }
+    if is_compared(c, role, letter.plain) { letter.plain.add(plain_form(c)) }
     has_base = has_base or role == :base
     is_tied = is_among(c, tie_bars) or (is_tied and role != :base)
   }
@@ -92,13 +95,19 @@ pub fn read(text: Str) -> List<Letter> {
   letters
 }
 
-// Only vowels and nasals carry tone, so the accent of č or ś is part of the letter.
-fn is_compared(role: Role, so_far: Str) -> Bool {
+fn is_compared(c: Char, role: Role, so_far: Str) -> Bool {
   match role {
     :base | :attached => true
-    :tone_accent => not so_far.is_empty() and not is_vowel(so_far) and not is_nasal(so_far)
+    :tone_accent => not marks_tone(c, so_far)
     :silent => false
   }
+}
+
+// The accent of č or ś is part of the letter, and so is that of the flap ř.
+fn marks_tone(accent: Char, letter: Str) -> Bool {
+  base = base_of(letter) else return true
+  if letter == "r" and accent == '\u{30c}' { return false }
+  is_vowel(letter) or is_among(base, sonorants)
 }
 
 fn composed(letter: Letter) -> Letter {

@@ -16,6 +16,7 @@ test "no tone mark is compared, on a vowel or a nasal" {
 }
 
 test "an accent that isn't tone is part of its letter" {
+  expect plain("řśŕ") == ["ř", "ś", "r"]
   expect plain("čã́") == ["č", "ã"]
   expect plain("c\u{30c}a\u{303}") == ["č", "ã"]
 }

@@ -69,7 +69,8 @@ pub fn Parts.stem_key(self) -> Text { @stem.map(sound => sound.plain).join(" ") 
 // A key that was saved by an earlier version may spell a sound in a way that's now read as another.
 pub fn is_same_stem(saved_key: Str, stem_key: Str) -> Bool {
   saved_key == stem_key
-    or cut_at_spaces(saved_key).map(sound => joined(letters.read(sound)).plain).join(" ") == stem_key
+    or cut_at_spaces(saved_key).map(sound => joined(letters.read(sound)).plain).join(" ")
+      == stem_key
 }
 
 pub fn Parts.written_stem(self) -> Text { @stem.map(sound => sound.written).join("") }
