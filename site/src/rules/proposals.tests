@@ -1,4 +1,5 @@
 import random
+import ./alignment
 import ./examples { lexicon_of, study_of }
 import ./study { Study }
 
@@ -33,4 +34,41 @@ test "the search by sound stays narrow when many later sounds are regularly lost
   words = lexicon_of(made)
   accepted = Set.of(made.rulings.keys().flat_map(pair => [pair.left, pair.right]))
   expect 0 < by_sound(words, Table(made, words), accepted).size < 1400 * 1400 / 100
+}
+
+type Letter = t | l | a | u
+type Form = List<Letter> where 1 <= it.size <= 5
+data Row { left: Form, right: Form, is_accepted: Bool }
+type Rows = List<Row> where it.size <= 16
+
+fn Row.text(self) -> Text {
+  (left, right) = (@left.map(it => it.name).join(""), @right.map(it => it.name).join(""))
+  "thing {left} {right} {if @is_accepted { "related" } else { "" }}"
+}
+
+// Whether the stems have any alignment with three links, where two pairs show each column.
+fn can_be_regular(left: Entry, right: Entry, table: Table) -> Bool {
+  links = alignment.best_links(left.parts.stem, right.parts.stem, shown => {
+    if table.behind(shown).size < 2 { return -100 }
+    if shown.left is none or shown.right is none { 0 } else { 1 }
+  })
+
+  links.size >= 3
+    and alignment.columns(left.parts.stem, right.parts.stem, links)
+      .all(shown => table.behind(shown).size >= 2)
+}
+
+test "the search by sound finds each pair that can be wholly regular, and no other" (rows: Rows) {
+  set_time_limit(5m)
+  made = study_of(rows.map(row => row.text()))
+  words = lexicon_of(made)
+  table = Table(made, words)
+  var expected = List<(Int, Int)>()
+  for _, left in words.left {
+    for _, right in words.right {
+      if can_be_regular(left, right, table) { expected.push((left.id, right.id)) }
+    }
+  }
+
+  expect by_sound(words, table, Set()).map(pair => (pair.left, pair.right)).sorted() == expected
 }
