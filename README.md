@@ -52,7 +52,7 @@ The proofs begin once text has been read, and they end at what the page is given
 - **Scoring:** that the likely alignment is the best one, the weights in the fit, and recording which columns you had seen to be regular or irregular when you gave a verdict.
 - **The page:** that it hands the rules the present study, and all of the drawing, saving, undo and invented families.
 
-Drawn sessions of pasting, correcting and judging are checked against a plain model of the table. A saved study or a backup is checked as it's read, and is refused if a verdict names a missing word. By hand, with 1,700 meanings in four languages and 1,000 verdicts, a verdict took about a tenth of a second.
+Drawn sessions of pasting, correcting and judging are checked against a plain model of the table. A saved study or a backup is checked as it's read, and is refused if a verdict names a missing word. By hand, in Chromium, with 1,700 invented meanings and 1,000 verdicts, a verdict took about a tenth of a second. With 600 verdicts on less regular words, where thousands of pairs are proposed by chance, it took under half a second.
 
 ## What it decides that the brief doesn't
 

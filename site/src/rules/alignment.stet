@@ -22,16 +22,16 @@ pub fn Match.label(self) -> Text { "{@left_label()} : {@right_label()}" }
 pub fn Match.full_label(self) -> Text { "{@label()} ({@place.code})" }
 
 // Two sounds at different places count at the later one.
-fn both(left: Sound, right: Sound) -> Match {
+pub fn both(left: Sound, right: Sound) -> Match {
   place = if Int(left.place) > Int(right.place) { left.place } else { right.place }
   Match { place, left: left.plain, right: right.plain }
 }
 
-fn left_alone(sound: Sound) -> Match {
+pub fn left_alone(sound: Sound) -> Match {
   Match { place: sound.place, left: sound.plain, right: none }
 }
 
-fn right_alone(sound: Sound) -> Match {
+pub fn right_alone(sound: Sound) -> Match {
   Match { place: sound.place, left: none, right: sound.plain }
 }
 

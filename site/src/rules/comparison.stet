@@ -6,9 +6,8 @@ import ./lexicon { Lexicon }
 import ./proposals
 import ./study { Pair, Ruling, Study, Verdict }
 
-// Words with different meanings match by chance more often, so they need three sounds lined up,
-// and they wait behind an equally good pair that shares its meaning.
-const least_links_across_meanings = 3
+// Words with different meanings match by chance more often, so they wait behind an equally good
+// pair that shares its meaning.
 const cost_of_different_meanings = 15
 
 // `meaning` is what the two words share, if anything.
@@ -222,7 +221,7 @@ fn words_with_relatives(study: Study, words: Lexicon) -> Set<Int> {
 }
 
 fn is_worth_proposing(assessed: Assessment) -> Bool {
-  assessed.is_regular() and assessed.links.size >= least_links_across_meanings
+  assessed.is_regular() and assessed.links.size >= proposals.least_links
 }
 
 fn Case.priority(self) -> Int {

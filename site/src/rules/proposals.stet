@@ -1,8 +1,10 @@
 // Finds the pairs that are worth a linguist's time.
 import unicode
+import ./alignment { Match }
 import ./assessment { regular_support }
 import ./evidence { Table }
 import ./lexicon { Entry, Lexicon }
+import ./stems { Sound }
 import ./study { Pair }
 
 // Meanings are compared without regard to case or spacing.
@@ -32,8 +34,12 @@ pub fn by_meaning(words: Lexicon) -> Map<Pair, Text> {
   pairs
 }
 
+// Words with different meanings match by chance more often, so they need three sounds lined up.
+pub const least_links = 3
+
 // The right-hand stems as a tree of their sounds, whose root is the first branch.
-data Branch { next: Map<Text, Size> = Map(), words: List<Int> = [] }
+data Branch { next: List<Twig> = [], words: List<Int> = [] }
+data Twig { sound: Sound, to: Size }
 
 fn tree_of(entries: Map<Int, Entry>, left_out: Set<Int>) -> List<Branch> {
   claim every branch in result {
@@ -45,12 +51,13 @@ fn tree_of(entries: Map<Int, Entry>, left_out: Set<Int>) -> List<Branch> {
     if left_out.has(id) { continue }
     var at: Size = 0
     for sound in entry.parts.stem {
-      if not tree[at].next.has(sound.plain) {
-        tree[at].next[sound.plain] = tree.size
+      to = tree[at].next.first_where(twig => twig.sound.plain == sound.plain)?.to else tree.size
+      if to == tree.size {
+        tree[at].next.push(Twig { sound, to })
         tree.push(Branch {})
       }
 
-      at = tree[at].next[sound.plain]
+      at = to
     }
 
     tree[at].words.push(id)
@@ -59,73 +66,61 @@ fn tree_of(entries: Map<Int, Entry>, left_out: Set<Int>) -> List<Branch> {
   tree
 }
 
-// What each left-hand sound regularly becomes, at any place. None is nothing, on either side.
-type Outcomes = Map<Text?, Set<Text?>>
-
-fn outcomes_of(table: Table) -> Outcomes {
-  var outcomes = Outcomes()
-  for shown, cell in table.cells {
-    if cell.size >= regular_support { outcomes.get_or_insert(shown.left, Set()).add(shown.right) }
-  }
-
-  outcomes
-}
-
-// The pairs, whatever they mean, where regular correspondences could turn the left stem into the
-// right one. Following them down a tree is far quicker than aligning every word with every other.
-// It ignores places, so each pair still has to be assessed.
+// The pairs, whatever they mean, that can be lined up so that two pairs in the table show each
+// column. Following the columns down a tree is far quicker than aligning every word with every
+// other. That needn't be a pair's likely alignment, so each still has to be assessed.
 pub fn by_sound(words: Lexicon, table: Table, left_out: Set<Int>) -> List<Pair> {
   claim every pair in result {
     words.has(pair) and not left_out.has(pair.left) and not left_out.has(pair.right)
   }
 
   tree = tree_of(words.right, left_out)
-  outcomes = outcomes_of(table)
+  regular = Set.of(table.cells.keys().filter(shown => table.cells[shown].size >= regular_support))
   var pairs = List<Pair>()
   for id, entry in words.left {
     if left_out.has(id) { continue }
-    for right in predicted(entry, tree, outcomes) { pairs.push(Pair { left: id, right }) }
+    for right in predicted(entry.parts.stem, tree, regular) { pairs.push(Pair { left: id, right }) }
   }
 
   pairs
 }
 
-// A walk has used up `done` sounds of the left stem, and has reached the branch `at`.
-data Walk { done: Size, at: Size }
+// A walk has used up `done` sounds of the left stem, and has reached the branch `at`. Its links are
+// only counted until there are enough.
+data Walk { done: Size, at: Size, links: Size }
 
-fn predicted(entry: Entry, tree: [Branch], outcomes: Outcomes) -> List<Int> {
+fn predicted(stem: [Sound], tree: [Branch], regular: Set<Match>) -> List<Int> {
   claim every id in result {
     any branch in tree { branch.words.has(id) }
   }
 
-  stem = entry.parts.stem
-  var found = List<Int>(), tried = Set<Walk>(), to_try: List<Walk> = [Walk { done: 0, at: 0 }]
+  var found = List<Int>(), tried = Set<Walk>()
+  var to_try: List<Walk> = [Walk { done: 0, at: 0, links: 0 }]
   while to_try.pop() is some(walk) {
-    if tried.has(walk) { continue }
+    if walk.links + stem.size - walk.done < least_links or tried.has(walk) { continue }
     tried.add(walk)
-    for at in reached(tree, walk.at, outcomes, none) { to_try.push(Walk { done: walk.done, at }) }
-    if stem.get(walk.done) is some(sound) {
-      for at in reached(tree, walk.at, outcomes, sound.plain) {
-        to_try.push(Walk { done: walk.done + 1, at })
-      }
-    } else {
-      found.extend(tree[walk.at].words)
-    }
+    if walk.done == stem.size { found.extend(tree[walk.at].words) }
+    to_try.append(walk.steps(stem, tree[walk.at], regular))
   }
 
   found
 }
 
-// The branches that one left-hand sound can lead to.
-fn reached(tree: [Branch], from: Size, outcomes: Outcomes, sound: Text?) -> List<Size> {
-  var branches = List<Size>()
-  for outcome in outcomes.get(sound) else return [] {
-    if outcome is some(right) {
-      if tree[from].next.get(right) is some(at) { branches.push(at) }
-    } else {
-      branches.push(from)
+// Where one more regular column can lead.
+fn Walk.steps(self, stem: [Sound], branch: Branch, regular: Set<Match>) -> List<Walk> {
+  var steps = List<Walk>()
+  for twig in branch.next {
+    if regular.has(alignment.right_alone(twig.sound)) { steps.push(Walk { ..self, at: twig.to }) }
+  }
+
+  sound = stem.get(@done) else return steps
+  if regular.has(alignment.left_alone(sound)) { steps.push(Walk { ..self, done: @done + 1 }) }
+  for twig in branch.next {
+    if sound.place.is_vowel != twig.sound.place.is_vowel { continue }
+    if regular.has(alignment.both(sound, twig.sound)) {
+      steps.push(Walk { done: @done + 1, at: twig.to, links: min(@links + 1, least_links) })
     }
   }
 
-  branches
+  steps
 }

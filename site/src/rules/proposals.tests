@@ -3,13 +3,10 @@ import ./alignment
 import ./examples { lexicon_of, study_of }
 import ./study { Study }
 
-const consonants = "p b t d k g m n ŋ f s z l w y mb nd ŋg ts dz"
-const vowels = "i e ɛ a ə ɔ o u ʉ"
-
 // The first rows are accepted. As in real lists, about one of their sounds in seven is irregular,
 // and as many of the later ones are lost on one side. The other rows are strangers.
-fn untidy_study(rows: Int, accepted: Int) -> Study {
-  var rng = random.new(1), lines = List<Text>()
+fn untidy_study(consonants: Str, vowels: Str, rows: Int, accepted: Int, seed: Int = 1) -> Study {
+  var rng = random.new(seed), lines = List<Text>()
   for row in 0..rows {
     var left = "", right = ""
     for position in 0..3 + rng.below(3) {
@@ -30,7 +27,8 @@ fn untidy_study(rows: Int, accepted: Int) -> Study {
 // Each pair that it finds has to be assessed again after every verdict.
 test "the search by sound stays narrow when many later sounds are regularly lost" {
   set_time_limit(2m)
-  made = untidy_study(1700, 300)
+  consonants = "p b t d k g m n ŋ f s z l w y mb nd ŋg ts dz"
+  made = untidy_study(consonants, "i e ɛ a ə ɔ o u ʉ", 1700, 300)
   words = lexicon_of(made)
   accepted = Set.of(made.rulings.keys().flat_map(pair => [pair.left, pair.right]))
   expect 0 < by_sound(words, Table(made, words), accepted).size < 1400 * 1400 / 100
@@ -58,9 +56,8 @@ fn can_be_regular(left: Entry, right: Entry, table: Table) -> Bool {
       .all(shown => table.behind(shown).size >= 2)
 }
 
-test "the search by sound finds each pair that can be wholly regular, and no other" (rows: Rows) {
-  set_time_limit(5m)
-  made = study_of(rows.map(row => row.text()))
+// Returns how many pairs there are.
+fn expect_the_regular_pairs(made: Study) -> Int {
   words = lexicon_of(made)
   table = Table(made, words)
   var expected = List<(Int, Int)>()
@@ -71,4 +68,15 @@ test "the search by sound finds each pair that can be wholly regular, and no oth
   }
 
   expect by_sound(words, table, Set()).map(pair => (pair.left, pair.right)).sorted() == expected
+  expected.size
+}
+
+test "the search by sound finds each pair that can be wholly regular, and no other" (rows: Rows) {
+  set_time_limit(5m)
+  _ = expect_the_regular_pairs(study_of(rows.map(row => row.text())))
+}
+
+test "it does so too where there are so few sounds that many columns and gaps are regular" {
+  set_time_limit(2m)
+  expect expect_the_regular_pairs(untidy_study("t l k", "a u", 40, 30, seed: each(0..10))) > 0
 }
