@@ -80,3 +80,11 @@ test "it does so too where there are so few sounds that many columns and gaps ar
   set_time_limit(2m)
   expect expect_the_regular_pairs(untidy_study("t l k", "a u", 40, 30, seed: each(0..10))) > 0
 }
+
+// A filler such as NA, in the empty cells of two lists, is read as one word with many meanings.
+test "two words with thousands of meanings are paired at once" {
+  var made = study_of(["first NA NA"])
+  meanings = List.filled_by(3000, i => "meaning {i}")
+  for id in made.words.keys() { made.change_word(id, "NA", meanings) }
+  expect by_meaning(lexicon_of(made)).values() == [meanings.join("; ")]
+}
