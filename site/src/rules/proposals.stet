@@ -9,7 +9,7 @@ import ./study { Pair }
 
 // Meanings are compared without regard to case or spacing.
 pub fn shared_meanings(left: Entry, right: Entry) -> List<Text> {
-  keys = right.word.meanings.map(meaning => unicode.name_key(meaning))
+  keys = Set.of(right.meaning_keys)
   left.word.meanings.filter(meaning => keys.has(unicode.name_key(meaning)))
 }
 
@@ -26,7 +26,9 @@ pub fn by_meaning(words: Lexicon) -> Map<Pair, Text> {
   for id, left in words.left {
     for meaning in left.word.meanings {
       for right in holders.get(unicode.name_key(meaning)) else [] {
-        pairs[Pair { left: id, right }] = shared_meanings(left, words.right[right]).join("; ")
+        pair = Pair { left: id, right }
+        if pairs.has(pair) { continue }
+        pairs[pair] = shared_meanings(left, words.right[right]).join("; ")
       }
     }
   }
