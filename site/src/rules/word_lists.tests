@@ -251,3 +251,8 @@ test "pasting any text twice is the same as pasting it once" (text: Text) {
   once = pasted_into(edit made, "x\tAma\tBele\n{text}")
   expect pasted_into(edit made, "x\tAma\tBele\n{text}") == once
 }
+
+test "two ditto marks don't run the rows between them together" {
+  reading = read("x\tAma\tBele\nbow\t\"\tlu\near\tta\tla\nash\t\"\tlo")
+  expect reading == Reading { problems: ["Line 2 can't be read. Check its quotation marks."] }
+}
