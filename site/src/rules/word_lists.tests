@@ -256,3 +256,37 @@ test "two ditto marks don't run the rows between them together" {
   reading = read("x\tAma\tBele\nbow\t\"\tlu\near\tta\tla\nash\t\"\tlo")
   expect reading == Reading { problems: ["Line 2 can't be read. Check its quotation marks."] }
 }
+
+type Cell = word | blank | ditto | quoted | opened | closed | two_lines
+type Sheet = List<(Cell, Cell)> where it.size <= 5
+
+fn Cell.text(self, word: Str) -> Text {
+  match self {
+    :word => word
+    :blank => ""
+    :ditto => "\""
+    :quoted => "\"{word}\""
+    :opened => "\"{word}"
+    :closed => "{word}\""
+    :two_lines => "\"(a note)\n{word}\""
+  }
+}
+
+test "whatever quotes a spreadsheet has, each word lands in its own place or there's a problem" (
+  sheet: Sheet,
+) {
+  var text = "x\tAma\tBele", expected = List<Text>()
+  for i, (left, right) in sheet {
+    text.add("\nrow {i}\t{left.text("ta{i}")}\t{right.text("lu{i}")}")
+    if left is not :blank | :ditto { expected.push("Ama ta{i} row {i}") }
+    if right is not :blank | :ditto { expected.push("Bele lu{i} row {i}") }
+  }
+
+  if sheet.all(((a, b)) => [a, b].all(cell => cell is not :ditto | :opened)) {
+    expect read(text).problems.is_empty()
+  }
+
+  if read(text).problems.is_empty() {
+    expect pasted(text).map(word => word.replace("\"", "")).sorted() == expected.sorted()
+  }
+}
