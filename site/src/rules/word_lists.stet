@@ -25,11 +25,11 @@ pub fn read(pasted: Str, study: Study = Study()) -> Reading {
   text = csv.repair(pasted, separator, csv.Leniency { quotes: :allow_bare })
   var reading = Reading {}, rows = csv.reader(text, separator), has_header = false
   loop {
-    has_row = rows.next() catch error {
-      return Reading { problems: ["Line {error.line} can't be read. Check its quotation marks."] }
-    }
-
+    has_row = rows.next() catch error { return misquoted(error.line) }
     if not has_row { break }
+
+    // A spreadsheet's cell has no tab, so this is two stray quotes and all that lies between them.
+    if rows.row.any(cell => cell.has('\t')) { return misquoted(rows.line) }
     cells = rows.row.map(cell => Text(unicode.trim(cell)))
     if cells.all(cell => cell.is_empty()) { continue }
     if has_header {
@@ -53,6 +53,10 @@ pub fn read(pasted: Str, study: Study = Study()) -> Reading {
 
   reading.lists.retain(list => not list.words.is_empty())
   reading
+}
+
+fn misquoted(line: Size) -> Reading {
+  Reading { problems: ["Line {line} can't be read. Check its quotation marks."] }
 }
 
 fn Reading.add_row(edit self, cells: [Text], line: Size) {
