@@ -290,3 +290,13 @@ test "whatever quotes a spreadsheet has, each word lands in its own place or the
     expect pasted(text).map(word => word.replace("\"", "")).sorted() == expected.sorted()
   }
 }
+
+test "a meaning can't get too many words from two columns, or behind words that are listed again" {
+  (some_words, others) = ("bu/du/fu/gu/hu/ku/lu", "bo/do/fo/go/ho/ko/lo")
+  expect pasted("x,Ama,AMA\nnoun,{some_words},{others}\near,,ta") == ["Ama ta ear"]
+
+  var made = Study()
+  _ = pasted_into(edit made, "x,Ama\nnoun,{some_words}")
+  again = "x,Ama\nthing,{some_words}\nnoun,{others}"
+  expect read(again, made).problems[0].starts_with("Ama has 14 words for “noun”")
+}
