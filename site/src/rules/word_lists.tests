@@ -300,3 +300,24 @@ test "a meaning can't get too many words from two columns, or behind words that 
   again = "x,Ama\nthing,{some_words}\nnoun,{others}"
   expect read(again, made).problems[0].starts_with("Ama has 14 words for “noun”")
 }
+
+// A run of different words, under one meaning and in one of two columns.
+data Run { is_noun: Bool, first: u8, size: u8, is_second_column: Bool }
+type Runs = List<Run> where it.size <= 3
+type Pastes = List<Runs> where it.size <= 3
+
+fn Run.text(self) -> Text {
+  forms = List.filled_by(Int(@size) % 12 + 1, i => "ta{"l".repeat((Int(@first) + i) % 24)}")
+  "\n{if @is_noun { "noun" } else { "verb" }},{if @is_second_column { "," } else { "" }}{forms.join("/")}"
+}
+
+test "no pastes give a meaning over 12 words in one language" (pastes: Pastes) {
+  set_time_limit(2m)
+  var made = Study()
+  for runs in pastes {
+    _ = pasted_into(edit made, "x,Ama,Ama{runs.map(run => run.text()).join("")}")
+    for meaning in ["noun", "verb"] {
+      expect made.words.count((_, word) => word.meanings.has(meaning)) <= 12
+    }
+  }
+}
