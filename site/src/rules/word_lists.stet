@@ -46,6 +46,7 @@ pub fn read(pasted: Str, study: Study = Study()) -> Reading {
     }
   }
 
+  reading.lists = one_for_each_language(reading.lists)
   for edit list in reading.lists {
     reading.problems.append(list.drop_crowded_meanings(study))
     reading.problems.append(list.hyphens_left_out(study))
@@ -79,18 +80,30 @@ fn Reading.add_row(edit self, cells: [Text], line: Size) {
   }
 }
 
-// The language's present words count too, apart from those that are listed again.
+// Two columns may have one name, as they do for singulars and plurals.
+fn one_for_each_language(lists: [WordList]) -> List<WordList> {
+  var by_name = Map<Text, WordList>()
+  for list in lists {
+    by_name.get_or_insert(unicode.name_key(list.language), WordList { language: list.language }).words.extend(list.words)
+  }
+
+  by_name.values()
+}
+
+// The language's present words count too, unless they're listed again under the same meaning.
 fn WordList.drop_crowded_meanings(edit self, study: Study) -> List<Text> {
-  var counts = Map<Text, Int>()
+  var counts = Map<Text, Int>(), counted = Set<(Text, Text)>()
   for listed in @words {
-    for meaning in meaning_keys(listed.meanings) { counts.get_or_insert(meaning, 0) += 1 }
+    for meaning in meaning_keys(listed.meanings) {
+      counts.get_or_insert(meaning, 0) += 1
+      counted.add((stems.word_key(listed.form), meaning))
+    }
   }
 
   if study.language_named(@language) is some(language) {
-    listed_keys = Set.of(@words.map(listed => stems.word_key(listed.form)))
     for key, id in study.ids_by_key(language) {
-      if listed_keys.has(key) { continue }
       for meaning in meaning_keys(study.words[id].meanings) {
+        if counted.has((key, meaning)) { continue }
         if edit counts.get(meaning) is some(count) { count += 1 }
       }
     }
