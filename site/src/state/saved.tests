@@ -50,3 +50,11 @@ test "two tabs share their verdicts, and neither can undo the other's" {
   expect queue(first) == ["sky"] and first.is_disabled("Undo")
   expect first.texts(css(".tally"))[0] == "t : l 2"
 }
+
+test "a pair that was put off stays put off when a verdict is undone" {
+  tab = open_with(rows)
+  tab.click("Later")
+  tab.click("Unrelated")
+  tab.click("Undo")
+  expect queue(tab) == ["bow", "sky", "ash"]
+}
