@@ -1,5 +1,5 @@
 import test_tabs { css, open_tab }
-import ../driving { heading, open_with, queue }
+import ../driving { go_to, heading, open_with, paste_lists, queue }
 
 with test_tabs
 
@@ -57,4 +57,46 @@ test "a pair that was put off stays put off when a verdict is undone" {
   tab.click("Unrelated")
   tab.click("Undo")
   expect queue(tab) == ["bow", "sky", "ash"]
+}
+
+type Errand =
+  | undo_and_redo
+  | withdraw
+  | remove_word
+  | paste_more
+  | visit_practice
+  | compare_others
+  | judge_in_other_tab
+
+test "a pair that was put off stays last, whatever else is done" {
+  set_time_limit(3m)
+  tab = open_with(rows + ["oil ma ma related", "egg bo nu"])
+  tab.click("Later")
+  expect queue(tab).last() == some("ash")
+  match each(Errand.all) {
+    :undo_and_redo => for button in ["Unrelated", "Undo", "Redo"] { tab.click(button) }
+    :withdraw => {
+      go_to(tab, "Verdicts")
+      tab.click("Withdraw the verdict on ma and ma")
+    }
+    :remove_word => {
+      go_to(tab, "Words")
+      tab.click("Edit bo in Ama")
+      tab.click("Remove")
+    }
+    :paste_more => paste_lists(tab, "meaning,Ama,Bele\nfat,pi,nu")
+    :visit_practice => for button in ["Practice family", "My word lists"] { tab.click(button) }
+    :compare_others => {
+      paste_lists(tab, "meaning,Bele,Cho\nash,lam,ram")
+      tab.type("Comparing", "0 1")
+    }
+    :judge_in_other_tab => {
+      other = open_tab("/")
+      other.click(css(".queue small", text: "sky"))
+      other.click("Unrelated")
+    }
+  }
+
+  go_to(tab, "Queue")
+  expect queue(tab).last() == some("ash")
 }
