@@ -19,7 +19,7 @@ For your own words, choose **Paste word lists** and copy them from a spreadsheet
     water     mə-mɛ́ʔu    ma-mɛ́ɛk
     fish      tebu       rəb
 
-- Press R, B or U for a verdict, L for later, and Ctrl+Z to undo.
+- Press R, B or U for a verdict, L for later, and Ctrl+Z to undo. A pair stays put off until the page is reloaded, or one of its stems changes.
 - Click any count to see the pairs behind it.
 - To line up a pair another way, pick a sound in each word. To correct a word or its prefix, click the pencil.
 - Each language's prefixes and sounds of several letters are under **Words**.

@@ -9,14 +9,15 @@ import ./screens
 // A pair that was picked from a list, in place of the head of the queue.
 var chosen: Pair? = none
 
-// The pairs that were put off, in the order that they will come round again.
-var postponed: List<Pair> = []
+// The pairs that were put off, in the order that they will come round again. With their stems, they
+// can't be taken for another study's, and so they outlast a change of study.
+var postponed: List<Stems> = []
 
 pub data Outcome { pair: Pair, verdict: Verdict, effect: Effect }
 
 pub var outcome: Outcome? = none
 
-pub live queue = saved.compared.queue.sorted_by(found => @postponed.find(found.pair) else -1)
+pub live queue = saved.compared.queue.sorted_by(found => @postponed.find(found.assessment.stems) else -1)
 
 live next: Case? = if @chosen is some(pair) and saved.compared.find(pair) is some(found) {
   found
@@ -90,22 +91,22 @@ pub fn give(verdict: Verdict) {
   ruling = before.ruling_for(found.pair, verdict, found.assessment.links, saved.words)
   saved.rule(found.pair, Ruling { ..ruling, loan: found.ruling?.loan else :both })
   @outcome = Outcome { pair: found.pair, verdict, effect: Effect.between(before, saved.compared) }
-  leave(found.pair)
+  leave(found.assessment.stems)
 }
 
 pub fn postpone() {
-  pair = @shown?.pair else return
-  leave(pair)
-  @postponed.push(pair)
+  stems = copy @shown?.assessment.stems else return
+  leave(stems)
+  @postponed.push(stems)
 }
 
 // The desk refers to words by their ids, which mean nothing in another study.
 pub fn clear() {
-  (@chosen, @postponed, @adjustment, @outcome) = (none, [], none, none)
+  (@chosen, @adjustment, @outcome) = (none, none, none)
   screens.close_dialog()
 }
 
-fn leave(pair: Pair) {
+fn leave(stems: Stems) {
   (@chosen, @adjustment) = (none, none)
-  @postponed.retain(other => other != pair)
+  @postponed.retain(other => other != stems)
 }
