@@ -1,4 +1,4 @@
-import test_tabs { css }
+import test_tabs { css, open_tab }
 import ../driving { go_to, heading, open_with, rows_of }
 
 with test_tabs
@@ -91,4 +91,13 @@ test "a corrected pair stays on the desk, though it drops down the queue" {
   tab.type("Word", "mi")
   tab.click("Save")
   expect heading(tab) == "‘ear’" and tab.texts(css(".queue small")) == ["bow", "ear"]
+}
+
+test "what's typed in an editor outlasts a verdict in another tab" {
+  tab = open_with(["ear tu lu"])
+  go_to(tab, "Words")
+  tab.click("Settings of Ama")
+  tab.type("Prefixes", "mu mi")
+  open_tab("/").click("Related")
+  expect tab.count(css("dialog[open]")) == 1 and tab.value("Prefixes") == "mu mi"
 }
