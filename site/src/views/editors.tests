@@ -101,3 +101,34 @@ test "what's typed in an editor outlasts a verdict in another tab" {
   open_tab("/").click("Related")
   expect tab.count(css("dialog[open]")) == 1 and tab.value("Prefixes") == "mu mi"
 }
+
+type Slip = other_tab | click_outside | escape
+
+test "no slip loses what's typed in either editor, and a yes discards it" {
+  set_time_limit(3m)
+  (opener, field) = each(("Settings of Ama", "Prefixes"), ("Edit tu in Ama", "Meanings"))
+  tab = open_with(["ear tu lu"])
+  go_to(tab, "Words")
+  tab.click(opener)
+  tab.press("escape")
+  expect tab.count(css("dialog[open]")) == 0
+
+  tab.click(opener)
+  tab.type(field, "mu")
+  match each(Slip.all) {
+    :other_tab => open_tab("/").click("Related")
+    :click_outside => {
+      tab.point_at(css("dialog[open]"), -20.0, 20.0)
+      tab.pointer_down()
+      tab.pointer_up()
+    }
+    :escape => tab.press("escape")
+  }
+
+  if tab.is_visible("Keep editing") { tab.click("Keep editing") }
+  expect tab.count(css("dialog[open]")) == 1 and tab.value(field) == "mu"
+  tab.press("escape")
+  tab.click("Discard")
+  tab.click(opener)
+  expect tab.value(field) != "mu"
+}
