@@ -54,14 +54,15 @@ view Screens() {
   </tabs.Panel>
 }
 
+// An editor starts over if another tab changes what it's editing.
 view OpenDialog(open: screens.Dialog) {
   match open {
     :witnesses(inspected) => <Witnesses inspected={inspected}/>
     :word_editor(id) => if saved.all_words.get(id) is some(word) {
-      <WordEditor key={id} id={id} word={word}/>
+      <WordEditor key={(id, word)} id={id} word={word}/>
     }
     :language_editor(id) => if saved.languages.get(id) is some(language) {
-      <LanguageEditor key={id} id={id} language={language}/>
+      <LanguageEditor key={(id, language)} id={id} language={language}/>
     }
   }
 }

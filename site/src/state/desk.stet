@@ -100,6 +100,8 @@ pub fn postpone() {
   @postponed.push(stems)
 }
 
+pub fn forget_outcome() { @outcome = none }
+
 // The desk refers to words by their ids, which mean nothing in another study.
 pub fn clear() {
   (@chosen, @adjustment, @outcome) = (none, none, none)

@@ -135,5 +135,5 @@ fn restore(restored: Notebook) {
 // Undo goes back to a whole earlier notebook, and so it would erase the other tab's work.
 fn hear_other_tab() {
   @history.clear()
-  desk.clear()
+  desk.forget_outcome()
 }

@@ -25,7 +25,10 @@ pub view WordEditor(id: Int, word: Word) {
     saved.remove_word(id)
   }
 
-  <dialog.Dialog aria-label="Edit a word" on.close={screens.close_dialog()}>
+  <dialog.Dialog
+    aria-label="Edit a word"
+    on.close={dismiss(@form != word.form or @meanings != word.meaning())}
+  >
     <form on.submit={save()}>
       <h2>"A word of {saved.name_of(word.language)}"</h2>
       <label>
@@ -83,7 +86,11 @@ pub view LanguageEditor(id: Int, language: Language) {
     saved.remove_language(id)
   }
 
-  <dialog.Dialog class="roomy" aria-label="A language's settings" on.close={screens.close_dialog()}>
+  <dialog.Dialog
+    class="roomy"
+    aria-label="A language's settings"
+    on.close={dismiss(@draft != language)}
+  >
     <form on.submit={save()}>
       <h2>"How {language.name} is written"</h2>
       <label>"Name" <input value={edit @draft.name}/></label>
@@ -119,6 +126,22 @@ pub view LanguageEditor(id: Int, language: Language) {
       <Buttons can_save={@problem is none} on.remove={remove()}/>
     </form>
   </dialog.Dialog>
+}
+
+// Escape or a click outside may be a slip, where Cancel isn't.
+action dismiss(has_changes: Bool) {
+  skip if running
+
+  if not has_changes or await may_discard() { screens.close_dialog() }
+}
+
+fn may_discard() -> Bool {
+  await dialog.confirm(
+    "Discard your changes?",
+    accept: "Discard",
+    decline: "Keep editing",
+    is_destructive: true,
+  )
 }
 
 view Buttons(can_save: Bool, on.remove) {

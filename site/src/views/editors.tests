@@ -132,3 +132,16 @@ test "no slip loses what's typed in either editor, and a yes discards it" {
   tab.click(opener)
   expect tab.value(field) != "mu"
 }
+
+test "an editor doesn't write over what another tab has done to its word" {
+  tab = open_with(["ear tu lu"])
+  tab.click("Edit tu in Ama")
+  other = open_tab("/")
+  other.click("Edit tu in Ama")
+  other.type("Meanings", "ear; leaf")
+  other.click("Save")
+  expect tab.value("Meanings") == "ear; leaf"
+  other.click("Edit tu in Ama")
+  other.click("Remove")
+  expect tab.count(css("dialog[open]")) == 0
+}
