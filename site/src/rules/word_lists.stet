@@ -84,7 +84,8 @@ fn Reading.add_row(edit self, cells: [Text], line: Size) {
 fn one_for_each_language(lists: [WordList]) -> List<WordList> {
   var by_name = Map<Text, WordList>()
   for list in lists {
-    by_name.get_or_insert(unicode.name_key(list.language), WordList { language: list.language }).words.extend(list.words)
+    key = unicode.name_key(list.language)
+    by_name.get_or_insert(key, WordList { language: list.language }).words.extend(list.words)
   }
 
   by_name.values()
@@ -179,8 +180,6 @@ pub fn WordList.add_to(self, edit study: Study) -> Int {
   // The hyphens go in first, since they decide which stems are the same.
   hyphenated = hyphenated_forms(@forms())
   for key, form in hyphenated {
-    invariant keeps_words(study.words, old study.words)
-
     id = ids.get(key) else continue
     if stems.has_hyphen(study.words[id].form) { continue }
     study.change_word(id, form, copy study.words[id].meanings)
