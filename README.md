@@ -9,6 +9,15 @@ It runs in the browser with no server, and saves your work there. It's written i
     stet prove          # proves the claims
     stet release        # writes the site to site/dist
 
+## Open questions for the owner
+
+1. **Is one digit at the end a number or a tone?** It's a number, so e-tak1 and bi-tak3 are two words, and the second still counts if the first is a loan. Reading it as a tone would need another way to keep ka and ka2 apart.
+2. **Is a loan's stem a loan under any meaning?** Only where the two forms share one. So if e-tak "book" is a loan, mu-tak "student" still counts. Leaving it out would also leave out stems that are alike by chance.
+3. **Should one root be able to make a correspondence regular?** "Tree" and "medicine" with the same stems count as two pairs for any third, and so does one word with two partners. Support could count stems, but would then differ from the table's counts of pairs.
+4. **Should a language be able to say that y is a vowel?** In an IPA list, týb has no vowel and lines up wrongly with túb.
+5. **Which sounds should a new language start with?** The usual list lacks tsh, kf, ɲdʒ and ɑɑ, which are cut until they're added under **Words**. A colon for length, as in ta:b, is ignored.
+6. **Should there be a limit on pairs with other meanings?** On invented lists with one sound in ten irregular, 600 verdicts brought up some 4,600 chance matches.
+
 ## Using it
 
 The page opens on a **practice family** of three invented languages, with loans and changed meanings hidden in them. **True history** marks your verdicts. No real language's words come with the page.
@@ -40,14 +49,14 @@ These are proved too:
 - A column is regular, seen, new or irregular by the thresholds below, and the rival that's named is the strongest.
 - Every pair in the queue or among the verdicts is weighed against the present table. No verdict on the two languages is left out, and one comes back exactly when the rule on second looks says so.
 - The queue has the second looks first, and then goes by fit, less 15 if the meanings differ. It has every open pair that was found to share a meaning, and any other only if it meets the rule on other meanings.
-- Pasting or correcting a word changes no verdict, and removing one loses no verdict on other words. Pasting loses no word or meaning, and leaves alone the form of a word that has a hyphen.
+- Pasting or correcting a word changes no verdict, and removing one loses no verdict on other words. Pasting loses no word or meaning that was already there, and doesn't change the form of a word that has a hyphen.
 
 ### Where the proofs stop
 
 The proofs begin once text has been read, and they end at what the page is given to draw. They say nothing about a call that panics or never ends. These are only tested:
 
-- **Reading:** letters with their accents and tones, which of them are vowels, hyphens and spaces, the lists of sounds, and the keys and numbers by which two stems, forms or meanings are the same. The proofs about loans, plurals and shared stems rely on those keys.
-- **Pasting:** which words go in, and leaving out plurals. The table's proofs don't depend on the second.
+- **Reading:** letters with their accents, tones and lookalikes, which of them are vowels, hyphens and spaces, the lists of sounds, and the keys and numbers by which two stems, forms or meanings are the same. The proofs about loans, plurals and shared stems rely on those keys.
+- **Pasting:** which words go in, and with which meanings. The table knows a plural by a meaning that it shares with its singular, so its proofs rely on those.
 - **Searching:** finding the pairs that share a meaning, that the search across meanings misses none, and that no pair is queued twice.
 - **Scoring:** that the likely alignment is the best one, the weights in the fit, and recording which columns you had seen to be regular or irregular when you gave a verdict.
 - **The page:** that it hands the rules the present study, and all of the drawing, saving, undo and invented families.
