@@ -5,8 +5,8 @@ import unicode
 // no tone marks.
 pub data Letter { written: Text, plain: Text }
 
-// These are the IPA's vowels, and then its older and unofficial ones. In Cameroon's alphabets y is a
-// consonant.
+// These are the IPA's vowels, and then its older and unofficial ones. In Cameroon's alphabets y is
+// a consonant.
 const vowels = ["aeiouɛɔəɨʉɪʊɑæøœɤɯʌɐɒʏɘɵɜɞɶ", "ɚɝᵻᵿɩɷʚıᴀᴇꞷɿʅʮʯⱥɇυ"].join("")
 
 const nasals = "mnŋɲ"
@@ -18,7 +18,9 @@ const tone_accents = "\u{300}\u{301}\u{302}\u{304}\u{30b}\u{30c}\u{30d}\u{30f}\u
 const sonorants = "mɱnɳɲŋlrɾwy"
 
 // These are written beside a letter for tone or stress, though Unicode calls them letters.
-fn is_tone_sign(c: Char) -> Bool { c is '\u{2c6}'..='\u{2cf}' | '\u{a717}'..='\u{a71f}' | '\u{a788}' }
+fn is_tone_sign(c: Char) -> Bool {
+  c is '\u{2c6}'..='\u{2cf}' | '\u{a717}'..='\u{a71f}' | '\u{a788}'
+}
 
 fn is_among(c: Char, characters: Str) -> Bool { characters.contains("{c}") }
 

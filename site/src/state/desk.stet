@@ -17,7 +17,8 @@ pub data Outcome { pair: Pair, verdict: Verdict, effect: Effect }
 
 pub var outcome: Outcome? = none
 
-pub live queue = saved.compared.queue.sorted_by(found => @postponed.find(found.assessment.stems) else -1)
+pub live queue =
+  saved.compared.queue.sorted_by(found => @postponed.find(found.assessment.stems) else -1)
 
 live next: Case? = if @chosen is some(pair) and saved.compared.find(pair) is some(found) {
   found
