@@ -67,6 +67,14 @@ test "a plural that was left out stays out, and gives its later meanings to the 
     == ["Ama e-kalat book; paper"]
 }
 
+test "a plural of two listed words goes to the earlier, in the same paste or a later one" {
+  (rows, plural) = ("x,Ama\narc,mi-tak\nbow,mu-tak\nbow,mi-tak", "\nbow; rib,bu-tak")
+  var made = Study()
+  _ = pasted_into(edit made, rows)
+  expect pasted_into(edit made, "x,Ama{plural}") == ["Ama mi-tak arc; bow; rib", "Ama mu-tak bow"]
+  expect pasted("{rows}{plural}") == ["Ama mi-tak arc; bow; rib", "Ama mu-tak bow"]
+}
+
 test "a word that was taken for a plural can be pasted, once the stems are told apart" {
   var made = Study()
   expect pasted_into(edit made, "x,Ama\nash,bila / mala") == ["Ama bila ash"]
