@@ -279,7 +279,7 @@ fn Index.word_for(edit self, form: Str, meanings: [Text], edit study: Study) -> 
 
   stem = @spelling.numbered_stem(form)
   for meaning in meanings {
-    id = @holders.get((stem, unicode.name_key(meaning)))?.first() else continue
+    id = @holders.get((stem, unicode.name_key(meaning)))?.min() else continue
     study.add_plural(id, form)
     @singulars.get_or_insert(key, []).push(id)
     return id
