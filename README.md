@@ -9,15 +9,6 @@ It runs in the browser with no server, and saves your work there. It's written i
     stet prove          # proves the claims
     stet release        # writes the site to site/dist
 
-## Open questions for the owner
-
-1. **Is one digit at the end a number or a tone?** It's a number, so e-tak1 and bi-tak3 are two words, and the second still counts if the first is a loan. Reading it as a tone would need another way to keep ka and ka2 apart.
-2. **Is a loan's stem a loan under any meaning?** Only where the two forms share one. So if e-tak "book" is a loan, mu-tak "student" still counts. Leaving it out would also leave out stems that are alike by chance.
-3. **Should one root be able to make a correspondence regular?** "Tree" and "medicine" with the same stems count as two pairs for any third, and so does one word with two partners. Support could count stems, but would then differ from the table's counts of pairs.
-4. **Should a language be able to say that y is a vowel?** In an IPA list, týb has no vowel and lines up wrongly with túb.
-5. **Which sounds should a new language start with?** The usual list lacks tsh, kf, ɲdʒ and ɑɑ, which are cut until they're added under **Words**. A colon for length, as in ta:b, is ignored.
-6. **Should there be a limit on pairs with other meanings?** On invented lists with one sound in ten irregular, 600 verdicts brought up some 4,600 chance matches.
-
 ## Using it
 
 The page opens on a **practice family** of three invented languages, with loans and changed meanings hidden in them. **True history** marks your verdicts. No real language's words come with the page.
@@ -65,15 +56,15 @@ Drawn sessions of pasting, correcting and judging are checked against a plain mo
 
 ## What it decides that the brief doesn't
 
-- **Places.** Correspondences are counted apart for a stem's first consonant (C1), first vowel (V1), later consonants (C2) and later vowels (V2). The page knows no other conditioning, so a real split can look irregular until it has a few examples. Tone is shown but never compared. An accent is tone on a vowel, a nasal, l, r, w or y, and elsewhere it's part of the letter, as it is in č and ř. The vowels are the IPA's, with some older signs, but y is a consonant. A lookalike, such as Greek ε or η, is read as the ɛ or ŋ that it stands for.
+- **Places.** Correspondences are counted apart for a stem's first consonant (C1), first vowel (V1), later consonants (C2) and later vowels (V2). The page knows no other conditioning, so a real split can look irregular until it has a few examples. Tone is shown but never compared. An accent is tone on a vowel, a nasal, l, r, w or y, and elsewhere it's part of the letter, as it is in č and ř. The vowels are the IPA's, with some older signs, but y is a consonant in every language. A lookalike, such as Greek ε or η, is read as the ɛ or ŋ that it stands for.
 - **Regular and irregular.** A column is regular if two other pairs show it. It's irregular if one of its sounds has another partner at that place, by three pairs to none or six to one. Of two equal rivals, the first in the alphabet is named. The fit is a weighted average for ordering the queue, and isn't a probability.
 - **Second looks.** An accepted pair comes back when it has an irregular column that you hadn't seen. An unrelated one comes back when it turns wholly regular, and so does a borrowed one if it also shows a sound change.
-- **Other meanings.** Such a pair is proposed when every column is regular, three sounds line up, and neither word is a loan or has a relative yet.
-- **Loans.** Both words of a borrowed pair are loans, until you say which one is, and so are their singulars and plurals. Withdrawing the verdict clears them. Removing a word or a language doesn't, and a loan that has lost its verdict that way is cleared with the pencil.
+- **Other meanings.** Such a pair is proposed when every column is regular, three sounds line up, and neither word is a loan or has a relative yet. There's no cap on how many are proposed, though irregular lists can bring up thousands by chance.
+- **Loans.** Both words of a borrowed pair are loans, until you say which one is, and so are their singulars and plurals. A loan's stem under another meaning isn't a loan, so if e-tak "book" is one, mu-tak "student" still counts. Withdrawing the verdict clears them. Removing a word or a language doesn't, and a loan that has lost its verdict that way is cleared with the pencil.
 - **Alignments.** An accepted pair keeps the alignment that you saw. If one of its stems is changed later, it keeps its verdict and is lined up again by ear.
 - **Prefixes.** A hyphen marks the stem, even inside what would be one sound, as in m-bwa. With several hyphens, the stem begins at the longest piece after the first. If under a third of a new language's words have a hyphen, common Bantu prefixes are guessed, and marked as guesses. Suffixes stay in the stem.
 - **One word.** A form that's listed under several meanings is one word, and a number keeps two apart, as in ka and ka2. Two accepted pairs with the same stems, such as "tree" and "medicine", don't support each other, but both count for a third.
-- **Plurals.** Two forms are a singular and its plural if they share a meaning and a stem, whatever its tones, and have the same number or none. A number is one digit at the end, and several digits are tones. Only the first is pasted, in one paste or over several, and it takes the other's meanings, even those that come in a later paste. Both can still be listed, if they first came under different meanings, or after a correction or a new prefix. Then their accepted pairs with one partner count once, and the page says which isn't counted.
+- **Plurals.** Two forms are a singular and its plural if they share a meaning and a stem, whatever its tones, and have the same number or none. One digit at the end is a number, so e-tak1 and bi-tak3 are two words, and several digits are tones. Only the first is pasted, in one paste or over several, and it takes the other's meanings, even those that come in a later paste. Both can still be listed, if they first came under different meanings, or after a correction or a new prefix. Then their accepted pairs with one partner count once, and the page says which isn't counted.
 - **Pasting.** A cell may have several words, and notes in parentheses. A word of over 40 characters is left out, and so are the pasted words of a meaning that would have over 12 in one language. A word with no hyphen takes a pasted one, but a paste never moves a hyphen, so write -mutu to say for good that a word has no prefix. The preview says when a word or a hyphen is left out for these reasons.
 - **Tabs.** Open tabs stay in step, and a change in one clears Undo in the others. An open editor keeps what's been typed, unless the change is to its own word or language.
 
