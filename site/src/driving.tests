@@ -30,6 +30,11 @@ pub fn go_to(tab: BrowserTab, screen: Str) {
   tab.click(css("[role=tab]", text: title))
 }
 
+pub fn judge(tab: BrowserTab, meaning: Str, verdict: Str) {
+  tab.click(css(".queue small", text: meaning))
+  tab.click(verdict)
+}
+
 // The first `width` cells of each row of the table that's showing, with a bar between them.
 pub fn rows_of(tab: BrowserTab, width: Int) -> List<Text> {
   cells = tab.texts(css("tbody td:nth-child(-n+{width})"))

@@ -1,6 +1,7 @@
 import ./alignment { Link }
 import ./examples { lexicon_of, row, study_of }
 import ./study { Language, Seen, Word }
+import ./word_lists
 
 const t_to_l = Match { place: :first_consonant, left: "t", right: "l" }
 
@@ -114,5 +115,21 @@ test "an alignment that an earlier version saved under a lookalike is kept" {
 test "a loan's plural is a loan, even if a downstep or a tone on l sets it apart" {
   plural = each("bi-ta\u{a71d}lal", "bi-talaĺ")
   made = study_of(["book e-talal talal borrowed", "book {plural} darar related"])
+  expect table_of(made).witnesses.is_empty()
+}
+
+type Parting = prefixes | sounds | pasted_hyphen
+
+test "a loan's plural stays out of the table when its prefix or its sounds are read another way" {
+  var made = study_of(["book ekalat kalad borrowed", "book bikalat garad related"])
+  ama = Language { name: "Ama", prefixes: "e bi", sounds: "" }
+  made.change_language(0, ama)
+  expect table_of(made).witnesses.is_empty()
+  match each(Parting.all) {
+    :prefixes => made.change_language(0, Language { ..ama, prefixes: "e" })
+    :sounds => made.change_language(0, Language { ..ama, sounds: "ik" })
+    :pasted_hyphen => _ = word_lists.read("x,Ama\nbook,eka-lat").lists[0].add_to(edit made)
+  }
+
   expect table_of(made).witnesses.is_empty()
 }

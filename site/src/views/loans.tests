@@ -1,5 +1,5 @@
-import test_tabs { css, open_tab }
-import ../driving { go_to, open_with, paste_lists }
+import test_tabs { BrowserTab, css, open_tab }
+import ../driving { go_to, judge, open_with, paste_lists }
 
 with test_tabs
 
@@ -79,4 +79,62 @@ test "a loan whose partner was removed can be cleared where it's corrected" {
   tab.click("Cancel")
   go_to(tab, "Queue")
   expect tab.texts(css(".tally")) == ["t : l 1", "u : u 1"]
+}
+
+// e-kalat is ruled a loan, and its plural bi-kalat is in an accepted pair.
+fn open_with_borrowed_singular() -> BrowserTab {
+  tab = open_tab("/")
+  paste_lists(
+    tab,
+    "meaning,Ama,Bele\nletter,e-kalat,-kalata\npaper,bi-kalat,ma-karad\nbook,e-kalat / bi-kalat,",
+  )
+  judge(tab, "paper", "Related")
+  judge(tab, "letter", "Borrowed")
+  go_to(tab, "Words")
+  tab
+}
+
+fn correct(tab: BrowserTab, form: Str, field: Str, text: Str) {
+  tab.click("Edit {form} in Ama")
+  tab.type(field, text)
+  tab.click("Save")
+}
+
+fn table_size(tab: BrowserTab) -> Text { tab.texts(css("[role=tab]"))[1] }
+
+const partings: List<(Text, Text, Text)> = [
+  ("e-kalat", "Meanings", "letter; books"),
+  ("bi-kalat", "Meanings", "paper"),
+  ("e-kalat", "Word", "e-kalaat"),
+  ("bi-kalat", "Word", "bi-kalaat"),
+]
+
+test "a plural stays a loan when a correction parts it from its singular, until it's cleared" {
+  set_time_limit(3m)
+  (form, field, text) = each(partings)
+  tab = open_with_borrowed_singular()
+  expect table_size(tab) == "Correspondences 0"
+  correct(tab, form, field, text)
+  expect table_size(tab) == "Correspondences 0"
+  tab.reload()
+  go_to(tab, "Verdicts")
+  expect table_size(tab) == "Correspondences 0"
+  expect tab.is_visible("Not counted: has a loan")
+  go_to(tab, "Words")
+  tab.click("Edit {if text == "bi-kalaat" { "bi-kalaat" } else { "bi-kalat" }} in Ama")
+  tab.click("It isn't a loan")
+  expect table_size(tab) == "Correspondences 5"
+}
+
+test "once such a correction is undone, withdrawing the verdict clears the plural too" {
+  set_time_limit(3m)
+  (form, field, text) = each(partings)
+  tab = open_with_borrowed_singular()
+  correct(tab, form, field, text)
+  tab.click("Undo")
+  expect tab.texts(css("tbody .badge")) == ["loan", "loan", "loan"]
+  go_to(tab, "Verdicts")
+  tab.click("Withdraw the verdict on e-kalat and -kalata")
+  go_to(tab, "Words")
+  expect tab.count(css("tbody .badge")) == 0 and table_size(tab) == "Correspondences 5"
 }
