@@ -83,6 +83,8 @@ pub fn Study.add_language(edit self, language: Language) -> Int {
 }
 
 pub fn Study.change_language(edit self, id: Int, language: Language) {
+  claim @has_every_loan_of(old self)
+
   if @languages.has(id) { @languages[id] = language }
 }
 
@@ -96,6 +98,7 @@ pub fn Study.remove_language(edit self, id: Int) {
   }
 
   claim every other, _ in @words { @is_loan(other) == old @is_loan(other) }
+  claim @has_every_loan_of(old self)
 
   loans = @loans()
   @languages.retain((other, _) => other != id)
@@ -130,6 +133,8 @@ pub fn Study.change_word(edit self, id: Int, form: Str, meanings: List<Text>) {
     @words.get(other) == if other == id { Word { ..earlier, form, meanings } } else { earlier }
   }
 
+  claim @has_every_loan_of(old self)
+
   if edit @words.get(id) is some(word) { word = Word { ..word, form, meanings } }
 }
 
@@ -157,6 +162,8 @@ pub fn Study.remove_word(edit self, id: Int) {
   claim every other, _ in @words {
     if old @is_loan(other) { @is_loan(other) } else { old @is_loan(id) or not @is_loan(other) }
   }
+
+  claim @has_every_loan_of(old self)
 
   loans = @loans_with_forms_of(id)
   @rulings.retain((pair, _) => not pair.has(id))
@@ -228,6 +235,35 @@ pub fn Study.withdraw(edit self, pair: Pair) {
 
 pub spec fn Study.is_loan(self, word: Int) -> Bool {
   @kept_loans.has(word) or is_ruled_loan(word, @rulings)
+}
+
+// A loan's singular or plural is kept out of the table too.
+pub spec fn Study.counts_as_loan(self, id: Int) -> Bool {
+  @is_loan(id) or any other, _ in @words { @is_loan(other) and @are_forms(id, other) }
+}
+
+pub spec fn Study.are_forms(self, first: Int, second: Int) -> Bool {
+  a = @words.get(first) else return false
+  b = @words.get(second) else return false
+  language = @languages.get(a.language) else return false
+  a.language == b.language and share_a_sense(a, b, language)
+}
+
+pub spec fn share_a_sense(a: Word, b: Word, language: Language) -> Bool {
+  opaque
+  language.spelling().take_apart(a.form).stem_key()
+      == language.spelling().take_apart(b.form).stem_key()
+    and stems.number_of(a.form) == stems.number_of(b.form)
+    and any meaning in a.meanings {
+      any other in b.meanings { unicode.name_key(meaning) == unicode.name_key(other) }
+    }
+}
+
+// Each word that was kept out of the table as a loan still is, unless it has been removed.
+pub spec fn Study.has_every_loan_of(self, earlier: Study) -> Bool {
+  every id, _ in earlier.words {
+    if @words.has(id) and earlier.counts_as_loan(id) { @counts_as_loan(id) }
+  }
 }
 
 spec fn is_ruled_loan(word: Int, rulings: Map<Pair, Ruling>) -> Bool {

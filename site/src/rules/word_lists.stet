@@ -171,7 +171,8 @@ pub fn WordList.add_to(self, edit study: Study) -> Int {
   claim identical(study.rulings, old study.rulings)
   claim identical(study.kept_loans, old study.kept_loans)
 
-  // Nor a word, a meaning, or a prefix that's been marked.
+  // Nor a loan, a word, a meaning, or a prefix that's been marked.
+  claim study.has_every_loan_of(old study)
   claim keeps_words(study.words, old study.words)
 
   language = study.language_named(@language) else study.add_language(@new_language())
