@@ -29,7 +29,7 @@ For your own words, choose **Paste word lists** and copy them from a spreadsheet
 
 **A pair never counts as evidence for itself.** It's proved that the count for each column of a pair, and for any rival to it, is that of the table's other pairs, leaving out those that share a word or a stem with it. It's also proved that giving, changing or withdrawing a pair's verdict changes neither its likely alignment nor, for any one alignment, its counts, standings, rivals or fit. An accepted pair is shown as it was lined up when you accepted it.
 
-**Borrowed words never support a correspondence.** It's proved that no pair in the table has a word that was ruled a loan, in any pair and against any language, or a singular or plural of one. It's proved that removing a word or a language clears no other word that was ruled a loan. That a removed loan's plural stays one is only tested. It's proved that the table has every other related pair, except that forms of the same two words count only once. Merging a form that's listed under two meanings, so that no copy escapes this, is only tested.
+**Borrowed words never support a correspondence.** It's proved that no pair in the table has a word that was ruled a loan, in any pair and against any language, or a singular or plural of one. It's proved that correcting a word or a language, pasting, and removing another word or language clear no loan, even one that's a loan only as a singular or plural. That a correction keeps no more loans than it has to is only tested. It's proved that the table has every other related pair, except that forms of the same two words count only once. Merging a form that's listed under two meanings, so that no copy escapes this, is only tested.
 
 **Sounds written with several letters stay whole.** It's proved that letters are grouped from left to right into the longest listed sound, with none lost, that a word's prefix and stem are together just those sounds, and that every alignment has each sound of both stems in one column, whole and in order. Where the prefix ends is only tested, against a plain model.
 
@@ -60,7 +60,7 @@ Drawn sessions of pasting, correcting and judging are checked against a plain mo
 - **Regular and irregular.** A column is regular if two other pairs show it. It's irregular if one of its sounds has another partner at that place, by three pairs to none or six to one. Of two equal rivals, the first in the alphabet is named. The fit is a weighted average for ordering the queue, and isn't a probability.
 - **Second looks.** An accepted pair comes back when it has an irregular column that you hadn't seen. An unrelated one comes back when it turns wholly regular, and so does a borrowed one if it also shows a sound change.
 - **Other meanings.** Such a pair is proposed when every column is regular, three sounds line up, and neither word is a loan or has a relative yet. There's no cap on how many are proposed, though irregular lists can bring up thousands by chance.
-- **Loans.** Both words of a borrowed pair are loans, until you say which one is, and so are their singulars and plurals. A loan's stem under another meaning isn't a loan, so if e-tak "book" is one, mu-tak "student" still counts. Withdrawing the verdict clears them. Removing a word or a language doesn't, and a loan that has lost its verdict that way is cleared with the pencil.
+- **Loans.** Both words of a borrowed pair are loans, until you say which one is, and so are their singulars and plurals. A loan's stem under another meaning isn't a loan, so if e-tak "book" is one, mu-tak "student" still counts. Withdrawing or changing the verdict clears them. Removing a word or a language doesn't, and nor does a correction or a pasted hyphen. A loan that has lost its verdict that way, or its tie to a borrowed singular or plural, stays one until it's cleared with the pencil, even if that verdict is withdrawn later. A word's editor gives each reason that it's a loan.
 - **Alignments.** An accepted pair keeps the alignment that you saw. If one of its stems is changed later, it keeps its verdict and is lined up again by ear.
 - **Prefixes.** A hyphen marks the stem, even inside what would be one sound, as in m-bwa. With several hyphens, the stem begins at the longest piece after the first. If under a third of a new language's words have a hyphen, common Bantu prefixes are guessed, and marked as guesses. Suffixes stay in the stem.
 - **One word.** A form that's listed under several meanings is one word, and a number keeps two apart, as in ka and ka2. Two accepted pairs with the same stems, such as "tree" and "medicine", don't support each other, but both count for a third.

@@ -106,9 +106,79 @@ pub fn Lexicon.empty() -> Lexicon { Lexicon { left: Map(), right: Map() } }
 
 // The ids of a word, and of any singular or plural of it that's listed.
 pub fn forms_of(id: Int, study: Study) -> List<Int> {
+  claim every other, _ in study.words { result.has(other) or not study.are_forms(id, other) }
+
   word = study.words.get(id) else return []
   language = study.languages.get(word.language) else return [id]
-  with_forms(entries(study.words, word.language, language))[id].forms
+  side_of(study.words, word.language, language)[id].forms
+}
+
+// A loan, and a word that's its singular or plural.
+pub data Tie { loan: Int, word: Int }
+
+pub spec fn is_tie(tie: Tie, study: Study, language_id: Int) -> Bool {
+  tie.loan != tie.word
+    and study.is_loan(tie.loan)
+    and study.are_forms(tie.loan, tie.word)
+    and study.words[tie.loan].language == language_id
+}
+
+pub fn ties_to_loans(study: Study, language_id: Int) -> Set<Tie> {
+  claim every tie: Tie { result.has(tie) == is_tie(tie, study, language_id) }
+
+  language = study.languages.get(language_id) else return Set()
+  loans = study.loans()
+  if loans.is_empty() { return Set() }
+  ties_in(side_of(study.words, language_id, language), loans)
+}
+
+fn ties_in(side: Map<Int, Entry>, loans: Set<Int>) -> Set<Tie> {
+  claim every tie: Tie {
+    result.has(tie)
+      == (tie.loan != tie.word
+        and loans.has(tie.loan)
+        and side.has(tie.loan)
+        and side[tie.loan].forms.has(tie.word))
+  }
+
+  ties = side.keys().flat_map(loan => side[loan].forms.map(word => Tie { loan, word }))
+  Set.of(ties.filter(tie => tie.loan != tie.word and loans.has(tie.loan)))
+}
+
+fn side_of(words: Map<Int, Word>, language_id: Int, language: Language) -> Map<Int, Entry> {
+  claim every id: Int {
+    result.has(id) == (words.get(id)?.language == some(language_id))
+  }
+
+  claim every id, entry in result {
+    every other: Int {
+      entry.forms.has(other)
+        == (result.has(other)
+          and (other == id or study.share_a_sense(words[id], words[other], language)))
+    }
+  }
+
+  side = with_forms(entries(words, language_id, language))
+  prove every id, entry in side { entry.is_of(words[id], language) }
+  prove every id, a in side {
+    every other, b in side {
+      are_one_word(a, b) == (id == other or study.share_a_sense(words[id], words[other], language))
+    }
+  } by {
+    one_word_has_one_sense(a, b, language)
+  }
+
+  side
+}
+
+spec fn Entry.is_of(self, word: Word, language: Language) -> Bool {
+  @is_read_from(word, language.spelling())
+}
+
+// The table and the study mean the same by a singular and its plural.
+proof fn one_word_has_one_sense(a: Entry, b: Entry, language: Language) {
+  require a.is_of(a.word, language) and b.is_of(b.word, language)
+  claim are_one_word(a, b) == (a.id == b.id or study.share_a_sense(a.word, b.word, language))
 }
 
 fn with_forms(side: Map<Int, Entry>) -> Map<Int, Entry> {

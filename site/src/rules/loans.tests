@@ -1,7 +1,7 @@
 // Drawn changes to a language that has loans, checked against a plain model of which words are
 // loans. Only the reading of stems, which has its own tests, is shared with the code.
 import ./examples { lexicon_of, row, study_of }
-import ./study { Language, Study }
+import ./study { Language, Ruling, Study }
 import ./word_lists
 
 // These share a stem or not, by the language's prefixes and sounds.
@@ -46,19 +46,19 @@ fn make(change: Change, edit made: Study) {
   }
 }
 
-// Ama's words that are among `loans`, or are a singular or plural of one that is.
-fn with_plurals(loans: Set<Int>, made: Study) -> Set<Int> {
+// Each of Ama's words, with each loan that it is or that it's the singular or plural of.
+fn model_ties(loans: Set<Int>, made: Study) -> List<(Int, Int)> {
   spelling = made.languages[0].spelling()
   ids = made.words.keys().filter(id => made.words[id].language == 0)
-  Set.of(ids.filter(id => ids.any(other => {
-    (a, b) = (made.words[id], made.words[other])
-    loans.has(other)
+  ids.flat_map(id => ids.map(loan => (id, loan))).filter(((id, loan)) => {
+    (a, b) = (made.words[id], made.words[loan])
+    loans.has(loan)
       and spelling.numbered_stem(a.form) == spelling.numbered_stem(b.form)
       and a.meanings.any(meaning => b.meanings.has(meaning))
-  })))
+  })
 }
 
-test "no change to the words clears a loan, and a correction keeps only those it would clear" (
+test "no change to the words clears a loan, and a correction keeps only those that it parts" (
   session: Session,
 ) {
   set_time_limit(2m)
@@ -69,14 +69,38 @@ test "no change to the words clears a loan, and a correction keeps only those it
   )
   made.change_language(0, ama(true, false))
   for change in session.changes {
-    before = copy made
-    loans = with_plurals(before.loans(), before)
+    (loans, kept) = (made.loans(), copy made.kept_loans)
+    ties = model_ties(loans, made)
     make(change, edit made)
     shown = lexicon_of(made).loans(made)
-    expect loans.all(id => shown.has(id) or not made.words.has(id))
+    expect ties.all(((id, _)) => shown.has(id) or not made.words.has(id))
     if change is :correct(..) | :respell(..) {
-      parted = loans.difference(with_plurals(before.loans(), made))
-      expect made.kept_loans == before.kept_loans.union(parted)
+      left = model_ties(loans, made)
+      parted = ties.filter(tie => not left.has(tie) and not loans.has(tie.0)).map(tie => tie.0)
+      expect made.kept_loans == kept.union(Set.of(parted))
     }
   }
+}
+
+test "a plural that's corrected from one loan's to another's doesn't go with the second verdict" {
+  var made = study_of(["bow mu-tak lom borrowed", "bow mi-tak lag", "ash bu-tak lum borrowed"])
+  made.change_word(row(1).left, "mi-tak", ["ash"])
+  made.withdraw(row(2))
+  expect made.loans().has(row(1).left)
+}
+
+test "hyphens that are pasted for a singular and its plural together don't part them" {
+  var made = study_of(["bow mutak lom borrowed", "bow mitak lag"])
+  made.change_language(0, ama(true, false))
+  _ = word_lists.read("x,Ama\nbow,mut-ak/mit-ak").lists[0].add_to(edit made)
+  expect made.words[row(1).left].form == "mit-ak" and made.kept_loans.is_empty()
+}
+
+test "a parted loan is still kept after a verdict of its own, and another word's removal" {
+  var made = study_of(["bow mu-tak lom borrowed", "bow mi-tak lag", "ash tom lum"])
+  made.change_word(row(0).left, "mu-tok", ["bow"])
+  made.rule(row(1), Ruling { verdict: :borrowed })
+  made.remove_word(row(2).left)
+  made.withdraw(row(1))
+  expect made.loans().has(row(1).left)
 }

@@ -40,8 +40,10 @@ pub type Study {
   pub readonly languages: Map<Int, Language> = Map(),
   pub readonly words: Map<Int, Word> = Map(),
   pub readonly rulings: Map<Pair, Ruling> = Map(),
-  // These are still loans, though the verdict that said so went with a word that was removed.
+  // These are still loans, though what made them so has gone. Those in `parted_loans` lost their
+  // tie to a singular or plural, and the others' verdicts went with a word that was removed.
   pub readonly kept_loans: Set<Int> = Set(),
+  pub readonly parted_loans: Set<Int> = Set(),
   next_id: Int = 0,
 }
   // An id is never used twice, so a verdict can't pass to a word that's added later.
@@ -85,7 +87,9 @@ pub fn Study.add_language(edit self, language: Language) -> Int {
 pub fn Study.change_language(edit self, id: Int, language: Language) {
   claim @has_every_loan_of(old self)
 
+  before = copy self
   if @languages.has(id) { @languages[id] = language }
+  @keep_parted(before, id)
 }
 
 pub fn Study.remove_language(edit self, id: Int) {
@@ -135,7 +139,71 @@ pub fn Study.change_word(edit self, id: Int, form: Str, meanings: List<Text>) {
 
   claim @has_every_loan_of(old self)
 
-  if edit @words.get(id) is some(word) { word = Word { ..word, form, meanings } }
+  word = copy @words.get(id) else return
+  before = copy self
+  @words[id] = Word { ..word, form, meanings }
+  @keep_parted(before, word.language)
+}
+
+// `forms` has new forms for a language's words, by their ids. They go in together, so a singular
+// and a plural that change alike are never parted.
+pub fn Study.change_forms(edit self, language: Int, forms: Map<Int, Text>) {
+  claim identical(@rulings, old @rulings) and identical(@languages, old @languages)
+  claim every id, earlier in old @words {
+    @words.get(id) == earlier
+      or (forms.has(id) and @words.get(id) == Word { ..earlier, form: forms[id] })
+  }
+
+  claim every id in old @kept_loans { @kept_loans.has(id) }
+  claim @has_every_loan_of(old self)
+
+  if forms.is_empty() { return }
+  before = copy self
+  for id, form in forms {
+    invariant @differs_only_in(language, before)
+    invariant every other, earlier in before.words {
+      @words.get(other) == earlier
+        or (forms.has(other) and @words.get(other) == Word { ..earlier, form: forms[other] })
+    }
+
+    if edit @words.get(id) is some(word) and word.language == language { word.form = form }
+  }
+
+  @keep_parted(before, language)
+}
+
+// A word that has lost a tie to a loan is kept as one, unless it's a loan in its own right. A word
+// that has lost none goes on following its singular's or plural's verdict.
+fn Study.keep_parted(edit self, before: Study, language: Int) {
+  proved require @differs_only_in(language, before)
+  claim identical(self, Study { ..old self, kept_loans: @kept_loans, parted_loans: @parted_loans })
+  claim every id in old @kept_loans { @kept_loans.has(id) }
+  claim @has_every_loan_of(before)
+
+  loans = @loans()
+  lost = lexicon.ties_to_loans(before, language).difference(lexicon.ties_to_loans(self, language))
+  parted = lost.map(tie => tie.word).filter(word => not loans.has(word))
+  @kept_loans.extend(parted)
+  @parted_loans.extend(parted)
+
+  prove every id, _ in before.words {
+    every loan, _ in before.words {
+      if before.is_loan(loan) and before.are_forms(loan, id) {
+        @is_loan(id) or @are_forms(loan, id)
+      }
+    }
+  } by {
+    prove lexicon.is_tie(lexicon.Tie { loan, word: id }, before, language)
+      or id == loan
+      or @are_forms(loan, id)
+  }
+}
+
+spec fn Study.differs_only_in(self, language: Int, before: Study) -> Bool {
+  identical(@rulings, before.rulings)
+    and identical(@kept_loans, before.kept_loans)
+    and (every id, other in before.languages { id == language or @languages.get(id) == other })
+    and every id, word in before.words { word.language == language or @words.get(id) == word }
 }
 
 pub fn Study.add_meaning(edit self, id: Int, meaning: Str) {
@@ -177,6 +245,10 @@ fn Study.loans_with_forms_of(self, id: Int) -> Set<Int> {
     if @is_loan(other) { result.has(other) } else { @is_loan(id) or not result.has(other) }
   }
 
+  claim every other, _ in @words {
+    if @is_loan(id) and @are_forms(id, other) { result.has(other) }
+  }
+
   var loans = @loans()
   if not loans.has(id) { return loans }
   for form in lexicon.forms_of(id, self) { loans.add(form) }
@@ -184,26 +256,30 @@ fn Study.loans_with_forms_of(self, id: Int) -> Set<Int> {
 }
 
 // A word's history is the same after its lender has left the study. So these are the loans that are
-// still listed, and that no verdict now stands for.
+// still listed, and that were kept already or that no verdict now stands for.
 fn Study.stranded(self, loans: Set<Int>) -> Set<Int> {
   claim every id: Int {
-    result.has(id) == (loans.has(id) and @words.has(id) and not is_ruled_loan(id, @rulings))
+    result.has(id)
+      == (loans.has(id)
+        and @words.has(id)
+        and (@kept_loans.has(id) or not is_ruled_loan(id, @rulings)))
   }
 
   ruled = ruled_loans(@rulings)
   var stranded = copy loans
-  stranded.retain(id => @words.has(id) and not ruled.has(id))
+  stranded.retain(id => @words.has(id) and (@kept_loans.has(id) or not ruled.has(id)))
   stranded
 }
 
 // A kept loan has no verdict to withdraw, so this stands in for that.
 pub fn Study.clear_kept_loan(edit self, id: Int) {
-  claim identical(self, Study { ..old self, kept_loans: @kept_loans })
+  claim identical(self, Study { ..old self, kept_loans: @kept_loans, parted_loans: @parted_loans })
   claim every word: Int {
     @kept_loans.has(word) == (word != id and (old @kept_loans).has(word))
   }
 
   _ = @kept_loans.swap_remove(id)
+  _ = @parted_loans.swap_remove(id)
 }
 
 // The rulings are kept in order, with the latest last. Nothing happens if either word has gone, as
@@ -239,7 +315,7 @@ pub spec fn Study.is_loan(self, word: Int) -> Bool {
 
 // A loan's singular or plural is kept out of the table too.
 pub spec fn Study.counts_as_loan(self, id: Int) -> Bool {
-  @is_loan(id) or any other, _ in @words { @is_loan(other) and @are_forms(id, other) }
+  @is_loan(id) or any loan, _ in @words { @is_loan(loan) and @are_forms(loan, id) }
 }
 
 pub spec fn Study.are_forms(self, first: Int, second: Int) -> Bool {
@@ -266,7 +342,7 @@ pub spec fn Study.has_every_loan_of(self, earlier: Study) -> Bool {
   }
 }
 
-spec fn is_ruled_loan(word: Int, rulings: Map<Pair, Ruling>) -> Bool {
+pub spec fn is_ruled_loan(word: Int, rulings: Map<Pair, Ruling>) -> Bool {
   any pair, ruling in rulings {
     ruling.verdict == :borrowed
       and ((word == pair.left and ruling.loan != :right)
@@ -283,7 +359,7 @@ pub fn Study.loans(self) -> Set<Int> {
   loans
 }
 
-fn ruled_loans(rulings: Map<Pair, Ruling>) -> Set<Int> {
+pub fn ruled_loans(rulings: Map<Pair, Ruling>) -> Set<Int> {
   claim every word: Int { result.has(word) == is_ruled_loan(word, rulings) }
 
   var loans = Set<Int>()

@@ -169,32 +169,65 @@ pub fn forms_in(cell: Str) -> List<Text> {
 pub fn WordList.add_to(self, edit study: Study) -> Int {
   // Pasting never costs the linguist a verdict.
   claim identical(study.rulings, old study.rulings)
-  claim identical(study.kept_loans, old study.kept_loans)
+  claim every id in old study.kept_loans { study.kept_loans.has(id) }
 
   // Nor a loan, a word, a meaning, or a prefix that's been marked.
   claim study.has_every_loan_of(old study)
   claim keeps_words(study.words, old study.words)
 
   language = study.language_named(@language) else study.add_language(@new_language())
-  ids = study.ids_by_key(language)
+  spec named = study
 
   // The hyphens go in first, since they decide which stems are the same.
   hyphenated = hyphenated_forms(@forms())
-  for key, form in hyphenated {
-    id = ids.get(key) else continue
-    if stems.has_hyphen(study.words[id].form) { continue }
-    study.change_word(id, form, copy study.words[id].meanings)
-  }
+  study.change_forms(language, newly_marked(hyphenated, study, language))
+  spec marked = study
 
   var index = Index(study, language)
   for listed in @words {
-    invariant keeps_words(study.words, old study.words)
+    invariant only_adds(study, marked)
 
     form = hyphenated.get(stems.word_key(listed.form)) else listed.form
     index.add(form, listed.meanings, edit study)
   }
 
+  proof additions_keep_loans(named, old study)
+  proof additions_keep_loans(study, marked)
   language
+}
+
+// The forms that give a word its first hyphen, by the word's id.
+fn newly_marked(hyphenated: Map<Text, Text>, study: Study, language: Int) -> Map<Int, Text> {
+  claim every id, _ in result { not stems.has_hyphen(study.words[id].form) }
+
+  ids = study.ids_by_key(language)
+  var marked = Map<Int, Text>()
+  for key, form in hyphenated {
+    id = ids.get(key) else continue
+    if not stems.has_hyphen(study.words[id].form) { marked[id] = form }
+  }
+
+  marked
+}
+
+// Languages, words, meanings and plurals may have been added, and nothing else has changed.
+spec fn only_adds(study: Study, earlier: Study) -> Bool {
+  identical(study.rulings, earlier.rulings)
+    and identical(study.kept_loans, earlier.kept_loans)
+    and (every id, language in earlier.languages { study.languages.get(id) == language })
+    and keeps_words(study.words, earlier.words)
+    and every id, word in earlier.words { study.words[id].form == word.form }
+}
+
+proof fn additions_keep_loans(study: Study, earlier: Study) {
+  require only_adds(study, earlier)
+  claim study.has_every_loan_of(earlier)
+
+  prove every id, _ in earlier.words {
+    every other, _ in earlier.words {
+      if earlier.are_forms(id, other) { study.are_forms(id, other) }
+    }
+  }
 }
 
 spec fn keeps_words(words: Map<Int, Word>, earlier: Map<Int, Word>) -> Bool {
@@ -248,15 +281,13 @@ fn Index.new(study: Study, language: Int) -> Index {
 // A word gets every meaning that it's listed with, since a shared meaning is what ties it to its
 // singular or plural. It gets those of a plural that's left out too, unless another word has them.
 fn Index.add(edit self, form: Str, meanings: [Text], edit study: Study) {
-  claim identical(study.rulings, old study.rulings)
-  claim identical(study.kept_loans, old study.kept_loans)
-  claim keeps_words(study.words, old study.words)
+  claim only_adds(study, old study)
 
   id = @word_for(form, meanings, edit study)
   is_plural = not @ids.has(stems.word_key(form))
   stem = @spelling.numbered_stem(study.words[id].form)
   for meaning in meanings {
-    invariant keeps_words(study.words, old study.words)
+    invariant only_adds(study, old study)
 
     edit holders = @holders.get_or_insert((stem, unicode.name_key(meaning)), [])
     if holders.has(id) or (is_plural and not holders.is_empty()) { continue }
@@ -268,9 +299,7 @@ fn Index.add(edit self, form: Str, meanings: [Text], edit study: Study) {
 // A singular and its plural share a meaning and a stem. Only the first becomes a word, and it
 // stands for the second in this paste and in any later one.
 fn Index.word_for(edit self, form: Str, meanings: [Text], edit study: Study) -> Int {
-  claim identical(study.rulings, old study.rulings)
-  claim identical(study.kept_loans, old study.kept_loans)
-  claim keeps_words(study.words, old study.words)
+  claim only_adds(study, old study)
 
   key = stems.word_key(form)
   if @ids.get(key) is some(id) { return id }

@@ -8,6 +8,7 @@ import ../rules/word_lists
 import ../state/saved
 import ../state/screens
 import ./forms { Sounds }
+import ./loans { LoanReasons }
 
 pub view WordEditor(id: Int, word: Word) {
   var form = word.form
@@ -54,14 +55,7 @@ pub view WordEditor(id: Int, word: Word) {
           "Read as " <Sounds parts={language.spelling().take_apart(word_lists.forms_in(@form)[0])}/>
         </p>
       }
-      if saved.current.kept_loans.has(id) {
-        <p class="warning">
-          "This is a loan, by a verdict on a word that has since been removed. "
-          <button type="button" class="link" on.click={saved.clear_kept_loan(id)}>
-            "It isn't a loan"
-          </button>
-        </p>
-      }
+      <LoanReasons id={id} language={word.language}/>
       <Buttons can_save={@problem is none} on.remove={remove()}/>
     </form>
   </dialog.Dialog>

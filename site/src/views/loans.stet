@@ -1,6 +1,7 @@
 // What a verdict means for the two words' standing as evidence.
 import ../rules/comparison { Case }
 import ../rules/evidence
+import ../rules/lexicon
 import ../rules/study { Loan }
 import ../state/saved
 import ./forms { Form }
@@ -40,13 +41,43 @@ pub view LoanWarning(found: Case) {
     if saved.compared.loans.has(entry.id) {
       <p class="warning">
         <Form entry={entry}/>
-        " was ruled borrowed in another pair, so this one supports no correspondence."
+        if saved.current.parted_loans.has(entry.id) {
+          " was a loan's singular or plural and is still a loan, so this pair supports no correspondence."
+        } else {
+          " was ruled borrowed in another pair, so this one supports no correspondence."
+        }
       </p>
     }
   }
   if is_repeat(found) {
     <p class="warning">
       "Other forms of these two words are already counted, so this pair adds nothing to the table."
+    </p>
+  }
+}
+
+// Each reason that a word is a loan, since it stays one until they have all gone.
+pub view LoanReasons(id: Int, language: Int) {
+  live ties = lexicon.ties_to_loans(saved.current, language).filter(tie => tie.word == id).keys()
+
+  if saved.current.kept_loans.has(id) {
+    <p class="warning">
+      if saved.current.parted_loans.has(id) {
+        "This is a loan, since it was a loan's singular or plural until one of them was corrected or read another way. "
+      } else {
+        "This is a loan, by a verdict on a word that has since been removed. "
+      }
+      <button type="button" class="link" on.click={saved.clear_kept_loan(id)}>
+        "It isn't a loan"
+      </button>
+    </p>
+  }
+  if study.ruled_loans(saved.current.rulings).has(id) {
+    <p class="warning">"This is a loan, since you ruled it borrowed."</p>
+  }
+  for tie in @ties key tie.loan {
+    <p class="warning">
+      "This is a loan, since its singular or plural {saved.all_words[tie.loan].form} is one."
     </p>
   }
 }

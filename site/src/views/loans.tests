@@ -138,3 +138,43 @@ test "once such a correction is undone, withdrawing the verdict clears the plura
   go_to(tab, "Words")
   expect tab.count(css("tbody .badge")) == 0 and table_size(tab) == "Correspondences 5"
 }
+
+fn reasons_for(tab: BrowserTab, form: Str) -> List<Text> {
+  tab.click("Edit {form} in Ama")
+  reasons = tab.texts(css("dialog p.warning"))
+  tab.click("Cancel")
+  reasons
+}
+
+test "a word's editor gives each reason that it's a loan" {
+  set_time_limit(2m)
+  by_singular = "This is a loan, since its singular or plural e-kalat is one."
+  by_parting = "This is a loan, since it was a loan's singular or plural until one of them was corrected or read another way. It isn't a loan"
+  tab = open_with_borrowed_singular()
+  expect reasons_for(tab, "e-kalat") == ["This is a loan, since you ruled it borrowed."]
+  expect reasons_for(tab, "bi-kalat") == [by_singular]
+  correct(tab, "bi-kalat", "Meanings", "paper")
+  expect reasons_for(tab, "bi-kalat") == [by_parting]
+  correct(tab, "bi-kalat", "Meanings", "paper; book")
+  expect reasons_for(tab, "bi-kalat") == [by_parting, by_singular]
+  tab.click("Edit bi-kalat in Ama")
+  tab.click("It isn't a loan")
+  expect tab.texts(css("dialog p.warning")) == [by_singular]
+  tab.click("Cancel")
+  tab.click("Edit e-kalat in Ama")
+  tab.click("Remove")
+  expect reasons_for(tab, "bi-kalat")
+    == ["This is a loan, by a verdict on a word that has since been removed. It isn't a loan"]
+}
+
+test "a parted plural outlasts its singular's verdict, and its pair says why it isn't counted" {
+  tab = open_with_borrowed_singular()
+  correct(tab, "e-kalat", "Word", "e-kalaat")
+  go_to(tab, "Verdicts")
+  tab.click("Withdraw the verdict on e-kalaat and -kalata")
+  tab.click("paper")
+  expect table_size(tab) == "Correspondences 0"
+  expect tab.texts(css(".pair p.warning")) == [
+    "bi-kalat was a loan's singular or plural and is still a loan, so this pair supports no correspondence.",
+  ]
+}
