@@ -94,3 +94,32 @@ test "a rejected pair is doubted once it's regular, and a loan only if a sound h
   expect copied.doubt_about(Ruling { verdict: :borrowed }) is none
   expect changed.doubt_about(Ruling { verdict: :unrelated, seen: changed.seen() }) is none
 }
+
+// These show t : l three times, with one root.
+const one_root: List<Text> = ["a mu-ti li related", "b bu-ti le related", "c ki-ti lo related"]
+
+test "the fit goes by roots" {
+  expect assessed("x ta la", one_root).fit == (3 * 75 + 2 * 60) / 5
+  expect assessed("x ta la", one_root + ["d tu lu related"]).fit == (3 * 90 + 2 * 60) / 5
+}
+
+test "six roots outweigh one, however many pairs that has" {
+  others = one_root + "aeiouɔ".chars.map(vowel => "x t{vowel}m d{vowel}m related")
+  expect assessed("x ta la", others).columns[0].standing is :irregular(_)
+  expect assessed("x ta la", others[..8] + ["x tam dam related"]).columns[0].standing == :seen_once
+}
+
+test "the strongest rival has the most roots, and then comes first in the alphabet" {
+  to_l = one_root + ["d tu lu related", "e tɔ lɔ related"]
+  (vowels, strongest) = each(("ae", "t : l"), ("aeu", "t : d"), ("aeuo", "t : d"))
+  others = to_l + vowels.chars.map(vowel => "x t{vowel}m d{vowel}m related")
+  expect assessed("x ta ta", others).columns[0].standing is :irregular(rival)
+    and rival.shown.label() == strongest
+}
+
+test "the likely alignment goes by roots" {
+  to_g: List<Text> = ["d ka ga related", "e ko go related"]
+  expect assessed("x tku gu", to_g + one_root.map(it => it.replace(" l", " g"))).columns
+      .map(column => column.shown.label())
+    == ["t : ∅", "k : g", "u : u"]
+}

@@ -119,3 +119,12 @@ test "giving a verdict never changes the pair's own assessment, or brings it bac
     if before.ruling is none { expect after.assessment == before.assessment }
   }
 }
+
+test "one root brings up no proposal and no second look" {
+  made = study_of([
+    "tree mu-tak e-lag related", "medicine bu-tak o-lag related", "stick li-tak a-lag related",
+    "fat mam mam related", "egg kum kum related", "sun tam mi", "day bo lam",
+    "tea ti ti related", "ash tum lum unrelated",
+  ])
+  expect queue_of(made).sorted() == ["bo lam", "tam mi"]
+}
