@@ -84,6 +84,7 @@ pub spec fn Assessment.is_of(self, left: Entry, right: Entry, table: Table) -> B
 
 pub fn assess(left: Entry, right: Entry, links: List<Link>, table: Table) -> Assessment {
   claim result.is_of(left, right, table) and result.links == links
+  claim every column in result.columns { rests_on_several_roots(column, result.stems, table) }
 
   judged = stems_of(left, right)
   columns = alignment.columns(left.parts.stem, right.parts.stem, links)
@@ -94,6 +95,16 @@ pub fn assess(left: Entry, right: Entry, links: List<Link>, table: Table) -> Ass
 spec fn is_rival_counted_fairly(standing: Standing, judged: Stems, table: Table) -> Bool {
   :irregular(rival) = standing else return true
   rival.support == table.support(rival.shown, judged)
+}
+
+// One root never makes a column regular or irregular.
+spec fn rests_on_several_roots(column: Column, judged: Stems, table: Table) -> Bool {
+  opaque
+  match column.standing {
+    :regular => evidence.recurs(table.supporters(column.shown, judged))
+    :irregular(rival) => evidence.recurs(table.supporters(rival.shown, judged))
+    :seen_once | :unseen => true
+  }
 }
 
 // The thresholds are README.md's, written out again so that a slip in a constant can't hide.
@@ -123,6 +134,7 @@ fn weigh(shown: Match, judged: Stems, table: Table) -> Column {
   claim result.shown == shown and result.support == table.support(shown, judged)
   claim is_rival_counted_fairly(result.standing, judged, table)
   claim stands_as_it_should(result, judged, table)
+  claim rests_on_several_roots(result, judged, table)
 
   support = table.support(shown, judged)
   Column { shown, support, standing: standing_of(shown, support, judged, table) }

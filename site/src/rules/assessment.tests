@@ -123,3 +123,45 @@ test "the likely alignment goes by roots" {
       .map(column => column.shown.label())
     == ["t : ∅", "k : g", "u : u"]
 }
+
+// A pair of two-sound stems. There are so few that they're often shared.
+type Onset = t | d
+type Vowel = a | e | i | o | u | aa | ee | ii
+data Drawn { left: Vowel, onset: Onset, right: Vowel }
+type Draws = List<Drawn> where it.size <= 24
+
+fn Drawn.stems(self) -> (Text, Text) { ("t{@left.name}", "{@onset.name}{@right.name}") }
+
+// The pairs and the roots for t with this partner, when `judged` is the pair in question.
+fn model_counts(draws: [Drawn], onset: Onset, judged: Drawn) -> (Int, Int) {
+  others = draws.filter(
+    it => it.onset == onset
+      and it.stems().0 != judged.stems().0
+      and it.stems().1 != judged.stems().1
+  )
+  lefts = Vowel.all.count(vowel => others.any(it => it.left == vowel))
+  rights = Vowel.all.count(vowel => others.any(it => it.right == vowel))
+  (others.size, min(lefts, rights))
+}
+
+test "a column counts pairs, and stands by roots, as in a plain model" (
+  judged: Drawn,
+  draws: Draws,
+) {
+  rival_onset = if judged.onset == :t { Onset.d } else { Onset.t }
+  (pairs, roots) = model_counts(draws, judged.onset, judged)
+  (rival_pairs, rival_roots) = model_counts(draws, rival_onset, judged)
+  column = assessed(
+    "x {judged.stems().0} {judged.stems().1}",
+    List.filled_by(draws.size, i => "{i} {draws[i].stems().0} {draws[i].stems().1} related"),
+  ).columns[0]
+
+  expect column.support == pairs
+  if roots >= 2 {
+    expect column.standing == :regular
+  } else if (roots == 0 and rival_roots >= 3) or (roots == 1 and rival_roots >= 6) {
+    expect column.standing is :irregular(rival) and rival.support == rival_pairs
+  } else {
+    expect column.standing == if roots == 1 { :seen_once } else { :unseen }
+  }
+}

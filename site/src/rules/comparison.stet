@@ -311,6 +311,8 @@ pub proof fn own_verdict_changes_nothing(
 }
 
 pub fn Comparison.regular(self) -> List<Match> {
+  claim every shown: Match { result.has(shown) == evidence.recurs(@table.behind(shown)) }
+
   @table.cells.keys().filter(shown => @table.cells[shown].size >= regular_support)
 }
 

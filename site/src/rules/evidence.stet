@@ -278,6 +278,15 @@ spec fn overlap(a: Stems, b: Stems) -> Bool {
     or a.right == b.right
 }
 
+// Two of these pairs have different stems in both languages, so they aren't all one root.
+pub spec fn recurs(witnesses: [Witness]) -> Bool {
+  any a in witnesses {
+    any b in witnesses {
+      a.stems.left != b.stems.left and a.stems.right != b.stems.right
+    }
+  }
+}
+
 // How many accepted pairs can speak for a correspondence, when `judged` is the pair in question.
 // Scores, alignments and doubts get their counts from here alone.
 pub fn Table.support(self, shown: Match, judged: Stems) -> Size {

@@ -44,16 +44,21 @@ fn Row.text(self) -> Text {
   "thing {left} {right} {if @is_accepted { "related" } else { "" }}"
 }
 
-// Whether the stems have any alignment with three links, where two pairs show each column.
+fn has_two_roots(shown: Match, table: Table) -> Bool {
+  behind = table.behind(shown).map(witness => witness.stems)
+  behind.any(it => it.left != behind[0].left) and behind.any(it => it.right != behind[0].right)
+}
+
+// Whether the stems have any alignment with three links, where two roots show each column.
 fn can_be_regular(left: Entry, right: Entry, table: Table) -> Bool {
   links = alignment.best_links(left.parts.stem, right.parts.stem, shown => {
-    if table.behind(shown).size < 2 { return -100 }
+    if not has_two_roots(shown, table) { return -100 }
     if shown.left is none or shown.right is none { 0 } else { 1 }
   })
 
   links.size >= 3
     and alignment.columns(left.parts.stem, right.parts.stem, links)
-      .all(shown => table.behind(shown).size >= 2)
+      .all(shown => has_two_roots(shown, table))
 }
 
 // Returns how many pairs there are.

@@ -126,6 +126,12 @@ fn labels_of(made: Study, pair: Pair) -> List<Text> {
   List.filled_by(3, i => "{left[i..i + 1]} : {right[i..i + 1]} ({["C1", "V1", "C2"][i]})")
 }
 
+fn roots_among(made: Study, pairs: [Pair]) -> Int {
+  lefts = Set.of(pairs.map(pair => stem_of(made, pair.left)))
+  rights = Set.of(pairs.map(pair => stem_of(made, pair.right)))
+  min(lefts.size, rights.size)
+}
+
 fn expect_the_model(made: Study) {
   shown = compared(made)
   counted = counted_pairs(made)
@@ -136,6 +142,8 @@ fn expect_the_model(made: Study) {
   for tally in counts {
     behind = counted.filter(pair => labels_of(made, pair).has(tally.shown.full_label()))
     expect tally.count == behind.size
+    expect tally.is_regular() == (roots_among(made, behind) >= 2)
+    expect shown.regular().has(tally.shown) == tally.is_regular()
     expect shown.table.behind(tally.shown).map(witness => witness.stems.pair) == behind
   }
 
