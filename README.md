@@ -27,13 +27,15 @@ For your own words, choose **Paste word lists** and copy them from a spreadsheet
 
 ## The rules that it keeps
 
-**A pair never counts as evidence for itself.** It's proved that the count for each column of a pair, and for any rival to it, is that of the table's other pairs, leaving out those that share a word or a stem with it. It's also proved that giving, changing or withdrawing a pair's verdict changes neither its likely alignment nor, for any one alignment, its counts, standings, rivals or fit. An accepted pair is shown as it was lined up when you accepted it.
+**A pair never counts as evidence for itself.** It's proved that the pairs and the roots counted for each column of a pair, and for any rival to it, are those of the table's other pairs, leaving out those that share a word or a stem with it. It's also proved that giving, changing or withdrawing a pair's verdict changes neither its likely alignment nor, for any one alignment, its counts, standings, rivals or fit. An accepted pair is shown as it was lined up when you accepted it.
 
 **Borrowed words never support a correspondence.** It's proved that no pair in the table has a word that was ruled a loan, in any pair and against any language, or a singular or plural of one. It's proved that correcting a word or a language, pasting, and removing another word or language clear no loan, even one that's a loan only as a singular or plural. That a correction keeps no more loans than it has to is only tested. It's proved that the table has every other related pair, except that forms of the same two words count only once. Merging a form that's listed under two meanings, so that no copy escapes this, is only tested.
 
 **Sounds written with several letters stay whole.** It's proved that letters are grouped from left to right into the longest listed sound, with none lost, that a word's prefix and stem are together just those sounds, and that every alignment has each sound of both stems in one column, whole and in order. Where the prefix ends is only tested, against a plain model.
 
 **Every count in the table leads to exactly the accepted pairs behind it.** It's proved that each count is the size of its list of pairs, and that the list has just the table's pairs that show the correspondence, each of them once. The same goes for the count on a pair's column, whose list leaves out just the pairs that share a word or a stem with it.
+
+**One root never makes a correspondence regular or irregular.** It's proved that behind a regular column, and behind the rival of an irregular one, are two other pairs whose stems differ in both languages. It's proved that the table's list of regular correspondences has just those with two such pairs, and that each count's roots are those of its pairs. That the chips, ribbons and messages show this is only tested.
 
 These are proved too:
 
@@ -57,13 +59,14 @@ Drawn sessions of pasting, correcting and judging are checked against a plain mo
 ## What it decides that the brief doesn't
 
 - **Places.** Correspondences are counted apart for a stem's first consonant (C1), first vowel (V1), later consonants (C2) and later vowels (V2). The page knows no other conditioning, so a real split can look irregular until it has a few examples. Tone is shown but never compared. An accent is tone on a vowel, a nasal, l, r, w or y, and elsewhere it's part of the letter, as it is in č and ř. The vowels are the IPA's, with some older signs, but y is a consonant in every language. A lookalike, such as Greek ε or η, is read as the ɛ or ŋ that it stands for.
-- **Regular and irregular.** A column is regular if two other pairs show it. It's irregular if one of its sounds has another partner at that place, by three pairs to none or six to one. Of two equal rivals, the first in the alphabet is named. The fit is a weighted average for ordering the queue, and isn't a probability.
+- **Roots.** Some accepted pairs have as many roots as they have different stems, in whichever language they have fewer. So "tree" and "medicine" with the same stems are one root, and so is one word with two partners. Standings, rivals, the likely alignment, the fit, proposals and second looks all go by roots. Counts are of pairs, and the full table and the list behind a count say when there are fewer roots, as in "2 pairs, 1 root".
+- **Regular and irregular.** A column is regular if the other pairs that show it have two roots. It's irregular if one of its sounds has another partner at that place, by three roots to none or six to one. Of two rivals with as many roots, the first in the alphabet is named. The fit is a weighted average for ordering the queue, and isn't a probability.
 - **Second looks.** An accepted pair comes back when it has an irregular column that you hadn't seen. An unrelated one comes back when it turns wholly regular, and so does a borrowed one if it also shows a sound change.
 - **Other meanings.** Such a pair is proposed when every column is regular, three sounds line up, and neither word is a loan or has a relative yet. There's no cap on how many are proposed, though irregular lists can bring up thousands by chance.
 - **Loans.** Both words of a borrowed pair are loans, until you say which one is, and so are their singulars and plurals. A loan's stem under another meaning isn't a loan, so if e-tak "book" is one, mu-tak "student" still counts. Withdrawing or changing the verdict clears them. Removing a word or a language doesn't, and nor does a correction or a pasted hyphen. A loan that has lost its verdict that way, or its tie to a borrowed singular or plural, stays one until it's cleared with the pencil, even if that verdict is withdrawn later. A word's editor gives each reason that it's a loan.
 - **Alignments.** An accepted pair keeps the alignment that you saw. If one of its stems is changed later, it keeps its verdict and is lined up again by ear.
 - **Prefixes.** A hyphen marks the stem, even inside what would be one sound, as in m-bwa. With several hyphens, the stem begins at the longest piece after the first. If under a third of a new language's words have a hyphen, common Bantu prefixes are guessed, and marked as guesses. Suffixes stay in the stem.
-- **One word.** A form that's listed under several meanings is one word, and a number keeps two apart, as in ka and ka2. Two accepted pairs with the same stems, such as "tree" and "medicine", don't support each other, but both count for a third.
+- **One word.** A form that's listed under several meanings is one word, and a number keeps two apart, as in ka and ka2. Two accepted pairs with the same stems, such as "tree" and "medicine", don't support each other. For a third they are two pairs, and one root.
 - **Plurals.** Two forms are a singular and its plural if they share a meaning and a stem, whatever its tones, and have the same number or none. One digit at the end is a number, so e-tak1 and bi-tak3 are two words, and several digits are tones. Only the first is pasted, in one paste or over several, and it takes the other's meanings, even those that come in a later paste. Both can still be listed, if they first came under different meanings, or after a correction or a new prefix. Then their accepted pairs with one partner count once, and the page says which isn't counted.
 - **Pasting.** A cell may have several words, and notes in parentheses. A word of over 40 characters is left out, and so are the pasted words of a meaning that would have over 12 in one language. A word with no hyphen takes a pasted one, but a paste never moves a hyphen, so write -mutu to say for good that a word has no prefix. The preview says when a word or a hyphen is left out for these reasons.
 - **Tabs.** Open tabs stay in step, and a change in one clears Undo in the others. An open editor keeps what's been typed, unless the change is to its own word or language.

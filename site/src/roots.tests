@@ -43,7 +43,7 @@ test "the full table and the list behind a count say when there are fewer roots 
   go_to(tab, "Correspondences")
   expect rows_of(tab, 5)[0] == "C1 First consonant|t|d|2 pairs, 1 root|Seen once"
   expect tab.count(css("path")) > 0 and tab.count(css("path.regular")) == 0
-  tab.click("t : d (C1), 2 pairs, 1 root")
+  tab.click(css("tbody tr:first-child button"))
   expect tab.texts(css(".witnesses small")) == ["tree", "medicine"]
   expect tab.texts(css(".roots b")) == ["2 pairs, 1 root."]
   tab.click("Close")

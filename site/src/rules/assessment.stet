@@ -3,21 +3,23 @@ import ./alignment { Link, Match }
 import ./evidence { Stems, Table }
 import ./lexicon { Entry }
 import ./likeness
+import ./roots
 import ./stems { Place }
 import ./study { Pair, Ruling, Seen }
 
-// One other pair may be chance, so it takes two to make a correspondence regular.
-pub const regular_support = 2
+// More roots than this add nothing to a column's fit.
+const ample_roots = 3
 
-// A rival has to have this many pairs for each one on the column's side, counting its own.
+// A rival has to have this many roots for each one on the column's side, counting its own.
 const rival_lead = 3
 
 // Another correspondence, which one of a column's two sounds usually has in that place.
-pub data Rival { shown: Match, support: Size }
+pub data Rival { shown: Match, support: Size, roots: Size }
 
 pub type Standing = regular | seen_once | unseen | irregular(Rival)
 
-pub data Column { shown: Match, support: Size, standing: Standing }
+// `support` counts pairs, and `roots` counts their roots as far as `ample_roots`.
+pub data Column { shown: Match, support: Size, roots: Size, standing: Standing }
 
 // `fit` goes from 0 to 100. It orders the queue, and isn't a probability.
 pub data Assessment { stems: Stems, links: List<Link>, columns: List<Column>, fit: Int }
@@ -33,29 +35,29 @@ pub fn stems_of(left: Entry, right: Entry) -> Stems {
 // Lines up two stems by ear, and by what other pairs have taught the table.
 pub fn likely_links(left: Entry, right: Entry, table: Table) -> List<Link> {
   possible = alignment.possible_columns(left.parts.stem, right.parts.stem)
-  links_given(left, right, possible, supports_of(possible, stems_of(left, right), table))
+  links_given(left, right, possible, roots_of(possible, stems_of(left, right), table))
 }
 
-fn supports_of(columns: [Match], judged: Stems, table: Table) -> List<Size> {
+fn roots_of(columns: [Match], judged: Stems, table: Table) -> List<Size> {
   claim result.size == columns.size
-  claim every i, shown in columns { result[i] == table.support(shown, judged) }
+  claim every i, shown in columns { result[i] == min(2, table.roots(shown, judged)) }
 
-  columns.map(shown => table.support(shown, judged))
+  columns.map(shown => table.roots_up_to_two(shown, judged))
 }
 
-// This is given the supports and not the table, so it can't learn the pair's own verdict.
-fn links_given(left: Entry, right: Entry, possible: [Match], supports: [Size]) -> List<Link> {
+// This is given the counts of roots and not the table, so it can't learn the pair's own verdict.
+fn links_given(left: Entry, right: Entry, possible: [Match], root_counts: [Size]) -> List<Link> {
   alignment.best_links(left.parts.stem, right.parts.stem, shown => {
     at = possible.find(shown) else panic("an alignment has only possible columns")
-    worth(shown, supports[at])
+    worth(shown, root_counts[at])
   })
 }
 
 // Even two regular gaps are worth less than lining up two sounds that are the same.
-fn worth(shown: Match, support: Size) -> Int {
-  if support == 0 { return likeness.by_ear(shown) }
+fn worth(shown: Match, root_count: Size) -> Int {
+  if root_count == 0 { return likeness.by_ear(shown) }
   is_gap = shown.left is none or shown.right is none
-  if support >= regular_support {
+  if root_count >= roots.for_regular {
     if is_gap { 25 } else { 100 }
   } else if is_gap {
     15
@@ -76,7 +78,7 @@ pub spec fn Assessment.is_of(self, left: Entry, right: Entry, table: Table) -> B
     and @fit == fit_of(@columns)
     // Neither a column's count nor its rival's ever includes the pair that it's in.
     and every column in @columns {
-      column.support == table.support(column.shown, @stems)
+      is_counted_fairly(column, @stems, table)
         and is_rival_counted_fairly(column.standing, @stems, table)
         and stands_as_it_should(column, @stems, table)
     }
@@ -92,17 +94,23 @@ pub fn assess(left: Entry, right: Entry, links: List<Link>, table: Table) -> Ass
   Assessment { stems: judged, links, columns, fit: fit_of(columns) }
 }
 
+spec fn is_counted_fairly(column: Column, judged: Stems, table: Table) -> Bool {
+  column.support == table.support(column.shown, judged)
+    and column.roots == min(3, table.roots(column.shown, judged))
+}
+
 spec fn is_rival_counted_fairly(standing: Standing, judged: Stems, table: Table) -> Bool {
   :irregular(rival) = standing else return true
   rival.support == table.support(rival.shown, judged)
+    and rival.roots == table.roots(rival.shown, judged)
 }
 
 // One root never makes a column regular or irregular.
 spec fn rests_on_several_roots(column: Column, judged: Stems, table: Table) -> Bool {
   opaque
   match column.standing {
-    :regular => evidence.recurs(table.supporters(column.shown, judged))
-    :irregular(rival) => evidence.recurs(table.supporters(rival.shown, judged))
+    :regular => roots.recurs(table.supporters(column.shown, judged))
+    :irregular(rival) => roots.recurs(table.supporters(rival.shown, judged))
     :seen_once | :unseen => true
   }
 }
@@ -110,20 +118,20 @@ spec fn rests_on_several_roots(column: Column, judged: Stems, table: Table) -> B
 // The thresholds are README.md's, written out again so that a slip in a constant can't hide.
 pub spec fn stands_as_it_should(column: Column, judged: Stems, table: Table) -> Bool {
   opaque
-  support = table.support(column.shown, judged)
+  root_count = table.roots(column.shown, judged)
   is_outweighed = any other: Match { outweighs(other, column.shown, judged, table) }
   match column.standing {
-    :regular => support >= 2
+    :regular => root_count >= 2
     :irregular(rival) => outweighs(rival.shown, column.shown, judged, table)
       and is_strongest_rival(rival, column.shown, judged, table)
-    :seen_once => support == 1 and not is_outweighed
-    :unseen => support == 0 and not is_outweighed
+    :seen_once => root_count == 1 and not is_outweighed
+    :unseen => root_count == 0 and not is_outweighed
   }
 }
 
-// One of the column's sounds has another partner there, by three pairs to none or six to one.
+// One of the column's sounds has another partner there, by three roots to none or six to one.
 spec fn outweighs(other: Match, shown: Match, judged: Stems, table: Table) -> Bool {
-  (ours, theirs) = (table.support(shown, judged), table.support(other, judged))
+  (ours, theirs) = (table.roots(shown, judged), table.roots(other, judged))
   other.place == shown.place
     and ((shown.left is not none and other.left == shown.left and other.right != shown.right)
       or (shown.right is not none and other.right == shown.right and other.left != shown.left))
@@ -131,23 +139,28 @@ spec fn outweighs(other: Match, shown: Match, judged: Stems, table: Table) -> Bo
 }
 
 fn weigh(shown: Match, judged: Stems, table: Table) -> Column {
-  claim result.shown == shown and result.support == table.support(shown, judged)
+  claim result.shown == shown and is_counted_fairly(result, judged, table)
   claim is_rival_counted_fairly(result.standing, judged, table)
   claim stands_as_it_should(result, judged, table)
   claim rests_on_several_roots(result, judged, table)
 
-  support = table.support(shown, judged)
-  Column { shown, support, standing: standing_of(shown, support, judged, table) }
+  root_count = table.roots_up_to(ample_roots, shown, judged)
+  Column {
+    shown,
+    support: table.support(shown, judged),
+    roots: root_count,
+    standing: standing_of(shown, root_count, judged, table),
+  }
 }
 
-fn standing_of(shown: Match, support: Size, judged: Stems, table: Table) -> Standing {
-  if support >= regular_support { return :regular }
+fn standing_of(shown: Match, root_count: Size, judged: Stems, table: Table) -> Standing {
+  if root_count >= roots.for_regular { return :regular }
   if strongest_rival(shown, judged, table) is some(rival)
-      and rival.support >= rival_lead * (support + 1) {
+      and rival.roots >= rival_lead * (root_count + 1) {
     return :irregular(rival)
   }
 
-  if support > 0 { :seen_once } else { :unseen }
+  if root_count > 0 { :seen_once } else { :unseen }
 }
 
 // A tie goes by the alphabet. The table's own order won't do, since the judged pair has a say in
@@ -159,35 +172,39 @@ fn strongest_rival(shown: Match, judged: Stems, table: Table) -> Rival? {
   for other, _ in table.cells {
     invariant every done: Match {
       if are_rivals(shown, done) and not _rest.has(done) {
-        not beats(Rival { shown: done, support: table.support(done, judged) }, strongest)
+        not beats(as_rival(done, judged, table), strongest)
       }
     }
 
     if not are_rivals(shown, other) { continue }
-    rival = Rival { shown: other, support: table.support(other, judged) }
+    support = table.support(other, judged)
+    rival = Rival { shown: other, support, roots: table.roots_up_to(support, other, judged) }
     if beats(rival, strongest) { strongest = rival }
   }
 
   strongest
 }
 
+spec fn as_rival(shown: Match, judged: Stems, table: Table) -> Rival {
+  Rival { shown, support: table.support(shown, judged), roots: table.roots(shown, judged) }
+}
+
 spec fn is_rival(rival: Rival, shown: Match, judged: Stems, table: Table) -> Bool {
   are_rivals(shown, rival.shown)
     and rival.support == table.support(rival.shown, judged)
-    and rival.support > 0
+    and rival.roots == table.roots(rival.shown, judged)
+    and rival.roots > 0
 }
 
 spec fn is_strongest_rival(found: Rival?, shown: Match, judged: Stems, table: Table) -> Bool {
   (if found is some(rival) { is_rival(rival, shown, judged, table) }) and every other: Match {
-    if are_rivals(shown, other) {
-      not beats(Rival { shown: other, support: table.support(other, judged) }, found)
-    }
+    if are_rivals(shown, other) { not beats(as_rival(other, judged, table), found) }
   }
 }
 
 fn beats(rival: Rival, best: Rival?) -> Bool {
-  held = best else return rival.support > 0
-  if rival.support != held.support { return rival.support > held.support }
+  held = best else return rival.roots > 0
+  if rival.roots != held.roots { return rival.roots > held.roots }
   if rival.shown.left != held.shown.left {
     comes_before(rival.shown.left, held.shown.left)
   } else {
@@ -218,7 +235,7 @@ table weight(place: Place) -> Int {
 // Any correspondence that's been seen before beats one that only sounds alike.
 fn points(column: Column) -> Int {
   match column.standing {
-    :regular => if column.support > regular_support { 100 } else { 90 }
+    :regular => if column.roots >= ample_roots { 100 } else { 90 }
     :seen_once => 75
     :unseen => likeness.of(column.shown).points
     :irregular(_) => 0
@@ -296,6 +313,7 @@ pub fn Assessment.doubt_about(self, ruling: Ruling) -> Doubt? {
 pub spec fn agree_about(judged: Stems, before: Table, after: Table) -> Bool {
   every shown: Match {
     before.support(shown, judged) == after.support(shown, judged)
+      and before.roots(shown, judged) == after.roots(shown, judged)
   }
 }
 
@@ -306,8 +324,8 @@ pub proof fn links_go_by_support(left: Entry, right: Entry, before: Table, after
 
   // `links_given` gets the same supports from both tables, and sees nothing else of them.
   possible = alignment.possible_columns(left.parts.stem, right.parts.stem)
-  prove supports_of(possible, stems_of(left, right), before)
-    == supports_of(possible, stems_of(left, right), after)
+  prove roots_of(possible, stems_of(left, right), before)
+    == roots_of(possible, stems_of(left, right), after)
 }
 
 // So do its counts, its standings, its rivals and its fit.
@@ -330,8 +348,8 @@ pub proof fn assessments_go_by_support(
 
 proof fn columns_agree(a: Column, b: Column, judged: Stems, before: Table, after: Table) {
   require agree_about(judged, before, after) and a.shown == b.shown
-  require a.support == before.support(a.shown, judged) and stands_as_it_should(a, judged, before)
-  require b.support == after.support(b.shown, judged) and stands_as_it_should(b, judged, after)
+  require is_counted_fairly(a, judged, before) and stands_as_it_should(a, judged, before)
+  require is_counted_fairly(b, judged, after) and stands_as_it_should(b, judged, after)
   claim a == b
 
   prove every other: Match {

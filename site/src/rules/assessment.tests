@@ -43,7 +43,7 @@ test "a pair's own verdict doesn't choose between two equal rivals" {
 
 test "it takes three pairs to make a column irregular, on either side" {
   t_to_l = Match { place: :first_consonant, left: "t", right: "l" }
-  by_three = Standing.irregular(Rival { shown: t_to_l, support: 3 })
+  by_three = Standing.irregular(Rival { shown: t_to_l, support: 3, roots: 3 })
   expect assessed("x to to", accepted).columns[0].standing == by_three
   expect assessed("x lo lo", accepted).columns[0].standing == by_three
   expect assessed("x to to", accepted[..2]).columns[0].standing == :unseen

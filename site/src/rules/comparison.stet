@@ -1,6 +1,6 @@
 // All that the page shows about two languages: the table, the queue and the verdicts.
 import ./alignment { Link, Match }
-import ./assessment { Assessment, Doubt, regular_support }
+import ./assessment { Assessment, Doubt }
 import ./evidence { Table }
 import ./lexicon { Lexicon }
 import ./proposals
@@ -296,6 +296,7 @@ pub proof fn own_verdict_changes_nothing(
   judged = assessment.stems_of(left, right)
   prove every shown: Match {
     table.support(shown, judged) == changed_table.support(shown, judged)
+      and table.roots(shown, judged) == changed_table.roots(shown, judged)
   } by {
     evidence.own_verdict_changes_no_support(
       judged, shown, words, study, table, changed, changed_table,
@@ -310,11 +311,7 @@ pub proof fn own_verdict_changes_nothing(
   }
 }
 
-pub fn Comparison.regular(self) -> List<Match> {
-  claim every shown: Match { result.has(shown) == evidence.recurs(@table.behind(shown)) }
-
-  @table.cells.keys().filter(shown => @table.cells[shown].size >= regular_support)
-}
+pub fn Comparison.regular(self) -> List<Match> { @table.regular() }
 
 // What one verdict did. `climbs` has how many places each open pair went up, or down if negative.
 pub data Effect {

@@ -1,6 +1,7 @@
 // The table of correspondences, and the accepted pairs that are behind it.
 import ./alignment { Match }
 import ./lexicon { Lexicon, are_one_word }
+import ./roots
 import ./study { Pair, Ruling, Study }
 
 part proofs/own_verdict
@@ -278,17 +279,7 @@ spec fn overlap(a: Stems, b: Stems) -> Bool {
     or a.right == b.right
 }
 
-// Two of these pairs have different stems in both languages, so they aren't all one root.
-pub spec fn recurs(witnesses: [Witness]) -> Bool {
-  any a in witnesses {
-    any b in witnesses {
-      a.stems.left != b.stems.left and a.stems.right != b.stems.right
-    }
-  }
-}
-
 // How many accepted pairs can speak for a correspondence, when `judged` is the pair in question.
-// Scores, alignments and doubts get their counts from here alone.
 pub fn Table.support(self, shown: Match, judged: Stems) -> Size {
   claim result == @witnesses.count(
     witness => witness.columns.has(shown) and not overlap(witness.stems, judged)
@@ -318,6 +309,49 @@ pub fn Table.supporters(self, shown: Match, judged: Stems) -> List<Witness> {
 
   proof filters_combine(@witnesses, shown, judged)
   @behind(shown).filter(witness => witness.stems.is_independent_of(judged))
+}
+
+// The roots of the pairs that `support` counts. Scores, alignments and doubts go by these alone.
+pub spec fn Table.roots(self, shown: Match, judged: Stems) -> Size {
+  opaque
+
+  claim result <= @support(shown, judged)
+
+  roots.among(
+    @witnesses.filter(witness => witness.columns.has(shown) and not overlap(witness.stems, judged))
+  )
+}
+
+pub fn Table.roots_up_to(self, enough: Size, shown: Match, judged: Stems) -> Size {
+  claim result == min(enough, @roots(shown, judged))
+  claim if result >= 2 { roots.recurs(@supporters(shown, judged)) }
+
+  proof filters_combine(@witnesses, shown, judged)
+  proof roots.two_recur(@supporters(shown, judged))
+  cell = @cells.get(shown) else return 0
+  roots.up_to(enough, judged, cell)
+}
+
+pub fn Table.roots_up_to_two(self, shown: Match, judged: Stems) -> Size {
+  claim result == min(2, @roots(shown, judged))
+
+  proof filters_combine(@witnesses, shown, judged)
+  cell = @cells.get(shown) else return 0
+  roots.up_to_two(judged, cell)
+}
+
+// The correspondences that the whole table shows to be regular.
+pub fn Table.regular(self) -> List<Match> {
+  claim every shown: Match { result.has(shown) == (roots.among(@behind(shown)) >= 2) }
+  claim every shown: Match { result.has(shown) == roots.recurs(@behind(shown)) }
+
+  prove every shown: Match {
+    (roots.among(@behind(shown)) >= 2) == roots.recurs(@behind(shown))
+  } by {
+    roots.two_recur(@behind(shown))
+  }
+
+  @cells.keys().filter(shown => roots.count(@cells[shown]) >= roots.for_regular)
 }
 
 proof fn filters_combine(witnesses: [Witness], shown: Match, judged: Stems) {
@@ -381,6 +415,7 @@ pub proof fn own_verdict_changes_no_support(
   require judged.is_from(words) and differ_only_about(judged.pair, study, changed)
   require table.is_of(study, words) and changed_table.is_of(changed, words)
   claim table.support(shown, judged) == changed_table.support(shown, judged)
+  claim table.roots(shown, judged) == changed_table.roots(shown, judged)
 
   support_is_kept(judged, shown, words, study, table, changed, changed_table)
   support_is_kept(judged, shown, words, changed, changed_table, study, table)

@@ -1,7 +1,6 @@
 // Finds the pairs that are worth a linguist's time.
 import unicode
 import ./alignment { Match }
-import ./assessment { regular_support }
 import ./evidence { Table }
 import ./lexicon { Entry, Lexicon }
 import ./stems { Sound }
@@ -68,7 +67,7 @@ fn tree_of(entries: Map<Int, Entry>, left_out: Set<Int>) -> List<Branch> {
   tree
 }
 
-// The pairs, whatever they mean, that can be lined up so that two pairs in the table show each
+// The pairs, whatever they mean, that can be lined up so that two roots in the table show each
 // column. Following the columns down a tree is far quicker than aligning every word with every
 // other. That needn't be a pair's likely alignment, so each still has to be assessed.
 pub fn by_sound(words: Lexicon, table: Table, left_out: Set<Int>) -> List<Pair> {
@@ -77,7 +76,7 @@ pub fn by_sound(words: Lexicon, table: Table, left_out: Set<Int>) -> List<Pair> 
   }
 
   tree = tree_of(words.right, left_out)
-  regular = Set.of(table.cells.keys().filter(shown => table.cells[shown].size >= regular_support))
+  regular = Set.of(table.regular())
   var pairs = List<Pair>()
   for id, entry in words.left {
     if left_out.has(id) { continue }

@@ -112,7 +112,7 @@ view Counts() {
           aria-label={tally.description()}
           on.click={screens.inspect(tally.shown)}
         >
-          {tally.count.with_noun("pair", "pairs")}
+          {tally.amount()}
         </button>
         "standing" => <span class="badge" class.success={tally.is_regular()}>{row.standing}</span>
         "example" => if saved.compared.table.behind(tally.shown).first() is some(witness) {

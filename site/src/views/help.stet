@@ -11,18 +11,18 @@ pub view Help(on.close) {
         "Words inherited from one ancestor needn't look alike, but they differ in the same way every time. If one language has t wherever the other has l, then taka and lag may be closer kin than two words that match, since those may have been borrowed after the change."
       </p>
       <p>
-        "Each pair that you rule related is counted in the table, apart for the first consonant (C1), the first vowel (V1) and the later ones (C2, V2). Prefixes and tones are set aside. Each column of a pair is then one of these."
+        "Each pair that you rule related is counted in the table, apart for the first consonant (C1), the first vowel (V1) and the later ones (C2, V2). Prefixes and tones are set aside. Pairs have as many roots as they have different stems, in whichever language they have fewer. Each column of a pair is then one of these."
       </p>
       <dl class="standings">
         <dt><span class="badge success">"regular"</span></dt>
-        <dd>"Two or more other accepted pairs show it."</dd>
+        <dd>"Other accepted pairs show it, with two or more roots."</dd>
         <dt><span class="badge primary">"seen"</span></dt>
-        <dd>"One other does, which may be chance."</dd>
+        <dd>"One root does, which may be chance."</dd>
         <dt><span class="badge">"new"</span></dt>
         <dd>"None does yet, so it's scored by how alike the sounds are."</dd>
         <dt><span class="badge danger">"irregular"</span></dt>
         <dd>
-          "One of its sounds has another partner there, by three pairs to none or six to one."
+          "One of its sounds has another partner there, by three roots to none or six to one."
         </dd>
       </dl>
       <p>

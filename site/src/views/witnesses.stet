@@ -2,6 +2,8 @@
 import widgets/dialog
 import ../rules/alignment { Match }
 import ../rules/evidence { Witness }
+import ../rules/roots
+import ../rules/tallies
 import ../state/desk
 import ../state/saved
 import ../state/screens { Inspection }
@@ -14,6 +16,8 @@ pub view Witnesses(inspected: Inspection) {
   } else {
     @all
   }
+
+  live root_count = roots.count(@counted)
 
   <dialog.Dialog
     aria-label="The pairs behind {inspected.shown.label()}"
@@ -34,6 +38,12 @@ pub view Witnesses(inspected: Inspection) {
           " The table has {@all.size}, but a pair gets no support from itself, or from one that shares a stem with it."
         }
       </p>
+      if @root_count < @counted.size {
+        <p class="roots">
+          <b>"{tallies.amount(@counted.size, @root_count)}."</b>
+          " Some of these share a stem, and it's the roots that make a correspondence regular."
+        </p>
+      }
       <ul class="witnesses">
         for witness in @counted key witness.stems.pair {
           <li><WitnessRow witness={witness} shown={inspected.shown}/></li>

@@ -14,6 +14,7 @@ proof fn support_is_kept(
   require judged.is_from(words) and differ_only_about(judged.pair, study, changed)
   require table.is_of(study, words) and changed_table.is_of(changed, words)
   claim table.support(shown, judged) <= changed_table.support(shown, judged)
+  claim table.roots(shown, judged) <= changed_table.roots(shown, judged)
 
   prove every witness in table.witnesses {
     if not overlap(witness.stems, judged) { changed_table.witnesses.has(witness) }
@@ -33,6 +34,7 @@ proof fn support_is_kept(
     witness => witness.columns.has(shown) and not overlap(witness.stems, judged)
   )
   pigeonhole(ours, witness => witness, theirs)
+  roots.grow_with_the_pairs(ours, theirs)
 }
 
 proof fn witness_is_kept(a: Witness, b: Witness, words: Lexicon, study: Study, changed: Study) {
