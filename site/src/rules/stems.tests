@@ -235,3 +235,11 @@ test "no sign for tone is compared, before a syllable or after it" {
     expect Spelling("", "").take_apart("{sign}ta{sign}la{sign}").stem_key() == "t a l a"
   }
 }
+
+test "a new language keeps common affricates, their nasals and long vowels whole" {
+  expect shown("-tshɑɑ") == "|tsh ɑɑ"
+  expect shown("-kfa") == "|kf a"
+  expect shown("-ɲdʒu") == "|ɲdʒ u"
+  expect shown("-ɱvɪɪ") == "|ɱv ɪɪ"
+  for sound in ["ɲɟ", "ɱf", "nʤ", "ntsh", "nkf"] { expect shown("-a{sound}a") == "|a {sound} a" }
+}

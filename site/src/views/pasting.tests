@@ -120,3 +120,24 @@ test "a loan doesn't count when it's typed again with a Greek epsilon" {
   tab.click("Related")
   expect tab.count(css(".tally")) == 0
 }
+
+test "a colon after a vowel is counted as length, and shown as it was typed" {
+  (partner, vowels) = each(("-taːb", "aː : aː 1"), ("-tab", "aː : a 1"))
+  tab = open_tab("/")
+  paste_lists(tab, "meaning,Ama,Bele\ngoat,-ta:b,{partner}")
+  expect tab.texts(css(".sounds .tile"))[2] == "a:"
+  tab.click("Related")
+  expect tab.texts(css(".tally")) == ["t : t 1", vowels, "b : b 1"]
+}
+
+test "a new language gets the usual sounds, and one that's already saved keeps its own" {
+  tab = open_tab("/")
+  paste_lists(tab, "meaning,Ama\near,-tu")
+  tab.click("Settings of Ama")
+  tab.type("Sounds written with several letters", "ts aa")
+  tab.click("Save")
+  tab.reload()
+  paste_lists(tab, "meaning,Ama,Bele\nbow,-tshɑɑ,-tshɑɑ")
+  expect tab.count(css(".tile[aria-label$=Ama]")) == 4
+  expect tab.texts(css(".tile[aria-label$=Bele]")) == ["tsh", "ɑɑ"]
+}
