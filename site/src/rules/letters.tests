@@ -1,3 +1,5 @@
+import ./stems { Spelling }
+
 fn plain(text: Str) -> List<Text> { read(text).map(letter => letter.plain) }
 
 test "tone is shown but not compared" {
@@ -77,4 +79,48 @@ test "no consonant is read as a vowel" {
       expect plain(marked).map(letter => is_vowel(letter)) == [false]
     }
   }
+}
+
+fn every_vowel() -> List<Text> {
+  "{chart_vowels} {other_vowels} {lookalike_vowels}".words()
+    .list()
+    .map(entry => Text(unicode.first_graphemes(entry, 1)))
+}
+
+test "a long vowel is one sound and isn't the short one, whichever way it's written" {
+  spelling = Spelling("", stems.usual_sounds)
+  for vowel in every_vowel() {
+    short = spelling.take_apart("t{vowel}b").stem_key()
+    for length in [vowel, "ː", ":"] {
+      long = spelling.take_apart("t{vowel}{length}b")
+      expect long.stem.map(sound => sound.written) == ["t", "{vowel}{length}", "b"]
+      expect long.stem_key() != short
+    }
+  }
+}
+
+type Accent = bare | high | nasal | nasal_and_high
+data Syllable { consonant: u8, vowel: u8, is_capital: Bool, accent: Accent, is_long: Bool }
+type Syllables = List<Syllable> where it.size <= 4
+
+table marks(accent: Accent) -> Str {
+  :bare           => ""
+  :high           => "\u{301}"
+  :nasal          => "\u{303}"
+  :nasal_and_high => "\u{303}\u{301}"
+}
+
+fn Syllable.text(self, after_consonant: Str, length: Str) -> Text {
+  (onsets, nuclei) = (consonants.words().list(), every_vowel())
+  (onset, nucleus) = (onsets[Int(@consonant) % onsets.size], nuclei[Int(@vowel) % nuclei.size])
+  vowel = if @is_capital { unicode.upper(nucleus) } else { nucleus }
+  unicode.nfc("{onset}{after_consonant}{vowel}{marks(@accent)}{if @is_long { length } else { "" }}")
+}
+
+test "a colon is the length mark after any vowel, and nothing after a consonant" (word: Syllables) {
+  typed = word.map(syllable => syllable.text("", ":")).join("")
+  meant = word.map(syllable => syllable.text("", "ː")).join("")
+  expect plain(typed) == plain(meant) and stems.word_key(typed) == stems.word_key(meant)
+  expect read(typed).map(letter => letter.written).join("") == typed
+  expect plain(word.map(syllable => syllable.text(":", ":")).join("")) == plain(meant)
 }
