@@ -7,7 +7,7 @@ pub data Letter { written: Text, plain: Text }
 
 // These are the IPA's vowels, and then its older and unofficial ones. In Cameroon's alphabets y is
 // a consonant.
-const vowels = ["aeiouɛɔəɨʉɪʊɑæøœɤɯʌɐɒʏɘɵɜɞɶ", "ɚɝᵻᵿɩɷʚıᴀᴇꞷɿʅʮʯⱥɇυ"].join("")
+pub const vowels = ["aeiouɛɔəɨʉɪʊɑæøœɤɯʌɐɒʏɘɵɜɞɶ", "ɚɝᵻᵿɩɷʚıᴀᴇꞷɿʅʮʯⱥɇυ"].join("")
 
 const nasals = "mnŋɲ"
 const apostrophes = "'’‘ʼꞌꞋ"
@@ -76,18 +76,34 @@ fn meant_by(c: Char) -> Char {
   }
 }
 
-// Digits, punctuation and tone signs stay in `written`, and are never compared.
+// A colon straight after a vowel stands for the length mark, which keyboards lack.
+pub fn meant_after(before: Str, c: Char) -> Char {
+  if c == ':' and ends_in_vowel(before) { 'ː' } else { c }
+}
+
+// The vowel may have accents.
+fn ends_in_vowel(text: Str) -> Bool {
+  var last = ' '
+  for c in text.chars {
+    if unicode.mark_category(c) is none and not unicode.is_default_ignorable(c) { last = c }
+  }
+
+  is_vowel(plain_form(last))
+}
+
+// Digits, other punctuation and tone signs stay in `written`, and are never compared.
 pub fn read(text: Str) -> List<Letter> {
   var letters = List<Letter>(), letter = Letter { written: "", plain: "" }
   var has_base = false, is_tied = false
-  for c in unicode.nfd(text).chars {
+  for typed in unicode.nfd(text).chars {
+    c = meant_after(letter.written, typed)
     role = role_of(c)
     if role == :base and has_base and not is_tied {
       letters.push(composed(letter))
       letter = Letter { written: "", plain: "" }
     }
 
-    letter.written.push_char(c)
+    letter.written.push_char(typed)
     if is_compared(c, role, letter.plain) { letter.plain.add(plain_form(c)) }
     has_base = has_base or role == :base
     is_tied = is_among(c, tie_bars) or (is_tied and role != :base)

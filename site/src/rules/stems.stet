@@ -27,7 +27,8 @@ pub const usual_sounds = [
   "kp gb ts dz tʃ dʒ tch dj pf bv ch sh zh gh kw gw ny ŋw ŋm ng'",
   "mb mp mv mf mbv mpf mgb nd nt nz ns nj nc ndz nts ndʒ ntʃ ntch ndj nch nsh nzh",
   "ng nk ngb nkp ngh ngw nkw ŋg ŋk ŋgb ŋkp ŋgh ŋgw ŋkw ŋmgb",
-  "aa ee ɛɛ əə ii ɨɨ oo ɔɔ uu ʉʉ",
+  "tsh kf ɲdʒ ɲɟ ɱv ɱf nʤ ntsh nkf",
+  letters.vowels.chars.map(vowel => "{vowel}{vowel}").join(" "),
 ].join(" ")
 
 // Each list has spaces or commas between its items.
@@ -54,7 +55,9 @@ pub fn has_hyphen(form: Str) -> Bool { cut_at_hyphens(form).size > 1 }
 pub fn word_key(form: Str) -> Text {
   var spelled = ""
   for c in unicode.words(cut_at_hyphens(unicode.nfd(form)).join("")).join(" ").chars {
-    if not unicode.is_default_ignorable(c) { spelled.add(letters.plain_form(c)) }
+    if not unicode.is_default_ignorable(c) {
+      spelled.add(letters.plain_form(letters.meant_after(spelled, c)))
+    }
   }
 
   unicode.nfc(spelled)
