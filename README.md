@@ -52,14 +52,14 @@ The proofs begin once text has been read, and they end at what the page is given
 - **Pasting:** which words go in, and with which meanings. The table knows a plural by a meaning that it shares with its singular, so its proofs rely on those.
 - **Searching:** finding the pairs that share a meaning, that the search across meanings misses none, and that no pair is queued twice.
 - **Scoring:** that the likely alignment is the best one, the weights in the fit, and recording which columns you had seen to be regular or irregular when you gave a verdict.
-- **The page:** that it hands the rules the present study, and all of the drawing, saving, undo and invented families.
+- **The page:** that it hands the rules the present study, and all of the drawing, saving, opening of older studies, undo and invented families.
 
 Drawn sessions of pasting, correcting and judging are checked against a plain model of the table. A saved study or a backup is checked as it's read, and is refused if a verdict names a missing word. By hand, in Chromium, with 1,700 invented meanings and 1,000 verdicts, a verdict took about a tenth of a second. With 600 verdicts on less regular words, where thousands of pairs are proposed by chance, it took under half a second.
 
 ## What it decides that the brief doesn't
 
 - **Places.** Correspondences are counted apart for a stem's first consonant (C1), first vowel (V1), later consonants (C2) and later vowels (V2). The page knows no other conditioning, so a real split can look irregular until it has a few examples. Tone is shown but never compared. An accent is tone on a vowel, a nasal, l, r, w or y, and elsewhere it's part of the letter, as it is in č and ř. The vowels are the IPA's, with some older signs, but y is a consonant in every language. A lookalike, such as Greek ε or η, is read as the ɛ or ŋ that it stands for.
-- **Sounds.** A new language starts with a list of common sounds of several letters, such as tsh, kf, ɲdʒ and ŋgw, and with every vowel written twice. A language that's already saved keeps its list. In every language, a colon straight after a vowel and its accents is read as the length mark ː, and shown as it was typed, so ta:b and taːb are one word. Any other colon is ignored.
+- **Sounds.** A new language starts with a list of common sounds of several letters, such as tsh, kf, ɲdʒ and ŋgw, and with every vowel written twice. A language that's already saved keeps its list. In every language, a colon straight after a vowel and its accents is read as the length mark ː, and shown as it was typed, so ta:b and taːb are one word. Any other colon is ignored. A study or a backup from when every colon was ignored keeps its verdicts and alignments, and a plural that length now parts from a loan stays a loan.
 - **Roots.** Some accepted pairs have as many roots as they have different stems, in whichever language they have fewer. So "tree" and "medicine" with the same stems are one root, and so is one word with two partners. Standings, rivals, the likely alignment, the fit, proposals and second looks all go by roots. Counts are of pairs, and the full table and the list behind a count say when there are fewer roots, as in "2 pairs, 1 root".
 - **Regular and irregular.** A column is regular if the other pairs that show it have two roots. It's irregular if one of its sounds has another partner at that place, by three roots to none or six to one. Of two rivals with as many roots, the first in the alphabet is named. The fit is a weighted average for ordering the queue, and isn't a probability.
 - **Second looks.** An accepted pair comes back when it has an irregular column that you hadn't seen. An unrelated one comes back when it turns wholly regular, and so does a borrowed one if it also shows a sound change.

@@ -4,7 +4,9 @@ import json { Json }
 import unicode
 import ./alignment { Link, Match }
 import ./lexicon
-import ./stems { Spelling }
+import ./stems { Parts, Spelling }
+
+part upgrade
 
 pub data Language { name: Text, prefixes: Text, sounds: Text }
 
@@ -45,6 +47,8 @@ pub type Study {
   pub readonly kept_loans: Set<Int> = Set(),
   pub readonly parted_loans: Set<Int> = Set(),
   next_id: Int = 0,
+  // This is false in a study that was saved when a colon was ignored, until `upgrade` has run.
+  reads_colons: Bool = false,
 }
   // An id is never used twice, so a verdict can't pass to a word that's added later.
   claim every id, _ in @words { id < @next_id }
@@ -53,7 +57,7 @@ pub type Study {
 
 pub Study is Json
 
-pub fn Study.new() -> Study { Study {} }
+pub fn Study.new() -> Study { Study { reads_colons: true } }
 
 pub fn Language.spelling(self) -> Spelling { Spelling(@prefixes, @sounds) }
 

@@ -15,6 +15,13 @@ pub fn Notebook.new() -> Notebook {
   Notebook { own: Study(), practice: family.invent(family.first_seed), is_practising: true }
 }
 
+pub fn read(text: Str) -> Notebook? {
+  var book = try json.try_decode<Notebook>(text)
+  book.own.upgrade()
+  book.practice.study.upgrade()
+  book
+}
+
 pub fn Notebook.study(self) -> edit Study {
   if @is_practising { @practice.study } else { @own }
 }

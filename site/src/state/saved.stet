@@ -13,7 +13,7 @@ import ./notebook { Notebook, Sides }
 import ./screens
 
 live store =
-  storage.slot("notebook", Notebook(), area: :unsent, on.outside_change: hear_other_tab())
+  storage.slot("notebook", Notebook(), from_text: notebook.read, area: :unsent, on.outside_change: hear_other_tab())
 
 var history = History<Notebook>.new(max_steps: 100)
 

@@ -94,7 +94,8 @@ action open_backup(file: File) {
 
   menus.close_popover()
   text = await Files.read_text(file)
-  backup = json.try_decode<Study>(text else "") else Study()
+  var backup = json.try_decode<Study>(text else "") else Study()
+  backup.upgrade()
   if backup.words.is_empty() {
     toasts.show("That file isn't a backup from this page, so nothing was changed.", kind: :error)
   } else if await may_replace_own() {
