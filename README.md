@@ -42,6 +42,7 @@ These are proved too:
 - A column is regular, seen, new or irregular by the thresholds below, and the rival that's named is the strongest.
 - Every pair in the queue or among the verdicts is weighed against the present table. No verdict on the two languages is left out, and one comes back exactly when the rule on second looks says so.
 - The queue has the second looks first, and then goes by fit, less 15 if the meanings differ. It has every open pair that was found to share a meaning, and any other only if it meets the rule on other meanings.
+- The page's discarding of an unreadable save comes only after a yes. That the text outlasts everything else is only tested.
 - Pasting or correcting a word changes no verdict, and removing one loses no verdict on other words. Pasting loses no word or meaning that was already there, and doesn't change the form of a word that has a hyphen.
 
 ### Where the proofs stop
@@ -70,6 +71,7 @@ Drawn sessions of pasting, correcting and judging are checked against a plain mo
 - **One word.** A form that's listed under several meanings is one word, and a number keeps two apart, as in ka and ka2. Two accepted pairs with the same stems, such as "tree" and "medicine", don't support each other. For a third they are two pairs, and one root.
 - **Plurals.** Two forms are a singular and its plural if they share a meaning and a stem, whatever its tones, and have the same number or none. One digit at the end is a number, so e-tak1 and bi-tak3 are two words, and several digits are tones. Only the first is pasted, in one paste or over several, and it takes the other's meanings, even those that come in a later paste. Both can still be listed, if they first came under different meanings, or after a correction or a new prefix. Then their accepted pairs with one partner count once, and the page says which isn't counted.
 - **Pasting.** A cell may have several words, and notes in parentheses. A word of over 40 characters is left out, and so are the pasted words of a meaning that would have over 12 in one language. A word with no hyphen takes a pasted one, but a paste never moves a hyphen, so write -mutu to say for good that a word has no prefix. The preview says when a word or a hyphen is left out for these reasons.
+- **An unreadable save.** If the page can't read what the browser saved, it starts afresh and keeps the old text. A warning offers to download that text exactly as it was, and stays until you discard it and confirm. Each such text is kept by itself. If the browser has no room for both it and new work, the page says that the new work couldn't be saved, and saves it once the old text is discarded.
 - **Tabs.** Open tabs stay in step, and a change in one clears Undo in the others. An open editor keeps what's been typed, unless the change is to its own word or language.
 
 ## The code

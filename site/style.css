@@ -24,7 +24,6 @@ main { margin: 0 auto; max-width: 90rem; padding: 1.25rem 1.5rem 3rem; }
 .notice > svg { color: var(--primary-text); height: 2.5rem; width: 2.5rem; }
 
 dialog.roomy { width: min(46rem, 100vw - 2rem); max-width: none; }
-.unreadable { margin-bottom: 1rem; }
 
 @media (max-width: 40rem) {
   main { padding: 0.75rem 0.75rem 2rem; }

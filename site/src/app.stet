@@ -4,7 +4,9 @@ import widgets/toasts
 import widgets/tooltips
 import ./state/saved
 import ./state/screens
+import ./state/unreadable
 import ./views/correspondences { Correspondences }
+import ./views/damaged_saves { DamagedSaves }
 import ./views/editors { LanguageEditor, WordEditor }
 import ./views/judging { Judging }
 import ./views/keys
@@ -16,15 +18,14 @@ import ./views/welcome { Welcome }
 import ./views/words { Words }
 import ./views/witnesses { Witnesses }
 
+// The page never discards an unreadable save without a yes.
+claim before unreadable.discard(_) { dialog.confirm returned true }
+
 view Page() {
   <div on.keydown={keys.press(event)}>
     <Masthead/>
     <main>
-      if saved.is_unreadable {
-        <p class="alert danger unreadable" role="alert">
-          "What this browser had saved can't be read, so the page has started afresh. If you have a backup, open it from Files."
-        </p>
-      }
+      <DamagedSaves/>
       if saved.sides is not none {
         <Screens/>
       } else {

@@ -12,8 +12,10 @@ import ./desk
 import ./notebook { Notebook, Sides }
 import ./screens
 
+pub const key = "notebook"
+
 live store =
-  storage.slot("notebook", Notebook(), from_text: notebook.read, area: :unsent, on.outside_change: hear_other_tab())
+  storage.slot(key, Notebook(), from_text: notebook.read, area: :unsent, on.outside_change: hear_other_tab())
 
 var history = History<Notebook>.new(max_steps: 100)
 
@@ -22,6 +24,7 @@ pub live can_redo = @history.can_redo()
 
 pub live is_unreadable = @store.is_unreadable
 pub live book = @store.value
+pub live unsaved: Notebook? = if @store.has_failed { @book } else { none }
 pub live current = @book.study()
 pub live sides = @book.compared()
 
@@ -44,6 +47,8 @@ pub live left_name = name_of(@sides?.left)
 pub live right_name = name_of(@sides?.right)
 
 pub fn name_of(language: Int?) -> Text { @languages.get(language else return "")?.name else "" }
+
+pub fn save_again(unsaved_book: Notebook) { @store.set(unsaved_book) }
 
 // Each change is one step for Undo.
 fn change(make_change: pure fn(edit Notebook)) {
