@@ -317,12 +317,12 @@ pub spec fn agree_about(judged: Stems, before: Table, after: Table) -> Bool {
   }
 }
 
-// A pair's likely alignment depends on a table only by way of `support`, which leaves the pair out.
+// A pair's likely alignment depends on a table only by way of `roots`, which leaves the pair out.
 pub proof fn links_go_by_support(left: Entry, right: Entry, before: Table, after: Table) {
   require agree_about(stems_of(left, right), before, after)
   claim likely_links(left, right, before) == likely_links(left, right, after)
 
-  // `links_given` gets the same supports from both tables, and sees nothing else of them.
+  // `links_given` gets the same counts from both tables, and sees nothing else of them.
   possible = alignment.possible_columns(left.parts.stem, right.parts.stem)
   prove roots_of(possible, stems_of(left, right), before)
     == roots_of(possible, stems_of(left, right), after)

@@ -326,7 +326,6 @@ pub fn Table.roots_up_to(self, enough: Size, shown: Match, judged: Stems) -> Siz
   claim result == min(enough, @roots(shown, judged))
   claim if result >= 2 { roots.recurs(@supporters(shown, judged)) }
 
-  proof filters_combine(@witnesses, shown, judged)
   proof roots.two_recur(@supporters(shown, judged))
   cell = @cells.get(shown) else return 0
   roots.up_to(enough, judged, cell)
@@ -401,8 +400,8 @@ spec fn Stems.is_from(self, words: Lexicon) -> Bool {
     and @right == words.right[@pair.right].stem_key
 }
 
-// Giving, changing or withdrawing a verdict leaves that pair's support alone. That goes for
-// "borrowed" too, though it takes other pairs out of the table.
+// Giving, changing or withdrawing a verdict leaves that pair's support and roots alone. That goes
+// for "borrowed" too, though it takes other pairs out of the table.
 pub proof fn own_verdict_changes_no_support(
   judged: Stems,
   shown: Match,

@@ -11,8 +11,6 @@ pub spec fn among(witnesses: [Witness]) -> Int {
 
   claim 0 <= result <= witnesses.size and (result == 0) == witnesses.is_empty()
 
-  proof no_more_than_listed(witnesses.map(witness => witness.stems.left))
-
   min(
     SpecSet.of(witnesses.map(witness => witness.stems.left)).size(),
     SpecSet.of(witnesses.map(witness => witness.stems.right)).size(),
@@ -102,22 +100,14 @@ proof fn are_counted_by(lefts: Set<Text>, rights: Set<Text>, witnesses: [Witness
 proof fn sizes_agree(set: Set<Text>, stems: [Text]) {
   require every stem: Text { set.has(stem) == stems.has(stem) }
   claim set.size == SpecSet.of(stems).size()
-
-  pigeonhole(set.keys(), stem => stem, SpecSet.of(stems).keys())
-  pigeonhole(SpecSet.of(stems).keys(), stem => stem, set.keys())
 }
 
 pub proof fn two_recur(witnesses: [Witness]) {
   claim (among(witnesses) >= 2) == recurs(witnesses)
 
+  // Two stems differ in each language, and then some two pairs differ in both.
   two_differ(witnesses.map(witness => witness.stems.left))
   two_differ(witnesses.map(witness => witness.stems.right))
-}
-
-proof fn no_more_than_listed(stems: [Text]) {
-  claim SpecSet.of(stems).size() <= stems.size
-
-  pigeonhole(SpecSet.of(stems).keys(), stem => stem, stems)
 }
 
 proof fn two_differ(stems: [Text]) {

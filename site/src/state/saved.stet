@@ -14,8 +14,13 @@ import ./screens
 
 pub const key = "notebook"
 
-live store =
-  storage.slot(key, Notebook(), from_text: notebook.read, area: :unsent, on.outside_change: hear_other_tab())
+live store = storage.slot(
+  key,
+  Notebook(),
+  from_text: notebook.read,
+  area: :unsent,
+  on.outside_change: hear_other_tab(),
+)
 
 var history = History<Notebook>.new(max_steps: 100)
 

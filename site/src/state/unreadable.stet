@@ -15,7 +15,9 @@ task look_after_each_save {
   look()
 }
 
-fn look() { @texts = Set.of(keys().filter_map(key => Storage.get(:unsent, key))).keys() }
+fn look() {
+  @texts = Set.of(keys().filter_map(key => Storage.get(:unsent, key))).keys()
+}
 
 fn keys() -> List<Text> {
   copies = Storage.keys(:unsent).filter(key => key.starts_with("{saved.key}.unread"))
