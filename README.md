@@ -42,7 +42,7 @@ These are proved too:
 - A column is regular, seen, new or irregular by the thresholds below, and the rival that's named is the strongest.
 - Every pair in the queue or among the verdicts is weighed against the present table. No verdict on the two languages is left out, and one comes back exactly when the rule on second looks says so.
 - The queue has the second looks first, and then goes by fit, less 15 if the meanings differ. It has every open pair that was found to share a meaning, and any other only if it meets the rule on other meanings.
-- The page's discarding of an unreadable save comes only after a yes. That the text outlasts everything else is only tested.
+- The page discards an unreadable save only after a yes. That nothing else loses the text, and that it's downloaded exactly, are only tested.
 - Pasting or correcting a word changes no verdict, and removing one loses no verdict on other words. Pasting loses no word or meaning that was already there, and doesn't change the form of a word that has a hyphen.
 
 ### Where the proofs stop
@@ -60,12 +60,12 @@ Drawn sessions of pasting, correcting and judging are checked against a plain mo
 ## What it decides that the brief doesn't
 
 - **Places.** Correspondences are counted apart for a stem's first consonant (C1), first vowel (V1), later consonants (C2) and later vowels (V2). The page knows no other conditioning, so a real split can look irregular until it has a few examples. Tone is shown but never compared. An accent is tone on a vowel, a nasal, l, r, w or y, and elsewhere it's part of the letter, as it is in č and ř. The vowels are the IPA's, with some older signs, but y is a consonant in every language. A lookalike, such as Greek ε or η, is read as the ɛ or ŋ that it stands for.
-- **Sounds.** A new language starts with a list of common sounds of several letters, such as tsh, kf, ɲdʒ and ŋgw, and with every vowel written twice. A language that's already saved keeps its list. In every language, a colon straight after a vowel and its accents is read as the length mark ː, and shown as it was typed, so ta:b and taːb are one word. Any other colon is ignored. A study or a backup from when every colon was ignored keeps its verdicts and alignments, and a plural that length now parts from a loan stays a loan.
+- **Sounds.** A new language starts with a list of common sounds of several letters, such as tsh, kf, ɲdʒ and ŋgw, and with every vowel written twice. A language that's already saved keeps its list. In every language, a colon straight after a vowel and its accents is read as the length mark ː, and shown as it was typed, so ta:b and taːb are one word. Any other colon is ignored. A study or a backup from when every colon was ignored keeps its verdicts, and a plural that length now parts from a loan stays a loan. It keeps its alignments too, unless a prefix was guessed in a word such as ma:tu, which now has none.
 - **Roots.** Some accepted pairs have as many roots as they have different stems, in whichever language they have fewer. So "tree" and "medicine" with the same stems are one root, and so is one word with two partners. Standings, rivals, the likely alignment, the fit, proposals and second looks all go by roots. Counts are of pairs, and the full table and the list behind a count say when there are fewer roots, as in "2 pairs, 1 root".
 - **Regular and irregular.** A column is regular if the other pairs that show it have two roots. It's irregular if one of its sounds has another partner at that place, by three roots to none or six to one. Of two rivals with as many roots, the first in the alphabet is named. The fit is a weighted average for ordering the queue, and isn't a probability.
 - **Second looks.** An accepted pair comes back when it has an irregular column that you hadn't seen. An unrelated one comes back when it turns wholly regular, and so does a borrowed one if it also shows a sound change.
 - **Other meanings.** Such a pair is proposed when every column is regular, three sounds line up, and neither word is a loan or has a relative yet. There's no cap on how many are proposed, though irregular lists can bring up thousands by chance.
-- **Loans.** Both words of a borrowed pair are loans, until you say which one is, and so are their singulars and plurals. A loan's stem under another meaning isn't a loan, so if e-tak "book" is one, mu-tak "student" still counts. Withdrawing or changing the verdict clears them. Removing a word or a language doesn't, and nor does a correction or a pasted hyphen. A loan that has lost its verdict that way, or its tie to a borrowed singular or plural, stays one until it's cleared with the pencil, even if that verdict is withdrawn later. A word's editor gives each reason that it's a loan.
+- **Loans.** Both words of a borrowed pair are loans, until you say which one is, and so are their singulars and plurals. Withdrawing or changing the verdict clears them. Removing a word or a language doesn't, and nor does a correction or a pasted hyphen. A loan that has lost its verdict that way, or its tie to a borrowed singular or plural, stays one until it's cleared with the pencil, even if that verdict is withdrawn later. A word's editor gives each reason that it's a loan. A loan's stem under another meaning isn't a loan, so if e-tak "book" is one, mu-tak "student" still counts.
 - **Alignments.** An accepted pair keeps the alignment that you saw. If one of its stems is changed later, it keeps its verdict and is lined up again by ear.
 - **Prefixes.** A hyphen marks the stem, even inside what would be one sound, as in m-bwa. With several hyphens, the stem begins at the longest piece after the first. If under a third of a new language's words have a hyphen, common Bantu prefixes are guessed, and marked as guesses. Suffixes stay in the stem.
 - **One word.** A form that's listed under several meanings is one word, and a number keeps two apart, as in ka and ka2. Two accepted pairs with the same stems, such as "tree" and "medicine", don't support each other. For a third they are two pairs, and one root.
