@@ -25,6 +25,14 @@ For your own words, choose **Paste word lists** and copy them from a spreadsheet
 - Each language's prefixes and sounds of several letters are under **Words**.
 - **Files** downloads the verdicts and the table as CSV, and backs up your lists.
 
+## Cognate sets
+
+A related verdict joins two words, and a singular is joined to its listed plural. A **set** is all the words that a chain of joins connects, if they span two languages or more. A loan is in no set, and no chain passes through one. Sets aren't saved, but are worked out from the verdicts, so they follow every change. Correspondences are still counted for two languages at a time.
+
+- **Conflicts.** An unrelated verdict between two words of one set is a conflict. The verdict that causes one is recorded, the page says so, and the set is marked. The page never changes a verdict to settle it.
+- **Implied pairs.** Two words of the compared languages, with no verdict, are implied if they're in one set that has no conflict, whatever they mean. They come after the second looks and before other open pairs, by fit alone, and the card shows a shortest chain. One button accepts those whose every column is regular, except any that you've put off, as one step for Undo.
+- **Shared vocabulary.** For every two languages, the grid takes each meaning for which both have a word that isn't a loan. It's *open* if one of those words is in a set with a conflict. Otherwise it's *shared* if a word from each language is in one set, *different* if each word in one language is kept apart from each in the other, and else *open*. Two words are kept apart by an unrelated verdict between them, or between words that chains connect to them. The percentage is shared ÷ (shared + different), with halves rounded up.
+
 ## The rules that it keeps
 
 **A pair never counts as evidence for itself.** It's proved that the pairs and the roots counted for each column of a pair, and for any rival to it, are those of the table's other pairs, leaving out those that share a word or a stem with it. It's also proved that giving, changing or withdrawing a pair's verdict changes neither its likely alignment nor, for any one alignment, its counts, standings, rivals or fit. An accepted pair is shown as it was lined up when you accepted it.
@@ -64,7 +72,7 @@ Drawn sessions of pasting, correcting and judging are checked against a plain mo
 - **Roots.** Some accepted pairs have as many roots as they have different stems, in whichever language they have fewer. So "tree" and "medicine" with the same stems are one root, and so is one word with two partners. Standings, rivals, the likely alignment, the fit, proposals and second looks all go by roots. Counts are of pairs, and the full table and the list behind a count say when there are fewer roots, as in "2 pairs, 1 root".
 - **Regular and irregular.** A column is regular if the other pairs that show it have two roots. It's irregular if one of its sounds has another partner at that place, by three roots to none or six to one. Of two rivals with as many roots, the first in the alphabet is named. The fit is a weighted average for ordering the queue, and isn't a probability.
 - **Second looks.** An accepted pair comes back when it has an irregular column that you hadn't seen. An unrelated one comes back when it turns wholly regular, and so does a borrowed one if it also shows a sound change.
-- **Other meanings.** Such a pair is proposed when every column is regular, three sounds line up, and neither word is a loan or has a relative yet. There's no cap on how many are proposed, though irregular lists can bring up thousands by chance.
+- **Other meanings.** Such a pair is proposed when every column is regular, three sounds line up, and neither word is a loan or has a relative yet. An implied pair needs none of that. There's no cap on how many are proposed, though irregular lists can bring up thousands by chance.
 - **Loans.** Both words of a borrowed pair are loans, until you say which one is, and so are their singulars and plurals. Withdrawing or changing the verdict clears them. Removing a word or a language doesn't, and nor does a correction or a pasted hyphen. A loan that has lost its verdict that way, or its tie to a borrowed singular or plural, stays one until it's cleared with the pencil, even if that verdict is withdrawn later. A word's editor gives each reason that it's a loan. A loan's stem under another meaning isn't a loan, so if e-tak "book" is one, mu-tak "student" still counts.
 - **Alignments.** An accepted pair keeps the alignment that you saw. If one of its stems is changed later, it keeps its verdict and is lined up again by ear.
 - **Prefixes.** A hyphen marks the stem, even inside what would be one sound, as in m-bwa. With several hyphens, the stem begins at the longest piece after the first. If under a third of a new language's words have a hyphen, common Bantu prefixes are guessed, and marked as guesses. Suffixes stay in the stem.
