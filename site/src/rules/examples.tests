@@ -1,7 +1,10 @@
 // Small studies for the other tests.
+import ./cognates { Cognates }
 import ./lexicon { Lexicon }
+import ./senses
 import ./stems
 import ./study { Language, Pair, Ruling, Study, Verdict, Word }
+import ./word_lists
 
 // Each row is "meaning left right", and can end in a verdict. The languages are Ama and Bele.
 pub fn study_of(rows: [Text]) -> Study {
@@ -26,3 +29,33 @@ pub fn study_of(rows: [Text]) -> Study {
 pub fn row(index: Int) -> Pair { Pair { left: 2 + 2 * index, right: 3 + 2 * index } }
 
 pub fn lexicon_of(made: Study) -> Lexicon { Lexicon(made.words, made.languages, 0, 1) }
+
+pub fn cognates_of(made: Study) -> Cognates {
+  Cognates(made, senses.listed_forms(made.words, made.languages))
+}
+
+// Rows as they are pasted. Each verdict is as for `give`.
+pub fn family_of(rows: [Text], verdicts: [Text] = [], languages: Str = "Ama,Bele,Cuma") -> Study {
+  var made = Study()
+  for list in word_lists.read("meaning,{languages}\n{rows.join("\n")}").lists {
+    _ = list.add_to(edit made)
+  }
+
+  for verdict in verdicts { give(edit made, verdict) }
+  made
+}
+
+// As in "-tom -lom related". A form stands for the first word that has it.
+pub fn give(edit made: Study, verdict: Str) {
+  cells = verdict.words().list()
+  given = Verdict.from_name(cells[2]) else panic("there's no such verdict")
+  made.rule(pair_of(made, cells[0], cells[1]), Ruling { verdict: given })
+}
+
+pub fn id_of(made: Study, form: Str) -> Int {
+  made.words.keys().first_where(id => made.words[id].form == form) else panic("it isn't listed")
+}
+
+pub fn pair_of(made: Study, left: Str, right: Str) -> Pair {
+  Pair { left: id_of(made, left), right: id_of(made, right) }
+}

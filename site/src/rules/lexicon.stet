@@ -145,7 +145,7 @@ fn ties_in(side: Map<Int, Entry>, loans: Set<Int>) -> Set<Tie> {
   Set.of(ties.filter(tie => tie.loan != tie.word and loans.has(tie.loan)))
 }
 
-fn side_of(words: Map<Int, Word>, language_id: Int, language: Language) -> Map<Int, Entry> {
+pub fn side_of(words: Map<Int, Word>, language_id: Int, language: Language) -> Map<Int, Entry> {
   claim every id: Int {
     result.has(id) == (words.get(id)?.language == some(language_id))
   }
