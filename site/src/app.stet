@@ -13,6 +13,8 @@ import ./views/keys
 import ./views/masthead { Masthead }
 import ./views/navigation { Navigation }
 import ./views/pasting { PasteDialog }
+import ./views/set_dialog { SetDialog }
+import ./views/sets { Sets }
 import ./views/verdicts { Verdicts }
 import ./views/welcome { Welcome }
 import ./views/words { Words }
@@ -50,6 +52,7 @@ view Screens() {
       :judging => <Judging/>
       :correspondences => <Correspondences/>
       :verdicts => <Verdicts/>
+      :sets => <Sets/>
       :words => <Words/>
     }
   </tabs.Panel>
@@ -59,6 +62,7 @@ view Screens() {
 view OpenDialog(open: screens.Dialog) {
   match open {
     :witnesses(inspected) => <Witnesses inspected={inspected}/>
+    :set(word) => <SetDialog word={word}/>
     :word_editor(id) => if saved.all_words.get(id) is some(word) {
       <WordEditor key={(id, word)} id={id} word={word}/>
     }

@@ -134,7 +134,7 @@ test "every screen fits a phone, and opening a pair scrolls to it" {
   tab = open_tab("/")
   tab.resize(375, 700)
   for _ in 0..4 { tab.click("Related") }
-  for screen in ["Correspondences", "Verdicts", "Words", "Queue"] {
+  for screen in ["Correspondences", "Verdicts", "Sets", "Words", "Queue"] {
     go_to(tab, screen)
     expect not tab.overflows_horizontally(css("html"))
   }

@@ -2,15 +2,18 @@
 import json
 import test_tabs { BrowserTab, css, open_blank_tab }
 import ./rules/examples
+import ./rules/study { Study }
 import ./state/notebook { Notebook }
 
 // Opens the page on a study of the linguist's own, with rows as for `examples.study_of`.
-pub fn open_with(rows: [Text]) -> BrowserTab {
+pub fn open_with(rows: [Text]) -> BrowserTab { open_study(examples.study_of(rows)) }
+
+pub fn open_study(own: Study) -> BrowserTab {
   tab = open_blank_tab()
   tab.visit("/")
   tab.store(:unsent, "notebook", json.encode(Notebook {
     ..Notebook(),
-    own: examples.study_of(rows),
+    own,
     is_practising: false,
   }))
 

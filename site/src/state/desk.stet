@@ -3,6 +3,7 @@ import ../rules/alignment { Link }
 import ../rules/comparison { Case, Effect }
 import ../rules/evidence { Stems }
 import ../rules/study { Pair, Ruling, Verdict }
+import ./notebook { Sides }
 import ./saved
 import ./screens
 
@@ -62,6 +63,13 @@ pub fn choose(pair: Pair) {
 pub fn open(pair: Pair) {
   choose(pair)
   Window.focus("pair")
+}
+
+// The pair may be of other languages than those that are being compared.
+pub fn open_among_all(pair: Pair) {
+  (left, right) = (saved.all_words[pair.left].language, saved.all_words[pair.right].language)
+  saved.compare(Sides { left, right })
+  open(pair)
 }
 
 // A correction may move the pair down the queue, so the pair is held on the desk.

@@ -2,9 +2,11 @@
 import storage
 import extra/undo { History }
 import ../invented/family
+import ../rules/cognates { Cognates }
 import ../rules/comparison { Comparison }
 import ../rules/lexicon { Lexicon }
 import ../rules/proposals
+import ../rules/senses
 import ../rules/study { Language, Loan, Pair, Ruling, Study, Word }
 import ../rules/tallies
 import ../rules/word_lists { WordList }
@@ -43,6 +45,9 @@ pub live words = if @sides is some(both) {
 } else {
   Lexicon.empty()
 }
+
+live listed_forms = senses.listed_forms(@all_words, @languages)
+pub live gathered = Cognates(@current, @listed_forms)
 
 live meanings = proposals.by_meaning(@words)
 pub live compared = Comparison(@current, @words, @meanings)

@@ -6,6 +6,7 @@ pub table Screen  | title: Str {
   judging         | "Queue"
   correspondences | "Correspondences"
   verdicts        | "Verdicts"
+  sets            | "Sets"
   words           | "Words"
 }
 
@@ -13,8 +14,8 @@ pub table Screen  | title: Str {
 // count.
 pub data Inspection { shown: Match, judged: Stems? = none }
 
-// An editor has the id of its word or its language.
-pub type Dialog = witnesses(Inspection) | word_editor(Int) | language_editor(Int)
+// An editor has the id of its word or its language, and a set has the id of any of its words.
+pub type Dialog = witnesses(Inspection) | word_editor(Int) | language_editor(Int) | set(Int)
 
 pub var showing = Screen.judging
 pub var dialog: Dialog? = none

@@ -1,4 +1,6 @@
 // How words are written, wherever they appear.
+import locale
+import unicode
 import ../rules/comparison { Case }
 import ../rules/lexicon { Entry }
 import ../rules/stems { Parts }
@@ -16,13 +18,41 @@ pub fn gloss_of(found: Case) -> Text {
   "{left.word.meaning()} / {right.word.meaning()}"
 }
 
+// What any of these words means, in the order of the alphabet.
+pub fn meanings_of(ids: [Int]) -> Text {
+  var by_key = Map<Text, Text>()
+  for id in ids {
+    for meaning in saved.all_words[id].meanings {
+      _ = by_key.get_or_insert(unicode.name_key(meaning), meaning)
+    }
+  }
+
+  var meanings = by_key.values()
+  locale.sort_by(edit meanings, meaning => meaning)
+  meanings.join("; ")
+}
+
+pub view Form(entry: Entry) { <Prefixed parts={entry.parts}/> }
+
+// A word of any language, and not only of the two that are being compared.
+pub view ListedForm(id: Int) {
+  word = saved.all_words.get(id) else return
+  spelling = @spellings.get(word.language) else return
+
+  <Prefixed parts={spelling.take_apart(word.form)}/>
+}
+
+live spellings = Map.of(saved.languages.keys(), id => (id, saved.languages[id].spelling()))
+
 // A word with its prefix faded.
-pub view Form(entry: Entry) {
+view Prefixed(parts: Parts) {
   <span class="form">
-    if not entry.parts.prefix.is_empty() { <span class="prefix">"{entry.parts.prefix}-"</span> }
-    {entry.parts.written_stem()}
+    if not parts.prefix.is_empty() { <span class="prefix">"{parts.prefix}-"</span> }
+    {parts.written_stem()}
   </span>
 }
+
+pub fn language_of(word: Int) -> Text { saved.name_of(saved.all_words.get(word)?.language) }
 
 pub view Forms(pair: Pair) {
   (left, right) = entries_of(pair) else return

@@ -7,7 +7,7 @@ small { color: var(--muted-foreground); }
 @media (max-width: 40rem) {
   .navigation { gap: 0.5rem 0.25rem; margin-bottom: 0.75rem; }
   .navigation :global([role="tablist"]) { gap: 0; justify-content: space-between; }
-  .navigation :global([role="tab"]) { font-size: 0.82rem; gap: 0.2rem; }
+  .navigation :global([role="tab"]) { flex-direction: column; font-size: 0.82rem; gap: 0; height: auto; line-height: 1.25; padding-block: 0.3rem; }
   .sides { flex: 1; }
   .sides select { flex: 1; min-width: 0; }
 }

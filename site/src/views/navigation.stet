@@ -10,6 +10,7 @@ fn count_for(screen: Screen) -> Int {
     :judging => saved.compared.queue.size
     :correspondences => saved.counts.size
     :verdicts => saved.compared.ruled.size
+    :sets => saved.gathered.sets.size
     :words => saved.all_words.size
   }
 }
