@@ -5,6 +5,7 @@ import widgets/tooltips
 import ./state/saved
 import ./state/screens
 import ./state/unreadable
+import ./views/conflict_notice { ConflictNotice }
 import ./views/correspondences { Correspondences }
 import ./views/damaged_saves { DamagedSaves }
 import ./views/editors { LanguageEditor, WordEditor }
@@ -39,6 +40,7 @@ view Page() {
     </main>
     if screens.dialog is some(open) { <OpenDialog open={open}/> }
     if pasting.is_open { <PasteDialog/> }
+    <ConflictNotice/>
     <dialog.ConfirmDialog/>
     <toasts.ToastList/>
     <tooltips.Tooltips/>

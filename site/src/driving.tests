@@ -49,3 +49,8 @@ pub fn paste_lists(tab: BrowserTab, text: Str) {
   tab.type("Word lists", text)
   tab.click("Add to my lists")
 }
+
+// Chooses two languages by their names, as in "Ama and Cuma".
+pub fn compare(tab: BrowserTab, names: Str) {
+  tab.type("Comparing", tab.attribute(css("option", text: names), "value") else panic("no such choice"))
+}

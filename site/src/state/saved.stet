@@ -10,6 +10,7 @@ import ../rules/senses
 import ../rules/study { Language, Loan, Pair, Ruling, Study, Word }
 import ../rules/tallies
 import ../rules/word_lists { WordList }
+import ./conflicts
 import ./desk
 import ./notebook { Notebook, Sides }
 import ./screens
@@ -67,10 +68,17 @@ fn change(make_change: pure fn(edit Notebook)) {
   if @book != before { @history.record(before) }
 }
 
-pub fn rule(pair: Pair, ruling: Ruling) { change(it => it.study().rule(pair, ruling)) }
+// Withdrawing a verdict can cause a conflict too, since a chain may pass through what was a loan.
+fn change_verdicts(make_change: pure fn(edit Study)) {
+  known = Set.of(@gathered.conflicts)
+  change(it => make_change(edit it.study()))
+  conflicts.announce(@gathered.conflicts.filter(pair => not known.has(pair)))
+}
+
+pub fn rule(pair: Pair, ruling: Ruling) { change_verdicts(it => it.rule(pair, ruling)) }
 
 pub fn withdraw(pair: Pair) {
-  change(it => it.study().withdraw(pair))
+  change_verdicts(it => it.withdraw(pair))
   desk.clear()
 }
 
