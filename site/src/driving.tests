@@ -11,11 +11,7 @@ pub fn open_with(rows: [Text]) -> BrowserTab { open_study(examples.study_of(rows
 pub fn open_study(own: Study) -> BrowserTab {
   tab = open_blank_tab()
   tab.visit("/")
-  tab.store(:unsent, "notebook", json.encode(Notebook {
-    ..Notebook(),
-    own,
-    is_practising: false,
-  }))
+  tab.store(:unsent, "notebook", json.encode(Notebook { ..Notebook(), own, is_practising: false }))
 
   tab.reload()
   tab
@@ -52,5 +48,8 @@ pub fn paste_lists(tab: BrowserTab, text: Str) {
 
 // Chooses two languages by their names, as in "Ama and Cuma".
 pub fn compare(tab: BrowserTab, names: Str) {
-  tab.type("Comparing", tab.attribute(css("option", text: names), "value") else panic("no such choice"))
+  tab.type(
+    "Comparing",
+    tab.attribute(css("option", text: names), "value") else panic("no such choice"),
+  )
 }

@@ -1,5 +1,6 @@
 // Gathers the verdicts on every two languages into sets of cognates.
 import ./chains { Chain, Groups, Joins }
+import ./lexicon { Lexicon }
 import ./senses { Forms }
 import ./study { Pair, Study }
 
@@ -108,4 +109,20 @@ pub fn Cognates.verdicts_within(self, word: Int, study: Study) -> List<Pair> {
 
 pub fn Cognates.shortest_chain(self, pair: Pair) -> List<Int>? {
   @joins.shortest_chain(pair.left, pair.right)
+}
+
+// The pairs of the two compared languages that have no verdict, and are in one set with no
+// conflict.
+pub fn Cognates.implied(self, study: Study, words: Lexicon) -> Set<Pair> {
+  var implied = Set<Pair>()
+  for left, _ in words.left {
+    set = @set_of(left) else continue
+    if @is_marked(left) { continue }
+    for right in @sets[set] {
+      pair = Pair { left, right }
+      if words.has(pair) and not study.rulings.has(pair) { implied.add(pair) }
+    }
+  }
+
+  implied
 }

@@ -1,6 +1,7 @@
 // All that the page shows about two languages: the table, the queue and the verdicts.
 import ./alignment { Link, Match }
 import ./assessment { Assessment, Doubt }
+import ./cognates { Cognates }
 import ./evidence { Table }
 import ./lexicon { Lexicon }
 import ./proposals
@@ -17,14 +18,20 @@ pub data Case {
   assessment: Assessment,
   ruling: Ruling?,
   doubt: Doubt?,
+  is_implied: Bool = false,
 }
 
-// `queue` has the verdicts that are in doubt, and then the open pairs from the likeliest down.
-// `ruled` has the latest verdict last.
+// `queue` has the verdicts that are in doubt, then the implied pairs, and then the other open
+// pairs, each from the likeliest down. `ruled` has the latest verdict last.
 pub data Comparison { table: Table, loans: Set<Int>, queue: List<Case>, ruled: List<Case> }
 
 // `meanings` is what `proposals.by_meaning` gives, which no verdict changes.
-pub fn Comparison.new(study: Study, words: Lexicon, meanings: Map<Pair, Text>) -> Comparison {
+pub fn Comparison.new(
+  study: Study,
+  words: Lexicon,
+  meanings: Map<Pair, Text>,
+  gathered: Cognates,
+) -> Comparison {
   claim result.table.is_of(study, words)
   claim every id: Int { result.loans.has(id) == words.is_loan(study, id) }
 
@@ -38,13 +45,17 @@ pub fn Comparison.new(study: Study, words: Lexicon, meanings: Map<Pair, Text>) -
   claim every found in result.ruled { found.doubt is none or result.queue.has(found) }
   claim every found in result.queue { found.ruling is none or found.doubt is not none }
 
-  // Every open pair that shares a meaning is offered, and any other only if it deserves to be.
+  // Every open pair that shares a meaning is offered, and any other only if it's implied or
+  // deserves to be.
   claim every pair, _ in meanings {
     study.rulings.has(pair) or any found in result.queue { found.pair == pair }
   }
 
   claim every found in result.queue {
-    found.ruling is not none or meanings.has(found.pair) or deserves_proposing(found, study, words)
+    found.ruling is not none
+      or meanings.has(found.pair)
+      or found.is_implied
+      or deserves_proposing(found, study, words)
   }
 
   claim every found in result.queue { found.meaning == meanings.get(found.pair) }
@@ -53,8 +64,11 @@ pub fn Comparison.new(study: Study, words: Lexicon, meanings: Map<Pair, Text>) -
   table = Table(study, words)
   loans = words.loans(study)
   ruled = ruled_cases(study, words, meanings, table)
-  var open = open_cases(study, words, meanings, table)
-  open.append(proposed_cases(study, words, meanings, table, accounted_for(study, words, loans)))
+  implied = gathered.implied(study, words)
+  var open = implied_cases(study, words, meanings, table, implied)
+  open.append(open_cases(study, words, meanings, table, implied))
+  proposed = proposed_cases(study, words, meanings, table, accounted_for(study, words, loans))
+  open.append(proposed.filter(found => not implied.has(found.pair)))
   Comparison { table, loans, queue: in_order(ruled, open), ruled }
 }
 
@@ -94,12 +108,18 @@ spec fn has_relative(id: Int, study: Study, words: Lexicon) -> Bool {
   }
 }
 
-// Second looks come first. Open pairs go by their fit, less 15 if the meanings differ.
+// Second looks come first, and then implied pairs by their fit. Other open pairs go by their fit,
+// less 15 if the meanings differ.
 spec fn may_precede(first: Case, second: Case) -> Bool {
-  first.ruling is not none
-    or (second.ruling is none
-      and first.assessment.fit - (if first.meaning is none { 15 } else { 0 })
-        >= second.assessment.fit - (if second.meaning is none { 15 } else { 0 }))
+  if first.ruling is not none { return true }
+  if second.ruling is not none { return false }
+  if second.is_implied {
+    return first.is_implied and first.assessment.fit >= second.assessment.fit
+  }
+
+  first.is_implied
+    or first.assessment.fit - (if first.meaning is none { 15 } else { 0 })
+      >= second.assessment.fit - (if second.meaning is none { 15 } else { 0 })
 }
 
 fn ruled_cases(
@@ -120,17 +140,37 @@ fn ruled_cases(
     .map(pair => case_for(pair, meanings.get(pair), study, words, table))
 }
 
-fn open_cases(study: Study, words: Lexicon, meanings: Map<Pair, Text>, table: Table) -> List<Case> {
+fn implied_cases(
+  study: Study,
+  words: Lexicon,
+  meanings: Map<Pair, Text>,
+  table: Table,
+  implied: Set<Pair>,
+) -> List<Case> {
+  implied.keys().map(pair => Case {
+    ..case_for(pair, meanings.get(pair), study, words, table),
+    is_implied: true,
+  })
+}
+
+fn open_cases(
+  study: Study,
+  words: Lexicon,
+  meanings: Map<Pair, Text>,
+  table: Table,
+  implied: Set<Pair>,
+) -> List<Case> {
   claim every found in result { found.is_of(study, words, table) }
   claim every found in result { found.meaning == meanings.get(found.pair) }
   claim every found in result { found.ruling is none and meanings.has(found.pair) }
   claim every pair, _ in meanings {
-    study.rulings.has(pair) or any found in result { found.pair == pair }
+    study.rulings.has(pair) or implied.has(pair) or any found in result { found.pair == pair }
   }
 
   var open = List<Case>()
   for pair, meaning in meanings {
-    if not study.rulings.has(pair) { open.push(case_for(pair, meaning, study, words, table)) }
+    if study.rulings.has(pair) or implied.has(pair) { continue }
+    open.push(case_for(pair, meaning, study, words, table))
   }
 
   open
@@ -173,7 +213,7 @@ fn in_order(ruled: [Case], take open: List<Case>) -> List<Case> {
   claim every found in ruled { found.doubt is none or result.has(found) }
   claim every i in 1..result.size { may_precede(result[i - 1], result[i]) }
 
-  open.sort_by(found => (-found.priority(), -found.assessment.links.size))
+  open.sort_by(found => (not found.is_implied, -found.priority(), -found.assessment.links.size))
   ruled.filter(found => found.doubt is not none) + open
 }
 
@@ -225,7 +265,8 @@ fn is_worth_proposing(assessed: Assessment) -> Bool {
 }
 
 fn Case.priority(self) -> Int {
-  @assessment.fit - if @meaning is none { cost_of_different_meanings } else { 0 }
+  @assessment.fit
+    - if @meaning is none and not @is_implied { cost_of_different_meanings } else { 0 }
 }
 
 pub fn Comparison.find(self, pair: Pair) -> read Case? {

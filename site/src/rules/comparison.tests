@@ -1,8 +1,8 @@
-import ./examples { lexicon_of, row, study_of }
+import ./examples { cognates_of, family_of, lexicon_of, row, study_of }
 
 fn compared(made: Study) -> Comparison {
   words = lexicon_of(made)
-  Comparison(made, words, proposals.by_meaning(words))
+  Comparison(made, words, proposals.by_meaning(words), cognates_of(made))
 }
 
 fn queue_of(made: Study) -> List<Text> {
@@ -127,4 +127,19 @@ test "one root brings up no proposal and no second look" {
     "tea ti ti related", "ash tum lum unrelated",
   ])
   expect queue_of(made).sorted() == ["bo lam", "tam mi"]
+}
+
+test "implied pairs come after a second look and before the rest, by fit alone" {
+  made = family_of(
+    [
+      "tea,-ti,-tii,", "bow,-tak,-lag,", "ear,-tuk,-lug,", "ash,-tom,-lom,", "fat,-mam,-mam,",
+      "sky,-pob,-pɔb,-bun", "sun,-pem,,-pan", "day,,-pɛm,-pan",
+    ],
+    verdicts: [
+      "-ti -tii related", "-tak -lag related", "-tuk -lug related", "-tom -lom related",
+      "-pob -bun related", "-pɔb -bun related", "-pem -pan related", "-pɛm -pan related",
+    ],
+  )
+  expect queue_of(made) == ["-ti -tii", "-pem -pɛm", "-pob -pɔb", "-mam -mam"]
+  expect compared(made).queue[1..].map(found => found.assessment.fit) == [60, 55, 69]
 }

@@ -28,7 +28,11 @@ pub fn study_of(rows: [Text]) -> Study {
 // The pair on one of those rows.
 pub fn row(index: Int) -> Pair { Pair { left: 2 + 2 * index, right: 3 + 2 * index } }
 
-pub fn lexicon_of(made: Study) -> Lexicon { Lexicon(made.words, made.languages, 0, 1) }
+// Of the first two languages.
+pub fn lexicon_of(made: Study) -> Lexicon {
+  ids = made.languages.keys()
+  Lexicon(made.words, made.languages, ids[0], ids[1])
+}
 
 pub fn cognates_of(made: Study) -> Cognates {
   Cognates(made, senses.listed_forms(made.words, made.languages))

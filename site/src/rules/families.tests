@@ -1,7 +1,10 @@
 // Drawn families of four languages, checked after each step against a plain model of README.md's
 // rules on sets. The model calls none of the code under test.
 import ./cognates { Cognates }
+import ./comparison { Comparison }
 import ./examples { cognates_of }
+import ./lexicon { Lexicon }
+import ./proposals
 import ./study { Language, Loan, Pair, Ruling, Study, Verdict, Word }
 
 table Form | text: Str | stem: Str {
@@ -135,6 +138,25 @@ fn Model.expect_sets(self, found: Cognates) {
   )
 }
 
+fn Model.expect_queue(self, found: Cognates, left: Int, right: Int) {
+  words = Lexicon(@made.words, @made.languages, left, right)
+  compared = Comparison(@made, words, proposals.by_meaning(words), found)
+  implied = all_pairs(@made).filter(
+    pair => (@made.words[pair.left].language, @made.words[pair.right].language) == (left, right)
+      and not @made.rulings.has(pair)
+      and @set_of(pair.left).has(pair.right)
+      and not @has_conflict(pair.left)
+  )
+
+  open = compared.queue.filter(it => it.ruling is none)
+  expect Set.of(open.map(it => it.pair)).size == open.size
+  expect open.count(it => it.is_implied) == implied.size
+  first = open[..implied.size]
+  expect first.all(it => it.is_implied and implied.has(it.pair))
+  expect first.map(it => -it.assessment.fit) == first.map(it => -it.assessment.fit).sorted()
+  expect compared.table.witnesses.all(witness => not implied.has(witness.stems.pair))
+}
+
 test "the sets and all that follows from them agree with a plain model" (family: Family) {
   set_time_limit(5m)
   var made = Study()
@@ -151,5 +173,6 @@ test "the sets and all that follows from them agree with a plain model" (family:
     take_step(edit made, step)
     (model, found) = (model_of(made), cognates_of(made))
     model.expect_sets(found)
+    for (left, right) in [(0, 1), (0, 3), (1, 2)] { model.expect_queue(found, left, right) }
   }
 }

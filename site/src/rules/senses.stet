@@ -19,7 +19,9 @@ pub fn holders(words: Map<Int, Word>, language: Int) -> Map<Text, Set<Int>> {
   var found = Map<Text, Set<Int>>()
   for id, word in words {
     if word.language != language { continue }
-    for meaning in word.meanings { found.get_or_insert(unicode.name_key(meaning), Set()).add(id) }
+    for meaning in word.meanings {
+      found.get_or_insert(unicode.name_key(meaning), Set()).add(id)
+    }
   }
 
   found

@@ -1,7 +1,7 @@
 // Drawn sessions of pasting, correcting and judging, checked after each step against a plain model
 // of README.md's rules. The model reads the words as text, and calls none of the code under test.
 import ./comparison { Comparison }
-import ./examples { lexicon_of }
+import ./examples { cognates_of, lexicon_of }
 import ./proposals
 import ./study { Language, Loan, Pair, Ruling, Study, Verdict, Word }
 import ./tallies
@@ -35,7 +35,7 @@ data Session { first: List<(Meaning, Form, Form)>, steps: List<Step> }
 
 fn compared(made: Study) -> Comparison {
   words = lexicon_of(made)
-  Comparison(made, words, proposals.by_meaning(words))
+  Comparison(made, words, proposals.by_meaning(words), cognates_of(made))
 }
 
 fn one_of<T: Copy>(choices: [T], index: u8) -> T? { choices.get(Int(index) % max(1, choices.size)) }

@@ -51,7 +51,7 @@ live listed_forms = senses.listed_forms(@all_words, @languages)
 pub live gathered = Cognates(@current, @listed_forms)
 
 live meanings = proposals.by_meaning(@words)
-pub live compared = Comparison(@current, @words, @meanings)
+pub live compared = Comparison(@current, @words, @meanings, @gathered)
 pub live counts = tallies.of(@compared.table)
 
 pub live left_name = name_of(@sides?.left)

@@ -76,7 +76,8 @@ test "a removed word or language takes its verdicts, and undo brings them back" 
   go_to(tab, "Words")
   tab.click("Edit tu in Ama")
   tab.click("Remove")
-  expect tab.texts(css("[role=tab]")) == ["Queue 1", "Correspondences 0", "Verdicts 0", "Words 3"]
+  expect tab.texts(css("[role=tab]"))
+    == ["Queue 1", "Correspondences 0", "Verdicts 0", "Sets 0", "Words 3"]
   tab.click("Settings of Bele")
   tab.click("Remove")
   expect tab.is_visible("Ama needs a partner") and rows_of(tab, 3) == ["bow|Ama|ta"]

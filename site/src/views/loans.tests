@@ -61,7 +61,8 @@ test "a loan stays out of the table when the language that lent it is removed" {
   go_to(tab, "Words")
   tab.click("Settings of Pidgin")
   tab.click("Remove")
-  expect tab.texts(css("[role=tab]")) == ["Queue 0", "Correspondences 0", "Verdicts 1", "Words 2"]
+  expect tab.texts(css("[role=tab]"))
+    == ["Queue 0", "Correspondences 0", "Verdicts 1", "Sets 0", "Words 2"]
 }
 
 test "a loan whose partner was removed can be cleared where it's corrected" {

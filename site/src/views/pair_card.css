@@ -37,6 +37,10 @@ h2 { font: 2rem / 1.2 var(--font-words); overflow-wrap: anywhere; }
 .remarks { list-style: none; margin: 0; padding: 0; }
 .remarks li { margin: 0; }
 
+.chain { display: flex; flex-wrap: wrap; gap: 0 0.4em; justify-content: center; list-style: none; margin: 0; padding: 0; }
+.chain li { margin: 0; overflow-wrap: anywhere; }
+.chain small { color: var(--muted-foreground); }
+
 .verdicts { display: grid; gap: 0.5rem; grid-template-columns: 1fr 1fr 1fr auto; }
 .verdicts button { font-size: 1rem; min-height: 3rem; }
 

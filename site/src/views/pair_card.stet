@@ -1,11 +1,12 @@
 // The pair that's being judged.
 import icons { Icon }
 import ../rules/comparison { Case }
-import ../rules/study { Verdict }
+import ../rules/study { Pair, Verdict }
 import ../state/desk
+import ../state/saved
 import ../state/screens
 import ./aligned { Aligned }
-import ./forms
+import ./forms { ListedForm }
 import ./keys
 import ./loans { LoanChoice, LoanWarning }
 
@@ -26,6 +27,7 @@ pub view PairCard(found: Case) {
     <Aligned left={left} right={right} assessed={found.assessment}/>
     <AdjustingHint/>
     <div class="notes">
+      if found.is_implied { <Chain pair={found.pair}/> }
       <Remarks found={found}/>
       <LoanWarning found={found}/>
       <LoanChoice found={found}/>
@@ -40,7 +42,30 @@ fn kind_of(found: Case) -> Text {
     return if found.doubt is none { earlier } else { "Second look · {earlier}" }
   }
 
+  if found.is_implied { return "Implied by your other verdicts" }
   if found.meaning is none { "Proposed from the sounds alone" } else { "Same meaning" }
+}
+
+// Two words of one language are joined by being singular and plural, and not by a verdict.
+view Chain(pair: Pair) {
+  live ids = saved.gathered.shortest_chain(pair) else []
+
+  <ol class="chain" aria-label="A shortest chain between them">
+    for i, id in @ids key id {
+      <li>
+        if i > 0 {
+          <span class="muted">
+            if forms.language_of(id) == forms.language_of(@ids[i - 1]) {
+              " sg./pl. "
+            } else {
+              " ~ "
+            }
+          </span>
+        }
+        <span class="large"><ListedForm id={id}/></span>" "<small>{forms.language_of(id)}</small>
+      </li>
+    }
+  </ol>
 }
 
 view AdjustingHint() {

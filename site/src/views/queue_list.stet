@@ -33,6 +33,8 @@ view News(found: Case) {
 
   if found.doubt is not none {
     <span class="news badge danger">"second look"</span>
+  } else if found.is_implied {
+    <span class="news badge success">"implied"</span>
   } else if found.meaning is none {
     <span class="news badge primary">"by sound"</span>
   } else if climb > 0 {

@@ -24,7 +24,9 @@ view Contents(ids: [Int]) {
   <h2 tabindex="-1" autofocus>"‘{forms.meanings_of(ids)}’"</h2>
   <ul class="members">
     for id in ids {
-      <li><span class="large"><ListedForm id={id}/></span>" "<small>{forms.language_of(id)}</small></li>
+      <li>
+        <span class="large"><ListedForm id={id}/></span>" "<small>{forms.language_of(id)}</small>
+      </li>
     }
   </ul>
   if saved.gathered.is_marked(ids[0]) {
@@ -47,6 +49,8 @@ view VerdictRow(pair: Pair) {
       <span><ListedForm id={pair.left}/>" ~ "<ListedForm id={pair.right}/></span>
       <small>"{forms.language_of(pair.left)} and {forms.language_of(pair.right)}"</small>
     </span>
-    <span class="badge {if verdict == :related { "success" } else { "danger" }}">{verdict.label}</span>
+    <span class="badge {if verdict == :related { "success" } else { "danger" }}">
+      {verdict.label}
+    </span>
   </button>
 }
