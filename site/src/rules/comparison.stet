@@ -2,7 +2,7 @@
 import ./alignment { Link, Match }
 import ./assessment { Assessment, Doubt }
 import ./cognates { Cognates }
-import ./evidence { Table }
+import ./evidence { Stems, Table }
 import ./lexicon { Lexicon }
 import ./proposals
 import ./study { Pair, Ruling, Study, Verdict }
@@ -267,6 +267,23 @@ fn is_worth_proposing(assessed: Assessment) -> Bool {
 fn Case.priority(self) -> Int {
   @assessment.fit
     - if @meaning is none and not @is_implied { cost_of_different_meanings } else { 0 }
+}
+
+// The implied pairs that one button may accept.
+pub fn ready_to_accept(queue: [Case], put_off: [Stems]) -> List<Case> {
+  claim every found: Case {
+    result.has(found)
+      == (queue.has(found)
+        and found.is_implied
+        and not put_off.has(found.assessment.stems)
+        and every column in found.assessment.columns { column.standing is :regular })
+  }
+
+  queue.filter(
+    found => found.is_implied
+      and found.assessment.columns.all(column => column.standing == :regular)
+      and not put_off.has(found.assessment.stems)
+  )
 }
 
 pub fn Comparison.find(self, pair: Pair) -> read Case? {

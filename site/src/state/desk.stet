@@ -14,7 +14,8 @@ var chosen: Pair? = none
 // can't be taken for another study's, and so they outlast a change of study.
 var postponed: List<Stems> = []
 
-pub data Outcome { pair: Pair, verdict: Verdict, effect: Effect }
+// It has several pairs if they were implied, and were accepted together.
+pub data Outcome { pairs: List<Pair>, verdict: Verdict, effect: Effect }
 
 pub var outcome: Outcome? = none
 
@@ -52,6 +53,16 @@ pub live shown: Case? = if @next is some(found) and @by_hand is some(made) {
   Case { ..found, assessment: saved.compared.assess(found.pair, made.links, saved.words) }
 } else {
   @next
+}
+
+// The pair on the desk goes by the alignment that's shown, which may have been made by hand.
+pub live ready = comparison.ready_to_accept(
+  if @is_adjusted { @queue.map(found => as_shown(found)) } else { @queue },
+  @postponed,
+)
+
+fn as_shown(found: Case) -> Case {
+  if @shown is some(shown) and shown.pair == found.pair { shown } else { found }
 }
 
 pub fn choose(pair: Pair) {
@@ -99,8 +110,21 @@ pub fn give(verdict: Verdict) {
   before = copy saved.compared
   ruling = before.ruling_for(found.pair, verdict, found.assessment.links, saved.words)
   saved.rule(found.pair, Ruling { ..ruling, loan: found.ruling?.loan else :both })
-  @outcome = Outcome { pair: found.pair, verdict, effect: Effect.between(before, saved.compared) }
+  @outcome = Outcome { pairs: [found.pair], verdict, effect: Effect.between(before, saved.compared) }
   leave(found.assessment.stems)
+}
+
+pub fn accept_ready() {
+  if @ready.is_empty() { return }
+  before = copy saved.compared
+  rulings = Map.of(
+    @ready,
+    found => (found.pair, before.ruling_for(found.pair, :related, found.assessment.links, saved.words)),
+  )
+
+  if @shown is some(found) and rulings.has(found.pair) { leave(found.assessment.stems) }
+  saved.rule_all(rulings)
+  @outcome = Outcome { pairs: rulings.keys(), verdict: :related, effect: Effect.between(before, saved.compared) }
 }
 
 pub fn postpone() {

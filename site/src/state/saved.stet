@@ -77,6 +77,10 @@ fn change_verdicts(make_change: pure fn(edit Study)) {
 
 pub fn rule(pair: Pair, ruling: Ruling) { change_verdicts(it => it.rule(pair, ruling)) }
 
+pub fn rule_all(rulings: Map<Pair, Ruling>) {
+  change_verdicts(it => for pair, ruling in rulings { it.rule(pair, ruling) })
+}
+
 pub fn withdraw(pair: Pair) {
   change_verdicts(it => it.withdraw(pair))
   desk.clear()

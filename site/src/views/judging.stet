@@ -2,6 +2,7 @@
 import icons { Icon }
 import ../state/desk
 import ../state/saved
+import ./implied_pairs { ImpliedPairs }
 import ./outcome { LatestOutcome }
 import ./pair_card { PairCard }
 import ./queue_list { QueueList }
@@ -11,6 +12,7 @@ pub view Judging() {
   <div class="judging">
     <div class="middle">
       if desk.shown is some(found) { <PairCard found={found}/> } else { <Finished/> }
+      <ImpliedPairs/>
       <LatestOutcome/>
     </div>
     <div class="waiting"><QueueList/></div>

@@ -8,11 +8,16 @@ import ./loans { LoanChoice, LoanWarning }
 pub view LatestOutcome() {
   <div class="outcome" role="status">
     if desk.outcome is some(latest) {
-      <p><b><Forms pair={latest.pair}/></b>" ruled {latest.verdict.name}."</p>
+      <p>
+        <b>
+          if latest.pairs is [only] { <Forms pair={only}/> } else { "{latest.pairs.size} implied pairs" }
+        </b>
+        " ruled {latest.verdict.name}."
+      </p>
       <ul>
         for sentence in sentences_for(latest.effect) { <li>{sentence}</li> }
       </ul>
-      if saved.compared.find(latest.pair) is some(found) and desk.shown?.pair != some(latest.pair) {
+      if latest.pairs is [only] and saved.compared.find(only) is some(found) and desk.shown?.pair != some(only) {
         <LoanWarning found={found}/>
         <LoanChoice found={found}/>
       }
