@@ -6,6 +6,7 @@ import ./examples { cognates_of }
 import ./lexicon { Lexicon }
 import ./proposals
 import ./study { Language, Loan, Pair, Ruling, Study, Verdict, Word }
+import ./vocabulary { Sharing }
 
 table Form | text: Str | stem: Str {
   singular | "mu-tak"  | "tak"
@@ -157,6 +158,29 @@ fn Model.expect_queue(self, found: Cognates, left: Int, right: Int) {
   expect compared.table.witnesses.all(witness => not implied.has(witness.stems.pair))
 }
 
+fn Model.sharing(self, meaning: Str, left: Int, right: Int) -> Sharing? {
+  words = @reach.keys().filter(id => has_meaning(@made.words[id], meaning))
+  lefts = words.filter(id => @made.words[id].language == left)
+  rights = words.filter(id => @made.words[id].language == right)
+  if lefts.is_empty() or rights.is_empty() { return none }
+  if (lefts + rights).any(id => @has_conflict(id)) { return :open }
+  if lefts.any(a => rights.any(b => @set_of(a).has(b))) { return :shared }
+  if lefts.all(a => rights.all(b => @are_apart(@reach[a], @reach[b]))) { :different } else { :open }
+}
+
+fn Model.expect_grid(self, found: Cognates) {
+  cells = vocabulary.grid(@made, found)
+  expect cells.map(cell => "{cell.left}{cell.right}") == ["01", "02", "03", "12", "13", "23"]
+  for cell in cells {
+    for sharing in Sharing.all {
+      behind =
+        ["ash", "bow"].filter(meaning => @sharing(meaning, cell.left, cell.right) == some(sharing))
+      expect cell.behind(sharing).map(meaning => meaning.key).sorted().join(" ") == behind.join(" ")
+      expect cell.count(sharing) == behind.size
+    }
+  }
+}
+
 test "the sets and all that follows from them agree with a plain model" (family: Family) {
   set_time_limit(5m)
   var made = Study()
@@ -173,6 +197,7 @@ test "the sets and all that follows from them agree with a plain model" (family:
     take_step(edit made, step)
     (model, found) = (model_of(made), cognates_of(made))
     model.expect_sets(found)
+    model.expect_grid(found)
     for (left, right) in [(0, 1), (0, 3), (1, 2)] { model.expect_queue(found, left, right) }
   }
 }
