@@ -16,6 +16,7 @@ import ./views/navigation { Navigation }
 import ./views/pasting { PasteDialog }
 import ./views/set_dialog { SetDialog }
 import ./views/sets { Sets }
+import ./views/shared_vocabulary { MeaningsDialog }
 import ./views/verdicts { Verdicts }
 import ./views/welcome { Welcome }
 import ./views/words { Words }
@@ -65,6 +66,7 @@ view OpenDialog(open: screens.Dialog) {
   match open {
     :witnesses(inspected) => <Witnesses inspected={inspected}/>
     :set(word) => <SetDialog word={word}/>
+    :meanings(sides, sharing) => <MeaningsDialog sides={sides} sharing={sharing}/>
     :word_editor(id) => if saved.all_words.get(id) is some(word) {
       <WordEditor key={(id, word)} id={id} word={word}/>
     }

@@ -9,6 +9,7 @@ import ../rules/proposals
 import ../rules/senses
 import ../rules/study { Language, Loan, Pair, Ruling, Study, Word }
 import ../rules/tallies
+import ../rules/vocabulary
 import ../rules/word_lists { WordList }
 import ./conflicts
 import ./desk
@@ -49,6 +50,7 @@ pub live words = if @sides is some(both) {
 
 live listed_forms = senses.listed_forms(@all_words, @languages)
 pub live gathered = Cognates(@current, @listed_forms)
+pub live grid = vocabulary.grid(@current, @gathered)
 
 live meanings = proposals.by_meaning(@words)
 pub live compared = Comparison(@current, @words, @meanings, @gathered)

@@ -32,6 +32,9 @@ pub fn meanings_of(ids: [Int]) -> Text {
   meanings.join("; ")
 }
 
+// The words' forms as they were typed.
+pub fn listed(ids: [Int]) -> Text { ids.map(id => saved.all_words[id].form).join(", ") }
+
 pub view Form(entry: Entry) { <Prefixed parts={entry.parts}/> }
 
 // A word of any language, and not only of the two that are being compared.

@@ -5,6 +5,7 @@ import extra/data_table { DataTable, column }
 import ../state/saved
 import ../state/screens
 import ./forms
+import ./shared_vocabulary { SharedVocabulary }
 
 // `first` is the id of the set's first word. `cells` has each language's forms, and `forms` has
 // them all for the search.
@@ -19,10 +20,8 @@ fn in_order(take unsorted: List<Row>) -> List<Row> {
 }
 
 fn row_for(ids: [Int]) -> Row {
-  words = ids.map(id => saved.all_words[id])
-  cells = saved.languages.keys().map(
-    language => words.filter(word => word.language == language).map(word => word.form).join(", ")
-  )
+  cells = saved.languages.keys()
+    .map(language => forms.listed(ids.filter(id => saved.all_words[id].language == language)))
 
   Row {
     first: ids[0],
@@ -36,9 +35,15 @@ fn row_for(ids: [Int]) -> Row {
 pub view Sets() {
   <div class="stack">
     <section class="sheet panel sets" aria-label="Cognate sets">
-      <h2>"Cognate sets " <small>"words that your verdicts connect"</small></h2>
+      <header>
+        <h2>"Cognate sets " <small>"words that your verdicts connect"</small></h2>
+        <button class="link" on.click={Window.focus("shared-vocabulary")}>
+          "Go to shared vocabulary"
+        </button>
+      </header>
       <SetTable/>
     </section>
+    <SharedVocabulary/>
   </div>
 }
 
