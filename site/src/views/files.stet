@@ -9,7 +9,9 @@ import widgets/menus { Popover }
 import widgets/toasts
 import ../rules/evidence { Witness }
 import ../rules/study { Study }
+import ../rules/vocabulary { Sharing }
 import ../state/saved
+import ./sets
 import ./verdicts
 
 pub view FilesMenu() {
@@ -25,6 +27,13 @@ pub view FilesMenu() {
       </button>
       <button class="ghost" disabled={saved.counts.is_empty()} on.click={download_table()}>
         "Download this table (CSV)"
+      </button>
+      <hr/>
+      <button class="ghost" disabled={saved.gathered.sets.is_empty()} on.click={download_sets()}>
+        "Download the sets (CSV)"
+      </button>
+      <button class="ghost" disabled={saved.sides is none} on.click={download_grid()}>
+        "Download shared vocabulary (CSV)"
       </button>
       <hr/>
       <button class="ghost" disabled={saved.book.own.words.is_empty()} on.click={download_backup()}>
@@ -49,7 +58,7 @@ fn download_verdicts() {
     sheet.write_row([row.meaning, row.left, row.right, row.verdict, "{row.fit}", row.note])
   }
 
-  download_sheet(sheet.take_text(), "verdicts")
+  download_sheet(sheet.take_text(), "{saved.left_name} and {saved.right_name} verdicts")
 }
 
 fn download_table() {
@@ -67,7 +76,7 @@ fn download_table() {
     ])
   }
 
-  download_sheet(sheet.take_text(), "correspondences")
+  download_sheet(sheet.take_text(), "{saved.left_name} and {saved.right_name} correspondences")
 }
 
 fn forms_of(witness: Witness) -> Text {
@@ -75,10 +84,32 @@ fn forms_of(witness: Witness) -> Text {
   "{saved.all_words[pair.left].form} ~ {saved.all_words[pair.right].form}"
 }
 
-// Without the byte order mark, Excel garbles every letter such as ɔ.
-fn download_sheet(text: Str, subject: Str) {
-  download("\u{feff}{text}", "{saved.left_name} and {saved.right_name} {subject}.csv")
+fn download_sets() {
+  var sheet = csv.Writer.for_people(',')
+  names = saved.languages.values().map(language => language.name)
+  sheet.write_row(["Meanings"] + names + ["Conflict"])
+  for row in sets.rows {
+    sheet.write_row([row.meanings] + row.cells + [if row.has_conflict { "conflict" } else { "" }])
+  }
+
+  download_sheet(sheet.take_text(), "cognate sets")
 }
+
+fn download_grid() {
+  var sheet = csv.Writer.for_people(',')
+  sheet.write_row(["Language", "Other language", "Shared", "Different", "Open", "Percentage"])
+  for cell in saved.grid {
+    counts = Sharing.all.map(sharing => "{cell.count(sharing)}")
+    sheet.write_row(
+      [saved.name_of(cell.left), saved.name_of(cell.right)] + counts + [cell.percentage_label()]
+    )
+  }
+
+  download_sheet(sheet.take_text(), "shared vocabulary")
+}
+
+// Without the byte order mark, Excel garbles every letter such as ɔ.
+fn download_sheet(text: Str, title: Str) { download("\u{feff}{text}", "{title}.csv") }
 
 fn download_backup() {
   download(json.encode(saved.book.own), "word lists backup.json")

@@ -1,5 +1,6 @@
 import test_tabs { BrowserTab, css, open_tab }
-import ../driving { open_with, queue }
+import ../driving { open_study, open_with, queue }
+import ../rules/examples { family_of, five_meanings }
 
 with test_tabs
 
@@ -36,6 +37,37 @@ test "the downloads have the verdicts, and each count with its pairs" {
     "V1,a,a,1,mu-ta ~ la",
     "V1,u,u,1,tu ~ lu",
   ]
+}
+
+fn lines_of(tab: BrowserTab, button: Str) -> List<Text> {
+  downloaded(tab, button).trim().split_text("\r\n").list().map(line => Text(line))
+}
+
+test "the sets and the grid are downloaded as they are shown" {
+  tab = open_study(five_meanings())
+
+  // The ' keeps a spreadsheet from taking -tak for a formula.
+  expect lines_of(tab, "Download the sets (CSV)") == [
+    "\u{feff}Meanings,Ama,Bele,Cuma,Conflict",
+    `"bow","'-tak","'-lak","",""`,
+    `"ear","'-tom","'-lom","'-rum",""`,
+    `"egg","'-ke","'-ge","'-ki",""`,
+    `"sun","'-ban","'-van","",""`,
+  ]
+  expect lines_of(tab, "Download shared vocabulary (CSV)") == [
+    "\u{feff}Language,Other language,Shared,Different,Open,Percentage",
+    "Ama,Bele,4,1,0,80%",
+    "Ama,Cuma,2,2,0,50%",
+    "Bele,Cuma,2,1,1,67%",
+  ]
+}
+
+test "a conflict is marked in the download, and leaves no percentage" {
+  tab = open_study(
+    family_of(["ear,tom,lom,rum"], ["tom lom related", "lom rum related", "tom rum unrelated"])
+  )
+  expect lines_of(tab, "Download the sets (CSV)")[1..] == ["ear,tom,lom,rum,conflict"]
+  expect lines_of(tab, "Download shared vocabulary (CSV)")[1] == "Ama,Bele,0,0,1,–"
 }
 
 test "a backup opens in another browser" {
