@@ -29,6 +29,9 @@ pub view Help(on.close) {
         "The fit averages the columns, with consonants counting most. It orders the queue, and isn't a probability. Words with different meanings are proposed once every sound is regular. A verdict comes back if a pair that you accepted turns irregular, or one that you rejected turns regular."
       </p>
       <p>
+        "Words that a chain of related verdicts connects are a set, across all your languages. Two words of one set are implied to be related, and come early in the queue, but they teach the table nothing until you accept them. An unrelated verdict within a set is a conflict, which is marked under Sets until you change a verdict."
+      </p>
+      <p>
         "A pair is never evidence for itself, and a borrowed word is never evidence at all. Click any count to see the pairs behind it."
       </p>
       <shortcuts.Sheet class="keys" commands={keys.all}/>

@@ -21,6 +21,9 @@ pub view SetDialog(word: Int) {
 }
 
 view Contents(ids: [Int]) {
+  live pairs = saved.gathered.verdicts_within(ids[0], saved.current)
+    .sorted_by(pair => not saved.gathered.conflicts.has(pair))
+
   <h2 tabindex="-1" autofocus>"‘{forms.meanings_of(ids)}’"</h2>
   <ul class="members">
     for id in ids {
@@ -35,7 +38,7 @@ view Contents(ids: [Int]) {
     </p>
   }
   <ul class="set-verdicts">
-    for pair in saved.gathered.verdicts_within(ids[0], saved.current) key pair {
+    for pair in @pairs key pair {
       <li><VerdictRow pair={pair}/></li>
     }
   </ul>

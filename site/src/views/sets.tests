@@ -36,12 +36,12 @@ test "the sets are sorted by their meanings, and can be searched or cut down to 
   expect sets(tab) == [all[1]]
 }
 
-test "a set lists its verdicts, and each leads to its pair" {
+test "a set lists its verdicts with any conflict first, and each leads to its pair" {
   tab = open_study(family_of(pasted, verdicts))
   go_to(tab, "Sets")
   tab.click("ear")
-  expect tab.texts(css(".ruled .what > span")) == ["tom ~ lom", "lom ~ rum", "tom ~ rum"]
-  expect tab.texts(css(".ruled .badge")) == ["Related", "Related", "Unrelated"]
+  expect tab.texts(css(".ruled .what > span")) == ["tom ~ rum", "tom ~ lom", "lom ~ rum"]
+  expect tab.texts(css(".ruled .badge")) == ["Unrelated", "Related", "Related"]
   tab.click(css(".ruled small", text: "Ama and Cuma"))
   expect heading(tab) == "‘ear’" and tab.texts(css(".word strong")) == ["Ama", "Cuma"]
   expect tab.attribute("Unrelated", "aria-pressed") == "true"
