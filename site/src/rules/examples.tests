@@ -67,7 +67,10 @@ pub fn pair_of(made: Study, left: Str, right: Str) -> Pair {
 // Bele and Cuma have no verdict of their own, and yet a meaning of every kind.
 pub fn five_meanings() -> Study {
   family_of(
-    ["ear,-tom,-lom,-rum", "bow,-tak,-lak,-sin", "dog,-bwa,-pen,-mus", "egg,-ke,-ge,-ki", "sun,-ban,-van,"],
+    [
+      "ear,-tom,-lom,-rum", "bow,-tak,-lak,-sin", "dog,-bwa,-pen,-mus", "egg,-ke,-ge,-ki",
+      "sun,-ban,-van,",
+    ],
     [
       "-tom -lom related", "-tak -lak related", "-bwa -pen unrelated", "-ke -ge related",
       "-ban -van related", "-tom -rum related", "-ke -ki related", "-tak -sin unrelated",

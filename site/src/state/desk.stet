@@ -110,7 +110,12 @@ pub fn give(verdict: Verdict) {
   before = copy saved.compared
   ruling = before.ruling_for(found.pair, verdict, found.assessment.links, saved.words)
   saved.rule(found.pair, Ruling { ..ruling, loan: found.ruling?.loan else :both })
-  @outcome = Outcome { pairs: [found.pair], verdict, effect: Effect.between(before, saved.compared) }
+  @outcome = Outcome {
+    pairs: [found.pair],
+    verdict,
+    effect: Effect.between(before, saved.compared),
+  }
+
   leave(found.assessment.stems)
 }
 
@@ -119,12 +124,19 @@ pub fn accept_ready() {
   before = copy saved.compared
   rulings = Map.of(
     @ready,
-    found => (found.pair, before.ruling_for(found.pair, :related, found.assessment.links, saved.words)),
+    found => (
+      found.pair,
+      before.ruling_for(found.pair, :related, found.assessment.links, saved.words),
+    ),
   )
 
   if @shown is some(found) and rulings.has(found.pair) { leave(found.assessment.stems) }
   saved.rule_all(rulings)
-  @outcome = Outcome { pairs: rulings.keys(), verdict: :related, effect: Effect.between(before, saved.compared) }
+  @outcome = Outcome {
+    pairs: rulings.keys(),
+    verdict: :related,
+    effect: Effect.between(before, saved.compared),
+  }
 }
 
 pub fn postpone() {

@@ -17,7 +17,12 @@ pub table Screen  | title: Str {
 pub data Inspection { shown: Match, judged: Stems? = none }
 
 // An editor has the id of its word or its language, and a set has the id of any of its words.
-pub type Dialog = witnesses(Inspection) | word_editor(Int) | language_editor(Int) | set(Int) | meanings(Sides, Sharing)
+pub type Dialog =
+  | witnesses(Inspection)
+  | word_editor(Int)
+  | language_editor(Int)
+  | set(Int)
+  | meanings(Sides, Sharing)
 
 pub var showing = Screen.judging
 pub var dialog: Dialog? = none

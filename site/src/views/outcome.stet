@@ -10,14 +10,20 @@ pub view LatestOutcome() {
     if desk.outcome is some(latest) {
       <p>
         <b>
-          if latest.pairs is [only] { <Forms pair={only}/> } else { "{latest.pairs.size} implied pairs" }
+          if latest.pairs is [only] {
+            <Forms pair={only}/>
+          } else {
+            "{latest.pairs.size} implied pairs"
+          }
         </b>
         " ruled {latest.verdict.name}."
       </p>
       <ul>
         for sentence in sentences_for(latest.effect) { <li>{sentence}</li> }
       </ul>
-      if latest.pairs is [only] and saved.compared.find(only) is some(found) and desk.shown?.pair != some(only) {
+      if latest.pairs is [only]
+          and saved.compared.find(only) is some(found)
+          and desk.shown?.pair != some(only) {
         <LoanWarning found={found}/>
         <LoanChoice found={found}/>
       }
