@@ -1,5 +1,7 @@
 // Follows joins from word to word. It knows the words only by their ids.
 
+part proofs/chains
+
 // The words that each word is joined to. One that's joined to none isn't listed.
 pub type Joins { neighbours: Map<Int, List<Int>> = Map() }
   claim every word, others in @neighbours {
@@ -47,10 +49,29 @@ pub fn Joins.groups(self) -> Groups {
 
   var names = Map<Int, Int>()
   for start, _ in @neighbours {
+    invariant @is_named_by(names)
+    invariant every word, _ in @neighbours { _rest.has(word) or names.has(word) }
+
     if names.has(start) { continue }
-    for word, _ in @distances_from(start) { names[word] = start }
+    spec before = names
+    reached = @distances_from(start)
+    for word, _ in reached {
+      invariant every other: Int {
+        names.get(other)
+          == if reached.has(other) and not _rest.has(other) {
+            some(start)
+          } else {
+            before.get(other)
+          }
+      }
+
+      names[word] = start
+    }
+
+    proof one_more_group(self, start, before, names)
   }
 
+  proof names_tell_groups(self, Groups { names })
   Groups { names }
 }
 
@@ -63,12 +84,22 @@ pub fn Joins.shortest_chain(self, from: Int, to: Int) -> List<Int>? {
   }
 
   distances = @distances_from(to)
+  proof connects_back(self, from, to)
   if not distances.has(from) { return none }
   var words: List<Int> = [from], at = from
   while at != to {
+    invariant distances.has(at) and @leads(words, from, at)
+    invariant words.size + distances[at] == distances[from] + 1
+
     at = @neighbours[at].first_where(other => distances[other] == distances[at] - 1)
       else panic("a word is reached by way of a nearer one")
     words.push(at)
+  }
+
+  prove every other: Chain {
+    if @leads(other.words, from, to) { words.size <= other.words.size }
+  } by {
+    no_shortcut(self, distances, other.words, from, to)
   }
 
   words
@@ -76,11 +107,24 @@ pub fn Joins.shortest_chain(self, from: Int, to: Int) -> List<Int>? {
 
 // How many joins it takes to get to each word that can be reached.
 fn Joins.distances_from(self, start: Int) -> Map<Int, Int> {
+  claim result.get(start) == some(0) and @is_measured_by(result)
+  claim every word: Int { result.has(word) == @connects(start, word) }
+
   var distances = Map<Int, Int>(), queue: List<Int> = [start], done: Size = 0
   distances[start] = 0
+  proof connects_itself(self, start)
   while done < queue.size {
+    invariant done <= queue.size and @is_searching(start, distances, queue, done)
+
     word = queue[done]
-    for other in @neighbours.get(word) else [] {
+    others = @neighbours.get(word) else []
+    for i, other in others {
+      invariant done < queue.size
+        and queue[done] == word
+        and @is_searching(start, distances, queue, done)
+      invariant every earlier in others[..i] { distances.has(earlier) }
+
+      proof connects_onward(self, start, word, other)
       if distances.has(other) { continue }
       distances[other] = distances[word] + 1
       queue.push(other)
@@ -89,5 +133,6 @@ fn Joins.distances_from(self, start: Int) -> Map<Int, Int> {
     done += 1
   }
 
+  proof reaches_all(self, distances, start)
   distances
 }
