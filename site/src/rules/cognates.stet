@@ -4,13 +4,19 @@ import ./lexicon { Lexicon }
 import ./senses { Forms }
 import ./study { Pair, Study }
 
+part proofs/cognates
+
 // A related verdict joins two words, and so does being singular and plural. Nothing joins a loan.
 pub spec fn are_joined(study: Study, a: Int, b: Int) -> Bool {
   not study.counts_as_loan(a)
     and not study.counts_as_loan(b)
-    and (study.rulings.get(Pair { left: a, right: b })?.verdict == some(:related)
-      or study.rulings.get(Pair { left: b, right: a })?.verdict == some(:related)
-      or (a != b and study.are_forms(a, b)))
+    and (is_related(study, a, b) or is_related(study, b, a) or (a != b and study.are_forms(a, b)))
+}
+
+spec fn is_related(study: Study, left: Int, right: Int) -> Bool {
+  study.words.has(left)
+    and study.words.has(right)
+    and study.rulings.get(Pair { left, right })?.verdict == some(:related)
 }
 
 pub spec fn is_chain(study: Study, words: [Int], from: Int, to: Int) -> Bool {
@@ -21,7 +27,42 @@ pub spec fn is_chain(study: Study, words: [Int], from: Int, to: Int) -> Bool {
 }
 
 pub spec fn are_connected(study: Study, a: Int, b: Int) -> Bool {
+  opaque
   any chain: Chain { is_chain(study, chain.words, a, b) }
+}
+
+// The words that chains connect to this one span two languages or more.
+pub spec fn is_in_a_set(study: Study, word: Int) -> Bool {
+  opaque
+  any a, first in study.words {
+    any b, second in study.words {
+      first.language != second.language
+        and are_connected(study, word, a)
+        and are_connected(study, word, b)
+    }
+  }
+}
+
+pub spec fn are_in_one_set(study: Study, a: Int, b: Int) -> Bool {
+  is_in_a_set(study, a) and are_connected(study, a, b)
+}
+
+pub spec fn is_conflict(study: Study, pair: Pair) -> Bool {
+  study.rulings.get(pair)?.verdict == some(:unrelated)
+    and are_in_one_set(study, pair.left, pair.right)
+}
+
+pub spec fn has_conflict(study: Study, word: Int) -> Bool {
+  opaque
+  any pair, _ in study.rulings {
+    is_conflict(study, pair) and are_connected(study, word, pair.left)
+  }
+}
+
+pub spec fn is_implied(study: Study, pair: Pair) -> Bool {
+  not study.rulings.has(pair)
+    and are_in_one_set(study, pair.left, pair.right)
+    and not has_conflict(study, pair.left)
 }
 
 // A set goes by the name of its group. A group that's all in one language isn't a set.
@@ -34,37 +75,146 @@ pub type Cognates {
   marked: Set<Int>,
 }
 
+// All that `new` promises.
+pub spec fn Cognates.is_of(self, study: Study) -> Bool {
+  are_the_loans(@loans, study)
+    and are_the_joins(@joins, study)
+    and are_the_groups(@groups, study)
+    and are_the_sets(@sets, @groups, study)
+    and are_the_conflicts(@conflicts, study)
+    and are_the_marked(@marked, @groups, study)
+}
+
+spec fn are_the_forms(forms: [Forms], study: Study) -> Bool {
+  every tie: Forms {
+    forms.has(tie) == senses.are_tied(tie, study.words, study.languages)
+  }
+}
+
+spec fn are_the_loans(loans: Set<Int>, study: Study) -> Bool {
+  every id: Int { loans.has(id) == study.counts_as_loan(id) }
+}
+
+spec fn are_the_joins(joins: Joins, study: Study) -> Bool {
+  every a: Int {
+    every b: Int { joins.has(a, b) == are_joined(study, a, b) }
+  }
+}
+
+spec fn are_the_groups(groups: Groups, study: Study) -> Bool {
+  every a: Int {
+    every b: Int { (groups.of(a) == groups.of(b)) == are_connected(study, a, b) }
+  }
+}
+
+spec fn are_the_sets(sets: Map<Int, List<Int>>, groups: Groups, study: Study) -> Bool {
+  (every word: Int { sets.has(groups.of(word)) == is_in_a_set(study, word) })
+    and every name, ids in sets {
+      every id: Int {
+        ids.has(id) == (study.words.has(id) and groups.of(id) == name)
+      }
+    }
+}
+
+spec fn are_the_conflicts(conflicts: [Pair], study: Study) -> Bool {
+  every pair: Pair { conflicts.has(pair) == is_conflict(study, pair) }
+}
+
+spec fn are_the_marked(marked: Set<Int>, groups: Groups, study: Study) -> Bool {
+  every word: Int { marked.has(groups.of(word)) == has_conflict(study, word) }
+}
+
 // `forms` is what `senses.listed_forms` gives.
 pub fn Cognates.new(study: Study, forms: [Forms]) -> Cognates {
+  claim if are_the_forms(forms, study) { result.is_of(study) }
+
   loans = loans_among(study, forms)
   joins = joins_in(study, forms, loans)
   groups = joins.groups()
+  prove if are_the_joins(joins, study) { are_the_groups(groups, study) } by {
+    same_chains(joins, study)
+  }
+
   sets = sets_in(study, groups)
   conflicts = conflicts_in(study, groups, sets)
-  marked = Set.of(conflicts.map(pair => groups.of(pair.left)))
-  Cognates { loans, joins, groups, sets, conflicts, marked }
+  Cognates { loans, joins, groups, sets, conflicts, marked: groups_with(conflicts, groups) }
+}
+
+fn groups_with(conflicts: [Pair], groups: Groups) -> Set<Int> {
+  claim every study: Study {
+    if are_the_groups(groups, study) and are_the_conflicts(conflicts, study) {
+      are_the_marked(result, groups, study)
+    }
+  }
+
+  Set.of(conflicts.map(pair => groups.of(pair.left)))
 }
 
 fn loans_among(study: Study, forms: [Forms]) -> Set<Int> {
+  claim if are_the_forms(forms, study) { are_the_loans(result, study) }
+
   ruled = study.loans()
   var loans = copy ruled
-  for tie in forms {
+  for i, tie in forms {
+    invariant every id: Int {
+      loans.has(id)
+        == (ruled.has(id) or any done in forms[..i] { ruled.has(done.word) and done.other == id })
+    }
+
     if ruled.has(tie.word) { loans.add(tie.other) }
+  }
+
+  prove every id: Int {
+    every loan, _ in study.words {
+      if are_the_forms(forms, study) and loan != id {
+        study.are_forms(loan, id) == forms.has(Forms { word: loan, other: id })
+      }
+    }
   }
 
   loans
 }
 
 fn joins_in(study: Study, forms: [Forms], loans: Set<Int>) -> Joins {
+  claim if are_the_forms(forms, study) and are_the_loans(loans, study) {
+    are_the_joins(result, study)
+  }
+
   var joins = Joins()
   for pair, ruling in study.rulings {
+    invariant every a: Int {
+      every b: Int {
+        joins.has(a, b)
+          == (not loans.has(a)
+            and not loans.has(b)
+            and ((is_related(study, a, b) and not _rest.has(Pair { left: a, right: b }))
+              or (is_related(study, b, a) and not _rest.has(Pair { left: b, right: a }))))
+      }
+    }
+
     if ruling.verdict == :related and not loans.has(pair.left) and not loans.has(pair.right) {
       joins.add(pair.left, pair.right)
     }
   }
 
-  for tie in forms {
+  spec ruled = joins
+  for i, tie in forms {
+    invariant every a: Int {
+      every b: Int {
+        joins.has(a, b)
+          == (ruled.has(a, b)
+            or (not loans.has(a)
+              and not loans.has(b)
+              and (forms[..i].has(Forms { word: a, other: b })
+                or forms[..i].has(Forms { word: b, other: a }))))
+      }
+    }
+
     if not loans.has(tie.word) and not loans.has(tie.other) { joins.add(tie.word, tie.other) }
+  }
+
+  prove every a: Int {
+    every b: Int { study.are_forms(a, b) == study.are_forms(b, a) }
   }
 
   joins
@@ -72,13 +222,32 @@ fn joins_in(study: Study, forms: [Forms], loans: Set<Int>) -> Joins {
 
 // The sets and their words are in the order that the words were listed, and not the verdicts'.
 fn sets_in(study: Study, groups: Groups) -> Map<Int, List<Int>> {
-  var sets = Map<Int, List<Int>>()
-  for id, _ in study.words { sets.get_or_insert(groups.of(id), []).push(id) }
+  claim if are_the_groups(groups, study) { are_the_sets(result, groups, study) }
+
+  var sets = members_of(groups, study)
   sets.retain((_, ids) => ids.any(id => study.words[id].language != study.words[ids[0]].language))
   sets
 }
 
+fn members_of(groups: Groups, study: Study) -> Map<Int, List<Int>> {
+  claim every id, _ in study.words { result.has(groups.of(id)) and result[groups.of(id)].has(id) }
+  claim every name, ids in result {
+    every id in ids { study.words.has(id) and groups.of(id) == name }
+  }
+
+  var members = Map<Int, List<Int>>()
+  for id, _ in study.words { members.get_or_insert(groups.of(id), []).push(id) }
+  members
+}
+
 fn conflicts_in(study: Study, groups: Groups, sets: Map<Int, List<Int>>) -> List<Pair> {
+  claim every pair: Pair {
+    result.has(pair)
+      == (study.rulings.get(pair)?.verdict == some(:unrelated)
+        and groups.of(pair.left) == groups.of(pair.right)
+        and sets.has(groups.of(pair.left)))
+  }
+
   var conflicts = List<Pair>()
   for pair, ruling in study.rulings {
     if ruling.verdict != :unrelated { continue }
@@ -95,34 +264,135 @@ pub fn Cognates.set_of(self, word: Int) -> Int? {
 }
 
 pub fn Cognates.share_a_set(self, a: Int, b: Int) -> Bool {
-  @set_of(a) is not none and @set_of(a) == @set_of(b)
+  claim every study: Study {
+    if @is_of(study) { result == are_in_one_set(study, a, b) }
+  }
+
+  group = @groups.of(a)
+  @sets.has(group) and group == @groups.of(b)
 }
 
 // Whether a word is in a set that has a conflict.
-pub fn Cognates.is_marked(self, word: Int) -> Bool { @marked.has(@groups.of(word)) }
+pub fn Cognates.is_marked(self, word: Int) -> Bool {
+  claim every study: Study {
+    if @is_of(study) { result == has_conflict(study, word) }
+  }
+
+  @marked.has(@groups.of(word))
+}
 
 // Every verdict between the words of one word's set, with the latest last.
 pub fn Cognates.verdicts_within(self, word: Int, study: Study) -> List<Pair> {
+  claim every pair: Pair {
+    result.has(pair)
+      == (study.rulings.has(pair)
+        and @share_a_set(word, pair.left)
+        and @share_a_set(word, pair.right))
+  }
+
   study.rulings.keys()
     .filter(pair => @share_a_set(word, pair.left) and @share_a_set(word, pair.right))
 }
 
 pub fn Cognates.shortest_chain(self, pair: Pair) -> List<Int>? {
+  claim every study: Study {
+    if @is_of(study) { is_shortest_chain(result, study, pair) }
+  }
+
+  prove every study: Study {
+    if @is_of(study) {
+      @joins.connects(pair.left, pair.right) == are_connected(study, pair.left, pair.right)
+    }
+  } by {
+    same_chains(@joins, study)
+  }
+
   @joins.shortest_chain(pair.left, pair.right)
+}
+
+spec fn is_shortest_chain(found: List<Int>?, study: Study, pair: Pair) -> Bool {
+  words = found else return not are_connected(study, pair.left, pair.right)
+  is_chain(study, words, pair.left, pair.right) and every other: Chain {
+    if is_chain(study, other.words, pair.left, pair.right) { words.size <= other.words.size }
+  }
 }
 
 // The pairs of the two compared languages that have no verdict, and are in one set with no
 // conflict.
 pub fn Cognates.implied(self, study: Study, words: Lexicon) -> Set<Pair> {
-  var implied = Set<Pair>()
-  for left, _ in words.left {
-    set = @set_of(left) else continue
-    if @is_marked(left) { continue }
-    for right in @sets[set] {
-      pair = Pair { left, right }
-      if words.has(pair) and not study.rulings.has(pair) { implied.add(pair) }
+  claim every pair in result { words.has(pair) and not study.rulings.has(pair) }
+  claim every pair: Pair {
+    if @is_of(study) and study.words.has(pair.right) {
+      result.has(pair) == (words.has(pair) and is_implied(study, pair))
     }
   }
 
-  implied
+  pairs = @pairs_from(words.left.keys())
+  Set.of(pairs.filter(pair => words.has(pair) and not study.rulings.has(pair)))
+}
+
+fn Cognates.pairs_from(self, lefts: [Int]) -> List<Pair> {
+  claim every pair: Pair {
+    result.has(pair) == (lefts.has(pair.left) and @relatives(pair.left).has(pair.right))
+  }
+
+  lefts.flat_map(left => @relatives(left).map(right => Pair { left, right }))
+}
+
+// The words of a word's set, unless it has a conflict.
+fn Cognates.relatives(self, word: Int) -> List<Int> {
+  claim every study: Study {
+    every other, _ in study.words {
+      if @is_of(study) {
+        result.has(other) == (are_in_one_set(study, word, other) and not has_conflict(study, word))
+      }
+    }
+  }
+
+  set = @set_of(word) else return []
+  if @is_marked(word) { [] } else { @sets[set] }
+}
+
+// What the linguist relies on, in the terms that the page asks by.
+pub proof fn sets_are_as_ruled(study: Study, gathered: Cognates, a: Int, b: Int) {
+  require gathered.is_of(study) and study.words.has(a) and study.words.has(b)
+
+  // Words of different languages are in one set exactly when a chain with no loan connects them.
+  claim if study.words[a].language != study.words[b].language {
+    gathered.share_a_set(a, b) == are_connected(study, a, b)
+  }
+
+  // A set's list has just its words, and a loan is in no set.
+  claim (gathered.set_of(a) is some(name) and gathered.sets[name].has(b))
+    == gathered.share_a_set(a, b)
+  claim if study.counts_as_loan(a) { gathered.set_of(a) is none }
+
+  // Every conflict is marked, and nothing else is.
+  claim gathered.is_marked(a) == any pair, ruling in study.rulings {
+    ruling.verdict == :unrelated
+      and gathered.share_a_set(a, pair.left)
+      and gathered.share_a_set(a, pair.right)
+  }
+
+  if study.counts_as_loan(a) { loans_stand_alone(study, a) }
+}
+
+pub proof fn order_of_verdicts_is_ignored(first: Study, second: Study, a: Int, b: Int) {
+  require first.words.has(a) and first.words.has(b)
+  require every pair: Pair {
+    first.rulings.get(pair)?.verdict == second.rulings.get(pair)?.verdict
+      and first.rulings.get(pair)?.loan == second.rulings.get(pair)?.loan
+  }
+
+  require first.kept_loans == second.kept_loans
+  require identical(first.words, second.words) and identical(first.languages, second.languages)
+  claim are_in_one_set(first, a, b) == are_in_one_set(second, a, b)
+  claim has_conflict(first, a) == has_conflict(second, a)
+
+  prove every id: Int { first.is_loan(id) == second.is_loan(id) }
+  prove every id: Int { first.counts_as_loan(id) == second.counts_as_loan(id) }
+
+  same_connections(first, second)
+  prove every id: Int { is_in_a_set(first, id) == is_in_a_set(second, id) }
+  prove every pair: Pair { is_conflict(first, pair) == is_conflict(second, pair) }
 }

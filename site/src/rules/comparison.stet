@@ -59,6 +59,23 @@ pub fn Comparison.new(
   }
 
   claim every found in result.queue { found.meaning == meanings.get(found.pair) }
+
+  // The queue has every implied pair, and marks no other as one.
+  claim every pair: Pair {
+    if gathered.is_of(study) and study.words.has(pair.right) {
+      (any found in result.queue { found.pair == pair and found.is_implied })
+        == (words.has(pair) and cognates.is_implied(study, pair))
+    }
+  }
+
+  // An implied pair isn't a verdict, and supports no correspondence.
+  claim every found in result.queue {
+    if found.is_implied {
+      not study.rulings.has(found.pair)
+        and every witness in result.table.witnesses { witness.stems.pair != found.pair }
+    }
+  }
+
   claim every i in 1..result.queue.size { may_precede(result.queue[i - 1], result.queue[i]) }
 
   table = Table(study, words)
@@ -132,7 +149,9 @@ fn ruled_cases(
   claim every found in result { found.is_of(study, words, table) }
   claim every found in result { found.meaning == meanings.get(found.pair) }
   claim every found in result {
-    found.ruling is not none and found.ruling == study.rulings.get(found.pair)
+    found.ruling is not none
+      and not found.is_implied
+      and found.ruling == study.rulings.get(found.pair)
   }
 
   study.rulings.keys()
@@ -147,6 +166,16 @@ fn implied_cases(
   table: Table,
   implied: Set<Pair>,
 ) -> List<Case> {
+  claim every found in result { found.is_of(study, words, table) }
+  claim every found in result { found.meaning == meanings.get(found.pair) }
+  claim every found in result {
+    found.is_implied and implied.has(found.pair) and found.ruling == study.rulings.get(found.pair)
+  }
+
+  claim every pair in implied {
+    any found in result { found.pair == pair }
+  }
+
   implied.keys().map(pair => Case {
     ..case_for(pair, meanings.get(pair), study, words, table),
     is_implied: true,
@@ -162,7 +191,10 @@ fn open_cases(
 ) -> List<Case> {
   claim every found in result { found.is_of(study, words, table) }
   claim every found in result { found.meaning == meanings.get(found.pair) }
-  claim every found in result { found.ruling is none and meanings.has(found.pair) }
+  claim every found in result {
+    found.ruling is none and not found.is_implied and meanings.has(found.pair)
+  }
+
   claim every pair, _ in meanings {
     study.rulings.has(pair) or implied.has(pair) or any found in result { found.pair == pair }
   }
@@ -187,6 +219,7 @@ fn proposed_cases(
   claim every found in result { found.meaning == meanings.get(found.pair) }
   claim every found in result {
     found.ruling is none
+      and not found.is_implied
       and is_worth_proposing(found.assessment)
       and not left_out.has(found.pair.left)
       and not left_out.has(found.pair.right)
@@ -220,6 +253,7 @@ fn in_order(ruled: [Case], take open: List<Case>) -> List<Case> {
 fn case_for(pair: Pair, meaning: Text?, study: Study, words: Lexicon, table: Table) -> Case {
   claim result.pair == pair
     and result.meaning == meaning
+    and not result.is_implied
     and result.ruling == study.rulings.get(pair)
   claim result.is_of(study, words, table)
 

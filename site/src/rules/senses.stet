@@ -1,25 +1,60 @@
 // What the words of every language mean, and which are singular and plural. No verdict changes it.
 import unicode
-import ./lexicon
+import ./lexicon { Entry }
 import ./study { Language, Word }
 
-pub spec fn means(word: Word, key: Text) -> Bool {
-  any meaning in word.meanings { unicode.name_key(meaning) == key }
+// Whether a word is of that language, and has the meaning with that key.
+pub spec fn is_holder(words: Map<Int, Word>, language: Int, key: Text, id: Int) -> Bool {
+  word = words.get(id) else return false
+  word.language == language and any meaning in word.meanings { unicode.name_key(meaning) == key }
+}
+
+spec fn have_keys(meanings: [Text]) -> Bool {
+  every meaning in meanings { unicode.name_key(meaning) returns _ }
+}
+
+spec fn lists(index: Map<Text, Set<Int>>, key: Text, id: Int) -> Bool {
+  index.has(key) and index[key].has(id)
 }
 
 // The ids of one language's words, by the key of each meaning that they have.
 pub fn holders(words: Map<Int, Word>, language: Int) -> Map<Text, Set<Int>> {
   claim every key: Text {
     every id: Int {
-      (result.has(key) and result[key].has(id))
-        == (words.has(id) and words[id].language == language and means(words[id], key))
+      lists(result, key, id) == is_holder(words, language, key, id)
     }
   }
 
+  // It has worked out each key, which a proof can't otherwise take for granted.
+  claim every _, word in words { word.language != language or have_keys(word.meanings) }
+
   var found = Map<Text, Set<Int>>()
   for id, word in words {
+    invariant every key: Text {
+      every other: Int {
+        lists(found, key, other)
+          == (not _rest.has(other) and is_holder(words, language, key, other))
+      }
+    }
+
+    invariant every other, done in words {
+      _rest.has(other) or done.language != language or have_keys(done.meanings)
+    }
+
     if word.language != language { continue }
-    for meaning in word.meanings {
+    spec before = found
+    for i, meaning in word.meanings {
+      invariant every key: Text {
+        every other: Int {
+          lists(found, key, other)
+            == (lists(before, key, other)
+              or (other == id
+                and any earlier in word.meanings[..i] { unicode.name_key(earlier) == key }))
+        }
+      }
+
+      invariant have_keys(word.meanings[..i])
+
       found.get_or_insert(unicode.name_key(meaning), Set()).add(id)
     }
   }
@@ -42,23 +77,109 @@ pub fn listed_forms(words: Map<Int, Word>, languages: Map<Int, Language>) -> Lis
   claim every forms: Forms { result.has(forms) == are_tied(forms, words, languages) }
 
   var found = List<Forms>()
-  for language_id, language in languages {
-    for id, entry in lexicon.side_of(with_synonyms(words, language_id), language_id, language) {
-      for other in entry.forms {
-        if other != id { found.push(Forms { word: id, other }) }
-      }
+  for id, language in languages {
+    invariant every forms: Forms {
+      found.has(forms)
+        == (are_tied(forms, words, languages) and not _rest.has(words[forms.word].language))
     }
+
+    found.append(forms_in(words, id, language))
   }
 
   found
 }
 
+spec fn are_tied_in(
+  forms: Forms,
+  words: Map<Int, Word>,
+  language_id: Int,
+  language: Language,
+) -> Bool {
+  a = words.get(forms.word) else return false
+  b = words.get(forms.other) else return false
+  forms.word != forms.other
+    and a.language == language_id
+    and b.language == language_id
+    and study.share_a_sense(a, b, language)
+}
+
+fn forms_in(words: Map<Int, Word>, language_id: Int, language: Language) -> List<Forms> {
+  claim every forms: Forms {
+    result.has(forms) == are_tied_in(forms, words, language_id, language)
+  }
+
+  forms_on(lexicon.side_of(with_synonyms(words, language_id), language_id, language))
+}
+
+fn forms_on(side: Map<Int, Entry>) -> List<Forms> {
+  claim every forms: Forms {
+    result.has(forms)
+      == (forms.word != forms.other
+        and side.has(forms.word)
+        and side[forms.word].forms.has(forms.other))
+  }
+
+  side.keys()
+    .flat_map(word => side[word].forms.map(other => Forms { word, other }))
+    .filter(forms => forms.word != forms.other)
+}
+
 // Taking a word apart is slow, and few words share a meaning with another of their language.
 fn with_synonyms(words: Map<Int, Word>, language: Int) -> Map<Int, Word> {
+  claim every id, word in result { words.get(id) == word }
+  claim every a, _ in words {
+    every b, _ in words {
+      if are_synonyms(words, language, a, b) { result.has(a) and result.has(b) }
+    }
+  }
+
+  index = holders(words, language)
+  ids = sharing_a_key(index)
+  prove every a, _ in words {
+    every b, _ in words {
+      if are_synonyms(words, language, a, b) { ids.has(a) and ids.has(b) }
+    }
+  } by {
+    synonyms_share_a_key(words[a], words[b])
+    prove every meaning in words[a].meanings {
+      every other in words[b].meanings {
+        lists(index, unicode.name_key(meaning), a) and lists(index, unicode.name_key(other), b)
+      }
+    }
+  }
+
   var found = Map<Int, Word>()
-  for _, ids in holders(words, language) {
-    if ids.size < 2 { continue }
-    for id in ids { found[id] = words[id] }
+  for id in ids { found[id] = words[id] }
+  found
+}
+
+spec fn are_synonyms(words: Map<Int, Word>, language: Int, a: Int, b: Int) -> Bool {
+  first = words.get(a) else return false
+  second = words.get(b) else return false
+  a != b
+    and first.language == language
+    and second.language == language
+    and study.share_a_meaning(first, second)
+}
+
+proof fn synonyms_share_a_key(a: Word, b: Word) {
+  require study.share_a_meaning(a, b)
+  require have_keys(a.meanings) and have_keys(b.meanings)
+  claim any meaning in a.meanings {
+    any other in b.meanings { unicode.name_key(meaning) == unicode.name_key(other) }
+  }
+}
+
+fn sharing_a_key(index: Map<Text, Set<Int>>) -> Set<Int> {
+  claim every _, ids in index {
+    every a in ids {
+      every b in ids { a == b or result.has(a) }
+    }
+  }
+
+  var found = Set<Int>()
+  for _, ids in index {
+    if ids.size >= 2 { found.extend(ids.keys()) }
   }
 
   found

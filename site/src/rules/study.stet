@@ -330,13 +330,21 @@ pub spec fn Study.are_forms(self, first: Int, second: Int) -> Bool {
 }
 
 pub spec fn share_a_sense(a: Word, b: Word, language: Language) -> Bool {
+  share_a_stem(a, b, language) and share_a_meaning(a, b)
+}
+
+spec fn share_a_stem(a: Word, b: Word, language: Language) -> Bool {
   opaque
   language.spelling().take_apart(a.form).stem_key()
       == language.spelling().take_apart(b.form).stem_key()
     and stems.number_of(a.form) == stems.number_of(b.form)
-    and any meaning in a.meanings {
-      any other in b.meanings { unicode.name_key(meaning) == unicode.name_key(other) }
-    }
+}
+
+pub spec fn share_a_meaning(a: Word, b: Word) -> Bool {
+  opaque
+  any meaning in a.meanings {
+    any other in b.meanings { unicode.name_key(meaning) == unicode.name_key(other) }
+  }
 }
 
 // Each word that was kept out of the table as a loan still is, unless it has been removed.
