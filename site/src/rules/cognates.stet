@@ -224,9 +224,40 @@ fn joins_in(study: Study, forms: [Forms], loans: Set<Int>) -> Joins {
 fn sets_in(study: Study, groups: Groups) -> Map<Int, List<Int>> {
   claim if are_the_groups(groups, study) { are_the_sets(result, groups, study) }
 
-  var sets = members_of(groups, study)
-  sets.retain((_, ids) => ids.any(id => study.words[id].language != study.words[ids[0]].language))
+  members = members_of(groups, study)
+  var sets = Map<Int, List<Int>>()
+  for name, ids in members {
+    invariant every other: Int {
+      sets.get(other)
+        == if members.has(other)
+            and not _rest.has(other)
+            and spans_languages(members[other], study) {
+              members.get(other)
+            } else {
+              none
+            }
+    }
+
+    if ids.any(id => study.words[id].language != study.words[ids[0]].language) { sets[name] = ids }
+  }
+
+  prove every word: Int {
+    if are_the_groups(groups, study) { sets.has(groups.of(word)) == is_in_a_set(study, word) }
+  } by {
+    unfold is_in_a_set(study, word)
+    prove every id, _ in study.words {
+      are_connected(study, word, id)
+        == (members.has(groups.of(word)) and members[groups.of(word)].has(id))
+    }
+  }
+
   sets
+}
+
+spec fn spans_languages(ids: [Int], study: Study) -> Bool {
+  any a in ids {
+    any b in ids { study.words.get(a)?.language != study.words.get(b)?.language }
+  }
 }
 
 fn members_of(groups: Groups, study: Study) -> Map<Int, List<Int>> {
