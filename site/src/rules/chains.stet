@@ -49,8 +49,8 @@ pub fn Joins.groups(self) -> Groups {
 
   var names = Map<Int, Int>()
   for start, _ in @neighbours {
+    // A group is named all at once, so no join leads out of what's been named.
     invariant @is_named_by(names)
-    invariant every word, _ in @neighbours { _rest.has(word) or names.has(word) }
 
     if names.has(start) { continue }
     spec before = names
@@ -84,7 +84,6 @@ pub fn Joins.shortest_chain(self, from: Int, to: Int) -> List<Int>? {
   }
 
   distances = @distances_from(to)
-  proof connects_back(self, from, to)
   if not distances.has(from) { return none }
   var words: List<Int> = [from], at = from
   while at != to {

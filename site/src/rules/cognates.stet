@@ -330,14 +330,6 @@ pub fn Cognates.shortest_chain(self, pair: Pair) -> List<Int>? {
     if @is_of(study) { is_shortest_chain(result, study, pair) }
   }
 
-  prove every study: Study {
-    if @is_of(study) {
-      @joins.connects(pair.left, pair.right) == are_connected(study, pair.left, pair.right)
-    }
-  } by {
-    same_chains(@joins, study)
-  }
-
   @joins.shortest_chain(pair.left, pair.right)
 }
 

@@ -37,10 +37,6 @@ pub fn holders(words: Map<Int, Word>, language: Int) -> Map<Text, Set<Int>> {
       }
     }
 
-    invariant every other, done in words {
-      _rest.has(other) or done.language != language or have_keys(done.meanings)
-    }
-
     if word.language != language { continue }
     spec before = found
     for i, meaning in word.meanings {

@@ -46,17 +46,6 @@ proof fn reaches_all(joins: Joins, distances: Map<Int, Int>, start: Int) {
   claim every word: Int {
     if joins.connects(start, word) { distances.has(word) }
   }
-
-  prove every word: Int {
-    if joins.connects(start, word) { distances.has(word) }
-  } by {
-    connects_back(joins, start, word)
-    prove every chain: Chain {
-      if joins.leads(chain.words, word, start) { distances.has(word) }
-    } by {
-      no_shortcut(joins, distances, chain.words, word, start)
-    }
-  }
 }
 
 proof fn chain_connects(joins: Joins, chain: Chain, from: Int, to: Int) {

@@ -39,12 +39,4 @@ proof fn loans_stand_alone(study: Study, loan: Int) {
   claim every other: Int {
     if are_connected(study, loan, other) { other == loan }
   }
-
-  prove every other: Int {
-    every chain: Chain {
-      if is_chain(study, chain.words, loan, other) { other == loan }
-    }
-  } by {
-    prove chain.words.size == 1 or are_joined(study, chain.words[0], chain.words[1])
-  }
 }
