@@ -55,3 +55,11 @@ test "words with colons keep their verdicts, their alignments and their loans" {
   tab.reload()
   expect tab.texts(css(".tally")).has("l : r 1")
 }
+
+test "an old study's verdicts are gathered into sets, without its loans" {
+  set_time_limit(2m)
+  tab = open_old_study(each(Source.all))
+  go_to(tab, "Sets")
+  expect tab.texts(css(".sets tbody td")) == ["ear", "ka:ta", "la:"]
+  expect tab.texts(css(".figures > *")) == ["100%", "1 shared", "0 different", "0 open"]
+}

@@ -1,4 +1,4 @@
-import test_tabs { BrowserTab, css }
+import test_tabs { BrowserTab, css, open_tab }
 import ../driving { go_to, open_study }
 import ../rules/examples { family_of, five_meanings }
 
@@ -49,6 +49,19 @@ test "the sets and the grid follow a language's removal, and its Undo" {
   tab.click("Undo")
   expect tab.texts(css("[role=tab]")).has("Sets 4") and figures(tab) == five_figures
   expect tab.texts(css(".sets tbody td"))[..4] == ["bow", "-tak", "-lak", ""]
+}
+
+test "a count's meanings follow what another tab removes" {
+  set_time_limit(2m)
+  tab = open_study(five_meanings())
+  other = open_tab("/")
+  go_to(tab, "Sets")
+  tab.click("Bele and Cuma: 2 shared")
+  go_to(other, "Words")
+  for button in ["Edit -rum in Cuma", "Remove"] { other.click(button) }
+  expect meanings(tab) == ["egg|-ge|-ki"]
+  for button in ["Settings of Cuma", "Remove"] { other.click(button) }
+  expect tab.is_visible("One of these languages has been removed.")
 }
 
 fn is_on_screen(tab: BrowserTab, target: Str) -> Bool {
