@@ -1,6 +1,6 @@
 # Are These Words Related
 
-A page for comparing word lists from related languages, made with Cameroon's Bantu languages in mind. It lines up two stems at a time, and you rule them related, borrowed or unrelated. The pairs that you accept build a table of sound correspondences. That table reranks the queue, proposes relatives whose meanings differ, and brings back verdicts that no longer fit.
+A page for comparing word lists from related languages, made with Cameroon's Bantu languages in mind. It lines up two stems at a time, and you rule them related, borrowed or unrelated. The pairs that you accept build a table of sound correspondences. That table reranks the queue, proposes relatives whose meanings differ, and brings back verdicts that no longer fit. Your verdicts on all the languages are gathered into cognate sets, with the share of vocabulary that every two have in common.
 
 It runs in the browser with no server, and saves your work there. It's written in Stet, whose pages are experimental, and it has only been tried in Chromium.
 
@@ -23,7 +23,8 @@ For your own words, choose **Paste word lists** and copy them from a spreadsheet
 - Click any count to see the pairs behind it.
 - To line up a pair another way, pick a sound in each word. To correct a word or its prefix, click the pencil.
 - Each language's prefixes and sounds of several letters are under **Words**.
-- **Files** downloads the verdicts and the table as CSV, and backs up your lists.
+- **Sets** has the cognate sets and the grid of shared vocabulary. Open a set for its verdicts, or a count for its meanings.
+- **Files** downloads the verdicts, the table, the sets and the grid as CSV, and backs up your lists.
 
 ## Cognate sets
 
@@ -45,11 +46,17 @@ A related verdict joins two words, and a singular is joined to its listed plural
 
 **One root never makes a correspondence regular or irregular.** It's proved that behind a regular column, and behind the rival of an irregular one, are two other pairs whose stems differ in both languages. It's proved that the table's list of regular correspondences has just those with two such pairs, and that each count's roots are those of its pairs. That the chips, ribbons and messages show this is only tested.
 
+**Words of different languages are in one set exactly when a chain with no loan connects them, and every conflict is marked.** Both are proved, and so is that the order of the verdicts changes neither. It's also proved that no loan is in a set, that a set without a conflict isn't marked, and that a set lists just the verdicts between its words. The rows' meanings and order, and the notice of a new conflict, are only tested.
+
+**An implied pair isn't a verdict, and supports no correspondence until it's accepted.** That's proved, and so is that the queue marks just the implied pairs as implied and has them all, and that a card's chain is a real one and none is shorter. It's proved which pairs the button offers. That it then accepts just those, as they are lined up and in one step, is only tested.
+
+**Every count in the grid leads to exactly the meanings behind it.** It's proved that every two languages have a cell, and that it has each meaning for which both have a word that isn't a loan, once, decided by the rules above. It's proved that each count is the size of its list, and that the percentage is rounded as it should be.
+
 These are proved too:
 
 - A column is regular, seen, new or irregular by the thresholds below, and the rival that's named is the strongest.
 - Every pair in the queue or among the verdicts is weighed against the present table. No verdict on the two languages is left out, and one comes back exactly when the rule on second looks says so.
-- The queue has the second looks first, and then goes by fit, less 15 if the meanings differ. It has every open pair that was found to share a meaning, and any other only if it meets the rule on other meanings.
+- The queue has the second looks first, then the implied pairs by fit, and then the rest by fit, less 15 if the meanings differ. It has every open pair that was found to share a meaning, and any other only if it's implied or meets the rule on other meanings.
 - The page discards an unreadable save only after a yes. That nothing else loses the text, and that it's downloaded exactly, are only tested.
 - Pasting or correcting a word changes no verdict, and removing one loses no verdict on other words. Pasting loses no word or meaning that was already there, and doesn't change the form of a word that has a hyphen.
 
@@ -57,13 +64,13 @@ These are proved too:
 
 The proofs begin once text has been read, and they end at what the page is given to draw. They say nothing about a call that panics or never ends. These are only tested:
 
-- **Reading:** letters with their accents, tones, lengths and lookalikes, which of them are vowels, hyphens and spaces, the lists of sounds, and the keys and numbers by which two stems, forms or meanings are the same. The proofs about loans, plurals and shared stems rely on those keys.
+- **Reading:** letters with their accents, tones, lengths and lookalikes, which of them are vowels, hyphens and spaces, the lists of sounds, and the keys and numbers by which two stems, forms or meanings are the same. The proofs about loans, plurals, shared stems and the grid rely on those keys.
 - **Pasting:** which words go in, and with which meanings. The table knows a plural by a meaning that it shares with its singular, so its proofs rely on those.
 - **Searching:** finding the pairs that share a meaning, that the search across meanings misses none, and that no pair is queued twice.
 - **Scoring:** that the likely alignment is the best one, the weights in the fit, and recording which columns you had seen to be regular or irregular when you gave a verdict.
-- **The page:** that it hands the rules the present study, and all of the drawing, saving, opening of older studies, undo and invented families.
+- **The page:** that it hands the rules the present study, and all of the drawing, downloading, saving, opening of older studies, undo and invented families.
 
-Drawn sessions of pasting, correcting and judging are checked against a plain model of the table. A saved study or a backup is checked as it's read, and is refused if a verdict names a missing word. By hand, in Chromium, with 1,700 invented meanings and 1,000 verdicts, a verdict took about a tenth of a second. With 600 verdicts on less regular words, where thousands of pairs are proposed by chance, it took under half a second.
+Drawn sessions of pasting, correcting and judging are checked against a plain model of the table, and drawn families of four languages against one of the sets, the implied pairs and the grid. A saved study or a backup is checked as it's read, and is refused if a verdict names a missing word. By hand, in Chromium, with 1,700 invented meanings and 1,000 verdicts, a verdict took about a tenth of a second. With 600 verdicts on less regular words, where thousands of pairs are proposed by chance, it took under half a second. With 1,700 meanings in six languages and up to 8,600 verdicts, a verdict took 0.14 to 0.2 s, of which the sets took under 0.01 s. Opening Sets took about 0.15 s, and accepting 900 implied pairs about 0.3 s.
 
 ## What it decides that the brief doesn't
 
@@ -74,6 +81,10 @@ Drawn sessions of pasting, correcting and judging are checked against a plain mo
 - **Second looks.** An accepted pair comes back when it has an irregular column that you hadn't seen. An unrelated one comes back when it turns wholly regular, and so does a borrowed one if it also shows a sound change.
 - **Other meanings.** Such a pair is proposed when every column is regular, three sounds line up, and neither word is a loan or has a relative yet. An implied pair needs none of that. There's no cap on how many are proposed, though irregular lists can bring up thousands by chance.
 - **Loans.** Both words of a borrowed pair are loans, until you say which one is, and so are their singulars and plurals. Withdrawing or changing the verdict clears them. Removing a word or a language doesn't, and nor does a correction or a pasted hyphen. A loan that has lost its verdict that way, or its tie to a borrowed singular or plural, stays one until it's cleared with the pencil, even if that verdict is withdrawn later. A word's editor gives each reason that it's a loan. A loan's stem under another meaning isn't a loan, so if e-tak "book" is one, mu-tak "student" still counts.
+- **A set's row.** Its meanings are those of all its words, in the order of the alphabet. Its verdicts are listed with any conflict first.
+- **Word of a conflict.** The notice stays until you open the set, dismiss it or settle the conflict, and a later conflict takes its place. Saying which word is the loan, or withdrawing a borrowed verdict, brings it too. A conflict that comes of a correction, a paste or a loan cleared with the pencil is only marked.
+- **The button.** It asks only that every column is regular, however short the stems. If you've lined up the pair on the card by hand, it goes by that alignment.
+- **Downloads.** The grid's CSV has a row for every two languages. In any CSV, a word that starts with a hyphen gets a ' before it, so that a spreadsheet doesn't take it for a formula.
 - **Alignments.** An accepted pair keeps the alignment that you saw. If one of its stems is changed later, it keeps its verdict and is lined up again by ear.
 - **Prefixes.** A hyphen marks the stem, even inside what would be one sound, as in m-bwa. With several hyphens, the stem begins at the longest piece after the first. If under a third of a new language's words have a hyphen, common Bantu prefixes are guessed, and marked as guesses. Suffixes stay in the stem.
 - **One word.** A form that's listed under several meanings is one word, and a number keeps two apart, as in ka and ka2. Two accepted pairs with the same stems, such as "tree" and "medicine", don't support each other. For a third they are two pairs, and one root.
@@ -84,6 +95,6 @@ Drawn sessions of pasting, correcting and judging are checked against a plain mo
 
 ## The code
 
-It's all in site/src. rules/ has the comparison and its claims, with one long proof in rules/proofs/, and invented/ has the practice families. Neither knows about the page. state/ has what's saved and what's on the screen, and views/ draws it.
+It's all in site/src. rules/ has the comparison, the sets and their claims, with the longer proofs in rules/proofs/, and invented/ has the practice families. Neither knows about the page. state/ has what's saved and what's on the screen, and views/ draws it.
 
-The page uses Stet's look, data tables, dialogs, toasts, tabs, popover, tooltips, shortcuts, file buttons, icons and undo. The queue and the small table beside the pair aren't data tables, since nobody should re-sort the first, and the second is a cloud of counts whose full table has its own screen. The data table's grid was left too, since a word is corrected in a dialog that shows how it will be read.
+The page uses Stet's look, data tables, dialogs, toasts, tabs, popover, tooltips, shortcuts, file buttons, icons and undo. The queue and the small table beside the pair aren't data tables, since nobody should re-sort the first, and the second is a cloud of counts whose full table has its own screen. Nor are the pairs behind a count or a set's verdicts, which are lists of buttons. The data table's grid was left too, since a word is corrected in a dialog that shows how it will be read.
