@@ -26,6 +26,18 @@ For your own words, choose **Paste word lists** and copy them from a spreadsheet
 - **Sets** has the cognate sets and the grid of shared vocabulary. Open a set for its verdicts, or a count for its meanings.
 - **Files** downloads the verdicts, the table, the sets and the grid as CSV, and backs up your lists.
 
+## Expected stems
+
+Under the alignment, a card has a line for each direction, such as "From Ama, expect l a k in Bele".
+
+- Each sound of the stem is taken in order, at its place in that stem. The line has the partner that it has there by the most roots, or ∅ if that's its loss. It has ? if that partner has fewer than two roots, or another has as many.
+- The roots are those of your other accepted pairs in the two languages. As with a column's count, the card's own pair is left out, and so is any that shares a word or a stem with it.
+- Prefixes and tones are left out, and a sound that only the other language has isn't predicted. Lining the pair up by hand doesn't change the lines.
+- A line that would be all ? isn't shown. One says **as expected** if it has no ?, and its sounds, without any ∅, are just those of the other word's stem.
+- Click an expected sound, or a ∅, for the pairs that it comes from.
+
+The lines are worked out from the table, so they follow every change. They aren't saved or downloaded, and they change no verdict, count, fit or order in the queue.
+
 ## Cognate sets
 
 A related verdict joins two words, and a singular is joined to its listed plural. A **set** is all the words that a chain of joins connects, if they span two languages or more. A loan is in no set, and no chain passes through one. Sets aren't saved, but are worked out from the verdicts, so they follow every change. Correspondences are still counted for two languages at a time.
