@@ -11,7 +11,17 @@ pub Match is Json
 pub data Link { left: Size, right: Size }
 pub Link is Json
 
+// One of the two languages that are being compared.
+pub table Side | other: Side {
+  left         | :right
+  right        | :left
+}
+
 pub const nothing = "∅"
+
+pub fn Match.sound_on(self, side: Side) -> Text? {
+  if side == :left { @left } else { @right }
+}
 
 pub fn Match.left_label(self) -> Text { @left else nothing }
 

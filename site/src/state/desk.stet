@@ -1,5 +1,5 @@
 // What's in front of the linguist just now. None of it is saved.
-import ../rules/alignment { Link }
+import ../rules/alignment { Link, Side }
 import ../rules/comparison { Case, Effect }
 import ../rules/evidence { Stems }
 import ../rules/study { Pair, Ruling, Verdict }
@@ -27,8 +27,6 @@ live next: Case? = if @chosen is some(pair) and saved.compared.find(pair) is som
 } else {
   @queue.first()
 }
-
-pub type Side = left | right
 
 // A sound that's been clicked, and is waiting for a partner in the other word.
 pub data Pick { side: Side, position: Size }

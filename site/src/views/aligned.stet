@@ -1,6 +1,6 @@
 // Two stems, one above the other, with the evidence for each column between them.
 import icons { Icon }
-import ../rules/alignment
+import ../rules/alignment { Side }
 import ../rules/assessment { Assessment, Column, Standing }
 import ../rules/evidence { Stems }
 import ../rules/lexicon { Entry }
@@ -76,7 +76,7 @@ view Prefix(entry: Entry) {
   </span>
 }
 
-view Tile(side: desk.Side, entry: Entry, position: Size?) {
+view Tile(side: Side, entry: Entry, position: Size?) {
   if position is some(at) and entry.parts.stem.get(at) is some(sound) {
     pick = desk.Pick { side, position: at }
     <button
