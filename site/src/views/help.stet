@@ -29,6 +29,9 @@ pub view Help(on.close) {
         "The fit averages the columns, with consonants counting most. It orders the queue, and isn't a probability. Words with different meanings are proposed once every sound is regular. A verdict comes back if a pair that you accepted turns irregular, or one that you rejected turns regular."
       </p>
       <p>
+        "Under the alignment is the stem that each word leads you to expect in the other language. A sound is given the partner that it has at its place by the most roots, or ∅ if that's its loss. It gets ? if that partner has fewer than two roots, or another has as many."
+      </p>
+      <p>
         "Words that a chain of related verdicts connects are a set, across all your languages. Two words of one set are implied to be related, and come early in the queue, but they teach the table nothing until you accept them. An unrelated verdict within a set is a conflict, which is marked under Sets until you change a verdict."
       </p>
       <p>

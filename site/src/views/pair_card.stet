@@ -6,6 +6,7 @@ import ../state/desk
 import ../state/saved
 import ../state/screens
 import ./aligned { Aligned }
+import ./expected_stems { ExpectedStems }
 import ./forms { ListedForm }
 import ./keys
 import ./loans { LoanChoice, LoanWarning }
@@ -26,6 +27,7 @@ pub view PairCard(found: Case) {
     </header>
     <Aligned left={left} right={right} assessed={found.assessment}/>
     <AdjustingHint/>
+    <ExpectedStems left={left} right={right}/>
     <div class="notes">
       if found.is_implied { <Chain pair={found.pair}/> }
       <Remarks found={found}/>
