@@ -34,6 +34,11 @@ test "a partner counts only at its own place" {
   expect expected("sun -mata -mala", four_rows) == ["left: ? a ? ?", "right: ? a ? ?"]
 }
 
+test "two sounds at different places count at the later one, as they do in the table" {
+  others: List<Text> = ["ear -alom -lom related", "bow -ulom -loom related"]
+  expect expected("sun -ili -li", others) == ["left: ? l ?"]
+}
+
 test "a line with a ? isn't as expected, even if its other sounds are the stem" {
   expect expected("sun -taku -lak", four_rows) == ["left: l a k ?", "right: t a k"]
 }

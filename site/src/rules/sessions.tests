@@ -2,6 +2,7 @@
 // of README.md's rules. The model reads the words as text, and calls none of the code under test.
 import ./comparison { Comparison }
 import ./examples { cognates_of, lexicon_of }
+import ./expectations
 import ./proposals
 import ./study { Language, Loan, Pair, Ruling, Study, Verdict, Word }
 import ./tallies
@@ -132,8 +133,37 @@ fn roots_among(made: Study, pairs: [Pair]) -> Int {
   min(lefts.size, rights.size)
 }
 
+// The line that a pair's word in language 0 or 1 should have, if any. `others` is the evidence.
+fn line_for(made: Study, pair: Pair, from: Int, others: [Pair]) -> (Int, Text, Bool)? {
+  to = 1 - from
+  sounds = List
+    .filled_by(3, at => {
+      alike = others.filter(it => sound_in(made, it, from, at) == sound_in(made, pair, from, at))
+      ranked = Set.of(alike.map(it => sound_in(made, it, to, at)))
+        .map(
+          sound => (
+            roots_among(made, alike.filter(it => sound_in(made, it, to, at) == sound)),
+            sound,
+          )
+        )
+        .sorted()
+        .reversed()
+      (most, partner) = ranked.first() else return "?"
+      if most < 2 or ranked.get(1)?.0 == some(most) { "?" } else { partner }
+    })
+    .join("")
+
+  if sounds == "???" { return none }
+  (from, sounds, sounds == stem_of(made, [pair.left, pair.right][to]))
+}
+
+fn sound_in(made: Study, pair: Pair, language: Int, at: Int) -> Text {
+  stem_of(made, [pair.left, pair.right][language])[at..at + 1]
+}
+
 fn expect_the_model(made: Study) {
   shown = compared(made)
+  words = lexicon_of(made)
   counted = counted_pairs(made)
   counts = tallies.of(shown.table)
   expect counts.map(tally => tally.shown.full_label()).sorted()
@@ -156,6 +186,15 @@ fn expect_the_model(made: Study) {
     expect found.assessment.columns.map(column => (column.shown.full_label(), Int(column.support)))
       == labels_of(made, found.pair)
         .map(label => (label, Int(others.count(other => labels_of(made, other).has(label)))))
+
+    (left, right) = (words.left[found.pair.left], words.right[found.pair.right])
+    expect expectations.lines(left, right, shown.table).map(
+      line => (
+        Int(line.from),
+        line.partners.map(it => line.label(it)).join(""),
+        line.is_as_expected,
+      )
+    ) == [0, 1].filter_map(from => line_for(made, found.pair, from, others))
   }
 
   expect Set.of(shown.queue.map(found => found.pair)).size == shown.queue.size
@@ -167,7 +206,9 @@ fn expect_the_model(made: Study) {
   }
 }
 
-test "the table, the supports and the queue agree with a plain model" (session: Session) {
+test "the table, the supports, the lines and the queue agree with a plain model" (
+  session: Session,
+) {
   set_time_limit(5m)
   var made = Study()
   for name in ["Ama", "Bele", "Cho"] {
