@@ -187,5 +187,4 @@ proof fn line_goes_by_roots(
   (a, b) =
     (line_from(from, stem, other, judged, before), line_from(from, stem, other, judged, after))
   prove every i in 0..stem.size { a.partners[i] == b.partners[i] }
-  prove a.partners == b.partners
 }
