@@ -26,6 +26,8 @@ For your own words, choose **Paste word lists** and copy them from a spreadsheet
 - **Sets** has the cognate sets and the grid of shared vocabulary. Open a set for its verdicts, or a count for its meanings.
 - **Files** downloads the verdicts, the table, the sets and the grid as CSV, and backs up your lists.
 
+A browser has room for roughly **17,000 verdicts**, beside 1,700 meanings in six languages. That was measured in Chromium, which holds about five million characters, with stems of four sounds. A verdict takes about 250 of them and a word about 80, so longer words or lists leave room for fewer. Once it's full, the page says that it couldn't save.
+
 ## Expected stems
 
 Under the alignment, a card has a line for each direction, such as "From Ama, expect l a k in Bele".
@@ -64,6 +66,10 @@ A related verdict joins two words, and a singular is joined to its listed plural
 
 **Every count in the grid leads to exactly the meanings behind it.** It's proved that every two languages have a cell, and that it has each meaning for which both have a word that isn't a loan, once, decided by the rules above. It's proved that each count is the size of its list, and that the percentage is rounded as it should be.
 
+**An expected sound has at least two roots behind it, and more than any other partner.** That's proved, and so is that every other sound gets a ?, which lines there are, and when one says "as expected". It's proved that behind each expected sound are two other pairs whose stems differ in both languages, and that giving, changing or withdrawing a pair's verdict doesn't change its own lines. Writing the lines on the card, and which list a click opens, are only tested.
+
+**The expected stems change no verdict, count, fit or order in the queue.** They're worked out as the card is drawn, and no other rule reads them. That clicking one changes nothing is only tested.
+
 These are proved too:
 
 - A column is regular, seen, new or irregular by the thresholds below, and the rival that's named is the strongest.
@@ -82,7 +88,7 @@ The proofs begin once text has been read, and they end at what the page is given
 - **Scoring:** that the likely alignment is the best one, the weights in the fit, and recording which columns you had seen to be regular or irregular when you gave a verdict.
 - **The page:** that it hands the rules the present study, and all of the drawing, downloading, saving, opening of older studies, undo and invented families.
 
-Drawn sessions of pasting, correcting and judging are checked against a plain model of the table, and drawn families of four languages against one of the sets, the implied pairs and the grid. A saved study or a backup is checked as it's read, and is refused if a verdict names a missing word. By hand, in Chromium, with 1,700 invented meanings and 1,000 verdicts, a verdict took about a tenth of a second. With 600 verdicts on less regular words, where thousands of pairs are proposed by chance, it took under half a second. With 1,700 meanings in six languages and up to 8,600 verdicts, a verdict took 0.14 to 0.2 s, of which the sets took under 0.01 s. Opening Sets took about 0.15 s, and accepting 900 implied pairs about 0.3 s.
+Drawn sessions of pasting, correcting and judging are checked against a plain model of the table and the expected stems, and drawn families of four languages against one of the sets, the implied pairs and the grid. A saved study or a backup is checked as it's read, and is refused if a verdict names a missing word. By hand, in Chromium, with 1,700 invented meanings and 1,000 verdicts, a verdict took about a tenth of a second. With 600 verdicts on less regular words, where thousands of pairs are proposed by chance, it took under half a second. With 1,700 meanings in six languages and up to 8,600 verdicts, a verdict took 0.14 to 0.2 s, of which the sets took under 0.01 s. Opening Sets took about 0.15 s, and accepting 900 implied pairs about 0.3 s. The expected stems add under 0.01 s to a card. With 17,000 verdicts, a verdict took 0.4 s.
 
 ## What it decides that the brief doesn't
 
@@ -90,6 +96,7 @@ Drawn sessions of pasting, correcting and judging are checked against a plain mo
 - **Sounds.** A new language starts with a list of common sounds of several letters, such as tsh, kf, ɲdʒ and ŋgw, and with every vowel written twice. A language that's already saved keeps its list. In every language, a colon straight after a vowel and its accents is read as the length mark ː, and shown as it was typed, so ta:b and taːb are one word. Any other colon is ignored. A study or a backup from when every colon was ignored keeps its verdicts, and a plural that length now parts from a loan stays a loan. It keeps its alignments too, unless a prefix was guessed in a word such as ma:tu, which now has none.
 - **Roots.** Some accepted pairs have as many roots as they have different stems, in whichever language they have fewer. So "tree" and "medicine" with the same stems are one root, and so is one word with two partners. Standings, rivals, the likely alignment, the fit, proposals and second looks all go by roots. Counts are of pairs, and the full table and the list behind a count say when there are fewer roots, as in "2 pairs, 1 root".
 - **Regular and irregular.** A column is regular if the other pairs that show it have two roots. It's irregular if one of its sounds has another partner at that place, by three roots to none or six to one. Of two rivals with as many roots, the first in the alphabet is named. The fit is a weighted average for ordering the queue, and isn't a probability.
+- **Expected stems.** They go by the table's places, where two sounds that were lined up at different places count at the later one. The card keeps room for both lines, so that its buttons don't move when one is missing.
 - **Second looks.** An accepted pair comes back when it has an irregular column that you hadn't seen. An unrelated one comes back when it turns wholly regular, and so does a borrowed one if it also shows a sound change.
 - **Other meanings.** Such a pair is proposed when every column is regular, three sounds line up, and neither word is a loan or has a relative yet. An implied pair needs none of that. There's no cap on how many are proposed, though irregular lists can bring up thousands by chance.
 - **Loans.** Both words of a borrowed pair are loans, until you say which one is, and so are their singulars and plurals. Withdrawing or changing the verdict clears them. Removing a word or a language doesn't, and nor does a correction or a pasted hyphen. A loan that has lost its verdict that way, or its tie to a borrowed singular or plural, stays one until it's cleared with the pencil, even if that verdict is withdrawn later. A word's editor gives each reason that it's a loan. A loan's stem under another meaning isn't a loan, so if e-tak "book" is one, mu-tak "student" still counts.
