@@ -50,15 +50,15 @@ A related verdict joins two words, and a singular is joined to its listed plural
 
 ## The rules that it keeps
 
-**A pair never counts as evidence for itself.** It's proved that the pairs and the roots counted for each column of a pair, and for any rival to it, are those of the table's other pairs, leaving out those that share a word or a stem with it. It's also proved that giving, changing or withdrawing a pair's verdict changes neither its likely alignment nor, for any one alignment, its counts, standings, rivals or fit. An accepted pair is shown as it was lined up when you accepted it.
+**A pair never counts as evidence for itself.** It's proved that a card counts just the table's other pairs, and leaves out any that shares a word or a stem with its own. It's also proved that giving, changing or withdrawing a pair's verdict doesn't change the alignment that the page suggests for it. Nor, while it's lined up the same way, does that change its counts, its fit, or which of its columns are regular or irregular. An accepted pair is shown as it was lined up when you accepted it.
 
-**Borrowed words never support a correspondence.** It's proved that no pair in the table has a word that was ruled a loan, in any pair and against any language, or a singular or plural of one. It's proved that correcting a word or a language, pasting, and removing another word or language clear no loan, even one that's a loan only as a singular or plural. That a correction keeps no more loans than it has to is only tested. It's proved that the table has every other related pair, except that forms of the same two words count only once. Merging a form that's listed under two meanings, so that no copy escapes this, is only tested.
+**Borrowed words never support a correspondence.** It's proved that no pair in the table has a word that was ruled a loan, in any pair and against any language, or a singular or plural of one. It's proved that correcting a word or a language, pasting, and removing another word or language clear no loan, even one that's a loan only as a singular or plural. It's proved that the table has every other related pair, though two words count only once even if their plurals are accepted too. It's only tested that a form listed under two meanings becomes one word, and that a correction keeps no more loans than it has to.
 
-**Sounds written with several letters stay whole.** It's proved that letters are grouped from left to right into the longest listed sound, with none lost, that a word's prefix and stem are together just those sounds, and that every alignment has each sound of both stems in one column, whole and in order. Where the prefix ends is only tested, against a plain model.
+**Sounds written with several letters stay whole.** It's proved that letters are grouped from left to right into the longest listed sound, with none lost, that a word's prefix and stem are together just those sounds, and that every alignment has each sound of both stems in one column, whole and in order. Where the prefix ends is only tested, and so is which letter a raised one belongs to. At present a raised nasal after a vowel goes with the vowel, so the ᵐb of taᵐba is cut in two (see REVIEWS.md).
 
 **Every count in the table leads to exactly the accepted pairs behind it.** It's proved that each count is the size of its list of pairs, and that the list has just the table's pairs that show the correspondence, each of them once. The same goes for the count on a pair's column, whose list leaves out just the pairs that share a word or a stem with it.
 
-**One root never makes a correspondence regular or irregular.** It's proved that behind a regular column, and behind the rival of an irregular one, are two other pairs whose stems differ in both languages. It's proved that the table's list of regular correspondences has just those with two such pairs, and that each count's roots are those of its pairs. That the chips, ribbons and messages show this is only tested.
+**One root never makes a correspondence regular or irregular.** It's proved that a regular column has two other pairs behind it whose stems differ in both languages. So does any rival, which is the correspondence that makes a column irregular. It's proved that the table finds just the correspondences with two such pairs to be regular, and that each count's roots are those of its pairs. That the page colours and labels them accordingly is only tested.
 
 **Words of different languages are in one set exactly when a chain with no loan connects them, and every conflict is marked.** Both are proved, and so is that the order of the verdicts changes neither. It's also proved that no loan is in a set, that a set without a conflict isn't marked, and that a set lists just the verdicts between its words. The rows' meanings and order, and the notice of a new conflict, are only tested.
 
@@ -66,15 +66,16 @@ A related verdict joins two words, and a singular is joined to its listed plural
 
 **Every count in the grid leads to exactly the meanings behind it.** It's proved that every two languages have a cell, and that it has each meaning for which both have a word that isn't a loan, once, decided by the rules above. It's proved that each count is the size of its list, and that the percentage is rounded as it should be.
 
-**An expected sound has at least two roots behind it, and more than any other partner.** That's proved, and so is that every other sound gets a ?, which lines there are, and when one says "as expected". It's proved that behind each expected sound are two other pairs whose stems differ in both languages, and that giving, changing or withdrawing a pair's verdict doesn't change its own lines. Writing the lines on the card, and which list a click opens, are only tested.
+**An expected sound has at least two roots behind it, and more than any other partner.** That's proved of the roots that the card counts, which aren't always all of the sound's. They leave out pairs that share a word or a stem with the card's, and pairs where the sound was lined up with one at a later place. It's also proved that every other sound gets a ?, that a line is shown unless it's all ?, and that it says "as expected" just when it should. It's proved that giving, changing or withdrawing a pair's verdict doesn't change its own lines.
 
-**The expected stems change no verdict, count, fit or order in the queue.** They're worked out as the card is drawn, and no other rule reads them. That clicking one changes nothing is only tested.
+**The expected stems change no verdict, count, fit or order in the queue.** This isn't proved. They're worked out as the card is drawn, no other rule reads them, and it's tested that clicking one changes nothing.
 
 These are proved too:
 
 - A column is regular, seen, new or irregular by the thresholds below, and the rival that's named is the strongest.
-- Every pair in the queue or among the verdicts is weighed against the present table. No verdict on the two languages is left out, and one comes back exactly when the rule on second looks says so.
-- The queue has the second looks first, then the implied pairs by fit, and then the rest by fit, less 15 if the meanings differ. It has every open pair that was found to share a meaning, and any other only if it's implied or meets the rule on other meanings.
+- Every pair in the queue or among the verdicts is weighed against the present table. No verdict on the two languages is left out.
+- A verdict comes back just when the rule on second looks says so, if the pair was accepted or has two sounds lined up. At present an unrelated or borrowed pair with fewer, such as ko ~ o, never comes back (see REVIEWS.md).
+- The queue has the second looks first, then the implied pairs by fit, and then the rest by fit, less 15 if the meanings differ. It has every open pair that was found to share a meaning, and any other only if it's implied or meets the rule on other meanings. The page then moves the pairs that you've put off to the end, which is only tested.
 - The page discards an unreadable save only after a yes. That nothing else loses the text, and that it's downloaded exactly, are only tested.
 - Pasting or correcting a word changes no verdict, and removing one loses no verdict on other words. Pasting loses no word or meaning that was already there, and doesn't change the form of a word that has a hyphen.
 
@@ -85,8 +86,9 @@ The proofs begin once text has been read, and they end at what the page is given
 - **Reading:** letters with their accents, tones, lengths and lookalikes, which of them are vowels, hyphens and spaces, the lists of sounds, and the keys and numbers by which two stems, forms or meanings are the same. The proofs about loans, plurals, shared stems and the grid rely on those keys.
 - **Pasting:** which words go in, and with which meanings. The table knows a plural by a meaning that it shares with its singular, so its proofs rely on those.
 - **Searching:** finding the pairs that share a meaning, that the search across meanings misses none, and that no pair is queued twice.
+- **Columns:** that the sounds which were lined up are the ones that share a column, and the place at which a column counts. Every count, fit and expected stem relies on those.
 - **Scoring:** that the likely alignment is the best one, the weights in the fit, and recording which columns you had seen to be regular or irregular when you gave a verdict.
-- **The page:** that it hands the rules the present study, and all of the drawing, downloading, saving, opening of older studies, undo and invented families.
+- **The page:** that it hands the rules the present study, which list a click opens, and all of the drawing, downloading, saving, opening of older studies, undo and invented families.
 
 Drawn sessions of pasting, correcting and judging are checked against a plain model of the table and the expected stems, and drawn families of four languages against one of the sets, the implied pairs and the grid. A saved study or a backup is checked as it's read, and is refused if a verdict names a missing word. By hand, in Chromium, with 1,700 invented meanings and 1,000 verdicts, a verdict took about a tenth of a second. With 600 verdicts on less regular words, where thousands of pairs are proposed by chance, it took under half a second. With 1,700 meanings in six languages and up to 8,600 verdicts, a verdict took 0.14 to 0.2 s, of which the sets took under 0.01 s. Opening Sets took about 0.15 s, and accepting 900 implied pairs about 0.3 s. The expected stems add under 0.01 s to a card. With 17,000 verdicts, a verdict took 0.4 s.
 
