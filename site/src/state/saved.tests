@@ -1,5 +1,5 @@
-import test_tabs { css, open_tab }
-import ../driving { go_to, heading, open_with, paste_lists, queue }
+import test_tabs { BrowserTab, css, open_tab }
+import ../driving { go_to, heading, judge, open_with, paste_lists, queue, rows_of }
 
 with test_tabs
 
@@ -99,4 +99,30 @@ test "a pair that was put off stays last, whatever else is done" {
 
   go_to(tab, "Queue")
   expect queue(tab).last() == some("ash")
+}
+
+const four_meanings = "meaning,Ama,Bele\near,-tom,-lom\nbow,-tak,-lak\negg,-kim,-kim\nnet,-sak,-sak"
+
+fn related_in(tab: BrowserTab) -> List<Text> {
+  go_to(tab, "Verdicts")
+  rows_of(tab, 4).filter(row => row.ends_with("|Related")).map(row => Text(row.cut('|').0))
+}
+
+test "a tab that couldn't save doesn't save over another tab's newer verdicts" {
+  set_time_limit(2m)
+  first = open_tab("/")
+  paste_lists(first, four_meanings)
+  second = open_tab("/")
+  first.set_storage_full(true)
+  judge(first, "ear", "Related")
+  expect first.is_visible("Your changes couldn't be saved on this device.")
+  first.set_storage_full(false)
+  for meaning in ["bow", "egg"] { judge(second, meaning, "Related") }
+
+  accepts_net = each(false, true)
+  if accepts_net { judge(first, "net", "Related") } else { first.press("ctrl+z") }
+  for tab in [first, second] {
+    tab.reload()
+    expect related_in(tab).sorted().join(" ") == if accepts_net { "bow egg net" } else { "bow egg" }
+  }
 }
