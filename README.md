@@ -70,6 +70,8 @@ A related verdict joins two words, and a singular is joined to its listed plural
 
 **The expected stems change no verdict, count, fit or order in the queue.** This isn't proved. They're worked out as the card is drawn, no other rule reads them, and it's tested that clicking one changes nothing.
 
+**A tab never erases saved work that it hasn't shown.** This is only tested, for each kind of change. A browser has no lock on its storage, so if two tabs save at the same instant, one change can still be lost.
+
 These are proved too:
 
 - A column is regular, seen, new or irregular by the thresholds below, and the rival that's named is the strongest.
@@ -112,7 +114,7 @@ Drawn sessions of pasting, correcting and judging are checked against a plain mo
 - **Plurals.** Two forms are a singular and its plural if they share a meaning and a stem, whatever its tones, and have the same number or none. One digit at the end is a number, so e-tak1 and bi-tak3 are two words, and several digits are tones. Only the first is pasted, in one paste or over several, and it takes the other's meanings, even those that come in a later paste. Both can still be listed, if they first came under different meanings, or after a correction or a new prefix. Then their accepted pairs with one partner count once, and the page says which isn't counted.
 - **Pasting.** A cell may have several words, and notes in parentheses. A word of over 40 characters is left out, and so are the pasted words of a meaning that would have over 12 in one language. A word with no hyphen takes a pasted one, but a paste never moves a hyphen, so write -mutu to say for good that a word has no prefix. The preview says when a word or a hyphen is left out for these reasons.
 - **An unreadable save.** If the page can't read what the browser saved, it starts afresh and keeps the old text. A warning offers to download that text exactly as it was, and stays until you discard it and confirm. Each such text is kept by itself. If the browser has no room for both it and new work, the page says that the new work couldn't be saved, and saves it once the old text is discarded.
-- **Tabs.** Open tabs stay in step, and a change in one clears Undo in the others. An open editor keeps what's been typed, unless the change is to its own word or language.
+- **Tabs.** Open tabs stay in step, and a change in one clears Undo in the others. An open editor keeps what's been typed, unless the change is to its own word or language. A tab that couldn't save keeps its changes until another tab saves. Then it gives them up, takes the other's work, and says so. A tab that has missed a save, as a frozen one may, catches up before it saves anything. It refuses a change, and says so, if that would replace something that it hadn't shown, or if the words that it was showing have changed.
 
 ## The code
 

@@ -107,7 +107,7 @@ pub fn give(verdict: Verdict) {
   found = copy @shown else return
   before = copy saved.compared
   ruling = before.ruling_for(found.pair, verdict, found.assessment.links, saved.words)
-  saved.rule(found.pair, Ruling { ..ruling, loan: found.ruling?.loan else :both })
+  if not saved.rule(found.pair, Ruling { ..ruling, loan: found.ruling?.loan else :both }) { return }
   @outcome = Outcome {
     pairs: [found.pair],
     verdict,
@@ -129,7 +129,7 @@ pub fn accept_ready() {
   )
 
   if @shown is some(found) and rulings.has(found.pair) { leave(found.assessment.stems) }
-  saved.rule_all(rulings)
+  if not saved.rule_all(rulings) { return }
   @outcome = Outcome {
     pairs: rulings.keys(),
     verdict: :related,

@@ -1,6 +1,7 @@
 // The notebook in the browser's storage, and what's worked out from it.
 import storage
 import extra/undo { History }
+import widgets/toasts
 import ../invented/family
 import ../rules/cognates { Cognates }
 import ../rules/comparison { Comparison }
@@ -26,6 +27,12 @@ live store = storage.slot(
   on.outside_change: hear_other_tab(),
 )
 
+// Once a save has failed, the slot no longer hears other tabs.
+live other_tabs = storage.watch(key, on.outside_change: catch_up())
+
+// What was in the browser's storage when the latest save failed.
+var text_at_failure: Text? = none
+
 var history = History<Notebook>.new(max_steps: 100)
 
 pub live can_undo = @history.can_undo()
@@ -33,7 +40,6 @@ pub live can_redo = @history.can_redo()
 
 pub live is_unreadable = @store.is_unreadable
 pub live book = @store.value
-pub live unsaved: Notebook? = if @store.has_failed { @book } else { none }
 pub live current = @book.study()
 pub live sides = @book.compared()
 
@@ -61,25 +67,76 @@ pub live right_name = name_of(@sides?.right)
 
 pub fn name_of(language: Int?) -> Text { @languages.get(language else return "")?.name else "" }
 
-pub fn save_again(unsaved_book: Notebook) { @store.set(unsaved_book) }
+// Takes in whatever another tab has saved. This comes before every save, since a tab that was
+// frozen may not have heard of it.
+fn catch_up() {
+  @store.read_again()
+  if not @store.has_failed { return }
+  text = Storage.get(:unsent, key) else return
+  if @text_at_failure == text { return }
+  replace_with(notebook.read(text) else return)
+  hear_other_tab()
+  toasts.show(
+    "Another tab has saved newer work, so this one has given up the changes that it couldn't save.",
+    kind: :warning,
+    duration: 0s,
+  )
+}
 
-// Each change is one step for Undo.
-fn change(make_change: pure fn(edit Notebook)) {
-  before = copy @book
+fn replace_with(whole: Notebook) {
+  @store.set(whole)
+  note_failure()
+}
+
+fn save(make_change: pure fn(edit Notebook)) {
   @store.change(make_change)
+  note_failure()
+}
+
+fn note_failure() {
+  @text_at_failure = if @store.has_failed { Storage.get(:unsent, key) } else { none }
+}
+
+pub fn save_again() {
+  catch_up()
+  if @store.has_failed { replace_with(copy @book) }
+}
+
+// Each change is one step for Undo. It's refused, with a notice, if it clashes with work that this
+// tab hadn't shown.
+fn change(make_change: pure fn(edit Notebook)) -> ignorable Bool {
+  var before = copy @book
+  catch_up()
+  if @book != before {
+    var changed = copy @book
+    make_change(edit changed)
+    if not notebook.may_save(before, @book, changed) {
+      toasts.show(
+        "That wasn't done, since another tab had saved newer work. It's shown here now.",
+        kind: :warning,
+      )
+      return false
+    }
+
+    before = @book
+  }
+
+  save(make_change)
   if @book != before { @history.record(before) }
+  true
 }
 
 // Withdrawing a verdict can cause a conflict too, since a chain may pass through what was a loan.
-fn change_verdicts(make_change: pure fn(edit Study)) {
+fn change_verdicts(make_change: pure fn(edit Study)) -> ignorable Bool {
   known = Set.of(@gathered.conflicts)
-  change(it => make_change(edit it.study()))
+  if not change(it => make_change(edit it.study())) { return false }
   conflicts.announce(@gathered.conflicts.filter(pair => not known.has(pair)))
+  true
 }
 
-pub fn rule(pair: Pair, ruling: Ruling) { change_verdicts(it => it.rule(pair, ruling)) }
+pub fn rule(pair: Pair, ruling: Ruling) -> Bool { change_verdicts(it => it.rule(pair, ruling)) }
 
-pub fn rule_all(rulings: Map<Pair, Ruling>) {
+pub fn rule_all(rulings: Map<Pair, Ruling>) -> Bool {
   change_verdicts(it => for pair, ruling in rulings { it.rule(pair, ruling) })
 }
 
@@ -89,12 +146,14 @@ pub fn withdraw(pair: Pair) {
 }
 
 pub fn compare(chosen: Sides) {
-  @store.change(it => it.sides = chosen)
+  catch_up()
+  save(it => it.sides = chosen)
   desk.clear()
 }
 
 pub fn turn_to(is_practising: Bool) {
-  @store.change(it => it.turn_to(is_practising))
+  catch_up()
+  save(it => it.turn_to(is_practising))
   desk.clear()
 }
 
@@ -104,15 +163,17 @@ pub fn invent(seed: Int) {
   screens.go_to(:judging)
 }
 
-pub fn add_lists(lists: [WordList]) {
-  change(it => it.add_lists(lists))
+pub fn add_lists(lists: [WordList]) -> Bool {
+  if not change(it => it.add_lists(lists)) { return false }
   desk.clear()
   screens.go_to(:judging)
+  true
 }
 
-pub fn replace_own(backup: Study) {
-  change(it => it = Notebook { ..it, own: backup, is_practising: false, sides: none })
+pub fn replace_own(backup: Study) -> Bool {
+  is_done = change(it => it = Notebook { ..it, own: backup, is_practising: false, sides: none })
   desk.clear()
+  is_done
 }
 
 pub fn change_word(id: Int, form: Str, meanings: List<Text>) {
@@ -123,25 +184,28 @@ pub fn change_language(id: Int, language: Language) {
   change(it => it.study().change_language(id, language))
 }
 
-pub fn remove_word(id: Int) {
-  change(it => it.study().remove_word(id))
+pub fn remove_word(id: Int) -> Bool {
+  is_done = change(it => it.study().remove_word(id))
   desk.clear()
+  is_done
 }
 
-pub fn remove_language(id: Int) {
-  change(it => it.study().remove_language(id))
+pub fn remove_language(id: Int) -> Bool {
+  is_done = change(it => it.study().remove_language(id))
   desk.clear()
+  is_done
 }
 
 pub fn clear_kept_loan(id: Int) { change(it => it.study().clear_kept_loan(id)) }
 
 pub fn name_loan(pair: Pair, loan: Loan) {
   ruling = copy @current.rulings.get(pair) else return
-  if ruling.loan != loan { rule(pair, Ruling { ..ruling, loan }) }
+  if ruling.loan != loan { _ = rule(pair, Ruling { ..ruling, loan }) }
 }
 
 // The pair whose verdict was taken back is put on the desk, to be judged again.
 pub fn undo() {
+  catch_up()
   var restored = copy @book
   if not @history.undo(edit restored) { return }
   latest = @current.rulings.keys().last()
@@ -152,12 +216,13 @@ pub fn undo() {
 }
 
 pub fn redo() {
+  catch_up()
   var restored = copy @book
   if @history.redo(edit restored) { restore(restored) }
 }
 
 fn restore(restored: Notebook) {
-  @store.set(restored)
+  replace_with(restored)
   desk.clear()
 }
 

@@ -1,12 +1,17 @@
 // A tab never erases saved work that it hasn't shown, whatever is done in it.
 import json
-import test_tabs { BrowserTab, css }
-import ../driving { go_to, judge, open_with, paste_lists }
+import test_tabs { BrowserTab, open_tab, wait }
+import ../driving { go_to, judge, open_with, paste_lists, queue }
 import ../rules/examples { row }
 import ../rules/study { Ruling }
 import ./notebook { Notebook }
 
 with test_tabs
+
+const given_up =
+  "Another tab has saved newer work, so this one has given up the changes that it couldn't save."
+
+const refused = "That wasn't done, since another tab had saved newer work. It's shown here now."
 
 type Errand =
   | undo
@@ -67,11 +72,11 @@ fn open_busy_tab(has_failed: Bool) -> BrowserTab {
   tab
 }
 
-// Another tab accepts "ash" and corrects its first word. A frozen tab doesn't hear of that.
-fn save_unheard(tab: BrowserTab) {
+// Another tab accepts "ash", and may correct its first word. A frozen tab doesn't hear of that.
+fn save_unheard(tab: BrowserTab, form: Str) {
   var newer = stored_in(tab)
   newer.own.rule(row(0), Ruling { verdict: :related })
-  newer.own.change_word(row(0).left, "tom", ["ash"])
+  newer.own.change_word(row(0).left, form, ["ash"])
   tab.store(:unsent, "notebook", json.encode(newer), is_heard: false)
 }
 
@@ -79,9 +84,49 @@ test "nothing that's done in a tab erases work that it hasn't shown" {
   set_time_limit(10m)
   (errand, has_failed) = (each(Errand.all), each(true, false))
   tab = open_busy_tab(has_failed)
-  save_unheard(tab)
+  form = if errand == :correct_word { "tom" } else { "tam" }
+  save_unheard(tab, form)
   run(errand, tab)
   own = stored_in(tab).own
   expect own.rulings.get(row(0))?.verdict == some(:related)
-  expect own.words.get(row(0).left)?.form == "tom"
+  expect own.words.get(row(0).left)?.form == form
+  expect tab.is_visible(given_up) == has_failed
+
+  // A change that's refused says so, and isn't reported as done.
+  is_refused =
+    errand is :judge_that_pair | :correct_word | :remove_word | :remove_language | :open_backup
+  expect tab.is_visible(refused) == is_refused
+  expect not ["Removed", "Opened", "tam ~ lam ruled"].any(it => tab.screen().contains(it))
+  expect own.rulings.has(row(3)) == (errand == :judge_another_pair)
+  expect own.words.size == if errand == :paste { 10 } else { 8 }
+}
+
+test "a tab keeps what it couldn't save until another saves, and then catches up and says so" {
+  set_time_limit(2m)
+  first = open_busy_tab(true)
+  second = open_tab("/")
+  expect queue(first).sorted() == ["ash", "oil", "sky"] and not first.is_visible(given_up)
+  judge(second, "ash", "Related")
+  wait(1m)
+  expect queue(first).sorted() == ["bow", "oil", "sky"] and first.is_visible(given_up)
+  expect first.is_disabled("Undo") and first.is_disabled("Redo")
+  expect not first.is_visible("Your changes couldn't be saved on this device.")
+}
+
+test "what a tab couldn't save is saved with its next change, if no other tab has saved" {
+  tab = open_busy_tab(true)
+  judge(tab, "sky", "Unrelated")
+  expect stored_in(tab).own.rulings.keys() == [row(1), row(3)] and not tab.is_visible(given_up)
+}
+
+test "a verdict doesn't land on other words that a tab hasn't shown" {
+  set_time_limit(2m)
+  tab = open_with(["ash tam lam"])
+  newer = each(
+    Notebook { ..stored_in(tab), own: examples.study_of(["ear tu lu"]) },
+    Notebook { ..stored_in(tab), is_practising: true },
+  )
+  tab.store(:unsent, "notebook", json.encode(newer), is_heard: false)
+  tab.click("Related")
+  expect stored_in(tab) == newer and tab.is_visible(refused)
 }

@@ -26,11 +26,10 @@ fn keys() -> List<Text> {
 
 // It goes by the text and not by a key, since another tab's save may have moved it.
 pub fn discard(text: Str) {
-  unsaved = copy saved.unsaved
   for key in keys() {
     if Storage.get(:unsent, key) == text { _ = Storage.set(:unsent, key, none) }
   }
 
-  if unsaved is some(book) { saved.save_again(book) }
+  saved.save_again()
   look()
 }

@@ -22,8 +22,8 @@ pub view WordEditor(id: Int, word: Word) {
   }
 
   fn remove() {
+    if not saved.remove_word(id) { return }
     toasts.show("Removed {word.form} and its verdicts. Undo brings them back.")
-    saved.remove_word(id)
   }
 
   <dialog.Dialog
@@ -74,10 +74,10 @@ pub view LanguageEditor(id: Int, language: Language) {
   }
 
   fn remove() {
+    if not saved.remove_language(id) { return }
     toasts.show(
       "Removed {language.name}, with its words and their verdicts. Undo brings them back."
     )
-    saved.remove_language(id)
   }
 
   <dialog.Dialog

@@ -130,7 +130,7 @@ action open_backup(file: File) {
   if backup.words.is_empty() {
     toasts.show("That file isn't a backup from this page, so nothing was changed.", kind: :error)
   } else if await may_replace_own() {
-    saved.replace_own(backup)
+    if not saved.replace_own(backup) { return }
     toasts.show(
       "Opened {backup.words.size.with_noun("word", "words")} and {backup.rulings.size.with_noun("verdict", "verdicts")}.",
       kind: :success,

@@ -60,7 +60,7 @@ pub view PasteDialog() {
   fn add() {
     if @reading.lists.is_empty() { return }
     added = @previews.sum(preview => preview.added)
-    saved.add_lists(@reading.lists)
+    if not saved.add_lists(@reading.lists) { return }
     toasts.show("Added {added.with_noun("word", "words")}.", kind: :success)
     @draft = ""
     close()
