@@ -70,7 +70,7 @@ A related verdict joins two words, and a singular is joined to its listed plural
 
 **The expected stems change no verdict, count, fit or order in the queue.** This isn't proved. They're worked out as the card is drawn, no other rule reads them, and it's tested that clicking one changes nothing.
 
-**A tab never erases saved work that it hasn't shown.** This is only tested, for each kind of change. A browser has no lock on its storage, so if two tabs save at the same instant, one change can still be lost.
+**A tab never erases saved work that it hasn't shown.** It's proved that every save of a change comes after a call to catch up with other tabs. What that call does, and which changes are then refused, are only tested, for each kind of change. A browser has no lock on its storage, so if two tabs save at the same instant, one change can still be lost.
 
 These are proved too:
 

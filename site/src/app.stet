@@ -25,6 +25,17 @@ import ./views/witnesses { Witnesses }
 // The page never discards an unreadable save without a yes.
 claim before unreadable.discard(_) { dialog.confirm returned true }
 
+// A tab saves its own changes only after catching up with what other tabs have saved.
+claim never uses Storage.set except [
+  saved.catch_up,
+  saved.save,
+  saved.replace_with,
+  unreadable.discard,
+]
+
+claim before saved.save(_) { saved.catch_up called }
+claim before saved.replace_with(_) { saved.catch_up called }
+
 view Page() {
   <div on.keydown={keys.press(event)}>
     <Masthead/>

@@ -74,7 +74,8 @@ fn catch_up() {
   if not @store.has_failed { return }
   text = Storage.get(:unsent, key) else return
   if @text_at_failure == text { return }
-  replace_with(notebook.read(text) else return)
+  @store.set(notebook.read(text) else return)
+  note_failure()
   hear_other_tab()
   toasts.show(
     "Another tab has saved newer work, so this one has given up the changes that it couldn't save.",
