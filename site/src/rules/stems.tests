@@ -243,3 +243,17 @@ test "a new language keeps common affricates, their nasals and long vowels whole
   expect shown("-ɱvɪɪ") == "|ɱv ɪɪ"
   for sound in ["ɲɟ", "ɱf", "nʤ", "ntsh", "nkf"] { expect shown("-a{sound}a") == "|a {sound} a" }
 }
+
+test "a raised nasal goes with the consonant straight after it, and otherwise stays where it is" {
+  expect shown("-taᵐba") == "|t a ᵐb a"
+  expect shown("-ᵑgaᵑga") == "|ᵑg a ᵑg a"
+  expect shown("-taⁿ") == "|t aⁿ"
+  expect shown("-taⁿa") == "|t aⁿ a" and shown("-taⁿ da") == "|t aⁿ d a"
+  expect shown("taⁿ-da") == "taⁿ|d a" and shown("-taⁿːda") == "|t aⁿː d a"
+}
+
+test "a tie bar doesn't cut a listed sound" {
+  for sound in ["nd͡ʒ", "nd͡z", "ŋk͡p", "ŋkp", "t͡ʃ"] { expect shown("-{sound}am") == "|{sound} a m" }
+}
+
+test "a new language keeps ŋkf whole" { expect shown("-ŋkfu") == "|ŋkf u" }

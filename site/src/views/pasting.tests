@@ -1,5 +1,5 @@
 import test_tabs { css, open_tab }
-import ../driving { heading, paste_lists, pills, queue }
+import ../driving { go_to, heading, paste_lists, pills, queue, rows_of }
 
 with test_tabs
 
@@ -140,4 +140,16 @@ test "a new language gets the usual sounds, and one that's already saved keeps i
   paste_lists(tab, "meaning,Ama,Bele\nbow,-tshɑɑ,-tshɑɑ")
   expect tab.count(css(".tile[aria-label$=Ama]")) == 4
   expect tab.texts(css(".tile[aria-label$=Bele]")) == ["tsh", "ɑɑ"]
+}
+
+test "a raised nasal is counted with its consonant, and not with the vowel before it" {
+  tab = open_tab("/")
+  paste_lists(tab, "meaning,Ama,Bele\near,-taᵐba,-tab\nbow,-kaⁿda,-kad")
+  for _ in 0..2 { tab.click("Related") }
+  go_to(tab, "Correspondences")
+  expect rows_of(tab, 4).sorted() == [
+    "C1 First consonant|k|k|1 pair", "C1 First consonant|t|t|1 pair",
+    "C2 Later consonants|ᵐb|b|1 pair", "C2 Later consonants|ⁿd|d|1 pair",
+    "V1 First vowel|a|a|2 pairs", "V2 Later vowels|a|∅|2 pairs",
+  ]
 }
