@@ -257,3 +257,69 @@ test "a tie bar doesn't cut a listed sound" {
 }
 
 test "a new language keeps ŋkf whole" { expect shown("-ŋkfu") == "|ŋkf u" }
+
+const raised_nasals: List<Text> = [
+  "ᵐ",
+  "ᶬ",
+  "ⁿ",
+  "ᶯ",
+  "ᶮ",
+  "ᵑ",
+  "ᶰ",
+  "ᴹ",
+  "ᴺ",
+  "ᵑᵐ",
+  "ᵑ͡ᵐ",
+  "ᵐ\u{301}",
+]
+
+const nuclei: List<Text> = ["a", "ɛ́", "uu", "iː", "o:", "ã"]
+
+// `ties` has a bit for each gap between the consonant's letters.
+data Syllable { nasal: u8?, consonant: u8, ties: u8, is_rounded: Bool, vowel: u8 }
+type Syllables = List<Syllable> where it.size <= 4
+
+fn one_of(choices: [Text], index: u8) -> Text { choices[Int(index) % choices.size] }
+
+fn Syllable.sounds(self) -> List<Text> {
+  consonants = "b d g k s l w ɗ {usual_sounds}".words().list().map(it => Text(it))
+  consonant = one_of(consonants.filter(it => not letters.is_vowel(it)), @consonant)
+  var onset = @nasal.map(index => one_of(raised_nasals, index)) else ""
+  for i, letter in consonant.chars.map(c => "{c}") {
+    if i > 0 and (@ties >> i) & 1 == 1 {
+      onset.add(if @ties > 127 { "\u{35c}" } else { "\u{361}" })
+    }
+
+    onset.add(letter)
+  }
+
+  if @is_rounded { onset.add("ʷ") }
+  [onset, unicode.nfc(one_of(nuclei, @vowel))]
+}
+
+test "a word is read as the sounds that it was put together from" (word: Syllables) {
+  meant = word.flat_map(syllable => syllable.sounds())
+  parts = Spelling("", usual_sounds).take_apart(meant.join(""))
+  expect parts.stem.map(sound => sound.written) == meant
+  expect not parts.stem_key().contains("\u{301}")
+}
+
+// Where each sound ends, counted in letters.
+fn ends_in(form: Str) -> List<Int> {
+  var ends = List<Int>()
+  for sound in Spelling("", model_sounds.join(" ")).take_apart(form).stem {
+    ends.push((ends.last() else 0) + sound.written.replace("\u{361}", "").char_count())
+  }
+
+  ends
+}
+
+type Single = m | b | n | g | w | a
+type TiedWord = List<(Single, Bool)> where it.size <= 8
+
+test "a tie bar joins the letters under it, and cuts nothing" (word: TiedWord) {
+  untied = word.map(((letter, _)) => letter.name).join("")
+  tied = word.map(((letter, is_tied)) => "{letter.name}{if is_tied { "\u{361}" } else { "" }}")
+  expect ends_in(tied.join(""))
+    == ends_in(untied).filter(end => end == word.size or not word[end - 1].1)
+}
