@@ -54,7 +54,7 @@ A related verdict joins two words, and a singular is joined to its listed plural
 
 **Borrowed words never support a correspondence.** It's proved that no pair in the table has a word that was ruled a loan, in any pair and against any language, or a singular or plural of one. It's proved that correcting a word or a language, pasting, and removing another word or language clear no loan, even one that's a loan only as a singular or plural. It's proved that the table has every other related pair, though two words count only once even if their plurals are accepted too. It's only tested that a form listed under two meanings becomes one word, and that a correction keeps no more loans than it has to.
 
-**Sounds written with several letters stay whole.** It's proved that letters are grouped from left to right into the longest listed sound, with none lost, that a word's prefix and stem are together just those sounds, and that every alignment has each sound of both stems in one column, whole and in order. Where the prefix ends is only tested, and so is which letter a raised one belongs to. At present a raised nasal after a vowel goes with the vowel, so the ᵐb of taᵐba is cut in two (see REVIEWS.md).
+**Sounds written with several letters stay whole.** It's proved that letters are grouped from left to right into the longest listed sound, with none lost, that a tie bar only joins those sounds and never cuts one, that a word's prefix and stem are together just those sounds, and that every alignment has each sound of both stems in one column, whole and in order. Where the prefix ends is only tested, and so is which letter a raised one belongs to.
 
 **Every count in the table leads to exactly the accepted pairs behind it.** It's proved that each count is the size of its list of pairs, and that the list has just the table's pairs that show the correspondence, each of them once. The same goes for the count on a pair's column, whose list leaves out just the pairs that share a word or a stem with it.
 
@@ -97,7 +97,7 @@ Drawn sessions of pasting, correcting and judging are checked against a plain mo
 ## What it decides that the brief doesn't
 
 - **Places.** Correspondences are counted apart for a stem's first consonant (C1), first vowel (V1), later consonants (C2) and later vowels (V2). The page knows no other conditioning, so a real split can look irregular until it has a few examples. Tone is shown but never compared. An accent is tone on a vowel, a nasal, l, r, w or y, and elsewhere it's part of the letter, as it is in č and ř. The vowels are the IPA's, with some older signs, but y is a consonant in every language. A lookalike, such as Greek ε or η, is read as the ɛ or ŋ that it stands for.
-- **Sounds.** A new language starts with a list of common sounds of several letters, such as tsh, kf, ɲdʒ and ŋgw, and with every vowel written twice. A language that's already saved keeps its list. In every language, a colon straight after a vowel and its accents is read as the length mark ː, and shown as it was typed, so ta:b and taːb are one word. Any other colon is ignored. A study or a backup from when every colon was ignored keeps its verdicts, and a plural that length now parts from a loan stays a loan. It keeps its alignments too, unless a prefix was guessed in a word such as ma:tu, which now has none.
+- **Sounds.** A new language starts with a list of common sounds of several letters, such as tsh, ŋkf, ɲdʒ and ŋgw, and with every vowel written twice. A language that's already saved keeps its list. A raised nasal straight before a consonant belongs to it, so taᵐba is t a ᵐb a, and taⁿ is t aⁿ. The list is matched as if there were no tie bars, and then each bar joins the letters under it, so nd͡ʒ and nt͡ɕ are one sound each. A sound with a bar is still counted apart from the same letters without one. In every language, a colon straight after a vowel and its accents is read as the length mark ː, and shown as it was typed, so ta:b and taːb are one word. Any other colon is ignored. A study or a backup from when every colon was ignored keeps its verdicts, and a plural that length now parts from a loan stays a loan. It keeps its alignments too, unless a prefix was guessed in a word such as ma:tu, which now has none.
 - **Roots.** Some accepted pairs have as many roots as they have different stems, in whichever language they have fewer. So "tree" and "medicine" with the same stems are one root, and so is one word with two partners. Standings, rivals, the likely alignment, the fit, proposals and second looks all go by roots. Counts are of pairs, and the full table and the list behind a count say when there are fewer roots, as in "2 pairs, 1 root".
 - **Regular and irregular.** A column is regular if the other pairs that show it have two roots. It's irregular if one of its sounds has another partner at that place, by three roots to none or six to one. Of two rivals with as many roots, the first in the alphabet is named. The fit is a weighted average for ordering the queue, and isn't a probability.
 - **Expected stems.** They go by the table's places, where two sounds that were lined up at different places count at the later one. The card keeps room for both lines, so that its buttons don't move when one is missing.

@@ -2,8 +2,8 @@
 import unicode
 
 // `written` is what the linguist typed. `plain` is what gets compared: it is in lower case, and has
-// no tone marks.
-pub data Letter { written: Text, plain: Text }
+// no tone marks. `is_tied` says that a tie bar joins it to the next letter.
+pub data Letter { written: Text, plain: Text, is_tied: Bool = false }
 
 // These are the IPA's vowels, and then its older and unofficial ones. In Cameroon's alphabets y is
 // a consonant.
@@ -11,7 +11,6 @@ pub const vowels = ["aeiouɛɔəɨʉɪʊɑæøœɤɯʌɐɒʏɘɵɜɞɶ", "ɚɝ�
 
 const nasals = "mnŋɲ"
 const apostrophes = "'’‘ʼꞌꞋ"
-const tie_bars = "\u{35c}\u{361}"
 const tone_accents = "\u{300}\u{301}\u{302}\u{304}\u{30b}\u{30c}\u{30d}\u{30f}\u{1dc4}\u{1dc5}\u{1dc6}\u{1dc7}\u{1dc8}\u{1dc9}"
 
 // These consonants can carry a tone, as any vowel can.
@@ -39,7 +38,18 @@ pub fn is_vowel(plain: Str) -> Bool {
   false
 }
 
-pub fn is_nasal(plain: Str) -> Bool { base_of(plain) is some(c) and is_among(c, nasals) }
+pub fn is_nasal(plain: Str) -> Bool {
+  base_of(plain) is some(c) and (is_among(c, nasals) or is_raised_nasal(c))
+}
+
+pub fn is_raised_nasal(c: Char) -> Bool { c is 'ᵐ' | 'ᶬ' | 'ⁿ' | 'ᶯ' | 'ᶮ' | 'ᵑ' | 'ᶰ' | 'ᴹ' | 'ᴺ' }
+
+fn is_tie_bar(c: Char) -> Bool { c is '\u{35c}' | '\u{361}' }
+
+// An accent, or a character that isn't seen.
+fn takes_no_room(c: Char) -> Bool {
+  unicode.mark_category(c) is not none or unicode.is_default_ignorable(c)
+}
 
 type Role = base | attached | tone_accent | silent
 
@@ -85,7 +95,7 @@ pub fn meant_after(before: Str, c: Char) -> Char {
 fn ends_in_vowel(text: Str) -> Bool {
   var last = ' '
   for c in text.chars {
-    if unicode.mark_category(c) is none and not unicode.is_default_ignorable(c) { last = c }
+    if not takes_no_room(c) { last = c }
   }
 
   is_vowel(plain_form(last))
@@ -94,23 +104,35 @@ fn ends_in_vowel(text: Str) -> Bool {
 // Digits, other punctuation and tone signs stay in `written`, and are never compared.
 pub fn read(text: Str) -> List<Letter> {
   var letters = List<Letter>(), letter = Letter { written: "", plain: "" }
-  var has_base = false, is_tied = false
-  for typed in unicode.nfd(text).chars {
+  var has_base = false
+  decomposed = unicode.nfd(text)
+  for (at, typed) in unicode.char_indices(decomposed) {
     c = meant_after(letter.written, typed)
     role = role_of(c)
-    if role == :base and has_base and not is_tied {
+    if has_base
+        and (role == :base or (is_raised_nasal(c) and leads_to_consonant(decomposed[at..]))) {
       letters.push(composed(letter))
-      letter = Letter { written: "", plain: "" }
+      (letter, has_base) = (Letter { written: "", plain: "" }, false)
     }
 
     letter.written.push_char(typed)
     if is_compared(c, role, letter.plain) { letter.plain.add(plain_form(c)) }
     has_base = has_base or role == :base
-    is_tied = is_among(c, tie_bars) or (is_tied and role != :base)
+    if has_base and is_tie_bar(c) { letter.is_tied = true }
   }
 
   if has_base { letters.push(composed(letter)) }
   letters
+}
+
+// Whether the raised nasals that `text` begins with are straight before a consonant, as in ᵑᵐgb.
+fn leads_to_consonant(text: Str) -> Bool {
+  for c in text.chars {
+    if is_raised_nasal(c) or takes_no_room(c) { continue }
+    return role_of(c) == :base and not is_vowel(plain_form(c))
+  }
+
+  false
 }
 
 fn is_compared(c: Char, role: Role, so_far: Str) -> Bool {
@@ -122,17 +144,20 @@ fn is_compared(c: Char, role: Role, so_far: Str) -> Bool {
 }
 
 // The accent of č or ś is part of the letter, and so is that of the flap ř.
-fn marks_tone(accent: Char, letter: Str) -> Bool {
+fn marks_tone(accent: Char, so_far: Str) -> Bool {
+  (_, letter) = unicode.split_prefix_where(so_far, c => is_raised_nasal(c) or is_tie_bar(c))
   base = base_of(letter) else return true
   if letter == "r" and accent == '\u{30c}' { return false }
   is_vowel(letter) or is_among(base, sonorants)
 }
 
 fn composed(letter: Letter) -> Letter {
-  Letter { written: unicode.nfc(letter.written), plain: unicode.nfc(letter.plain) }
+  Letter { ..letter, written: unicode.nfc(letter.written), plain: unicode.nfc(letter.plain) }
 }
 
-// A letter without its raised letters or its length mark, so that the b of mbʷ is still a b.
+// A letter without its raised letters, length mark or tie bar, so that the b of mbʷ is still a b.
 pub fn Letter.bare(self) -> Text {
-  unicode.split_where(@plain, c => unicode.category(c) == :modifier_letter).join("")
+  unicode
+    .split_where(@plain, c => unicode.category(c) == :modifier_letter or is_tie_bar(c))
+    .join("")
 }

@@ -23,9 +23,9 @@ test "an accent that isn't tone is part of its letter" {
   expect plain("c\u{30c}a\u{303}") == ["č", "ã"]
 }
 
-test "raised letters, length marks and tie bars stay with their letter" {
-  expect plain("kʷaːt͡sʰi") == ["kʷ", "aː", "t͡sʰ", "i"]
-  expect plain("k\u{35c}pa") == ["k\u{35c}p", "a"]
+test "raised letters, length marks and tie bars make one sound, even if none is listed" {
+  expect Spelling("", "").take_apart("kʷaːt͡sʰi").stem_key() == "kʷ aː t͡sʰ i"
+  expect Spelling("", "").take_apart("k\u{35c}pa").stem_key() == "k\u{35c}p a"
   expect plain("ⁿda") == ["ⁿd", "a"]
 }
 

@@ -46,6 +46,7 @@ pub fn by_ear(column: Match) -> Int {
 
 test "sounds are compared by their cores" {
   expect are_similar("mb", "p") and are_similar("ŋgw", "k") and are_similar("aa", "a")
+  expect are_similar("ᵐb", "b") and are_similar("ⁿd", "nd") and not are_similar("ᵐb", "l")
   expect are_similar("mb", "m") and are_similar("ã", "ə")
   expect not are_similar("mb", "nd") and not are_similar("t", "k") and not are_similar("i", "u")
 }

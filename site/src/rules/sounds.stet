@@ -7,17 +7,18 @@ spec fn is_written_at(letters: [Text], start: Int, sound: [Text]) -> Bool {
   start + sound.size <= letters.size and letters[start..start + sound.size] == sound
 }
 
+// Each of `size` letters is in exactly one sound.
+spec fn covers(spans: [Span], size: Int) -> Bool {
+  spans.is_empty() == (size == 0)
+    and (if not spans.is_empty() { spans[0].start == 0 and spans[spans.size - 1].end == size })
+    and (every i in 1..spans.size { spans[i].start == spans[i - 1].end })
+    and every span in spans { span.start < span.end <= size }
+}
+
 // `known` has the letters of each sound that the language writes with several. Reading goes from
 // left to right, and always takes the longest that fits.
 pub fn find(letters: [Text], known: [List<Text>]) -> List<Span> {
-  // Every letter is in exactly one sound.
-  claim result.is_empty() == letters.is_empty()
-  claim if not result.is_empty() {
-    result[0].start == 0 and result[result.size - 1].end == letters.size
-  }
-
-  claim every i in 1..result.size { result[i].start == result[i - 1].end }
-  claim every span in result { span.start < span.end <= letters.size }
+  claim covers(result, letters.size)
 
   // No sound stops short of a known one that begins at the same letter.
   claim every span in result {
@@ -59,6 +60,25 @@ fn end_of_sound(letters: [Text], start: Size, known: [List<Text>]) -> Size {
   }
 
   end
+}
+
+// Joins each sound that ends in a tied letter to the next. `is_tied` has an item for each letter.
+pub fn join_tied(spans: [Span], is_tied: [Bool]) -> List<Span> {
+  proved require covers(spans, is_tied.size)
+  claim covers(result, is_tied.size)
+
+  // A tie bar cuts no sound, and no sound ends under one. No other end is lost.
+  claim result.map(span => span.end)
+    == spans.map(span => span.end).filter(end => end == is_tied.size or not is_tied[end - 1])
+
+  var whole = List<Span>(), start: Size = 0
+  for span in spans {
+    if span.end < is_tied.size and is_tied[span.end - 1] { continue }
+    whole.push(Span { start, end: span.end })
+    start = span.end
+  }
+
+  whole
 }
 
 test "the longest known sound wins, whatever the order of the list" {

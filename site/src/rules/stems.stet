@@ -27,7 +27,7 @@ pub const usual_sounds = [
   "kp gb ts dz tʃ dʒ tch dj pf bv ch sh zh gh kw gw ny ŋw ŋm ng'",
   "mb mp mv mf mbv mpf mgb nd nt nz ns nj nc ndz nts ndʒ ntʃ ntch ndj nch nsh nzh",
   "ng nk ngb nkp ngh ngw nkw ŋg ŋk ŋgb ŋkp ŋgh ŋgw ŋkw ŋmgb",
-  "tsh kf ɲdʒ ɲɟ ɱv ɱf nʤ ntsh nkf",
+  "tsh kf ɲdʒ ɲɟ ɱv ɱf nʤ ntsh nkf ŋkf",
   letters.vowels.chars.map(vowel => "{vowel}{vowel}").join(" "),
 ].join(" ")
 
@@ -173,14 +173,16 @@ fn Spelling.sounds_of(self, text: Str) -> List<Letter> {
 }
 
 fn Spelling.grouped(self, word: [Letter]) -> List<Letter> {
-  spec spans = sounds.find(word.map(letter => letter.bare()), @sounds)
+  spec listed = sounds.find(word.map(letter => letter.bare()), @sounds)
+  spec spans = sounds.join_tied(listed, word.map(letter => letter.is_tied))
   claim result.size == spans.size
   claim every i, span in spans {
     result[i].written == word[span.start..span.end].map(letter => letter.written).join("")
       and result[i].plain == word[span.start..span.end].map(letter => letter.plain).join("")
   }
 
-  sounds.find(word.map(letter => letter.bare()), @sounds)
+  found = sounds.find(word.map(letter => letter.bare()), @sounds)
+  sounds.join_tied(found, word.map(letter => letter.is_tied))
     .map(span => joined(word[span.start..span.end]))
 }
 

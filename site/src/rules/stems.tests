@@ -248,7 +248,7 @@ test "a raised nasal goes with the consonant straight after it, and otherwise st
   expect shown("-taᵐba") == "|t a ᵐb a"
   expect shown("-ᵑgaᵑga") == "|ᵑg a ᵑg a"
   expect shown("-taⁿ") == "|t aⁿ"
-  expect shown("-taⁿa") == "|t aⁿ a" and shown("-taⁿ da") == "|t aⁿ d a"
+  expect shown("-taⁿi") == "|t aⁿ i" and shown("-taⁿ da") == "|t aⁿ d a"
   expect shown("taⁿ-da") == "taⁿ|d a" and shown("-taⁿːda") == "|t aⁿː d a"
 }
 
