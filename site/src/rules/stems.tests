@@ -21,6 +21,18 @@ test "with several hyphens, the stem begins at the longest piece" {
   expect shown("ku-lamb-a") == "ku|l a mb a"
 }
 
+test "a last piece of one vowel doesn't begin the stem, if there are several hyphens" {
+  expect shown("ku-f-a") == "ku|f a" and shown("ku-f-áa") == "ku|f áa"
+  expect shown("u-mw-ana") == "umw|a n a" and shown("a-ma-n") == "a|m a n"
+  expect shown("lamb-a") == "lamb|a" and shown("li-som-ele") == "lisom|e l e"
+}
+
+test "a word that begins with a hyphen has no prefix" {
+  expect shown("-p-a") == "|p a"
+  expect shown("-bon-ana") == "|b o n a n a" and shown("*-bon-ana") == "|b o n a n a"
+  expect shown("-lamb-a") == "|l a mb a"
+}
+
 test "without a hyphen, the longest listed prefix is set aside" {
   expect shown("mùtɔ", prefixes: "m, mu-") == "mù|t ɔ"
   expect shown("tondo") == "|t o nd o"
