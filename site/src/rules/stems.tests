@@ -149,8 +149,11 @@ fn model_prefix_size(pieces: [List<Text>]) -> Int {
     return size
   }
 
-  longest = pieces[1..].map(piece => piece.size).max() else 0
-  start = pieces.find_last_where(piece => piece.size == longest) else 0
+  if pieces[0].is_empty() { return 0 }
+  ends_in_one_vowel = pieces[pieces.size - 1] is [only] and without_tones(only) is "a" | "aa" | "u"
+  possible = if pieces.size > 2 and ends_in_one_vowel { pieces[..pieces.size - 1] } else { pieces }
+  longest = possible[1..].map(piece => piece.size).max() else 0
+  start = possible.find_last_where(piece => piece.size == longest) else 0
   if longest == 0 { 0 } else { pieces[..start].sum(piece => piece.size) }
 }
 
@@ -161,6 +164,20 @@ test "a form is grouped into sounds, and cut, as a plain model does it" (strokes
   expect parts.prefix == whole[..cut].join("")
   expect parts.stem.map(sound => sound.written) == whole[cut..]
   expect parts.stem_key() == without_tones(whole[cut..].join(" "))
+}
+
+test "a root is in the stem, with a prefix or without, whichever vowel ends the verb" (
+  strokes: Strokes,
+) {
+  root = "f{typed(strokes.filter(stroke => stroke.pressed != :hyphen))}"
+  for vowel in ["a", "ɛ́", "iː", "uu"] {
+    whole = shown("-{root} {vowel}")
+    expect shown("-{root}-{vowel}") == whole and shown("ku-{root}-{vowel}") == "ku{whole}"
+  }
+}
+
+test "nothing is set aside from any text that begins with a hyphen" (strokes: Strokes, text: Text) {
+  expect Spelling(usual_prefixes, usual_sounds).take_apart("-{typed(strokes)}{text}").prefix == ""
 }
 
 test "any text can be taken apart" (form: Text) { _ = shown(form) }
