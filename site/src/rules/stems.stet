@@ -154,9 +154,17 @@ fn Spelling.pieces_of(self, form: Str) -> List<List<Letter>> {
   pieces
 }
 
-// With several hyphens, as in a-ma-tu or ku-lamb-a, the stem begins at the longest piece after the
-// first. A form such as lamb- has no such piece, and so no prefix.
+// A form that begins with a hyphen has no prefix. The last vowel of ku-f-a is a verb's ending, but
+// that of mu-a is its stem.
 fn first_piece_of_stem(pieces: [List<Letter>]) -> Size {
+  if pieces[0].is_empty() { return 0 }
+  last = pieces.size - 1
+  has_ending = last > 1 and pieces[last] is [only] and letters.is_vowel(only.plain)
+  longest_after_first(if has_ending { pieces[..last] } else { pieces })
+}
+
+// A tie goes to the later piece, as in a-ma-tu. A form such as lamb- has none, and so no prefix.
+fn longest_after_first(pieces: [List<Letter>]) -> Size {
   var start: Size = 0, longest: Size = 1
   for i in 1..pieces.size {
     if pieces[i].size >= longest { (start, longest) = (i, pieces[i].size) }
