@@ -1,7 +1,7 @@
-// Studies that were saved when a colon was ignored.
+// Studies that were saved when words were read by earlier rules.
 import json
 import test_tabs { BrowserTab, css, open_tab }
-import ./driving { go_to }
+import ./driving { go_to, rows_of }
 import ./state/notebook { Notebook }
 
 with test_tabs
@@ -23,18 +23,18 @@ const old_study = [
 
 type Source = browser | backup
 
-fn open_old_study(source: Source) -> BrowserTab {
+fn open_old_study(source: Source, saved: Str = old_study) -> BrowserTab {
   tab = open_tab("/")
   if source == :browser {
     practice = json.encode(Notebook().practice)
     tab.store(
       :unsent,
       "notebook",
-      "\{\"own\":{old_study},\"practice\":{practice},\"is_practising\":false}",
+      "\{\"own\":{saved},\"practice\":{practice},\"is_practising\":false}",
     )
     tab.reload()
   } else {
-    tab.add_file("backup.json", "application/json", old_study.bytes)
+    tab.add_file("backup.json", "application/json", saved.bytes)
     tab.click("Files")
     tab.type("Open a backup", "backup.json")
   }
@@ -62,4 +62,39 @@ test "an old study's verdicts are gathered into sets, without its loans" {
   go_to(tab, "Sets")
   expect tab.texts(css(".sets tbody td")) == ["ear", "ka:ta", "la:"]
   expect tab.texts(css(".figures > *")) == ["100%", "1 shared", "0 different", "0 open"]
+}
+
+// ku-f-a and -p-a had the stem a. So had ku-l-a and ku-m-a, which made one the other's plural.
+const cut_study = [
+  `{"languages":[[0,{"name":"Ama","prefixes":"","sounds":"aa"}],`,
+  `[1,{"name":"Bele","prefixes":"","sounds":"aa"}]],"words":[`,
+  `[2,{"language":0,"form":"ku-f-a","meanings":["die"]}],`,
+  `[3,{"language":1,"form":"-p-a","meanings":["die"]}],`,
+  `[4,{"language":0,"form":"-taᵐba","meanings":["ear"]}],`,
+  `[5,{"language":1,"form":"-tab","meanings":["ear"]}],`,
+  `[6,{"language":0,"form":"ku-l-a","meanings":["buy"]}],`,
+  `[7,{"language":1,"form":"-la","meanings":["buy"]}],`,
+  `[8,{"language":0,"form":"ku-m-a","meanings":["pay","buy"]}],`,
+  `[9,{"language":1,"form":"-ma","meanings":["pay"]}]],"rulings":[`,
+  `[{"left":2,"right":3},{"verdict":"related","seen":{"left_stem":"a","right_stem":"a",`,
+  `"links":[{"left":0,"right":0}]}}],`,
+  `[{"left":4,"right":5},{"verdict":"related","seen":{"left_stem":"t aᵐ b a","right_stem":"t a b",`,
+  `"links":[{"left":0,"right":0},{"left":1,"right":1},{"left":2,"right":2}]}}],`,
+  `[{"left":6,"right":7},{"verdict":"borrowed"}],[{"left":8,"right":9},{"verdict":"related"}]],`,
+  `"next_id":10,"reads_colons":true}`,
+].join("")
+
+test "words that were cut wrongly are read anew, and keep their verdicts and their loans" {
+  set_time_limit(2m)
+  tab = open_old_study(each(Source.all), saved: cut_study)
+  go_to(tab, "Verdicts")
+  expect rows_of(tab, 4).sorted() == [
+    "buy|ku-la|la|Borrowed", "die|ku-fa|pa|Related", "ear|taᵐba|tab|Related",
+    "pay|ku-ma|ma|Related",
+  ]
+  go_to(tab, "Correspondences")
+  expect rows_of(tab, 4).sorted() == [
+    "C1 First consonant|f|p|1 pair", "C1 First consonant|t|t|1 pair",
+    "C2 Later consonants|ᵐb|b|1 pair", "V1 First vowel|a|a|2 pairs", "V2 Later vowels|a|∅|1 pair",
+  ]
 }
