@@ -97,7 +97,8 @@ Drawn sessions of pasting, correcting and judging are checked against a plain mo
 ## What it decides that the brief doesn't
 
 - **Places.** Correspondences are counted apart for a stem's first consonant (C1), first vowel (V1), later consonants (C2) and later vowels (V2). The page knows no other conditioning, so a real split can look irregular until it has a few examples. Tone is shown but never compared. An accent is tone on a vowel, a nasal, l, r, w or y, and elsewhere it's part of the letter, as it is in č and ř. The vowels are the IPA's, with some older signs, but y is a consonant in every language. A lookalike, such as Greek ε or η, is read as the ɛ or ŋ that it stands for.
-- **Sounds.** A new language starts with a list of common sounds of several letters, such as tsh, ŋkf, ɲdʒ and ŋgw, and with every vowel written twice. A language that's already saved keeps its list. A raised nasal straight before a consonant belongs to it, so taᵐba is t a ᵐb a, and taⁿ is t aⁿ. The list is matched as if there were no tie bars, and then each bar joins the letters under it, so nd͡ʒ and nt͡ɕ are one sound each. A sound with a bar is still counted apart from the same letters without one. In every language, a colon straight after a vowel and its accents is read as the length mark ː, and shown as it was typed, so ta:b and taːb are one word. Any other colon is ignored. A study or a backup from when every colon was ignored keeps its verdicts, and a plural that length now parts from a loan stays a loan. It keeps its alignments too, unless a prefix was guessed in a word such as ma:tu, which now has none.
+- **Sounds.** A new language starts with a list of common sounds of several letters, such as tsh, ŋkf, ɲdʒ and ŋgw, and with every vowel written twice. A language that's already saved keeps its list. A raised nasal straight before a consonant belongs to it, so taᵐba is t a ᵐb a, and taⁿ is t aⁿ. The list is matched as if there were no tie bars, and then each bar joins the letters under it, so nd͡ʒ and nt͡ɕ are one sound each. A sound with a bar is still counted apart from the same letters without one. In every language, a colon straight after a vowel and its accents is read as the length mark ː, and shown as it was typed, so ta:b and taːb are one word. Any other colon is ignored.
+- **Older studies.** A study or a backup from an earlier version is read by the present rules, and keeps every word, verdict and loan. A plural that the new reading parts from a loan stays a loan. An accepted pair keeps its alignment if only a length mark or a raised nasal is read differently. If a stem has gained or lost a sound, as ku-f-a, nd͡ʒam and ma:tu have, the pair is lined up again by ear.
 - **Roots.** Some accepted pairs have as many roots as they have different stems, in whichever language they have fewer. So "tree" and "medicine" with the same stems are one root, and so is one word with two partners. Standings, rivals, the likely alignment, the fit, proposals and second looks all go by roots. Counts are of pairs, and the full table and the list behind a count say when there are fewer roots, as in "2 pairs, 1 root".
 - **Regular and irregular.** A column is regular if the other pairs that show it have two roots. It's irregular if one of its sounds has another partner at that place, by three roots to none or six to one. Of two rivals with as many roots, the first in the alphabet is named. The fit is a weighted average for ordering the queue, and isn't a probability.
 - **Expected stems.** They go by the table's places, where two sounds that were lined up at different places count at the later one. The card keeps room for both lines, so that its buttons don't move when one is missing.

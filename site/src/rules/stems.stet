@@ -3,6 +3,8 @@ import unicode
 import ./letters { Letter }
 import ./sounds
 
+part older_stems
+
 // Bantu stems change differently at their first consonant and vowel than further on, so
 // correspondences are kept apart by place.
 pub table Place   | code: Str | title: Str         | is_vowel: Bool {

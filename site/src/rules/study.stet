@@ -3,8 +3,9 @@
 import json { Json }
 import unicode
 import ./alignment { Link, Match }
+import ./letters { Letter }
 import ./lexicon
-import ./stems { Parts, Spelling }
+import ./stems { OlderSpelling, Parts, Spelling }
 
 part upgrade
 
@@ -47,8 +48,10 @@ pub type Study {
   pub readonly kept_loans: Set<Int> = Set(),
   pub readonly parted_loans: Set<Int> = Set(),
   next_id: Int = 0,
-  // This is false in a study that was saved when a colon was ignored, until `upgrade` has run.
+  // Until `upgrade` has run, the first is false in a study that was saved when a colon was ignored,
+  // and the second in one whose stems were those of an `OlderSpelling`.
   reads_colons: Bool = false,
+  reads_whole_stems: Bool = false,
 }
   // An id is never used twice, so a verdict can't pass to a word that's added later.
   claim every id, _ in @words { id < @next_id }
@@ -57,7 +60,7 @@ pub type Study {
 
 pub Study is Json
 
-pub fn Study.new() -> Study { Study { reads_colons: true } }
+pub fn Study.new() -> Study { Study { reads_colons: true, reads_whole_stems: true } }
 
 pub fn Language.spelling(self) -> Spelling { Spelling(@prefixes, @sounds) }
 
