@@ -1,5 +1,5 @@
 import test_tabs { BrowserTab, css, open_tab }
-import ../driving { go_to, open_study }
+import ../driving { go_to, judge, open_study, paste_lists, queue }
 import ../rules/examples { family_of, five_meanings }
 
 with test_tabs
@@ -93,4 +93,36 @@ test "eight languages fit a phone, with every count in reach" {
   expect is_on_screen(tab, css(".vocabulary td", text: "Nyavu"))
   tab.click("Gunu and Nyavu: 1 shared")
   expect meanings(tab) == ["ear|gi-tomo|-tum"] and not tab.overflows_horizontally(css("dialog"))
+}
+
+test "meanings that differ in their spaces or apostrophes are paired, and shown as they were typed" {
+  tab = open_tab("/")
+  paste_lists(tab, "meaning,Ama\nto go,-ka\nto eat,-li\ns'asseoir,-tam\ndog,-bwa")
+  paste_lists(tab, "meaning,Bele\nto\u{a0}go,-ga\nto  eat,-ri\ns’asseoir,-lam\ndog,-pen")
+  expect queue(tab).sorted() == ["dog", "s'asseoir", "to eat", "to go"]
+  judge(tab, "dog", "Unrelated")
+  go_to(tab, "Sets")
+  expect figures(tab) == ["0%, 0 shared, 1 different, 3 open"]
+  tab.click("Ama and Bele: 3 open")
+  expect meanings(tab).sorted() == ["s'asseoir|-tam|-lam", "to eat|-li|-ri", "to go|-ka|-ga"]
+  tab.click("Close")
+  go_to(tab, "Words")
+  tab.click("Edit -lam in Bele")
+  expect tab.value("Meanings") == "s’asseoir"
+}
+
+test "a meaning with a semicolon in its parentheses is counted once" {
+  tab = open_tab("/")
+  rows = [
+    "brother (older; of a man),-tam,-lam",
+    "sister (older; of a man),-kis,-kis",
+    "dog,-bwa,-pen",
+    "tree; wood (dry; cut),-ti,-ri",
+  ]
+  paste_lists(tab, "meaning,Ama,Bele\n{rows.join("\n")}")
+  expect queue(tab).size == 4
+  judge(tab, "brother (older; of a man)", "Related")
+  judge(tab, "dog", "Unrelated")
+  go_to(tab, "Sets")
+  expect figures(tab) == ["50%, 1 shared, 1 different, 3 open"]
 }
