@@ -111,6 +111,7 @@ Drawn sessions of pasting, correcting and judging are checked against a plain mo
 - **Downloads.** The grid's CSV has a row for every two languages. In any CSV, a word that starts with a hyphen gets a ' before it, so that a spreadsheet doesn't take it for a formula.
 - **Alignments.** An accepted pair keeps the alignment that you saw. If one of its stems is changed later, it keeps its verdict and is lined up again by ear.
 - **Prefixes.** A hyphen marks the stem, even inside what would be one sound, as in m-bwa. A word that begins with a hyphen has no prefix. Otherwise, with several hyphens, the stem begins at the longest piece after the first, and in a tie at the later one, but never at a last piece of just one vowel. So ku-f-a has the stem f a. The rule has a limit: lamb-a and li-som-ele would get the stems a and ele, and have to be written -lamb-a and li-somele. If under a third of a new language's words have a hyphen, common Bantu prefixes are guessed, and marked as guesses. Suffixes stay in the stem.
+- **Meanings.** Two are the same if they differ only in case, in the kind or number of spaces between their words, or in the kind of apostrophe, which may be typed as an accent or a prime. Each is shown as it was typed. A semicolon parts two meanings, unless it's inside parentheses that are closed. There it parts nothing, even in a CSV with semicolons between its cells. A meaning that an earlier version cut in two stays so until that word's meanings are edited. Pasting the list again adds the whole meaning beside the parts.
 - **One word.** A form that's listed under several meanings is one word, and a number keeps two apart, as in ka and ka2. Two accepted pairs with the same stems, such as "tree" and "medicine", don't support each other. For a third they are two pairs, and one root.
 - **Plurals.** Two forms are a singular and its plural if they share a meaning and a stem, whatever its tones, and have the same number or none. One digit at the end is a number, so e-tak1 and bi-tak3 are two words, and several digits are tones. Only the first is pasted, in one paste or over several, and it takes the other's meanings, even those that come in a later paste. Both can still be listed, if they first came under different meanings, or after a correction or a new prefix. Then their accepted pairs with one partner count once, and the page says which isn't counted.
 - **Pasting.** A cell may have several words, and notes in parentheses. A word of over 40 characters is left out, and so are the pasted words of a meaning that would have over 12 in one language. A word with no hyphen takes a pasted one, but a paste never moves a hyphen, so write -mutu to say for good that a word has no prefix. The preview says when a word or a hyphen is left out for these reasons.

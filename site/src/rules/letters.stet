@@ -10,7 +10,6 @@ pub data Letter { written: Text, plain: Text, is_tied: Bool = false }
 pub const vowels = ["aeiouɛɔəɨʉɪʊɑæøœɤɯʌɐɒʏɘɵɜɞɶ", "ɚɝᵻᵿɩɷʚıᴀᴇꞷɿʅʮʯⱥɇυ"].join("")
 
 const nasals = "mnŋɲ"
-const apostrophes = "'’‘ʼꞌꞋ"
 const tone_accents = "\u{300}\u{301}\u{302}\u{304}\u{30b}\u{30c}\u{30d}\u{30f}\u{1dc4}\u{1dc5}\u{1dc6}\u{1dc7}\u{1dc8}\u{1dc9}"
 
 // These consonants can carry a tone, as any vowel can.
@@ -44,6 +43,8 @@ pub fn is_nasal(plain: Str) -> Bool {
 
 pub fn is_raised_nasal(c: Char) -> Bool { c is 'ᵐ' | 'ᶬ' | 'ⁿ' | 'ᶯ' | 'ᶮ' | 'ᵑ' | 'ᶰ' | 'ᴹ' | 'ᴺ' }
 
+pub fn is_apostrophe(c: Char) -> Bool { c is '\'' | '’' | '‘' | 'ʼ' | 'ꞌ' | 'Ꞌ' }
+
 fn is_tie_bar(c: Char) -> Bool { c is '\u{35c}' | '\u{361}' }
 
 // An accent, or a character that isn't seen.
@@ -54,7 +55,7 @@ fn takes_no_room(c: Char) -> Bool {
 type Role = base | attached | tone_accent | silent
 
 fn role_of(c: Char) -> Role {
-  if is_among(c, apostrophes) { return :base }
+  if is_apostrophe(c) { return :base }
   if is_among(c, tone_accents) { return :tone_accent }
   if is_tone_sign(c) { return :silent }
   if unicode.mark_category(c) is not none { return :attached }
@@ -64,7 +65,7 @@ fn role_of(c: Char) -> Role {
 
 // Cameroon's alphabets write the glottal stop as an apostrophe, and keyboards have several.
 pub fn plain_form(c: Char) -> Text {
-  if is_among(c, apostrophes) { "'" } else { "{meant_by(unicode.lower_char(c))}" }
+  if is_apostrophe(c) { "'" } else { "{meant_by(unicode.lower_char(c))}" }
 }
 
 // These lookalikes, most of them Greek or Cyrillic, get typed for letters that a keyboard lacks.

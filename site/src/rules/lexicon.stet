@@ -1,6 +1,6 @@
 // The words of the two languages that are being compared, each taken apart.
-import unicode
 import ./alignment { Link }
+import ./glosses
 import ./likeness
 import ./stems { Parts, Spelling }
 import ./study { Language, Pair, Seen, Study, Word }
@@ -44,7 +44,7 @@ pub spec fn Entry.is_read_from(self, word: Word, spelling: Spelling) -> Bool {
     and @parts == spelling.take_apart(word.form)
     and @stem_key == @parts.stem_key()
     and @number == stems.number_of(word.form)
-    and @meaning_keys == word.meanings.map(meaning => unicode.name_key(meaning))
+    and @meaning_keys == word.meanings.map(meaning => glosses.key(meaning))
 }
 
 pub fn entries(words: Map<Int, Word>, language_id: Int, language: Language) -> Map<Int, Entry> {
@@ -68,7 +68,7 @@ pub fn entries(words: Map<Int, Word>, language_id: Int, language: Language) -> M
       parts,
       stem_key: parts.stem_key(),
       number: stems.number_of(word.form),
-      meaning_keys: word.meanings.map(meaning => unicode.name_key(meaning)),
+      meaning_keys: word.meanings.map(meaning => glosses.key(meaning)),
     }
   }
 

@@ -1,15 +1,15 @@
 // Finds the pairs that are worth a linguist's time.
-import unicode
 import ./alignment { Match }
 import ./evidence { Table }
+import ./glosses
 import ./lexicon { Entry, Lexicon }
 import ./stems { Sound }
 import ./study { Pair }
 
-// Meanings are compared without regard to case or spacing.
+// They are spelled as the left word has them.
 pub fn shared_meanings(left: Entry, right: Entry) -> List<Text> {
   keys = Set.of(right.meaning_keys)
-  left.word.meanings.filter(meaning => keys.has(unicode.name_key(meaning)))
+  left.word.meanings.filter(meaning => keys.has(glosses.key(meaning)))
 }
 
 // Every pair whose words share a meaning, with the meanings that they share.
@@ -17,14 +17,14 @@ pub fn by_meaning(words: Lexicon) -> Map<Pair, Text> {
   var holders = Map<Text, List<Int>>()
   for id, entry in words.right {
     for meaning in entry.word.meanings {
-      holders.get_or_insert(unicode.name_key(meaning), []).push(id)
+      holders.get_or_insert(glosses.key(meaning), []).push(id)
     }
   }
 
   var pairs = Map<Pair, Text>()
   for id, left in words.left {
     for meaning in left.word.meanings {
-      for right in holders.get(unicode.name_key(meaning)) else [] {
+      for right in holders.get(glosses.key(meaning)) else [] {
         pair = Pair { left: id, right }
         if pairs.has(pair) { continue }
         pairs[pair] = shared_meanings(left, words.right[right]).join("; ")

@@ -1,16 +1,16 @@
 // What the words of every language mean, and which are singular and plural. No verdict changes it.
-import unicode
+import ./glosses
 import ./lexicon { Entry }
 import ./study { Language, Word }
 
 // Whether a word is of that language, and has the meaning with that key.
 pub spec fn is_holder(words: Map<Int, Word>, language: Int, key: Text, id: Int) -> Bool {
   word = words.get(id) else return false
-  word.language == language and any meaning in word.meanings { unicode.name_key(meaning) == key }
+  word.language == language and any meaning in word.meanings { glosses.key(meaning) == key }
 }
 
 spec fn have_keys(meanings: [Text]) -> Bool {
-  every meaning in meanings { unicode.name_key(meaning) returns _ }
+  every meaning in meanings { glosses.key(meaning) returns _ }
 }
 
 spec fn lists(index: Map<Text, Set<Int>>, key: Text, id: Int) -> Bool {
@@ -45,13 +45,13 @@ pub fn holders(words: Map<Int, Word>, language: Int) -> Map<Text, Set<Int>> {
           lists(found, key, other)
             == (lists(before, key, other)
               or (other == id
-                and any earlier in word.meanings[..i] { unicode.name_key(earlier) == key }))
+                and any earlier in word.meanings[..i] { glosses.key(earlier) == key }))
         }
       }
 
       invariant have_keys(word.meanings[..i])
 
-      found.get_or_insert(unicode.name_key(meaning), Set()).add(id)
+      found.get_or_insert(glosses.key(meaning), Set()).add(id)
     }
   }
 
@@ -139,7 +139,7 @@ fn with_synonyms(words: Map<Int, Word>, language: Int) -> Map<Int, Word> {
     synonyms_share_a_key(words[a], words[b])
     prove every meaning in words[a].meanings {
       every other in words[b].meanings {
-        lists(index, unicode.name_key(meaning), a) and lists(index, unicode.name_key(other), b)
+        lists(index, glosses.key(meaning), a) and lists(index, glosses.key(other), b)
       }
     }
   }
@@ -162,7 +162,7 @@ proof fn synonyms_share_a_key(a: Word, b: Word) {
   require study.share_a_meaning(a, b)
   require have_keys(a.meanings) and have_keys(b.meanings)
   claim any meaning in a.meanings {
-    any other in b.meanings { unicode.name_key(meaning) == unicode.name_key(other) }
+    any other in b.meanings { glosses.key(meaning) == glosses.key(other) }
   }
 }
 

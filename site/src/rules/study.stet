@@ -3,6 +3,7 @@
 import json { Json }
 import unicode
 import ./alignment { Link, Match }
+import ./glosses
 import ./letters { Letter }
 import ./lexicon
 import ./stems { OlderSpelling, Parts, Spelling }
@@ -346,7 +347,7 @@ spec fn share_a_stem(a: Word, b: Word, language: Language) -> Bool {
 pub spec fn share_a_meaning(a: Word, b: Word) -> Bool {
   opaque
   any meaning in a.meanings {
-    any other in b.meanings { unicode.name_key(meaning) == unicode.name_key(other) }
+    any other in b.meanings { glosses.key(meaning) == glosses.key(other) }
   }
 }
 

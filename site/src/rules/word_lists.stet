@@ -1,6 +1,7 @@
 // Reads pasted word lists, which have a row for each meaning and a column for each language.
 import csv
 import unicode
+import ./glosses
 import ./letters
 import ./stems { NumberedStem, Spelling }
 import ./study { Language, Study, Word }
@@ -30,7 +31,10 @@ pub fn read(pasted: Str, study: Study = Study()) -> Reading {
 
     // A spreadsheet's cell has no tab, so this is two stray quotes and all that lies between them.
     if rows.row.any(cell => cell.has('\t')) { return misquoted(rows.line) }
-    cells = rows.row.map(cell => Text(unicode.trim(cell)))
+    row = rows.row.map(cell => Text(cell))
+    cells = (if separator == ';' { with_notes_whole(row) } else { row }).map(
+      cell => Text(unicode.trim(cell))
+    )
     if cells.all(cell => cell.is_empty()) { continue }
     if has_header {
       reading.add_row(cells, rows.line)
@@ -111,7 +115,7 @@ fn WordList.drop_crowded_meanings(edit self, study: Study) -> List<Text> {
   }
 
   counts.retain((_, count) => count > most_words_for_a_meaning)
-  @words.retain(listed => not listed.meanings.any(meaning => counts.has(unicode.name_key(meaning))))
+  @words.retain(listed => not listed.meanings.any(meaning => counts.has(glosses.key(meaning))))
   counts.map(
     (
       meaning,
@@ -140,14 +144,31 @@ fn WordList.hyphens_left_out(self, study: Study) -> List<Text> {
 fn WordList.forms(self) -> List<Text> { @words.map(listed => listed.form) }
 
 fn meaning_keys(meanings: [Text]) -> Set<Text> {
-  Set.of(meanings.map(meaning => unicode.name_key(meaning)))
+  Set.of(meanings.map(meaning => glosses.key(meaning)))
 }
 
 pub fn meanings_in(cell: Str) -> List<Text> {
-  unicode
-    .split_where(cell, c => c == ';')
+  with_notes_whole(unicode.split_where(cell, c => c == ';').map(piece => Text(piece)))
     .map(meaning => Text(unicode.trim(meaning)))
     .filter(meaning => not meaning.is_empty())
+}
+
+// The pieces were cut at semicolons. This puts back each one that was inside parentheses.
+fn with_notes_whole(pieces: [Text]) -> List<Text> {
+  // `opened` has the place in `whole` of each parenthesis that's still open.
+  var whole = List<Text>(), opened = List<Size>()
+  for piece in pieces {
+    whole.push(piece)
+    for c in piece.chars {
+      if c == '(' { opened.push(whole.size - 1) }
+      if c == ')' and opened.pop() is some(first) {
+        rest = whole.split_off(first)
+        whole.push(rest.join(";"))
+      }
+    }
+  }
+
+  whole
 }
 
 // A cell may have several words, and notes in parentheses. A dash or a question mark is no word.
@@ -289,7 +310,7 @@ fn Index.add(edit self, form: Str, meanings: [Text], edit study: Study) {
   for meaning in meanings {
     invariant only_adds(study, old study)
 
-    edit holders = @holders.get_or_insert((stem, unicode.name_key(meaning)), [])
+    edit holders = @holders.get_or_insert((stem, glosses.key(meaning)), [])
     if holders.has(id) or (is_plural and not holders.is_empty()) { continue }
     holders.push(id)
     study.add_meaning(id, meaning)
@@ -309,7 +330,7 @@ fn Index.word_for(edit self, form: Str, meanings: [Text], edit study: Study) -> 
 
   stem = @spelling.numbered_stem(form)
   for meaning in meanings {
-    id = @holders.get((stem, unicode.name_key(meaning)))?.min() else continue
+    id = @holders.get((stem, glosses.key(meaning)))?.min() else continue
     study.add_plural(id, form)
     @singulars.get_or_insert(key, []).push(id)
     return id

@@ -17,7 +17,15 @@ pub view WordEditor(id: Int, word: Word) {
 
   fn save() {
     if @problem is not none { return }
-    saved.change_word(id, word_lists.forms_in(@form)[0], word_lists.meanings_in(@meanings))
+
+    // An older study may have a meaning in two parts, which pair the word with its partners.
+    meant = if @meanings == word.meaning() {
+      word.meanings
+    } else {
+      word_lists.meanings_in(@meanings)
+    }
+
+    saved.change_word(id, word_lists.forms_in(@form)[0], meant)
     screens.close_dialog()
   }
 

@@ -1,5 +1,6 @@
 import test_tabs { css, open_tab }
-import ../driving { go_to, heading, open_with, rows_of }
+import ../driving { go_to, heading, open_study, open_with, queue, rows_of }
+import ../rules/examples { row, study_of }
 
 with test_tabs
 
@@ -145,4 +146,30 @@ test "an editor doesn't write over what another tab has done to its word" {
   other.click("Edit tu in Ama")
   other.click("Remove")
   expect tab.count(css("dialog[open]")) == 0
+}
+
+test "a semicolon inside parentheses parts nothing in the editor" {
+  tab = open_with(["ear tu lu"])
+  go_to(tab, "Words")
+  for (word, meanings) in [
+    ("tu in Ama", "ear (left; outer)"), ("lu in Bele", "lip (left; outer)"),
+  ] {
+    tab.click("Edit {word}")
+    tab.type("Meanings", "hear; {meanings}")
+    tab.click("Save")
+  }
+
+  go_to(tab, "Queue")
+  expect heading(tab) == "‘hear’"
+}
+
+test "a meaning that was saved in two parts still pairs a word whose form is corrected" {
+  var older = study_of(["brother tam lam"])
+  older.change_word(row(0).left, "tam", ["brother (older", "of a man)"])
+  older.change_word(row(0).right, "lam", ["brother (older", "of a man)"])
+  tab = open_study(older)
+  tab.click("Edit tam in Ama")
+  tab.type("Word", "dam")
+  tab.click("Save")
+  expect queue(tab) == ["brother (older; of a man)"] and tab.is_visible("Edit dam in Ama")
 }

@@ -1,7 +1,7 @@
 // How words are written, wherever they appear.
 import locale
-import unicode
 import ../rules/comparison { Case }
+import ../rules/glosses
 import ../rules/lexicon { Entry }
 import ../rules/stems { Parts }
 import ../rules/study { Pair }
@@ -23,7 +23,7 @@ pub fn meanings_of(ids: [Int]) -> Text {
   var by_key = Map<Text, Text>()
   for id in ids {
     for meaning in saved.all_words[id].meanings {
-      _ = by_key.get_or_insert(unicode.name_key(meaning), meaning)
+      _ = by_key.get_or_insert(glosses.key(meaning), meaning)
     }
   }
 

@@ -1,8 +1,8 @@
 // The grid of every two languages, and the meanings behind each of its counts.
 import fields
-import unicode
 import extra/data_table { column }
 import widgets/dialog
+import ../rules/glosses
 import ../rules/vocabulary { Cell, Meaning, Sharing }
 import ../state/notebook { Sides }
 import ../state/saved
@@ -85,7 +85,7 @@ fn row_for(meaning: Meaning) -> MeaningRow {
   MeaningRow {
     key: meaning.key,
     meaning: saved.all_words[meaning.lefts[0]].meanings.first_where(
-      written => unicode.name_key(written) == meaning.key
+      written => glosses.key(written) == meaning.key
     ) else panic("a word is listed under its own meanings"),
     left: forms.listed(meaning.lefts),
     right: forms.listed(meaning.rights),
