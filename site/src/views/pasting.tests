@@ -153,3 +153,18 @@ test "a raised nasal is counted with its consonant, and not with the vowel befor
     "V1 First vowel|a|a|2 pairs", "V2 Later vowels|a|∅|2 pairs",
   ]
 }
+
+test "n/a and bare prefixes aren't words, and the preview names the prefixes" {
+  tab = open_tab("/")
+  rows = ["person,mu-/ba-ntu,mo-to/ba-", `head,"-tu, mu-/mi-",n/a`, "cook,lamb-/lemb-,N/A"]
+  tab.click("Paste word lists")
+  tab.type("Word lists", "meaning,Ama,Bele\n{rows.join("\n")}")
+  expect tab.texts(css(".previews small")) == ["4 new words", "1 new word"]
+  expect tab.texts(css(".problems li")) == ["These bare prefixes are left out: mu-, ba-, mi-."]
+  tab.click("Add to my lists")
+  expect queue(tab) == ["person"]
+  go_to(tab, "Words")
+  expect rows_of(tab, 3).sorted() == [
+    "cook|Ama|lamb-", "cook|Ama|lemb-", "head|Ama|-tu", "person|Ama|ba-ntu", "person|Bele|mo-to",
+  ]
+}
