@@ -329,3 +329,61 @@ test "no pastes give a meaning over 12 words in one language" (pastes: Pastes) {
     }
   }
 }
+
+table Piece     | text: Str  | marks_stem: Bool | ends_in_only_hyphen: Bool {
+  prefixed      | "ba-ntu"   | true             | false
+  unprefixed    | "-tu"      | true             | false
+  open_verb     | "ku-lamb-" | true             | false
+  clitic        | "a=kol"    | true             | false
+  plain         | "sak"      | false            | false
+  numbered_root | "lomb-2"   | false            | false
+  root          | "lemb-"    | false            | true
+  prefix        | "mu-"      | false            | true
+  dashed_prefix | "mì–"      | false            | true
+}
+
+type Pieces = List<Piece> where it.size <= 4
+
+test "a cell's words are all of its pieces but the bare prefixes, which are reported" (
+  cells: (Pieces, Pieces),
+  has_notes: Bool,
+) {
+  between = if has_notes { " (pl.), " } else { "/" }
+  texts = [cells.0, cells.1].map(cell => cell.map(piece => piece.text).join(between))
+  reading = read("x\tAma\tBele\near\t{texts.join("\t")}")
+  var words = List<Text>(), prefixes = Set<Text>()
+  for cell in [cells.0, cells.1] {
+    for piece in cell {
+      is_bare = piece.ends_in_only_hyphen and cell.any(other => other.marks_stem)
+      if is_bare { prefixes.add(piece.text) } else { words.push(piece.text) }
+    }
+  }
+
+  expect reading.lists.flat_map(list => list.forms()) == words
+  expect reading.problems
+    == if prefixes.is_empty() {
+      []
+    } else {
+      ["These bare prefixes are left out: {prefixes.keys().join(", ")}."]
+    }
+}
+
+test "any cell that's just n/a is read as an empty one" (are_missing: List<Bool>) {
+  var sheet = "_,Ama,Bele,_\near,-tam,-lam,_\nbow,-tik,_,_\nash,-kom,-rom,_"
+  for i, cell in ["Bele", "ear", "-tam", "-lam", "-tik", "ash", "-rom"] {
+    if are_missing.get(i) == true { sheet = sheet.replace(cell, "_") }
+  }
+
+  expect read(sheet.replace("_", each("n/a", "N/A", " N/a\u{a0}"))) == read(sheet.replace("_", ""))
+}
+
+test "n/a may have a note, but n and a can still be words" {
+  expect pasted("x,Ama\near,n/a (not asked)").is_empty()
+  expect pasted("x,Ama\near,n/a/o\nbow,na") == ["Ama n ear", "Ama a ear", "Ama o ear", "Ama na bow"]
+}
+
+test "a bare prefix that's already saved stays" {
+  var made = Study()
+  before = pasted_into(edit made, "x,Ama\nperson,mu-\nperson,ba-ntu")
+  expect before.size == 2 and pasted_into(edit made, "x,Ama\nperson,mu-/ba-ntu") == before
+}
