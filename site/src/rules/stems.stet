@@ -53,6 +53,15 @@ fn cut_at_spaces(text: Str) -> List<Str> { unicode.split_where(text, c => c.is_s
 
 pub fn has_hyphen(form: Str) -> Bool { cut_at_hyphens(form).size > 1 }
 
+// As ba-ntu and -tu have, and lamb- hasn't.
+pub fn has_hyphen_before_stem(form: Str) -> Bool {
+  cut_at_hyphens(form)[1..].any(piece => not letters.read(piece).is_empty())
+}
+
+pub fn ends_in_only_hyphen(form: Str) -> Bool {
+  cut_at_hyphens(form) is [_, rest] and word_key(rest).is_empty()
+}
+
 // Two forms with the same key are the same word, however they are hyphenated, spaced or typed.
 pub fn word_key(form: Str) -> Text {
   var spelled = ""

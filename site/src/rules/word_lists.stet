@@ -25,19 +25,17 @@ pub fn read(pasted: Str, study: Study = Study()) -> Reading {
   separator = if pasted.has('\t') { '\t' } else { csv.guess_separator(pasted) }
   text = csv.repair(pasted, separator, csv.Leniency { quotes: :allow_bare })
   var reading = Reading {}, rows = csv.reader(text, separator), has_header = false
+  var bare_prefixes = Set<Text>()
   loop {
     has_row = rows.next() catch error { return misquoted(error.line) }
     if not has_row { break }
 
     // A spreadsheet's cell has no tab, so this is two stray quotes and all that lies between them.
     if rows.row.any(cell => cell.has('\t')) { return misquoted(rows.line) }
-    row = rows.row.map(cell => Text(cell))
-    cells = (if separator == ';' { with_notes_whole(row) } else { row }).map(
-      cell => Text(unicode.trim(cell))
-    )
+    cells = cells_of(rows.row.map(cell => Text(cell)), separator)
     if cells.all(cell => cell.is_empty()) { continue }
     if has_header {
-      reading.add_row(cells, rows.line)
+      reading.add_row(cells, rows.line, edit bare_prefixes)
     } else if cells.size < 2 {
       return Reading {
         problems: [
@@ -48,6 +46,12 @@ pub fn read(pasted: Str, study: Study = Study()) -> Reading {
       reading.lists = cells[1..].map(language => WordList { language })
       has_header = true
     }
+  }
+
+  // A list may have one in every row, so they share a sentence, and hide no other problem.
+  if not bare_prefixes.is_empty() {
+    named = bare_prefixes.keys().map(prefix => unicode.truncate(prefix, 24)).join(", ")
+    reading.problems.insert(0, "These bare prefixes are left out: {named}.")
   }
 
   reading.lists = one_for_each_language(reading.lists)
@@ -64,10 +68,24 @@ fn misquoted(line: Size) -> Reading {
   Reading { problems: ["Line {line} can't be read. Check its quotation marks."] }
 }
 
-fn Reading.add_row(edit self, cells: [Text], line: Size) {
+fn cells_of(row: List<Text>, separator: u8) -> List<Text> {
+  whole = if separator == ';' { with_notes_whole(row) } else { row }
+  whole.map(cell => if says_missing(cell) { "" } else { Text(unicode.trim(cell)) })
+}
+
+fn says_missing(cell: Str) -> Bool { unicode.trim(cell).equals_no_case_ascii("n/a") }
+
+fn Reading.add_row(edit self, cells: [Text], line: Size, edit bare_prefixes: Set<Text>) {
   meanings = meanings_in(cells[0])
   for column, cell in cells[1..] {
-    for form in forms_in(cell) {
+    forms = forms_in(cell)
+    marks_a_stem = forms.any(form => stems.has_hyphen_before_stem(form))
+    for form in forms {
+      if marks_a_stem and stems.ends_in_only_hyphen(form) {
+        bare_prefixes.add(form)
+        continue
+      }
+
       problem = if (@lists.get(column)?.language else "").is_empty() {
         "is in a column with no language"
       } else if meanings.is_empty() {
@@ -171,7 +189,8 @@ fn with_notes_whole(pieces: [Text]) -> List<Text> {
   whole
 }
 
-// A cell may have several words, and notes in parentheses. A dash or a question mark is no word.
+// A cell may have several words, and notes in parentheses. A dash, a question mark or n/a is no
+// word.
 pub fn forms_in(cell: Str) -> List<Text> {
   var bare = "", depth = 0
   for c in cell.chars {
@@ -180,6 +199,7 @@ pub fn forms_in(cell: Str) -> List<Text> {
     if c == ')' and depth > 0 { depth -= 1 }
   }
 
+  if says_missing(bare) { return [] }
   unicode
     .split_where(bare, c => c is ',' | ';' | '/' | '~' | '\n')
     .map(form => unicode.nfc(unicode.trim(form)))
