@@ -96,8 +96,8 @@ Drawn sessions of pasting, correcting and judging are checked against a plain mo
 
 ## What it decides that the brief doesn't
 
-- **Places.** Correspondences are counted apart for a stem's first consonant (C1), first vowel (V1), later consonants (C2) and later vowels (V2). The page knows no other conditioning, so a real split can look irregular until it has a few examples. Tone is shown but never compared. An accent is tone on a vowel, a nasal, l, r, w or y, and elsewhere it's part of the letter, as it is in č and ř. The vowels are the IPA's, with some older signs, but y is a consonant in every language. A lookalike, such as Greek ε or η, is read as the ɛ or ŋ that it stands for.
-- **Sounds.** A new language starts with a list of common sounds of several letters, such as tsh, ŋkf, ɲdʒ and ŋgw, and with every vowel written twice. A language that's already saved keeps its list. A raised nasal straight before a consonant belongs to it, so taᵐba is t a ᵐb a, and taⁿ is t aⁿ. The list is matched as if there were no tie bars, and then each bar joins the letters under it, so nd͡ʒ and nt͡ɕ are one sound each. A sound with a bar is still counted apart from the same letters without one. In every language, a colon straight after a vowel and its accents is read as the length mark ː, and shown as it was typed, so ta:b and taːb are one word. Any other colon is ignored.
+- **Places.** Correspondences are counted apart for a stem's first consonant (C1), first vowel (V1), later consonants (C2) and later vowels (V2). The page knows no other conditioning, so a real split can look irregular until it has a few examples. Case is ignored. Tone is shown but never compared, though a raised H or L isn't read as tone. An accent is tone on a vowel, a nasal, l, r, w or y, and elsewhere it's part of the letter, as it is in č and ř. The vowels are the IPA's, with some older signs, but y is a consonant in every language. A lookalike, such as Greek ε or η, is read as the ɛ or ŋ that it stands for.
+- **Sounds.** A new language starts with a list of common sounds of several letters, such as tsh, ŋkf, ɲdʒ and ŋgw, and with every vowel written twice. A doubled nasal vowel, such as ãã, is one sound only if it's listed. A language that's already saved keeps its list. A raised nasal straight before a consonant belongs to it, so taᵐba is t a ᵐb a, and taⁿ is t aⁿ. The list is matched as if there were no tie bars, and then each bar joins the letters under it, so nd͡ʒ and nt͡ɕ are one sound each. A sound with a bar is still counted apart from the same letters without one. In every language, a colon straight after a vowel and its accents is read as the length mark ː, and shown as it was typed, so ta:b and taːb are one word. Any other colon is ignored.
 - **Older studies.** A study or a backup from an earlier version is read by the present rules, and keeps every word, verdict and loan. A plural that the new reading parts from a loan stays a loan. An accepted pair keeps its alignment if only a length mark or a raised nasal is read differently. If a stem has gained or lost a sound, as ku-f-a, nd͡ʒam and ma:tu have, the pair is lined up again by ear.
 - **Roots.** Some accepted pairs have as many roots as they have different stems, in whichever language they have fewer. So "tree" and "medicine" with the same stems are one root, and so is one word with two partners. Standings, rivals, the likely alignment, the fit, proposals and second looks all go by roots. Counts are of pairs, and the full table and the list behind a count say when there are fewer roots, as in "2 pairs, 1 root".
 - **Regular and irregular.** A column is regular if the other pairs that show it have two roots. It's irregular if one of its sounds has another partner at that place, by three roots to none or six to one. Of two rivals with as many roots, the first in the alphabet is named. The fit is a weighted average for ordering the queue, and isn't a probability.
@@ -114,7 +114,7 @@ Drawn sessions of pasting, correcting and judging are checked against a plain mo
 - **Meanings.** Two are the same if they differ only in case, in the kind or number of spaces between their words, or in the kind of apostrophe, which may be typed as an accent or a prime. Each is shown as it was typed. A semicolon parts two meanings, unless it's inside parentheses that are closed. There it parts nothing, even in a CSV with semicolons between its cells. A meaning that an earlier version cut in two stays so until that word's meanings are edited. Pasting the list again adds the whole meaning beside the parts.
 - **One word.** A form that's listed under several meanings is one word, and a number keeps two apart, as in ka and ka2. Two accepted pairs with the same stems, such as "tree" and "medicine", don't support each other. For a third they are two pairs, and one root.
 - **Plurals.** Two forms are a singular and its plural if they share a meaning and a stem, whatever its tones, and have the same number or none. One digit at the end is a number, so e-tak1 and bi-tak3 are two words, and several digits are tones. Only the first is pasted, in one paste or over several, and it takes the other's meanings, even those that come in a later paste. Both can still be listed, if they first came under different meanings, or after a correction or a new prefix. Then their accepted pairs with one partner count once, and the page says which isn't counted.
-- **Pasting.** A cell may have several words. A cell that's just n/a, in any case, is empty, and n/a with a note is no word either. If a cell has a word with a hyphen before its stem, any other piece whose only hyphen is at its end is a bare prefix, and is left out. So mu-/ba-ntu is one word, and lamb-/lemb- is two. Words that are already saved stay. A word of over 40 characters is left out, and so are the pasted words of a meaning that would have over 12 in one language. A word with no hyphen takes a pasted one, but a paste never moves a hyphen, so write -mutu to say for good that a word has no prefix. The preview says when a word, a bare prefix or a hyphen is left out for these reasons.
+- **Pasting.** A cell may have several words. Anything in parentheses there is a note, even inside a word, and nothing else is, so -ta(m)ba is -taba, and the letters of [sic] are sounds. Ditto marks between commas are read as CSV quotes, which join all that's between two of them into one cell. A cell that's just n/a, in any case, is empty, and n/a with a note is no word either. If a cell has a word with a hyphen before its stem, any other piece whose only hyphen is at its end is a bare prefix, and is left out. So mu-/ba-ntu is one word, and lamb-/lemb- is two. Words that are already saved stay. A word of over 40 characters is left out, and so are the pasted words of a meaning that would have over 12 in one language. A word with no hyphen takes a pasted one, but a paste never moves a hyphen, so write -mutu to say for good that a word has no prefix. The preview says when a word, a bare prefix or a hyphen is left out for these reasons.
 - **An unreadable save.** If the page can't read what the browser saved, it starts afresh and keeps the old text. A warning offers to download that text exactly as it was, and stays until you discard it and confirm. Each such text is kept by itself. If the browser has no room for both it and new work, the page says that the new work couldn't be saved, and saves it once the old text is discarded.
 - **Tabs.** Open tabs stay in step, and a change in one clears Undo in the others. An open editor keeps what's been typed, unless the change is to its own word or language. A tab that couldn't save keeps its changes until another tab saves. Then it gives them up, takes the other's work, and says so. A tab that has missed a save, as a frozen one may, catches up before it saves anything. It refuses a change, and says so, if that would replace something that it hadn't shown, or if the words that it was showing have changed.
 

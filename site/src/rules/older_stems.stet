@@ -11,9 +11,8 @@ pub fn OlderSpelling.new(prefixes: Str, sounds: Str) -> OlderSpelling {
 }
 
 pub fn OlderSpelling.stem_key(self, form: Str) -> Text {
-  pieces = cut_at_hyphens(form).map(
-    piece => cut_at_spaces(piece).flat_map(word => @spelling.grouped(older_letters(word)))
-  )
+  pieces = cut_at_hyphens(form)
+    .map(piece => cut_at_spaces(piece).flat_map(word => @spelling.grouped(older_letters(word))))
 
   stem = if pieces is [word] {
     word[@spelling.guess_prefix_size(word)..].list()
@@ -26,7 +25,9 @@ pub fn OlderSpelling.stem_key(self, form: Str) -> Text {
 
 // A full stop is ignored, but it keeps a raised nasal from the next consonant.
 fn older_letters(text: Str) -> List<Letter> {
-  word = letters.read(text.chars.map(c => if letters.is_raised_nasal(c) { "{c}." } else { "{c}" }).join(""))
+  word = letters.read(
+    text.chars.map(c => if letters.is_raised_nasal(c) { "{c}." } else { "{c}" }).join("")
+  )
   singles = sounds.find(word.map(letter => letter.plain), [])
   sounds.join_tied(singles, word.map(letter => letter.is_tied))
     .map(span => joined(word[span.start..span.end]))

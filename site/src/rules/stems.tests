@@ -352,3 +352,8 @@ test "a tie bar joins the letters under it, and cuts nothing" (word: TiedWord) {
   expect ends_in(tied.join(""))
     == ends_in(untied).filter(end => end == word.size or not word[end - 1].1)
 }
+
+test "a raised H or L isn't tone, and a doubled nasal vowel is one sound only if it's listed" {
+  expect Spelling("", "").take_apart("-TaᴴmEᴸ").stem_key() == "t aᴴ m eᴸ"
+  expect shown("-kããl") == "|k ã ã l" and shown("-kããl", known: "ãã") == "|k ãã l"
+}

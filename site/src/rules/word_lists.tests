@@ -387,3 +387,9 @@ test "a bare prefix that's already saved stays" {
   before = pasted_into(edit made, "x,Ama\nperson,mu-\nperson,ba-ntu")
   expect before.size == 2 and pasted_into(edit made, "x,Ama\nperson,mu-/ba-ntu") == before
 }
+
+test "only parentheses make a note, and ditto marks between commas are quotes" {
+  expect pasted("x,Ama\near,-ta(m)ba\nbow,-tik [sic]") == ["Ama -taba ear", "Ama -tik [sic] bow"]
+  expect pasted("x,Ama,Bele\nlobe,\",-lom\nbow,\",-lik")
+    == ["Ama -lom lobe", "Ama bow lobe", "Bele -lik lobe"]
+}
