@@ -16,9 +16,7 @@ pub fn shared_meanings(left: Entry, right: Entry) -> List<Text> {
 pub fn by_meaning(words: Lexicon) -> Map<Pair, Text> {
   var holders = Map<Text, List<Int>>()
   for id, entry in words.right {
-    for meaning in entry.word.meanings {
-      holders.get_or_insert(glosses.key(meaning), []).push(id)
-    }
+    for meaning in entry.word.meanings { holders.get_or_insert(glosses.key(meaning), []).push(id) }
   }
 
   var pairs = Map<Pair, Text>()

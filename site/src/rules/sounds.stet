@@ -72,7 +72,14 @@ pub fn join_tied(spans: [Span], is_tied: [Bool]) -> List<Span> {
     == spans.map(span => span.end).filter(end => end == is_tied.size or not is_tied[end - 1])
 
   var whole = List<Span>(), start: Size = 0
-  for span in spans {
+  for i, span in spans {
+    invariant covers(whole, start)
+    invariant if i > 0 {
+      start <= spans[i - 1].end and (i < spans.size or start == is_tied.size)
+    } else {
+      start == 0
+    }
+
     if span.end < is_tied.size and is_tied[span.end - 1] { continue }
     whole.push(Span { start, end: span.end })
     start = span.end
