@@ -26,7 +26,7 @@ For your own words, choose **Paste word lists** and copy them from a spreadsheet
 - **Sets** has the cognate sets and the grid of shared vocabulary. Open a set for its verdicts, or a count for its meanings.
 - **Files** downloads the verdicts, the table, the sets and the grid as CSV, and backs up your lists.
 
-A browser has room for roughly **17,000 verdicts**, beside 1,700 meanings in six languages. That was measured in Chromium, which holds about five million characters, with stems of four sounds. A verdict takes about 250 of them and a word about 80, so longer words or lists leave room for fewer. Once it's full, the page says that it couldn't save.
+A browser has room for roughly **12,000 verdicts** if half are unrelated, or 17,000 related ones, beside 1,700 meanings in six languages. That was measured in Chromium, which holds about five million characters, with stems of four sounds. A related verdict takes about 250 of them, an unrelated one about 400 and a word about 80, so longer words or lists leave room for fewer. Once it's full, the page says that it couldn't save.
 
 ## Expected stems
 
@@ -54,7 +54,7 @@ A related verdict joins two words, and a singular is joined to its listed plural
 
 **Borrowed words never support a correspondence.** It's proved that no pair in the table has a word that was ruled a loan, in any pair and against any language, or a singular or plural of one. It's proved that correcting a word or a language, pasting, and removing another word or language clear no loan, even one that's a loan only as a singular or plural. It's proved that the table has every other related pair, though two words count only once even if their plurals are accepted too. It's only tested that a form listed under two meanings becomes one word, and that a correction keeps no more loans than it has to.
 
-**Sounds written with several letters stay whole.** It's proved that letters are grouped from left to right into the longest listed sound, with none lost, that a tie bar only joins those sounds and never cuts one, that a word's prefix and stem are together just those sounds, and that every alignment has each sound of both stems in one column, whole and in order. Where the prefix ends is only tested, and so is which letter a raised one belongs to.
+**Sounds written with several letters stay whole.** It's proved that letters are grouped from left to right into the longest listed sound, with none lost, that tied letters then join those sounds and cut none, that a word's prefix and stem are together just those sounds, and that every alignment has each sound of both stems in one column, whole and in order. Where the prefix ends is only tested. So are which letter a raised one belongs to, which letters are tied, and that a letter matches the list without its tie bar.
 
 **Every count in the table leads to exactly the accepted pairs behind it.** It's proved that each count is the size of its list of pairs, and that the list has just the table's pairs that show the correspondence, each of them once. The same goes for the count on a pair's column, whose list leaves out just the pairs that share a word or a stem with it.
 
@@ -70,7 +70,7 @@ A related verdict joins two words, and a singular is joined to its listed plural
 
 **The expected stems change no verdict, count, fit or order in the queue.** This isn't proved. They're worked out as the card is drawn, no other rule reads them, and it's tested that clicking one changes nothing.
 
-**A tab never erases saved work that it hasn't shown.** It's proved that every save of a change comes after a call to catch up with other tabs. What that call does, and which changes are then refused, are only tested, for each kind of change. A browser has no lock on its storage, so if two tabs save at the same instant, one change can still be lost.
+**A tab never erases saved work that it hasn't shown.** It's proved that whatever saves a change has first made the call that catches up with other tabs. What that call does, and which changes are then refused, are only tested. A browser has no lock on its storage, so if two tabs save at the same instant, one change can still be lost.
 
 These are proved too:
 
@@ -92,7 +92,7 @@ The proofs begin once text has been read, and they end at what the page is given
 - **Scoring:** that the likely alignment is the best one, the weights in the fit, and recording which columns you had seen to be regular or irregular when you gave a verdict.
 - **The page:** that it hands the rules the present study, which list a click opens, and all of the drawing, downloading, saving, opening of older studies, undo and invented families.
 
-Drawn sessions of pasting, correcting and judging are checked against a plain model of the table and the expected stems, and drawn families of four languages against one of the sets, the implied pairs and the grid. A saved study or a backup is checked as it's read, and is refused if a verdict names a missing word. By hand, in Chromium, with 1,700 invented meanings and 1,000 verdicts, a verdict took about a tenth of a second. With 600 verdicts on less regular words, where thousands of pairs are proposed by chance, it took under half a second. With 1,700 meanings in six languages and up to 8,600 verdicts, a verdict took 0.14 to 0.2 s, of which the sets took under 0.01 s. Opening Sets took about 0.15 s, and accepting 900 implied pairs about 0.3 s. The expected stems add under 0.01 s to a card. With 17,000 verdicts, a verdict took 0.4 s.
+Drawn sessions of pasting, correcting and judging are checked against a plain model of the table and the expected stems, and drawn families of four languages against one of the sets, the implied pairs and the grid. A saved study or a backup is checked as it's read, and is refused if a verdict names a missing word. By hand, in Chromium, with 1,700 invented meanings and 1,000 verdicts, a verdict took about a tenth of a second. With 600 verdicts on less regular words, where thousands of pairs are proposed by chance, it took under half a second. With 1,700 meanings in six languages and up to 8,600 verdicts, a verdict took 0.14 to 0.2 s, of which the sets took under 0.01 s. Opening Sets took about 0.15 s, and accepting 900 implied pairs about 0.3 s. The expected stems add under 0.01 s to a card. With 17,000 verdicts, a verdict took 0.4 s. An older study of six such languages takes up to half a second longer to open, until it's next saved.
 
 ## What it decides that the brief doesn't
 

@@ -1,5 +1,7 @@
 # Reviews
 
+Bugs 1, 2, 4, 6, 8 and 9 have since been fixed, and the owner has settled every question, as README.md now says. The other bugs are open.
+
 ## 2027-01-09, at f6a21d0
 
 I read the rules, the state and the views, and drove the page in test tabs, mostly in Chromium. I tried the ticket's cases, ties, short stems, sounds at different places, odd spellings and hyphens, several kinds of CSV, pasting twice, a backup that was whole or cut short, Undo and Redo after restoring one, two tabs, full storage, keys with a dialog open, a phone's width, 400 random steps, 120 languages, and 14,000 verdicts. I saw no panic or stall, and no saved work was lost.
