@@ -1,6 +1,6 @@
 import ../rules/assessment
-import ../rules/comparison { Case, Comparison }
-import ../rules/examples { cognates_of, lexicon_of }
+import ../rules/comparison { Case }
+import ../rules/examples { comparison_of, lexicon_of }
 import ../rules/proposals
 import ../rules/study { Pair, Ruling, Verdict }
 
@@ -30,10 +30,9 @@ test "every inherited word is its root, after its language's laws" {
 // Works through the queue of the first two languages, and returns each pair in its turn.
 fn play(edit family: Family, judge: fn(Case, Verdict) -> Verdict) -> List<Case> {
   words = lexicon_of(family.study)
-  meanings = proposals.by_meaning(words)
   var turns = List<Case>()
   loop {
-    compared = Comparison(family.study, words, meanings, cognates_of(family.study))
+    compared = comparison_of(family.study)
     next = compared.queue.first() else return turns
     verdict =
       judge(next, family.history.truth_about(next.pair) else panic("each word has an origin"))
@@ -86,7 +85,7 @@ test "the search by sound finds just what assessing every word against every oth
   accepted =
     meanings.keys().filter(pair => family.history.truth_about(pair) is some(:related))[..45]
   for pair in accepted { family.study.rule(pair, Ruling { verdict: :related }) }
-  compared = Comparison(family.study, words, meanings, cognates_of(family.study))
+  compared = comparison_of(family.study)
 
   var expected = Set<Pair>()
   for _, left in words.left {

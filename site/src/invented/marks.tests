@@ -1,5 +1,4 @@
-import ../rules/examples { cognates_of, lexicon_of, row, study_of }
-import ../rules/proposals
+import ../rules/examples { comparison_of, lexicon_of, row, study_of }
 import ./history { Law, Origin }
 
 test "verdicts and laws are marked against the history" {
@@ -20,14 +19,7 @@ test "verdicts and laws are marked against the history" {
     Law { place: :first_consonant, ancestor: "d", outcomes: ["t", "l"] },
     Law { place: :first_vowel, ancestor: "a", outcomes: ["a", "∅"] },
   ]
-  words = lexicon_of(made)
-  marked = of(
-    History { origins, laws },
-    Comparison(made, words, proposals.by_meaning(words), cognates_of(made)),
-    words,
-    0,
-    1,
-  )
+  marked = of(History { origins, laws }, comparison_of(made), lexicon_of(made), 0, 1)
   expect (marked.right, marked.relatives_found, marked.relatives) == (3, 2, 3)
   expect marked.mistakes == [Mistake { pair: row(2), given: :related, truth: :borrowed }]
   expect marked.laws.map(law => (law.shown.right, law.is_found))

@@ -1,21 +1,16 @@
-import ./examples { cognates_of, family_of, lexicon_of, row, study_of }
-
-fn compared(made: Study) -> Comparison {
-  words = lexicon_of(made)
-  Comparison(made, words, proposals.by_meaning(words), cognates_of(made))
-}
+import ./examples { comparison_of, family_of, lexicon_of, row, study_of }
 
 fn queue_of(made: Study) -> List<Text> {
-  compared(made).queue
+  comparison_of(made).queue
     .map(found => "{made.words[found.pair.left].form} {made.words[found.pair.right].form}")
 }
 
 // Gives a verdict as the page does, and returns what it did.
 fn rule(edit made: Study, pair: Pair, verdict: Verdict) -> Effect {
-  before = compared(made)
+  before = comparison_of(made)
   found = before.find(pair) else panic("that pair isn't in the comparison")
   made.rule(pair, before.ruling_for(pair, verdict, found.assessment.links, lexicon_of(made)))
-  Effect.between(before, compared(made))
+  Effect.between(before, comparison_of(made))
 }
 
 test "accepting pairs lifts a less obvious one over a lookalike" {
@@ -60,7 +55,7 @@ test "a pair with different meanings waits behind a slightly worse one with the 
     "ash tom lom",
   ])
   expect queue_of(made)[..2] == ["tom lom", "tam lam"]
-  expect compared(made).queue[..2].map(found => found.assessment.fit) == [82, 90]
+  expect comparison_of(made).queue[..2].map(found => found.assessment.fit) == [82, 90]
 }
 
 test "of two pairs that fit equally well, the longer comes first" {
@@ -110,10 +105,10 @@ test "giving a verdict never changes the pair's own assessment, or brings it bac
   made = study_of(
     rows.map(it => "{it.meaning.name} {it.left.name} {it.right.name} {it.verdict?.name else ""}")
   )
-  for before in compared(made).queue {
+  for before in comparison_of(made).queue {
     var changed = copy made
     _ = rule(edit changed, before.pair, verdict)
-    comparison = compared(changed)
+    comparison = comparison_of(changed)
     expect not comparison.queue.any(found => found.pair == before.pair)
     after = comparison.find(before.pair) else panic("a ruled pair is kept")
     if before.ruling is none { expect after.assessment == before.assessment }
@@ -141,5 +136,5 @@ test "implied pairs come after a second look and before the rest, by fit alone" 
     ],
   )
   expect queue_of(made) == ["-ti -tii", "-pem -pɛm", "-pob -pɔb", "-mam -mam"]
-  expect compared(made).queue[1..].map(found => found.assessment.fit) == [60, 55, 69]
+  expect comparison_of(made).queue[1..].map(found => found.assessment.fit) == [60, 55, 69]
 }

@@ -1,6 +1,8 @@
-// Small studies for the other tests.
+// Small studies for the other tests, and what the page would work out from them.
 import ./cognates { Cognates }
+import ./comparison { Comparison }
 import ./lexicon { Lexicon }
+import ./proposals
 import ./senses
 import ./stems
 import ./study { Language, Pair, Ruling, Study, Verdict, Word }
@@ -28,10 +30,15 @@ pub fn study_of(rows: [Text]) -> Study {
 // The pair on one of those rows.
 pub fn row(index: Int) -> Pair { Pair { left: 2 + 2 * index, right: 3 + 2 * index } }
 
-// Of the first two languages.
-pub fn lexicon_of(made: Study) -> Lexicon {
+// `left` and `right` are the places of two languages, counted from the first that was added.
+pub fn lexicon_of(made: Study, left: Int = 0, right: Int = 1) -> Lexicon {
   ids = made.languages.keys()
-  Lexicon(made.words, made.languages, ids[0], ids[1])
+  Lexicon(made.words, made.languages, ids[left], ids[right])
+}
+
+pub fn comparison_of(made: Study, left: Int = 0, right: Int = 1) -> Comparison {
+  words = lexicon_of(made, left: left, right: right)
+  Comparison(made, words, proposals.by_meaning(words), cognates_of(made))
 }
 
 pub fn cognates_of(made: Study) -> Cognates {
@@ -77,4 +84,9 @@ pub fn five_meanings() -> Study {
       "-bwa -mus unrelated",
     ],
   )
+}
+
+// The choice that a drawn number stands for, if there are any.
+pub fn one_of<T: Copy>(choices: [T], index: u8) -> T? {
+  choices.get(Int(index) % max(1, choices.size))
 }

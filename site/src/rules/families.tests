@@ -1,9 +1,9 @@
 // Drawn families of four languages, checked after each step against a plain model of README.md's
 // rules on sets. The model calls none of the code under test.
 import ./cognates { Cognates }
-import ./comparison { Comparison }
-import ./examples { cognates_of }
-import ./lexicon { Lexicon }
+import ./comparison
+import ./examples { cognates_of, comparison_of, one_of }
+import ./lexicon
 import ./proposals
 import ./study { Language, Loan, Pair, Ruling, Study, Verdict, Word }
 import ./vocabulary { Sharing }
@@ -34,8 +34,6 @@ type Step =
 
 data Family { words: List<(Tongue, Form, Meanings)>, accepted: List<u8>, steps: List<Step> }
   where words.size <= 9 and accepted.size <= 5 and steps.size <= 10
-
-fn one_of<T: Copy>(choices: [T], index: u8) -> T? { choices.get(Int(index) % max(1, choices.size)) }
 
 fn listed(meanings: Meanings) -> List<Text> { meanings.text.words().list().map(it => Text(it)) }
 
@@ -139,9 +137,8 @@ fn Model.expect_sets(self, found: Cognates) {
   )
 }
 
-fn Model.expect_queue(self, found: Cognates, left: Int, right: Int) {
-  words = Lexicon(@made.words, @made.languages, left, right)
-  compared = Comparison(@made, words, proposals.by_meaning(words), found)
+fn Model.expect_queue(self, left: Int, right: Int) {
+  compared = comparison_of(@made, left: left, right: right)
   implied = all_pairs(@made).filter(
     pair => (@made.words[pair.left].language, @made.words[pair.right].language) == (left, right)
       and not @made.rulings.has(pair)
@@ -198,6 +195,6 @@ test "the sets and all that follows from them agree with a plain model" (family:
     (model, found) = (model_of(made), cognates_of(made))
     model.expect_sets(found)
     model.expect_grid(found)
-    for (left, right) in [(0, 1), (0, 3), (1, 2)] { model.expect_queue(found, left, right) }
+    for (left, right) in [(0, 1), (0, 3), (1, 2)] { model.expect_queue(left, right) }
   }
 }

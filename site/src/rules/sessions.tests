@@ -1,7 +1,7 @@
 // Drawn sessions of pasting, correcting and judging, checked after each step against a plain model
 // of README.md's rules. The model reads the words as text, and calls none of the code under test.
-import ./comparison { Comparison }
-import ./examples { cognates_of, lexicon_of }
+import ./comparison
+import ./examples { comparison_of, lexicon_of, one_of }
 import ./expectations
 import ./proposals
 import ./study { Language, Loan, Pair, Ruling, Study, Verdict, Word }
@@ -34,20 +34,13 @@ type Step =
 data Session { first: List<(Meaning, Form, Form)>, steps: List<Step> }
   where first.size <= 6 and steps.size <= 14
 
-fn compared(made: Study) -> Comparison {
-  words = lexicon_of(made)
-  Comparison(made, words, proposals.by_meaning(words), cognates_of(made))
-}
-
-fn one_of<T: Copy>(choices: [T], index: u8) -> T? { choices.get(Int(index) % max(1, choices.size)) }
-
 fn paste(edit made: Study, row: Str) {
   for list in word_lists.read("x,Ama,Bele,Cho\n{row}", made).lists { _ = list.add_to(edit made) }
 }
 
 // Gives a verdict as the page does.
 fn judge(edit made: Study, index: u8, verdict: Verdict, loan: Loan) {
-  before = compared(made)
+  before = comparison_of(made)
   found = one_of(before.queue + before.ruled, index) else return
   ruling = before.ruling_for(found.pair, verdict, found.assessment.links, lexicon_of(made))
   made.rule(found.pair, Ruling { ..ruling, loan })
@@ -162,7 +155,7 @@ fn sound_in(made: Study, pair: Pair, language: Int, at: Int) -> Text {
 }
 
 fn expect_the_model(made: Study) {
-  shown = compared(made)
+  shown = comparison_of(made)
   words = lexicon_of(made)
   counted = counted_pairs(made)
   counts = tallies.of(shown.table)

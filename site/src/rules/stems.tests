@@ -1,3 +1,5 @@
+import ./examples { one_of }
+
 // Writes a form as "prefix|s t e m".
 fn shown(form: Str, prefixes: Str = usual_prefixes, known: Str = usual_sounds) -> Text {
   parts = Spelling(prefixes, known).take_apart(form)
@@ -308,12 +310,12 @@ const nuclei: List<Text> = ["a", "ɛ́", "uu", "iː", "o:", "ã"]
 data Syllable { nasal: u8?, consonant: u8, ties: u8, is_rounded: Bool, vowel: u8 }
 type Syllables = List<Syllable> where it.size <= 4
 
-fn one_of(choices: [Text], index: u8) -> Text { choices[Int(index) % choices.size] }
-
 fn Syllable.sounds(self) -> List<Text> {
   consonants = "b d g k s l w ɗ {usual_sounds}".words().list().map(it => Text(it))
   consonant = one_of(consonants.filter(it => not letters.is_vowel(it)), @consonant)
-  var onset = @nasal.map(index => one_of(raised_nasals, index)) else ""
+    else panic("there are consonants")
+  var onset =
+    @nasal.map(index => one_of(raised_nasals, index) else panic("there are nasals")) else ""
   for i, letter in consonant.chars.map(c => "{c}") {
     if i > 0 and (@ties >> i) & 1 == 1 {
       onset.add(if @ties > 127 { "\u{35c}" } else { "\u{361}" })
@@ -323,7 +325,7 @@ fn Syllable.sounds(self) -> List<Text> {
   }
 
   if @is_rounded { onset.add("ʷ") }
-  [onset, unicode.nfc(one_of(nuclei, @vowel))]
+  [onset, unicode.nfc(one_of(nuclei, @vowel) else panic("there are vowels"))]
 }
 
 test "a word is read as the sounds that it was put together from" (word: Syllables) {
