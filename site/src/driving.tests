@@ -5,8 +5,8 @@ import ./rules/examples
 import ./rules/study { Study }
 import ./state/notebook { Notebook }
 
-// Opens the page on a study of the linguist's own, with rows as for `examples.study_of`.
-pub fn open_with(rows: [Text]) -> BrowserTab { open_study(examples.study_of(rows)) }
+// Opens the page on a study of the linguist's own, with rows as for `examples.from_spaced_rows`.
+pub fn open_with(rows: [Text]) -> BrowserTab { open_study(examples.from_spaced_rows(rows)) }
 
 pub fn open_study(own: Study) -> BrowserTab {
   tab = open_blank_tab()

@@ -1,8 +1,8 @@
-import ../rules/examples { comparison_of, lexicon_of, row, study_of }
+import ../rules/examples { comparison_of, from_spaced_rows, lexicon_of, row }
 import ./history { Law, Origin }
 
 test "verdicts and laws are marked against the history" {
-  made = study_of([
+  made = from_spaced_rows([
     "bow ta l related",
     "ear tu lu related",
     "tea ti li related",

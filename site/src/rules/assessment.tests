@@ -1,4 +1,4 @@
-import ./examples { lexicon_of, row, study_of }
+import ./examples { from_spaced_rows, lexicon_of, row }
 import ./study { Verdict }
 
 // Between them, these make t : l, a : a and k : g regular.
@@ -6,7 +6,7 @@ const accepted: List<Text> = ["bow tak lag related", "ear tuk lug related", "ash
 
 // Assesses the first row.
 fn assessed(first: Text, others: [Text] = []) -> Assessment {
-  made = study_of([first] + others)
+  made = from_spaced_rows([first] + others)
   words = lexicon_of(made)
   table = Table(made, words)
   (left, right) = (words.left[row(0).left], words.right[row(0).right])

@@ -1,4 +1,4 @@
-import ./examples { cognates_of, family_of, give, id_of, pair_of }
+import ./examples { cognates_of, from_csv_rows, give, id_of, pair_of }
 import ./study { Ruling }
 
 fn sets_of(made: Study) -> List<Text> {
@@ -12,7 +12,7 @@ fn sets_of(made: Study) -> List<Text> {
 const ear: List<Text> = ["ear,-tom,-lom,-rum"]
 
 test "a chain of related verdicts makes one set, until a link is withdrawn" {
-  var made = family_of(ear, ["-tom -lom related", "-lom -rum related"])
+  var made = from_csv_rows(ear, ["-tom -lom related", "-lom -rum related"])
   expect sets_of(made) == ["-tom -lom -rum"]
   made.withdraw(pair_of(made, "-lom", "-rum"))
   expect sets_of(made) == ["-tom -lom"]
@@ -21,7 +21,7 @@ test "a chain of related verdicts makes one set, until a link is withdrawn" {
 test "an unrelated verdict within a set is a conflict, in any order" {
   verdicts: List<Text> = ["-tom -lom related", "-lom -rum related", "-tom -rum unrelated"]
   order = each([0, 1, 2], [0, 2, 1], [1, 0, 2], [1, 2, 0], [2, 0, 1], [2, 1, 0])
-  var made = family_of(ear, order[..2].map(i => verdicts[i]))
+  var made = from_csv_rows(ear, order[..2].map(i => verdicts[i]))
   expect cognates_of(made).conflicts.is_empty()
   give(edit made, verdicts[order[2]])
   expect sets_of(made) == ["-tom -lom -rum !"]
@@ -31,7 +31,7 @@ test "an unrelated verdict within a set is a conflict, in any order" {
 }
 
 test "no chain passes through a loan" {
-  var made = family_of(
+  var made = from_csv_rows(
     ["book,-kalat,-karat,-kalad,-karati"],
     verdicts: ["-kalat -karat related", "-karat -kalad related", "-karat -karati borrowed"],
     languages: "Ama,Bele,Cuma,Duma",
@@ -48,15 +48,15 @@ const letters: List<Text> = [
 ]
 
 test "a singular is joined to its plural for as long as they share a meaning" {
-  expect sets_of(family_of(letters)).is_empty()
-  var made = family_of(letters, ["e-kalat -kalata related", "bi-kalat ma-karad related"])
+  expect sets_of(from_csv_rows(letters)).is_empty()
+  var made = from_csv_rows(letters, ["e-kalat -kalata related", "bi-kalat ma-karad related"])
   expect sets_of(made) == ["e-kalat bi-kalat -kalata ma-karad"]
   made.change_word(id_of(made, "bi-kalat"), "bi-kalat", ["paper"])
   expect sets_of(made) == ["e-kalat -kalata", "bi-kalat ma-karad"]
 }
 
 test "a loan's plural is in no set, even once the two are parted" {
-  var made = family_of(letters, ["e-kalat -kalata borrowed", "bi-kalat ma-karad related"])
+  var made = from_csv_rows(letters, ["e-kalat -kalata borrowed", "bi-kalat ma-karad related"])
   expect sets_of(made).is_empty()
   made.change_word(id_of(made, "bi-kalat"), "bi-kalat", ["paper"])
   expect sets_of(made).is_empty()

@@ -1,4 +1,4 @@
-import ./examples { comparison_of, family_of, lexicon_of, row, study_of }
+import ./examples { comparison_of, from_csv_rows, from_spaced_rows, lexicon_of, row }
 
 fn queue_of(made: Study) -> List<Text> {
   comparison_of(made).queue
@@ -14,7 +14,8 @@ fn rule(edit made: Study, pair: Pair, verdict: Verdict) -> Effect {
 }
 
 test "accepting pairs lifts a less obvious one over a lookalike" {
-  var made = study_of(["bow tak lag", "ear tuk lug", "cow pob pɔb", "ash tok log", "sky bi mu"])
+  var made =
+    from_spaced_rows(["bow tak lag", "ear tuk lug", "cow pob pɔb", "ash tok log", "sky bi mu"])
   expect queue_of(made) == ["pob pɔb", "tak lag", "tuk lug", "tok log", "bi mu"]
   first = rule(edit made, row(0), :related)
   expect queue_of(made) == ["tuk lug", "tok log", "pob pɔb", "bi mu"]
@@ -26,7 +27,7 @@ test "accepting pairs lifts a less obvious one over a lookalike" {
 }
 
 test "a relative with another meaning is proposed once its every sound is regular" {
-  var made = study_of([
+  var made = from_spaced_rows([
     "bow taka lag related",
     "ear tuka lug related",
     "sun tama mi",
@@ -45,7 +46,7 @@ test "a relative with another meaning is proposed once its every sound is regula
 }
 
 test "a pair with different meanings waits behind a slightly worse one with the same" {
-  made = study_of([
+  made = from_spaced_rows([
     "bow tak lag related",
     "ear tuk lug related",
     "fat mam mam related",
@@ -59,11 +60,11 @@ test "a pair with different meanings waits behind a slightly worse one with the 
 }
 
 test "of two pairs that fit equally well, the longer comes first" {
-  expect queue_of(study_of(["bow ta ta", "ear kubi kubi"])) == ["kubi kubi", "ta ta"]
+  expect queue_of(from_spaced_rows(["bow ta ta", "ear kubi kubi"])) == ["kubi kubi", "ta ta"]
 }
 
 test "a sound that only the right-hand language has is predicted too" {
-  made = study_of([
+  made = from_spaced_rows([
     "bow lag taka related",
     "ear lug tuka related",
     "eel gal kata related",
@@ -75,7 +76,8 @@ test "a sound that only the right-hand language has is predicted too" {
 }
 
 test "a verdict comes back when it turns irregular, and stays settled once it's given again" {
-  var made = study_of(["tea ti ti", "bow tak lag", "ear tuk lug", "ash tom lom", "sky bi mu"])
+  var made =
+    from_spaced_rows(["tea ti ti", "bow tak lag", "ear tuk lug", "ash tom lom", "sky bi mu"])
   for index in 0..3 {
     expect rule(edit made, row(index), :related).brought_back.is_empty()
   }
@@ -87,7 +89,7 @@ test "a verdict comes back when it turns irregular, and stays settled once it's 
 }
 
 test "every word of one meaning is paired with every other, whatever its case" {
-  made = study_of(["Arm boko wo", "arm  koko mo"])
+  made = from_spaced_rows(["Arm boko wo", "arm  koko mo"])
   expect queue_of(made).sorted() == ["boko mo", "boko wo", "koko mo", "koko wo"]
 }
 
@@ -102,7 +104,7 @@ test "giving a verdict never changes the pair's own assessment, or brings it bac
   verdict: Verdict,
 ) {
   set_time_limit(5m)
-  made = study_of(
+  made = from_spaced_rows(
     rows.map(it => "{it.meaning.name} {it.left.name} {it.right.name} {it.verdict?.name else ""}")
   )
   for before in comparison_of(made).queue {
@@ -116,7 +118,7 @@ test "giving a verdict never changes the pair's own assessment, or brings it bac
 }
 
 test "one root brings up no proposal and no second look" {
-  made = study_of([
+  made = from_spaced_rows([
     "tree mu-tak e-lag related", "medicine bu-tak o-lag related", "stick li-tak a-lag related",
     "fat mam mam related", "egg kum kum related", "sun tam mi", "day bo lam",
     "tea ti ti related", "ash tum lum unrelated",
@@ -125,7 +127,7 @@ test "one root brings up no proposal and no second look" {
 }
 
 test "implied pairs come after a second look and before the rest, by fit alone" {
-  made = family_of(
+  made = from_csv_rows(
     [
       "tea,-ti,-tii,", "bow,-tak,-lag,", "ear,-tuk,-lug,", "ash,-tom,-lom,", "fat,-mam,-mam,",
       "sky,-pob,-pɔb,-bun", "sun,-pem,,-pan", "day,,-pɛm,-pan",

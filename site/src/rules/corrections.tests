@@ -1,7 +1,7 @@
-import ./examples { row, study_of }
+import ./examples { from_spaced_rows, row }
 
 fn problem_with(form: Str) -> Text? {
-  problem_with_word(study_of(["ear tu lu", "bow mu-ta' la"]), row(0).left, form, "ear")
+  problem_with_word(from_spaced_rows(["ear tu lu", "bow mu-ta' la"]), row(0).left, form, "ear")
 }
 
 test "a word may keep its form, or take one from another language" {
@@ -19,7 +19,7 @@ test "a corrected word can have 40 characters, and no more" {
 }
 
 test "a word can't become a copy of a plural that was left out" {
-  var made = study_of(["ear tu lu", "book e-kalat kalad"])
+  var made = from_spaced_rows(["ear tu lu", "book e-kalat kalad"])
   made.add_plural(row(1).left, "bi-kalat")
   expect problem_with_word(made, row(0).left, each("bi-kalat", "Bikalat"), "ear") is some(problem)
     and problem.starts_with("That word is already listed, as a form of e-kalat.")

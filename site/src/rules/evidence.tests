@@ -1,5 +1,5 @@
 import ./alignment { Link }
-import ./examples { lexicon_of, row, study_of }
+import ./examples { from_spaced_rows, lexicon_of, row }
 import ./study { Language, Seen, Word }
 import ./word_lists
 
@@ -12,7 +12,7 @@ fn pairs_behind(made: Study, shown: Match) -> List<Pair> {
 }
 
 test "only related pairs are counted, and prefixes aren't" {
-  made = study_of([
+  made = from_spaced_rows([
     "ear ta-tu la-lu related", "bow ta la borrowed", "head to lo unrelated", "tree ti li",
     "dog ta-ku la-ku related", "five tanu lan related",
   ])
@@ -20,13 +20,13 @@ test "only related pairs are counted, and prefixes aren't" {
 }
 
 test "a pair counts once, however often it shows a correspondence" {
-  made = study_of(["three katata kalala related"])
+  made = from_spaced_rows(["three katata kalala related"])
   expect pairs_behind(made, Match { ..t_to_l, place: :later_consonant }) == [row(0)]
   expect pairs_behind(made, t_to_l).is_empty()
 }
 
 test "a word that's borrowed from a third language stops counting, unless it was the lender" {
-  var made = study_of(["ear tu lu related"])
+  var made = from_spaced_rows(["ear tu lu related"])
   third = made.add_language(Language { name: "Cho", prefixes: "", sounds: "" })
   loan = Pair {
     left: row(0).right,
@@ -46,12 +46,12 @@ test "a loan's plural is a loan too, but a word that only sounds like it isn't" 
     ("book bi-talak2 dalag", true),
     ("drum bi-talak dalag", true),
   )
-  made = study_of(["book e-talak talag borrowed", "{other} related"])
+  made = from_spaced_rows(["book e-talak talag borrowed", "{other} related"])
   expect table_of(made).witnesses.size == if is_counted { 1 } else { 0 }
 }
 
 test "the lender's plural still counts, once the loan is named" {
-  var made = study_of(["book e-tak e-tak", "book bi-dak bi-tak related"])
+  var made = from_spaced_rows(["book e-tak e-tak", "book bi-dak bi-tak related"])
   made.rule(row(0), Ruling { verdict: :borrowed, loan: :left })
   expect table_of(made).witnesses.size == 1
   made.rule(row(0), Ruling { verdict: :borrowed, loan: :right })
@@ -59,7 +59,8 @@ test "the lender's plural still counts, once the loan is named" {
 }
 
 test "a singular and a plural that are both accepted count once, as the first listed" {
-  var made = study_of(["bow mu-tak e-lag", "bow mi-ták bi-lag related", "arc bu-tak e-lag related"])
+  var made =
+    from_spaced_rows(["bow mu-tak e-lag", "bow mi-ták bi-lag related", "arc bu-tak e-lag related"])
   expect pairs_behind(made, t_to_l) == [row(1), row(2)]
   for pair in [Pair { left: row(1).left, right: row(0).right }, row(0)] {
     made.rule(pair, Ruling { verdict: :related })
@@ -69,7 +70,7 @@ test "a singular and a plural that are both accepted count once, as the first li
 }
 
 test "a pair gets no support from itself, or from a pair with one of its stems" {
-  table = table_of(study_of([
+  table = table_of(from_spaced_rows([
     "tree mu-ti e-le related",
     "medicine bu-tí bi-li related",
     "ear tu lu related",
@@ -82,7 +83,7 @@ test "a pair gets no support from itself, or from a pair with one of its stems" 
 }
 
 test "an accepted pair keeps its alignment until a stem changes" {
-  var made = study_of(["ear kata la"])
+  var made = from_spaced_rows(["ear kata la"])
   links = [Link { left: 0, right: 0 }, Link { left: 1, right: 1 }]
   made.rule(row(0), Ruling {
     verdict: :related,
@@ -95,13 +96,13 @@ test "an accepted pair keeps its alignment until a stem changes" {
 }
 
 test "a loan's plural stays out of the table when the singular is removed" {
-  var made = study_of(["book e-talak talag borrowed", "book bi-talak dalag related"])
+  var made = from_spaced_rows(["book e-talak talag borrowed", "book bi-talak dalag related"])
   made.remove_word(row(0).left)
   expect table_of(made).witnesses.is_empty()
 }
 
 test "an alignment that an earlier version saved under a lookalike is kept" {
-  var made = study_of(["ear kεta la"])
+  var made = from_spaced_rows(["ear kεta la"])
   links = [Link { left: 0, right: 0 }, Link { left: 1, right: 1 }]
   made.rule(row(0), Ruling {
     verdict: :related,
@@ -114,14 +115,14 @@ test "an alignment that an earlier version saved under a lookalike is kept" {
 
 test "a loan's plural is a loan, even if a downstep or a tone on l sets it apart" {
   plural = each("bi-ta\u{a71d}lal", "bi-talaĺ")
-  made = study_of(["book e-talal talal borrowed", "book {plural} darar related"])
+  made = from_spaced_rows(["book e-talal talal borrowed", "book {plural} darar related"])
   expect table_of(made).witnesses.is_empty()
 }
 
 type Parting = prefixes | sounds | pasted_hyphen
 
 test "a loan's plural stays out of the table when its prefix or its sounds are read another way" {
-  var made = study_of(["book ekalat kalad borrowed", "book bikalat garad related"])
+  var made = from_spaced_rows(["book ekalat kalad borrowed", "book bikalat garad related"])
   ama = Language { name: "Ama", prefixes: "e bi", sounds: "" }
   made.change_language(0, ama)
   expect table_of(made).witnesses.is_empty()

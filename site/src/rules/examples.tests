@@ -8,8 +8,9 @@ import ./stems
 import ./study { Language, Pair, Ruling, Study, Verdict, Word }
 import ./word_lists
 
-// Each row is "meaning left right", and can end in a verdict. The languages are Ama and Bele.
-pub fn study_of(rows: [Text]) -> Study {
+// Each row is as in "ear tom lom", and can end in a verdict. The languages are Ama and Bele. Each
+// row adds two words, even if they're listed already.
+pub fn from_spaced_rows(rows: [Text]) -> Study {
   var made = Study()
   for name in ["Ama", "Bele"] {
     _ = made.add_language(Language { name, prefixes: "", sounds: stems.usual_sounds })
@@ -45,8 +46,12 @@ pub fn cognates_of(made: Study) -> Cognates {
   Cognates(made, senses.listed_forms(made.words, made.languages))
 }
 
-// Rows as they are pasted. Each verdict is as for `give`.
-pub fn family_of(rows: [Text], verdicts: [Text] = [], languages: Str = "Ama,Bele,Cuma") -> Study {
+// Each row is as in "ear,-tom,-lom,-rum", and is pasted. Each verdict is as for `give`.
+pub fn from_csv_rows(
+  rows: [Text],
+  verdicts: [Text] = [],
+  languages: Str = "Ama,Bele,Cuma",
+) -> Study {
   var made = Study()
   for list in word_lists.read("meaning,{languages}\n{rows.join("\n")}").lists {
     _ = list.add_to(edit made)
@@ -73,7 +78,7 @@ pub fn pair_of(made: Study, left: Str, right: Str) -> Pair {
 
 // Bele and Cuma have no verdict of their own, and yet a meaning of every kind.
 pub fn five_meanings() -> Study {
-  family_of(
+  from_csv_rows(
     [
       "ear,-tom,-lom,-rum", "bow,-tak,-lak,-sin", "dog,-bwa,-pen,-mus", "egg,-ke,-ge,-ki",
       "sun,-ban,-van,",

@@ -1,4 +1,4 @@
-import ./examples { lexicon_of, row, study_of }
+import ./examples { from_spaced_rows, lexicon_of, row }
 import ./study { Verdict }
 
 const four_rows: List<Text> = [
@@ -10,7 +10,7 @@ const four_rows: List<Text> = [
 
 // The lines for the first row, as in "left: l a k, as expected".
 fn expected(first: Text, others: [Text]) -> List<Text> {
-  made = study_of([first] + others)
+  made = from_spaced_rows([first] + others)
   words = lexicon_of(made)
   lines(words.left[row(0).left], words.right[row(0).right], Table(made, words)).map(line => {
     sounds = line.partners.map(partner => line.label(partner)).join(" ")

@@ -1,5 +1,5 @@
 // Drawn meanings, followed from the paste to the queue and the grid.
-import ./examples { cognates_of, family_of, lexicon_of }
+import ./examples { cognates_of, from_csv_rows, lexicon_of }
 import ./proposals
 import ./vocabulary
 import ./word_lists
@@ -24,11 +24,11 @@ fn typed(joint: Joint, way: u8) -> Text {
 
 // Ama has a singular under `meaning`, and Bele and Ama's plural have `other`.
 fn expect_sameness(meaning: Str, other: Str, is_same: Bool) {
-  made = family_of(["{meaning},mu-ka,", "{other},mi-ka,-ga"], languages: "Ama,Bele")
+  made = from_csv_rows(["{meaning},mu-ka,", "{other},mi-ka,-ga"], languages: "Ama,Bele")
   expect made.words.values().map(word => word.meaning())
     == if is_same { [meaning, other] } else { [meaning, other, other] }
 
-  apart = family_of(["{meaning},-ka,", "{other},,-ga"], languages: "Ama,Bele")
+  apart = from_csv_rows(["{meaning},-ka,", "{other},,-ga"], languages: "Ama,Bele")
   expect proposals.by_meaning(lexicon_of(apart)).size == if is_same { 1 } else { 0 }
   expect vocabulary.grid(apart, cognates_of(apart))[0].meanings.size == if is_same { 1 } else { 0 }
 }

@@ -1,6 +1,6 @@
 // Drawn changes to a language that has loans, checked against a plain model of which words are
 // loans. Only the reading of stems, which has its own tests, is shared with the code.
-import ./examples { lexicon_of, row, study_of }
+import ./examples { from_spaced_rows, lexicon_of, row }
 import ./study { Language, Ruling, Study }
 import ./word_lists
 
@@ -62,7 +62,7 @@ test "no change to the words clears a loan, and a correction keeps only those th
   session: Session,
 ) {
   set_time_limit(2m)
-  var made = study_of(
+  var made = from_spaced_rows(
     session.listed.map(
       it => "{it.meaning.name} {it.form.text} lom {if it.is_borrowed { "borrowed" } else { "" }}"
     )
@@ -83,21 +83,22 @@ test "no change to the words clears a loan, and a correction keeps only those th
 }
 
 test "a plural that's corrected from one loan's to another's doesn't go with the second verdict" {
-  var made = study_of(["bow mu-tak lom borrowed", "bow mi-tak lag", "ash bu-tak lum borrowed"])
+  var made =
+    from_spaced_rows(["bow mu-tak lom borrowed", "bow mi-tak lag", "ash bu-tak lum borrowed"])
   made.change_word(row(1).left, "mi-tak", ["ash"])
   made.withdraw(row(2))
   expect made.loans().has(row(1).left)
 }
 
 test "hyphens that are pasted for a singular and its plural together don't part them" {
-  var made = study_of(["bow mutak lom borrowed", "bow mitak lag"])
+  var made = from_spaced_rows(["bow mutak lom borrowed", "bow mitak lag"])
   made.change_language(0, ama(true, false))
   _ = word_lists.read("x,Ama\nbow,mut-ak/mit-ak").lists[0].add_to(edit made)
   expect made.words[row(1).left].form == "mit-ak" and made.kept_loans.is_empty()
 }
 
 test "a parted loan is still kept after a verdict of its own, and another word's removal" {
-  var made = study_of(["bow mu-tak lom borrowed", "bow mi-tak lag", "ash tom lum"])
+  var made = from_spaced_rows(["bow mu-tak lom borrowed", "bow mi-tak lag", "ash tom lum"])
   made.change_word(row(0).left, "mu-tok", ["bow"])
   made.rule(row(1), Ruling { verdict: :borrowed })
   made.remove_word(row(2).left)

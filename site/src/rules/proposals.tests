@@ -1,6 +1,6 @@
 import random
 import ./alignment
-import ./examples { lexicon_of, study_of }
+import ./examples { from_spaced_rows, lexicon_of }
 import ./study { Study }
 
 // The first rows are accepted. As in real lists, about one of their sounds in seven is irregular,
@@ -21,7 +21,7 @@ fn untidy_study(consonants: Str, vowels: Str, rows: Int, accepted: Int, seed: In
     lines.push("{row} {left} {right} {if row < accepted { "related" } else { "" }}")
   }
 
-  study_of(lines)
+  from_spaced_rows(lines)
 }
 
 // Each pair that it finds has to be assessed again after every verdict.
@@ -78,7 +78,7 @@ fn expect_the_regular_pairs(made: Study) -> Int {
 
 test "the search by sound finds each pair that can be wholly regular, and no other" (rows: Rows) {
   set_time_limit(5m)
-  _ = expect_the_regular_pairs(study_of(rows.map(row => row.text())))
+  _ = expect_the_regular_pairs(from_spaced_rows(rows.map(row => row.text())))
 }
 
 test "it does so too where there are so few sounds that many columns and gaps are regular" {
@@ -88,7 +88,7 @@ test "it does so too where there are so few sounds that many columns and gaps ar
 
 // A filler such as NA, in the empty cells of two lists, is read as one word with many meanings.
 test "two words with thousands of meanings are paired at once" {
-  var made = study_of(["first NA NA"])
+  var made = from_spaced_rows(["first NA NA"])
   meanings = List.filled_by(3000, i => "meaning {i}")
   for id in made.words.keys() { made.change_word(id, "NA", meanings) }
   expect by_meaning(lexicon_of(made)).values() == [meanings.join("; ")]

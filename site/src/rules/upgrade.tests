@@ -1,7 +1,7 @@
 // Drawn studies from before the present reading of words. The earlier stems were taken from the
 // page as it was then, for a language with the prefixes "n ma" and the sounds "ndʒ mb".
 import json
-import ./examples { lexicon_of, row, study_of }
+import ./examples { from_spaced_rows, lexicon_of, row }
 import ./study { Language, Ruling, Seen, Study }
 
 table Form      | text: Str  | earlier: Str | without_colons: Str | stem: Str {
@@ -22,7 +22,7 @@ data Listed { form: Form, is_bow: Bool, is_borrowed: Bool }
 type Listing = List<Listed> where it.size <= 5
 
 fn study_with(listing: [Listed]) -> Study {
-  var made = study_of(
+  var made = from_spaced_rows(
     listing.map(
       it => "{if it.is_bow { "bow" } else { "ash" }} {it.form.text} lom {if it.is_borrowed { "borrowed" } else { "related" }}"
     )

@@ -1,4 +1,4 @@
-import ./examples { cognates_of, family_of, give, pair_of }
+import ./examples { cognates_of, from_csv_rows, give, pair_of }
 import ./study { Ruling }
 
 // Each cell's shared, different and open counts and its percentage, from Ama and Bele on.
@@ -9,7 +9,7 @@ fn figures(made: Study) -> List<Text> {
 }
 
 test "a chain shares a meaning, and a conflict opens it for every two languages" {
-  var made = family_of(["ear,-tom,-lom,-rum"], ["-tom -lom related", "-lom -rum related"])
+  var made = from_csv_rows(["ear,-tom,-lom,-rum"], ["-tom -lom related", "-lom -rum related"])
   expect figures(made) == ["1 0 0 100%", "1 0 0 100%", "1 0 0 100%"]
   give(edit made, "-tom -rum unrelated")
   expect figures(made) == ["0 0 1 –", "0 0 1 –", "0 0 1 –"]
@@ -19,7 +19,7 @@ test "a chain shares a meaning, and a conflict opens it for every two languages"
 }
 
 test "a set whose words differ in meaning shares neither" {
-  made = family_of(
+  made = from_csv_rows(
     ["tree,mu-ti,e-di,", "medicine,,e-di,o-ri", "ear,-tom,,-tom"],
     ["mu-ti e-di related", "e-di o-ri related"],
   )
@@ -27,7 +27,7 @@ test "a set whose words differ in meaning shares neither" {
 }
 
 test "a loan is ignored" {
-  var made = family_of(
+  var made = from_csv_rows(
     ["book,-kalat,-karat,-kalad,-karati"],
     verdicts: ["-kalat -karat related", "-karat -kalad related", "-karat -karati borrowed"],
     languages: "Ama,Bele,Cuma,Duma",
@@ -39,14 +39,14 @@ test "a loan is ignored" {
 }
 
 test "a meaning is different only once each word is kept apart from each" {
-  var made = family_of(["arm,-boko / -tama,-wo,"], ["-boko -wo unrelated"])
+  var made = from_csv_rows(["arm,-boko / -tama,-wo,"], ["-boko -wo unrelated"])
   expect figures(made) == ["0 0 1 –"]
   give(edit made, "-tama -wo unrelated")
   expect figures(made) == ["0 1 0 0%"]
 }
 
 test "a verdict on a singular keeps its plural apart too, though they are no set" {
-  made = family_of(
+  made = from_csv_rows(
     ["letter,e-kalat,,", "paper,bi-kalat,,", "book,e-kalat / bi-kalat,-buk,"],
     ["e-kalat -buk unrelated"],
   )

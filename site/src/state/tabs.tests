@@ -44,7 +44,7 @@ fn run(errand: Errand, tab: BrowserTab) {
     }
     :paste => paste_lists(tab, "meaning,Ama,Bele\nfat,pi,nu")
     :open_backup => {
-      backup = json.encode(examples.study_of(["ear tu lu"]))
+      backup = json.encode(examples.from_spaced_rows(["ear tu lu"]))
       tab.add_file("backup.json", "application/json", backup.bytes)
       tab.click("Files")
       tab.type("Open a backup", "backup.json")
@@ -123,7 +123,7 @@ test "a verdict doesn't land on other words that a tab hasn't shown" {
   set_time_limit(2m)
   tab = open_with(["ash tam lam"])
   newer = each(
-    Notebook { ..stored_in(tab), own: examples.study_of(["ear tu lu"]) },
+    Notebook { ..stored_in(tab), own: examples.from_spaced_rows(["ear tu lu"]) },
     Notebook { ..stored_in(tab), is_practising: true },
   )
   tab.store(:unsent, "notebook", json.encode(newer), is_heard: false)

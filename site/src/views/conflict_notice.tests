@@ -1,6 +1,6 @@
 import test_tabs { BrowserTab, css, wait }
 import ../driving { compare, go_to, open_study }
-import ../rules/examples { family_of }
+import ../rules/examples { from_csv_rows }
 
 with test_tabs
 
@@ -18,7 +18,7 @@ fn give(tab: BrowserTab, step: Int) {
 test "the third verdict brings word of a conflict, in any order, and the mark outlasts a reload" {
   set_time_limit(3m)
   order = each([0, 1, 2], [0, 2, 1], [1, 0, 2], [1, 2, 0], [2, 0, 1], [2, 1, 0])
-  tab = open_study(family_of(ear))
+  tab = open_study(from_csv_rows(ear))
   for step in order {
     expect not tab.is_visible(told)
     give(tab, step)
@@ -41,7 +41,7 @@ test "the third verdict brings word of a conflict, in any order, and the mark ou
 }
 
 test "the notice waits behind an editor, and goes when the verdict is undone" {
-  tab = open_study(family_of(ear, ["-lom -rum related", "-tom -rum unrelated"]))
+  tab = open_study(from_csv_rows(ear, ["-lom -rum related", "-tom -rum unrelated"]))
   tab.click("Related")
   go_to(tab, "Words")
   tab.click("Edit -tom in Ama")
@@ -54,7 +54,7 @@ test "the notice waits behind an editor, and goes when the verdict is undone" {
 
 test "clearing a loan that a chain passes through brings word of a conflict too" {
   tab = open_study(
-    family_of(
+    from_csv_rows(
       ["ear,-tom,-lom,-rum,-lomi"],
       verdicts: [
         "-tom -lom related",

@@ -71,7 +71,7 @@ test "whatever is done next, the warning stays and gives the text exactly" {
     :undo_and_redo => for button in ["Related", "Undo", "Redo"] { tab.click(button) }
     :invent => tab.click("Invent another")
     :open_backup => {
-      backup = json.encode(examples.study_of(["ear tu lu"]))
+      backup = json.encode(examples.from_spaced_rows(["ear tu lu"]))
       tab.add_file("backup.json", "application/json", backup.bytes)
       tab.click("Files")
       tab.type("Open a backup", "backup.json")

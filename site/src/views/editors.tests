@@ -1,6 +1,6 @@
 import test_tabs { css, open_tab }
 import ../driving { go_to, heading, open_study, open_with, queue, rows_of }
-import ../rules/examples { row, study_of }
+import ../rules/examples { from_spaced_rows, row }
 
 with test_tabs
 
@@ -164,7 +164,7 @@ test "a semicolon inside parentheses parts nothing in the editor" {
 }
 
 test "a meaning that was saved in two parts still pairs a word whose form is corrected" {
-  var older = study_of(["brother tam lam"])
+  var older = from_spaced_rows(["brother tam lam"])
   older.change_word(row(0).left, "tam", ["brother (older", "of a man)"])
   older.change_word(row(0).right, "lam", ["brother (older", "of a man)"])
   tab = open_study(older)

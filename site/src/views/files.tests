@@ -1,6 +1,6 @@
 import test_tabs { BrowserTab, css, open_tab }
 import ../driving { open_study, open_with, queue }
-import ../rules/examples { family_of, five_meanings }
+import ../rules/examples { five_meanings, from_csv_rows }
 
 with test_tabs
 
@@ -64,7 +64,7 @@ test "the sets and the grid are downloaded as they are shown" {
 
 test "a conflict is marked in the download, and leaves no percentage" {
   tab = open_study(
-    family_of(["ear,tom,lom,rum"], ["tom lom related", "lom rum related", "tom rum unrelated"])
+    from_csv_rows(["ear,tom,lom,rum"], ["tom lom related", "lom rum related", "tom rum unrelated"])
   )
   expect lines_of(tab, "Download the sets (CSV)")[1..] == ["ear,tom,lom,rum,conflict"]
   expect lines_of(tab, "Download shared vocabulary (CSV)")[1] == "Ama,Bele,0,0,1,–"

@@ -1,6 +1,6 @@
 import test_tabs { BrowserTab, css }
 import ../driving { compare, heading, judge, open_study, paste_lists, queue }
-import ../rules/examples { family_of }
+import ../rules/examples { from_csv_rows }
 import ../rules/study { Pair, Ruling }
 
 with test_tabs
@@ -12,7 +12,7 @@ const seven: List<Text> = [
 
 // Every meaning is accepted for Ama and Bele and for Bele and Cuma, and Ama and Cuma are compared.
 fn open_implied(rows: [Text]) -> BrowserTab {
-  var made = family_of(rows)
+  var made = from_csv_rows(rows)
   ids = made.words.keys()
   for i in 0..2 * rows.size {
     made.rule(Pair { left: ids[i], right: ids[i + rows.size] }, Ruling { verdict: :related })

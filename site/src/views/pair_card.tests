@@ -1,6 +1,6 @@
 import test_tabs { BrowserTab, css }
 import ../driving { compare, go_to, heading, open_study, queue }
-import ../rules/examples { family_of }
+import ../rules/examples { from_csv_rows }
 
 with test_tabs
 
@@ -11,7 +11,9 @@ fn chain(tab: BrowserTab) -> Text { tab.texts(css(".chain li")).join(" ") }
 const implied = "Implied by your other verdicts"
 
 test "a pair is implied by way of a third word, supports nothing, and goes with the chain" {
-  tab = open_study(family_of(["ear,-tom,-lom,-rum"], ["-tom -lom related", "-lom -rum related"]))
+  tab = open_study(
+    from_csv_rows(["ear,-tom,-lom,-rum"], ["-tom -lom related", "-lom -rum related"])
+  )
   compare(tab, "Ama and Cuma")
   expect kind(tab) == implied and chain(tab) == "tom Ama ~ lom Bele ~ rum Cuma"
   expect tab.texts(css(".queue .news")) == ["implied"] and tab.count(css(".tally")) == 0
@@ -26,7 +28,7 @@ test "a pair is implied by way of a third word, supports nothing, and goes with 
 
 test "an implied pair comes first though its meanings differ" {
   tab = open_study(
-    family_of(
+    from_csv_rows(
       ["tree,mu-ti,e-di,", "medicine,,e-di,o-ri", "ear,-tom,,-tom"],
       ["mu-ti e-di related", "e-di o-ri related"],
     )
@@ -37,7 +39,7 @@ test "an implied pair comes first though its meanings differ" {
 
 test "nothing is implied through a loan, until the loan is said to be the other word" {
   tab = open_study(
-    family_of(
+    from_csv_rows(
       ["book,-kalat,-karat,-kalad,-karati"],
       verdicts: ["-kalat -karat related", "-karat -kalad related", "-karat -karati borrowed"],
       languages: "Ama,Bele,Cuma,Duma",
@@ -54,7 +56,7 @@ test "nothing is implied through a loan, until the loan is said to be the other 
 
 test "a chain goes through a singular and its plural, until a correction parts them" {
   tab = open_study(
-    family_of(
+    from_csv_rows(
       ["letter,e-kalat,-kalata,", "paper,bi-kalat,,ma-karad", "book,e-kalat / bi-kalat,,"],
       ["e-kalat -kalata related", "bi-kalat ma-karad related"],
     )

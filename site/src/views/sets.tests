@@ -1,6 +1,6 @@
 import test_tabs { BrowserTab, css, open_tab }
 import ../driving { go_to, heading, open_study }
-import ../rules/examples { family_of }
+import ../rules/examples { from_csv_rows }
 
 with test_tabs
 
@@ -19,7 +19,7 @@ const verdicts: List<Text> = [
 ]
 
 test "the sets are sorted by their meanings, and can be searched or cut down to the conflicts" {
-  tab = open_study(family_of(pasted, verdicts))
+  tab = open_study(from_csv_rows(pasted, verdicts))
   go_to(tab, "Sets")
   expect tab.texts(css("[role=tab]")).has("Sets 3")
   expect tab.texts(css(".sets th")) == ["Meanings", "Ama", "Bele", "Cuma"]
@@ -37,7 +37,7 @@ test "the sets are sorted by their meanings, and can be searched or cut down to 
 }
 
 test "a set lists its verdicts with any conflict first, and each leads to its pair" {
-  tab = open_study(family_of(pasted, verdicts))
+  tab = open_study(from_csv_rows(pasted, verdicts))
   go_to(tab, "Sets")
   tab.click("ear")
   expect tab.texts(css(".ruled .what > span")) == ["tom ~ rum", "tom ~ lom", "lom ~ rum"]
@@ -61,7 +61,7 @@ test "the practice family has sets too, which follow a verdict and its Undo" {
 }
 
 test "a set that's open follows another tab's change" {
-  tab = open_study(family_of(pasted, verdicts))
+  tab = open_study(from_csv_rows(pasted, verdicts))
   other = open_tab("/")
   go_to(tab, "Sets")
   tab.click("Bow")

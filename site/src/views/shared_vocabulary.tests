@@ -1,6 +1,6 @@
 import test_tabs { BrowserTab, css, open_tab }
 import ../driving { go_to, judge, open_study, paste_lists, queue }
-import ../rules/examples { family_of, five_meanings }
+import ../rules/examples { five_meanings, from_csv_rows }
 
 with test_tabs
 
@@ -72,7 +72,7 @@ fn is_on_screen(tab: BrowserTab, target: Str) -> Bool {
 test "eight languages fit a phone, with every count in reach" {
   set_time_limit(2m)
   tab = open_study(
-    family_of(
+    from_csv_rows(
       ["ear,mu-tom,-lom,-rum,-rom,a-lom,-lɔm,gi-tomo,-tum"],
       verdicts: ["-lom", "-rum", "-rom", "a-lom", "-lɔm", "gi-tomo", "-tum"].map(
         form => "mu-tom {form} related"
