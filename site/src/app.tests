@@ -1,5 +1,5 @@
 import test_tabs { css, open_tab }
-import ./driving { go_to, heading, open_with, pills, queue }
+import ./driving { go_to, heading, judge, open_with, pick, pills, queue }
 
 with test_tabs
 
@@ -87,8 +87,7 @@ test "the queue is reranked, and says how far each pair moved" {
   tab = open_with(["bow tak lag", "ear tuk lug", "cow pob pɔb", "ash tok log", "sky bi mu"])
   expect queue(tab) == ["cow", "bow", "ear", "ash", "sky"]
   expect tab.texts(css(".queue .score")) == ["55", "33", "33", "33", "10"]
-  tab.click(css(".queue small", text: "bow"))
-  tab.click("Related")
+  judge(tab, "bow", "Related")
   expect queue(tab) == ["ear", "ash", "cow", "sky"]
   expect tab.texts(css(".queue .score")) == ["71", "71", "55", "10"]
   expect tab.texts(css(".queue .news")) == ["▲1", "▲1", "▼2"]
@@ -140,7 +139,7 @@ test "every screen fits a phone, and opening a pair scrolls to it" {
   }
 
   expect not tab.overflows_horizontally(css(".aligned"))
-  tab.click(css(".queue small", text: tab.texts(css(".queue small"))[2]))
+  pick(tab, tab.texts(css(".queue small"))[2])
   expect tab.is_focused(css(".pair"))
 }
 

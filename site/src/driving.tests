@@ -1,6 +1,6 @@
 // What the page tests share.
 import json
-import test_tabs { BrowserTab, css, open_blank_tab }
+import test_tabs { BrowserTab, css, open_blank_tab, open_tab }
 import ./rules/examples
 import ./rules/study { Study }
 import ./state/notebook { Notebook }
@@ -29,8 +29,11 @@ pub fn go_to(tab: BrowserTab, screen: Str) {
   tab.click(css("[role=tab]", text: title))
 }
 
+// Puts a pair from the queue on the card.
+pub fn pick(tab: BrowserTab, meaning: Str) { tab.click(css(".queue small", text: meaning)) }
+
 pub fn judge(tab: BrowserTab, meaning: Str, verdict: Str) {
-  tab.click(css(".queue small", text: meaning))
+  pick(tab, meaning)
   tab.click(verdict)
 }
 
@@ -44,6 +47,30 @@ pub fn paste_lists(tab: BrowserTab, text: Str) {
   tab.click("Paste word lists")
   tab.type("Word lists", text)
   tab.click("Add to my lists")
+}
+
+// Each row is as in "ear,-tom,-lom".
+pub fn paste_rows(tab: BrowserTab, rows: [Text], languages: Str = "Ama,Bele") {
+  paste_lists(tab, "meaning,{languages}\n{rows.join("\n")}")
+}
+
+pub fn open_pasted(rows: [Text], languages: Str = "Ama,Bele") -> BrowserTab {
+  tab = open_tab("/")
+  paste_rows(tab, rows, languages: languages)
+  tab
+}
+
+// `button` is one of those under Files.
+pub fn downloaded(tab: BrowserTab, button: Str) -> Text {
+  tab.click("Files")
+  tab.click(button)
+  (tab.downloads().last() else panic("nothing was downloaded")).body.utf8_lossy()
+}
+
+pub fn open_backup(tab: BrowserTab, text: Str) {
+  tab.add_file("backup.json", "application/json", text.bytes)
+  tab.click("Files")
+  tab.type("Open a backup", "backup.json")
 }
 
 // Chooses two languages by their names, as in "Ama and Cuma".

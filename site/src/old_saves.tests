@@ -1,7 +1,7 @@
 // Studies that were saved when words were read by earlier rules.
 import json
 import test_tabs { BrowserTab, css, open_tab }
-import ./driving { go_to, rows_of }
+import ./driving { go_to, open_backup, rows_of }
 import ./state/notebook { Notebook }
 
 with test_tabs
@@ -34,9 +34,7 @@ fn open_old_study(source: Source, saved: Str = old_study) -> BrowserTab {
     )
     tab.reload()
   } else {
-    tab.add_file("backup.json", "application/json", saved.bytes)
-    tab.click("Files")
-    tab.type("Open a backup", "backup.json")
+    open_backup(tab, saved)
   }
 
   tab

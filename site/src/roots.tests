@@ -1,14 +1,8 @@
 // What the page says of pairs that have one root.
-import test_tabs { BrowserTab, css, open_tab }
-import ./driving { go_to, heading, judge, paste_lists, pills, rows_of }
+import test_tabs { BrowserTab, css }
+import ./driving { go_to, heading, judge, open_pasted, pick, pills, rows_of }
 
 with test_tabs
-
-fn open_pasted(rows: [Text]) -> BrowserTab {
-  tab = open_tab("/")
-  paste_lists(tab, "meaning,Ama,Bele\n{rows.join("\n")}")
-  tab
-}
 
 fn first_pill_on(tab: BrowserTab, meaning: Str) -> Text {
   go_to(tab, "Verdicts")
@@ -25,7 +19,7 @@ test "a correspondence is regular once it has a second root" {
   tab = open_pasted(tree_and_medicine)
   for meaning in ["tree", "medicine"] { judge(tab, meaning, "Related") }
   expect not tab.has_text(css(".outcome"), "Now regular") and tab.count(css(".tally.regular")) == 0
-  tab.click(css(".queue small", text: "ear"))
+  pick(tab, "ear")
   expect pills(tab)[0] == "2× seen"
 
   judge(tab, "bow", "Related")

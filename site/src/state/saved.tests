@@ -1,5 +1,5 @@
 import test_tabs { BrowserTab, css, open_tab }
-import ../driving { go_to, heading, judge, open_with, paste_lists, queue, rows_of }
+import ../driving { go_to, heading, judge, open_pasted, open_with, paste_lists, queue, rows_of }
 
 with test_tabs
 
@@ -8,8 +8,7 @@ const rows: List<Text> = ["ash tam lam", "bow tak lag", "sky bi mu"]
 test "undo takes back a verdict and shows its pair, and redo gives it again" {
   tab = open_with(rows)
   expect tab.is_disabled("Undo")
-  tab.click(css(".queue small", text: "sky"))
-  tab.click("Related")
+  judge(tab, "sky", "Related")
   tab.click("Undo")
   expect heading(tab) == "‘sky’" and queue(tab) == ["ash", "bow", "sky"]
   expect tab.count(css(".tally")) == 0 and not tab.has_text(css(".outcome"), "ruled")
@@ -92,16 +91,13 @@ test "a pair that was put off stays last, whatever else is done" {
     }
     :judge_in_other_tab => {
       other = open_tab("/")
-      other.click(css(".queue small", text: "sky"))
-      other.click("Unrelated")
+      judge(other, "sky", "Unrelated")
     }
   }
 
   go_to(tab, "Queue")
   expect queue(tab).last() == some("ash")
 }
-
-const four_meanings = "meaning,Ama,Bele\near,-tom,-lom\nbow,-tak,-lak\negg,-kim,-kim\nnet,-sak,-sak"
 
 fn related_in(tab: BrowserTab) -> List<Text> {
   go_to(tab, "Verdicts")
@@ -110,8 +106,7 @@ fn related_in(tab: BrowserTab) -> List<Text> {
 
 test "a tab that couldn't save doesn't save over another tab's newer verdicts" {
   set_time_limit(2m)
-  first = open_tab("/")
-  paste_lists(first, four_meanings)
+  first = open_pasted(["ear,-tom,-lom", "bow,-tak,-lak", "egg,-kim,-kim", "net,-sak,-sak"])
   second = open_tab("/")
   first.set_storage_full(true)
   judge(first, "ear", "Related")

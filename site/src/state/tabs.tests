@@ -1,7 +1,7 @@
 // A tab never erases saved work that it hasn't shown, whatever is done in it.
 import json
 import test_tabs { BrowserTab, open_tab, wait }
-import ../driving { go_to, judge, open_with, paste_lists, queue }
+import ../driving { go_to, judge, open_backup, open_with, paste_lists, queue }
 import ../rules/examples { row }
 import ../rules/study { Ruling }
 import ./notebook { Notebook }
@@ -44,10 +44,7 @@ fn run(errand: Errand, tab: BrowserTab) {
     }
     :paste => paste_lists(tab, "meaning,Ama,Bele\nfat,pi,nu")
     :open_backup => {
-      backup = json.encode(examples.from_spaced_rows(["ear tu lu"]))
-      tab.add_file("backup.json", "application/json", backup.bytes)
-      tab.click("Files")
-      tab.type("Open a backup", "backup.json")
+      open_backup(tab, json.encode(examples.from_spaced_rows(["ear tu lu"])))
       tab.click("Replace")
     }
     :visit_practice => tab.click("Practice family")

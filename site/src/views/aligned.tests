@@ -1,5 +1,5 @@
 import test_tabs { BrowserTab, css }
-import ../driving { open_with }
+import ../driving { open_with, pick }
 
 with test_tabs
 
@@ -36,7 +36,7 @@ test "a sound that's picked twice is let go" {
 test "a half-made adjustment doesn't follow to another pair" {
   tab = open_with(["ear ku gu", "sky bi mu"])
   tab.click("k, sound 1 in Ama")
-  tab.click(css(".queue small", text: "sky"))
+  pick(tab, "sky")
   tab.click("m, sound 1 in Bele")
   expect tiles(tab) == "bmiu"
 }

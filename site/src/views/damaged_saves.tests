@@ -1,6 +1,6 @@
 import json
 import test_tabs { BrowserTab, css, open_tab }
-import ../driving { heading, paste_lists }
+import ../driving { heading, open_backup, paste_lists }
 import ../rules/examples
 
 with test_tabs
@@ -70,12 +70,7 @@ test "whatever is done next, the warning stays and gives the text exactly" {
     :nothing => {}
     :undo_and_redo => for button in ["Related", "Undo", "Redo"] { tab.click(button) }
     :invent => tab.click("Invent another")
-    :open_backup => {
-      backup = json.encode(examples.from_spaced_rows(["ear tu lu"]))
-      tab.add_file("backup.json", "application/json", backup.bytes)
-      tab.click("Files")
-      tab.type("Open a backup", "backup.json")
-    }
+    :open_backup => open_backup(tab, json.encode(examples.from_spaced_rows(["ear tu lu"])))
     :judge_in_other_tab => open_tab("/").click("Related")
     :judge_with_no_room => {
       tab.set_storage_full(true)

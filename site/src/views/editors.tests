@@ -1,13 +1,12 @@
 import test_tabs { css, open_tab }
-import ../driving { go_to, heading, open_study, open_with, queue, rows_of }
+import ../driving { go_to, heading, judge, open_study, open_with, queue, rows_of }
 import ../rules/examples { from_spaced_rows, row }
 
 with test_tabs
 
 test "moving a prefix keeps the pair on the desk, and corrects the table" {
   tab = open_with(["ear matu lu", "oil ma ma"])
-  tab.click(css(".queue small", text: "ear"))
-  tab.click("Related")
+  judge(tab, "ear", "Related")
   tab.click("u : u (V2), 1 pair")
   tab.click(css(".witness"))
   tab.click("Edit matu in Ama")

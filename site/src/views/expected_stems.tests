@@ -1,5 +1,7 @@
-import test_tabs { BrowserTab, css, open_tab }
-import ../driving { go_to, heading, judge, open_with, paste_lists, pills, queue, rows_of }
+import test_tabs { BrowserTab, css }
+import ../driving {
+  go_to, heading, judge, open_pasted, open_with, paste_rows, pick, pills, queue, rows_of,
+}
 
 with test_tabs
 
@@ -19,16 +21,13 @@ const only_the_vowel: List<Text> = [
   "From Bele, expect ? a ? in Ama",
 ]
 
-fn paste(tab: BrowserTab, rows: [Text]) { paste_lists(tab, "meaning,Ama,Bele\n{rows.join("\n")}") }
-
 fn accept(tab: BrowserTab, rows: [Text]) {
   for row in rows { judge(tab, row.cut(',').0, "Related") }
 }
 
 // Pastes these rows and one for "sun", and accepts all but that one.
 fn open_accepted(rows: [Text], last: Text) -> BrowserTab {
-  tab = open_tab("/")
-  paste(tab, rows + [last])
+  tab = open_pasted(rows + [last])
   accept(tab, rows)
   tab
 }
@@ -37,7 +36,7 @@ fn shown_lines(tab: BrowserTab) -> List<Text> { tab.texts(css(".expected p")) }
 
 fn lines_for_sun(tab: BrowserTab) -> List<Text> {
   go_to(tab, "Queue")
-  tab.click(css(".queue small", text: "sun"))
+  pick(tab, "sun")
   expect heading(tab) == "‘sun’"
   shown_lines(tab)
 }
@@ -46,8 +45,7 @@ fn witnesses(tab: BrowserTab) -> List<Text> { tab.texts(css(".witnesses small"))
 
 test "the lines come with the verdicts, and a sound opens the pairs that it comes from" {
   set_time_limit(2m)
-  tab = open_tab("/")
-  paste(tab, four_rows + [sun])
+  tab = open_pasted(four_rows + [sun])
   expect lines_for_sun(tab).is_empty()
   accept(tab, four_rows)
   expect lines_for_sun(tab) == both_as_expected
@@ -90,10 +88,10 @@ test "a tie gives ?, until one more root settles it" {
   set_time_limit(2m)
   tab = open_accepted(four_rows, sun)
   tying: List<Text> = ["dog,-lum,-lum", "pot,-lus,-lus"]
-  paste(tab, tying)
+  paste_rows(tab, tying)
   accept(tab, tying)
   expect lines_for_sun(tab) == [both_as_expected[0], "From Bele, expect ? a k in Ama"]
-  paste(tab, ["fat,-tos,-los"])
+  paste_rows(tab, ["fat,-tos,-los"])
   judge(tab, "fat", "Related")
   expect lines_for_sun(tab) == both_as_expected
 }
@@ -177,10 +175,10 @@ test "on a phone, long lines wrap, and short ones don't move the buttons" {
   tab.resize(375, 700)
   expect lines_for_sun(tab) == both_as_expected
   room = tab.bounding_box(css(".expected")).height
-  tab.click(css(".queue small", text: "sky"))
+  pick(tab, "sky")
   expect shown_lines(tab).is_empty() and tab.bounding_box(css(".expected")).height == room
 
-  tab.click(css(".queue small", text: "oil"))
+  pick(tab, "oil")
   expect tab.count(css(".expected p:first-child .partner")) == 38
   expect not tab.overflows_horizontally(css(".expected"))
   expect not tab.overflows_horizontally(css("html"))

@@ -1,5 +1,5 @@
 import test_tabs { BrowserTab, css, open_tab }
-import ../driving { open_study, open_with, queue }
+import ../driving { downloaded, open_backup, open_study, open_with, queue }
 import ../rules/examples { five_meanings, from_csv_rows }
 
 with test_tabs
@@ -10,18 +10,6 @@ const judged: List<Text> = [
   "tea ti ti borrowed",
   "sky bi mu",
 ]
-
-fn downloaded(tab: BrowserTab, button: Str) -> Text {
-  tab.click("Files")
-  tab.click(button)
-  (tab.downloads().last() else panic("nothing was downloaded")).body.utf8_lossy()
-}
-
-fn open_file(tab: BrowserTab, text: Str) {
-  tab.add_file("backup.json", "application/json", text.bytes)
-  tab.click("Files")
-  tab.type("Open a backup", "backup.json")
-}
 
 test "the downloads have the verdicts, and each count with its pairs" {
   tab = open_with(judged)
@@ -73,7 +61,7 @@ test "a conflict is marked in the download, and leaves no percentage" {
 test "a backup opens in another browser" {
   backup = downloaded(open_with(judged), "Back up my lists and verdicts")
   other = open_tab("/", browser: "another")
-  open_file(other, backup)
+  open_backup(other, backup)
   expect other.is_visible("Opened 8 words and 3 verdicts.")
   expect queue(other) == ["sky"] and other.texts(css(".tally"))[0] == "t : l 2"
 }
@@ -82,17 +70,17 @@ test "a backup replaces present work only after a yes" {
   tab = open_with(judged)
   backup = downloaded(tab, "Back up my lists and verdicts")
   tab.click("Unrelated")
-  open_file(tab, backup)
+  open_backup(tab, backup)
   tab.click("Cancel")
   expect queue(tab).is_empty()
-  open_file(tab, backup)
+  open_backup(tab, backup)
   tab.click("Replace")
   expect queue(tab) == ["sky"]
 }
 
 test "a file that isn't a backup changes nothing" {
   tab = open_with(judged)
-  open_file(tab, each("meaning,Ama", "\{}"))
+  open_backup(tab, each("meaning,Ama", "\{}"))
   expect tab.is_visible("That file isn't a backup from this page, so nothing was changed.")
   expect queue(tab) == ["sky"]
 }

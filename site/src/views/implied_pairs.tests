@@ -1,5 +1,5 @@
 import test_tabs { BrowserTab, css }
-import ../driving { compare, heading, judge, open_study, paste_lists, queue }
+import ../driving { compare, heading, judge, open_study, paste_lists, pick, queue }
 import ../rules/examples { from_csv_rows }
 import ../rules/study { Pair, Ruling }
 
@@ -64,7 +64,7 @@ test "a double click accepts only what was regular at the first" {
 test "the button keeps the page's alignments, and leaves a pair that's irregular as it's shown" {
   tab = open_implied(seven)
   accept_four(tab)
-  tab.click(css(".queue small", text: "sun"))
+  pick(tab, "sun")
   for sound in ["t, sound 1 in Ama", "d, sound 1 in Cuma"] { tab.click(sound) }
   tab.click("Accept 1 implied pair")
   expect heading(tab) == "‘sun’" and tab.is_visible("Put it back")

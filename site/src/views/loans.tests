@@ -1,5 +1,5 @@
-import test_tabs { BrowserTab, css, open_tab }
-import ../driving { go_to, judge, open_with, paste_lists }
+import test_tabs { BrowserTab, css }
+import ../driving { go_to, judge, open_pasted, open_with }
 
 with test_tabs
 
@@ -51,8 +51,7 @@ test "a word that's corrected into a loan's plural is a loan too" {
 }
 
 test "a loan stays out of the table when the language that lent it is removed" {
-  tab = open_tab("/")
-  paste_lists(tab, "meaning,Ama,Bele,Pidgin\nbook,buk,bug,buk")
+  tab = open_pasted(["book,buk,bug,buk"], languages: "Ama,Bele,Pidgin")
   tab.click("Related")
   expect tab.count(css(".tally")) == 3
   tab.type("Comparing", "0 4")
@@ -84,11 +83,11 @@ test "a loan whose partner was removed can be cleared where it's corrected" {
 
 // e-kalat is ruled a loan, and its plural bi-kalat is in an accepted pair.
 fn open_with_borrowed_singular() -> BrowserTab {
-  tab = open_tab("/")
-  paste_lists(
-    tab,
-    "meaning,Ama,Bele\nletter,e-kalat,-kalata\npaper,bi-kalat,ma-karad\nbook,e-kalat / bi-kalat,",
-  )
+  tab = open_pasted([
+    "letter,e-kalat,-kalata",
+    "paper,bi-kalat,ma-karad",
+    "book,e-kalat / bi-kalat,",
+  ])
   judge(tab, "paper", "Related")
   judge(tab, "letter", "Borrowed")
   go_to(tab, "Words")

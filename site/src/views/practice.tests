@@ -1,5 +1,5 @@
 import test_tabs { css, open_tab }
-import ../driving { heading, paste_lists, queue }
+import ../driving { heading, open_pasted, queue }
 
 with test_tabs
 
@@ -20,8 +20,7 @@ test "the true history marks the verdicts, and hides the laws that haven't been 
 }
 
 test "inventing another family can be undone, and leaves one's own lists alone" {
-  tab = open_tab("/")
-  paste_lists(tab, "meaning,Ama,Bele\near,tu,lu")
+  tab = open_pasted(["ear,tu,lu"])
   expect not tab.is_visible("Invent another")
   tab.click("Practice family")
   tab.click("Related")

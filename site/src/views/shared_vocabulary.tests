@@ -1,5 +1,5 @@
 import test_tabs { BrowserTab, css, open_tab }
-import ../driving { go_to, judge, open_study, paste_lists, queue }
+import ../driving { go_to, judge, open_pasted, open_study, paste_lists, queue }
 import ../rules/examples { five_meanings, from_csv_rows }
 
 with test_tabs
@@ -112,14 +112,12 @@ test "meanings that differ in their spaces or apostrophes are paired, and shown 
 }
 
 test "a meaning with a semicolon in its parentheses is counted once" {
-  tab = open_tab("/")
-  rows = [
+  tab = open_pasted([
     "brother (older; of a man),-tam,-lam",
     "sister (older; of a man),-kis,-kis",
     "dog,-bwa,-pen",
     "tree; wood (dry; cut),-ti,-ri",
-  ]
-  paste_lists(tab, "meaning,Ama,Bele\n{rows.join("\n")}")
+  ])
   expect queue(tab).size == 4
   judge(tab, "brother (older; of a man)", "Related")
   judge(tab, "dog", "Unrelated")

@@ -1,5 +1,5 @@
 import test_tabs { css, open_tab }
-import ../driving { go_to, heading, open_with, queue, rows_of }
+import ../driving { go_to, heading, judge, open_with, queue, rows_of }
 
 with test_tabs
 
@@ -13,8 +13,7 @@ const judged: List<Text> = [
 
 test "the verdicts are listed with the latest first, and with their fit as it is now" {
   tab = open_with(judged)
-  tab.click(css(".queue small", text: "sky"))
-  tab.click("Unrelated")
+  judge(tab, "sky", "Unrelated")
   go_to(tab, "Verdicts")
   expect rows_of(tab, 7) == [
     "sky|bi|mu|Unrelated|10||5",
