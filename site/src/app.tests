@@ -1,5 +1,5 @@
 import test_tabs { css, open_tab }
-import ./driving { go_to, heading, judge, open_with, pick, pills, queue }
+import ./driving { go_to, heading, judge, open_pasted, open_with, pick, pills, queue }
 
 with test_tabs
 
@@ -7,6 +7,14 @@ test "a first visit opens on a pair from an invented family" {
   tab = open_tab("/")
   expect tab.texts(css(".pair .prefix")) == ["a-", "lə-"]
   expect pills(tab) == ["new", "new", "new", "new"]
+}
+
+test "the first verdict on a new paste starts the table, and teaches the next pair" {
+  tab = open_pasted(["water,mə-mɛ́ʔu,ma-mɛ́ɛk", "fish,tebu,rəb"], languages: "Nyavu,Kumɛl")
+  expect queue(tab) == ["water", "fish"] and tab.texts(css(".queue .score")) == ["43", "27"]
+  tab.click("Related")
+  expect tab.texts(css(".tally")) == ["m : m 1", "ɛ : ɛɛ 1", "ʔ : k 1", "u : ∅ 1"]
+  expect heading(tab) == "‘fish’" and pills(tab) == ["new", "new", "new", "1× seen"]
 }
 
 test "two stems are lined up with whole sounds, and without their prefixes" {

@@ -1,7 +1,7 @@
 // Studies that were saved when words were read by earlier rules.
 import json
 import test_tabs { BrowserTab, css, open_tab }
-import ./driving { go_to, open_backup, rows_of }
+import ./driving { downloaded, go_to, open_backup, rows_of }
 import ./state/notebook { Notebook }
 
 with test_tabs
@@ -95,4 +95,24 @@ test "words that were cut wrongly are read anew, and keep their verdicts and the
     "C1 First consonant|f|p|1 pair", "C1 First consonant|t|t|1 pair",
     "C2 Later consonants|ᵐb|b|1 pair", "V1 First vowel|a|a|2 pairs", "V2 Later vowels|a|∅|1 pair",
   ]
+}
+
+// -ta:ᵐba was read as t aᵐ b a, and its t and aᵐ were lined up by hand with the two sounds of -ba.
+const raised_study = [
+  `{"languages":[[0,{"name":"Ama","prefixes":"","sounds":"aa"}],`,
+  `[1,{"name":"Bele","prefixes":"","sounds":"aa"}]],"words":[`,
+  `[2,{"language":0,"form":"-ta:ᵐba","meanings":["ear"]}],`,
+  `[3,{"language":1,"form":"-ba","meanings":["ear"]}]],"rulings":[`,
+  `[{"left":2,"right":3},{"verdict":"related","seen":{"left_stem":"t aᵐ b a","right_stem":"b a",`,
+  `"links":[{"left":0,"right":0},{"left":1,"right":1}]}}]],"next_id":4}`,
+].join("")
+
+test "an alignment outlasts both a colon's and a raised nasal's new reading, and a new backup" {
+  set_time_limit(2m)
+  table: List<Text> = ["t : b 1", "aː : a 1", "ᵐb : ∅ 1", "a : ∅ 1"]
+  tab = open_old_study(each(Source.all), saved: raised_study)
+  expect tab.texts(css(".tally")) == table
+  other = open_tab("/", browser: "another")
+  open_backup(other, downloaded(tab, "Back up my lists and verdicts"))
+  expect other.texts(css(".tally")) == table
 }

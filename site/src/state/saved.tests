@@ -16,6 +16,31 @@ test "undo takes back a verdict and shows its pair, and redo gives it again" {
   expect queue(tab) == ["ash", "bow"] and tab.texts(css(".tally")) == ["b : m 1", "i : u 1"]
 }
 
+test "undo and redo bring back the languages that were being compared" {
+  set_time_limit(2m)
+  tab = open_pasted(["ear,-tom,-lom,-rum"], languages: "Ama,Bele,Cuma")
+  tab.click("Related")
+  driving.compare(tab, "Bele and Cuma")
+  tab.click("Undo")
+  expect tab.texts(css(".word strong")) == ["Ama", "Bele"] and heading(tab) == "‘ear’"
+  expect tab.texts(css(".sounds .tile")) == ["t", "l", "o", "o", "m", "m"]
+  expect tab.texts(css("[role=tab]")).has("Verdicts 0")
+  tab.click("Redo")
+  expect tab.texts(css(".word strong")) == ["Bele", "Cuma"]
+  expect tab.texts(css("[role=tab]")).has("Sets 1")
+}
+
+test "undo goes back 100 steps, and no further" {
+  set_time_limit(5m)
+  consonants = "bdfghjklmnprstvwz".chars.map(c => "{c}")
+  forms = consonants.flat_map(onset => "aeiouɛ".chars.map(vowel => "-{onset}{vowel}"))
+  tab = open_pasted(List.filled_by(102, i => "thing {i},{forms[i]},{forms[i]}"))
+  for _ in 0..102 { tab.press("u") }
+  expect tab.texts(css("[role=tab]")).has("Verdicts 102")
+  for _ in 0..100 { tab.press("ctrl+z") }
+  expect tab.is_disabled("Undo") and tab.texts(css("[role=tab]")).has("Verdicts 2")
+}
+
 test "the keys give verdicts, but not while they're held down" {
   tab = open_with(rows)
   tab.key_down("r")

@@ -1,5 +1,5 @@
 import test_tabs { BrowserTab, css }
-import ../driving { go_to, judge, open_pasted, open_with }
+import ../driving { compare, go_to, judge, open_pasted, open_with, paste_rows, rows_of }
 
 with test_tabs
 
@@ -177,4 +177,31 @@ test "a parted plural outlasts its singular's verdict, and its pair says why it 
   expect tab.texts(css(".pair p.warning")) == [
     "bi-kalat was a loan's singular or plural and is still a loan, so this pair supports no correspondence.",
   ]
+}
+
+test "a loan's plural is in no set, grid or table, whichever languages are compared" {
+  set_time_limit(2m)
+  tab = open_pasted(["book,-pen,-pen,e-tak", "letter,-sak,-lum,bi-tak"], languages: "Ama,Bele,Cuma")
+  paste_rows(tab, ["book,bi-tak"], languages: "Cuma")
+  compare(tab, "Bele and Cuma")
+  judge(tab, "letter", "Related")
+  go_to(tab, "Sets")
+  expect tab.texts(css(".sets tbody td")) == ["book; letter", "", "-lum", "e-tak, bi-tak"]
+
+  compare(tab, "Ama and Cuma")
+  go_to(tab, "Queue")
+  tab.click(css(".queue .forms", text: "pen ~ e-tak"))
+  tab.click("Borrowed")
+  compare(tab, "Ama and Bele")
+  go_to(tab, "Sets")
+  expect tab.texts(css("[role=tab]")).has("Sets 0")
+  for names in ["Ama and Cuma", "Bele and Cuma"] {
+    for sharing in ["shared", "different", "open"] { expect tab.is_visible("{names}: 0 {sharing}") }
+  }
+
+  compare(tab, "Bele and Cuma")
+  go_to(tab, "Verdicts")
+  expect table_size(tab) == "Correspondences 0"
+  expect rows_of(tab, 4) == ["letter|lum|bi-tak|Related"]
+    and tab.is_visible("Not counted: has a loan")
 }

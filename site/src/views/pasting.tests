@@ -1,5 +1,5 @@
 import test_tabs { css, open_tab }
-import ../driving { go_to, heading, paste_lists, pills, queue, rows_of }
+import ../driving { go_to, heading, open_pasted, paste_lists, pills, queue, rows_of }
 
 with test_tabs
 
@@ -166,5 +166,25 @@ test "n/a and bare prefixes aren't words, and the preview names the prefixes" {
   go_to(tab, "Words")
   expect rows_of(tab, 3).sorted() == [
     "cook|Ama|lamb-", "cook|Ama|lemb-", "head|Ama|-tu", "person|Ama|ba-ntu", "person|Bele|mo-to",
+  ]
+}
+
+test "a note that's never closed takes the rest of its cell, and no more" {
+  tab = open_pasted(["ear,-tom (old / -tam,-lom"])
+  go_to(tab, "Words")
+  expect rows_of(tab, 3) == ["ear|Ama|-tom", "ear|Bele|-lom"]
+}
+
+test "the bare prefixes come first among the problems, so a long list doesn't hide them" {
+  tab = open_tab("/")
+  tab.click("Paste word lists")
+  tab.type("Word lists", "meaning,Ama,Bele\n,-ta,-la\n,-ti,-li\n,-tu,-lu\nperson,mu-/ba-ntu,mo-to")
+  expect tab.texts(css(".problems li")) == [
+    "These bare prefixes are left out: mu-.",
+    "Line 2: “-ta” has no meaning, and is left out.",
+    "Line 2: “-la” has no meaning, and is left out.",
+    "Line 3: “-ti” has no meaning, and is left out.",
+    "Line 3: “-li” has no meaning, and is left out.",
+    "And 2 more.",
   ]
 }
