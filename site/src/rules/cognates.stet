@@ -8,8 +8,8 @@ part proofs/cognates
 
 // A related verdict joins two words, and so does being singular and plural. Nothing joins a loan.
 pub spec fn are_joined(study: Study, a: Int, b: Int) -> Bool {
-  not study.counts_as_loan(a)
-    and not study.counts_as_loan(b)
+  not study.is_loan_or_twin(a)
+    and not study.is_loan_or_twin(b)
     and (is_related(study, a, b) or is_related(study, b, a) or (a != b and study.are_forms(a, b)))
 }
 
@@ -67,7 +67,7 @@ pub spec fn is_implied(study: Study, pair: Pair) -> Bool {
 
 // A set goes by the name of its group. A group that's all in one language isn't a set.
 pub type Cognates {
-  pub readonly loans: Set<Int>,
+  pub readonly loans_and_all_twins: Set<Int>,
   joins: Joins,
   pub readonly groups: Groups,
   pub readonly sets: Map<Int, List<Int>>,
@@ -77,7 +77,7 @@ pub type Cognates {
 
 // All that `new` promises.
 pub spec fn Cognates.is_of(self, study: Study) -> Bool {
-  are_the_loans(@loans, study)
+  are_the_loans(@loans_and_all_twins, study)
     and are_the_joins(@joins, study)
     and are_the_groups(@groups, study)
     and are_the_sets(@sets, @groups, study)
@@ -92,7 +92,7 @@ spec fn are_the_forms(forms: [Forms], study: Study) -> Bool {
 }
 
 spec fn are_the_loans(loans: Set<Int>, study: Study) -> Bool {
-  every id: Int { loans.has(id) == study.counts_as_loan(id) }
+  every id: Int { loans.has(id) == study.is_loan_or_twin(id) }
 }
 
 spec fn are_the_joins(joins: Joins, study: Study) -> Bool {
@@ -137,7 +137,14 @@ pub fn Cognates.new(study: Study, forms: [Forms]) -> Cognates {
 
   sets = sets_in(study, groups)
   conflicts = conflicts_in(study, groups, sets)
-  Cognates { loans, joins, groups, sets, conflicts, marked: groups_with(conflicts, groups) }
+  Cognates {
+    loans_and_all_twins: loans,
+    joins,
+    groups,
+    sets,
+    conflicts,
+    marked: groups_with(conflicts, groups),
+  }
 }
 
 fn groups_with(conflicts: [Pair], groups: Groups) -> Set<Int> {
@@ -153,15 +160,15 @@ fn groups_with(conflicts: [Pair], groups: Groups) -> Set<Int> {
 fn loans_among(study: Study, forms: [Forms]) -> Set<Int> {
   claim if are_the_forms(forms, study) { are_the_loans(result, study) }
 
-  ruled = study.loans()
-  var loans = copy ruled
+  direct = study.direct_loans()
+  var loans = copy direct
   for i, tie in forms {
     invariant every id: Int {
       loans.has(id)
-        == (ruled.has(id) or any done in forms[..i] { ruled.has(done.word) and done.other == id })
+        == (direct.has(id) or any done in forms[..i] { direct.has(done.word) and done.other == id })
     }
 
-    if ruled.has(tie.word) { loans.add(tie.other) }
+    if direct.has(tie.word) { loans.add(tie.other) }
   }
 
   prove every id: Int {
@@ -388,7 +395,7 @@ pub proof fn sets_are_as_ruled(study: Study, gathered: Cognates, a: Int, b: Int)
   // A set's list has just its words, and a loan is in no set.
   claim (gathered.set_of(a) is some(name) and gathered.sets[name].has(b))
     == gathered.share_a_set(a, b)
-  claim if study.counts_as_loan(a) { gathered.set_of(a) is none }
+  claim if study.is_loan_or_twin(a) { gathered.set_of(a) is none }
 
   // Every conflict is marked, and nothing else is.
   claim gathered.is_marked(a) == any pair, ruling in study.rulings {
@@ -397,7 +404,7 @@ pub proof fn sets_are_as_ruled(study: Study, gathered: Cognates, a: Int, b: Int)
       and gathered.share_a_set(a, pair.right)
   }
 
-  if study.counts_as_loan(a) { loans_stand_alone(study, a) }
+  if study.is_loan_or_twin(a) { loans_stand_alone(study, a) }
 }
 
 pub proof fn order_of_verdicts_is_ignored(first: Study, second: Study, a: Int, b: Int) {
@@ -412,8 +419,8 @@ pub proof fn order_of_verdicts_is_ignored(first: Study, second: Study, a: Int, b
   claim are_in_one_set(first, a, b) == are_in_one_set(second, a, b)
   claim has_conflict(first, a) == has_conflict(second, a)
 
-  prove every id: Int { first.is_loan(id) == second.is_loan(id) }
-  prove every id: Int { first.counts_as_loan(id) == second.counts_as_loan(id) }
+  prove every id: Int { first.is_direct_loan(id) == second.is_direct_loan(id) }
+  prove every id: Int { first.is_loan_or_twin(id) == second.is_loan_or_twin(id) }
 
   same_connections(first, second)
   prove every id: Int { is_in_a_set(first, id) == is_in_a_set(second, id) }

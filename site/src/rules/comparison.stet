@@ -23,7 +23,12 @@ pub data Case {
 
 // `queue` has the verdicts that are in doubt, then the implied pairs, and then the other open
 // pairs, each from the likeliest down. `ruled` has the latest verdict last.
-pub data Comparison { table: Table, loans: Set<Int>, queue: List<Case>, ruled: List<Case> }
+pub data Comparison {
+  table: Table,
+  loans_and_compared_twins: Set<Int>,
+  queue: List<Case>,
+  ruled: List<Case>,
+}
 
 // `meanings` is what `proposals.by_meaning` gives, which no verdict changes.
 pub fn Comparison.new(
@@ -33,7 +38,9 @@ pub fn Comparison.new(
   gathered: Cognates,
 ) -> Comparison {
   claim result.table.is_of(study, words)
-  claim every id: Int { result.loans.has(id) == words.is_loan(study, id) }
+  claim every id: Int {
+    result.loans_and_compared_twins.has(id) == words.is_loan_or_compared_twin(study, id)
+  }
 
   // Every pair that's shown is weighed against that table.
   claim every found in result.ruled { found.is_of(study, words, result.table) }
@@ -79,14 +86,14 @@ pub fn Comparison.new(
   claim every i in 1..result.queue.size { may_precede(result.queue[i - 1], result.queue[i]) }
 
   table = Table(study, words)
-  loans = words.loans(study)
+  loans = words.loans_and_compared_twins(study)
   ruled = ruled_cases(study, words, meanings, table)
   implied = gathered.implied(study, words)
   var open = implied_cases(study, words, meanings, table, implied)
   open.append(open_cases(study, words, meanings, table, implied))
   proposed = proposed_cases(study, words, meanings, table, accounted_for(study, words, loans))
   open.append(proposed.filter(found => not implied.has(found.pair)))
-  Comparison { table, loans, queue: in_order(ruled, open), ruled }
+  Comparison { table, loans_and_compared_twins: loans, queue: in_order(ruled, open), ruled }
 }
 
 pub spec fn Case.is_of(self, study: Study, words: Lexicon, table: Table) -> Bool {
@@ -116,7 +123,7 @@ spec fn deserves_proposing(found: Case, study: Study, words: Lexicon) -> Bool {
 }
 
 spec fn is_accounted_for(id: Int, study: Study, words: Lexicon) -> Bool {
-  words.is_loan(study, id) or has_relative(id, study, words)
+  words.is_loan_or_compared_twin(study, id) or has_relative(id, study, words)
 }
 
 spec fn has_relative(id: Int, study: Study, words: Lexicon) -> Bool {
@@ -272,7 +279,7 @@ fn case_for(pair: Pair, meaning: Text?, study: Study, words: Lexicon, table: Tab
 
 // A loan, or a word that already has its relative, isn't looked for under other meanings.
 fn accounted_for(study: Study, words: Lexicon, loans: Set<Int>) -> Set<Int> {
-  proved require every id: Int { loans.has(id) == words.is_loan(study, id) }
+  proved require every id: Int { loans.has(id) == words.is_loan_or_compared_twin(study, id) }
   claim every id: Int { result.has(id) == is_accounted_for(id, study, words) }
 
   var ids = words_with_relatives(study, words)

@@ -32,14 +32,14 @@ pub fn Table.new(study: Study, words: Lexicon) -> Table {
   // Only pairs that were ruled related are evidence, and never one that has a borrowed word.
   claim every witness in result.witnesses {
     study.rulings.get(witness.stems.pair)?.verdict == some(:related)
-      and not study.is_loan(witness.stems.pair.left)
-      and not study.is_loan(witness.stems.pair.right)
+      and not study.is_direct_loan(witness.stems.pair.left)
+      and not study.is_direct_loan(witness.stems.pair.right)
   }
 
   // Nor does a loan get in as its own singular or plural.
   claim every witness in result.witnesses {
-    not words.is_loan(study, witness.stems.pair.left)
-      and not words.is_loan(study, witness.stems.pair.right)
+    not words.is_loan_or_compared_twin(study, witness.stems.pair.left)
+      and not words.is_loan_or_compared_twin(study, witness.stems.pair.right)
   }
 
   // Two words never count twice, as singulars and again as plurals.
@@ -115,7 +115,7 @@ fn witnesses_in(study: Study, words: Lexicon) -> List<Witness> {
     if is_evidence(pair, study, words) { result.count(witness => witness.stems.pair == pair) == 1 }
   }
 
-  loans = words.loans(study)
+  loans = words.loans_and_compared_twins(study)
   var witnesses = List<Witness>()
   for pair, ruling in study.rulings {
     if not should_count(pair, study, words, loans) { continue }
@@ -135,8 +135,8 @@ pub spec fn is_inherited(pair: Pair, study: Study, words: Lexicon) -> Bool {
   opaque
   words.has(pair)
     and study.rulings.get(pair)?.verdict == some(:related)
-    and not words.is_loan(study, pair.left)
-    and not words.is_loan(study, pair.right)
+    and not words.is_loan_or_compared_twin(study, pair.left)
+    and not words.is_loan_or_compared_twin(study, pair.right)
 }
 
 pub spec fn repeats_another(pair: Pair, study: Study, words: Lexicon) -> Bool {
@@ -164,7 +164,7 @@ proof fn one_form_is_evidence(a: Pair, b: Pair, study: Study, words: Lexicon) {
 }
 
 spec fn are_the_loans(loans: Set<Int>, study: Study, words: Lexicon) -> Bool {
-  every id: Int { loans.has(id) == words.is_loan(study, id) }
+  every id: Int { loans.has(id) == words.is_loan_or_compared_twin(study, id) }
 }
 
 fn should_count(pair: Pair, study: Study, words: Lexicon, loans: Set<Int>) -> Bool {
@@ -184,7 +184,7 @@ fn is_accepted(pair: Pair, study: Study, words: Lexicon, loans: Set<Int>) -> Boo
     and not loans.has(pair.right)
 }
 
-// `loans` is what `words.loans` gives.
+// `loans` is what `words.loans_and_compared_twins` gives.
 pub fn is_repeat(pair: Pair, study: Study, words: Lexicon, loans: Set<Int>) -> Bool {
   claim if are_the_loans(loans, study, words) { result == repeats_another(pair, study, words) }
 

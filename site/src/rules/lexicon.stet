@@ -118,7 +118,7 @@ pub data Tie { loan: Int, word: Int }
 
 pub spec fn is_tie(tie: Tie, study: Study, language_id: Int) -> Bool {
   tie.loan != tie.word
-    and study.is_loan(tie.loan)
+    and study.is_direct_loan(tie.loan)
     and study.are_forms(tie.loan, tie.word)
     and study.words[tie.loan].language == language_id
 }
@@ -127,7 +127,7 @@ pub fn ties_to_loans(study: Study, language_id: Int) -> Set<Tie> {
   claim every tie: Tie { result.has(tie) == is_tie(tie, study, language_id) }
 
   language = study.languages.get(language_id) else return Set()
-  loans = study.loans()
+  loans = study.direct_loans()
   if loans.is_empty() { return Set() }
   ties_in(side_of(study.words, language_id, language), loans)
 }
@@ -237,34 +237,37 @@ fn ids_by_stem(side: Map<Int, Entry>) -> Map<Text, List<Int>> {
   by_stem
 }
 
-// A word is a loan if it has been ruled one, or its singular or its plural has.
-pub spec fn Lexicon.is_loan(self, study: Study, id: Int) -> Bool {
-  study.is_loan(id) or has_borrowed_form(@left, study, id) or has_borrowed_form(@right, study, id)
+// A lexicon knows only the twins in its own two languages.
+pub spec fn Lexicon.is_loan_or_compared_twin(self, study: Study, id: Int) -> Bool {
+  study.is_direct_loan(id)
+    or has_borrowed_twin(@left, study, id)
+    or has_borrowed_twin(@right, study, id)
 }
 
-pub spec fn has_borrowed_form(side: Map<Int, Entry>, study: Study, id: Int) -> Bool {
-  side.has(id)
-    and any other_id, other in side { are_one_word(side[id], other) and study.is_loan(other_id) }
+pub spec fn has_borrowed_twin(side: Map<Int, Entry>, study: Study, id: Int) -> Bool {
+  side.has(id) and any other_id, other in side {
+    are_one_word(side[id], other) and study.is_direct_loan(other_id)
+  }
 }
 
-pub fn Lexicon.loans(self, study: Study) -> Set<Int> {
-  claim every id: Int { result.has(id) == @is_loan(study, id) }
+pub fn Lexicon.loans_and_compared_twins(self, study: Study) -> Set<Int> {
+  claim every id: Int { result.has(id) == @is_loan_or_compared_twin(study, id) }
 
-  ruled = study.loans()
-  var loans = copy ruled
-  add_forms(edit loans, ruled, @left)
-  add_forms(edit loans, ruled, @right)
+  direct = study.direct_loans()
+  var loans = copy direct
+  add_twins(edit loans, direct, @left)
+  add_twins(edit loans, direct, @right)
   loans
 }
 
-fn add_forms(edit loans: Set<Int>, ruled: Set<Int>, side: Map<Int, Entry>) {
+fn add_twins(edit loans: Set<Int>, direct: Set<Int>, side: Map<Int, Entry>) {
   claim every id: Int {
     loans.has(id)
-      == ((old loans).has(id) or (side.has(id) and side[id].forms.any(form => ruled.has(form))))
+      == ((old loans).has(id) or (side.has(id) and side[id].forms.any(form => direct.has(form))))
   }
 
   for id, entry in side {
-    if entry.forms.any(form => ruled.has(form)) { loans.add(id) }
+    if entry.forms.any(form => direct.has(form)) { loans.add(id) }
   }
 }
 

@@ -69,10 +69,10 @@ test "no change to the words clears a loan, and a correction keeps only those th
   )
   made.change_language(0, ama(true, false))
   for change in session.changes {
-    (loans, kept) = (made.loans(), copy made.kept_loans)
+    (loans, kept) = (made.direct_loans(), copy made.kept_loans)
     ties = model_ties(loans, made)
     make(change, edit made)
-    shown = lexicon_of(made).loans(made)
+    shown = lexicon_of(made).loans_and_compared_twins(made)
     expect ties.all(((id, _)) => shown.has(id) or not made.words.has(id))
     if change is :correct(..) | :respell(..) {
       left = model_ties(loans, made)
@@ -87,7 +87,7 @@ test "a plural that's corrected from one loan's to another's doesn't go with the
     from_spaced_rows(["bow mu-tak lom borrowed", "bow mi-tak lag", "ash bu-tak lum borrowed"])
   made.change_word(row(1).left, "mi-tak", ["ash"])
   made.withdraw(row(2))
-  expect made.loans().has(row(1).left)
+  expect made.direct_loans().has(row(1).left)
 }
 
 test "hyphens that are pasted for a singular and its plural together don't part them" {
@@ -103,5 +103,5 @@ test "a parted loan is still kept after a verdict of its own, and another word's
   made.rule(row(1), Ruling { verdict: :borrowed })
   made.remove_word(row(2).left)
   made.withdraw(row(1))
-  expect made.loans().has(row(1).left)
+  expect made.direct_loans().has(row(1).left)
 }

@@ -109,10 +109,10 @@ pub fn Study.remove_language(edit self, id: Int) {
     if @words.has(pair.left) and @words.has(pair.right) { @rulings.get(pair) == ruling }
   }
 
-  claim every other, _ in @words { @is_loan(other) == old @is_loan(other) }
+  claim every other, _ in @words { @is_direct_loan(other) == old @is_direct_loan(other) }
   claim @has_every_loan_of(old self)
 
-  loans = @loans()
+  loans = @direct_loans()
   @languages.retain((other, _) => other != id)
   @words.retain((_, word) => word.language != id)
   @rulings.retain((pair, _) => @words.has(pair.left) and @words.has(pair.right))
@@ -188,7 +188,7 @@ fn Study.keep_parted(edit self, before: Study, language: Int) {
   claim every id in old @kept_loans { @kept_loans.has(id) }
   claim @has_every_loan_of(before)
 
-  loans = @loans()
+  loans = @direct_loans()
   lost = lexicon.ties_to_loans(before, language).difference(lexicon.ties_to_loans(self, language))
   parted = lost.map(tie => tie.word).filter(word => not loans.has(word))
   @kept_loans.extend(parted)
@@ -196,8 +196,8 @@ fn Study.keep_parted(edit self, before: Study, language: Int) {
 
   prove every id, _ in before.words {
     every loan, _ in before.words {
-      if before.is_loan(loan) and before.are_forms(loan, id) {
-        @is_loan(id) or @are_forms(loan, id)
+      if before.is_direct_loan(loan) and before.are_forms(loan, id) {
+        @is_direct_loan(id) or @are_forms(loan, id)
       }
     }
   } by {
@@ -236,28 +236,36 @@ pub fn Study.remove_word(edit self, id: Int) {
 
   // No loan is cleared, and only a loan can leave a new one behind.
   claim every other, _ in @words {
-    if old @is_loan(other) { @is_loan(other) } else { old @is_loan(id) or not @is_loan(other) }
+    if old @is_direct_loan(other) {
+      @is_direct_loan(other)
+    } else {
+      old @is_direct_loan(id) or not @is_direct_loan(other)
+    }
   }
 
   claim @has_every_loan_of(old self)
 
-  loans = @loans_with_forms_of(id)
+  loans = @direct_loans_and_twins_of(id)
   @rulings.retain((pair, _) => not pair.has(id))
   @words.retain((other, _) => other != id)
   @kept_loans = @stranded(loans)
 }
 
 // A loan's plural is a loan only by way of it, and has to stay one without it.
-fn Study.loans_with_forms_of(self, id: Int) -> Set<Int> {
+fn Study.direct_loans_and_twins_of(self, id: Int) -> Set<Int> {
   claim every other: Int {
-    if @is_loan(other) { result.has(other) } else { @is_loan(id) or not result.has(other) }
+    if @is_direct_loan(other) {
+      result.has(other)
+    } else {
+      @is_direct_loan(id) or not result.has(other)
+    }
   }
 
   claim every other, _ in @words {
-    if @is_loan(id) and @are_forms(id, other) { result.has(other) }
+    if @is_direct_loan(id) and @are_forms(id, other) { result.has(other) }
   }
 
-  var loans = @loans()
+  var loans = @direct_loans()
   if not loans.has(id) { return loans }
   for form in lexicon.forms_of(id, self) { loans.add(form) }
   loans
@@ -317,13 +325,14 @@ pub fn Study.withdraw(edit self, pair: Pair) {
   @rulings.retain((other, _) => other != pair)
 }
 
-pub spec fn Study.is_loan(self, word: Int) -> Bool {
+// A direct loan is one in its own right, by a verdict or because it's been kept as one.
+pub spec fn Study.is_direct_loan(self, word: Int) -> Bool {
   @kept_loans.has(word) or is_ruled_loan(word, @rulings)
 }
 
-// A loan's singular or plural is kept out of the table too.
-pub spec fn Study.counts_as_loan(self, id: Int) -> Bool {
-  @is_loan(id) or any loan, _ in @words { @is_loan(loan) and @are_forms(loan, id) }
+// A direct loan's twin, which is its singular or plural, is kept out of the table too.
+pub spec fn Study.is_loan_or_twin(self, id: Int) -> Bool {
+  @is_direct_loan(id) or any loan, _ in @words { @is_direct_loan(loan) and @are_forms(loan, id) }
 }
 
 pub spec fn Study.are_forms(self, first: Int, second: Int) -> Bool {
@@ -354,7 +363,7 @@ pub spec fn share_a_meaning(a: Word, b: Word) -> Bool {
 // Each word that was kept out of the table as a loan still is, unless it has been removed.
 pub spec fn Study.has_every_loan_of(self, earlier: Study) -> Bool {
   every id, _ in earlier.words {
-    if @words.has(id) and earlier.counts_as_loan(id) { @counts_as_loan(id) }
+    if @words.has(id) and earlier.is_loan_or_twin(id) { @is_loan_or_twin(id) }
   }
 }
 
@@ -366,9 +375,10 @@ pub spec fn is_ruled_loan(word: Int, rulings: Map<Pair, Ruling>) -> Bool {
   }
 }
 
-// The words that have been ruled borrowed, against any language.
-pub fn Study.loans(self) -> Set<Int> {
-  claim every word: Int { result.has(word) == @is_loan(word) }
+// These leave out their twins. `Lexicon.loans_and_compared_twins` adds those of two languages, and
+// `Cognates.loans_and_all_twins` adds everyone's.
+pub fn Study.direct_loans(self) -> Set<Int> {
+  claim every word: Int { result.has(word) == @is_direct_loan(word) }
 
   var loans = ruled_loans(@rulings)
   for id in @kept_loans { loans.add(id) }

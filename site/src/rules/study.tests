@@ -28,7 +28,7 @@ test "both words of a borrowed pair are loans, until one is named" {
   var study = two_by_two()
   study.rule(first, Ruling { verdict: :borrowed })
   study.rule(second, Ruling { verdict: :borrowed, loan: :right })
-  expect study.loans() == Set.of([2, 3, 5])
+  expect study.direct_loans() == Set.of([2, 3, 5])
 }
 
 test "removing a word or a language takes its verdicts with it" {

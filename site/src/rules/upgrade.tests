@@ -65,7 +65,8 @@ test "an older study keeps every word, verdict and loan, and just the parted loa
     loans = listing.filter(it => it.is_borrowed)
     were_tied = loans.filter(it => are_forms(it, listed, form => Text(form.stem_then(read_colons))))
     are_tied = loans.filter(it => are_forms(it, listed, form => Text(form.stem)))
-    expect words.loans(opened).has(row(i).left) == (were_tied.size + are_tied.size > 0)
+    expect words.loans_and_compared_twins(opened).has(row(i).left)
+      == (were_tied.size + are_tied.size > 0)
     expect opened.parted_loans.has(row(i).left)
       == (not listed.is_borrowed and were_tied.any(it => not are_tied.has(it)))
   }

@@ -13,7 +13,7 @@ pub data Cell { left: Int, right: Int, meanings: List<Meaning> }
 
 // A word of that language which has the meaning, and isn't a loan.
 spec fn counts(study: Study, language: Int, key: Text, id: Int) -> Bool {
-  senses.is_holder(study.words, language, key, id) and not study.counts_as_loan(id)
+  senses.is_holder(study.words, language, key, id) and not study.is_loan_or_twin(id)
 }
 
 // There's an unrelated verdict between the two, or between words that chains connect to them.
@@ -129,7 +129,7 @@ fn inherited_words(study: Study, gathered: Cognates, language: Int) -> Inherited
   claim result.language == language
   claim if gathered.is_of(study) { result.is_of(study) }
 
-  words = without(senses.holders(study.words, language), gathered.loans)
+  words = without(senses.holders(study.words, language), gathered.loans_and_all_twins)
   Inherited { language, words }
 }
 

@@ -65,7 +65,9 @@ view WordLabel(language: Str, entry: Entry) {
       <strong>{language}</strong>
     </button>
     <small>"‘{entry.word.meaning()}’"</small>
-    if saved.compared.loans.has(entry.id) { <span class="badge warning">"loan"</span> }
+    if saved.compared.loans_and_compared_twins.has(entry.id) {
+      <span class="badge warning">"loan"</span>
+    }
   </div>
 }
 

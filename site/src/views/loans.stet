@@ -38,7 +38,7 @@ pub view LoanWarning(found: Case) {
   (left, right) = forms.entries_of(found.pair) else return
 
   for entry in [left, right] key entry.id {
-    if saved.compared.loans.has(entry.id) {
+    if saved.compared.loans_and_compared_twins.has(entry.id) {
       <p class="warning">
         <Form entry={entry}/>
         if saved.current.parted_loans.has(entry.id) {
@@ -83,5 +83,7 @@ pub view LoanReasons(id: Int, language: Int) {
 }
 
 pub fn is_repeat(found: Case) -> Bool {
-  evidence.is_repeat(found.pair, saved.current, saved.words, saved.compared.loans)
+  evidence.is_repeat(
+    found.pair, saved.current, saved.words, saved.compared.loans_and_compared_twins,
+  )
 }

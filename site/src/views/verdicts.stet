@@ -42,7 +42,8 @@ fn note_on(found: Case) -> Text {
   ruling = found.ruling else return ""
   if found.doubt is not none { return "Needs a second look" }
   match ruling.verdict {
-    :related if saved.compared.loans.any(word => found.pair.has(word)) => "Not counted: has a loan"
+    :related if saved.compared.loans_and_compared_twins.any(word => found.pair.has(word)) =>
+      "Not counted: has a loan"
     :related if loans.is_repeat(found) => "Not counted: another form is"
     :related if not found.assessment.irregular().is_empty() => "Accepted, though irregular"
     :borrowed if ruling.loan == :left => "The loan is {saved.left_name}’s"

@@ -76,7 +76,9 @@ view ReadAs(id: Int) {
   language = saved.languages.get(word.language) else return
 
   <Sounds parts={language.spelling().take_apart(word.form)}/>
-  if saved.compared.loans.has(id) { " " <span class="badge warning">"loan"</span> }
+  if saved.compared.loans_and_compared_twins.has(id) {
+    " " <span class="badge warning">"loan"</span>
+  }
 }
 
 view EditButton(id: Int, form: Str, language: Str) {

@@ -35,7 +35,7 @@ proof fn same_connections(first: Study, second: Study) {
 }
 
 proof fn loans_stand_alone(study: Study, loan: Int) {
-  require study.counts_as_loan(loan)
+  require study.is_loan_or_twin(loan)
   claim every other: Int {
     if are_connected(study, loan, other) { other == loan }
   }

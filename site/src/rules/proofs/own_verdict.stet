@@ -81,6 +81,6 @@ proof fn inheritance_is_kept(
   claim is_inherited(pair, study, words) == is_inherited(pair, changed, words)
 
   prove every word: Int {
-    if not judged.pair.has(word) { study.is_loan(word) == changed.is_loan(word) }
+    if not judged.pair.has(word) { study.is_direct_loan(word) == changed.is_direct_loan(word) }
   }
 }
