@@ -1,16 +1,16 @@
 // Gathers the verdicts on every two languages into sets of cognates.
 import ./chains { Chain, Groups, Joins }
 import ./lexicon { Lexicon }
-import ./senses { Forms }
 import ./study { Pair, Study }
+import ./twins { Twins }
 
 part proofs/cognates
 
-// A related verdict joins two words, and so does being singular and plural. Nothing joins a loan.
+// A related verdict joins two words, and so does being twins. Nothing joins a loan.
 pub spec fn are_joined(study: Study, a: Int, b: Int) -> Bool {
   not study.is_loan_or_twin(a)
     and not study.is_loan_or_twin(b)
-    and (is_related(study, a, b) or is_related(study, b, a) or (a != b and study.are_forms(a, b)))
+    and (is_related(study, a, b) or is_related(study, b, a) or study.are_twins(a, b))
 }
 
 spec fn is_related(study: Study, left: Int, right: Int) -> Bool {
@@ -85,10 +85,8 @@ pub spec fn Cognates.is_of(self, study: Study) -> Bool {
     and are_the_marked(@marked, @groups, study)
 }
 
-spec fn are_the_forms(forms: [Forms], study: Study) -> Bool {
-  every tie: Forms {
-    forms.has(tie) == senses.are_tied(tie, study.words, study.languages)
-  }
+spec fn are_the_twins(all_twins: [Twins], study: Study) -> Bool {
+  every it: Twins { all_twins.has(it) == study.are_twins(it.word, it.twin) }
 }
 
 spec fn are_the_loans(loans: Set<Int>, study: Study) -> Bool {
@@ -124,12 +122,12 @@ spec fn are_the_marked(marked: Set<Int>, groups: Groups, study: Study) -> Bool {
   every word: Int { marked.has(groups.of(word)) == has_conflict(study, word) }
 }
 
-// `forms` is what `senses.listed_forms` gives.
-pub fn Cognates.new(study: Study, forms: [Forms]) -> Cognates {
-  claim if are_the_forms(forms, study) { result.is_of(study) }
+// `all_twins` is what `twins.all` gives.
+pub fn Cognates.new(study: Study, all_twins: [Twins]) -> Cognates {
+  claim if are_the_twins(all_twins, study) { result.is_of(study) }
 
-  loans = loans_among(study, forms)
-  joins = joins_in(study, forms, loans)
+  loans = loans_among(study, all_twins)
+  joins = joins_in(study, all_twins, loans)
   groups = joins.groups()
   prove if are_the_joins(joins, study) { are_the_groups(groups, study) } by {
     same_chains(joins, study)
@@ -157,24 +155,25 @@ fn groups_with(conflicts: [Pair], groups: Groups) -> Set<Int> {
   Set.of(conflicts.map(pair => groups.of(pair.left)))
 }
 
-fn loans_among(study: Study, forms: [Forms]) -> Set<Int> {
-  claim if are_the_forms(forms, study) { are_the_loans(result, study) }
+fn loans_among(study: Study, all_twins: [Twins]) -> Set<Int> {
+  claim if are_the_twins(all_twins, study) { are_the_loans(result, study) }
 
   direct = study.direct_loans()
   var loans = copy direct
-  for i, tie in forms {
+  for i, it in all_twins {
     invariant every id: Int {
       loans.has(id)
-        == (direct.has(id) or any done in forms[..i] { direct.has(done.word) and done.other == id })
+        == (direct.has(id)
+          or any done in all_twins[..i] { direct.has(done.word) and done.twin == id })
     }
 
-    if direct.has(tie.word) { loans.add(tie.other) }
+    if direct.has(it.word) { loans.add(it.twin) }
   }
 
   prove every id: Int {
     every loan, _ in study.words {
-      if are_the_forms(forms, study) and loan != id {
-        study.are_forms(loan, id) == forms.has(Forms { word: loan, other: id })
+      if are_the_twins(all_twins, study) {
+        study.are_twins(loan, id) == all_twins.has(Twins { word: loan, twin: id })
       }
     }
   }
@@ -182,8 +181,8 @@ fn loans_among(study: Study, forms: [Forms]) -> Set<Int> {
   loans
 }
 
-fn joins_in(study: Study, forms: [Forms], loans: Set<Int>) -> Joins {
-  claim if are_the_forms(forms, study) and are_the_loans(loans, study) {
+fn joins_in(study: Study, all_twins: [Twins], loans: Set<Int>) -> Joins {
+  claim if are_the_twins(all_twins, study) and are_the_loans(loans, study) {
     are_the_joins(result, study)
   }
 
@@ -205,23 +204,23 @@ fn joins_in(study: Study, forms: [Forms], loans: Set<Int>) -> Joins {
   }
 
   spec ruled = joins
-  for i, tie in forms {
+  for i, it in all_twins {
     invariant every a: Int {
       every b: Int {
         joins.has(a, b)
           == (ruled.has(a, b)
             or (not loans.has(a)
               and not loans.has(b)
-              and (forms[..i].has(Forms { word: a, other: b })
-                or forms[..i].has(Forms { word: b, other: a }))))
+              and (all_twins[..i].has(Twins { word: a, twin: b })
+                or all_twins[..i].has(Twins { word: b, twin: a }))))
       }
     }
 
-    if not loans.has(tie.word) and not loans.has(tie.other) { joins.add(tie.word, tie.other) }
+    if not loans.has(it.word) and not loans.has(it.twin) { joins.add(it.word, it.twin) }
   }
 
   prove every a: Int {
-    every b: Int { study.are_forms(a, b) == study.are_forms(b, a) }
+    every b: Int { study.are_twins(a, b) == study.are_twins(b, a) }
   }
 
   joins

@@ -1,6 +1,6 @@
 // The table of correspondences, and the accepted pairs that are behind it.
 import ./alignment { Match }
-import ./lexicon { Lexicon, are_one_word }
+import ./lexicon { Entry, Lexicon, are_one_word }
 import ./roots
 import ./study { Pair, Ruling, Study }
 
@@ -69,7 +69,7 @@ pub fn Table.new(study: Study, words: Lexicon) -> Table {
       a.stems.pair == b.stems.pair or not are_one_pair(a.stems.pair, b.stems.pair, words)
     }
   } by {
-    one_form_is_evidence(a.stems.pair, b.stems.pair, study, words)
+    one_twin_pair_is_evidence(a.stems.pair, b.stems.pair, study, words)
   }
 
   tabulate(witnesses)
@@ -125,7 +125,8 @@ fn witnesses_in(study: Study, words: Lexicon) -> List<Witness> {
   witnesses
 }
 
-// Of the related pairs that are forms of the same two words, the first listed stands for them all.
+// Of the related pairs that have the same two words or their twins, the first listed stands for
+// them all.
 pub spec fn is_evidence(pair: Pair, study: Study, words: Lexicon) -> Bool {
   opaque
   is_inherited(pair, study, words) and not repeats_another(pair, study, words)
@@ -156,7 +157,7 @@ spec fn are_one_pair(a: Pair, b: Pair, words: Lexicon) -> Bool {
     and are_one_word(words.right[a.right], words.right[b.right])
 }
 
-proof fn one_form_is_evidence(a: Pair, b: Pair, study: Study, words: Lexicon) {
+proof fn one_twin_pair_is_evidence(a: Pair, b: Pair, study: Study, words: Lexicon) {
   require is_evidence(a, study, words) and is_evidence(b, study, words)
   claim a == b or not are_one_pair(a, b, words)
 
@@ -188,10 +189,10 @@ fn is_accepted(pair: Pair, study: Study, words: Lexicon, loans: Set<Int>) -> Boo
 pub fn is_repeat(pair: Pair, study: Study, words: Lexicon, loans: Set<Int>) -> Bool {
   claim if are_the_loans(loans, study, words) { result == repeats_another(pair, study, words) }
 
-  earlier_forms(pair, words).any(other => is_accepted(other, study, words, loans))
+  earlier_twin_pairs(pair, words).any(other => is_accepted(other, study, words, loans))
 }
 
-fn earlier_forms(pair: Pair, words: Lexicon) -> List<Pair> {
+fn earlier_twin_pairs(pair: Pair, words: Lexicon) -> List<Pair> {
   claim every other: Pair {
     result.has(other)
       == ((other.left < pair.left or (other.left == pair.left and other.right < pair.right))
@@ -199,8 +200,18 @@ fn earlier_forms(pair: Pair, words: Lexicon) -> List<Pair> {
   }
 
   if not words.has(pair) { return [] }
-  (lefts, rights) = (words.left[pair.left].forms, words.right[pair.right].forms)
+  (lefts, rights) =
+    (itself_and_twins(pair.left, words.left), itself_and_twins(pair.right, words.right))
   all_pairs(lefts, rights).filter(other => (other.left, other.right) < (pair.left, pair.right))
+}
+
+fn itself_and_twins(id: Int, side: Map<Int, Entry>) -> List<Int> {
+  proved require lexicon.is_indexed(side) and side.has(id)
+  claim every other: Int {
+    result.has(other) == (side.has(other) and are_one_word(side[id], side[other]))
+  }
+
+  [id] + side[id].twins
 }
 
 fn all_pairs(lefts: [Int], rights: [Int]) -> List<Pair> {

@@ -3,9 +3,9 @@ import ./cognates { Cognates }
 import ./comparison { Comparison }
 import ./lexicon { Lexicon }
 import ./proposals
-import ./senses
 import ./stems
 import ./study { Language, Pair, Ruling, Study, Verdict, Word }
+import ./twins
 import ./word_lists
 
 // Each row is as in "ear tom lom", and can end in a verdict. The languages are Ama and Bele. Each
@@ -43,7 +43,7 @@ pub fn comparison_of(made: Study, left: Int = 0, right: Int = 1) -> Comparison {
 }
 
 pub fn cognates_of(made: Study) -> Cognates {
-  Cognates(made, senses.listed_forms(made.words, made.languages))
+  Cognates(made, twins.all(made.words, made.languages))
 }
 
 // Each row is as in "ear,-tom,-lom,-rum", and is pasted. Each verdict is as for `give`.

@@ -5,8 +5,7 @@ import ./likeness
 import ./stems { Parts, Spelling }
 import ./study { Language, Pair, Seen, Study, Word }
 
-// `forms` has the ids of the word itself, and of any singular or plural of it. Pasting leaves those
-// out, but a corrected word, a new prefix or an old backup can still bring them in.
+// `twins` has the ids of the word's singulars and plurals that are listed too.
 pub data Entry {
   id: Int,
   word: Word,
@@ -14,7 +13,7 @@ pub data Entry {
   stem_key: Text,
   number: Char?,
   meaning_keys: List<Text>,
-  forms: List<Int> = [],
+  twins: List<Int> = [],
 }
 
 // Each side is keyed by its words' ids.
@@ -22,6 +21,7 @@ pub type Lexicon { pub readonly left: Map<Int, Entry>, pub readonly right: Map<I
   claim is_indexed(@left) and is_indexed(@right)
   claim every id, _ in @left { not @right.has(id) }
 
+// A word counts as one with its twins.
 pub spec fn are_one_word(a: Entry, b: Entry) -> Bool {
   a.id == b.id
     or (a.stem_key == b.stem_key
@@ -32,8 +32,10 @@ pub spec fn are_one_word(a: Entry, b: Entry) -> Bool {
 pub spec fn is_indexed(side: Map<Int, Entry>) -> Bool {
   every id, entry in side {
     entry.id == id
-      and (every form in entry.forms { side.has(form) })
-      and every other_id, other in side { entry.forms.has(other_id) == are_one_word(entry, other) }
+      and (every twin in entry.twins { side.has(twin) })
+      and every other_id, other in side {
+        entry.twins.has(other_id) == (other_id != id and are_one_word(entry, other))
+      }
   }
 }
 
@@ -97,53 +99,12 @@ pub fn Lexicon.new(
   }
 
   Lexicon {
-    left: with_forms(entries(words, left, languages[left])),
-    right: with_forms(entries(words, right, languages[right])),
+    left: with_twins(entries(words, left, languages[left])),
+    right: with_twins(entries(words, right, languages[right])),
   }
 }
 
 pub fn Lexicon.empty() -> Lexicon { Lexicon { left: Map(), right: Map() } }
-
-// The ids of a word, and of any singular or plural of it that's listed.
-pub fn forms_of(id: Int, study: Study) -> List<Int> {
-  claim every other, _ in study.words { result.has(other) or not study.are_forms(id, other) }
-
-  word = study.words.get(id) else return []
-  language = study.languages.get(word.language) else return [id]
-  side_of(study.words, word.language, language)[id].forms
-}
-
-// A loan, and a word that's its singular or plural.
-pub data Tie { loan: Int, word: Int }
-
-pub spec fn is_tie(tie: Tie, study: Study, language_id: Int) -> Bool {
-  tie.loan != tie.word
-    and study.is_direct_loan(tie.loan)
-    and study.are_forms(tie.loan, tie.word)
-    and study.words[tie.loan].language == language_id
-}
-
-pub fn ties_to_loans(study: Study, language_id: Int) -> Set<Tie> {
-  claim every tie: Tie { result.has(tie) == is_tie(tie, study, language_id) }
-
-  language = study.languages.get(language_id) else return Set()
-  loans = study.direct_loans()
-  if loans.is_empty() { return Set() }
-  ties_in(side_of(study.words, language_id, language), loans)
-}
-
-fn ties_in(side: Map<Int, Entry>, loans: Set<Int>) -> Set<Tie> {
-  claim every tie: Tie {
-    result.has(tie)
-      == (tie.loan != tie.word
-        and loans.has(tie.loan)
-        and side.has(tie.loan)
-        and side[tie.loan].forms.has(tie.word))
-  }
-
-  ties = side.keys().flat_map(loan => side[loan].forms.map(word => Tie { loan, word }))
-  Set.of(ties.filter(tie => tie.loan != tie.word and loans.has(tie.loan)))
-}
 
 pub fn side_of(words: Map<Int, Word>, language_id: Int, language: Language) -> Map<Int, Entry> {
   claim every id: Int {
@@ -152,13 +113,14 @@ pub fn side_of(words: Map<Int, Word>, language_id: Int, language: Language) -> M
 
   claim every id, entry in result {
     every other: Int {
-      entry.forms.has(other)
+      entry.twins.has(other)
         == (result.has(other)
-          and (other == id or study.share_a_sense(words[id], words[other], language)))
+          and other != id
+          and study.share_a_sense(words[id], words[other], language))
     }
   }
 
-  side = with_forms(entries(words, language_id, language))
+  side = with_twins(entries(words, language_id, language))
   prove every id, entry in side { entry.is_of(words[id], language) }
   prove every id, a in side {
     every other, b in side {
@@ -175,48 +137,49 @@ spec fn Entry.is_of(self, word: Word, language: Language) -> Bool {
   @is_read_from(word, language.spelling())
 }
 
-// The table and the study mean the same by a singular and its plural.
+// The table and the study mean the same by twins.
 proof fn one_word_has_one_sense(a: Entry, b: Entry, language: Language) {
   require a.is_of(a.word, language) and b.is_of(b.word, language)
   claim are_one_word(a, b) == (a.id == b.id or study.share_a_sense(a.word, b.word, language))
 }
 
-fn with_forms(side: Map<Int, Entry>) -> Map<Int, Entry> {
+fn with_twins(side: Map<Int, Entry>) -> Map<Int, Entry> {
   proved require every id, entry in side { entry.id == id }
   claim is_indexed(result)
   claim every id, _ in side { result.has(id) }
   claim every id, entry in result {
-    side.has(id) and entry == Entry { ..side[id], forms: entry.forms }
+    side.has(id) and entry == Entry { ..side[id], twins: entry.twins }
   }
 
   by_stem = ids_by_stem(side)
   var indexed = Map<Int, Entry>()
   for id, entry in side {
     invariant every done, made in indexed {
-      side.has(done) and made == Entry { ..side[done], forms: made.forms }
+      side.has(done) and made == Entry { ..side[done], twins: made.twins }
     }
 
-    invariant every done, made in indexed { lists_forms_of(side[done], made.forms, side) }
+    invariant every done, made in indexed { lists_twins_of(side[done], made.twins, side) }
 
-    indexed[id] = Entry { ..entry, forms: forms_among(by_stem[entry.stem_key], entry, side) }
+    indexed[id] = Entry { ..entry, twins: twins_among(by_stem[entry.stem_key], entry, side) }
   }
 
   indexed
 }
 
-spec fn lists_forms_of(entry: Entry, forms: [Int], side: Map<Int, Entry>) -> Bool {
-  (every form in forms { side.has(form) })
-    and every id, other in side { forms.has(id) == are_one_word(entry, other) }
+spec fn lists_twins_of(entry: Entry, twins: [Int], side: Map<Int, Entry>) -> Bool {
+  (every twin in twins { side.has(twin) }) and every id, other in side {
+    twins.has(id) == (id != entry.id and are_one_word(entry, other))
+  }
 }
 
-fn forms_among(same_stem: [Int], entry: Entry, side: Map<Int, Entry>) -> List<Int> {
+fn twins_among(same_stem: [Int], entry: Entry, side: Map<Int, Entry>) -> List<Int> {
   proved require every id, other in side { other.id == id }
   proved require side.get(entry.id) == entry
   proved require every id in same_stem { side.has(id) }
   proved require every id, other in side { same_stem.has(id) == (other.stem_key == entry.stem_key) }
-  claim lists_forms_of(entry, result, side)
+  claim lists_twins_of(entry, result, side)
 
-  same_stem.filter(id => id == entry.id or entry.means_the_same_as(side[id]))
+  same_stem.filter(id => id != entry.id and entry.means_the_same_as(side[id]))
 }
 
 fn Entry.means_the_same_as(self, other: Entry) -> Bool {
@@ -263,11 +226,11 @@ pub fn Lexicon.loans_and_compared_twins(self, study: Study) -> Set<Int> {
 fn add_twins(edit loans: Set<Int>, direct: Set<Int>, side: Map<Int, Entry>) {
   claim every id: Int {
     loans.has(id)
-      == ((old loans).has(id) or (side.has(id) and side[id].forms.any(form => direct.has(form))))
+      == ((old loans).has(id) or (side.has(id) and side[id].twins.any(twin => direct.has(twin))))
   }
 
   for id, entry in side {
-    if entry.forms.any(form => direct.has(form)) { loans.add(id) }
+    if entry.twins.any(twin => direct.has(twin)) { loans.add(id) }
   }
 }
 

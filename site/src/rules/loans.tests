@@ -47,7 +47,7 @@ fn make(change: Change, edit made: Study) {
 }
 
 // Each of Ama's words, with each loan that it is or that it's the singular or plural of.
-fn model_ties(loans: Set<Int>, made: Study) -> List<(Int, Int)> {
+fn model_twins(loans: Set<Int>, made: Study) -> List<(Int, Int)> {
   spelling = made.languages[0].spelling()
   ids = made.words.keys().filter(id => made.words[id].language == 0)
   ids.flat_map(id => ids.map(loan => (id, loan))).filter(((id, loan)) => {
@@ -70,13 +70,13 @@ test "no change to the words clears a loan, and a correction keeps only those th
   made.change_language(0, ama(true, false))
   for change in session.changes {
     (loans, kept) = (made.direct_loans(), copy made.kept_loans)
-    ties = model_ties(loans, made)
+    before = model_twins(loans, made)
     make(change, edit made)
     shown = lexicon_of(made).loans_and_compared_twins(made)
-    expect ties.all(((id, _)) => shown.has(id) or not made.words.has(id))
+    expect before.all(((id, _)) => shown.has(id) or not made.words.has(id))
     if change is :correct(..) | :respell(..) {
-      left = model_ties(loans, made)
-      parted = ties.filter(tie => not left.has(tie) and not loans.has(tie.0)).map(tie => tie.0)
+      left = model_twins(loans, made)
+      parted = before.filter(it => not left.has(it) and not loans.has(it.0)).map(it => it.0)
       expect made.kept_loans == kept.union(Set.of(parted))
     }
   }

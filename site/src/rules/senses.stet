@@ -1,7 +1,6 @@
-// What the words of every language mean, and which are singular and plural. No verdict changes it.
+// Finds a language's words by what they mean. No verdict changes that.
 import ./glosses
-import ./lexicon { Entry }
-import ./study { Language, Word }
+import ./study { Word }
 
 // Whether a word is of that language, and has the meaning with that key.
 pub spec fn is_holder(words: Map<Int, Word>, language: Int, key: Text, id: Int) -> Bool {
@@ -58,70 +57,8 @@ pub fn holders(words: Map<Int, Word>, language: Int) -> Map<Text, Set<Int>> {
   found
 }
 
-// One word, and another that's its singular or plural.
-pub data Forms { word: Int, other: Int }
-
-pub spec fn are_tied(forms: Forms, words: Map<Int, Word>, languages: Map<Int, Language>) -> Bool {
-  a = words.get(forms.word) else return false
-  b = words.get(forms.other) else return false
-  language = languages.get(a.language) else return false
-  forms.word != forms.other and a.language == b.language and study.share_a_sense(a, b, language)
-}
-
-// Each singular and plural that are both listed, both ways round.
-pub fn listed_forms(words: Map<Int, Word>, languages: Map<Int, Language>) -> List<Forms> {
-  claim every forms: Forms { result.has(forms) == are_tied(forms, words, languages) }
-
-  var found = List<Forms>()
-  for id, language in languages {
-    invariant every forms: Forms {
-      found.has(forms)
-        == (are_tied(forms, words, languages) and not _rest.has(words[forms.word].language))
-    }
-
-    found.append(forms_in(words, id, language))
-  }
-
-  found
-}
-
-spec fn are_tied_in(
-  forms: Forms,
-  words: Map<Int, Word>,
-  language_id: Int,
-  language: Language,
-) -> Bool {
-  a = words.get(forms.word) else return false
-  b = words.get(forms.other) else return false
-  forms.word != forms.other
-    and a.language == language_id
-    and b.language == language_id
-    and study.share_a_sense(a, b, language)
-}
-
-fn forms_in(words: Map<Int, Word>, language_id: Int, language: Language) -> List<Forms> {
-  claim every forms: Forms {
-    result.has(forms) == are_tied_in(forms, words, language_id, language)
-  }
-
-  forms_on(lexicon.side_of(with_synonyms(words, language_id), language_id, language))
-}
-
-fn forms_on(side: Map<Int, Entry>) -> List<Forms> {
-  claim every forms: Forms {
-    result.has(forms)
-      == (forms.word != forms.other
-        and side.has(forms.word)
-        and side[forms.word].forms.has(forms.other))
-  }
-
-  side.keys()
-    .flat_map(word => side[word].forms.map(other => Forms { word, other }))
-    .filter(forms => forms.word != forms.other)
-}
-
-// Taking a word apart is slow, and few words share a meaning with another of their language.
-fn with_synonyms(words: Map<Int, Word>, language: Int) -> Map<Int, Word> {
+// The words that share a meaning with another of their language.
+pub fn with_synonyms(words: Map<Int, Word>, language: Int) -> Map<Int, Word> {
   claim every id, word in result { words.get(id) == word }
   claim every a, _ in words {
     every b, _ in words {

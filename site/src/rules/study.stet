@@ -7,6 +7,7 @@ import ./glosses
 import ./letters { Letter }
 import ./lexicon
 import ./stems { OlderSpelling, Parts, Spelling }
+import ./twins { Twins }
 
 part upgrade
 
@@ -44,8 +45,8 @@ pub type Study {
   pub readonly languages: Map<Int, Language> = Map(),
   pub readonly words: Map<Int, Word> = Map(),
   pub readonly rulings: Map<Pair, Ruling> = Map(),
-  // These are still loans, though what made them so has gone. Those in `parted_loans` lost their
-  // tie to a singular or plural, and the others' verdicts went with a word that was removed.
+  // These are still loans, though what made them so has gone. Those in `parted_loans` were parted
+  // from a twin, and the others' verdicts went with a word that was removed.
   pub readonly kept_loans: Set<Int> = Set(),
   pub readonly parted_loans: Set<Int> = Set(),
   next_id: Int = 0,
@@ -153,8 +154,8 @@ pub fn Study.change_word(edit self, id: Int, form: Str, meanings: List<Text>) {
   @keep_parted(before, word.language)
 }
 
-// `forms` has new forms for a language's words, by their ids. They go in together, so a singular
-// and a plural that change alike are never parted.
+// `forms` has new forms for a language's words, by their ids. They go in together, so twins that
+// change alike are never parted.
 pub fn Study.change_forms(edit self, language: Int, forms: Map<Int, Text>) {
   claim identical(@rulings, old @rulings) and identical(@languages, old @languages)
   claim every id, earlier in old @words {
@@ -180,8 +181,8 @@ pub fn Study.change_forms(edit self, language: Int, forms: Map<Int, Text>) {
   @keep_parted(before, language)
 }
 
-// A word that has lost a tie to a loan is kept as one, unless it's a loan in its own right. A word
-// that has lost none goes on following its singular's or plural's verdict.
+// A word that's no longer a loan's twin is kept as a loan, unless it's a direct one. A word that
+// has been parted from no loan goes on following its twin's verdict.
 fn Study.keep_parted(edit self, before: Study, language: Int) {
   proved require @differs_only_in(language, before)
   claim identical(self, Study { ..old self, kept_loans: @kept_loans, parted_loans: @parted_loans })
@@ -189,21 +190,20 @@ fn Study.keep_parted(edit self, before: Study, language: Int) {
   claim @has_every_loan_of(before)
 
   loans = @direct_loans()
-  lost = lexicon.ties_to_loans(before, language).difference(lexicon.ties_to_loans(self, language))
-  parted = lost.map(tie => tie.word).filter(word => not loans.has(word))
+  lost = twins.of_loans(before, language).difference(twins.of_loans(self, language))
+  parted = lost.map(it => it.twin).filter(word => not loans.has(word))
   @kept_loans.extend(parted)
   @parted_loans.extend(parted)
 
   prove every id, _ in before.words {
     every loan, _ in before.words {
-      if before.is_direct_loan(loan) and before.are_forms(loan, id) {
-        @is_direct_loan(id) or @are_forms(loan, id)
+      if before.is_direct_loan(loan) and before.are_twins(loan, id) {
+        @is_direct_loan(id) or @are_twins(loan, id)
       }
     }
   } by {
-    prove lexicon.is_tie(lexicon.Tie { loan, word: id }, before, language)
-      or id == loan
-      or @are_forms(loan, id)
+    prove twins.of_loans(before, language).has(Twins { word: loan, twin: id })
+      or @are_twins(loan, id)
   }
 }
 
@@ -251,7 +251,7 @@ pub fn Study.remove_word(edit self, id: Int) {
   @kept_loans = @stranded(loans)
 }
 
-// A loan's plural is a loan only by way of it, and has to stay one without it.
+// A loan's twin is a loan only by way of it, and has to stay one without it.
 fn Study.direct_loans_and_twins_of(self, id: Int) -> Set<Int> {
   claim every other: Int {
     if @is_direct_loan(other) {
@@ -262,12 +262,12 @@ fn Study.direct_loans_and_twins_of(self, id: Int) -> Set<Int> {
   }
 
   claim every other, _ in @words {
-    if @is_direct_loan(id) and @are_forms(id, other) { result.has(other) }
+    if @is_direct_loan(id) and @are_twins(id, other) { result.has(other) }
   }
 
   var loans = @direct_loans()
   if not loans.has(id) { return loans }
-  for form in lexicon.forms_of(id, self) { loans.add(form) }
+  loans.extend(twins.of_word(id, self))
   loans
 }
 
@@ -332,14 +332,11 @@ pub spec fn Study.is_direct_loan(self, word: Int) -> Bool {
 
 // A direct loan's twin, which is its singular or plural, is kept out of the table too.
 pub spec fn Study.is_loan_or_twin(self, id: Int) -> Bool {
-  @is_direct_loan(id) or any loan, _ in @words { @is_direct_loan(loan) and @are_forms(loan, id) }
+  @is_direct_loan(id) or any loan, _ in @words { @is_direct_loan(loan) and @are_twins(loan, id) }
 }
 
-pub spec fn Study.are_forms(self, first: Int, second: Int) -> Bool {
-  a = @words.get(first) else return false
-  b = @words.get(second) else return false
-  language = @languages.get(a.language) else return false
-  a.language == b.language and share_a_sense(a, b, language)
+pub spec fn Study.are_twins(self, first: Int, second: Int) -> Bool {
+  twins.are_among(@words, @languages, first, second)
 }
 
 pub spec fn share_a_sense(a: Word, b: Word, language: Language) -> Bool {

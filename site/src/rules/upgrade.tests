@@ -44,7 +44,7 @@ fn Form.stem_then(self, read_colons: Bool) -> Str {
   if read_colons { @earlier } else { @without_colons }
 }
 
-fn are_forms(a: Listed, b: Listed, stem_of: fn(Form) -> Text) -> Bool {
+fn are_twins(a: Listed, b: Listed, stem_of: fn(Form) -> Text) -> Bool {
   a.is_bow == b.is_bow
     and stem_of(a.form) == stem_of(b.form)
     and a.form.text.ends_with("2") == b.form.text.ends_with("2")
@@ -63,12 +63,13 @@ test "an older study keeps every word, verdict and loan, and just the parted loa
   for i, listed in listing {
     expect words.left[row(i).left].stem_key == listed.form.stem
     loans = listing.filter(it => it.is_borrowed)
-    were_tied = loans.filter(it => are_forms(it, listed, form => Text(form.stem_then(read_colons))))
-    are_tied = loans.filter(it => are_forms(it, listed, form => Text(form.stem)))
+    twins_then =
+      loans.filter(it => are_twins(it, listed, form => Text(form.stem_then(read_colons))))
+    twins_now = loans.filter(it => are_twins(it, listed, form => Text(form.stem)))
     expect words.loans_and_compared_twins(opened).has(row(i).left)
-      == (were_tied.size + are_tied.size > 0)
+      == (twins_then.size + twins_now.size > 0)
     expect opened.parted_loans.has(row(i).left)
-      == (not listed.is_borrowed and were_tied.any(it => not are_tied.has(it)))
+      == (not listed.is_borrowed and twins_then.any(it => not twins_now.has(it)))
   }
 
   // It's upgraded only once, so a loan that's cleared stays cleared.

@@ -266,7 +266,7 @@ proof fn additions_keep_loans(study: Study, earlier: Study) {
 
   prove every id, _ in earlier.words {
     every other, _ in earlier.words {
-      if earlier.are_forms(id, other) { study.are_forms(id, other) }
+      if earlier.are_twins(id, other) { study.are_twins(id, other) }
     }
   }
 }
@@ -319,8 +319,8 @@ fn Index.new(study: Study, language: Int) -> Index {
   index
 }
 
-// A word gets every meaning that it's listed with, since a shared meaning is what ties it to its
-// singular or plural. It gets those of a plural that's left out too, unless another word has them.
+// A word gets every meaning that it's listed with, since a shared meaning is what makes two words
+// twins. It gets those of a plural that's left out too, unless another word has them.
 fn Index.add(edit self, form: Str, meanings: [Text], edit study: Study) {
   claim only_adds(study, old study)
 

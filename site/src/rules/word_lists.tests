@@ -1,5 +1,5 @@
-import ./lexicon
 import ./study { Pair, Ruling }
+import ./twins
 
 fn pasted_into(edit made: Study, text: Str) -> List<Text> {
   for list in read(text, made).lists { _ = list.add_to(edit made) }
@@ -142,7 +142,7 @@ test "a singular and a plural that are both listed are known to be one word" (li
     for second in lines {
       if not first.senses().any(sense => second.senses().has(sense)) { continue }
       if ids.get(first.form()) is some(singular) and ids.get(second.form()) is some(plural) {
-        expect lexicon.forms_of(singular, made).has(plural)
+        expect singular == plural or twins.of_word(singular, made).has(plural)
       }
     }
   }

@@ -7,9 +7,9 @@ import ../rules/cognates { Cognates }
 import ../rules/comparison { Comparison }
 import ../rules/lexicon { Lexicon }
 import ../rules/proposals
-import ../rules/senses
-import ../rules/study { Language, Loan, Pair, Ruling, Study, Word }
+import ../rules/study { Language, Loan, Pair, Ruling, Study }
 import ../rules/tallies
+import ../rules/twins
 import ../rules/vocabulary
 import ../rules/word_lists { WordList }
 import ./conflicts
@@ -54,8 +54,8 @@ pub live words = if @sides is some(both) {
   Lexicon.empty()
 }
 
-live listed_forms = senses.listed_forms(@all_words, @languages)
-pub live gathered = Cognates(@current, @listed_forms)
+live all_twins = twins.all(@all_words, @languages)
+pub live gathered = Cognates(@current, @all_twins)
 pub live grid = vocabulary.grid(@current, @gathered)
 
 live meanings = proposals.by_meaning(@words)

@@ -1,8 +1,8 @@
 // What a verdict means for the two words' standing as evidence.
 import ../rules/comparison { Case }
 import ../rules/evidence
-import ../rules/lexicon
 import ../rules/study { Loan }
+import ../rules/twins
 import ../state/saved
 import ./forms { Form }
 
@@ -58,7 +58,8 @@ pub view LoanWarning(found: Case) {
 
 // Each reason that a word is a loan, since it stays one until they have all gone.
 pub view LoanReasons(id: Int, language: Int) {
-  live ties = lexicon.ties_to_loans(saved.current, language).filter(tie => tie.word == id).keys()
+  live by_twins =
+    twins.of_loans(saved.current, language).filter(it => it.twin == id).map(it => it.word)
 
   if saved.current.kept_loans.has(id) {
     <p class="warning">
@@ -75,9 +76,9 @@ pub view LoanReasons(id: Int, language: Int) {
   if study.ruled_loans(saved.current.rulings).has(id) {
     <p class="warning">"This is a loan, since you ruled it borrowed."</p>
   }
-  for tie in @ties key tie.loan {
+  for loan in @by_twins {
     <p class="warning">
-      "This is a loan, since its singular or plural {saved.all_words[tie.loan].form} is one."
+      "This is a loan, since its singular or plural {saved.all_words[loan].form} is one."
     </p>
   }
 }

@@ -1,5 +1,5 @@
 // Why a verdict can't change its own pair's support. It bears only on that pair, on its two words
-// and on their other forms, and every pair that has one of those shares a stem with it.
+// and on their twins, and every pair that has one of those shares a stem with it.
 part of evidence
 
 proof fn support_is_kept(
@@ -55,7 +55,7 @@ proof fn evidence_is_kept(pair: Pair, judged: Stems, words: Lexicon, study: Stud
   require has_other_stems(pair, judged, words)
   claim is_evidence(pair, study, words) == is_evidence(pair, changed, words)
 
-  // Neither the pair nor any other form of it gains or loses a loan.
+  // Neither the pair nor any pair of its twins gains or loses a loan.
   inheritance_is_kept(pair, judged, words, study, changed)
   prove every other: Pair {
     if are_one_pair(pair, other, words) {
