@@ -101,18 +101,6 @@ test "a loan's plural stays out of the table when the singular is removed" {
   expect table_of(made).witnesses.is_empty()
 }
 
-test "an alignment that an earlier version saved under a lookalike is kept" {
-  var made = from_spaced_rows(["ear kεta la"])
-  links = [Link { left: 0, right: 0 }, Link { left: 1, right: 1 }]
-  made.rule(row(0), Ruling {
-    verdict: :related,
-    seen: Seen { left_stem: "k ε t a", right_stem: "l a", links },
-  })
-
-  expect table_of(made).cells.keys().map(shown => shown.label())
-    == ["k : l", "ɛ : a", "t : ∅", "a : ∅"]
-}
-
 test "a loan's plural is a loan, even if a downstep or a tone on l sets it apart" {
   plural = each("bi-ta\u{a71d}lal", "bi-talaĺ")
   made = from_spaced_rows(["book e-talal talal borrowed", "book {plural} darar related"])

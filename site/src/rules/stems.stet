@@ -3,7 +3,7 @@ import unicode
 import ./letters { Letter }
 import ./sounds
 
-part older_stems
+part older/versions
 
 // Bantu stems change differently at their first consonant and vowel than further on, so
 // correspondences are kept apart by place.

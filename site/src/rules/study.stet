@@ -9,7 +9,7 @@ import ./lexicon
 import ./stems { OlderSpelling, Parts, Spelling }
 import ./twins { Twins }
 
-part upgrade
+part older/upgrade
 
 pub data Language { name: Text, prefixes: Text, sounds: Text }
 

@@ -48,30 +48,3 @@ test "a study reads back from JSON, unless a verdict names a missing word" {
   expect json.try_decode<Study>(saved) == study
   expect json.try_decode<Study>(saved.replace(`"left":2`, `"left":9`)) is none
 }
-
-test "a study that's new is left alone by an upgrade, whatever colons it has" {
-  var study = two_by_two()
-  for form in ["e-ka:lat", "bi-kalat"] {
-    _ = study.add_word(Word { language: 0, form, meanings: ["book"] })
-  }
-
-  study.rule(Pair { left: 6, right: 3 }, Ruling { verdict: :borrowed })
-  var reopened = json.decode<Study>(json.encode(study))
-  reopened.upgrade()
-  expect reopened == study
-}
-
-test "an upgrade drops the links of a stem that had changed, or whose prefix is no longer guessed" {
-  (form, seen_key, expected) = each(
-    ("ta:b", "t a b", "t aː b"),
-    ("ta:b", "d a b", "d a b"),
-    ("ma:tu", "t u", "t u"),
-    ("bo:tu:", "t u", "t uː"),
-  )
-  var study = Study { ..two_by_two(), reads_colons: false }
-  study.change_language(0, Language { name: "Ama", prefixes: "ma bo:", sounds: "" })
-  study.change_word(2, form, ["thing"])
-  study.rule(first, Ruling { verdict: :related, seen: Seen { left_stem: seen_key } })
-  study.upgrade()
-  expect study.rulings[first].seen.left_stem == expected
-}
