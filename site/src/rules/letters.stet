@@ -41,7 +41,7 @@ pub fn is_nasal(plain: Str) -> Bool {
   base_of(plain) is some(c) and (is_among(c, nasals) or is_raised_nasal(c))
 }
 
-pub fn is_raised_nasal(c: Char) -> Bool { c is 'ᵐ' | 'ᶬ' | 'ⁿ' | 'ᶯ' | 'ᶮ' | 'ᵑ' | 'ᶰ' | 'ᴹ' | 'ᴺ' }
+fn is_raised_nasal(c: Char) -> Bool { c is 'ᵐ' | 'ᶬ' | 'ⁿ' | 'ᶯ' | 'ᶮ' | 'ᵑ' | 'ᶰ' | 'ᴹ' | 'ᴺ' }
 
 pub fn is_apostrophe(c: Char) -> Bool { c is '\'' | '’' | '‘' | 'ʼ' | 'ꞌ' | 'Ꞌ' }
 
@@ -102,16 +102,22 @@ fn ends_in_vowel(text: Str) -> Bool {
   is_vowel(plain_form(last))
 }
 
+// Earlier versions of the page lacked these two rules, as older/versions.stet says.
+pub data Rules { colon_is_length: Bool = true, raised_nasal_joins_next: Bool = true }
+
 // Digits, other punctuation and tone signs stay in `written`, and are never compared.
-pub fn read(text: Str) -> List<Letter> {
+pub fn read(text: Str, rules: Rules = Rules {}) -> List<Letter> {
   var letters = List<Letter>(), letter = Letter { written: "", plain: "" }
   var has_base = false
   decomposed = unicode.nfd(text)
   for (at, typed) in unicode.char_indices(decomposed) {
-    c = meant_after(letter.written, typed)
+    c = if rules.colon_is_length { meant_after(letter.written, typed) } else { typed }
     role = role_of(c)
     if has_base
-        and (role == :base or (is_raised_nasal(c) and leads_to_consonant(decomposed[at..]))) {
+        and (role == :base
+          or (rules.raised_nasal_joins_next
+            and is_raised_nasal(c)
+            and leads_to_consonant(decomposed[at..]))) {
       letters.push(composed(letter))
       (letter, has_base) = (Letter { written: "", plain: "" }, false)
     }

@@ -16,6 +16,17 @@ pub data Entry {
   twins: List<Int> = [],
 }
 
+pub fn Entry.new(id: Int, word: Word, take parts: Parts) -> Entry {
+  Entry {
+    id,
+    word,
+    stem_key: parts.stem_key(),
+    parts,
+    number: stems.number_of(word.form),
+    meaning_keys: word.meanings.map(meaning => glosses.key(meaning)),
+  }
+}
+
 // Each side is keyed by its words' ids.
 pub type Lexicon { pub readonly left: Map<Int, Entry>, pub readonly right: Map<Int, Entry> }
   claim is_indexed(@left) and is_indexed(@right)
@@ -63,15 +74,7 @@ pub fn entries(words: Map<Int, Word>, language_id: Int, language: Language) -> M
   var found = Map<Int, Entry>()
   for id, word in words {
     if word.language != language_id { continue }
-    parts = spelling.take_apart(word.form)
-    found[id] = Entry {
-      id,
-      word,
-      parts,
-      stem_key: parts.stem_key(),
-      number: stems.number_of(word.form),
-      meaning_keys: word.meanings.map(meaning => glosses.key(meaning)),
-    }
+    found[id] = Entry(id, word, spelling.take_apart(word.form))
   }
 
   found
@@ -143,7 +146,7 @@ proof fn one_word_has_one_sense(a: Entry, b: Entry, language: Language) {
   claim are_one_word(a, b) == (a.id == b.id or study.share_a_sense(a.word, b.word, language))
 }
 
-fn with_twins(side: Map<Int, Entry>) -> Map<Int, Entry> {
+pub fn with_twins(side: Map<Int, Entry>) -> Map<Int, Entry> {
   proved require every id, entry in side { entry.id == id }
   claim is_indexed(result)
   claim every id, _ in side { result.has(id) }

@@ -36,14 +36,12 @@ pub const usual_sounds = [
 // Each list has spaces or commas between its items.
 pub fn Spelling.new(prefixes: Str, sounds: Str) -> Spelling {
   Spelling {
-    prefixes: items_of(prefixes).map(item => joined(item).plain),
-    sounds: items_of(sounds).map(item => item.map(letter => letter.bare())),
+    prefixes: items_of(prefixes).map(item => joined(letters.read(item)).plain),
+    sounds: items_of(sounds).map(item => letters.read(item).map(letter => letter.bare())),
   }
 }
 
-fn items_of(list: Str) -> List<List<Letter>> {
-  unicode.split_where(list, c => c == ',' or c.is_space()).map(item => letters.read(item))
-}
+fn items_of(list: Str) -> List<Str> { unicode.split_where(list, c => c == ',' or c.is_space()) }
 
 fn is_hyphen(c: Char) -> Bool { c is '-' | '‐' | '‑' | '‒' | '–' | '—' | '\u{2212}' | '=' }
 
@@ -80,13 +78,6 @@ pub fn piece_keys(form: Str) -> List<Text> { cut_at_hyphens(form).map(piece => w
 // Two stems have the same key if they have the same sounds, whatever their tones.
 pub fn Parts.stem_key(self) -> Text { @stem.map(sound => sound.plain).join(" ") }
 
-// A key that was saved by an earlier version may spell a sound in a way that's now read as another.
-pub fn is_same_stem(saved_key: Str, stem_key: Str) -> Bool {
-  saved_key == stem_key
-    or cut_at_spaces(saved_key).map(sound => joined(letters.read(sound)).plain).join(" ")
-      == stem_key
-}
-
 pub fn Parts.written_stem(self) -> Text { @stem.map(sound => sound.written).join("") }
 
 // Two forms that have one of these in common, and a meaning, are a singular and its plural.
@@ -113,12 +104,16 @@ pub fn Spelling.take_apart(self, form: Str) -> Parts {
   claim is_placed(result.stem)
 
   pieces = @pieces_of(form)
-  if pieces.size == 1 {
-    size = @guess_prefix_size(pieces[0])
-    return parts_of(pieces[0][..size], pieces[0][size..], size > 0)
-  }
+  if pieces.size == 1 { return @with_guessed_prefix(pieces[0]) }
+  with_stem_from(first_piece_of_stem(pieces), pieces)
+}
 
-  start = first_piece_of_stem(pieces)
+fn Spelling.with_guessed_prefix(self, word: [Letter]) -> Parts {
+  size = @guess_prefix_size(word)
+  parts_of(word[..size], word[size..], size > 0)
+}
+
+fn with_stem_from(start: Size, pieces: [List<Letter>]) -> Parts {
   parts_of(
     pieces[..start].flat_map(piece => piece),
     pieces[start..].flat_map(piece => piece),

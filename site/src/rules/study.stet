@@ -5,8 +5,8 @@ import unicode
 import ./alignment { Link, Match }
 import ./glosses
 import ./letters { Letter }
-import ./lexicon
-import ./stems { OlderSpelling, Parts, Spelling }
+import ./lexicon { Entry }
+import ./stems { OlderSpelling, Spelling }
 import ./twins { Twins }
 
 part older/upgrade
@@ -50,8 +50,7 @@ pub type Study {
   pub readonly kept_loans: Set<Int> = Set(),
   pub readonly parted_loans: Set<Int> = Set(),
   next_id: Int = 0,
-  // Until `upgrade` has run, the first is false in a study that was saved when a colon was ignored,
-  // and the second in one whose stems were those of an `OlderSpelling`.
+  // These say which version saved the study, as in older/versions.stet. `upgrade` sets both.
   reads_colons: Bool = false,
   reads_whole_stems: Bool = false,
 }
@@ -189,11 +188,7 @@ fn Study.keep_parted(edit self, before: Study, language: Int) {
   claim every id in old @kept_loans { @kept_loans.has(id) }
   claim @has_every_loan_of(before)
 
-  loans = @direct_loans()
-  lost = twins.of_loans(before, language).difference(twins.of_loans(self, language))
-  parted = lost.map(it => it.twin).filter(word => not loans.has(word))
-  @kept_loans.extend(parted)
-  @parted_loans.extend(parted)
+  @keep_lost_twins(twins.of_loans(before, language), language)
 
   prove every id, _ in before.words {
     every loan, _ in before.words {
@@ -205,6 +200,19 @@ fn Study.keep_parted(edit self, before: Study, language: Int) {
     prove twins.of_loans(before, language).has(Twins { word: loan, twin: id })
       or @are_twins(loan, id)
   }
+}
+
+// `earlier` has direct loans of that language, each with a twin that it had.
+fn Study.keep_lost_twins(edit self, earlier: Set<Twins>, language: Int) {
+  claim identical(self, Study { ..old self, kept_loans: @kept_loans, parted_loans: @parted_loans })
+  claim every id in old @kept_loans { @kept_loans.has(id) }
+  claim every it in earlier { @is_direct_loan(it.twin) or @are_twins(it.word, it.twin) }
+
+  loans = @direct_loans()
+  lost = earlier.difference(twins.of_loans(self, language))
+  parted = lost.map(it => it.twin).filter(word => not loans.has(word))
+  @kept_loans.extend(parted)
+  @parted_loans.extend(parted)
 }
 
 spec fn Study.differs_only_in(self, language: Int, before: Study) -> Bool {

@@ -49,7 +49,7 @@ fn in_language(words: Map<Int, Word>, languages: Map<Int, Language>, id: Int) ->
   on_side(lexicon.side_of(senses.with_synonyms(words, id), id, languages[id]))
 }
 
-pub fn on_side(side: Map<Int, Entry>) -> List<Twins> {
+fn on_side(side: Map<Int, Entry>) -> List<Twins> {
   claim every it: Twins {
     result.has(it) == (side.has(it.word) and side[it.word].twins.has(it.twin))
   }
@@ -77,6 +77,13 @@ pub fn of_loans(study: Study, language_id: Int) -> Set<Twins> {
   language = study.languages.get(language_id) else return Set()
   loans = study.direct_loans()
   if loans.is_empty() { return Set() }
-  side = lexicon.side_of(study.words, language_id, language)
-  Set.of(on_side(side).filter(it => loans.has(it.word)))
+  of_words_on(lexicon.side_of(study.words, language_id, language), loans)
+}
+
+pub fn of_words_on(side: Map<Int, Entry>, ids: Set<Int>) -> Set<Twins> {
+  claim every it: Twins {
+    result.has(it) == (ids.has(it.word) and side.has(it.word) and side[it.word].twins.has(it.twin))
+  }
+
+  Set.of(on_side(side).filter(it => ids.has(it.word)))
 }

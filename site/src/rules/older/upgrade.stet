@@ -1,63 +1,69 @@
-// Brings a study that an earlier version saved up to date, as it's opened.
+// Brings a study that an earlier version saved up to date, as it's opened. versions.stet says what
+// each of them read differently.
 part of study
 
 // A new way of reading changes stems that the linguist hasn't touched. That mustn't clear a loan,
 // or lose an alignment that still applies.
 pub fn Study.upgrade(edit self) {
-  if @reads_colons and @reads_whole_stems { return }
-  for id, _ in copy @languages {
-    before = @with_older_stems(id) else continue
-    @keep_parted(before, id)
-    @carry_alignments(before, id)
+  version = stems.older_version(@reads_colons, @reads_whole_stems) else return
+  for id, language in copy @languages {
+    older = OlderSpelling(version, language.prefixes, language.sounds)
+    now = lexicon.entries(@words, id, language)
+    earlier = as_read_by(older, now)
+    if now.all((word, entry) => entry.stem_key == earlier[word].stem_key) { continue }
+    @keep_loans_of(earlier, id)
+    @carry_alignments(earlier, now)
   }
 
   (@reads_colons, @reads_whole_stems) = (true, true)
 }
 
-// Each word of the language is spelled out as the stem that it had, as in "-t aᵐ b a", with its
-// number. It's none if they all have the same stems now.
-fn Study.with_older_stems(self, id: Int) -> Study? {
-  claim if result is some(before) { @differs_only_in(id, before) }
+fn as_read_by(older: OlderSpelling, entries: Map<Int, Entry>) -> Map<Int, Entry> {
+  claim every id, entry in result { entry.id == id }
 
-  language = @languages[id]
-  older = OlderSpelling(@as_read_then(language.prefixes), language.sounds)
-  spelling = language.spelling()
-  var earlier = copy self, has_changed = false
-  for word_id, word in @words {
-    if word.language != id { continue }
-    key = older.stem_key(@as_read_then(word.form))
-    has_changed = has_changed or key != spelling.take_apart(word.form).stem_key()
-    earlier.words[word_id].form = "-{key}{stems.number_of(word.form) else ' '}"
+  var earlier = Map<Int, Entry>()
+  for id, entry in entries {
+    earlier[id] = Entry(id, entry.word, older.take_apart(entry.word.form))
   }
 
-  if has_changed { earlier } else { none }
+  earlier
 }
 
-// A full stop is ignored, as a colon used to be.
-fn Study.as_read_then(self, text: Str) -> Text {
-  if @reads_colons { text } else { text.replace(":", ".") }
+// `earlier` has the language's words as they were read. A loan's twin among them is still a loan.
+fn Study.keep_loans_of(edit self, earlier: Map<Int, Entry>, language: Int) {
+  proved require every id, entry in earlier { entry.id == id }
+  claim identical(self, Study { ..old self, kept_loans: @kept_loans, parted_loans: @parted_loans })
+  claim every id in old @kept_loans { @kept_loans.has(id) }
+  claim every loan, a in earlier {
+    every id, b in earlier {
+      if old @is_direct_loan(loan) and lexicon.are_one_word(a, b) { @is_loan_or_twin(id) }
+    }
+  }
+
+  loans = @direct_loans()
+  if loans.is_empty() { return }
+  @keep_lost_twins(twins.of_words_on(lexicon.with_twins(earlier), loans), language)
 }
 
-fn Study.carry_alignments(edit self, before: Study, language: Int) {
-  earlier = lexicon.entries(before.words, language, before.languages[language])
-  now = lexicon.entries(@words, language, @languages[language])
+fn Study.carry_alignments(edit self, earlier: Map<Int, Entry>, now: Map<Int, Entry>) {
   for pair, edit ruling in @rulings {
     if earlier.get(pair.left) is some(entry) {
-      ruling.seen.left_stem = carried(ruling.seen.left_stem, entry.parts, now[pair.left].parts)
+      ruling.seen.left_stem = carried(ruling.seen.left_stem, entry, now[pair.left])
     }
 
     if earlier.get(pair.right) is some(entry) {
-      ruling.seen.right_stem = carried(ruling.seen.right_stem, entry.parts, now[pair.right].parts)
+      ruling.seen.right_stem = carried(ruling.seen.right_stem, entry, now[pair.right])
     }
   }
 }
 
 // The links don't apply if the stem had been changed, or if its sounds aren't where they were.
-fn carried(seen_key: Str, earlier: Parts, now: Parts) -> Text {
-  is_same = stems.is_same_stem(seen_key, earlier.stem_key()) and outline(earlier) == outline(now)
-  if is_same { now.stem_key() } else { seen_key }
+fn carried(seen_key: Str, earlier: Entry, now: Entry) -> Text {
+  is_same = stems.is_same_stem(seen_key, earlier.stem_key) and outline(earlier) == outline(now)
+  if is_same { now.stem_key } else { seen_key }
 }
 
-fn outline(parts: Parts) -> List<Text> {
-  parts.stem.map(sound => Letter { written: sound.written, plain: sound.plain }.bare())
+// The stem's sounds, without their length marks or raised letters.
+fn outline(entry: Entry) -> List<Text> {
+  entry.parts.stem.map(sound => Letter { written: sound.written, plain: sound.plain }.bare())
 }

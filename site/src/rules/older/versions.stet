@@ -1,34 +1,69 @@
-// How words were taken apart before, which is only needed to upgrade an older study. A raised nasal
-// went with the letter before it, tied letters were one letter, and any longest piece began a stem.
+// How earlier versions of the page read words. upgrade.stet uses this to open their studies.
+//
+// There were three, and each also had the ways of those after it.
+//
+// 1. Before lookalikes. A lookalike such as ε was a letter of its own, and some marks of tone were
+//    compared. A study doesn't record this, but the keys that it saved with its verdicts show it.
+// 2. Before colons. A colon was ignored, and so ta:b was t a b.
+// 3. Before whole stems. A raised nasal went with the letter before it, as in t aᵐ b a. Tied
+//    letters were one letter before the list of sounds was matched, as in n d͡ʒ a m. With several
+//    hyphens, the longest piece after the first always began the stem, so that of ku-f-a was a.
+//
+// They also cut a meaning at a semicolon inside parentheses. Such a meaning is left in its parts.
 part of stems
 
-pub type OlderSpelling { spelling: Spelling }
+pub type OlderVersion = before_colons | before_whole_stems
 
-pub fn OlderSpelling.new(prefixes: Str, sounds: Str) -> OlderSpelling {
-  items = unicode.split_where(sounds, c => c == ',' or c.is_space())
-  listed = items.map(item => older_letters(item).map(letter => letter.bare()))
-  OlderSpelling { spelling: Spelling { ..Spelling(prefixes, ""), sounds: listed } }
+// A study's two flags say which version saved it. It's none for the present one.
+pub table older_version(reads_colons: Bool, reads_whole_stems: Bool) -> OlderVersion? {
+  false | _     => :before_colons
+  true  | false => :before_whole_stems
+  true  | true  => none
 }
 
-pub fn OlderSpelling.stem_key(self, form: Str) -> Text {
-  pieces = cut_at_hyphens(form)
-    .map(piece => cut_at_spaces(piece).flat_map(word => @spelling.grouped(older_letters(word))))
+pub type OlderSpelling { version: OlderVersion, spelling: Spelling }
 
-  stem = if pieces is [word] {
-    word[@spelling.guess_prefix_size(word)..].list()
-  } else {
-    pieces[longest_after_first(pieces)..].flat_map(piece => piece)
+pub fn OlderSpelling.new(version: OlderVersion, prefixes: Str, sounds: Str) -> OlderSpelling {
+  spelling = Spelling {
+    prefixes: items_of(prefixes).map(item => joined(version.letters_of(item)).plain),
+    sounds: items_of(sounds).map(item => version.letters_of(item).map(letter => letter.bare())),
   }
 
-  stem.map(sound => sound.plain).join(" ")
+  OlderSpelling { version, spelling }
 }
 
-// A full stop is ignored, but it keeps a raised nasal from the next consonant.
-fn older_letters(text: Str) -> List<Letter> {
-  word = letters.read(
-    text.chars.map(c => if letters.is_raised_nasal(c) { "{c}." } else { "{c}" }).join("")
-  )
-  singles = sounds.find(word.map(letter => letter.plain), [])
-  sounds.join_tied(singles, word.map(letter => letter.is_tied))
-    .map(span => joined(word[span.start..span.end]))
+pub fn OlderSpelling.take_apart(self, form: Str) -> Parts {
+  pieces = cut_at_hyphens(form).map(piece => @sounds_of(piece))
+  if pieces is [word] {
+    @spelling.with_guessed_prefix(word)
+  } else {
+    with_stem_from(longest_after_first(pieces), pieces)
+  }
+}
+
+fn OlderSpelling.sounds_of(self, piece: Str) -> List<Letter> {
+  cut_at_spaces(piece).flat_map(word => @spelling.grouped(@version.letters_of(word)))
+}
+
+fn OlderVersion.letters_of(self, text: Str) -> List<Letter> {
+  rules = letters.Rules { colon_is_length: self != :before_colons, raised_nasal_joins_next: false }
+  with_tied_as_one(letters.read(text, rules: rules))
+}
+
+fn with_tied_as_one(word: [Letter]) -> List<Letter> {
+  var whole = List<Letter>(), start: Size = 0
+  for i, letter in word {
+    if letter.is_tied and i + 1 < word.size { continue }
+    whole.push(joined(word[start..i + 1]))
+    start = i + 1
+  }
+
+  whole
+}
+
+// A key that was saved by an earlier version may spell a sound in a way that's now read as another.
+pub fn is_same_stem(saved_key: Str, stem_key: Str) -> Bool {
+  saved_key == stem_key
+    or cut_at_spaces(saved_key).map(sound => joined(letters.read(sound)).plain).join(" ")
+      == stem_key
 }
