@@ -242,10 +242,6 @@ pub fn Lexicon.has(self, pair: Pair) -> Bool { @left.has(pair.left) and @right.h
 // An accepted pair keeps the alignment that it was accepted with, so the table never feeds on its
 // own guesses. If a stem has been changed since, the two are lined up by ear.
 pub fn accepted_links(left: Entry, right: Entry, seen: Seen) -> List<Link> {
-  if stems.is_same_stem(seen.left_stem, left.stem_key)
-      and stems.is_same_stem(seen.right_stem, right.stem_key) {
-    return seen.links
-  }
-
+  if seen.left_stem == left.stem_key and seen.right_stem == right.stem_key { return seen.links }
   alignment.best_links(left.parts.stem, right.parts.stem, likeness.by_ear)
 }

@@ -5,6 +5,7 @@ part of study
 // A new way of reading changes stems that the linguist hasn't touched. That mustn't clear a loan,
 // or lose an alignment that still applies.
 pub fn Study.upgrade(edit self) {
+  @respell_seen_stems()
   version = stems.older_version(@reads_colons, @reads_whole_stems) else return
   for id, language in copy @languages {
     older = OlderSpelling(version, language.prefixes, language.sounds)
@@ -16,6 +17,25 @@ pub fn Study.upgrade(edit self) {
   }
 
   (@reads_colons, @reads_whole_stems) = (true, true)
+}
+
+// No flag says that this has been done, so it's done for every study.
+fn Study.respell_seen_stems(edit self) {
+  lefts = @rulings.map((_, ruling) => ruling.seen.left_stem)
+  respelled = stems.respelled_keys(lefts + @rulings.map((_, ruling) => ruling.seen.right_stem))
+  if respelled.is_empty() { return }
+  spellings = Map.of(@languages.keys(), id => (id, @languages[id].spelling()))
+  for pair, edit ruling in @rulings {
+    respell(edit ruling.seen.left_stem, @words[pair.left], respelled, spellings)
+    respell(edit ruling.seen.right_stem, @words[pair.right], respelled, spellings)
+  }
+}
+
+// An odd stack of accents can make a word's present key look outdated, and that one has to stay.
+fn respell(edit key: Text, word: Word, respelled: Map<Text, Text>, spellings: Map<Int, Spelling>) {
+  newer = respelled.get(key) else return
+  spelling = spellings.get(word.language) else return
+  if key != spelling.take_apart(word.form).stem_key() { key = newer }
 }
 
 fn as_read_by(older: OlderSpelling, entries: Map<Int, Entry>) -> Map<Int, Entry> {
@@ -42,7 +62,18 @@ fn Study.keep_loans_of(edit self, earlier: Map<Int, Entry>, language: Int) {
 
   loans = @direct_loans()
   if loans.is_empty() { return }
-  @keep_lost_twins(twins.of_words_on(lexicon.with_twins(earlier), loans), language)
+  had = twins.of_words_on(lexicon.with_twins(earlier), loans)
+  prove every loan, a in earlier {
+    every id, b in earlier {
+      if loans.has(loan) and id != loan and lexicon.are_one_word(a, b) {
+        had.has(Twins { word: loan, twin: id })
+      }
+    }
+  }
+
+  @keep_lost_twins(had, language)
+  prove every loan in loans { @is_direct_loan(loan) }
+  prove every it in had { @is_loan_or_twin(it.twin) }
 }
 
 fn Study.carry_alignments(edit self, earlier: Map<Int, Entry>, now: Map<Int, Entry>) {
@@ -59,7 +90,7 @@ fn Study.carry_alignments(edit self, earlier: Map<Int, Entry>, now: Map<Int, Ent
 
 // The links don't apply if the stem had been changed, or if its sounds aren't where they were.
 fn carried(seen_key: Str, earlier: Entry, now: Entry) -> Text {
-  is_same = stems.is_same_stem(seen_key, earlier.stem_key) and outline(earlier) == outline(now)
+  is_same = seen_key == earlier.stem_key and outline(earlier) == outline(now)
   if is_same { now.stem_key } else { seen_key }
 }
 

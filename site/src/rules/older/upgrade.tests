@@ -142,6 +142,14 @@ test "so is one that was saved with a tone in its key, once its word is correcte
   expect columns_in(opened) == ["y : l", "a : a", "l : ∅", "a : ∅"]
 }
 
+test "a present key is left alone, even if its accents would be read another way in it" {
+  form = "r\u{30c}\u{200b}\u{325}a"
+  key = Spelling("", "").take_apart(form).stem_key()
+  expect stems.respelled_keys([key]).has(key)
+  made = accepted_by_hand(form, key)
+  expect open_saved(json.encode(made)) == made
+}
+
 // e-ka:lat is a loan, and bi-kalat was read as its plural. ka:ta ~ la: was lined up by hand.
 const old_study = [
   `{"languages":[[0,{"name":"Ama","prefixes":"","sounds":"aa"}],`,

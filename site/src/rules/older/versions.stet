@@ -61,9 +61,21 @@ fn with_tied_as_one(word: [Letter]) -> List<Letter> {
   whole
 }
 
-// A key that was saved by an earlier version may spell a sound in a way that's now read as another.
-pub fn is_same_stem(saved_key: Str, stem_key: Str) -> Bool {
-  saved_key == stem_key
-    or cut_at_spaces(saved_key).map(sound => joined(letters.read(sound)).plain).join(" ")
-      == stem_key
+// Finds the keys from before lookalikes, and gives each with its letters as they're now read. Any
+// study may have some, so this reads each sound only once.
+pub fn respelled_keys(keys: [Text]) -> Map<Text, Text> {
+  var present = Map<Text, Text>(), respelled = Map<Text, Text>()
+  for key in keys {
+    var is_outdated = false
+    for sound in key.split(' ') {
+      if not present.has(sound) { present[sound] = joined(letters.read(sound)).plain }
+      is_outdated = is_outdated or present[sound] != sound
+    }
+
+    if is_outdated {
+      respelled[key] = key.split(' ').list().map(sound => present[sound]).join(" ")
+    }
+  }
+
+  respelled
 }
