@@ -1,7 +1,6 @@
 import ./alignment { Link }
-import ./examples { from_spaced_rows, lexicon_of, row }
+import ./examples { from_spaced_rows, lexicon_of, paste, row }
 import ./study { Language, Seen, Word }
-import ./word_lists
 
 const t_to_l = Match { place: :first_consonant, left: "t", right: "l" }
 
@@ -117,7 +116,7 @@ test "a loan's plural stays out of the table when its prefix or its sounds are r
   match each(Parting.all) {
     :prefixes => made.change_language(0, Language { ..ama, prefixes: "e" })
     :sounds => made.change_language(0, Language { ..ama, sounds: "ik" })
-    :pasted_hyphen => _ = word_lists.read("x,Ama\nbook,eka-lat").lists[0].add_to(edit made)
+    :pasted_hyphen => paste(edit made, "x,Ama\nbook,eka-lat")
   }
 
   expect table_of(made).witnesses.is_empty()

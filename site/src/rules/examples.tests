@@ -2,11 +2,12 @@
 import ./cognates { Cognates }
 import ./comparison { Comparison }
 import ./lexicon { Lexicon }
+import ./merging
 import ./proposals
 import ./stems
 import ./study { Language, Pair, Ruling, Study, Verdict, Word }
 import ./twins
-import ./word_lists
+import ./word_lists { Reading }
 
 // Each row is as in "ear tom lom", and can end in a verdict. The languages are Ama and Bele. Each
 // row adds two words, even if they're listed already.
@@ -53,12 +54,29 @@ pub fn from_csv_rows(
   languages: Str = "Ama,Bele,Cuma",
 ) -> Study {
   var made = Study()
-  for list in word_lists.read("meaning,{languages}\n{rows.join("\n")}").lists {
-    _ = list.add_to(edit made)
-  }
-
+  paste(edit made, "meaning,{languages}\n{rows.join("\n")}")
   for verdict in verdicts { give(edit made, verdict) }
   made
+}
+
+pub fn preview(text: Str, made: Study = Study()) -> Reading {
+  merging.fitted_to(made, word_lists.read(text))
+}
+
+pub fn paste(edit made: Study, text: Str) {
+  for list in preview(text, made: made).lists { _ = merging.add_list(list, edit made) }
+}
+
+// Pastes the text, and gives each word that the study then has, as in "Ama tu ear".
+pub fn pasted_into(edit made: Study, text: Str) -> List<Text> {
+  paste(edit made, text)
+  made.words.values()
+    .map(word => "{made.languages[word.language].name} {word.form} {word.meaning()}")
+}
+
+pub fn pasted(text: Str) -> List<Text> {
+  var made = Study()
+  pasted_into(edit made, text)
 }
 
 // As in "-tom -lom related". A form stands for the first word that has it.

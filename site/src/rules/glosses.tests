@@ -1,5 +1,5 @@
 // Drawn meanings, followed from the paste to the queue and the grid.
-import ./examples { cognates_of, from_csv_rows, lexicon_of }
+import ./examples { cognates_of, from_csv_rows, lexicon_of, preview }
 import ./proposals
 import ./vocabulary
 import ./word_lists
@@ -71,7 +71,7 @@ test "a cell is read as the meanings that it was put together from" (notes: Note
     }
 
     rows = [["meaning", "Ama", "Bele"], [cell, "-tam (old; rare)", "-lam"]]
-    reading = word_lists.read(rows.map(row => row.join(separator)).join("\n"))
+    reading = preview(rows.map(row => row.join(separator)).join("\n"))
     expect reading.problems.is_empty()
     expect reading.lists.flat_map(list => list.words).map(word => (word.form, word.meanings))
       == [("-tam", meant), ("-lam", meant)]

@@ -1,8 +1,7 @@
 // Drawn changes to a language that has loans, checked against a plain model of which words are
 // loans. Only the reading of stems, which has its own tests, is shared with the code.
-import ./examples { from_spaced_rows, lexicon_of, row }
+import ./examples { from_spaced_rows, lexicon_of, paste, row }
 import ./study { Language, Ruling, Study }
-import ./word_lists
 
 // These share a stem or not, by the language's prefixes and sounds.
 table Form | text: Str {
@@ -40,8 +39,7 @@ fn make(change: Change, edit made: Study) {
     :correct(word, form, first, second) =>
       made.change_word(row(Int(word) % 5).left, form.text, [first.name, second.name])
     :respell(has_prefixes, joins_ut) => made.change_language(0, ama(has_prefixes, joins_ut))
-    :paste(meaning, a, b) =>
-      _ = word_lists.read("x,Ama\n{meaning.name},{a.text}/{b.text}").lists[0].add_to(edit made)
+    :paste(meaning, a, b) => paste(edit made, "x,Ama\n{meaning.name},{a.text}/{b.text}")
     :remove(word) => made.remove_word(2 + Int(word) % 10)
   }
 }
@@ -93,7 +91,7 @@ test "a plural that's corrected from one loan's to another's doesn't go with the
 test "hyphens that are pasted for a singular and its plural together don't part them" {
   var made = from_spaced_rows(["bow mutak lom borrowed", "bow mitak lag"])
   made.change_language(0, ama(true, false))
-  _ = word_lists.read("x,Ama\nbow,mut-ak/mit-ak").lists[0].add_to(edit made)
+  paste(edit made, "x,Ama\nbow,mut-ak/mit-ak")
   expect made.words[row(1).left].form == "mit-ak" and made.kept_loans.is_empty()
 }
 

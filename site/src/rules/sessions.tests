@@ -1,12 +1,11 @@
 // Drawn sessions of pasting, correcting and judging, checked after each step against a plain model
 // of README.md's rules. The model reads the words as text, and calls none of the code under test.
 import ./comparison
-import ./examples { comparison_of, lexicon_of, one_of }
+import ./examples { comparison_of, lexicon_of, one_of, paste }
 import ./expectations
 import ./proposals
 import ./study { Language, Loan, Pair, Ruling, Study, Verdict, Word }
 import ./tallies
-import ./word_lists
 
 // Every stem is a consonant, a vowel and a consonant, so there's only one good way to line two up.
 table Form  | text: Str | stem: Str {
@@ -34,10 +33,6 @@ type Step =
 data Session { first: List<(Meaning, Form, Form)>, steps: List<Step> }
   where first.size <= 6 and steps.size <= 14
 
-fn paste(edit made: Study, row: Str) {
-  for list in word_lists.read("x,Ama,Bele,Cho\n{row}", made).lists { _ = list.add_to(edit made) }
-}
-
 // Gives a verdict as the page does.
 fn judge(edit made: Study, index: u8, verdict: Verdict, loan: Loan) {
   before = comparison_of(made)
@@ -48,7 +43,8 @@ fn judge(edit made: Study, index: u8, verdict: Verdict, loan: Loan) {
 
 fn take_step(edit made: Study, step: Step) {
   match step {
-    :paste(meaning, a, b, c) => paste(edit made, "{meaning.name},{a.text},{b.text},{c.text}")
+    :paste(meaning, a, b, c) =>
+      paste(edit made, "x,Ama,Bele,Cho\n{meaning.name},{a.text},{b.text},{c.text}")
     :correct(word, form, meaning) => if one_of(made.words.keys(), word) is some(id) {
       made.change_word(id, form.text, [meaning.name])
     }

@@ -2,6 +2,7 @@
 // that inventing a family can never cost them real work.
 import json { Json }
 import ../invented/family { Family }
+import ../rules/merging
 import ../rules/study { Study }
 import ../rules/word_lists { WordList }
 
@@ -40,7 +41,7 @@ pub fn Notebook.compared(self) -> Sides? {
 // Pasted lists are always the linguist's own, and the first two of them become the ones compared.
 pub fn Notebook.add_lists(edit self, lists: [WordList]) {
   var ids = Set<Int>()
-  for list in lists { ids.add(list.add_to(edit @own)) }
+  for list in lists { ids.add(merging.add_list(list, edit @own)) }
   @turn_to(false)
   possible = possible_sides(@own)
   @sides = possible.first_where(sides => ids.has(sides.left) and ids.has(sides.right)) else @sides

@@ -3,6 +3,7 @@ import uploads { DropZone, FileButton }
 import widgets/dialog
 import widgets/toasts
 import ../rules/lexicon { Entry }
+import ../rules/merging
 import ../rules/study { Study }
 import ../rules/word_lists { WordList }
 import ../state/saved
@@ -39,7 +40,7 @@ fn previews_of(lists: [WordList], own: Study) -> List<Preview> {
   var trial = copy own, previews = List<Preview>()
   for list in lists {
     (is_new, size_before) = (trial.language_named(list.language) is none, trial.words.size)
-    id = list.add_to(edit trial)
+    id = merging.add_list(list, edit trial)
     entries = lexicon.entries(trial.words, id, trial.languages[id]).values()
     samples = entries[max(0, entries.size - 3)..]
     previews.push(Preview {
@@ -54,7 +55,7 @@ fn previews_of(lists: [WordList], own: Study) -> List<Preview> {
 }
 
 pub view PasteDialog() {
-  live reading = word_lists.read(@draft, saved.book.own)
+  live reading = merging.fitted_to(saved.book.own, word_lists.read(@draft))
   live previews = previews_of(@reading.lists, saved.book.own)
 
   fn add() {
