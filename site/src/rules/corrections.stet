@@ -1,14 +1,15 @@
 // Checks a change to a word or a language. Each function returns what's wrong, as a sentence.
 import unicode
+import ./cells
 import ./stems
 import ./study { Study }
 import ./word_lists { longest_form }
 
 pub fn problem_with_word(study: Study, id: Int, form: Str, meanings: Str) -> Text? {
   word = study.words.get(id) else return "This word has been removed."
-  [only] = word_lists.forms_in(form) else return "Write one word."
+  [only] = cells.forms_in(form) else return "Write one word."
   if only.char_count() > longest_form { return "A word can have up to {longest_form} characters." }
-  if word_lists.meanings_in(meanings).is_empty() { return "Give it a meaning." }
+  if cells.meanings_in(meanings).is_empty() { return "Give it a meaning." }
 
   // Two copies of a word could be counted twice, or one of them counted though the other is a loan.
   key = stems.word_key(only)

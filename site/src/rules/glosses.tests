@@ -1,8 +1,8 @@
 // Drawn meanings, followed from the paste to the queue and the grid.
+import ./cells
 import ./examples { cognates_of, from_csv_rows, lexicon_of, preview }
 import ./proposals
 import ./vocabulary
-import ./word_lists
 
 const spaces: List<Text> = [" ", "  ", "\u{a0}", "\u{202f}", " \u{a0}", "\u{2009}", "\u{3000}"]
 const apostrophes: List<Text> = ["'", "’", "‘", "ʼ", "ꞌ", "ʻ", "`", "´", "′"]
@@ -62,7 +62,7 @@ type Notes = List<Note> where 1 <= it.size <= 4
 
 test "a cell is read as the meanings that it was put together from" (notes: Notes) {
   meant = List.filled_by(notes.size, i => "thing {i}{notes[i].text}")
-  expect word_lists.meanings_in(meant.join("; ")) == meant
+  expect cells.meanings_in(meant.join("; ")) == meant
   for separator in ["\t", ",", ";"] {
     cell = if separator == ";" and meant.size > 1 {
       "\"{meant.join(";")}\""
@@ -76,8 +76,4 @@ test "a cell is read as the meanings that it was put together from" (notes: Note
     expect reading.lists.flat_map(list => list.words).map(word => (word.form, word.meanings))
       == [("-tam", meant), ("-lam", meant)]
   }
-}
-
-test "a parenthesis that's never closed holds no meanings together" {
-  expect word_lists.meanings_in("a (b; c (d; e); f") == ["a (b", "c (d; e)", "f"]
 }

@@ -10,6 +10,11 @@ test "a cell may have several words, notes, or a mark for no word" {
     == ["Ama tu ear", "Ama ma-ti ear", "Ama to ear"]
 }
 
+test "a first row with no language is reported before any later line that can't be read" {
+  expect preview("\nmeaning\near,\"tu").problems
+    == ["The first row needs a heading for the meanings, and then each language's name."]
+}
+
 test "a tilde, a semicolon or a new line parts two words too" {
   expect pasted("x\tAma\near\t\"tu{each(" ~ ", ";", "\n")}lo\"") == ["Ama tu ear", "Ama lo ear"]
 }

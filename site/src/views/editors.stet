@@ -2,9 +2,9 @@
 import unicode
 import widgets/dialog
 import widgets/toasts
+import ../rules/cells
 import ../rules/corrections
 import ../rules/study { Language, Word }
-import ../rules/word_lists
 import ../state/saved
 import ../state/screens
 import ./forms { Sounds }
@@ -19,13 +19,9 @@ pub view WordEditor(id: Int, word: Word) {
     if @problem is not none { return }
 
     // An older study may have a meaning in two parts, which pair the word with its partners.
-    meant = if @meanings == word.meaning() {
-      word.meanings
-    } else {
-      word_lists.meanings_in(@meanings)
-    }
+    meant = if @meanings == word.meaning() { word.meanings } else { cells.meanings_in(@meanings) }
 
-    saved.change_word(id, word_lists.forms_in(@form)[0], meant)
+    saved.change_word(id, cells.forms_in(@form)[0], meant)
     screens.close_dialog()
   }
 
@@ -60,7 +56,7 @@ pub view WordEditor(id: Int, word: Word) {
         <p class="danger" role="alert">{sentence}</p>
       } else if saved.languages.get(word.language) is some(language) {
         <p>
-          "Read as " <Sounds parts={language.spelling().take_apart(word_lists.forms_in(@form)[0])}/>
+          "Read as " <Sounds parts={language.spelling().take_apart(cells.forms_in(@form)[0])}/>
         </p>
       }
       <LoanReasons id={id} language={word.language}/>
