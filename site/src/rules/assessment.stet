@@ -177,8 +177,12 @@ fn strongest_rival(shown: Match, judged: Stems, table: Table) -> Rival? {
     }
 
     if not are_rivals(shown, other) { continue }
-    support = table.support(other, judged)
-    rival = Rival { shown: other, support, roots: table.roots_up_to(support, other, judged) }
+    rival = Rival {
+      shown: other,
+      support: table.support(other, judged),
+      roots: table.all_roots(other, judged),
+    }
+
     if beats(rival, strongest) { strongest = rival }
   }
 

@@ -29,14 +29,12 @@ pub type Table {
   claim every _, cell in @cells { not cell.is_empty() }
 
 pub fn Table.new(study: Study, words: Lexicon) -> Table {
-  // Only pairs that were ruled related are evidence, and never one that has a borrowed word.
+  // Only pairs that were ruled related are evidence.
   claim every witness in result.witnesses {
     study.rulings.get(witness.stems.pair)?.verdict == some(:related)
-      and not study.is_direct_loan(witness.stems.pair.left)
-      and not study.is_direct_loan(witness.stems.pair.right)
   }
 
-  // Nor does a loan get in as its own singular or plural.
+  // None has a loan, or the singular or plural of one.
   claim every witness in result.witnesses {
     not words.is_loan_or_compared_twin(study, witness.stems.pair.left)
       and not words.is_loan_or_compared_twin(study, witness.stems.pair.right)
@@ -333,6 +331,14 @@ pub spec fn Table.roots(self, shown: Match, judged: Stems) -> Size {
   )
 }
 
+pub fn Table.all_roots(self, shown: Match, judged: Stems) -> Size {
+  claim result == @roots(shown, judged)
+
+  // There can't be more roots than the cell has pairs.
+  cell = @cells.get(shown) else return 0
+  @roots_up_to(cell.size, shown, judged)
+}
+
 pub fn Table.roots_up_to(self, enough: Size, shown: Match, judged: Stems) -> Size {
   claim result == min(enough, @roots(shown, judged))
   claim if result >= 2 { roots.recurs(@supporters(shown, judged)) }
@@ -375,58 +381,4 @@ proof fn filters_combine(witnesses: [Witness], shown: Match, judged: Stems) {
   if witnesses.size > 0 {
     filters_combine(witnesses[..witnesses.size - 1], shown, judged)
   }
-}
-
-// If two tables differ only in whether they hold a pair, they give that pair the same support.
-pub proof fn own_verdict_is_no_evidence(before: Table, after: Table, judged: Stems, shown: Match) {
-  require before.witnesses.filter(witness => witness.stems.pair != judged.pair)
-    == after.witnesses.filter(witness => witness.stems.pair != judged.pair)
-  claim before.support(shown, judged) == after.support(shown, judged)
-
-  // In each table, the support comes from the other pairs alone.
-  proof support_ignores_own_pair(before.witnesses, judged, shown)
-  proof support_ignores_own_pair(after.witnesses, judged, shown)
-}
-
-proof fn support_ignores_own_pair(witnesses: [Witness], judged: Stems, shown: Match) {
-  spec others = witnesses.filter(witness => witness.stems.pair != judged.pair)
-  claim witnesses.count(
-    witness => witness.columns.has(shown) and not overlap(witness.stems, judged)
-  ) == others.count(witness => witness.columns.has(shown) and not overlap(witness.stems, judged))
-
-  if witnesses.size > 0 {
-    support_ignores_own_pair(witnesses[..witnesses.size - 1], judged, shown)
-  }
-}
-
-pub spec fn differ_only_about(pair: Pair, before: Study, after: Study) -> Bool {
-  before.kept_loans == after.kept_loans and every other: Pair {
-    other == pair or before.rulings.get(other) == after.rulings.get(other)
-  }
-}
-
-spec fn Stems.is_from(self, words: Lexicon) -> Bool {
-  words.has(@pair)
-    and @left == words.left[@pair.left].stem_key
-    and @right == words.right[@pair.right].stem_key
-}
-
-// Giving, changing or withdrawing a verdict leaves that pair's support and roots alone. That goes
-// for "borrowed" too, though it takes other pairs out of the table.
-pub proof fn own_verdict_changes_no_support(
-  judged: Stems,
-  shown: Match,
-  words: Lexicon,
-  study: Study,
-  table: Table,
-  changed: Study,
-  changed_table: Table,
-) {
-  require judged.is_from(words) and differ_only_about(judged.pair, study, changed)
-  require table.is_of(study, words) and changed_table.is_of(changed, words)
-  claim table.support(shown, judged) == changed_table.support(shown, judged)
-  claim table.roots(shown, judged) == changed_table.roots(shown, judged)
-
-  support_is_kept(judged, shown, words, study, table, changed, changed_table)
-  support_is_kept(judged, shown, words, changed, changed_table, study, table)
 }

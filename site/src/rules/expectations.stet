@@ -132,7 +132,7 @@ fn partner_of(sound: Sound, from: Side, judged: Stems, table: Table) -> Match? {
     }
 
     if shown.place != sound.place or shown.sound_on(from) != some(sound.plain) { continue }
-    root_count = table.roots_up_to(table.support(shown, judged), shown, judged)
+    root_count = table.all_roots(shown, judged)
     if root_count == most { leader = none }
     if root_count > most { (leader, most) = (shown, root_count) }
   }

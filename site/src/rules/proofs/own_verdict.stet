@@ -2,6 +2,38 @@
 // and on their twins, and every pair that has one of those shares a stem with it.
 part of evidence
 
+pub spec fn differ_only_about(pair: Pair, before: Study, after: Study) -> Bool {
+  before.kept_loans == after.kept_loans and every other: Pair {
+    other == pair or before.rulings.get(other) == after.rulings.get(other)
+  }
+}
+
+spec fn Stems.is_from(self, words: Lexicon) -> Bool {
+  words.has(@pair)
+    and @left == words.left[@pair.left].stem_key
+    and @right == words.right[@pair.right].stem_key
+}
+
+// Giving, changing or withdrawing a verdict leaves that pair's support and roots alone. That goes
+// for "borrowed" too, though it takes other pairs out of the table.
+pub proof fn own_verdict_changes_no_support(
+  judged: Stems,
+  shown: Match,
+  words: Lexicon,
+  study: Study,
+  table: Table,
+  changed: Study,
+  changed_table: Table,
+) {
+  require judged.is_from(words) and differ_only_about(judged.pair, study, changed)
+  require table.is_of(study, words) and changed_table.is_of(changed, words)
+  claim table.support(shown, judged) == changed_table.support(shown, judged)
+  claim table.roots(shown, judged) == changed_table.roots(shown, judged)
+
+  support_is_kept(judged, shown, words, study, table, changed, changed_table)
+  support_is_kept(judged, shown, words, changed, changed_table, study, table)
+}
+
 proof fn support_is_kept(
   judged: Stems,
   shown: Match,
