@@ -2,6 +2,7 @@ import widgets/dialog
 import widgets/tabs
 import widgets/toasts
 import widgets/tooltips
+import ./state/current
 import ./state/saved
 import ./state/screens
 import ./state/unreadable
@@ -41,12 +42,12 @@ view Page() {
     <Masthead/>
     <main>
       <DamagedSaves/>
-      if saved.sides is not none {
+      if current.sides is not none {
         <Screens/>
       } else {
         <div class="stack">
           <Welcome/>
-          if not saved.languages.is_empty() { <Words/> }
+          if not current.languages.is_empty() { <Words/> }
         </div>
       }
     </main>
@@ -78,10 +79,10 @@ view OpenDialog(open: screens.Dialog) {
     :witnesses(inspected) => <Witnesses inspected={inspected}/>
     :set(word) => <SetDialog word={word}/>
     :meanings(sides, sharing) => <MeaningsDialog sides={sides} sharing={sharing}/>
-    :word_editor(id) => if saved.all_words.get(id) is some(word) {
+    :word_editor(id) => if current.words.get(id) is some(word) {
       <WordEditor key={(id, word)} id={id} word={word}/>
     }
-    :language_editor(id) => if saved.languages.get(id) is some(language) {
+    :language_editor(id) => if current.languages.get(id) is some(language) {
       <LanguageEditor key={(id, language)} id={id} language={language}/>
     }
   }

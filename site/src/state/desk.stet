@@ -3,6 +3,7 @@ import ../rules/alignment { Link, Side }
 import ../rules/comparison { Case, Effect }
 import ../rules/evidence { Stems }
 import ../rules/study { Pair, Ruling, Verdict }
+import ./current
 import ./notebook { Sides }
 import ./saved
 import ./screens
@@ -20,9 +21,9 @@ pub data Outcome { pairs: List<Pair>, verdict: Verdict, effect: Effect }
 pub var outcome: Outcome? = none
 
 pub live queue =
-  saved.compared.queue.sorted_by(found => @postponed.find(found.assessment.stems) else -1)
+  current.comparison.queue.sorted_by(found => @postponed.find(found.assessment.stems) else -1)
 
-live next: Case? = if @chosen is some(pair) and saved.compared.find(pair) is some(found) {
+live next: Case? = if @chosen is some(pair) and current.comparison.find(pair) is some(found) {
   found
 } else {
   @queue.first()
@@ -48,7 +49,7 @@ pub live is_adjusted =
   @by_hand is some(made) and @next is some(found) and made.links != found.assessment.links
 
 pub live shown: Case? = if @next is some(found) and @by_hand is some(made) {
-  Case { ..found, assessment: saved.compared.assess(found.pair, made.links, saved.words) }
+  Case { ..found, assessment: current.comparison.assess(found.pair, made.links, current.lexicon) }
 } else {
   @next
 }
@@ -76,7 +77,7 @@ pub fn open(pair: Pair) {
 
 // The pair may be of other languages than those that are being compared.
 pub fn open_among_all(pair: Pair) {
-  (left, right) = (saved.all_words[pair.left].language, saved.all_words[pair.right].language)
+  (left, right) = (current.words[pair.left].language, current.words[pair.right].language)
   saved.compare(Sides { left, right })
   open(pair)
 }
@@ -105,13 +106,13 @@ pub fn drop_adjustment() { @adjustment = none }
 
 pub fn give(verdict: Verdict) {
   found = copy @shown else return
-  before = copy saved.compared
-  ruling = before.ruling_for(found.pair, verdict, found.assessment.links, saved.words)
+  before = copy current.comparison
+  ruling = before.ruling_for(found.pair, verdict, found.assessment.links, current.lexicon)
   if not saved.rule(found.pair, Ruling { ..ruling, loan: found.ruling?.loan else :both }) { return }
   @outcome = Outcome {
     pairs: [found.pair],
     verdict,
-    effect: Effect.between(before, saved.compared),
+    effect: Effect.between(before, current.comparison),
   }
 
   leave(found.assessment.stems)
@@ -119,12 +120,12 @@ pub fn give(verdict: Verdict) {
 
 pub fn accept_ready() {
   if @ready.is_empty() { return }
-  before = copy saved.compared
+  before = copy current.comparison
   rulings = Map.of(
     @ready,
     found => (
       found.pair,
-      before.ruling_for(found.pair, :related, found.assessment.links, saved.words),
+      before.ruling_for(found.pair, :related, found.assessment.links, current.lexicon),
     ),
   )
 
@@ -133,7 +134,7 @@ pub fn accept_ready() {
   @outcome = Outcome {
     pairs: rulings.keys(),
     verdict: :related,
-    effect: Effect.between(before, saved.compared),
+    effect: Effect.between(before, current.comparison),
   }
 }
 

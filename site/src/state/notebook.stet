@@ -33,7 +33,7 @@ pub fn possible_sides(study: Study) -> List<Sides> {
 }
 
 // The two languages that were chosen, or the first two if either has gone.
-pub fn Notebook.compared(self) -> Sides? {
+pub fn Notebook.sides_to_compare(self) -> Sides? {
   possible = possible_sides(@study())
   if @sides is some(chosen) and possible.has(chosen) { chosen } else { possible.first() }
 }

@@ -1,18 +1,12 @@
-// The notebook in the browser's storage, and what's worked out from it.
+// The notebook in the browser's storage.
 import storage
 import extra/undo { History }
 import widgets/toasts
 import ../invented/family
-import ../rules/cognates { Cognates }
-import ../rules/comparison { Comparison }
-import ../rules/lexicon { Lexicon }
-import ../rules/proposals
 import ../rules/study { Language, Loan, Pair, Ruling, Study }
-import ../rules/tallies
-import ../rules/twins
-import ../rules/vocabulary
 import ../rules/word_lists { WordList }
 import ./conflicts
+import ./current
 import ./desk
 import ./notebook { Notebook, Sides }
 import ./screens
@@ -40,32 +34,6 @@ pub live can_redo = @history.can_redo()
 
 pub live is_unreadable = @store.is_unreadable
 pub live book = @store.value
-pub live current = @book.study()
-pub live sides = @book.compared()
-
-// These stand between the study and the lexicon, so that a verdict doesn't take every word apart
-// again.
-pub live languages = @current.languages
-pub live all_words = @current.words
-
-pub live words = if @sides is some(both) {
-  Lexicon(@all_words, @languages, both.left, both.right)
-} else {
-  Lexicon.empty()
-}
-
-live all_twins = twins.all(@all_words, @languages)
-pub live gathered = Cognates(@current, @all_twins)
-pub live grid = vocabulary.grid(@current, @gathered)
-
-live meanings = proposals.by_meaning(@words)
-pub live compared = Comparison(@current, @words, @meanings, @gathered)
-pub live counts = tallies.of(@compared.table)
-
-pub live left_name = name_of(@sides?.left)
-pub live right_name = name_of(@sides?.right)
-
-pub fn name_of(language: Int?) -> Text { @languages.get(language else return "")?.name else "" }
 
 // Takes in whatever another tab has saved. This comes before every save, since a tab that was
 // frozen may not have heard of it.
@@ -129,9 +97,9 @@ fn change(make_change: pure fn(edit Notebook)) -> ignorable Bool {
 
 // Withdrawing a verdict can cause a conflict too, since a chain may pass through what was a loan.
 fn change_verdicts(make_change: pure fn(edit Study)) -> ignorable Bool {
-  known = Set.of(@gathered.conflicts)
+  known = Set.of(current.cognates.conflicts)
   if not change(it => make_change(edit it.study())) { return false }
-  conflicts.announce(@gathered.conflicts.filter(pair => not known.has(pair)))
+  conflicts.announce(current.cognates.conflicts.filter(pair => not known.has(pair)))
   true
 }
 
@@ -200,7 +168,7 @@ pub fn remove_language(id: Int) -> Bool {
 pub fn clear_kept_loan(id: Int) { change(it => it.study().clear_kept_loan(id)) }
 
 pub fn name_loan(pair: Pair, loan: Loan) {
-  ruling = copy @current.rulings.get(pair) else return
+  ruling = copy current.study.rulings.get(pair) else return
   if ruling.loan != loan { _ = rule(pair, Ruling { ..ruling, loan }) }
 }
 
@@ -209,9 +177,9 @@ pub fn undo() {
   catch_up()
   var restored = copy @book
   if not @history.undo(edit restored) { return }
-  latest = @current.rulings.keys().last()
+  latest = current.study.rulings.keys().last()
   is_taken_back =
-    latest is some(pair) and restored.study().rulings.get(pair) != @current.rulings.get(pair)
+    latest is some(pair) and restored.study().rulings.get(pair) != current.study.rulings.get(pair)
   restore(restored)
   if is_taken_back and latest is some(pair) { desk.choose(pair) }
 }

@@ -4,8 +4,8 @@ import ../rules/alignment { Side }
 import ../rules/assessment { Assessment, Column, Standing }
 import ../rules/evidence { Stems }
 import ../rules/lexicon { Entry }
+import ../state/current
 import ../state/desk
-import ../state/saved
 import ../state/screens
 
 table word_for(standing: Standing) -> Literal {
@@ -18,8 +18,8 @@ table word_for(standing: Standing) -> Literal {
 pub view Aligned(left: Entry, right: Entry, assessed: Assessment) {
   <div class="aligned" class.long={assessed.columns.size > 5}>
     <div class="column words">
-      <WordLabel language={saved.left_name} entry={left}/>
-      <WordLabel language={saved.right_name} entry={right}/>
+      <WordLabel language={current.left_name} entry={left}/>
+      <WordLabel language={current.right_name} entry={right}/>
     </div>
     if not left.parts.prefix.is_empty() or not right.parts.prefix.is_empty() {
       <div class="column aside">
@@ -65,7 +65,7 @@ view WordLabel(language: Str, entry: Entry) {
       <strong>{language}</strong>
     </button>
     <small>"‘{entry.word.meaning()}’"</small>
-    if saved.compared.loans_and_compared_twins.has(entry.id) {
+    if current.comparison.loans_and_compared_twins.has(entry.id) {
       <span class="badge warning">"loan"</span>
     }
   </div>
@@ -83,7 +83,7 @@ view Tile(side: Side, entry: Entry, position: Size?) {
     pick = desk.Pick { side, position: at }
     <button
       class="plain tile"
-      aria-label="{sound.written}, sound {at + 1} in {saved.name_of(entry.word.language)}"
+      aria-label="{sound.written}, sound {at + 1} in {current.name_of(entry.word.language)}"
       aria-pressed={desk.pick == some(pick)}
       on.click={desk.pick_sound(pick)}
     >

@@ -2,7 +2,7 @@
 // sight, and it stays until it's answered.
 import widgets/toasts
 import ../state/conflicts
-import ../state/saved
+import ../state/current
 import ../state/screens
 import ./forms
 
@@ -25,7 +25,7 @@ pub view ConflictNotice() {
 }
 
 fn sentence_for(words: [Int]) -> Text {
-  sets = Set.of(words.filter_map(word => saved.gathered.set_of(word)))
-  titles = sets.map(name => "‘{forms.meanings_of(saved.gathered.sets[name])}’")
+  sets = Set.of(words.filter_map(word => current.cognates.set_of(word)))
+  titles = sets.map(name => "‘{forms.meanings_of(current.cognates.sets[name])}’")
   "Conflict in {titles.join(" and ")}: a chain connects words that you ruled unrelated."
 }

@@ -3,23 +3,23 @@ import fields
 import extra/data_table { DataTable, column }
 import ../rules/stems { Place }
 import ../rules/tallies { Tally }
-import ../state/saved
+import ../state/current
 import ../state/screens
 import ./forms { Forms }
 import ./ribbons { Label, Ribbon }
 
 pub view Correspondences() {
   // All four drawings have one scale, which shrinks as the pairs add up.
-  live unit = min(6.0, 150.0 / F64(max(1, saved.compared.table.witnesses.size)))
+  live unit = min(6.0, 150.0 / F64(max(1, current.comparison.table.witnesses.size)))
 
   <div class="stack">
-    if not saved.counts.is_empty() {
+    if not current.counts.is_empty() {
       <div class="sheet">
         <div class="drawings">
           for place in Place.all { <PlaceDrawing place={place} unit={@unit}/> }
         </div>
         <p class="legend">
-          "{saved.left_name} is on the left and {saved.right_name} on the right. A ribbon is as thick as its count, and green if it's regular. Click one for its pairs."
+          "{current.left_name} is on the left and {current.right_name} on the right. A ribbon is as thick as its count, and green if it's regular. Click one for its pairs."
         </p>
       </div>
     }
@@ -28,7 +28,7 @@ pub view Correspondences() {
 }
 
 view PlaceDrawing(place: Place, unit: F64) {
-  live drawing = ribbons.lay_out(saved.counts.filter(tally => tally.shown.place == place), unit)
+  live drawing = ribbons.lay_out(current.counts.filter(tally => tally.shown.place == place), unit)
 
   <figure>
     <figcaption><b>{place.code}</b>" {place.title}"</figcaption>
@@ -74,7 +74,7 @@ view Band(ribbon: Ribbon) {
 pub data Row { position: Int, place: Text, left: Text, right: Text, count: Int, standing: Text }
 pub Row is fields.Fields
 
-pub live rows = List.filled_by(saved.counts.size, i => row_for(saved.counts[i], i))
+pub live rows = List.filled_by(current.counts.size, i => row_for(current.counts[i], i))
 
 fn row_for(tally: Tally, position: Int) -> Row {
   Row {
@@ -90,8 +90,8 @@ fn row_for(tally: Tally, position: Int) -> Row {
 view Counts() {
   live columns = [
     column("place", "Place", filter: true, searchable: false),
-    column("left", saved.left_name, cell_class: "large"),
-    column("right", saved.right_name, cell_class: "large"),
+    column("left", current.left_name, cell_class: "large"),
+    column("right", current.right_name, cell_class: "large"),
     column("count", "Accepted pairs", searchable: false),
     column("standing", "Standing", filter: true, searchable: false),
     column("example", "For example", has_data: false),
@@ -105,7 +105,7 @@ view Counts() {
     empty="Nothing yet. Rule a pair related, and its sounds are counted here."
   >
     view cell(row, field) {
-      tally = saved.counts.get(row.position) else return
+      tally = current.counts.get(row.position) else return
       match field {
         "count" => <button
           class="link"
@@ -115,7 +115,7 @@ view Counts() {
           {tally.amount()}
         </button>
         "standing" => <span class="badge" class.success={tally.is_regular()}>{row.standing}</span>
-        "example" => if saved.compared.table.behind(tally.shown).first() is some(witness) {
+        "example" => if current.comparison.table.behind(tally.shown).first() is some(witness) {
           <span class="large"><Forms pair={witness.stems.pair}/></span>
         }
         else => "{@table.cell_text(row, field)}"

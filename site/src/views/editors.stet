@@ -5,6 +5,7 @@ import widgets/toasts
 import ../rules/cells
 import ../rules/corrections
 import ../rules/study { Language, Word }
+import ../state/current
 import ../state/saved
 import ../state/screens
 import ./forms { Sounds }
@@ -13,7 +14,7 @@ import ./loans { LoanReasons }
 pub view WordEditor(id: Int, word: Word) {
   var form = word.form
   var meanings = word.meaning()
-  live problem = corrections.problem_with_word(saved.current, id, @form, @meanings)
+  live problem = corrections.problem_with_word(current.study, id, @form, @meanings)
 
   fn save() {
     if @problem is not none { return }
@@ -35,7 +36,7 @@ pub view WordEditor(id: Int, word: Word) {
     on.close={dismiss(@form != word.form or @meanings != word.meaning())}
   >
     <form on.submit={save()}>
-      <h2>"A word of {saved.name_of(word.language)}"</h2>
+      <h2>"A word of {current.name_of(word.language)}"</h2>
       <label>
         "Word"
         <input
@@ -54,7 +55,7 @@ pub view WordEditor(id: Int, word: Word) {
       </label>
       if @problem is some(sentence) {
         <p class="danger" role="alert">{sentence}</p>
-      } else if saved.languages.get(word.language) is some(language) {
+      } else if current.languages.get(word.language) is some(language) {
         <p>
           "Read as " <Sounds parts={language.spelling().take_apart(cells.forms_in(@form)[0])}/>
         </p>
@@ -67,9 +68,9 @@ pub view WordEditor(id: Int, word: Word) {
 
 pub view LanguageEditor(id: Int, language: Language) {
   var draft = language
-  live problem = corrections.problem_with_name(saved.current, id, @draft.name)
+  live problem = corrections.problem_with_name(current.study, id, @draft.name)
   live spelling = @draft.spelling()
-  live samples = saved.all_words.values().filter(word => word.language == id)
+  live samples = current.words.values().filter(word => word.language == id)
 
   fn save() {
     if @problem is not none { return }

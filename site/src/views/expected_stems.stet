@@ -4,11 +4,11 @@ import ../rules/assessment
 import ../rules/evidence { Stems }
 import ../rules/expectations { Line }
 import ../rules/lexicon { Entry }
-import ../state/saved
+import ../state/current
 import ../state/screens
 
 pub view ExpectedStems(left: Entry, right: Entry) {
-  live lines = expectations.lines(left, right, saved.compared.table)
+  live lines = expectations.lines(left, right, current.comparison.table)
 
   <div class="expected">
     for line in @lines {
@@ -18,7 +18,7 @@ pub view ExpectedStems(left: Entry, right: Entry) {
 }
 
 fn name_on(side: Side) -> Text {
-  if side == :left { saved.left_name } else { saved.right_name }
+  if side == :left { current.left_name } else { current.right_name }
 }
 
 view ExpectedStem(line: Line, judged: Stems) {

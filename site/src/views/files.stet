@@ -1,5 +1,6 @@
 // Takes the work out of the browser, as spreadsheets or as a backup, and brings a backup in.
 import browser
+import browser
 import csv
 import icons { Icon }
 import json
@@ -10,6 +11,7 @@ import widgets/toasts
 import ../rules/evidence { Witness }
 import ../rules/study { Study }
 import ../rules/vocabulary { Sharing }
+import ../state/current
 import ../state/saved
 import ./sets
 import ./verdicts
@@ -20,19 +22,19 @@ pub view FilesMenu() {
     <div class="files">
       <button
         class="ghost"
-        disabled={saved.compared.ruled.is_empty()}
+        disabled={current.comparison.ruled.is_empty()}
         on.click={download_verdicts()}
       >
         "Download these verdicts (CSV)"
       </button>
-      <button class="ghost" disabled={saved.counts.is_empty()} on.click={download_table()}>
+      <button class="ghost" disabled={current.counts.is_empty()} on.click={download_table()}>
         "Download this table (CSV)"
       </button>
       <hr/>
-      <button class="ghost" disabled={saved.gathered.sets.is_empty()} on.click={download_sets()}>
+      <button class="ghost" disabled={current.cognates.sets.is_empty()} on.click={download_sets()}>
         "Download the sets (CSV)"
       </button>
-      <button class="ghost" disabled={saved.sides is none} on.click={download_grid()}>
+      <button class="ghost" disabled={current.sides is none} on.click={download_grid()}>
         "Download shared vocabulary (CSV)"
       </button>
       <hr/>
@@ -53,20 +55,20 @@ pub view FilesMenu() {
 
 fn download_verdicts() {
   var sheet = csv.Writer.for_people(',')
-  sheet.write_row(["Meaning", saved.left_name, saved.right_name, "Verdict", "Fit", "Note"])
+  sheet.write_row(["Meaning", current.left_name, current.right_name, "Verdict", "Fit", "Note"])
   for row in verdicts.rows {
     sheet.write_row([row.meaning, row.left, row.right, row.verdict, "{row.fit}", row.note])
   }
 
-  download_sheet(sheet.take_text(), "{saved.left_name} and {saved.right_name} verdicts")
+  download_sheet(sheet.take_text(), "{current.left_name} and {current.right_name} verdicts")
 }
 
 fn download_table() {
   var sheet = csv.Writer.for_people(',')
-  sheet.write_row(["Place", saved.left_name, saved.right_name, "Count", "Accepted pairs"])
-  for tally in saved.counts {
+  sheet.write_row(["Place", current.left_name, current.right_name, "Count", "Accepted pairs"])
+  for tally in current.counts {
     shown = tally.shown
-    pairs = saved.compared.table.behind(shown).map(witness => forms_of(witness)).join("; ")
+    pairs = current.comparison.table.behind(shown).map(witness => forms_of(witness)).join("; ")
     sheet.write_row([
       shown.place.code,
       shown.left_label(),
@@ -76,17 +78,17 @@ fn download_table() {
     ])
   }
 
-  download_sheet(sheet.take_text(), "{saved.left_name} and {saved.right_name} correspondences")
+  download_sheet(sheet.take_text(), "{current.left_name} and {current.right_name} correspondences")
 }
 
 fn forms_of(witness: Witness) -> Text {
   pair = witness.stems.pair
-  "{saved.all_words[pair.left].form} ~ {saved.all_words[pair.right].form}"
+  "{current.words[pair.left].form} ~ {current.words[pair.right].form}"
 }
 
 fn download_sets() {
   var sheet = csv.Writer.for_people(',')
-  names = saved.languages.values().map(language => language.name)
+  names = current.languages.values().map(language => language.name)
   sheet.write_row(["Meanings"] + names + ["Conflict"])
   for row in sets.rows {
     sheet.write_row([row.meanings] + row.cells + [if row.has_conflict { "conflict" } else { "" }])
@@ -98,10 +100,10 @@ fn download_sets() {
 fn download_grid() {
   var sheet = csv.Writer.for_people(',')
   sheet.write_row(["Language", "Other language", "Shared", "Different", "Open", "Percentage"])
-  for cell in saved.grid {
+  for cell in current.grid {
     counts = Sharing.all.map(sharing => "{cell.count(sharing)}")
     sheet.write_row(
-      [saved.name_of(cell.left), saved.name_of(cell.right)] + counts + [cell.percentage_label()]
+      [current.name_of(cell.left), current.name_of(cell.right)] + counts + [cell.percentage_label()]
     )
   }
 

@@ -5,10 +5,10 @@ import ../rules/glosses
 import ../rules/lexicon { Entry }
 import ../rules/stems { Parts }
 import ../rules/study { Pair }
-import ../state/saved
+import ../state/current
 
 pub fn entries_of(pair: Pair) -> (Entry, Entry)? {
-  (try saved.words.left.get(pair.left), try saved.words.right.get(pair.right))
+  (try current.lexicon.left.get(pair.left), try current.lexicon.right.get(pair.right))
 }
 
 // What a pair means, or what each of its words does.
@@ -22,7 +22,7 @@ pub fn gloss_of(found: Case) -> Text {
 pub fn meanings_of(ids: [Int]) -> Text {
   var by_key = Map<Text, Text>()
   for id in ids {
-    for meaning in saved.all_words[id].meanings {
+    for meaning in current.words[id].meanings {
       _ = by_key.get_or_insert(glosses.key(meaning), meaning)
     }
   }
@@ -33,19 +33,19 @@ pub fn meanings_of(ids: [Int]) -> Text {
 }
 
 // The words' forms as they were typed.
-pub fn listed(ids: [Int]) -> Text { ids.map(id => saved.all_words[id].form).join(", ") }
+pub fn listed(ids: [Int]) -> Text { ids.map(id => current.words[id].form).join(", ") }
 
 pub view Form(entry: Entry) { <Prefixed parts={entry.parts}/> }
 
 // A word of any language, and not only of the two that are being compared.
 pub view ListedForm(id: Int) {
-  word = saved.all_words.get(id) else return
+  word = current.words.get(id) else return
   spelling = @spellings.get(word.language) else return
 
   <Prefixed parts={spelling.take_apart(word.form)}/>
 }
 
-live spellings = Map.of(saved.languages.keys(), id => (id, saved.languages[id].spelling()))
+live spellings = Map.of(current.languages.keys(), id => (id, current.languages[id].spelling()))
 
 // A word with its prefix faded.
 view Prefixed(parts: Parts) {
@@ -55,7 +55,7 @@ view Prefixed(parts: Parts) {
   </span>
 }
 
-pub fn language_of(word: Int) -> Text { saved.name_of(saved.all_words.get(word)?.language) }
+pub fn language_of(word: Int) -> Text { current.name_of(current.words.get(word)?.language) }
 
 pub view Forms(pair: Pair) {
   (left, right) = entries_of(pair) else return

@@ -1,10 +1,10 @@
 // The button that accepts the implied pairs whose every column is regular.
+import ../state/current
 import ../state/desk
-import ../state/saved
 
 // The second half of a double click would accept the pairs that the first half made regular.
 pub view ImpliedPairs() {
-  live count = saved.compared.queue.count(found => found.is_implied)
+  live count = current.comparison.queue.count(found => found.is_implied)
 
   if @count == 0 { return }
   <div class="implied">

@@ -3,6 +3,7 @@ import ../rules/comparison { Case }
 import ../rules/evidence
 import ../rules/study { Loan }
 import ../rules/twins
+import ../state/current
 import ../state/saved
 import ./forms { Form }
 
@@ -22,8 +23,8 @@ pub view LoanChoice(found: Case) {
         >
           match loan {
             :both => "Either or both"
-            :left => "{saved.left_name}’s"
-            :right => "{saved.right_name}’s"
+            :left => "{current.left_name}’s"
+            :right => "{current.right_name}’s"
           }
         </button>
       }
@@ -38,10 +39,10 @@ pub view LoanWarning(found: Case) {
   (left, right) = forms.entries_of(found.pair) else return
 
   for entry in [left, right] key entry.id {
-    if saved.compared.loans_and_compared_twins.has(entry.id) {
+    if current.comparison.loans_and_compared_twins.has(entry.id) {
       <p class="warning">
         <Form entry={entry}/>
-        if saved.current.parted_loans.has(entry.id) {
+        if current.study.parted_loans.has(entry.id) {
           " was a loan's singular or plural and is still a loan, so this pair supports no correspondence."
         } else {
           " was ruled borrowed in another pair, so this one supports no correspondence."
@@ -59,11 +60,11 @@ pub view LoanWarning(found: Case) {
 // Each reason that a word is a loan, since it stays one until they have all gone.
 pub view LoanReasons(id: Int, language: Int) {
   live by_twins =
-    twins.of_loans(saved.current, language).filter(it => it.twin == id).map(it => it.word)
+    twins.of_loans(current.study, language).filter(it => it.twin == id).map(it => it.word)
 
-  if saved.current.kept_loans.has(id) {
+  if current.study.kept_loans.has(id) {
     <p class="warning">
-      if saved.current.parted_loans.has(id) {
+      if current.study.parted_loans.has(id) {
         "This is a loan, since it was a loan's singular or plural until one of them was corrected or read another way. "
       } else {
         "This is a loan, by a verdict on a word that has since been removed. "
@@ -73,18 +74,18 @@ pub view LoanReasons(id: Int, language: Int) {
       </button>
     </p>
   }
-  if study.ruled_loans(saved.current.rulings).has(id) {
+  if study.ruled_loans(current.study.rulings).has(id) {
     <p class="warning">"This is a loan, since you ruled it borrowed."</p>
   }
   for loan in @by_twins {
     <p class="warning">
-      "This is a loan, since its singular or plural {saved.all_words[loan].form} is one."
+      "This is a loan, since its singular or plural {current.words[loan].form} is one."
     </p>
   }
 }
 
 pub fn is_repeat(found: Case) -> Bool {
   evidence.is_repeat(
-    found.pair, saved.current, saved.words, saved.compared.loans_and_compared_twins,
+    found.pair, current.study, current.lexicon, current.comparison.loans_and_compared_twins,
   )
 }

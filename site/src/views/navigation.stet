@@ -1,5 +1,6 @@
 // The tabs, and the choice of two languages to compare.
 import widgets/tabs { Tabs }
+import ../state/current
 import ../state/notebook { Sides }
 import ../state/saved
 import ../state/screens { Screen }
@@ -7,11 +8,11 @@ import ./practice { PracticeButtons }
 
 fn count_for(screen: Screen) -> Int {
   match screen {
-    :judging => saved.compared.queue.size
-    :correspondences => saved.counts.size
-    :verdicts => saved.compared.ruled.size
-    :sets => saved.gathered.sets.size
-    :words => saved.all_words.size
+    :judging => current.comparison.queue.size
+    :correspondences => current.counts.size
+    :verdicts => current.comparison.ruled.size
+    :sets => current.cognates.sets.size
+    :words => current.words.size
   }
 }
 
@@ -34,20 +35,20 @@ pub view Navigation() {
 fn key_of(sides: Sides) -> Text { "{sides.left} {sides.right}" }
 
 view SidesChoice() {
-  live possible = notebook.possible_sides(saved.current)
+  live possible = notebook.possible_sides(current.study)
 
   fn choose(key: Str) {
     saved.compare(@possible.first_where(sides => key_of(sides) == key) else return)
   }
 
-  chosen = saved.sides else return
+  chosen = current.sides else return
 
   <label class="sides">
     <span class="wide-only">"Comparing"</span>
     <select aria-label="Comparing" value={key_of(chosen)} on.change={choose(value)}>
       for sides in @possible key key_of(sides) {
         <option value={key_of(sides)}>
-          "{saved.name_of(sides.left)} and {saved.name_of(sides.right)}"
+          "{current.name_of(sides.left)} and {current.name_of(sides.right)}"
         </option>
       }
     </select>

@@ -1,5 +1,6 @@
 // What the latest verdict did to the table and the queue.
 import ../rules/comparison { Effect }
+import ../state/current
 import ../state/desk
 import ../state/saved
 import ./forms { Forms }
@@ -22,7 +23,7 @@ pub view LatestOutcome() {
         for sentence in sentences_for(latest.effect) { <li>{sentence}</li> }
       </ul>
       if latest.pairs is [only]
-          and saved.compared.find(only) is some(found)
+          and current.comparison.find(only) is some(found)
           and desk.shown?.pair != some(only) {
         <LoanWarning found={found}/>
         <LoanChoice found={found}/>

@@ -2,8 +2,8 @@
 import icons { Icon }
 import ../rules/comparison { Case }
 import ../rules/study { Pair, Verdict }
+import ../state/current
 import ../state/desk
-import ../state/saved
 import ../state/screens
 import ./aligned { Aligned }
 import ./expected_stems { ExpectedStems }
@@ -50,7 +50,7 @@ fn kind_of(found: Case) -> Text {
 
 // Two words of one language are joined by being singular and plural, and not by a verdict.
 view Chain(pair: Pair) {
-  live ids = saved.gathered.shortest_chain(pair) else []
+  live ids = current.cognates.shortest_chain(pair) else []
 
   <ol class="chain" aria-label="A shortest chain between them">
     for i, id in @ids key id {

@@ -4,6 +4,7 @@ import widgets/dialog
 import widgets/toasts
 import ../invented/marks { MarkedLaw, Mistake }
 import ../rules/stems { Place }
+import ../state/current
 import ../state/desk
 import ../state/notebook { Sides }
 import ../state/saved
@@ -19,7 +20,7 @@ pub view PracticeButtons() {
 
   if not saved.book.is_practising { return }
   <div class="row" style.--gap="0.25rem">
-    if saved.sides is some(sides) {
+    if current.sides is some(sides) {
       <button class="ghost" aria-label="True history" on.click={@is_revealing = true}>
         <Icon name={icons.scroll_text}/><span class="wide-only">"True history"</span>
       </button>
@@ -34,13 +35,14 @@ pub view PracticeButtons() {
 }
 
 view TrueHistory(sides: Sides, on.close) {
-  live marked =
-    marks.of(saved.book.practice.history, saved.compared, saved.words, sides.left, sides.right)
+  live marked = marks.of(
+    saved.book.practice.history, current.comparison, current.lexicon, sides.left, sides.right,
+  )
   var shows_laws = false
 
   <dialog.Dialog class="roomy" aria-label="The true history" on.close={on.close()}>
     <div class="stack">
-      <h2>"What really happened to {saved.left_name} and {saved.right_name}"</h2>
+      <h2>"What really happened to {current.left_name} and {current.right_name}"</h2>
       <dl class="stats">
         <div>
           <dt>"Verdicts right"</dt>

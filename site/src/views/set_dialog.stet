@@ -1,8 +1,8 @@
 // One set, with every verdict between its words.
 import widgets/dialog
 import ../rules/study { Pair }
+import ../state/current
 import ../state/desk
-import ../state/saved
 import ../state/screens
 import ./forms { ListedForm }
 
@@ -10,8 +10,8 @@ import ./forms { ListedForm }
 pub view SetDialog(word: Int) {
   <dialog.Dialog aria-label="A set and its verdicts" on.close={screens.close_dialog()}>
     <div class="stack">
-      if saved.gathered.set_of(word) is some(name) {
-        <Contents ids={saved.gathered.sets[name]}/>
+      if current.cognates.set_of(word) is some(name) {
+        <Contents ids={current.cognates.sets[name]}/>
       } else {
         <p>"These words are no longer a set."</p>
       }
@@ -21,8 +21,8 @@ pub view SetDialog(word: Int) {
 }
 
 view Contents(ids: [Int]) {
-  live pairs = saved.gathered.verdicts_within(ids[0], saved.current)
-    .sorted_by(pair => not saved.gathered.conflicts.has(pair))
+  live pairs = current.cognates.verdicts_within(ids[0], current.study)
+    .sorted_by(pair => not current.cognates.conflicts.has(pair))
 
   <h2 tabindex="-1" autofocus>"‘{forms.meanings_of(ids)}’"</h2>
   <ul class="members">
@@ -32,7 +32,7 @@ view Contents(ids: [Int]) {
       </li>
     }
   </ul>
-  if saved.gathered.is_marked(ids[0]) {
+  if current.cognates.is_marked(ids[0]) {
     <p class="alert danger">
       "This set has a conflict, since a chain connects words that you ruled unrelated. Open a verdict to change it."
     </p>
@@ -45,7 +45,7 @@ view Contents(ids: [Int]) {
 }
 
 view VerdictRow(pair: Pair) {
-  verdict = saved.current.rulings.get(pair)?.verdict else return
+  verdict = current.study.rulings.get(pair)?.verdict else return
 
   <button class="plain ruled" on.click={desk.open_among_all(pair)}>
     <span class="what">

@@ -2,7 +2,7 @@
 import fields
 import locale
 import extra/data_table { DataTable, column }
-import ../state/saved
+import ../state/current
 import ../state/screens
 import ./forms
 import ./shared_vocabulary { SharedVocabulary }
@@ -12,7 +12,7 @@ import ./shared_vocabulary { SharedVocabulary }
 pub data Row { first: Int, meanings: Text, has_conflict: Bool, cells: List<Text>, forms: Text }
 pub Row is fields.Fields
 
-pub live rows = in_order(saved.gathered.sets.values().map(ids => row_for(ids)))
+pub live rows = in_order(current.cognates.sets.values().map(ids => row_for(ids)))
 
 fn in_order(take unsorted: List<Row>) -> List<Row> {
   locale.sort_by(edit unsorted, row => row.meanings)
@@ -20,13 +20,13 @@ fn in_order(take unsorted: List<Row>) -> List<Row> {
 }
 
 fn row_for(ids: [Int]) -> Row {
-  cells = saved.languages.keys()
-    .map(language => forms.listed(ids.filter(id => saved.all_words[id].language == language)))
+  cells = current.languages.keys()
+    .map(language => forms.listed(ids.filter(id => current.words[id].language == language)))
 
   Row {
     first: ids[0],
     meanings: forms.meanings_of(ids),
-    has_conflict: saved.gathered.is_marked(ids[0]),
+    has_conflict: current.cognates.is_marked(ids[0]),
     cells,
     forms: cells.join(" "),
   }
@@ -50,7 +50,7 @@ pub view Sets() {
 view SetTable() {
   var shows_only_conflicts = false
   live listed = @rows.filter(row => row.has_conflict or not @shows_only_conflicts)
-  live names = saved.languages.values().map(language => language.name)
+  live names = current.languages.values().map(language => language.name)
   live columns = [column("meanings", "Meanings", cell_class: "wrap", also_shows: ["forms"])]
     + List.filled_by(
       @names.size,

@@ -4,8 +4,8 @@ import extra/data_table { column }
 import widgets/dialog
 import ../rules/glosses
 import ../rules/vocabulary { Cell, Meaning, Sharing }
+import ../state/current
 import ../state/notebook { Sides }
-import ../state/saved
 import ../state/screens
 import ./forms
 
@@ -14,11 +14,11 @@ pub LanguageRow is fields.Fields
 
 // Each two languages have one cell, so the first has no row and the last has no column.
 pub view SharedVocabulary() {
-  live all = saved.languages.map((id, language) => LanguageRow { id, name: language.name })
-  live rows = @all.filter(row => saved.grid.any(cell => cell.right == row.id))
+  live all = current.languages.map((id, language) => LanguageRow { id, name: language.name })
+  live rows = @all.filter(row => current.grid.any(cell => cell.right == row.id))
   live columns = [column("name", "Language", sortable: false, width: 88, cell_class: "wrap")]
     + @all
-      .filter(row => saved.grid.any(cell => cell.left == row.id))
+      .filter(row => current.grid.any(cell => cell.left == row.id))
       .map(row => column("{row.id}", row.name, has_data: false))
 
   live table = data_table.table(@rows, row => "{row.id}", @columns, is_paged: false)
@@ -51,10 +51,12 @@ pub view SharedVocabulary() {
 }
 
 fn cell_for(sides: Sides) -> Cell? {
-  saved.grid.first_where(cell => cell.left == sides.left and cell.right == sides.right)
+  current.grid.first_where(cell => cell.left == sides.left and cell.right == sides.right)
 }
 
-fn names_of(cell: Cell) -> Text { "{saved.name_of(cell.left)} and {saved.name_of(cell.right)}" }
+fn names_of(cell: Cell) -> Text {
+  "{current.name_of(cell.left)} and {current.name_of(cell.right)}"
+}
 
 view Figures(cell: Cell) {
   <div class="figures" style.--share="{cell.percentage() else 0}%">
@@ -84,7 +86,7 @@ pub MeaningRow is fields.Fields
 fn row_for(meaning: Meaning) -> MeaningRow {
   MeaningRow {
     key: meaning.key,
-    meaning: saved.all_words[meaning.lefts[0]].meanings.first_where(
+    meaning: current.words[meaning.lefts[0]].meanings.first_where(
       written => glosses.key(written) == meaning.key
     ) else panic("a word is listed under its own meanings"),
     left: forms.listed(meaning.lefts),
@@ -114,8 +116,8 @@ view Meanings(cell: Cell, sharing: Sharing) {
   live rows = cell.behind(sharing).map(meaning => row_for(meaning))
   live columns = [
     column("meaning", "Meaning", cell_class: "wrap"),
-    column("left", saved.name_of(cell.left), cell_class: "large"),
-    column("right", saved.name_of(cell.right), cell_class: "large"),
+    column("left", current.name_of(cell.left), cell_class: "large"),
+    column("right", current.name_of(cell.right), cell_class: "large"),
   ]
 
   live table = data_table.table(@rows, row => row.key, @columns, default_sort: "meaning")

@@ -1,16 +1,16 @@
 // The correspondences at a glance, beside the pair that's being judged.
 import ../rules/stems { Place }
 import ../rules/tallies { Tally }
+import ../state/current
 import ../state/desk
-import ../state/saved
 import ../state/screens
 
 pub view TableSoFar() {
   live in_view = desk.shown?.assessment.columns.map(column => column.shown) else []
 
   <section class="panel" aria-label="Correspondences so far">
-    <h2>"Correspondences " <small>"{saved.left_name} : {saved.right_name}"</small></h2>
-    if saved.counts.is_empty() {
+    <h2>"Correspondences " <small>"{current.left_name} : {current.right_name}"</small></h2>
+    if current.counts.is_empty() {
       <div class="blank">
         <p>"Words from one ancestor differ in regular ways. For example:"</p>
         <p class="example" aria-hidden="true">
@@ -35,7 +35,7 @@ pub view TableSoFar() {
       </div>
     }
     for place in Place.all {
-      counts = saved.counts.filter(tally => tally.shown.place == place)
+      counts = current.counts.filter(tally => tally.shown.place == place)
       if counts.is_empty() { continue }
       <h3>"{place.code} · {place.title}"</h3>
       <div class="chips">

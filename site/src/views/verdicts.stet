@@ -4,6 +4,7 @@ import icons { Icon }
 import extra/data_table { DataTable, column }
 import ../rules/comparison { Case }
 import ../rules/study { Pair }
+import ../state/current
 import ../state/desk
 import ../state/saved
 import ./forms { Form }
@@ -23,15 +24,15 @@ pub data Row {
 pub Row is fields.Fields
 
 pub live rows =
-  List.filled_by(saved.compared.ruled.size, i => row_for(saved.compared.ruled[i], i + 1))
+  List.filled_by(current.comparison.ruled.size, i => row_for(current.comparison.ruled[i], i + 1))
 
 fn row_for(found: Case, order: Int) -> Row {
   Row {
     pair: found.pair,
     order,
     meaning: forms.gloss_of(found),
-    left: saved.all_words[found.pair.left].form,
-    right: saved.all_words[found.pair.right].form,
+    left: current.words[found.pair.left].form,
+    right: current.words[found.pair.right].form,
     verdict: found.ruling?.verdict.label else "",
     fit: found.assessment.fit,
     note: note_on(found),
@@ -42,12 +43,12 @@ fn note_on(found: Case) -> Text {
   ruling = found.ruling else return ""
   if found.doubt is not none { return "Needs a second look" }
   match ruling.verdict {
-    :related if saved.compared.loans_and_compared_twins.any(word => found.pair.has(word)) =>
+    :related if current.comparison.loans_and_compared_twins.any(word => found.pair.has(word)) =>
       "Not counted: has a loan"
     :related if loans.is_repeat(found) => "Not counted: another form is"
     :related if not found.assessment.irregular().is_empty() => "Accepted, though irregular"
-    :borrowed if ruling.loan == :left => "The loan is {saved.left_name}’s"
-    :borrowed if ruling.loan == :right => "The loan is {saved.right_name}’s"
+    :borrowed if ruling.loan == :left => "The loan is {current.left_name}’s"
+    :borrowed if ruling.loan == :right => "The loan is {current.right_name}’s"
     else => ""
   }
 }
@@ -61,8 +62,8 @@ table tone_of(verdict: Str) -> Literal {
 pub view Verdicts() {
   live columns = [
     column("meaning", "Meaning"),
-    column("left", saved.left_name),
-    column("right", saved.right_name),
+    column("left", current.left_name),
+    column("right", current.right_name),
     column("verdict", "Verdict", filter: true),
     column("fit", "Fit now", searchable: false),
     column("note", "Note"),

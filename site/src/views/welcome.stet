@@ -1,5 +1,6 @@
 // What's shown while a study has fewer than two languages.
 import icons { Icon }
+import ../state/current
 import ../state/saved
 import ./pasting
 import ./practice { PracticeButtons }
@@ -9,7 +10,7 @@ pub view Welcome() {
     <Icon name={icons.clipboard_paste}/>
     if saved.book.is_practising {
       <h2>"Too few languages are left"</h2>
-    } else if saved.languages.values().first() is some(only) {
+    } else if current.languages.values().first() is some(only) {
       <h2>"{only.name} needs a partner"</h2>
       <p>"Paste a list from a second language, with some of the same meanings."</p>
     } else {

@@ -4,15 +4,15 @@ import ../rules/alignment { Match }
 import ../rules/evidence { Witness }
 import ../rules/roots
 import ../rules/tallies
+import ../state/current
 import ../state/desk
-import ../state/saved
 import ../state/screens { Inspection }
 import ./forms { Forms }
 
 pub view Witnesses(inspected: Inspection) {
-  live all = saved.compared.table.behind(inspected.shown)
+  live all = current.comparison.table.behind(inspected.shown)
   live counted = if inspected.judged is some(judged) {
-    saved.compared.table.supporters(inspected.shown, judged)
+    current.comparison.table.supporters(inspected.shown, judged)
   } else {
     @all
   }
@@ -26,7 +26,7 @@ pub view Witnesses(inspected: Inspection) {
     <div class="stack">
       <hgroup>
         <h2>{inspected.shown.label()}</h2>
-        <p>"{inspected.shown.place.title}, {saved.left_name} : {saved.right_name}"</p>
+        <p>"{inspected.shown.place.title}, {current.left_name} : {current.right_name}"</p>
       </hgroup>
       <p class="summary">
         if inspected.judged is none {
@@ -60,7 +60,7 @@ view WitnessRow(witness: Witness, shown: Match) {
   <button class="plain witness" on.click={desk.open(pair)}>
     <span class="what">
       <Forms pair={pair}/>
-      if saved.compared.find(pair) is some(found) { <small>{forms.gloss_of(found)}</small> }
+      if current.comparison.find(pair) is some(found) { <small>{forms.gloss_of(found)}</small> }
     </span>
     <span class="sounds" aria-hidden="true">
       for i, column in witness.columns key i {

@@ -3,7 +3,7 @@ import fields
 import icons { Icon }
 import extra/data_table { DataTable, column }
 import ../rules/study { Language }
-import ../state/saved
+import ../state/current
 import ../state/screens
 import ./forms { Sounds }
 
@@ -13,7 +13,7 @@ pub Row is fields.Fields
 pub view Words() {
   <div class="stack">
     <div class="languages">
-      for id, language in saved.languages { <LanguageCard id={id} language={language}/> }
+      for id, language in current.languages { <LanguageCard id={id} language={language}/> }
     </div>
     <div class="sheet"><WordTable/></div>
   </div>
@@ -24,7 +24,7 @@ view LanguageCard(id: Int, language: Language) {
     <div>
       <h2>{language.name}</h2>
       <small>
-        {saved.all_words.count((_, word) => word.language == id).with_noun("word", "words")}
+        {current.words.count((_, word) => word.language == id).with_noun("word", "words")}
         if language.prefixes.is_blank() {
           " · prefixes marked by hyphens"
         } else {
@@ -43,10 +43,10 @@ view LanguageCard(id: Int, language: Language) {
 }
 
 view WordTable() {
-  live rows = saved.all_words.map((id, word) => Row {
+  live rows = current.words.map((id, word) => Row {
     id,
     meaning: word.meaning(),
-    language: saved.name_of(word.language),
+    language: current.name_of(word.language),
     form: word.form,
   })
 
@@ -72,11 +72,11 @@ view WordTable() {
 }
 
 view ReadAs(id: Int) {
-  word = saved.all_words.get(id) else return
-  language = saved.languages.get(word.language) else return
+  word = current.words.get(id) else return
+  language = current.languages.get(word.language) else return
 
   <Sounds parts={language.spelling().take_apart(word.form)}/>
-  if saved.compared.loans_and_compared_twins.has(id) {
+  if current.comparison.loans_and_compared_twins.has(id) {
     " " <span class="badge warning">"loan"</span>
   }
 }
