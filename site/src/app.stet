@@ -3,6 +3,7 @@ import widgets/tabs
 import widgets/toasts
 import widgets/tooltips
 import ./state/current
+import ./state/other_tabs
 import ./state/saved
 import ./state/screens
 import ./state/unreadable
@@ -28,14 +29,14 @@ claim before unreadable.discard(_) { dialog.confirm returned true }
 
 // A tab saves its own changes only after catching up with what other tabs have saved.
 claim never uses Storage.set except [
-  saved.catch_up,
+  saved.give_up_unsaved,
   saved.save,
   saved.replace_with,
   unreadable.discard,
 ]
 
-claim before saved.save(_) { saved.catch_up called }
-claim before saved.replace_with(_) { saved.catch_up called }
+claim before saved.save(_) { other_tabs.catch_up called }
+claim before saved.replace_with(_) { other_tabs.catch_up called }
 
 view Page() {
   <div on.keydown={keys.press(event)}>

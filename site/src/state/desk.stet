@@ -3,9 +3,9 @@ import ../rules/alignment { Link, Side }
 import ../rules/comparison { Case, Effect }
 import ../rules/evidence { Stems }
 import ../rules/study { Pair, Ruling, Verdict }
+import ./commands
 import ./current
 import ./notebook { Sides }
-import ./saved
 import ./screens
 
 // A pair that was picked from a list, in place of the head of the queue.
@@ -78,7 +78,7 @@ pub fn open(pair: Pair) {
 // The pair may be of other languages than those that are being compared.
 pub fn open_among_all(pair: Pair) {
   (left, right) = (current.words[pair.left].language, current.words[pair.right].language)
-  saved.compare(Sides { left, right })
+  commands.compare(Sides { left, right })
   open(pair)
 }
 
@@ -108,7 +108,10 @@ pub fn give(verdict: Verdict) {
   found = copy @shown else return
   before = copy current.comparison
   ruling = before.ruling_for(found.pair, verdict, found.assessment.links, current.lexicon)
-  if not saved.rule(found.pair, Ruling { ..ruling, loan: found.ruling?.loan else :both }) { return }
+  if not commands.rule(found.pair, Ruling { ..ruling, loan: found.ruling?.loan else :both }) {
+    return
+  }
+
   @outcome = Outcome {
     pairs: [found.pair],
     verdict,
@@ -130,7 +133,7 @@ pub fn accept_ready() {
   )
 
   if @shown is some(found) and rulings.has(found.pair) { leave(found.assessment.stems) }
-  if not saved.rule_all(rulings) { return }
+  if not commands.rule_all(rulings) { return }
   @outcome = Outcome {
     pairs: rulings.keys(),
     verdict: :related,

@@ -50,20 +50,3 @@ pub fn Notebook.add_lists(edit self, lists: [WordList]) {
 pub fn Notebook.turn_to(edit self, is_practising: Bool) {
   if is_practising != @is_practising { (@is_practising, @sides) = (is_practising, none) }
 }
-
-// A tab was showing `shown`, and then found that another had saved `newest`. It may make that into
-// `changed` only if its ids still name the same words, and all that it hadn't shown stays.
-pub fn may_save(shown: Notebook, newest: Notebook, changed: Notebook) -> Bool {
-  shown.is_practising == newest.is_practising
-    and shown.study().words.all((id, word) => newest.study().words.get(id) == word)
-    and spares(shown.own, newest.own, changed.own)
-    and spares(shown.practice.study, newest.practice.study, changed.practice.study)
-}
-
-// Each thing that `newest` has is either one that was shown, or is still there after the change.
-fn spares(shown: Study, newest: Study, changed: Study) -> Bool {
-  newest.languages.all((id, it) => shown.languages.get(id) == it or changed.languages.get(id) == it)
-    and newest.words.all((id, it) => shown.words.get(id) == it or changed.words.get(id) == it)
-    and newest.rulings.all((id, it) => shown.rulings.get(id) == it or changed.rulings.get(id) == it)
-    and newest.kept_loans.all(id => shown.kept_loans.has(id) or changed.kept_loans.has(id))
-}

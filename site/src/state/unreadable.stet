@@ -3,11 +3,12 @@
 // Such a text stays under the notebook's key until the next save. The slot then copies it to
 // "notebook.unread", or "notebook.unread.2" and so on, and refuses to save if it can't.
 import storage
+import ./other_tabs
 import ./saved
 
 pub var texts: List<Text> = []
 
-live other_tabs = storage.watch(saved.key, on.outside_change: look())
+live watcher = storage.watch(saved.key, on.outside_change: look())
 
 task look_after_each_save {
   restart on saved.book, saved.is_unreadable
@@ -30,6 +31,8 @@ pub fn discard(text: Str) {
     if Storage.get(:unsent, key) == text { _ = Storage.set(:unsent, key, none) }
   }
 
-  saved.save_again()
+  // Work that had no room beside the text may fit now.
+  other_tabs.catch_up()
+  if saved.has_failed { saved.replace_with(copy saved.book) }
   look()
 }

@@ -5,8 +5,8 @@ import widgets/toasts
 import ../rules/cells
 import ../rules/corrections
 import ../rules/study { Language, Word }
+import ../state/commands
 import ../state/current
-import ../state/saved
 import ../state/screens
 import ./forms { Sounds }
 import ./loans { LoanReasons }
@@ -22,12 +22,12 @@ pub view WordEditor(id: Int, word: Word) {
     // An older study may have a meaning in two parts, which pair the word with its partners.
     meant = if @meanings == word.meaning() { word.meanings } else { cells.meanings_in(@meanings) }
 
-    saved.change_word(id, cells.forms_in(@form)[0], meant)
+    commands.change_word(id, cells.forms_in(@form)[0], meant)
     screens.close_dialog()
   }
 
   fn remove() {
-    if not saved.remove_word(id) { return }
+    if not commands.remove_word(id) { return }
     toasts.show("Removed {word.form} and its verdicts. Undo brings them back.")
   }
 
@@ -74,12 +74,12 @@ pub view LanguageEditor(id: Int, language: Language) {
 
   fn save() {
     if @problem is not none { return }
-    saved.change_language(id, Language { ..@draft, name: unicode.trim(@draft.name) })
+    commands.change_language(id, Language { ..@draft, name: unicode.trim(@draft.name) })
     screens.close_dialog()
   }
 
   fn remove() {
-    if not saved.remove_language(id) { return }
+    if not commands.remove_language(id) { return }
     toasts.show(
       "Removed {language.name}, with its words and their verdicts. Undo brings them back."
     )

@@ -11,6 +11,7 @@ import widgets/toasts
 import ../rules/evidence { Witness }
 import ../rules/study { Study }
 import ../rules/vocabulary { Sharing }
+import ../state/commands
 import ../state/current
 import ../state/saved
 import ./sets
@@ -132,7 +133,7 @@ action open_backup(file: File) {
   if backup.words.is_empty() {
     toasts.show("That file isn't a backup from this page, so nothing was changed.", kind: :error)
   } else if await may_replace_own() {
-    if not saved.replace_own(backup) { return }
+    if not commands.replace_own(backup) { return }
     toasts.show(
       "Opened {backup.words.size.with_noun("word", "words")} and {backup.rulings.size.with_noun("verdict", "verdicts")}.",
       kind: :success,

@@ -1,8 +1,8 @@
 // The keyboard's shortcuts.
 import widgets/shortcuts { Command }
 import ../rules/study { Verdict }
+import ../state/commands
 import ../state/desk
-import ../state/saved
 import ../state/screens
 
 pub type Action = give(Verdict) | postpone | undo | redo
@@ -29,15 +29,15 @@ const while_judging: List<Command<Action>> = [
 
 pub const all: List<Command<Action>> = while_judging + everywhere
 
-live commands = if screens.showing == :judging { all } else { everywhere }
+live available = if screens.showing == :judging { all } else { everywhere }
 
 // A key that's held down would rule on pairs that nobody has read.
 pub fn press(key: KeyEvent) {
   if key.repeat { return }
-  match @listener.press(key, @commands) else return {
+  match @listener.press(key, @available) else return {
     :give(verdict) => desk.give(verdict)
     :postpone => desk.postpone()
-    :undo => saved.undo()
-    :redo => saved.redo()
+    :undo => commands.undo()
+    :redo => commands.redo()
   }
 }

@@ -3,8 +3,8 @@ import ../rules/comparison { Case }
 import ../rules/evidence
 import ../rules/study { Loan }
 import ../rules/twins
+import ../state/commands
 import ../state/current
-import ../state/saved
 import ./forms { Form }
 
 // A word that was lent may well be inherited, so the linguist can clear it.
@@ -19,7 +19,7 @@ pub view LoanChoice(found: Case) {
         <button
           class="small"
           aria-pressed={ruling.loan == loan}
-          on.click={saved.name_loan(found.pair, loan)}
+          on.click={commands.name_loan(found.pair, loan)}
         >
           match loan {
             :both => "Either or both"
@@ -69,7 +69,7 @@ pub view LoanReasons(id: Int, language: Int) {
       } else {
         "This is a loan, by a verdict on a word that has since been removed. "
       }
-      <button type="button" class="link" on.click={saved.clear_kept_loan(id)}>
+      <button type="button" class="link" on.click={commands.clear_kept_loan(id)}>
         "It isn't a loan"
       </button>
     </p>

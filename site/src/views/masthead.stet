@@ -1,5 +1,7 @@
 // The band across the top of the page.
 import icons { Icon }
+import ../state/commands
+import ../state/history
 import ../state/saved
 import ./files { FilesMenu }
 import ./help { Help }
@@ -11,10 +13,10 @@ pub view Masthead() {
   <header class="masthead dark">
     <h1>"Are these words related?"</h1>
     <div class="segmented" role="group" aria-label="Which words">
-      <button aria-pressed={saved.book.is_practising} on.click={saved.turn_to(true)}>
+      <button aria-pressed={saved.book.is_practising} on.click={commands.turn_to(true)}>
         "Practice family"
       </button>
-      <button aria-pressed={not saved.book.is_practising} on.click={saved.turn_to(false)}>
+      <button aria-pressed={not saved.book.is_practising} on.click={commands.turn_to(false)}>
         "My word lists"
       </button>
     </div>
@@ -26,8 +28,8 @@ pub view Masthead() {
         class="ghost icon"
         aria-label="Undo"
         data-tip="Undo"
-        disabled={not saved.can_undo}
-        on.click={saved.undo()}
+        disabled={not history.can_undo}
+        on.click={commands.undo()}
       >
         <Icon name={icons.undo_2}/>
       </button>
@@ -35,8 +37,8 @@ pub view Masthead() {
         class="ghost icon"
         aria-label="Redo"
         data-tip="Redo"
-        disabled={not saved.can_redo}
-        on.click={saved.redo()}
+        disabled={not history.can_redo}
+        on.click={commands.redo()}
       >
         <Icon name={icons.redo_2}/>
       </button>

@@ -1,8 +1,8 @@
 // The tabs, and the choice of two languages to compare.
 import widgets/tabs { Tabs }
+import ../state/commands
 import ../state/current
 import ../state/notebook { Sides }
-import ../state/saved
 import ../state/screens { Screen }
 import ./practice { PracticeButtons }
 
@@ -38,7 +38,7 @@ view SidesChoice() {
   live possible = notebook.possible_sides(current.study)
 
   fn choose(key: Str) {
-    saved.compare(@possible.first_where(sides => key_of(sides) == key) else return)
+    commands.compare(@possible.first_where(sides => key_of(sides) == key) else return)
   }
 
   chosen = current.sides else return

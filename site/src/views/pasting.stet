@@ -6,6 +6,7 @@ import ../rules/lexicon { Entry }
 import ../rules/merging
 import ../rules/study { Study }
 import ../rules/word_lists { WordList }
+import ../state/commands
 import ../state/saved
 import ./forms { Sounds }
 
@@ -61,7 +62,7 @@ pub view PasteDialog() {
   fn add() {
     if @reading.lists.is_empty() { return }
     added = @previews.sum(preview => preview.added)
-    if not saved.add_lists(@reading.lists) { return }
+    if not commands.add_lists(@reading.lists) { return }
     toasts.show("Added {added.with_noun("word", "words")}.", kind: :success)
     @draft = ""
     close()

@@ -4,6 +4,7 @@ import widgets/dialog
 import widgets/toasts
 import ../invented/marks { MarkedLaw, Mistake }
 import ../rules/stems { Place }
+import ../state/commands
 import ../state/current
 import ../state/desk
 import ../state/notebook { Sides }
@@ -11,7 +12,7 @@ import ../state/saved
 import ./forms { Forms }
 
 fn invent_another() {
-  saved.invent(Random.below(1_000_000_000))
+  commands.invent(Random.below(1_000_000_000))
   toasts.show("Here is a new family. Undo brings back the last one.")
 }
 

@@ -4,9 +4,9 @@ import icons { Icon }
 import extra/data_table { DataTable, column }
 import ../rules/comparison { Case }
 import ../rules/study { Pair }
+import ../state/commands
 import ../state/current
 import ../state/desk
-import ../state/saved
 import ./forms { Form }
 import ./loans
 
@@ -99,7 +99,7 @@ view Withdraw(row: Row) {
     class="ghost icon small"
     aria-label="Withdraw the verdict on {row.left} and {row.right}"
     data-tip="Put it back in the queue"
-    on.click={if event.click_count != 2 { saved.withdraw(row.pair) }}
+    on.click={if event.click_count != 2 { commands.withdraw(row.pair) }}
   >
     <Icon name={icons.rotate_ccw}/>
   </button>

@@ -1,7 +1,9 @@
 // A tab never erases saved work that it hasn't shown, whatever is done in it.
 import json
-import test_tabs { BrowserTab, open_tab, wait }
-import ../driving { go_to, judge, open_backup, open_with, paste_lists, queue }
+import test_tabs { BrowserTab, css, open_tab, wait }
+import ../driving {
+  go_to, heading, judge, open_backup, open_pasted, open_with, paste_lists, queue, rows_of,
+}
 import ../rules/examples { row }
 import ../rules/study { Ruling }
 import ./notebook { Notebook }
@@ -12,6 +14,16 @@ const given_up =
   "Another tab has saved newer work, so this one has given up the changes that it couldn't save."
 
 const refused = "That wasn't done, since another tab had saved newer work. It's shown here now."
+
+test "two tabs share their verdicts, and neither can undo the other's" {
+  first = open_with(["ash tam lam", "bow tak lag", "sky bi mu"])
+  second = open_tab("/")
+  first.click("Related")
+  expect heading(second) == "‘bow’"
+  second.click("Related")
+  expect queue(first) == ["sky"] and first.is_disabled("Undo")
+  expect first.texts(css(".tally"))[0] == "t : l 2"
+}
 
 type Errand =
   | undo
@@ -126,4 +138,27 @@ test "a verdict doesn't land on other words that a tab hasn't shown" {
   tab.store(:unsent, "notebook", json.encode(newer), is_heard: false)
   tab.click("Related")
   expect stored_in(tab) == newer and tab.is_visible(refused)
+}
+
+fn related_in(tab: BrowserTab) -> List<Text> {
+  go_to(tab, "Verdicts")
+  rows_of(tab, 4).filter(row => row.ends_with("|Related")).map(row => Text(row.cut('|').0))
+}
+
+test "a tab that couldn't save doesn't save over another tab's newer verdicts" {
+  set_time_limit(2m)
+  first = open_pasted(["ear,-tom,-lom", "bow,-tak,-lak", "egg,-kim,-kim", "net,-sak,-sak"])
+  second = open_tab("/")
+  first.set_storage_full(true)
+  judge(first, "ear", "Related")
+  expect first.is_visible("Your changes couldn't be saved on this device.")
+  first.set_storage_full(false)
+  for meaning in ["bow", "egg"] { judge(second, meaning, "Related") }
+
+  accepts_net = each(false, true)
+  if accepts_net { judge(first, "net", "Related") } else { first.press("ctrl+z") }
+  for tab in [first, second] {
+    tab.reload()
+    expect related_in(tab).sorted().join(" ") == if accepts_net { "bow egg net" } else { "bow egg" }
+  }
 }

@@ -1,5 +1,5 @@
-import test_tabs { BrowserTab, css, open_tab }
-import ../driving { go_to, heading, judge, open_pasted, open_with, paste_lists, queue, rows_of }
+import test_tabs { css, open_tab }
+import ../driving { go_to, heading, judge, open_pasted, open_with, paste_lists, queue }
 
 with test_tabs
 
@@ -65,16 +65,6 @@ test "no key gives a verdict behind a dialog" {
   expect queue(tab) == ["bow", "sky"]
 }
 
-test "two tabs share their verdicts, and neither can undo the other's" {
-  first = open_with(rows)
-  second = open_tab("/")
-  first.click("Related")
-  expect heading(second) == "‘bow’"
-  second.click("Related")
-  expect queue(first) == ["sky"] and first.is_disabled("Undo")
-  expect first.texts(css(".tally"))[0] == "t : l 2"
-}
-
 test "a pair that was put off stays put off when a verdict is undone" {
   tab = open_with(rows)
   tab.click("Later")
@@ -122,27 +112,4 @@ test "a pair that was put off stays last, whatever else is done" {
 
   go_to(tab, "Queue")
   expect queue(tab).last() == some("ash")
-}
-
-fn related_in(tab: BrowserTab) -> List<Text> {
-  go_to(tab, "Verdicts")
-  rows_of(tab, 4).filter(row => row.ends_with("|Related")).map(row => Text(row.cut('|').0))
-}
-
-test "a tab that couldn't save doesn't save over another tab's newer verdicts" {
-  set_time_limit(2m)
-  first = open_pasted(["ear,-tom,-lom", "bow,-tak,-lak", "egg,-kim,-kim", "net,-sak,-sak"])
-  second = open_tab("/")
-  first.set_storage_full(true)
-  judge(first, "ear", "Related")
-  expect first.is_visible("Your changes couldn't be saved on this device.")
-  first.set_storage_full(false)
-  for meaning in ["bow", "egg"] { judge(second, meaning, "Related") }
-
-  accepts_net = each(false, true)
-  if accepts_net { judge(first, "net", "Related") } else { first.press("ctrl+z") }
-  for tab in [first, second] {
-    tab.reload()
-    expect related_in(tab).sorted().join(" ") == if accepts_net { "bow egg net" } else { "bow egg" }
-  }
 }
