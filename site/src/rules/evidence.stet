@@ -198,6 +198,10 @@ fn earlier_twin_pairs(pair: Pair, words: Lexicon) -> List<Pair> {
   }
 
   if not words.has(pair) { return [] }
+  if words.left[pair.left].twins.is_empty() and words.right[pair.right].twins.is_empty() {
+    return []
+  }
+
   (lefts, rights) =
     (itself_and_twins(pair.left, words.left), itself_and_twins(pair.right, words.right))
   all_pairs(lefts, rights).filter(other => (other.left, other.right) < (pair.left, pair.right))

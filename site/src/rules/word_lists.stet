@@ -63,7 +63,7 @@ fn Draft.add_row(edit self, row: [Text], line: Size) {
   for column, cell in row[1..] {
     found = cells.words_in(cell)
     @bare_prefixes.extend(found.bare_prefixes)
-    for form in found.forms {
+    for form in take found.forms {
       listed = Listed { form, meanings }
       if @problem_with(listed, column) is some(problem) {
         @problems.push("Line {line}: “{unicode.truncate(form, 24)}” {problem}, and is left out.")

@@ -21,21 +21,28 @@ pub fn Study.upgrade(edit self) {
 
 // No flag says that this has been done, so it's done for every study.
 fn Study.respell_seen_stems(edit self) {
-  lefts = @rulings.map((_, ruling) => ruling.seen.left_stem)
-  respelled = stems.respelled_keys(lefts + @rulings.map((_, ruling) => ruling.seen.right_stem))
-  if respelled.is_empty() { return }
-  spellings = Map.of(@languages.keys(), id => (id, @languages[id].spelling()))
-  for pair, edit ruling in @rulings {
-    respell(edit ruling.seen.left_stem, @words[pair.left], respelled, spellings)
-    respell(edit ruling.seen.right_stem, @words[pair.right], respelled, spellings)
+  // Each key goes with a word that it was saved for.
+  var saved_for = Map<Text, Int>()
+  for pair, ruling in @rulings {
+    saved_for[ruling.seen.left_stem] = pair.left
+    saved_for[ruling.seen.right_stem] = pair.right
   }
-}
 
-// An odd stack of accents can make a word's present key look outdated, and that one has to stay.
-fn respell(edit key: Text, word: Word, respelled: Map<Text, Text>, spellings: Map<Int, Spelling>) {
-  newer = respelled.get(key) else return
-  spelling = spellings.get(word.language) else return
-  if key != spelling.take_apart(word.form).stem_key() { key = newer }
+  var respelled = stems.respelled_keys(saved_for.keys())
+  if respelled.is_empty() { return }
+
+  // An odd stack of accents can make a word's present key look outdated, and that one has to stay.
+  spellings = Map.of(@languages.keys(), id => (id, @languages[id].spelling()))
+  respelled.retain((key, _) => {
+    word = @words[saved_for[key]]
+    spelling = spellings.get(word.language) else return true
+    spelling.take_apart(word.form).stem_key() != key
+  })
+
+  for _, edit ruling in @rulings {
+    if respelled.get(ruling.seen.left_stem) is some(key) { ruling.seen.left_stem = key }
+    if respelled.get(ruling.seen.right_stem) is some(key) { ruling.seen.right_stem = key }
+  }
 }
 
 fn as_read_by(older: OlderSpelling, entries: Map<Int, Entry>) -> Map<Int, Entry> {

@@ -61,19 +61,19 @@ fn with_tied_as_one(word: [Letter]) -> List<Letter> {
   whole
 }
 
-// Finds the keys from before lookalikes, and gives each with its letters as they're now read. Any
-// study may have some, so this reads each sound only once.
+// Finds the keys from before lookalikes, and gives each with its letters as they're now read.
 pub fn respelled_keys(keys: [Text]) -> Map<Text, Text> {
   var present = Map<Text, Text>(), respelled = Map<Text, Text>()
   for key in keys {
-    var is_outdated = false
-    for sound in key.split(' ') {
+    // Every study comes through here, so this skips what it can, and reads each sound only once.
+    if key.is_ascii() { continue }
+    old_sounds = key.split(' ').list()
+    for sound in old_sounds {
       if not present.has(sound) { present[sound] = joined(letters.read(sound)).plain }
-      is_outdated = is_outdated or present[sound] != sound
     }
 
-    if is_outdated {
-      respelled[key] = key.split(' ').list().map(sound => present[sound]).join(" ")
+    if old_sounds.any(sound => present[sound] != sound) {
+      respelled[key] = old_sounds.map(sound => present[sound]).join(" ")
     }
   }
 
