@@ -1,5 +1,5 @@
 import test_tabs { css, open_tab }
-import ./driving { go_to, heading, judge, open_pasted, open_with, pick, pills, queue }
+import ./driving { go_to, heading, judge, open_with, paste_lists, pick, pills, queue }
 
 with test_tabs
 
@@ -9,8 +9,13 @@ test "a first visit opens on a pair from an invented family" {
   expect pills(tab) == ["new", "new", "new", "new"]
 }
 
-test "the first verdict on a new paste starts the table, and teaches the next pair" {
-  tab = open_pasted(["water,mə-mɛ́ʔu,ma-mɛ́ɛk", "fish,tebu,rəb"], languages: "Nyavu,Kumɛl")
+const readme: Str = embed "../../README.md"
+
+test "README.md's example runs as it's shown" {
+  (_, from_example) = readme.cut_text("```csv\n")
+  (example, _) = (from_example else panic("README.md has an example")).cut_text("```")
+  tab = open_tab("/")
+  paste_lists(tab, example)
   expect queue(tab) == ["water", "fish"] and tab.texts(css(".queue .score")) == ["43", "27"]
   tab.click("Related")
   expect tab.texts(css(".tally")) == ["m : m 1", "ɛ : ɛɛ 1", "ʔ : k 1", "u : ∅ 1"]
