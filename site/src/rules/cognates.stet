@@ -170,14 +170,6 @@ fn loans_among(study: Study, all_twins: [Twins]) -> Set<Int> {
     if direct.has(it.word) { loans.add(it.twin) }
   }
 
-  prove every id: Int {
-    every loan, _ in study.words {
-      if are_the_twins(all_twins, study) {
-        study.are_twins(loan, id) == all_twins.has(Twins { word: loan, twin: id })
-      }
-    }
-  }
-
   loans
 }
 
@@ -421,6 +413,7 @@ pub proof fn order_of_verdicts_is_ignored(first: Study, second: Study, a: Int, b
   prove every id: Int { first.is_direct_loan(id) == second.is_direct_loan(id) }
   prove every id: Int { first.is_loan_or_twin(id) == second.is_loan_or_twin(id) }
 
+  // The same chains give the same sets, and so the same conflicts.
   same_connections(first, second)
   prove every id: Int { is_in_a_set(first, id) == is_in_a_set(second, id) }
   prove every pair: Pair { is_conflict(first, pair) == is_conflict(second, pair) }

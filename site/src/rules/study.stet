@@ -189,17 +189,6 @@ fn Study.keep_parted(edit self, before: Study, language: Int) {
   claim @has_every_loan_of(before)
 
   @keep_lost_twins(twins.of_loans(before, language), language)
-
-  prove every id, _ in before.words {
-    every loan, _ in before.words {
-      if before.is_direct_loan(loan) and before.are_twins(loan, id) {
-        @is_direct_loan(id) or @are_twins(loan, id)
-      }
-    }
-  } by {
-    prove twins.of_loans(before, language).has(Twins { word: loan, twin: id })
-      or @are_twins(loan, id)
-  }
 }
 
 // `earlier` has direct loans of that language, each with a twin that it had.

@@ -79,7 +79,6 @@ fn Study.keep_loans_of(edit self, earlier: Map<Int, Entry>, language: Int) {
   }
 
   @keep_lost_twins(had, language)
-  prove every loan in loans { @is_direct_loan(loan) }
   prove every it in had { @is_loan_or_twin(it.twin) }
 }
 
